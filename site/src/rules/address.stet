@@ -1,0 +1,21 @@
+import json { Json }
+import ./spelling
+
+// `town` is the whole last line, with the state and the postal code.
+pub data Address { street: Text = "", town: Text = "" }
+Address is Json
+
+pub fn Address.is_complete(self) -> Bool {
+  spelling.has_words(@street) and spelling.has_words(@town)
+}
+
+pub fn Address.line(self) -> Text { "{@street}, {@town}" }
+
+// Two addresses with the same key are the same place.
+pub fn Address.key(self) -> Text { spelling.key(@line()) }
+
+test "an address is the same place however it's punctuated, but not with another number" {
+  flat = Address { street: "1-23 Quay St.", town: "Bath, ME" }
+  expect flat.key() == Address { street: "1/23 quay st", town: "BATH ME" }.key()
+  expect flat.key() != Address { ..flat, street: "12-3 Quay St." }.key()
+}

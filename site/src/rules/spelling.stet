@@ -1,0 +1,30 @@
+// Names and addresses are compared by their words, whatever their case, accents and punctuation.
+import text_search
+import unicode
+
+// An apostrophe doesn't end a word, since senders write both O'Neil and ONeil.
+pub fn words(text: Str) -> List<Text> {
+  folded = text_search.fold(text).replace("'", "").replace("’", "").replace("&", " and ")
+  parts = unicode.split_where(folded, c => not unicode.is_word_char(c))
+  parts.filter(part => not part.is_empty()).map(part => "{part}")
+}
+
+// Two texts have the same key when they have the same words.
+pub fn key(text: Str) -> Text { words(text).join(" ") }
+
+pub fn has_words(text: Str) -> Bool { not words(text).is_empty() }
+
+// Returns what was typed, without its stray spaces.
+pub fn tidy(text: Str) -> Text { unicode.words(text).join(" ") }
+
+// Returns a name's first letter, with any accent that it has.
+pub fn initial(name: Str) -> Text {
+  unicode.first_graphemes(unicode.trim_where(name, c => not unicode.is_word_char(c)), 1)
+}
+
+expect words("  Dr. Zoë O’Neil-Díaz ") == ["dr", "zoe", "oneil", "diaz"]
+expect key("J.A. Okafor & Sons") == key("j a okafor AND sons")
+expect key("Zoe\u{308}") == key("Zoë")
+expect has_words("李") and not has_words(" ?! ")
+expect tidy("  van  der\u{a0}Berg ") == "van der Berg"
+expect initial("Émile") == "É" and initial("'Ana") == "A" and initial("") == ""

@@ -1,0 +1,156 @@
+// Reads the first line of an envelope, and says who it could mean. A detail that the envelope or
+// the form leaves out never rules anyone out, since a needless question costs less than a lost
+// letter.
+import ./person { Names, Suffix, Title }
+import ./spelling
+
+const company_words: List<Text> = ["the", "inc", "llc", "ltd", "co", "corp"]
+const resident_words: List<Text> = ["resident", "residents", "occupant", "occupants", "occupier"]
+
+// One person's name as a sender wrote it. `words` has the given names and then the last name.
+data Written { title: Title? = none, words: List<Text> = [], suffix: Suffix? = none }
+
+pub type Addressee { names: List<Written>, business: Text }
+
+pub fn Addressee.new(line: Str) -> Addressee {
+  Addressee { names: read_names(line), business: business_key(line) }
+}
+
+// "The Acme Co." and "Acme, Inc." are one business.
+pub fn business_key(name: Str) -> Text {
+  spelling.words(name).filter(word => not company_words.has(word)).join("")
+}
+
+fn read_names(line: Str) -> List<Written> {
+  var names = List<Written>()
+  for part in split_joint(line) {
+    // The comma in "Al Ng, Jr." doesn't start another name.
+    if part is [only] and Suffix.from_name(only) is some(suffix) and not names.is_empty() {
+      names[names.size - 1].suffix = suffix
+    } else {
+      names.push(read_name(part))
+    }
+  }
+
+  names
+}
+
+fn split_joint(line: Str) -> List<List<Text>> {
+  var joined = line.lower_ascii()
+  for mark in ["c/o", ",", ";", "/", "+"] { joined = joined.replace(mark, "&") }
+
+  var parts: List<List<Text>> = [[]]
+  for word in spelling.words(joined) {
+    if word is "and" | "or" { parts.push([]) } else { parts[parts.size - 1].push(word) }
+  }
+
+  parts.filter(part => not part.is_empty())
+}
+
+fn read_name(words: [Text]) -> Written {
+  var name = Written { words }
+  while name.words.first() is some(word) and Title.from_name(word) is some(title) {
+    name.title = title
+    _ = name.words.remove(0)
+  }
+
+  if name.words.size > 1 and Suffix.from_name(name.words[name.words.size - 1]) is some(suffix) {
+    name.suffix = suffix
+    _ = name.words.pop()
+  }
+
+  name
+}
+
+pub fn Addressee.is_business_of(self, person: Names) -> Bool {
+  person.businesses.any(name => business_key(name) == @business)
+}
+
+pub fn Addressee.has_name_of(self, person: Names) -> Bool {
+  @names.any(name => @fits(name, person))
+}
+
+// Returns whether any of its names is one that nobody here goes by.
+pub fn Addressee.has_stranger(self, people: [Names]) -> Bool {
+  @names.any(name => not people.any(person => @fits(name, person)))
+}
+
+// In "Al & Bo Ng", Al's last name is at the end of the line.
+fn Addressee.fits(self, name: Written, person: Names) -> Bool {
+  if name.fits(person) { return true }
+  ending = @names.last() else return false
+  if ending == name { return false }
+  any at in 0..ending.words.size {
+    Written { ..name, words: name.words + ending.words[at..] }.fits(person)
+  }
+}
+
+fn Written.fits(self, person: Names) -> Bool {
+  if group_includes(@words, person) { return true }
+  if @title is some(title) and not title_fits(title, person.titles) { return false }
+  if @suffix is some(written) and person.suffix is some(own) and written != own { return false }
+
+  any at in 0..@words.size {
+    last_name_fits(@words[at..], person) and given_names_fit(@words[..at], person)
+  }
+}
+
+// These are lines such as "The Ng Family", "The Ngs" and "Current Resident".
+fn group_includes(words: [Text], person: Names) -> Bool {
+  ending = words.last() else return false
+  if resident_words.has(ending) { return true }
+  is_family = ending is "family" | "household"
+  has_article = words[0] == "the"
+  name = words[if has_article { 1 } else { 0 }..]
+  if is_family { return last_name_fits(name[..name.size - 1], person) }
+  has_article and ["s", "es"].any(plural => {
+    name.join("").strip_suffix(plural) is some(single) and last_name_fits([single], person)
+  })
+}
+
+// Mr. rules out only someone who's known as a woman, and the reverse. Any other title rules out
+// someone who has listed their titles without it.
+fn title_fits(written: Title, own: [Title]) -> Bool {
+  if own.any(title => title.group == written.group) { return true }
+  if written.is_gendered() { not own.any(title => title.is_gendered()) } else { own.is_empty() }
+}
+
+// Senders drop half of a name such as García-López, and close up the space in De Silva.
+fn last_name_fits(written: [Text], person: Names) -> Bool {
+  wanted = written.join("")
+  person.lasts().any(last => {
+    own = spelling.words(last)
+    any end in 1..=own.size {
+      any start in 0..end { own[start..end].join("") == wanted }
+    }
+  })
+}
+
+fn given_names_fit(written: [Text], person: Names) -> Bool {
+  if written.is_empty() { return true }
+
+  middle = spelling.words(person.middle)
+  person.firsts().any(first => {
+    own = spelling.words(first)
+    closed_up = own.join("")
+
+    // A first name that's written out also counts further on, as in "J. Edgar Ng".
+    comes_later = closed_up.char_count() > 1 and written[1..].has(closed_up)
+    comes_later or fit_in_order(written, own, middle) or fit_in_order(written, [closed_up], middle)
+  })
+}
+
+// The first word has to fit, and each later one has to be among the middle names, if any are known.
+fn fit_in_order(written: [Text], first: [Text], middle: [Text]) -> Bool {
+  own = first + middle
+  if own.is_empty() { return false }
+
+  // Initials may be run together, as in "JA Ng".
+  if written is [only] and only == own.map(word => spelling.initial(word)).join("") { return true }
+  if not word_fits(written[0], own[0]) { return false }
+  middle.is_empty() or written[1..].all(word => own[1..].any(it => word_fits(word, it)))
+}
+
+fn word_fits(written: Str, own: Str) -> Bool {
+  written == own or written == spelling.initial(own) or own == spelling.initial(written)
+}

@@ -1,0 +1,105 @@
+const james = Names { first: "James", last: "Okafor", titles: [:mr], other_firsts: ["Sonny"] }
+
+const julia = Names {
+  first: "Julia",
+  middle: "Anne",
+  last: "Okafor",
+  titles: [:mrs, :dr],
+  former_lasts: ["Brandt"],
+  businesses: ["Brandt Translations LLC"],
+}
+
+const maya = Names { first: "Maya", middle: "R", last: "Okafor", titles: [:miss] }
+
+// Returns the first names of those whom a line could mean.
+fn who(line: Str, people: [Names] = [james, julia, maya]) -> Text {
+  people.filter(it => Addressee(line).has_name_of(it)).map(it => it.first).join(" ")
+}
+
+test "a full name means one person, however it's spelled" {
+  expect who("Julia Okafor") == "Julia"
+  expect who("  JÚLIA   okafor.") == "Julia"
+  expect who("Julian Okafor") == "" and who("Julia Smith") == "" and who("") == ""
+}
+
+test "an initial means everyone who has it" {
+  expect who("J. Okafor") == "James Julia"
+  expect who("M Okafor") == "Maya"
+  expect who("Okafor") == "James Julia Maya"
+}
+
+test "a middle name rules out only those who have a different one" {
+  expect who("J. A. Okafor") == "James Julia"
+  expect who("J. B. Okafor") == "James"
+  expect who("Maya Rose Okafor") == "Maya" and who("Maya T. Okafor") == ""
+  expect who("JA Okafor") == "Julia"
+  expect who("T. James Okafor") == "James"
+}
+
+test "Ms., Mrs. and Miss don't tell people apart, but Mr. and Dr. do" {
+  expect who("Mrs. Okafor") == "Julia Maya" and who("Ms Okafor") == "Julia Maya"
+  expect who("Mr. J. Okafor") == "James"
+  expect who("Dr. Okafor") == "Julia" and who("Prof. Dr. Okafor") == "Julia"
+}
+
+test "any title could mean someone who has listed none" (title: Title) {
+  expect who("{title.label} Ng", [Names { first: "Al", last: "Ng" }]) == "Al"
+}
+
+test "Mr. and Ms. could each mean someone who's known only as Dr. or Mx." {
+  person = Names { first: "Al", last: "Ng", titles: [each(Title.dr, Title.mx)] }
+  expect who("Mr. Ng", [person]) == "Al" and who("Ms. Ng", [person]) == "Al"
+}
+
+test "former names and nicknames count" {
+  expect who("J. Brandt") == "Julia" and who("James Brandt") == ""
+  expect who("Sonny Okafor") == "James" and who("S. Okafor") == "James"
+}
+
+test "a suffix rules out only someone who has another" {
+  father = Names { first: "Al", last: "Ng", suffix: :sr }
+  son = Names { first: "Abe", last: "Ng", suffix: :jr }
+  expect who("A. Ng", [father, son]) == "Al Abe"
+  expect who("A. Ng Jr.", [father, son]) == "Abe" and who("A. Ng, Jr.", [father, son]) == "Abe"
+  expect who("A. Ng Jr.", [Names { ..father, suffix: none }, son]) == "Al Abe"
+}
+
+test "half of a double name could mean its owner" {
+  people = [
+    Names { first: "Mary-Jo", last: "García-López" },
+    Names { first: "Max", last: "Garcia" },
+  ]
+  expect who("M. Garcia", people) == "Mary-Jo Max"
+  expect who("M. Garcia Lopez", people) == "Mary-Jo"
+  expect who("Maryjo GarciaLopez", people) == "Mary-Jo" and who("Mary Lopez", people) == "Mary-Jo"
+}
+
+test "a joint name means each of its people" {
+  joiner = each(" & ", " and ", " or ", ", ", "/", " + ")
+  expect who("James{joiner}Maya Okafor") == "James Maya"
+  expect who("Julia Brandt{joiner}James Okafor") == "James Julia"
+  expect who("Mr.{joiner}Dr. Okafor") == "James Julia"
+}
+
+test "a family or a resident means them all" {
+  line = each("The Okafor Family", "Okafor household", "The Okafors", "Current Resident")
+  expect who(line) == "James Julia Maya"
+  expect who("The Smith Family") == "" and who("The Family") == "" and who("The") == ""
+}
+
+test "a name that isn't listed is a stranger's" {
+  expect Addressee("Julia & Tom Okafor").has_stranger([james, julia])
+  expect not Addressee("Julia Brandt C/O James Okafor").has_stranger([james, julia])
+}
+
+test "a business is known with or without its legal ending" {
+  expect Addressee("The Brandt Translations, Inc.").is_business_of(julia)
+  expect not Addressee("Brandt Translations").is_business_of(james)
+  expect not Addressee("Brandt Transport").is_business_of(julia)
+}
+
+test "any line can be read" (line: Text, person: Names) {
+  reading = Addressee(line)
+  if spelling.words(line).is_empty() { expect not reading.has_name_of(person) }
+  _ = reading.has_stranger([person])
+}

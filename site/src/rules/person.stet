@@ -1,0 +1,59 @@
+import json { Json }
+import ./itinerary { Itinerary }
+
+pub type PersonId = distinct Int
+
+// Senders mix up the titles within a group, so those are read as one title.
+pub type TitleGroup = man | woman | neutral | doctor | clergy
+
+pub table Title | label: Str | group: TitleGroup {
+  mr            | "Mr."      | :man
+  ms            | "Ms."      | :woman
+  mrs           | "Mrs."     | :woman
+  miss          | "Miss"     | :woman
+  mx            | "Mx."      | :neutral
+  dr            | "Dr."      | :doctor
+  prof          | "Prof."    | :doctor
+  rev           | "Rev."     | :clergy
+}
+
+pub fn Title.is_gendered(self) -> Bool { @group is :man | :woman }
+
+pub table Suffix | label: Str {
+  sr             | "Sr."
+  jr             | "Jr."
+  ii             | "II"
+  iii            | "III"
+  iv             | "IV"
+}
+
+// Everything that a sender might call one person.
+pub data Names {
+  first: Text,
+  middle: Text = "",
+  last: Text,
+  suffix: Suffix? = none,
+  titles: List<Title> = [],
+  other_firsts: List<Text> = [],
+  former_lasts: List<Text> = [],
+  businesses: List<Text> = [],
+}
+
+pub fn Names.firsts(self) -> List<Text> { [@first] + @other_firsts }
+pub fn Names.lasts(self) -> List<Text> { [@last] + @former_lasts }
+
+pub fn Names.full(self) -> Text {
+  parts: List<Text> = [@first, @middle, @last, @suffix?.label else ""]
+  parts.filter(part => not part.is_empty()).join(" ")
+}
+
+pub data Person {
+  key id: PersonId,
+  names: Names,
+  is_child: Bool = false,
+  itinerary: Itinerary = Itinerary(),
+}
+
+Person is Json
+
+pub fn Person.is_leaving(self) -> Bool { not @itinerary.moves.is_empty() }

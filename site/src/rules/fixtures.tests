@@ -2,7 +2,8 @@
 import time
 import ./address { Address }
 import ./days { Day, Period }
-import ./itinerary { Move }
+import ./itinerary { Itinerary, Move }
+import ./person { Names, Person, PersonId }
 
 pub const harbor = Address { street: "8 Harbor Row", town: "Portland, ME 04101" }
 pub const college = Address { street: "Box 212, Elm Hall", town: "Amherst, MA 01002" }
@@ -13,4 +14,39 @@ pub fn day(date: Str) -> Day {
 
 pub fn move(address: Address, first: Str, last: Str = "9999-12-31") -> Move {
   Move { address, period: Period { first: day(first), last: day(last) } }
+}
+
+pub fn plans(moves: [Move]) -> Itinerary {
+  var itinerary = Itinerary()
+  for each in moves {
+    itinerary.add(each) catch _ { panic("these moves overlap") }
+  }
+
+  itinerary
+}
+
+// James stays, Julia leaves for good, and Maya is away for a term.
+pub const james = Person {
+  id: PersonId(0),
+  names: Names { first: "James", last: "Okafor", titles: [:mr] },
+}
+
+pub const julia = Person {
+  id: PersonId(1),
+  names: Names {
+    first: "Julia",
+    middle: "Anne",
+    last: "Okafor",
+    titles: [:mrs],
+    former_lasts: ["Brandt"],
+    businesses: ["Okafor & Sons"],
+  },
+  itinerary: plans([move(harbor, "2027-03-01")]),
+}
+
+pub const maya = Person {
+  id: PersonId(2),
+  names: Names { first: "Maya", last: "Okafor" },
+  is_child: true,
+  itinerary: plans([move(college, "2027-02-01", "2027-05-31")]),
 }

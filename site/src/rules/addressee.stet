@@ -81,7 +81,7 @@ fn Addressee.fits(self, name: Written, person: Names) -> Bool {
   ending = @names.last() else return false
   if ending == name { return false }
   any at in 0..ending.words.size {
-    Written { ..name, words: name.words + ending.words[at..] }.fits(person)
+    Written { ..name, words: copy name.words + ending.words[at..] }.fits(person)
   }
 }
 

@@ -33,6 +33,10 @@ pub spec fn is_at(person: Person, address: Address, day: Day) -> Bool {
 pub fn Envelope.outcome(self, day: Day) -> Outcome {
   spec are_all_home = every person in @people { is_home(person, day) }
 
+  claim if result is :forwarded(address) {
+    any person in @people { person.itinerary.address_on(day) == address }
+  }
+
   // Without an answer, it goes where all of its people are, and is unsettled if they're apart.
   claim if @answer is none {
     match result {

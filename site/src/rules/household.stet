@@ -1,0 +1,127 @@
+// Everything that the customer has told us, and the sample envelopes that follow from it.
+import json { Json }
+import ./address { Address }
+import ./addressee { Addressee }
+import ./envelope { Answer, Envelope }
+import ./person { Person, PersonId }
+import ./samples { Sample }
+import ./spelling
+
+// What the customer was looking at when they answered. If any of it changes, as when a second
+// J. Ng is listed, the old answer no longer applies and they're asked again.
+pub data Question {
+  line_key: Text,
+  leaving: List<PersonId>,
+  staying: List<PersonId>,
+  has_stranger: Bool,
+}
+
+pub fn question_about(letter: Envelope) -> Question {
+  claim every person in letter.people {
+    if person.is_leaving() { result.leaving.has(person.id) } else { result.staying.has(person.id) }
+  }
+
+  Question {
+    line_key: spelling.key(letter.line),
+    leaving: letter.people.filter(it => it.is_leaving()).map(it => it.id),
+    staying: letter.people.filter(it => not it.is_leaving()).map(it => it.id),
+    has_stranger: letter.has_stranger,
+  }
+}
+
+pub data Choice { question: Question, answer: Answer }
+
+pub type Household {
+  pub home: Address = Address {},
+  pub readonly people: List<Person> = [],
+  pub readonly own_lines: List<Text> = [],
+  pub readonly choices: List<Choice> = [],
+  next_id: Int = 0,
+}
+  // No id is used twice, so that a newcomer can't inherit an answer that was about someone else.
+  claim every person in @people { Int(person.id) < @next_id }
+  // allow(slow-guard): A household has only a few people, each of them typed by hand.
+  claim every later in 0..@people.size {
+    every earlier in 0..later { @people[earlier].id != @people[later].id }
+  }
+
+pub Household is Json
+
+pub fn Household.new() -> Household { Household {} }
+
+// The person is given a new id.
+pub fn Household.add_person(edit self, person: Person) {
+  @people.push(Person { ..person, id: PersonId(@next_id) })
+  @next_id += 1
+}
+
+pub fn Household.update_person(edit self, person: Person) {
+  at = @people.find_where(it => it.id == person.id) else return
+  @people[at] = person
+}
+
+pub fn Household.remove_person(edit self, id: PersonId) {
+  at = @people.find_where(it => it.id == id) else return
+  _ = @people.remove(at)
+}
+
+pub fn Household.add_line(edit self, line: Str) {
+  @remove_line(line)
+  @own_lines.push(spelling.tidy(line))
+}
+
+pub fn Household.remove_line(edit self, line: Str) {
+  @own_lines.retain(own => spelling.key(own) != spelling.key(line))
+}
+
+// An answer of none takes the choice back.
+pub fn Household.choose(edit self, question: Question, answer: Answer?) {
+  @choices.retain(choice => choice.question.line_key != question.line_key)
+  if answer is some(given) { @choices.push(Choice { question, answer: given }) }
+}
+
+pub fn Household.envelopes(self) -> List<Envelope> {
+  claim every letter in result {
+    any sample: Sample { letter == @envelope_for(sample) }
+  }
+
+  samples.generate(@people, @own_lines).map(sample => @envelope_for(sample))
+}
+
+// `made_for` covers someone whose name would be misread, such as a person called Or.
+pub fn could_mean(sample: Sample, person: Person) -> Bool {
+  reading = Addressee(sample.line)
+  sample.made_for.has(person.id)
+    or reading.is_business_of(person.names)
+    or reading.has_name_of(person.names)
+}
+
+pub fn Household.envelope_for(self, sample: Sample) -> Envelope {
+  claim result.line == sample.line
+  claim every person in @people {
+    if could_mean(sample, person) { result.people.has(person) }
+  }
+
+  claim every person in result.people { @people.has(person) and could_mean(sample, person) }
+  claim if result.answer is some(given) {
+    any choice in @choices {
+      choice.question == question_about(result) and choice.answer == given
+    }
+  }
+
+  letter = Envelope {
+    line: sample.line,
+    kind: sample.kind,
+    people: @people.filter(person => could_mean(sample, person)),
+    has_stranger: sample.made_for.is_empty() and @names_a_stranger(sample.line),
+  }
+
+  question = question_about(letter)
+  Envelope { ..letter, answer: @choices.first_where(it => it.question == question)?.answer }
+}
+
+fn Household.names_a_stranger(self, line: Str) -> Bool {
+  reading = Addressee(line)
+  names = @people.map(person => person.names)
+  reading.has_stranger(names) and not names.any(it => reading.is_business_of(it))
+}

@@ -1,0 +1,57 @@
+import ./fixtures { college, day, harbor, james, julia, maya }
+
+const home = Address { street: "14 Alder Lane", town: "Keene" }
+
+fn typed(address: Address, first: Str, last: Str = "") -> MoveDraft {
+  MoveDraft { address, first: Date.parse(first), last: Date.parse(last) }
+}
+
+fn mistake_in(moves: [MoveDraft], names: Names = james.names) -> Mistake? {
+  _ = Draft { names, is_leaving: true, moves }.to_person(home) catch mistake { return mistake }
+  none
+}
+
+test "opening a person's form and saving it changes nothing" {
+  person = each(james, julia, maya)
+  expect Draft.from(person).to_person(home) == person
+}
+
+test "someone who is staying has no moves, whatever was typed" {
+  expect not Draft { ..Draft.from(julia), is_leaving: false }.to_person(home).is_leaving()
+}
+
+test "each mistake in a move is named" {
+  expect mistake_in([typed(Address { street: "8 Harbor Row" }, "2027-03-01")]) == :no_address(0)
+  expect mistake_in([typed(Address { ..home, town: "KEENE" }, "2027-03-01")]) == :old_address(0)
+  expect mistake_in([typed(harbor, "")]) == :no_start(0)
+  expect mistake_in([typed(harbor, "0027-03-01")]) == :short_year(0)
+  expect mistake_in([typed(harbor, "2027-03-01", "2027-02-28")]) == :ends_too_soon(0)
+  expect mistake_in([typed(harbor, "2027-03-01", "2027-03-01")]) is none
+}
+
+test "an overlap names both moves and the first day that they share" {
+  moves = [
+    typed(harbor, "2027-01-01", "2027-01-31"),
+    typed(college, "2027-05-01"),
+    typed(harbor, "2027-02-01", "2027-06-01"),
+  ]
+  expect mistake_in(moves) == :overlap(1, 2, day("2027-05-01"))
+}
+
+test "a name has to have something in it" {
+  expect mistake_in([], names: Names { first: " ", last: "Ng" }) == :no_name
+  expect mistake_in([], names: Names { ..james.names, former_lasts: ["-"] }) == :not_a_name("-")
+  expect mistake_in([], names: Names { ..james.names, businesses: ["Inc."] }) == :not_a_name("Inc.")
+}
+
+test "a whole name is cut down to the half that was asked for" {
+  names = Names {
+    ..julia.names,
+    other_firsts: ["Jules Okafor", "Julie Ann"],
+    former_lasts: ["julia  Brandt", "van Dam"],
+  }
+
+  saved = Draft { names, is_leaving: false }.to_person(home).names
+  expect saved.other_firsts == ["Jules", "Julie Ann"]
+  expect saved.former_lasts == ["Brandt", "van Dam"]
+}

@@ -44,3 +44,5 @@ pub fn Itinerary.address_on(self, day: Day) -> Address? {
   move = try @moves.first_where(it => it.period.has(day))
   move.address
 }
+
+pub fn Itinerary.in_order(self) -> List<Move> { @moves.sorted_by(move => move.period.first) }

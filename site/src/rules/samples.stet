@@ -6,7 +6,7 @@ pub table Kind | label: Str {
   full         | "Full name"
   initials     | "Initials"
   title        | "Title"
-  former       | "Former or other name"
+  former       | "Other name"
   business     | "Business"
   joint        | "Joint name"
   family       | "Family"

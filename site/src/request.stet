@@ -1,0 +1,23 @@
+// The page's state: the request that's being filled in.
+import locale
+import storage
+import ./rules/days { Day }
+import ./rules/example
+import ./rules/household { Household }
+import ./rules/person { Person, PersonId }
+
+// The computer may be a shared one at the counter, so the request goes when the tab is closed.
+live saved = storage.slot("request", Household(), area: :session)
+
+pub live family = @saved.value
+pub live is_blank = @family.people.is_empty() and @family.home == Household().home
+
+pub var today: Day = locale.local_date(Clock.now())?.day_number() else panic("today has a date")
+
+pub fn set_street(street: Str) { @saved.change(it => it.home.street = street) }
+pub fn set_town(town: Str) { @saved.change(it => it.home.town = town) }
+
+pub fn remove_person(id: PersonId) { @saved.change(it => it.remove_person(id)) }
+
+pub fn load_example() { @saved.set(example.okafors(@today)) }
+pub fn erase() { @saved.set(Household()) }

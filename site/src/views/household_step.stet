@@ -1,0 +1,107 @@
+import avatar { Avatar }
+import icons { Icon }
+import widgets/dialog
+import ../request
+import ../rules/person { Person }
+import ./wording
+
+pub view HouseholdStep() {
+  <section class="card home">
+    <hgroup>
+      <h2>"Old address"</h2>
+      <p>"Where everyone's mail comes now."</p>
+    </hgroup>
+    <label>
+      "Street"
+      <input
+        autocomplete="off"
+        value={request.family.home.street}
+        on.input={request.set_street(value)}
+      />
+    </label>
+    <label>
+      "Town and postal code"
+      <input
+        autocomplete="off"
+        value={request.family.home.town}
+        on.input={request.set_town(value)}
+      />
+    </label>
+  </section>
+  <div class="sides">
+    <Side is_leaving={true}/>
+    <Side is_leaving={false}/>
+  </div>
+}
+
+view Side(is_leaving: Bool) {
+  live people = request.family.people.filter(person => person.is_leaving() == is_leaving)
+
+  <section class="stack" class.leaving={is_leaving} class.staying={not is_leaving} tabindex="-1">
+    <h2>
+      if is_leaving {
+        <Icon name={icons.truck}/>
+        "Who is leaving"
+      } else {
+        <Icon name={icons.house}/>
+        "Who is staying"
+      }
+    </h2>
+    for person in @people { <PersonCard person={person}/> }
+    if @people.is_empty() {
+      <p class="muted">
+        if is_leaving {
+          "Add each person who is moving out, for good or for a while."
+        } else {
+          "Add everyone who stays, children too. The form can only protect the names it knows."
+        }
+      </p>
+    }
+  </section>
+}
+
+view PersonCard(person: Person) {
+  action remove() {
+    skip if running
+
+    (id, question) = (person.id, "Remove {person.names.full()}?")
+    detail = "The form will no longer check envelopes against their names."
+    if await dialog.confirm(question, detail, accept: "Remove", is_destructive: true) {
+      request.remove_person(id)
+    }
+  }
+
+  name = person.names.full()
+
+  <article class="card person">
+    <header>
+      <Avatar name={name} aria-hidden="true"/>
+      <h3>{name}</h3>
+      if person.is_child { <span class="badge">"Under 18"</span> }
+      <div class="tools">
+        <button class="ghost icon" aria-label="Remove {name}" on.click={remove()}>
+          <Icon name={icons.trash_2}/>
+        </button>
+      </div>
+    </header>
+    <dl>
+      <Fact label="Titles" values={person.names.titles.map(title => "{title.label}")}/>
+      <Fact label="Also called" values={person.names.other_firsts}/>
+      <Fact label="Formerly" values={person.names.former_lasts}/>
+      <Fact label="Business" values={person.names.businesses}/>
+    </dl>
+    for move in person.itinerary.in_order() key move.period.first {
+      <p class="move">
+        <strong>{move.address.line()}</strong>
+        <span>{wording.dates(move.period)}</span>
+      </p>
+    }
+  </article>
+}
+
+view Fact(label: Str, values: [Text]) {
+  if not values.is_empty() {
+    <dt>{label}</dt>
+    <dd>{values.join(", ")}</dd>
+  }
+}

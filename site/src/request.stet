@@ -17,6 +17,8 @@ pub var today: Day = locale.local_date(Clock.now())?.day_number() else panic("to
 pub fn set_street(street: Str) { @saved.change(it => it.home.street = street) }
 pub fn set_town(town: Str) { @saved.change(it => it.home.town = town) }
 
+pub fn add_person(person: Person) { @saved.change(it => it.add_person(person)) }
+pub fn update_person(person: Person) { @saved.change(it => it.update_person(person)) }
 pub fn remove_person(id: PersonId) { @saved.change(it => it.remove_person(id)) }
 
 pub fn load_example() { @saved.set(example.okafors(@today)) }

@@ -59,6 +59,11 @@ pub fn Draft.to_person(self, home: Address) -> Person {
   Person { id: @id else PersonId(0), names, is_child: @is_child, itinerary }
 }
 
+pub fn Draft.mistake(self, home: Address) -> Mistake? {
+  _ = @to_person(home) catch mistake { return mistake }
+  none
+}
+
 fn checked_names(typed: Names) -> Names {
   if not spelling.has_words(typed.first) or not spelling.has_words(typed.last) {
     fail Mistake.no_name

@@ -7,8 +7,7 @@ fn typed(address: Address, first: Str, last: Str = "") -> MoveDraft {
 }
 
 fn mistake_in(moves: [MoveDraft], names: Names = james.names) -> Mistake? {
-  _ = Draft { names, is_leaving: true, moves }.to_person(home) catch mistake { return mistake }
-  none
+  Draft { names, is_leaving: true, moves }.mistake(home)
 }
 
 test "opening a person's form and saving it changes nothing" {

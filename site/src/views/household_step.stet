@@ -2,10 +2,14 @@ import avatar { Avatar }
 import icons { Icon }
 import widgets/dialog
 import ../request
+import ../rules/draft { Draft }
 import ../rules/person { Person }
+import ./person_form { PersonForm }
 import ./wording
 
 pub view HouseholdStep() {
+  var editing: Draft? = none
+
   <section class="card home">
     <hgroup>
       <h2>"Old address"</h2>
@@ -29,12 +33,13 @@ pub view HouseholdStep() {
     </label>
   </section>
   <div class="sides">
-    <Side is_leaving={true}/>
-    <Side is_leaving={false}/>
+    <Side is_leaving={true} on.open={@editing = value}/>
+    <Side is_leaving={false} on.open={@editing = value}/>
   </div>
+  if @editing is some(start) { <PersonForm start={start} on.close={@editing = none}/> }
 }
 
-view Side(is_leaving: Bool) {
+view Side(is_leaving: Bool, on.open: Draft) {
   live people = request.family.people.filter(person => person.is_leaving() == is_leaving)
 
   <section class="stack" class.leaving={is_leaving} class.staying={not is_leaving} tabindex="-1">
@@ -47,7 +52,9 @@ view Side(is_leaving: Bool) {
         "Who is staying"
       }
     </h2>
-    for person in @people { <PersonCard person={person}/> }
+    for person in @people {
+      <PersonCard person={person} on.open={on.open(Draft.from(person))}/>
+    }
     if @people.is_empty() {
       <p class="muted">
         if is_leaving {
@@ -57,10 +64,14 @@ view Side(is_leaving: Bool) {
         }
       </p>
     }
+    <button class="add" on.click={on.open(Draft { is_leaving })}>
+      <Icon name={icons.plus}/>
+      if is_leaving { "Add someone leaving" } else { "Add someone staying" }
+    </button>
   </section>
 }
 
-view PersonCard(person: Person) {
+view PersonCard(person: Person, on.open) {
   action remove() {
     skip if running
 
@@ -79,6 +90,9 @@ view PersonCard(person: Person) {
       <h3>{name}</h3>
       if person.is_child { <span class="badge">"Under 18"</span> }
       <div class="tools">
+        <button class="ghost icon" aria-label="Edit {name}" on.click={on.open()}>
+          <Icon name={icons.pencil}/>
+        </button>
         <button class="ghost icon" aria-label="Remove {name}" on.click={remove()}>
           <Icon name={icons.trash_2}/>
         </button>

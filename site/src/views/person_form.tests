@@ -1,0 +1,92 @@
+import test_tabs { BrowserTab, css, open_tab, role }
+import ../browsing { open_with }
+import ../rules/fixtures { james, julia, maya }
+
+with test_tabs
+
+fn type_name(tab: BrowserTab, first: Str, last: Str) {
+  tab.type("First name", first)
+  tab.type("Last name", last)
+}
+
+test "someone leaving is added with all their names, even one that's still being typed" {
+  tab = open_tab("/")
+  tab.click("Add someone leaving")
+  type_name(tab, " Ana ", "Silva")
+  tab.type("Suffix", "Jr.")
+  tab.click("Dr.")
+  tab.click("Ms.")
+  tab.type("Former last names", "Reis")
+  tab.press("enter")
+  tab.type("New street", "5 Quay Street")
+  tab.type("New town and postal code", "Bath")
+  tab.type("First day", "2027-04-01")
+  tab.type("Business names", "Tidal Press")
+  tab.click("Save")
+  expect tab.texts(css(".leaving h3")) == ["Ana Silva Jr."]
+  expect tab.texts(css(".leaving dd")) == ["Ms., Dr.", "Reis", "Tidal Press"]
+  expect tab.texts(css(".move > *")) == ["5 Quay Street, Bath", "From Apr 1, 2027"]
+}
+
+test "a half-filled form is refused, and says what's missing until it's mended" {
+  tab = open_tab("/")
+  tab.click("Add someone leaving")
+  tab.click("Save")
+  expect tab.texts(css("form .alert")) == ["Give a first name and a last name."]
+  type_name(tab, "Ana", "Silva")
+  expect tab.texts(css("form .alert")) == ["New address 1 needs a street and a town."]
+  tab.click("Staying")
+  expect tab.count(css("form .alert")) == 0
+  tab.click("Save")
+  expect tab.texts(css(".staying h3")) == ["Ana Silva"]
+}
+
+test "two addresses on one date are refused" {
+  tab = open_with([maya])
+  tab.click("Edit Maya Okafor")
+  tab.click("Add a later address")
+  first_day = css(".move-fields + .move-fields [name=first]")
+  expect tab.value(first_day) == "2027-06-01"
+  tab.type(css(".move-fields + .move-fields [name=street]"), "5 Quay Street")
+  tab.type(css(".move-fields + .move-fields [name=town]"), "Bath")
+  tab.type(first_day, "2027-05-31")
+  tab.click("Save")
+  expect tab.has_text(css("form .alert"), "New addresses 1 and 2 both cover May 31, 2027.")
+  tab.type(first_day, "2027-06-01")
+  tab.click("Save")
+  expect tab.texts(css(".move span")) == ["Feb 1, 2027 through May 31, 2027", "From Jun 1, 2027"]
+}
+
+test "removing the first address leaves the second" {
+  tab = open_with([maya])
+  tab.click("Edit Maya Okafor")
+  tab.click("Add a later address")
+  tab.click("Remove new address 1")
+  expect tab.value("New street") == "" and tab.value("First day") == "2027-06-01"
+  expect tab.count(role(:button, "Remove new address 1")) == 0
+}
+
+test "a companion's address and dates can be copied" {
+  tab = open_with([julia])
+  tab.click("Add someone leaving")
+  type_name(tab, "Ada", "Okafor")
+  tab.click("Moving with Julia Anne Okafor")
+  tab.click("Save")
+  expect tab.texts(css(".move span")) == ["From Mar 1, 2027", "From Mar 1, 2027"]
+}
+
+test "Escape asks before it throws typing away, and only then" {
+  tab = open_with([james])
+  tab.click("Edit James Okafor")
+  tab.press("escape")
+  expect tab.count(css("form")) == 0
+
+  tab.click("Edit James Okafor")
+  tab.type("First name", "Jim")
+  tab.press("escape")
+  tab.click("Keep editing")
+  expect tab.value("First name") == "Jim"
+  tab.click("Cancel")
+  tab.click("Discard")
+  expect tab.texts(css(".person h3")) == ["James Okafor"]
+}

@@ -32,3 +32,13 @@ h3 { font-size: 1.05rem; }
 
 /* Grids and their gaps do all the spacing. */
 h2, h3, p, dl, ul, fieldset { margin: 0; }
+
+/* A place has the same color wherever it's shown. */
+.place-home { --place: #6b665c; }
+.place-unsettled { --place: var(--post-red); }
+.place-0 { --place: #2a5caa; }
+.place-1 { --place: #1f7356; }
+.place-2 { --place: #7447a3; }
+.place-3 { --place: #9a5a0c; }
+.place-4 { --place: #11707f; }
+.place-5 { --place: #a03672; }

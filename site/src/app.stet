@@ -1,7 +1,7 @@
 import icons { Icon }
 import widgets/dialog
 import ./request
-import ./views/household_step { HouseholdStep }
+import ./views/steps { Steps }
 import ./views/welcome { Welcome }
 
 claim before request.erase() { dialog.confirm returned true }
@@ -41,7 +41,7 @@ view Page() {
     </header>
     <main>
       if request.family.people.is_empty() { <Welcome on.example={try_example()}/> }
-      <HouseholdStep/>
+      <Steps/>
     </main>
     <footer class="muted">
       "Nothing is sent anywhere. What you type is kept only in this tab."

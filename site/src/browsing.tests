@@ -1,6 +1,6 @@
 // Steps that the page tests share.
 import json
-import test_tabs { BrowserTab, open_tab }
+import test_tabs { BrowserTab, css, open_tab }
 import ./rules/fixtures { household_of }
 import ./rules/person { Person }
 
@@ -10,4 +10,9 @@ pub fn open_with(people: [Person]) -> BrowserTab {
   tab.store(:session, "request", json.encode(household_of(people)))
   tab.reload()
   tab
+}
+
+// Pigeonholes are counted from 1.
+pub fn in_hole(tab: BrowserTab, number: Int) -> List<Text> {
+  tab.texts(css(".hole:nth-child({number}) .addressee"))
 }

@@ -1,18 +1,30 @@
 // The page's state: the request that's being filled in.
 import locale
 import storage
+import ./rules/address { Address }
 import ./rules/days { Day }
 import ./rules/example
 import ./rules/household { Household }
 import ./rules/person { Person, PersonId }
+import ./rules/pigeonholes
+
+// style.css has this many colors for places.
+const color_count = 6
 
 // The computer may be a shared one at the counter, so the request goes when the tab is closed.
 live saved = storage.slot("request", Household(), area: :session)
 
 pub live family = @saved.value
 pub live is_blank = @family.people.is_empty() and @family.home == Household().home
+pub live letters = @family.envelopes()
+pub live destinations = pigeonholes.destinations(@family.people)
 
 pub var today: Day = locale.local_date(Clock.now())?.day_number() else panic("today has a date")
+
+pub fn color_of(address: Address) -> Int {
+  position = @destinations.find_where(it => it.key() == address.key()) else 0
+  position % color_count
+}
 
 pub fn set_street(street: Str) { @saved.change(it => it.home.street = street) }
 pub fn set_town(town: Str) { @saved.change(it => it.home.town = town) }

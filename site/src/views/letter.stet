@@ -4,8 +4,8 @@ import ../rules/envelope { Outcome }
 import ../rules/samples { Kind }
 
 // A picture of an envelope, marked as the post office would mark it. It's sized by its font.
-pub view Letter(line: Str, kind: Kind, home: Address, outcome: Outcome) {
-  <span class="letter kind-{kind.name}">
+pub view Letter(line: Str, kind: Kind, home: Address, outcome: Outcome, is_stacked: Bool = false) {
+  <span class="letter kind-{kind.name}" class.stacked={is_stacked}>
     <span class="kind">{kind.label}</span>
     <span class="stamp" aria-hidden="true"><StampPicture kind={kind}/></span>
     <span class="addressee">{line}</span>

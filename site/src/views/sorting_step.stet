@@ -1,0 +1,65 @@
+import locale
+import time { Date }
+import ../request
+import ../rules/days { Day }
+import ../rules/pigeonholes { Pigeonhole }
+import ./letter { Letter }
+
+// The page opens on the day when the last of the leavers sets out, unless that has passed.
+fn opening_day() -> Day {
+  departures = request.family.people.filter_map(it => it.itinerary.in_order().first()?.period.first)
+  max(departures.max() else request.today, request.today)
+}
+
+pub view SortingStep() {
+  var picked: Date? = Date.from_day_number(opening_day())
+
+  live day = @picked?.day_number() else opening_day()
+  live holes = pigeonholes.sort(request.letters, request.destinations, @day)
+
+  <div class="card stack">
+    <header class="day">
+      <hgroup>
+        <h2>"The mail on {locale.date(Date.from_day_number(@day), :full)}"</h2>
+        <p>"Pick a day to see where {request.letters.size} sample envelopes would go."</p>
+      </hgroup>
+      <input type="date" aria-label="Day to test" value={edit @picked}/>
+    </header>
+  </div>
+  <div class="frame">
+    for at, hole in @holes key at { <Hole hole={hole}/> }
+  </div>
+}
+
+view Hole(hole: Pigeonhole) {
+  <section class="hole">
+    <header>
+      match hole.outcome {
+        :stays => <h3 class="place-home"><small>"Stays at"</small>" the old address"</h3>
+        :unsettled => <h3 class="place-unsettled">
+          <small>"Not forwarded"</small>" until you choose"
+        </h3>
+        :forwarded(address) => {
+          <h3 class="place-{request.color_of(address)}">
+            <small>"Forwarded to"</small>" {address.street}"
+          </h3>
+        }
+      }
+      <span class="count">{hole.letters.size}</span>
+    </header>
+    <ul>
+      for letter in hole.letters {
+        <li>
+          <Letter
+            line={letter.line}
+            kind={letter.kind}
+            home={request.family.home}
+            outcome={hole.outcome}
+            is_stacked={true}
+          />
+        </li>
+      }
+    </ul>
+    if hole.letters.is_empty() { <p>"Nothing on this day"</p> }
+  </section>
+}

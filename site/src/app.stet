@@ -1,5 +1,6 @@
 import icons { Icon }
 import widgets/dialog
+import widgets/tooltips
 import ./request
 import ./views/steps { Steps }
 import ./views/welcome { Welcome }
@@ -48,4 +49,5 @@ view Page() {
     </footer>
   </div>
   <dialog.ConfirmDialog/>
+  <tooltips.Tooltips/>
 }

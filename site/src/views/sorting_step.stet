@@ -1,9 +1,12 @@
+import icons { Icon }
 import locale
 import time { Date }
 import ../request
 import ../rules/days { Day }
 import ../rules/pigeonholes { Pigeonhole }
+import ../rules/scale
 import ./letter { Letter }
+import ./timeline { Timeline }
 
 // The page opens on the day when the last of the leavers sets out, unless that has passed.
 fn opening_day() -> Day {
@@ -16,15 +19,43 @@ pub view SortingStep() {
 
   live day = @picked?.day_number() else opening_day()
   live holes = pigeonholes.sort(request.letters, request.destinations, @day)
+  live changes = scale.changes(request.family.people)
+  live previous = @changes.last_where(change => change < @day)
+  live next = @changes.first_where(change => change > @day)
+
+  fn pick(wanted: Day?) { @picked = wanted.map(number => Date.from_day_number(number)) }
 
   <div class="card stack">
     <header class="day">
       <hgroup>
         <h2>"The mail on {locale.date(Date.from_day_number(@day), :full)}"</h2>
-        <p>"Pick a day to see where {request.letters.size} sample envelopes would go."</p>
+        <p>
+          "Drag along the timeline to see where {request.letters.size} sample envelopes would go."
+        </p>
       </hgroup>
-      <input type="date" aria-label="Day to test" value={edit @picked}/>
+      <div class="row">
+        <button
+          class="icon"
+          aria-label="Previous change"
+          data-tip="Previous change"
+          disabled={@previous is none}
+          on.click={pick(@previous)}
+        >
+          <Icon name={icons.chevron_first}/>
+        </button>
+        <input type="date" aria-label="Day to test" value={edit @picked}/>
+        <button
+          class="icon"
+          aria-label="Next change"
+          data-tip="Next change"
+          disabled={@next is none}
+          on.click={pick(@next)}
+        >
+          <Icon name={icons.chevron_last}/>
+        </button>
+      </div>
     </header>
+    <Timeline day={@day} on.pick={pick(value)}/>
   </div>
   <div class="frame">
     for at, hole in @holes key at { <Hole hole={hole}/> }

@@ -16,3 +16,7 @@ pub fn open_with(people: [Person]) -> BrowserTab {
 pub fn in_hole(tab: BrowserTab, number: Int) -> List<Text> {
   tab.texts(css(".hole:nth-child({number}) .addressee"))
 }
+
+pub fn choose(tab: BrowserTab, line: Str, option: Str) {
+  tab.click(css("[aria-label='Where {line} goes'] strong", text: option))
+}

@@ -3,10 +3,12 @@ import locale
 import storage
 import ./rules/address { Address }
 import ./rules/days { Day }
+import ./rules/envelope { Answer, Envelope }
 import ./rules/example
 import ./rules/household { Household }
 import ./rules/person { Person, PersonId }
 import ./rules/pigeonholes
+import ./rules/schedule
 
 // style.css has this many colors for places.
 const color_count = 6
@@ -17,6 +19,7 @@ live saved = storage.slot("request", Household(), area: :session)
 pub live family = @saved.value
 pub live is_blank = @family.people.is_empty() and @family.home == Household().home
 pub live letters = @family.envelopes()
+pub live unsettled = @letters.filter(letter => schedule.needs_answer(letter))
 pub live destinations = pigeonholes.destinations(@family.people)
 
 pub var today: Day = locale.local_date(Clock.now())?.day_number() else panic("today has a date")
@@ -35,3 +38,14 @@ pub fn remove_person(id: PersonId) { @saved.change(it => it.remove_person(id)) }
 
 pub fn load_example() { @saved.set(example.okafors(@today)) }
 pub fn erase() { @saved.set(Household()) }
+
+pub fn choose(letter: Envelope, answer: Answer?) {
+  @saved.change(it => it.choose(household.question_about(letter), answer))
+}
+
+pub fn keep_the_rest() {
+  questions = @unsettled.map(letter => household.question_about(letter))
+  @saved.change(it => {
+    for question in questions { it.choose(question, :keep) }
+  })
+}

@@ -53,6 +53,9 @@ pub fn needs_answer(letter: Envelope) -> Bool {
   stages(letter).any(stage => stage.outcome == :unsettled)
 }
 
+// A name is doubtful whether or not the customer has settled it yet.
+pub fn is_doubtful(letter: Envelope) -> Bool { letter.answer is not none or needs_answer(letter) }
+
 spec fn are_in_order(list: [Stage]) -> Bool {
   every later in 0..list.size {
     every earlier in 0..later { list[earlier].period.last < list[later].period.first }

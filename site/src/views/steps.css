@@ -24,5 +24,6 @@
 .onward { justify-self: end; min-height: 2.75rem; padding-inline: 1.25rem; font-size: 1rem; }
 
 @media (width < 40rem) {
-  .steps :global([role="tab"]) { flex-direction: column; gap: 0.2rem; font-size: 0.85rem; }
+  .steps :global([role="tab"]) { flex-direction: column; gap: 0.2rem; font-size: 0.85rem; position: relative; }
+  .badge { position: absolute; inset: 0.4rem auto auto calc(50% + 0.9rem); }
 }

@@ -1,12 +1,14 @@
 import icons { Icon }
 import widgets/tabs
 import ../request
+import ./choices_step { ChoicesStep }
 import ./household_step { HouseholdStep }
 import ./sorting_step { SortingStep }
 
 table Step  | label: Str  | invitation: Str {
   household | "Household" | "List the household"
   sorting   | "Envelopes" | "Test it on sample envelopes"
+  choices   | "Choices"   | "Settle the doubtful names"
 }
 
 pub view Steps() {
@@ -40,6 +42,9 @@ pub view Steps() {
       view label(item) {
         <span class="step-number" aria-hidden="true">{Int(item) + 1}</span>
         {item.label}
+        if item == :choices and not request.unsettled.is_empty() {
+          <span class="badge danger" aria-hidden="true">{request.unsettled.size}</span>
+        }
       }
     </tabs.Tabs>
   </div>
@@ -47,6 +52,7 @@ pub view Steps() {
     match @step {
       :household => <HouseholdStep/>
       :sorting => <SortingStep/>
+      :choices => <ChoicesStep/>
     }
     if @has_people and Step.all.get(Int(@step) + 1) is some(next) {
       <button class="primary onward" on.click={go_to(next)}>

@@ -2,6 +2,7 @@
 import locale
 import time { Date }
 import ../rules/days { Day, Period }
+import ../rules/envelope { Envelope }
 
 pub fn date(day: Day) -> Text { locale.date(Date.from_day_number(day)) }
 
@@ -12,4 +13,16 @@ pub fn dates(period: Period) -> Text {
     (false, true) => "From {date(period.first)}"
     (false, false) => "{date(period.first)} through {date(period.last)}"
   }
+}
+
+// Says who an envelope could be for.
+pub fn meaning(letter: Envelope) -> Text {
+  var who = letter.people.map(person => {
+    "{person.names.full()} ({if person.is_leaving() { "leaving" } else { "staying" }})"
+  })
+
+  if who.is_empty() { return "It doesn't fit anyone on the form." }
+  if letter.has_stranger { who.push("someone who isn't listed") }
+  if who is [only] { return "It fits only {only}." }
+  "It could be for {locale.list(who, :disjunction)}."
 }

@@ -9,6 +9,7 @@ import ./rules/household { Household }
 import ./rules/person { Person, PersonId }
 import ./rules/pigeonholes
 import ./rules/schedule
+import ./rules/spelling
 
 // style.css has this many colors for places.
 const color_count = 6
@@ -24,6 +25,10 @@ pub live destinations = pigeonholes.destinations(@family.people)
 
 pub var today: Day = locale.local_date(Clock.now())?.day_number() else panic("today has a date")
 
+pub fn find_letter(line: Str) -> Envelope? {
+  @letters.first_where(letter => spelling.key(letter.line) == spelling.key(line))
+}
+
 pub fn color_of(address: Address) -> Int {
   position = @destinations.find_where(it => it.key() == address.key()) else 0
   position % color_count
@@ -35,6 +40,9 @@ pub fn set_town(town: Str) { @saved.change(it => it.home.town = town) }
 pub fn add_person(person: Person) { @saved.change(it => it.add_person(person)) }
 pub fn update_person(person: Person) { @saved.change(it => it.update_person(person)) }
 pub fn remove_person(id: PersonId) { @saved.change(it => it.remove_person(id)) }
+
+pub fn add_line(line: Str) { @saved.change(it => it.add_line(line)) }
+pub fn remove_line(line: Str) { @saved.change(it => it.remove_line(line)) }
 
 pub fn load_example() { @saved.set(example.okafors(@today)) }
 pub fn erase() { @saved.set(Household()) }

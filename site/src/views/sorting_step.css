@@ -29,12 +29,19 @@ h3 small { display: block; color: inherit; font-size: 0.7rem; letter-spacing: 0.
 .count { position: absolute; inset: 0 0.75rem 0 auto; align-content: center; font-size: 1.5rem; font-weight: 600; }
 
 ul { max-width: 19rem; margin-inline: auto; padding: 0; font-size: 14px; list-style: none; }
-li { position: relative; }
+li { position: relative; margin: 0; }
 li:nth-child(3n) { rotate: 0.6deg; }
 li:nth-child(3n + 1) { rotate: -0.5deg; }
 
 /* Each envelope covers all of the one behind it but its name. */
-li:not(:last-child) { margin-bottom: -5.6em; }
+li:not(:last-child) :global(.letter) { margin-bottom: -5.6em; }
+li button { display: grid; grid-template-columns: minmax(0, 1fr); width: 100%; min-height: 0; padding: 0; }
+li button:is(:hover, :focus-visible) :global(.letter) { translate: 0 -0.3em; }
+li :global(.letter) { pointer-events: none; transition: translate 0.15s; }
+
+.own-line { display: flex; flex-flow: row wrap; gap: 0.6rem 1rem; align-items: center; max-width: none; padding: 1rem 1.25rem; }
+.own-line label { font-weight: 600; }
+.own-line input { flex: 1 1 10rem; width: auto; }
 
 @media (prefers-reduced-motion: no-preference) {
   li { animation: drop-in 0.3s ease-out; }

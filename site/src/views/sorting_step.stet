@@ -5,7 +5,9 @@ import ../request
 import ../rules/days { Day }
 import ../rules/pigeonholes { Pigeonhole }
 import ../rules/scale
+import ../rules/spelling
 import ./letter { Letter }
+import ./letter_details { LetterDetails }
 import ./timeline { Timeline }
 
 // The page opens on the day when the last of the leavers sets out, unless that has passed.
@@ -16,6 +18,7 @@ fn opening_day() -> Day {
 
 pub view SortingStep() {
   var picked: Date? = Date.from_day_number(opening_day())
+  var opened: Text? = none
 
   live day = @picked?.day_number() else opening_day()
   live holes = pigeonholes.sort(request.letters, request.destinations, @day)
@@ -30,7 +33,8 @@ pub view SortingStep() {
       <hgroup>
         <h2>"The mail on {locale.date(Date.from_day_number(@day), :full)}"</h2>
         <p>
-          "Drag along the timeline to see where {request.letters.size} sample envelopes would go."
+          "Drag along the timeline to see where {request.letters.size} sample envelopes would go. "
+          "Open one to see why."
         </p>
       </hgroup>
       <div class="row">
@@ -58,11 +62,37 @@ pub view SortingStep() {
     <Timeline day={@day} on.pick={pick(value)}/>
   </div>
   <div class="frame">
-    for at, hole in @holes key at { <Hole hole={hole}/> }
+    for at, hole in @holes key at { <Hole hole={hole} on.open={@opened = value}/> }
   </div>
+  <OwnLineForm on.open={@opened = value}/>
+  if @opened is some(line) and request.find_letter(line) is some(found) {
+    <LetterDetails letter={found} day={@day} on.close={@opened = none}/>
+  }
 }
 
-view Hole(hole: Pigeonhole) {
+view OwnLineForm(on.open: Text) {
+  var typed = ""
+
+  fn submit() {
+    if not spelling.has_words(@typed) { return }
+    if request.find_letter(@typed) is none { request.add_line(@typed) }
+    on.open(@typed)
+    @typed = ""
+  }
+
+  <form class="card own-line" on.submit={submit()}>
+    <label for="own-line">"Try a name from your real mail"</label>
+    <input
+      id="own-line"
+      autocomplete="off"
+      placeholder="Type it as it's printed"
+      value={edit @typed}
+    />
+    <button disabled={not spelling.has_words(@typed)}>"Test it"</button>
+  </form>
+}
+
+view Hole(hole: Pigeonhole, on.open: Text) {
   <section class="hole">
     <header>
       match hole.outcome {
@@ -81,13 +111,15 @@ view Hole(hole: Pigeonhole) {
     <ul>
       for letter in hole.letters {
         <li>
-          <Letter
-            line={letter.line}
-            kind={letter.kind}
-            home={request.family.home}
-            outcome={hole.outcome}
-            is_stacked={true}
-          />
+          <button class="plain" aria-label="Open {letter.line}" on.click={on.open(letter.line)}>
+            <Letter
+              line={letter.line}
+              kind={letter.kind}
+              home={request.family.home}
+              outcome={hole.outcome}
+              is_stacked={true}
+            />
+          </button>
         </li>
       }
     </ul>

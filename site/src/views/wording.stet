@@ -2,7 +2,7 @@
 import locale
 import time { Date }
 import ../rules/days { Day, Period }
-import ../rules/envelope { Envelope }
+import ../rules/envelope { Envelope, Outcome }
 
 pub fn date(day: Day) -> Text { locale.date(Date.from_day_number(day)) }
 
@@ -25,4 +25,12 @@ pub fn meaning(letter: Envelope) -> Text {
   if letter.has_stranger { who.push("someone who isn't listed") }
   if who is [only] { return "It fits only {only}." }
   "It could be for {locale.list(who, :disjunction)}."
+}
+
+pub fn outcome(given: Outcome) -> Text {
+  match given {
+    :stays => "Stays at the old address"
+    :forwarded(address) => "Forwarded to {address.line()}"
+    :unsettled => "Not forwarded until you choose"
+  }
 }

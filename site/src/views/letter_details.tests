@@ -1,0 +1,72 @@
+import test_tabs { BrowserTab, css }
+import ../browsing { choose, in_hole, open_with }
+import ../rules/fixtures { james, julia, maya }
+
+with test_tabs
+
+fn open_envelopes() -> BrowserTab {
+  tab = open_with([james, julia, maya])
+  tab.click("Envelopes")
+  tab
+}
+
+fn test_line(tab: BrowserTab, line: Str) {
+  tab.type("Try a name from your real mail", line)
+  tab.click("Test it")
+}
+
+test "an envelope opens to show whose it is and all of its dates" {
+  tab = open_envelopes()
+  tab.click("Open M. Okafor")
+  expect tab.texts(css(".meaning")) == ["It fits only Maya Okafor (leaving)."]
+  expect tab.texts(css(".details li > *")) == [
+    "Through Jan 31, 2027",
+    "Stays at the old address",
+    "Feb 1, 2027 through May 31, 2027",
+    "Forwarded to Box 212, Elm Hall, Amherst, MA 01002",
+    "From Jun 1, 2027",
+    "Stays at the old address",
+  ]
+  expect tab.texts(css("[aria-current=date] small")) == ["Feb 1, 2027 through May 31, 2027"]
+  expect tab.texts(css(".details .sticker b")) == ["Forward to Box 212, Elm Hall"]
+  expect tab.count(css(".option")) == 0
+}
+
+test "a doubtful envelope can be settled where it lies" {
+  tab = open_envelopes()
+  tab.click("Open J. Okafor")
+  expect tab.count(css(".option")) == 2
+  choose(tab, "J. Okafor", "Leave at the old address")
+  expect tab.texts(css(".details li > *")) == ["On every date", "Stays at the old address"]
+  tab.click("Done")
+  expect in_hole(tab, 1).has("J. Okafor")
+}
+
+test "a name from real mail joins the pile, and can be taken out again" {
+  tab = open_envelopes()
+  test_line(tab, "Mrs J A Brandt")
+  expect tab.texts(css(".meaning")) == ["It fits only Julia Anne Okafor (leaving)."]
+  tab.press("escape")
+  expect in_hole(tab, 3).last() == "Mrs J A Brandt"
+  tab.click("Open Mrs J A Brandt")
+  tab.click("Remove this envelope")
+  expect tab.texts(css(".count")) == ["3", "8", "5", "2"]
+}
+
+test "a name that's already in the pile opens that envelope" {
+  tab = open_envelopes()
+  test_line(tab, "j okafor")
+  expect tab.texts(css(".details .addressee")) == ["J. Okafor"]
+  tab.click("Done")
+  expect tab.texts(css(".count")) == ["3", "8", "5", "2"]
+}
+
+test "a name that fits nobody stays, and a line with no name can't be tested" {
+  tab = open_envelopes()
+  tab.type("Try a name from your real mail", " ?? ")
+  expect tab.is_disabled("Test it")
+  test_line(tab, "Julie Okafor")
+  expect tab.texts(css(".meaning")) == ["It doesn't fit anyone on the form."]
+  tab.click("Done")
+  expect in_hole(tab, 1).last() == "Julie Okafor"
+}

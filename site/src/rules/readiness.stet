@@ -1,0 +1,27 @@
+// What stands between a request and its signatures.
+import ./days { Day }
+import ./household { Household }
+import ./schedule
+
+pub type Obstacle = no_old_address | nobody_leaving | forwards_to_old_address | unsettled(Int)
+
+pub fn obstacles(family: Household) -> List<Obstacle> {
+  // A request that's ready leaves no envelope in doubt on any day.
+  claim if result.is_empty() {
+    every letter in family.envelopes() {
+      every day: Day {
+        if letter.outcome(day) returns outcome { outcome != :unsettled }
+      }
+    }
+  }
+
+  moves = family.people.flat_map(person => person.itinerary.moves)
+  unsettled = family.envelopes().count(letter => schedule.needs_answer(letter))
+
+  var found = List<Obstacle>()
+  if not family.home.is_complete() { found.push(:no_old_address) }
+  if moves.is_empty() { found.push(:nobody_leaving) }
+  if moves.any(it => it.address.key() == family.home.key()) { found.push(:forwards_to_old_address) }
+  if unsettled > 0 { found.push(:unsettled(unsettled)) }
+  found
+}

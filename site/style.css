@@ -42,3 +42,7 @@ h2, h3, p, dl, ul, fieldset { margin: 0; }
 .place-3 { --place: #9a5a0c; }
 .place-4 { --place: #11707f; }
 .place-5 { --place: #a03672; }
+
+@media print {
+  .screen-only { display: none !important; }
+}

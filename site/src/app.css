@@ -31,3 +31,7 @@ footer { font-size: 0.85rem; text-align: center; }
 @media (width < 36rem) {
   .masthead p { display: none; }
 }
+
+@media print {
+  .page, main { display: block; padding: 0; }
+}

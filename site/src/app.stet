@@ -28,9 +28,9 @@ action try_example() {
 }
 
 view Page() {
-  <div class="airmail"></div>
+  <div class="airmail screen-only"></div>
   <div class="page">
-    <header class="masthead">
+    <header class="masthead screen-only">
       <span class="emblem"><Icon name={icons.mailbox}/></span>
       <hgroup>
         <h1>"Mail Forwarding Request"</h1>
@@ -44,7 +44,7 @@ view Page() {
       if request.family.people.is_empty() { <Welcome on.example={try_example()}/> }
       <Steps/>
     </main>
-    <footer class="muted">
+    <footer class="muted screen-only">
       "Nothing is sent anywhere. What you type is kept only in this tab."
     </footer>
   </div>

@@ -60,8 +60,8 @@ pub fn Envelope.outcome(self, day: Day) -> Outcome {
   match @answer {
     none => @shared_outcome(day)
     some(:keep) => :stays
-    some(:follow(id)) => {
-      chosen = @people.first_where(person => person.id == id) else return :unsettled
+    some(:follow(_)) => {
+      chosen = @followed() else return :unsettled
       if chosen.itinerary.address_on(day) is some(address) { :forwarded(address) } else { :stays }
     }
   }
@@ -78,4 +78,14 @@ fn Envelope.shared_outcome(self, day: Day) -> Outcome {
   address = @people[0].itinerary.address_on(day) else return :unsettled
   are_together = @people.all(person => person.itinerary.address_on(day)?.key() == address.key())
   if are_together { :forwarded(address) } else { :unsettled }
+}
+
+// Returns the person whom the customer chose to send it with.
+pub fn Envelope.followed(self) -> Person? {
+  @people.first_where(person => @answer == :follow(person.id))
+}
+
+// Returns whether it could be this person's, and was chosen to go with someone else.
+pub fn Envelope.is_given_up_by(self, id: PersonId) -> Bool {
+  @followed() is some(chosen) and chosen.id != id and @people.any(person => person.id == id)
 }

@@ -27,3 +27,7 @@
   .steps :global([role="tab"]) { flex-direction: column; gap: 0.2rem; font-size: 0.85rem; position: relative; }
   .badge { position: absolute; inset: 0.4rem auto auto calc(50% + 0.9rem); }
 }
+
+@media print {
+  .panel { display: block; }
+}

@@ -1,14 +1,16 @@
 import icons { Icon }
 import widgets/tabs
 import ../request
+import ./application_step { ApplicationStep }
 import ./choices_step { ChoicesStep }
 import ./household_step { HouseholdStep }
 import ./sorting_step { SortingStep }
 
-table Step  | label: Str  | invitation: Str {
-  household | "Household" | "List the household"
-  sorting   | "Envelopes" | "Test it on sample envelopes"
-  choices   | "Choices"   | "Settle the doubtful names"
+table Step    | label: Str    | invitation: Str {
+  household   | "Household"   | "List the household"
+  sorting     | "Envelopes"   | "Test it on sample envelopes"
+  choices     | "Choices"     | "Settle the doubtful names"
+  application | "Application" | "Get the application"
 }
 
 pub view Steps() {
@@ -29,7 +31,7 @@ pub view Steps() {
     Window.focus("steps-top")
   }
 
-  <div id="steps-top" tabindex="-1">
+  <div id="steps-top" class="screen-only" tabindex="-1">
     <tabs.Tabs
       id="steps"
       class="steps"
@@ -53,9 +55,10 @@ pub view Steps() {
       :household => <HouseholdStep/>
       :sorting => <SortingStep/>
       :choices => <ChoicesStep/>
+      :application => <ApplicationStep/>
     }
     if @has_people and Step.all.get(Int(@step) + 1) is some(next) {
-      <button class="primary onward" on.click={go_to(next)}>
+      <button class="primary onward screen-only" on.click={go_to(next)}>
         {next.invitation}
         <Icon name={icons.arrow_right}/>
       </button>

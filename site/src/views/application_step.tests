@@ -1,0 +1,76 @@
+import test_tabs { BrowserTab, css }
+import ../browsing { choose, open_with }
+import ../rules/fixtures { james, julia, maya }
+
+with test_tabs
+
+const print = "Print the application and card"
+
+fn open_finished() -> BrowserTab {
+  tab = open_with([james, julia, maya])
+  tab.click("Choices")
+  choose(tab, "J. A. Okafor", "Forward with Julia Anne Okafor")
+  tab.click("Leave the rest at the old address")
+  tab.click("Get the application")
+  tab
+}
+
+test "it's a draft until every name is settled" {
+  tab = open_finished()
+  expect not tab.is_disabled(print) and tab.count(css(".draft")) == 0
+  tab.click("Choices")
+  tab.click("Undo choice for Mr. Okafor")
+  tab.click("Application")
+  expect tab.texts(css(".verdict .alert")) == ["Settle 1 more name under Choices."]
+  expect tab.is_disabled(print) and tab.count(css(".draft")) == 2
+}
+
+test "the application has everyone's details, and a line for each who has to sign" {
+  tab = open_finished()
+  expect tab.is_visible("14 Alder Lane, Keene, NH 03431")
+  expect tab.texts(css(".leavers .typed")) == [
+    "Julia Anne Okafor", "Brandt", "Okafor & Sons", "8 Harbor Row, Portland, ME 04101",
+    "From Mar 1, 2027", "Maya Okafor", "Box 212, Elm Hall, Amherst, MA 01002",
+    "Feb 1, 2027 through May 31, 2027",
+  ]
+  expect tab.texts(css(".stayers .typed")) == ["James Okafor", "J. A. Okafor"]
+  signers = tab.texts(css(".signature :first-child"))
+  expect signers == ["Signature", "Signature of parent or guardian", "Signature"]
+  expect tab.count(css(".settled dt")) == 8
+  expect tab.texts(css(".settled dl > *"))[2..6]
+    == ["Mr. Okafor", "Leave at the old address", "J. A. Okafor", "Forward with Julia Anne Okafor"]
+}
+
+test "the card lists each name under its instruction" {
+  tab = open_finished()
+  expect tab.texts(css(".instruction li, .route > *")) == [
+    "J. A. Okafor ★", "J. Brandt", "Julia Brandt", "Julia Okafor", "Mrs. J. Okafor",
+    "Mrs. Julia Okafor", "From Mar 1, 2027", "8 Harbor Row, Portland, ME 04101",
+    "M. Okafor", "Maya Okafor", "Feb 1, 2027 through May 31, 2027",
+    "Box 212, Elm Hall, Amherst, MA 01002",
+  ]
+  expect tab.texts(css(".kept li")) == [
+    "J. Okafor ★", "James & Julia Okafor ★", "James Okafor", "Mr. & Mrs. Okafor ★",
+    "Mr. J. Okafor", "Mr. James Okafor", "Mr. Okafor ★", "Mrs. Okafor ★", "Okafor & Sons ★",
+    "The Okafor Family ★",
+  ]
+}
+
+test "a form with no stayers is questioned, and one with no old address is refused" {
+  tab = open_with([julia])
+  tab.click("Application")
+  expect tab.count(css(".alert.warning")) == 1 and not tab.is_disabled(print)
+  tab.click("Household")
+  tab.type("Street", " ")
+  tab.click("Application")
+  expect tab.texts(css(".alert.danger")) == ["Give the old street and town under Household."]
+}
+
+test "only the two sheets are printed" {
+  tab = open_finished()
+  controls = [print, "Start over", "Household"]
+  expect controls.all(label => tab.is_visible(label))
+  tab.set_printing(true)
+  expect not controls.any(label => tab.is_visible(label))
+  expect tab.is_visible("Application to Forward Mail") and tab.is_visible(css(".caution"))
+}

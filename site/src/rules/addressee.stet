@@ -129,26 +129,35 @@ fn last_name_fits(written: [Text], person: Names) -> Bool {
 fn given_names_fit(written: [Text], person: Names) -> Bool {
   if written.is_empty() { return true }
 
-  middle = spelling.words(person.middle)
   person.firsts().any(first => {
     own = spelling.words(first)
     closed_up = own.join("")
 
     // A first name that's written out also counts further on, as in "J. Edgar Ng".
     comes_later = closed_up.char_count() > 1 and written[1..].has(closed_up)
-    comes_later or fit_in_order(written, own, middle) or fit_in_order(written, [closed_up], middle)
+    comes_later or fit_in_order(written, own, person) or fit_in_order(written, [closed_up], person)
   })
 }
 
 // The first word has to fit, and each later one has to be among the middle names, if any are known.
-fn fit_in_order(written: [Text], first: [Text], middle: [Text]) -> Bool {
+fn fit_in_order(written: [Text], first: [Text], person: Names) -> Bool {
+  middle = spelling.words(person.middle)
   own = first + middle
   if own.is_empty() { return false }
 
   // Initials may be run together, as in "JA Ng".
   if written is [only] and only == own.map(word => spelling.initial(word)).join("") { return true }
   if not word_fits(written[0], own[0]) { return false }
-  middle.is_empty() or written[1..].all(word => own[1..].any(it => word_fits(word, it)))
+
+  later = own[1..] + spare_last_names(person)
+  middle.is_empty() or written[1..].all(word => later.any(it => word_fits(word, it)))
+}
+
+// A former last name, or the first half of a double one, is often written as a middle name.
+fn spare_last_names(person: Names) -> List<Text> {
+  var spare = spelling.words(person.last)
+  _ = spare.pop()
+  spare + person.former_lasts.flat_map(name => spelling.words(name))
 }
 
 fn word_fits(written: Str, own: Str) -> Bool {

@@ -30,10 +30,16 @@ test "an initial means everyone who has it" {
 
 test "a middle name rules out only those who have a different one" {
   expect who("J. A. Okafor") == "James Julia"
-  expect who("J. B. Okafor") == "James"
+  expect who("J. C. Okafor") == "James"
   expect who("Maya Rose Okafor") == "Maya" and who("Maya T. Okafor") == ""
   expect who("JA Okafor") == "Julia"
   expect who("T. James Okafor") == "James"
+}
+
+test "a spare last name may stand in the middle" {
+  expect who("J. B. Okafor") == "James Julia" and who("Julia Brandt-Okafor") == "Julia"
+  expect who("J. O. Okafor") == "James"
+  expect who("E. G. Lopez", [Names { first: "Eva", middle: "Luz", last: "García López" }]) == "Eva"
 }
 
 test "Ms., Mrs. and Miss don't tell people apart, but Mr. and Dr. do" {

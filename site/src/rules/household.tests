@@ -1,6 +1,6 @@
 import ./envelope { Outcome }
 import ./fixtures { answer, day, harbor, household_of, james, julia, letter_to, maya }
-import ./person { Names }
+import ./person { Names, Suffix, Title }
 
 fn in_july(family: Household, line: Str) -> Outcome {
   letter_to(family, line).outcome(day("2027-07-01"))
@@ -69,6 +69,50 @@ test "an added envelope that also names a stranger needs a choice" {
   family.add_line("Tom Okafor")
   expect in_july(family, "Julia & Tom Okafor") == :unsettled
   expect in_july(family, "Tom Okafor") == :stays
+}
+
+// There are few of each, so that two people's names often clash.
+type First = jo | joe | ann
+type Last = ng | lee
+
+data Namesake {
+  first: First,
+  middle: First?,
+  last: Last,
+  former: Last?,
+  title: Title?,
+  suffix: Suffix?,
+}
+
+fn Namesake.names(self) -> Names {
+  Names {
+    first: @first.name,
+    middle: @middle?.name else "",
+    last: @last.name,
+    suffix: @suffix,
+    titles: if @title is some(title) { [title] } else { [] },
+    former_lasts: if @former is some(former) { [former.name] } else { [] },
+  }
+}
+
+test "however a stayer's name is written, it isn't forwarded" (stayer: Namesake, leaver: Namesake) {
+  // A sender may know details that the form left out. At worst, they're the same as the leaver's.
+  title = stayer.title?.label else leaver.title?.label else ""
+  middle = stayer.middle?.name else leaver.middle?.name else "x"
+  suffix = stayer.suffix?.label else leaver.suffix?.label else ""
+  (first, last) = (stayer.first.name, (stayer.former else stayer.last).name)
+
+  family = household_of([
+    Person { ..james, names: stayer.names() },
+    Person { ..julia, names: leaver.names() },
+  ])
+  for given in ["", first, first[..1], "{first} {middle}", "{first[..1]}. {middle[..1]}."] {
+    for line in ["{given} {last}", "{title} {given} {last}", "{given} {last} {suffix}"] {
+      letter = family.envelope_for(Sample { line, kind: :own })
+      expect letter.people.any(person => person.id == james.id)
+      expect letter.outcome(day("2027-07-01")) is not :forwarded(_)
+    }
+  }
 }
 
 test "a household reads back as it was saved" {

@@ -51,9 +51,16 @@ fn personal_lines(names: Names, kind: Kind) -> List<Text> {
 
 fn dotted(name: Str) -> Text { "{spelling.initial(name)}." }
 
+// The sorter forwards only the names on the card, so each usual way to write one is needed.
 fn full_lines(names: Names) -> List<Text> {
-  plain = "{names.first} {names.last}"
-  if names.suffix is some(suffix) { [plain, "{plain} {suffix.label}"] } else { [plain] }
+  var lines: List<Text> = ["{names.first} {names.last}"]
+  if spelling.has_words(names.middle) {
+    lines.push("{names.first} {dotted(names.middle)} {names.last}")
+    lines.push("{names.first} {names.middle} {names.last}")
+  }
+
+  if names.suffix is some(suffix) { lines += lines.map(line => "{line} {suffix.label}") }
+  lines
 }
 
 fn initial_lines(names: Names) -> List<Text> {
@@ -83,6 +90,13 @@ fn former_lines(names: Names) -> List<Text> {
       if first == names.first and last == names.last { continue }
       lines.push("{first} {last}")
       lines.push("{dotted(first)} {last}")
+    }
+  }
+
+  for last in names.former_lasts {
+    for title in names.titles {
+      lines.push("{title.label} {names.first} {last}")
+      lines.push("{title.label} {last}")
     }
   }
 

@@ -7,10 +7,12 @@ fn lines_of(kind: Kind, people: [Person]) -> List<Text> {
 
 test "a household gets every kind of envelope" {
   people = [james, julia, maya]
-  expect lines_of(:full, people) == ["James Okafor", "Julia Okafor", "Maya Okafor"]
+  expect lines_of(:full, people)
+    == ["James Okafor", "Julia Okafor", "Julia A. Okafor", "Julia Anne Okafor", "Maya Okafor"]
   expect lines_of(:initials, people) == ["J. Okafor", "J. A. Okafor", "M. Okafor"]
   expect lines_of(:title, [james]) == ["Mr. James Okafor", "Mr. J. Okafor", "Mr. Okafor"]
-  expect lines_of(:former, people) == ["Julia Brandt", "J. Brandt"]
+  expect lines_of(:former, people)
+    == ["Julia Brandt", "J. Brandt", "Mrs. Julia Brandt", "Mrs. Brandt"]
   expect lines_of(:business, people) == ["Okafor & Sons"]
   expect lines_of(:joint, people) == ["James & Julia Okafor", "Mr. & Mrs. Okafor"]
   expect lines_of(:family, people) == ["The Okafor Family"]
@@ -19,6 +21,17 @@ test "a household gets every kind of envelope" {
 test "nobody gets no mail, and one person isn't a family" {
   expect generate([], []).is_empty()
   expect generate([maya], []).map(sample => sample.line) == ["Maya Okafor", "M. Okafor"]
+}
+
+test "the name on the application is always among the samples" {
+  names = Names {
+    first: "Al",
+    middle: each("", "Lee"),
+    last: "Ng",
+    suffix: each(none, some(person.Suffix.jr)),
+  }
+
+  expect lines_of(:full, [Person { ..james, names }]).has(names.full())
 }
 
 test "a joint name has both last names if they differ, and any first couple's titles" {

@@ -44,7 +44,8 @@ test "the application has everyone's details, and a line for each who has to sig
 test "the card lists each name under its instruction" {
   tab = open_finished()
   expect tab.texts(css(".instruction li, .route > *")) == [
-    "J. A. Okafor ★", "J. Brandt", "Julia Brandt", "Julia Okafor", "Mrs. J. Okafor",
+    "J. A. Okafor ★", "J. Brandt", "Julia A. Okafor", "Julia Anne Okafor", "Julia Brandt",
+    "Julia Okafor", "Mrs. Brandt", "Mrs. J. Okafor", "Mrs. Julia Brandt",
     "Mrs. Julia Okafor", "From Mar 1, 2027", "8 Harbor Row, Portland, ME 04101",
     "M. Okafor", "Maya Okafor", "Feb 1, 2027 through May 31, 2027",
     "Box 212, Elm Hall, Amherst, MA 01002",

@@ -42,7 +42,7 @@ test "leaving the rest keeps the choices that were already made" {
   tab.click("Leave the rest at the old address")
   expect tab.texts(css(".summary h2")) == ["Every name is settled"]
   tab.click("Envelopes")
-  expect tab.texts(css(".count")) == ["10", "0", "5", "3"]
+  expect tab.texts(css(".count")) == ["10", "0", "9", "3"]
 }
 
 test "listing another J. Okafor asks the question again" {

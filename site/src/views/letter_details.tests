@@ -50,7 +50,7 @@ test "a name from real mail joins the pile, and can be taken out again" {
   expect in_hole(tab, 3).last() == "Mrs J A Brandt"
   tab.click("Open Mrs J A Brandt")
   tab.click("Remove this envelope")
-  expect tab.texts(css(".count")) == ["3", "8", "5", "2"]
+  expect tab.texts(css(".count")) == ["3", "8", "9", "2"]
 }
 
 test "a name that's already in the pile opens that envelope" {
@@ -58,7 +58,7 @@ test "a name that's already in the pile opens that envelope" {
   test_line(tab, "j okafor")
   expect tab.texts(css(".details .addressee")) == ["J. Okafor"]
   tab.click("Done")
-  expect tab.texts(css(".count")) == ["3", "8", "5", "2"]
+  expect tab.texts(css(".count")) == ["3", "8", "9", "2"]
 }
 
 test "a name that fits nobody stays, and a line with no name can't be tested" {

@@ -28,7 +28,7 @@ test "the slider sets the day" {
   tab.click("Envelopes")
   tab.type("Slide through the dates", "{day("2027-02-28")}")
   expect tab.value("Day to test") == "2027-02-28"
-  expect tab.texts(css(".count")) == ["11", "5", "0", "2"]
+  expect tab.texts(css(".count")) == ["15", "5", "0", "2"]
 }
 
 test "the arrows step through the days on which something changes" {

@@ -7,7 +7,7 @@
   --font-size: 15px;
   --font-heading: "Iowan Old Style", Georgia, "Liberation Serif", serif;
   --font-typed: "Courier Prime", "Liberation Mono", "Courier New", monospace;
-  --desk: light-dark(#f5f0e6, #191816);
+  --desk: light-dark(#f5f0e6, #100f0e);
 
   /* These are inks and papers, which are the same in dark mode. */
   --ink: #22252b;

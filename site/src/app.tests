@@ -1,6 +1,7 @@
-import test_tabs { css, open_tab }
+import test_tabs { css, open_tab, wait }
 import ./browsing { open_with }
 import ./rules/fixtures { james, julia, maya }
+import ./rules/person { Names, Person }
 
 with test_tabs
 
@@ -47,4 +48,31 @@ test "starting over leaves nothing behind for the next customer" {
   tab.click("Erase it all")
   expect tab.count(css(".person")) == 0 and tab.value("Street") == ""
   expect not (tab.stored(:session, "request") else "").contains("Okafor")
+}
+
+test "every step fits a phone, even with a very long name" {
+  set_time_limit(120s)
+  names = Names { ..julia.names, last: "Wolfeschlegelsteinhausenbergerdorff" }
+  tab = open_with([james, Person { ..julia, names }, maya])
+  tab.resize(360, 740)
+  for step in ["Household", "Envelopes", "Choices", "Application"] {
+    tab.click(step)
+    expect not tab.overflows_horizontally(css("html"))
+  }
+}
+
+test "going on from the foot of one step shows the top of the next" {
+  tab = open_with([james, julia, maya])
+  tab.click("Choices")
+  expect tab.bounding_box("Get the application").y > 1000.0
+  tab.click("Get the application")
+  wait(1s)
+  expect tab.bounding_box(css(".verdict")).y > 0.0
+}
+
+test "no run of clicks and typing breaks the page" {
+  set_time_limit(120s)
+  tab = open_with([james, julia, maya])
+  tab.click(each("Household", "Envelopes", "Choices"))
+  tab.run_random_steps(40)
 }

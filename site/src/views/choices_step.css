@@ -18,3 +18,4 @@ progress { width: 100%; }
 /* The second column keeps its room when it's empty, so that choosing doesn't move the options. */
 .meaning { display: grid; grid-template-columns: minmax(0, 1fr) 6rem; gap: 0.5rem; align-items: start; overflow-wrap: anywhere; }
 .meaning p { max-width: none; }
+.summary button { border: 1px solid var(--input); background: var(--card); }

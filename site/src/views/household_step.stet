@@ -10,7 +10,7 @@ import ./wording
 pub view HouseholdStep() {
   var editing: Draft? = none
 
-  <section class="card home">
+  <div class="card home">
     <hgroup>
       <h2>"Old address"</h2>
       <p>"Where everyone's mail comes now."</p>
@@ -31,7 +31,7 @@ pub view HouseholdStep() {
         on.input={request.set_town(value)}
       />
     </label>
-  </section>
+  </div>
   <div class="sides">
     <Side is_leaving={true} on.open={@editing = value}/>
     <Side is_leaving={false} on.open={@editing = value}/>

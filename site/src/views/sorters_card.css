@@ -8,7 +8,7 @@ p { max-width: none; }
 section { display: grid; gap: 0.5rem; margin: 0; padding: 0.6rem 0 0; border-top: 2px solid; break-inside: avoid; }
 h3 { font-size: 0.85rem; font-weight: bold; letter-spacing: 0.1em; text-transform: uppercase; }
 
-ul { padding: 0; columns: 13rem; font: 0.88rem/1.45 var(--font-typed); list-style: none; }
+ul { padding: 0; columns: 11.5rem; font: 0.88rem/1.45 var(--font-typed); list-style: none; }
 
 /* A name that wraps is indented, so that its second line isn't read as another name. */
 li { margin: 0; padding-inline-start: 1.5em; text-indent: -1.5em; break-inside: avoid; }

@@ -13,7 +13,7 @@
 }
 
 .hole {
-  flex: 1 1 15rem;
+  flex: 1 1 13rem;
   min-width: 0;
   padding: 0.8rem 0.9rem 1.1rem;
   border-radius: 5px;

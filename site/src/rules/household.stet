@@ -76,6 +76,11 @@ pub fn Household.remove_line(edit self, line: Str) {
 
 // An answer of none takes the choice back.
 pub fn Household.choose(edit self, question: Question, answer: Answer?) {
+  // Answering about one name never makes a choice about another.
+  claim every choice in @choices {
+    (old @choices).has(choice) or (choice.question == question and answer == choice.answer)
+  }
+
   @choices.retain(choice => choice.question.line_key != question.line_key)
   if answer is some(given) { @choices.push(Choice { question, answer: given }) }
 }

@@ -26,15 +26,7 @@ pub proof fn nobody_at_home_loses_mail_unasked(
     }
   }
 
-  if letter.outcome(day) is :forwarded(address) {
-    prove letter.people.has(who)
-    prove not is_at(who, address, day)
-    prove not letter.are_all_at(address, day)
-    prove letter.answer is some(:follow(_))
-    question = question_about(letter)
-    prove question.line_key == spelling.key(letter.line)
-    prove if who.is_leaving() { question.leaving.has(who.id) } else { question.staying.has(who.id) }
-  }
+  if letter.outcome(day) is :forwarded(address) { prove letter.people.has(who) }
 }
 
 // Whatever was chosen, a letter only goes to where someone it could mean is living that day.

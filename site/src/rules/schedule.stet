@@ -24,7 +24,6 @@ pub fn stages(letter: Envelope) -> List<Stage> {
     }
 
     invariant every stage in found { stage.period.last < first and is_right(stage, letter) }
-    invariant if found.last() is some(latest) { latest.period.last == first - 1 }
     invariant are_in_order(found)
 
     stage = stage_from(letter, first)

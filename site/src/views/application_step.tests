@@ -1,6 +1,7 @@
 import test_tabs { BrowserTab, css }
 import ../browsing { choose, open_with }
-import ../rules/fixtures { james, julia, maya }
+import ../rules/fixtures { college, harbor, james, julia, maya, move, plans }
+import ../rules/person { Person }
 
 with test_tabs
 
@@ -74,4 +75,17 @@ test "only the two sheets are printed" {
   tab.set_printing(true)
   expect not controls.any(label => tab.is_visible(label))
   expect tab.is_visible("Application to Forward Mail") and tab.is_visible(css(".caution"))
+}
+
+test "the card has each of a name's addresses, and a stayer who gives nothing up doesn't sign" {
+  itinerary = plans([move(harbor, "2027-06-01"), move(college, "2027-02-01", "2027-05-31")])
+  tab = open_with([james, Person { ..maya, itinerary }])
+  tab.click("Application")
+  expect tab.texts(css(".route > *")) == [
+    "Feb 1, 2027 through May 31, 2027",
+    "Box 212, Elm Hall, Amherst, MA 01002",
+    "From Jun 1, 2027",
+    "8 Harbor Row, Portland, ME 04101",
+  ]
+  expect tab.texts(css(".signature :first-child")) == ["Signature of parent or guardian"]
 }

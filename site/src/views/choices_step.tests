@@ -63,3 +63,12 @@ test "someone who lives alone has nothing to settle" {
   tab.click("Choices")
   expect tab.texts(css(".summary h2")) == ["No name is in doubt"]
 }
+
+test "an envelope's picture is marked with what was chosen" {
+  tab = open_with([james, julia, maya])
+  tab.click("Choices")
+  choose(tab, "Mrs. Okafor", "Forward with Julia Anne Okafor")
+  choose(tab, "J. Okafor", "Leave at the old address")
+  expect tab.texts(css(".sticker b")) == ["Forward to 8 Harbor Row"]
+  expect tab.count(css(".query")) == 6 and tab.count(css(".question.open")) == 6
+}

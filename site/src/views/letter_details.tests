@@ -70,3 +70,13 @@ test "a name that fits nobody stays, and a line with no name can't be tested" {
   tab.click("Done")
   expect in_hole(tab, 1).last() == "Julie Okafor"
 }
+
+test "a joint name with a stranger says so, and waits for a choice" {
+  tab = open_envelopes()
+  test_line(tab, "Julia & Tom Okafor")
+  meaning = "It could be for Julia Anne Okafor (leaving) or someone who isn't listed."
+  expect tab.texts(css(".meaning")) == [meaning]
+  expect tab.is_visible("To 8 Harbor Row, even if it's meant for someone who isn't listed.")
+  tab.click("Done")
+  expect in_hole(tab, 2).last() == "Julia & Tom Okafor"
+}

@@ -51,3 +51,14 @@ test "starting over goes back to the first step, and stays there" {
   tab.click("Try it with the Okafor family")
   expect tab.count(css(".person")) == 4
 }
+
+test "it opens on the last departure, or on today if that has passed" {
+  tab = open_with([james, maya])
+  tab.click("Envelopes")
+  expect tab.value("Day to test") == "2027-03-01"
+
+  example = open_tab("/")
+  example.click("Try it with the Okafor family")
+  example.click("Envelopes")
+  expect example.value("Day to test") == "2027-04-15"
+}

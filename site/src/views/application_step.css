@@ -1,4 +1,11 @@
-.verdict { display: flex; flex-wrap: wrap; gap: 0.75rem; align-items: center; justify-content: space-between; }
+.verdict {
+  display: flex;
+  flex-wrap: wrap;
+  gap: 0.75rem;
+  align-items: center;
+  justify-content: space-between;
+}
+
 .verdict button { min-height: 2.75rem; padding-inline: 1.25rem; font-size: 1rem; }
 .alert { flex-basis: 100%; max-width: none; }
 
@@ -30,7 +37,12 @@
     align-items: start;
   }
 
-  .sheet { padding: clamp(1rem, 3vw, 2rem); background: #fff; box-shadow: 0 0 0 1px #0001, 0 3px 12px #0002; }
+  .sheet {
+    padding: clamp(1rem, 3vw, 2rem);
+    background: #fff;
+    box-shadow: 0 0 0 1px #0001, 0 3px 12px #0002;
+  }
+
   .manila { border-radius: 14px; background: #f6e5ba; }
 }
 

@@ -1,4 +1,11 @@
-.summary { display: flex; flex-wrap: wrap; gap: 0.75rem; align-items: center; justify-content: space-between; }
+.summary {
+  display: flex;
+  flex-wrap: wrap;
+  gap: 0.75rem;
+  align-items: center;
+  justify-content: space-between;
+}
+
 progress { width: 100%; }
 
 .question {
@@ -16,6 +23,13 @@ progress { width: 100%; }
 .answers { display: grid; flex: 1 1 22rem; gap: 0.7rem; min-width: 0; }
 
 /* The second column keeps its room when it's empty, so that choosing doesn't move the options. */
-.meaning { display: grid; grid-template-columns: minmax(0, 1fr) 6rem; gap: 0.5rem; align-items: start; overflow-wrap: anywhere; }
+.meaning {
+  display: grid;
+  grid-template-columns: minmax(0, 1fr) 6rem;
+  gap: 0.5rem;
+  align-items: start;
+  overflow-wrap: anywhere;
+}
+
 .meaning p { max-width: none; }
 .summary button { border: 1px solid var(--input); background: var(--card); }

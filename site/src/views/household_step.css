@@ -33,5 +33,14 @@ dd { margin: 0; }
   font: 0.85rem/1.45 var(--font-typed);
 }
 
-.add { width: 100%; min-height: 3rem; border: 1.5px dashed var(--input); background: none; box-shadow: none; color: var(--primary-text); font-weight: 600; }
+.add {
+  width: 100%;
+  min-height: 3rem;
+  border: 1.5px dashed var(--input);
+  background: none;
+  box-shadow: none;
+  color: var(--primary-text);
+  font-weight: 600;
+}
+
 .add:hover { background: var(--card); }

@@ -60,7 +60,7 @@ view Side(is_leaving: Bool, on.open: Draft) {
         if is_leaving {
           "Add each person who is moving out, for good or for a while."
         } else {
-          "Add everyone who stays, children too. The form can only protect the names it knows."
+          "Add everyone who stays, children too, so that their mail is protected."
         }
       </p>
     }

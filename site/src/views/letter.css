@@ -100,8 +100,20 @@
 }
 
 /* In a stack, the name is at the top, where it shows above the next envelope. */
-.stacked { grid-template-rows: auto 5.6em; min-height: 0; padding-top: 0.45em; padding-bottom: 0.4em; }
+.stacked {
+  grid-template-rows: auto 5.6em;
+  min-height: 0;
+  padding-top: 0.45em;
+  padding-bottom: 0.4em;
+}
+
 .stacked .kind, .stacked .stamp::before { display: none; }
 .stacked .addressee { padding-inline: 0 2.1em; }
-.stacked .old-address, .stacked .sticker { align-self: center; max-height: 5.6em; overflow: hidden; }
+
+.stacked .old-address, .stacked .sticker {
+  align-self: center;
+  max-height: 5.6em;
+  overflow: hidden;
+}
+
 .stacked .query { inset: auto 0.6em 0.6em auto; }

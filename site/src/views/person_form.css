@@ -1,7 +1,19 @@
-.person-form { width: min(48rem, 100vw - 1rem); max-width: none; padding-bottom: 0; scroll-padding-bottom: 9rem; }
+.person-form {
+  width: min(48rem, 100vw - 1rem);
+  max-width: none;
+  padding-bottom: 0;
+  scroll-padding-bottom: 9rem;
+}
 
 form { display: grid; grid-template-columns: minmax(0, 1fr); gap: 1rem; max-width: none; }
-header { display: flex; flex-wrap: wrap; gap: 0.75rem; align-items: center; justify-content: space-between; }
+
+header {
+  display: flex;
+  flex-wrap: wrap;
+  gap: 0.75rem;
+  align-items: center;
+  justify-content: space-between;
+}
 
 .name { display: grid; grid-template-columns: 1fr 1fr 1fr 6rem; gap: 0.75rem; }
 .name input { width: 100%; min-width: 0; }

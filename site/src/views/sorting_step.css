@@ -1,4 +1,11 @@
-.day { display: flex; flex-wrap: wrap; gap: 0.75rem; align-items: center; justify-content: space-between; }
+.day {
+  display: flex;
+  flex-wrap: wrap;
+  gap: 0.75rem;
+  align-items: center;
+  justify-content: space-between;
+}
+
 .day input { width: auto; }
 
 /* This is a sorter's wooden frame of pigeonholes. */
@@ -24,9 +31,28 @@
 .hole header { position: relative; margin-bottom: 1rem; color: #fff; }
 .hole p { padding: 1rem 0; color: #cdbca8; text-align: center; }
 
-h3 { padding: 0.45rem 3.2rem 0.5rem 0.75rem; border-radius: 4px; background: var(--place); overflow-wrap: anywhere; }
-h3 small { display: block; color: inherit; font-size: 0.7rem; letter-spacing: 0.07em; text-transform: uppercase; }
-.count { position: absolute; inset: 0 0.75rem 0 auto; align-content: center; font-size: 1.5rem; font-weight: 600; }
+h3 {
+  padding: 0.45rem 3.2rem 0.5rem 0.75rem;
+  border-radius: 4px;
+  background: var(--place);
+  overflow-wrap: anywhere;
+}
+
+h3 small {
+  display: block;
+  color: inherit;
+  font-size: 0.7rem;
+  letter-spacing: 0.07em;
+  text-transform: uppercase;
+}
+
+.count {
+  position: absolute;
+  inset: 0 0.75rem 0 auto;
+  align-content: center;
+  font-size: 1.5rem;
+  font-weight: 600;
+}
 
 ul { max-width: 19rem; margin-inline: auto; padding: 0; font-size: 14px; list-style: none; }
 li { position: relative; margin: 0; }
@@ -35,11 +61,27 @@ li:nth-child(3n + 1) { rotate: -0.5deg; }
 
 /* Each envelope covers all of the one behind it but its name. */
 li:not(:last-child) :global(.letter) { margin-bottom: -5.6em; }
-li button { display: grid; grid-template-columns: minmax(0, 1fr); width: 100%; min-height: 0; padding: 0; }
+
+li button {
+  display: grid;
+  grid-template-columns: minmax(0, 1fr);
+  width: 100%;
+  min-height: 0;
+  padding: 0;
+}
+
 li button:is(:hover, :focus-visible) :global(.letter) { translate: 0 -0.3em; }
 li :global(.letter) { pointer-events: none; transition: translate 0.15s; }
 
-.own-line { display: flex; flex-flow: row wrap; gap: 0.6rem 1rem; align-items: center; max-width: none; padding: 1rem 1.25rem; }
+.own-line {
+  display: flex;
+  flex-flow: row wrap;
+  gap: 0.6rem 1rem;
+  align-items: center;
+  max-width: none;
+  padding: 1rem 1.25rem;
+}
+
 .own-line label { font-weight: 600; }
 .own-line input { flex: 1 1 10rem; width: auto; }
 

@@ -10,11 +10,24 @@
 
 .who, .bar, .at-home { overflow: hidden; text-overflow: ellipsis; white-space: nowrap; }
 .who { padding-right: 0.6rem; font-weight: 600; }
-.track { position: relative; height: 1.5rem; border-radius: 4px; background: light-dark(#ece7dc, #35322d); }
+
+.track {
+  position: relative;
+  height: 1.5rem;
+  border-radius: 4px;
+  background: light-dark(#ece7dc, #35322d);
+}
+
 .bar, .at-home { position: absolute; inset-block: 0; text-indent: 1rem; }
 .bar { min-width: 2px; border-radius: 4px; background: var(--place); color: #fff; }
 .at-home { max-width: 100%; color: var(--muted-foreground); }
-.ends { display: flex; grid-column: 2; justify-content: space-between; color: var(--muted-foreground); }
+
+.ends {
+  display: flex;
+  grid-column: 2;
+  justify-content: space-between;
+  color: var(--muted-foreground);
+}
 
 .scrubber { position: absolute; inset: -0.5rem 0 1.4rem var(--names); border-radius: 4px; }
 .scrubber:has(:focus-visible) { outline: 2px solid var(--ring); outline-offset: 2px; }

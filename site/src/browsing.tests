@@ -20,3 +20,8 @@ pub fn in_hole(tab: BrowserTab, number: Int) -> List<Text> {
 pub fn choose(tab: BrowserTab, line: Str, option: Str) {
   tab.click(css("[aria-label='Where {line} goes'] strong", text: option))
 }
+
+pub fn test_line(tab: BrowserTab, line: Str) {
+  tab.type("Try a name from your real mail", line)
+  tab.click("Test it")
+}

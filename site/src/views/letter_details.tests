@@ -1,5 +1,5 @@
 import test_tabs { BrowserTab, css }
-import ../browsing { choose, in_hole, open_with }
+import ../browsing { choose, in_hole, open_with, test_line }
 import ../rules/fixtures { james, julia, maya }
 
 with test_tabs
@@ -8,11 +8,6 @@ fn open_envelopes() -> BrowserTab {
   tab = open_with([james, julia, maya])
   tab.click("Envelopes")
   tab
-}
-
-fn test_line(tab: BrowserTab, line: Str) {
-  tab.type("Try a name from your real mail", line)
-  tab.click("Test it")
 }
 
 test "an envelope opens to show whose it is and all of its dates" {

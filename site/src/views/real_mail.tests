@@ -1,0 +1,55 @@
+// Names typed in from a couple's real mail, when one of the two is leaving.
+import test_tabs { BrowserTab, css }
+import ../browsing { open_with, test_line }
+import ../rules/fixtures { harbor, james, move, plans }
+import ../rules/person { Names, Person, Title }
+
+with test_tabs
+
+const waits = "Not forwarded until you choose"
+const forwarded = "Forwarded to 8 Harbor Row, Portland, ME 04101"
+const only_julia = "It fits only Julia Anne Okafor (leaving)."
+const james_or_julia = "It could be for James Okafor (staying) or Julia Anne Okafor (leaving)."
+
+const julia = leaving(Names { first: "Julia", middle: "Anne", last: "Okafor", titles: [:mrs] })
+
+fn leaving(names: Names) -> Person {
+  Person { ..james, names, itinerary: plans([move(harbor, "2027-04-01")]) }
+}
+
+fn titled(who: Person, titles: [Title]) -> Person {
+  Person { ..who, names: Names { ..who.names, titles } }
+}
+
+fn open_in_may(people: [Person]) -> BrowserTab {
+  tab = open_with(people)
+  tab.click("Envelopes")
+  tab.type("Day to test", "2027-05-01")
+  tab
+}
+
+// Returns who the page says a line could be for, and what happens to it that day.
+fn verdict(tab: BrowserTab, line: Str) -> List<Text> {
+  test_line(tab, line)
+  said = tab.texts(css(".meaning, .details [aria-current=date] span"))
+  tab.click("Done")
+  said
+}
+
+test "Mr. beside Mrs. is a couple" {
+  line = each("MR MRS OKAFOR", "Mrs Mr Okafor", "Mr. Mrs. J. Okafor")
+  expect verdict(open_in_may([james, julia]), line) == [james_or_julia, waits]
+}
+
+test "a couple's titles wait with or without a slash, whichever is tested first" {
+  tab = open_in_may([james, julia])
+  lines: List<Text> = ["MR MRS OKAFOR", "Mr/Mrs Okafor"]
+  for line in each(lines, lines.reversed()) { expect verdict(tab, line) == [james_or_julia, waits] }
+}
+
+test "any other run of titles means those who have one of them" {
+  line = each("Prof. Dr. Okafor", "Dr Mrs Okafor")
+  doctor = titled(julia, [:mrs, :dr])
+  expect verdict(open_in_may([james, doctor]), line) == [only_julia, forwarded]
+  expect verdict(open_in_may([titled(james, [:mr, :dr]), doctor]), line) == [james_or_julia, waits]
+}

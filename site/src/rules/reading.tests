@@ -1,0 +1,71 @@
+// Who a typed line could mean, tried on drawn households whose names often clash.
+import ./fixtures { household_of }
+import ./household { Household }
+import ./person { Names, Person, PersonId, Title }
+import ./samples { Sample }
+
+type First = james | julia | ann
+type Last = ng | lee
+
+data Member {
+  first: First,
+  middle: First?,
+  last: Last,
+  former: Last?,
+  titles: (Title?, Title?),
+  is_child: Bool,
+}
+
+fn Member.names(self) -> Names {
+  Names {
+    first: @first.name,
+    middle: @middle?.name else "",
+    last: @last.name,
+    titles: [@titles.0, @titles.1].filter_map(title => title),
+    former_lasts: if @former is some(former) { [former.name] } else { [] },
+  }
+}
+
+fn listing(members: [Member]) -> Household {
+  household_of(members.map(it => Person {
+    id: PersonId(0),
+    names: it.names(),
+    is_child: it.is_child,
+  }))
+}
+
+data Meaning { ids: List<Int>, has_stranger: Bool }
+
+fn meaning(family: Household, line: Str) -> Meaning {
+  letter = family.envelope_for(Sample { line, kind: :own })
+  Meaning { ids: letter.people.map(it => Int(it.id)), has_stranger: letter.has_stranger }
+}
+
+fn in_any(groups: [List<Int>]) -> List<Int> {
+  [0, 1, 2].filter(id => groups.any(group => group.has(id)))
+}
+
+test "no title in a run is overlooked" (a: Member, b: Member, first: Title, second: Title) {
+  family = listing([a, b])
+  is_couple = (first, second) is (:mr, :ms | :mrs | :miss) | (:ms | :mrs | :miss, :mr)
+  for given in ["", "J.", a.first.name] {
+    name = "{given} {a.last.name}"
+    run = meaning(family, "{first.name} {second.name} {name}")
+    with_one = in_any([first, second].map(title => meaning(family, "{title.name} {name}").ids))
+    if is_couple {
+      expect with_one.all(id => run.ids.has(id))
+      expect run == meaning(family, "{first.name} & {second.name} {name}")
+    } else {
+      expect run.ids == with_one
+    }
+  }
+}
+
+test "a line still means its people when another name follows it" (a: Member, b: Member) {
+  family = listing([a, b])
+  for start in ["Mr Mrs", "Mrs & Mr", "{b.first.name} &", "{b.first.name} {b.last.name} Mr Mrs"] {
+    line = "{start} {a.last.name}"
+    longer = meaning(family, "{line} c/o Tom Smith")
+    expect meaning(family, line).ids.all(id => longer.ids.has(id))
+  }
+}

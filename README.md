@@ -58,6 +58,8 @@ Making the samples, checking a person's form, saving, and all that the page draw
   Titles and joining words are read in English. Everyone needs a first name and a last name.
 - Ms., Mrs. and Miss are read as one title, as are Dr. and Prof. Mr. rules out only someone listed
   with a woman's title, and the reverse. Any other title rules out those who listed theirs without it.
+- Mr. beside a woman's title, in either order, reads as if "&" stood between them. Any other run of
+  titles could mean anyone whom the line would fit with just one of them.
 - Half of a double last name could mean its owner. Nicknames count only if they're listed.
 - Every pair of adults gets a joint envelope. An unlisted name in a joint line counts as staying.
 - A choice applies on all dates, and outlasts edits to dates and addresses. It's asked again if the

@@ -8,7 +8,7 @@ const company_words: List<Text> = ["the", "inc", "llc", "ltd", "co", "corp"]
 const resident_words: List<Text> = ["resident", "residents", "occupant", "occupants", "occupier"]
 
 // One person's name as a sender wrote it. `words` has the given names and then the last name.
-data Written { title: Title? = none, words: List<Text> = [], suffix: Suffix? = none }
+data Written { titles: List<Title> = [], words: List<Text> = [], suffix: Suffix? = none }
 
 pub type Addressee { names: List<Written>, business: Text }
 
@@ -41,16 +41,26 @@ fn split_joint(line: Str) -> List<List<Text>> {
 
   var parts: List<List<Text>> = [[]]
   for word in spelling.words(joined) {
+    if parts[parts.size - 1].last() is some(previous) and are_couple(previous, word) {
+      parts.push([])
+    }
+
     if word is "and" | "or" { parts.push([]) } else { parts[parts.size - 1].push(word) }
   }
 
   parts.filter(part => not part.is_empty())
 }
 
+// Senders leave the "&" out of "Mr. & Mrs."
+fn are_couple(first: Str, second: Str) -> Bool {
+  groups = (Title.from_name(first)?.group, Title.from_name(second)?.group)
+  groups is (some(:man), some(:woman)) | (some(:woman), some(:man))
+}
+
 fn read_name(words: [Text]) -> Written {
   var name = Written { words }
   while name.words.first() is some(word) and Title.from_name(word) is some(title) {
-    name.title = title
+    name.titles.push(title)
     _ = name.words.remove(0)
   }
 
@@ -67,27 +77,30 @@ pub fn Addressee.is_business_of(self, person: Names) -> Bool {
 }
 
 pub fn Addressee.has_name_of(self, person: Names) -> Bool {
-  @names.any(name => @fits(name, person))
+  any at in 0..@names.size { @fits(at, person) }
 }
 
 // Returns whether any of its names is one that nobody here goes by.
 pub fn Addressee.has_stranger(self, people: [Names]) -> Bool {
-  @names.any(name => not people.any(person => @fits(name, person)))
+  any at in 0..@names.size { not people.any(person => @fits(at, person)) }
 }
 
-// In "Al & Bo Ng", Al's last name is at the end of the line.
-fn Addressee.fits(self, name: Written, person: Names) -> Bool {
-  if name.fits(person) { return true }
-  ending = @names.last() else return false
-  if ending == name { return false }
-  any at in 0..ending.words.size {
-    Written { ..name, words: copy name.words + ending.words[at..] }.fits(person)
-  }
+// In "Al & Bo Ng", Al's last name is at the end of a later name.
+fn Addressee.fits(self, position: Int, person: Names) -> Bool {
+  name = @names[position]
+  name.fits(person) or @names[position + 1..].any(later => {
+    any at in 0..later.words.size {
+      Written { ..copy name, words: copy name.words + later.words[at..] }.fits(person)
+    }
+  })
 }
 
 fn Written.fits(self, person: Names) -> Bool {
   if group_includes(@words, person) { return true }
-  if @title is some(title) and not title_fits(title, person.titles) { return false }
+  if not @titles.is_empty() and not @titles.any(it => title_fits(it, person.titles)) {
+    return false
+  }
+
   if @suffix is some(written) and person.suffix is some(own) and written != own { return false }
 
   any at in 0..@words.size {

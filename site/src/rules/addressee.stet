@@ -1,7 +1,7 @@
 // Reads the first line of an envelope, and says who it could mean. A detail that the envelope or
 // the form leaves out never rules anyone out, since a needless question costs less than a lost
 // letter.
-import ./person { Names, Suffix, Title }
+import ./person { Names, Person, PersonId, Suffix, Title }
 import ./spelling
 
 const company_words: List<Text> = ["the", "inc", "llc", "ltd", "co", "corp"]
@@ -10,10 +10,21 @@ const resident_words: List<Text> = ["resident", "residents", "occupant", "occupa
 // One person's name as a sender wrote it. `words` has the given names and then the last name.
 data Written { titles: List<Title> = [], words: List<Text> = [], suffix: Suffix? = none }
 
-pub type Addressee { names: List<Written>, business: Text }
+// `has_stranger` says that one of its names is a name that nobody here goes by.
+pub type Addressee { named: List<PersonId>, pub readonly has_stranger: Bool, business: Text }
 
-pub fn Addressee.new(line: Str) -> Addressee {
-  Addressee { names: read_names(line), business: business_key(line) }
+pub fn Addressee.new(line: Str, people: [Person]) -> Addressee {
+  names = read_names(line)
+  var reading = Addressee { named: [], has_stranger: false, business: business_key(line) }
+  for at, name in names {
+    // In "Al & Bo Ng", Al's last name is at the end of a later name.
+    borrowed = names[at + 1..].flat_map(later => later.endings())
+    bearers = name.bearers(borrowed, people)
+    reading.named += bearers
+    if bearers.is_empty() { reading.has_stranger = true }
+  }
+
+  reading
 }
 
 // "The Acme Co." and "Acme, Inc." are one business.
@@ -76,23 +87,15 @@ pub fn Addressee.is_business_of(self, person: Names) -> Bool {
   person.businesses.any(name => business_key(name) == @business)
 }
 
-pub fn Addressee.has_name_of(self, person: Names) -> Bool {
-  any at in 0..@names.size { @fits(at, person) }
-}
+pub fn Addressee.has_name_of(self, person: Person) -> Bool { @named.has(person.id) }
 
-// Returns whether any of its names is one that nobody here goes by.
-pub fn Addressee.has_stranger(self, people: [Names]) -> Bool {
-  any at in 0..@names.size { not people.any(person => @fits(at, person)) }
-}
+fn Written.endings(self) -> List<List<Text>> { List.filled_by(@words.size, at => @words[at..]) }
 
-// In "Al & Bo Ng", Al's last name is at the end of a later name.
-fn Addressee.fits(self, position: Int, person: Names) -> Bool {
-  name = @names[position]
-  name.fits(person) or @names[position + 1..].any(later => {
-    any at in 0..later.words.size {
-      Written { ..copy name, words: copy name.words + later.words[at..] }.fits(person)
-    }
-  })
+// Returns those whom it fits, as it stands or with one of the endings added.
+fn Written.bearers(self, endings: [List<Text>], people: [Person]) -> List<PersonId> {
+  var forms = endings.map(ending => Written { ..self, words: @words + ending })
+  forms.push(self)
+  people.filter(person => forms.any(form => form.fits(person.names))).map(person => person.id)
 }
 
 fn Written.fits(self, person: Names) -> Bool {

@@ -11,10 +11,17 @@ const julia = Names {
 
 const maya = Names { first: "Maya", middle: "R", last: "Okafor", titles: [:miss] }
 
+fn listed(people: [Names]) -> List<Person> {
+  List.filled_by(people.size, at => Person { id: PersonId(at), names: people[at] })
+}
+
 // Returns the first names of those whom a line could mean.
 fn who(line: Str, people: [Names] = [james, julia, maya]) -> Text {
-  people.filter(it => Addressee(line).has_name_of(it)).map(it => it.first).join(" ")
+  reading = Addressee(line, listed(people))
+  listed(people).filter(it => reading.has_name_of(it)).map(it => it.names.first).join(" ")
 }
+
+fn has_stranger(line: Str, people: [Names]) -> Bool { Addressee(line, listed(people)).has_stranger }
 
 test "a full name means one person, however it's spelled" {
   expect who("Julia Okafor") == "Julia"
@@ -94,18 +101,18 @@ test "a family or a resident means them all" {
 }
 
 test "a name that isn't listed is a stranger's" {
-  expect Addressee("Julia & Tom Okafor").has_stranger([james, julia])
-  expect not Addressee("Julia Brandt C/O James Okafor").has_stranger([james, julia])
+  expect has_stranger("Julia & Tom Okafor", [james, julia])
+  expect not has_stranger("Julia Brandt C/O James Okafor", [james, julia])
 }
 
 test "a business is known with or without its legal ending" {
-  expect Addressee("The Brandt Translations, Inc.").is_business_of(julia)
-  expect not Addressee("Brandt Translations").is_business_of(james)
-  expect not Addressee("Brandt Transport").is_business_of(julia)
+  expect Addressee("The Brandt Translations, Inc.", []).is_business_of(julia)
+  expect not Addressee("Brandt Translations", []).is_business_of(james)
+  expect not Addressee("Brandt Transport", []).is_business_of(julia)
 }
 
 test "any line can be read" (line: Text, person: Names) {
-  reading = Addressee(line)
-  if spelling.words(line).is_empty() { expect not reading.has_name_of(person) }
-  _ = reading.has_stranger([person])
+  people = listed([person])
+  reading = Addressee(line, people)
+  if spelling.words(line).is_empty() { expect not reading.has_name_of(people[0]) }
 }

@@ -93,40 +93,42 @@ pub fn Household.envelopes(self) -> List<Envelope> {
   samples.generate(@people, @own_lines).map(sample => @envelope_for(sample))
 }
 
+pub spec fn Household.could_mean(self, sample: Sample, person: Person) -> Bool {
+  is_meant(person, sample, Addressee(sample.line, @people))
+}
+
 // `made_for` covers someone whose name would be misread, such as a person called Or.
-pub fn could_mean(sample: Sample, person: Person) -> Bool {
-  reading = Addressee(sample.line)
+fn is_meant(person: Person, sample: Sample, reading: Addressee) -> Bool {
   sample.made_for.has(person.id)
     or reading.is_business_of(person.names)
-    or reading.has_name_of(person.names)
+    or reading.has_name_of(person)
 }
 
 pub fn Household.envelope_for(self, sample: Sample) -> Envelope {
   claim result.line == sample.line
   claim every person in @people {
-    if could_mean(sample, person) { result.people.has(person) }
+    if @could_mean(sample, person) { result.people.has(person) }
   }
 
-  claim every person in result.people { @people.has(person) and could_mean(sample, person) }
+  claim every person in result.people { @people.has(person) and @could_mean(sample, person) }
   claim if result.answer is some(given) {
     any choice in @choices {
       choice.question == question_about(result) and choice.answer == given
     }
   }
 
+  reading = Addressee(sample.line, @people)
   letter = Envelope {
     line: sample.line,
     kind: sample.kind,
-    people: @people.filter(person => could_mean(sample, person)),
-    has_stranger: sample.made_for.is_empty() and @names_a_stranger(sample.line),
+    people: @people.filter(person => is_meant(person, sample, reading)),
+    has_stranger: sample.made_for.is_empty() and @names_a_stranger(reading),
   }
 
   question = question_about(letter)
   Envelope { ..letter, answer: @choices.first_where(it => it.question == question)?.answer }
 }
 
-fn Household.names_a_stranger(self, line: Str) -> Bool {
-  reading = Addressee(line)
-  names = @people.map(person => person.names)
-  reading.has_stranger(names) and not names.any(it => reading.is_business_of(it))
+fn Household.names_a_stranger(self, reading: Addressee) -> Bool {
+  reading.has_stranger and not @people.any(person => reading.is_business_of(person.names))
 }

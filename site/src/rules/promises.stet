@@ -1,7 +1,7 @@
 // The brief's rules, stated for any household on any day, and worded as the harm to be avoided.
 import ./days { Day }
 import ./envelope { is_at, is_home }
-import ./household { Household, could_mean, question_about }
+import ./household { Household, question_about }
 import ./person { Person }
 import ./samples { Sample }
 import ./spelling
@@ -14,7 +14,7 @@ pub proof fn nobody_at_home_loses_mail_unasked(
   who: Person,
   day: Day,
 ) {
-  require family.people.has(who) and could_mean(sample, who) and is_home(who, day)
+  require family.people.has(who) and family.could_mean(sample, who) and is_home(who, day)
 
   spec letter = family.envelope_for(sample)
   claim if letter.outcome(day) is :forwarded(_) {
@@ -33,7 +33,7 @@ pub proof fn nobody_at_home_loses_mail_unasked(
 pub proof fn no_mail_goes_to_the_wrong_house(family: Household, sample: Sample, day: Day) {
   claim if family.envelope_for(sample).outcome(day) is :forwarded(address) {
     any who in family.people {
-      could_mean(sample, who) and who.itinerary.address_on(day) == address
+      family.could_mean(sample, who) and who.itinerary.address_on(day) == address
     }
   }
 }

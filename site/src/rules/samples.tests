@@ -50,9 +50,9 @@ test "each sample is read as meaning the people that it was made for" {
   son = Names { first: "Jean-Luc", last: "de la Cruz", suffix: :jr, other_firsts: ["Émile"] }
   people = [james, julia, maya, Person { id: PersonId(3), names: son }]
   for sample in generate(people, []) {
-    reading = Addressee(sample.line)
+    reading = Addressee(sample.line, people)
     for person in people.filter(it => sample.made_for.has(it.id)) {
-      expect reading.has_name_of(person.names) or reading.is_business_of(person.names)
+      expect reading.has_name_of(person) or reading.is_business_of(person.names)
     }
   }
 }

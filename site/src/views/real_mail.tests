@@ -1,6 +1,6 @@
 // Names typed in from a couple's real mail, when one of the two is leaving.
 import test_tabs { BrowserTab, css }
-import ../browsing { open_with, test_line }
+import ../browsing { choose, open_with, test_line }
 import ../rules/fixtures { harbor, james, move, plans }
 import ../rules/person { Names, Person, Title }
 
@@ -10,7 +10,9 @@ const waits = "Not forwarded until you choose"
 const forwarded = "Forwarded to 8 Harbor Row, Portland, ME 04101"
 const only_julia = "It fits only Julia Anne Okafor (leaving)."
 const james_or_julia = "It could be for James Okafor (staying) or Julia Anne Okafor (leaving)."
+const james_or_ruth = "It could be for James Okafor (leaving) or Ruth Okafor (staying)."
 
+const ruth = Person { ..james, names: Names { first: "Ruth", last: "Okafor", titles: [:mrs] } }
 const julia = leaving(Names { first: "Julia", middle: "Anne", last: "Okafor", titles: [:mrs] })
 
 fn leaving(names: Names) -> Person {
@@ -52,4 +54,52 @@ test "any other run of titles means those who have one of them" {
   doctor = titled(julia, [:mrs, :dr])
   expect verdict(open_in_may([james, doctor]), line) == [only_julia, forwarded]
   expect verdict(open_in_may([titled(james, [:mr, :dr]), doctor]), line) == [james_or_julia, waits]
+}
+
+test "a wife is named when she's written to by her husband's name" {
+  tab = open_in_may([leaving(james.names), ruth])
+  line = each(
+    "Mr. and Mrs. James Okafor",
+    "Mr. & Mrs. J. Okafor",
+    "MR MRS JAMES OKAFOR",
+    "Mrs. James Okafor",
+  )
+  expect verdict(tab, line) == [james_or_ruth, waits]
+}
+
+test "she signs if such a line is forwarded with him" {
+  tab = open_in_may([leaving(james.names), ruth])
+  test_line(tab, "Mr. and Mrs. James Okafor")
+  choose(tab, "Mr. and Mrs. James Okafor", "Forward with James Okafor")
+  tab.click("Done")
+  tab.click("Choices")
+  tab.click("Leave the rest at the old address")
+  tab.click("Get the application")
+  expect tab.texts(css(".stayers strong, .stayers .consent, .stayers .signature > *")) == [
+    "Ruth Okafor",
+    "I agree that these may be forwarded with someone else: Mr. and Mrs. James Okafor",
+    "Signature",
+    "Date",
+  ]
+  expect tab.count(css(".draft")) == 0
+}
+
+test "she's named with no titles ticked too" {
+  tab = open_in_may([titled(leaving(james.names), []), titled(ruth, [])])
+  expect verdict(tab, "Mrs. James Okafor") == [james_or_ruth, waits]
+  expect verdict(tab, "James Okafor") == ["It fits only James Okafor (leaving).", forwarded]
+}
+
+test "a wife who isn't on the form is someone who isn't listed" {
+  tab = open_in_may([leaving(james.names)])
+  meaning = "It could be for James Okafor (leaving) or someone who isn't listed."
+  expect verdict(tab, "Mr. and Mrs. James Okafor") == [meaning, waits]
+  expect verdict(tab, "Mrs. James Okafor") == [meaning, waits]
+}
+
+test "Mrs. with her own name or initial is still hers alone" {
+  tab = open_in_may([james, julia])
+  expect verdict(tab, "Mrs. Julia Okafor") == [only_julia, forwarded]
+  expect verdict(tab, "Mrs. J. Okafor") == [only_julia, forwarded]
+  expect verdict(tab, "Mr. and Mrs. James Okafor") == [james_or_julia, waits]
 }

@@ -69,3 +69,37 @@ test "a line still means its people when another name follows it" (a: Member, b:
     expect meaning(family, line).ids.all(id => longer.ids.has(id))
   }
 }
+
+test "a given name that a couple shares rules out neither" (a: Member, b: Member, c: Member) {
+  family = listing([a, b, c])
+  (first, last) = (a.first.name, (a.former else a.last).name)
+  for titles in ["Mr. and Mrs.", "MR MRS", "Mrs & Mr", "Mr/Ms", "Dr. & Mrs."] {
+    couple = meaning(family, "{titles} {last}")
+    for given in [first, first[..1], "{first} {a.middle?.name else "x"}"] {
+      line = meaning(family, "{titles} {given} {last}")
+      expect couple.ids.all(id => line.ids.has(id))
+      if couple.ids.has(0) { expect line == couple }
+    }
+  }
+}
+
+test "Mrs. with a husband's first name means him and any wife" (a: Member, b: Member, c: Member) {
+  members: List<Member> = [a, b, c]
+  family = listing(members)
+  namesakes = meaning(family, "{a.first.name} {a.last.name}").ids
+  wives = meaning(family, "Mrs. {a.last.name}").ids
+  husbands = namesakes.filter(id => {
+    not members[id].is_child and not members[id].names().titles.any(it => it is :ms | :mrs | :miss)
+  })
+
+  line = meaning(family, "Mrs. {a.first.name} {a.last.name}")
+  if husbands.is_empty() {
+    expect line.ids == namesakes.filter(id => wives.has(id))
+  } else {
+    expect line == Meaning { ids: in_any([husbands, wives]), has_stranger: wives.is_empty() }
+  }
+
+  // An initial is taken to be her own.
+  name = "{a.first.name[..1]}. {a.last.name}"
+  expect meaning(family, "Mrs. {name}").ids == meaning(family, name).ids.filter(id => wives.has(id))
+}

@@ -29,6 +29,10 @@ The brief leaves these open. This is what the page does today.
   gone yet or has come back. A name that fits leavers at two addresses needs a choice too.
 - **What about a spelling that no sample has?** The card says to deliver it as addressed. The
   customer can put it on the card by adding it as an envelope.
+- **Is "Ms. James Okafor" read like "Mrs. James Okafor"?** Yes, and so is Miss, since the three are
+  one title here.
+- **What if James has no title ticked, and no wife is listed?** "Mrs. Okafor" then fits James, so
+  "Mrs. James Okafor" and "Mr. and Mrs. James Okafor" fit only him, and go where he does.
 - **How long may forwarding last?** There's no limit, and it may start in the past.
 
 ## The rules that it keeps
@@ -60,6 +64,11 @@ Making the samples, checking a person's form, saving, and all that the page draw
   with a woman's title, and the reverse. Any other title rules out those who listed theirs without it.
 - Mr. beside a woman's title, in either order, reads as if "&" stood between them. Any other run of
   titles could mean anyone whom the line would fit with just one of them.
+- A given name or initial that two titles share rules out neither, so "Mr. and Mrs. J. Okafor" could
+  also mean whoever "Mrs. Okafor" could. "Mrs. James Okafor" could mean them and James, if he's an
+  adult with no woman's title ticked. In both, if "Mrs. Okafor" fits nobody, she is someone who
+  isn't listed.
+- "Mrs. J. Okafor" alone is read as her own initial, so it doesn't find a wife by her husband's.
 - Half of a double last name could mean its owner. Nicknames count only if they're listed.
 - Every pair of adults gets a joint envelope. An unlisted name in a joint line counts as staying.
 - A choice applies on all dates, and outlasts edits to dates and addresses. It's asked again if the

@@ -19,12 +19,22 @@ pub fn Addressee.new(line: Str, people: [Person]) -> Addressee {
   for at, name in names {
     // In "Al & Bo Ng", Al's last name is at the end of a later name.
     borrowed = names[at + 1..].flat_map(later => later.endings())
-    bearers = name.bearers(borrowed, people)
-    reading.named += bearers
-    if bearers.is_empty() { reading.has_stranger = true }
+    husbands = name.husbands(borrowed, people)
+    shared_with = if at > 0 { name.shared_with(names[at - 1], people) } else { [] }
+
+    either = Written { ..copy name, titles: copy name.titles + shared_with }
+    reading.add_name(either.bearers(borrowed, people) + husbands)
+    if not husbands.is_empty() or not shared_with.is_empty() {
+      reading.add_name(name.spouses(borrowed, people))
+    }
   }
 
   reading
+}
+
+fn Addressee.add_name(edit self, bearers: [PersonId]) {
+  @named.extend(bearers)
+  if bearers.is_empty() { @has_stranger = true }
 }
 
 // "The Acme Co." and "Acme, Inc." are one business.
@@ -96,6 +106,38 @@ fn Written.bearers(self, endings: [List<Text>], people: [Person]) -> List<Person
   var forms = endings.map(ending => Written { ..self, words: @words + ending })
   forms.push(self)
   people.filter(person => forms.any(form => form.fits(person.names))).map(person => person.id)
+}
+
+fn has_womans_title(titles: [Title]) -> Bool { titles.any(title => title.group == :woman) }
+
+// In "Mr. & Mrs. A. Ng", the given name may be either one's. Returns the partner's titles, if so.
+fn Written.shared_with(self, previous: Written, people: [Person]) -> List<Title> {
+  if @titles.is_empty() or not previous.words.is_empty() { return [] }
+  has_given_name = not people.any(person => last_name_fits(@words, person.names))
+  if has_given_name { previous.titles } else { [] }
+}
+
+// "Mrs. Al Ng" may be written to Al's wife. Returns those who could be that Al.
+fn Written.husbands(self, borrowed: [List<Text>], people: [Person]) -> List<PersonId> {
+  if not has_womans_title(@titles) { return [] }
+  candidates = people.filter(it => {
+    not it.is_child and not has_womans_title(it.names.titles) and @writes_out_first_name(it.names)
+  })
+
+  Written { ..self, titles: [] }.bearers(borrowed, candidates)
+}
+
+fn Written.writes_out_first_name(self, person: Names) -> Bool {
+  given_count = @endings().find_where(ending => last_name_fits(ending, person)) else @words.size
+  written_out = @words[..given_count].filter(word => word != spelling.initial(word))
+  written_out.any(word => given_names_fit([word], Names { ..copy person, middle: "" }))
+}
+
+// For "Mrs. Al Ng", returns whoever "Mrs. Ng" could mean, and likewise for another title.
+fn Written.spouses(self, borrowed: [List<Text>], people: [Person]) -> List<PersonId> {
+  spouse = Written { titles: if has_womans_title(@titles) { [:mrs] } else { @titles } }
+  has_last_name = not Written {}.bearers(@endings(), people).is_empty()
+  spouse.bearers(if has_last_name { @endings() } else { borrowed }, people)
 }
 
 fn Written.fits(self, person: Names) -> Bool {

@@ -94,6 +94,48 @@ test "a joint name means each of its people" {
   expect who("Mr.{joiner}Dr. Okafor") == "James Julia"
 }
 
+test "a wife may be written to by any form of her husband's name" {
+  expect who(each("Mrs. Sonny Okafor", "Ms James T. Okafor, Jr.", "Dr Mrs T. James Okafor"))
+    == "James Julia Maya"
+  couple = [
+    Names { first: "Jean-Luc", last: "de la Cruz", titles: [:mr] },
+    Names { first: "Eva", last: "de la Cruz", titles: [:mrs] },
+  ]
+  expect who(each("Mrs Jean-Luc de la Cruz", "Mrs Jeanluc Delacruz"), couple) == "Jean-Luc Eva"
+}
+
+test "she has his last name, wherever that stands in a joint line" {
+  people = [
+    james,
+    julia,
+    Names { first: "Bo", last: "Ng", titles: [:mr] },
+    Names { ..maya, last: "Ng" },
+  ]
+  expect who("Mrs. James Okafor & Bo Ng", people) == "James Julia Bo"
+  expect who("Mrs. James & Tom Okafor", people) == "James Julia"
+  expect who("Mrs. Julia Okafor & Mr. James Okafor") == "James Julia"
+}
+
+test "a shared given name may be the wife's, or stand beside any title" {
+  expect who(each("Mrs & Mr Julia Okafor", "Mr. & Dr. James Okafor"), [james, julia])
+    == "James Julia"
+}
+
+test "a couple who share a given name that nobody has may be strangers" {
+  expect who("Mr. & Mrs. Tom Okafor", [james, julia]) == "James Julia"
+  expect has_stranger("Mr. & Mrs. Tom Okafor", [james, julia])
+}
+
+test "no part of a last name is taken for a husband's given name" {
+  people = [
+    Names { first: "Ali", last: "Ali Hassan", titles: [:mr] },
+    Names { first: "Nur", last: "Ali Hassan", titles: [:mrs] },
+    Names { first: "Eva", last: "Hassan", titles: [:mrs] },
+  ]
+  expect who("Mrs. Ali Hassan", people) == "Nur"
+    and who("Mr. & Mrs. Ali Hassan", people) == "Ali Nur"
+}
+
 test "a family or a resident means them all" {
   line = each("The Okafor Family", "Okafor household", "The Okafors", "Current Resident")
   expect who(line) == "James Julia Maya"

@@ -77,8 +77,8 @@ test "a given name that a couple shares rules out neither" (a: Member, b: Member
     couple = meaning(family, "{titles} {last}")
     for given in [first, first[..1], "{first} {a.middle?.name else "x"}"] {
       line = meaning(family, "{titles} {given} {last}")
-      expect couple.ids.all(id => line.ids.has(id))
-      if couple.ids.has(0) { expect line == couple }
+      expect line.ids == in_any([couple.ids, meaning(family, "Mrs. {given} {last}").ids])
+      if couple.ids.has(0) { expect line.has_stranger == couple.has_stranger }
     }
   }
 }

@@ -39,7 +39,7 @@ test "a middle name rules out only those who have a different one" {
   expect who("J. A. Okafor") == "James Julia"
   expect who("J. C. Okafor") == "James"
   expect who("Maya Rose Okafor") == "Maya" and who("Maya T. Okafor") == ""
-  expect who("JA Okafor") == "Julia"
+  expect who("JA Okafor") == "James Julia"
   expect who("T. James Okafor") == "James"
 }
 

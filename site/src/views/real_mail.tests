@@ -103,3 +103,12 @@ test "Mrs. with her own name or initial is still hers alone" {
   expect verdict(tab, "Mrs. J. Okafor") == [only_julia, forwarded]
   expect verdict(tab, "Mr. and Mrs. James Okafor") == [james_or_julia, waits]
 }
+
+test "initials without their stops wait, until something rules the stayer out" {
+  tab = open_in_may([james, julia])
+  expect verdict(tab, "JA Okafor") == [james_or_julia, waits]
+  expect verdict(tab, "Mrs JA Okafor") == [only_julia, forwarded]
+
+  tobias = Person { ..james, names: Names { ..james.names, middle: "Tobias" } }
+  expect verdict(open_in_may([tobias, julia]), "JA Okafor") == [only_julia, forwarded]
+}

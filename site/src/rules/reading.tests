@@ -103,3 +103,14 @@ test "Mrs. with a husband's first name means him and any wife" (a: Member, b: Me
   name = "{a.first.name[..1]}. {a.last.name}"
   expect meaning(family, "Mrs. {name}").ids == meaning(family, name).ids.filter(id => wives.has(id))
 }
+
+test "someone's initials mean the same without their stops" (a: Member, b: Member, title: Title?) {
+  middle = a.middle else :ann
+  family = listing([Member { ..a, middle }, b])
+  (one, two, last) = (a.first.name[..1], middle.name[..1], (a.former else a.last).name)
+  for form in ["# {last}", "# {last} Jr.", "& Mrs # {last}", "# & Tom {last}", "Tom & # {last}"] {
+    line = "{title?.name else ""} {form}"
+    with_stops = meaning(family, line.replace("#", "{one}.{two}."))
+    expect meaning(family, line.replace("#", "{one}{two}")) == with_stops
+  }
+}

@@ -69,6 +69,8 @@ Making the samples, checking a person's form, saving, and all that the page draw
   adult with no woman's title ticked. In both, if "Mrs. Okafor" fits nobody, she is someone who
   isn't listed.
 - "Mrs. J. Okafor" alone is read as her own initial, so it doesn't find a wife by her husband's.
+- "JA Okafor" means everyone whom "J. A. Okafor" could, if those are a listed Okafor's initials.
+  Other letters are read as a name, and ones that spell a title, such as "MR", as that title.
 - Half of a double last name could mean its owner. Nicknames count only if they're listed.
 - Every pair of adults gets a joint envelope. An unlisted name in a joint line counts as staying.
 - A choice applies on all dates, and outlasts edits to dates and addresses. It's asked again if the

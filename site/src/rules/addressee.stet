@@ -105,7 +105,28 @@ fn Written.endings(self) -> List<List<Text>> { List.filled_by(@words.size, at =>
 fn Written.bearers(self, endings: [List<Text>], people: [Person]) -> List<PersonId> {
   var forms = endings.map(ending => Written { ..self, words: @words + ending })
   forms.push(self)
+  forms += people.flat_map(person => with_initials_apart(forms, person.names))
   people.filter(person => forms.any(form => form.fits(person.names))).map(person => person.id)
+}
+
+// "JA Ng" is also read as "J. A. Ng", if those are this person's initials.
+fn with_initials_apart(forms: [Written], person: Names) -> List<Written> {
+  initials_of(person).flat_map(initials => {
+    forms.filter_map(form => {
+      if form.words.first() != initials.join("") { return none }
+      if not last_name_fits(form.words[1..], person) { return none }
+      Written { ..form, words: initials + form.words[1..] }
+    })
+  })
+}
+
+// Mary-Jo Anne may be M. J. A. or M. A.
+fn initials_of(person: Names) -> List<List<Text>> {
+  person.firsts().flat_map(first => {
+    own = spelling.words(first)
+    spellings: List<List<Text>> = [own, [own.join("")]]
+    spellings.map(it => (it + spelling.words(person.middle)).map(word => spelling.initial(word)))
+  })
 }
 
 fn has_womans_title(titles: [Title]) -> Bool { titles.any(title => title.group == :woman) }
@@ -130,7 +151,7 @@ fn Written.husbands(self, borrowed: [List<Text>], people: [Person]) -> List<Pers
 fn Written.writes_out_first_name(self, person: Names) -> Bool {
   given_count = @endings().find_where(ending => last_name_fits(ending, person)) else @words.size
   written_out = @words[..given_count].filter(word => word != spelling.initial(word))
-  written_out.any(word => given_names_fit([word], Names { ..copy person, middle: "" }))
+  written_out.any(word => given_names_fit([word], person))
 }
 
 // For "Mrs. Al Ng", returns whoever "Mrs. Ng" could mean, and likewise for another title.
@@ -201,11 +222,7 @@ fn given_names_fit(written: [Text], person: Names) -> Bool {
 fn fit_in_order(written: [Text], first: [Text], person: Names) -> Bool {
   middle = spelling.words(person.middle)
   own = first + middle
-  if own.is_empty() { return false }
-
-  // Initials may be run together, as in "JA Ng".
-  if written is [only] and only == own.map(word => spelling.initial(word)).join("") { return true }
-  if not word_fits(written[0], own[0]) { return false }
+  if own.is_empty() or not word_fits(written[0], own[0]) { return false }
 
   later = own[1..] + spare_last_names(person)
   middle.is_empty() or written[1..].all(word => later.any(it => word_fits(word, it)))

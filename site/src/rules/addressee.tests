@@ -43,6 +43,16 @@ test "a middle name rules out only those who have a different one" {
   expect who("T. James Okafor") == "James"
 }
 
+test "letters are read as initials only if someone of that last name has them" {
+  expect who("Jo Okafor") == "" and who("Mr JA Okafor") == "James"
+  expect who("JA Ng", [julia, Names { first: "Joe", last: "Ng" }]) == ""
+  people = [
+    Names { first: "Mary-Jo", middle: "Anne", last: "Ng" },
+    Names { first: "Max", last: "Ng" },
+  ]
+  expect who(each("MJA Ng", "MA Ng"), people) == "Mary-Jo Max"
+}
+
 test "a spare last name may stand in the middle" {
   expect who("J. B. Okafor") == "James Julia" and who("Julia Brandt-Okafor") == "Julia"
   expect who("J. O. Okafor") == "James"

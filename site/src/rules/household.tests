@@ -71,6 +71,13 @@ test "an added envelope that also names a stranger needs a choice" {
   expect in_july(family, "Tom Okafor") == :stays
 }
 
+test "a stranger who comes first needs a choice too" {
+  var family = household_of([julia])
+  line = each("Tom & Julia Okafor", "Tom Smith & Julia Okafor")
+  family.add_line(line)
+  expect in_july(family, line) == :unsettled
+}
+
 // There are few of each, so that two people's names often clash.
 type First = jo | joe | ann
 type Last = ng | lee

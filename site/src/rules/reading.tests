@@ -114,3 +114,13 @@ test "someone's initials mean the same without their stops" (a: Member, b: Membe
     expect meaning(family, line.replace("#", "{one}{two}")) == with_stops
   }
 }
+
+test "a stranger is noticed anywhere in a joint line" (a: Member, b: Member, last: Last?) {
+  family = listing([a, b])
+  (one, other, tom) = (a.names().full(), b.names().full(), "Tom {last?.name else ""}")
+  expect not meaning(family, "{one} & {other}").has_stranger
+  expect not meaning(family, "{a.first.name} & {one}").has_stranger
+  for line in ["{tom} & {one} & {other}", "{one} & {tom} & {other}", "{one} & {other} & {tom}"] {
+    expect meaning(family, line) == Meaning { ids: [0, 1], has_stranger: true }
+  }
+}

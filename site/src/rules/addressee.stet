@@ -19,14 +19,18 @@ pub fn Addressee.new(line: Str, people: [Person]) -> Addressee {
   for at, name in names {
     // In "Al & Bo Ng", Al's last name is at the end of a later name.
     borrowed = names[at + 1..].flat_map(later => later.endings())
-    husbands = name.husbands(borrowed, people)
+    last_names = borrowed.filter(ending => ending.size == 1 or has_no_given_name(ending, people))
+    husbands = name.husbands(last_names, people)
     shared_with = if at > 0 { name.shared_with(names[at - 1], people) } else { [] }
 
     either = Written { ..copy name, titles: copy name.titles + shared_with }
-    reading.add_name(either.bearers(borrowed, people) + husbands)
+    reading.add_name(either.bearers(last_names, people) + husbands)
     if not husbands.is_empty() or not shared_with.is_empty() {
-      reading.add_name(name.spouses(borrowed, people))
+      reading.add_name(name.spouses(last_names, people))
     }
+
+    // Read as "Al Bo Ng" it could mean Bo, but that doesn't show that Al is listed.
+    if last_names != borrowed { reading.named += name.bearers(borrowed, people) }
   }
 
   reading
@@ -101,6 +105,10 @@ pub fn Addressee.has_name_of(self, person: Person) -> Bool { @named.has(person.i
 
 fn Written.endings(self) -> List<List<Text>> { List.filled_by(@words.size, at => @words[at..]) }
 
+fn has_no_given_name(words: [Text], people: [Person]) -> Bool {
+  people.any(person => last_name_fits(words, person.names) or group_includes(words, person.names))
+}
+
 // Returns those whom it fits, as it stands or with one of the endings added.
 fn Written.bearers(self, endings: [List<Text>], people: [Person]) -> List<PersonId> {
   var forms = endings.map(ending => Written { ..self, words: @words + ending })
@@ -134,8 +142,7 @@ fn has_womans_title(titles: [Title]) -> Bool { titles.any(title => title.group =
 // In "Mr. & Mrs. A. Ng", the given name may be either one's. Returns the partner's titles, if so.
 fn Written.shared_with(self, previous: Written, people: [Person]) -> List<Title> {
   if @titles.is_empty() or not previous.words.is_empty() { return [] }
-  has_given_name = not people.any(person => last_name_fits(@words, person.names))
-  if has_given_name { previous.titles } else { [] }
+  if has_no_given_name(@words, people) { [] } else { previous.titles }
 }
 
 // "Mrs. Al Ng" may be written to Al's wife. Returns those who could be that Al.

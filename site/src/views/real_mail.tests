@@ -112,3 +112,9 @@ test "initials without their stops wait, until something rules the stayer out" {
   tobias = Person { ..james, names: Names { ..james.names, middle: "Tobias" } }
   expect verdict(open_in_may([tobias, julia]), "JA Okafor") == [only_julia, forwarded]
 }
+
+test "two people's initials aren't taken for a line with one person's" {
+  tab = open_in_may([leaving(james.names), ruth])
+  expect verdict(tab, "J R Okafor") == ["It fits only James Okafor (leaving).", forwarded]
+  expect verdict(tab, "J/R Okafor") == [james_or_ruth, waits]
+}

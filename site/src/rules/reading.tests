@@ -124,3 +124,17 @@ test "a stranger is noticed anywhere in a joint line" (a: Member, b: Member, las
     expect meaning(family, line) == Meaning { ids: [0, 1], has_stranger: true }
   }
 }
+
+test "a line keeps its meaning, whatever else was added" (a: Member, b: Member, backward: Bool) {
+  (first, second) = (a.first.name, b.first.name)
+  for (one, two) in [(first, second), (first[..1], second[..1]), ("Dr", "Mrs"), ("Mr", "Mrs")] {
+    var family = listing([a, b])
+    lines = [" ", "/", "-", ", ", " & "].map(mark => "{one}{mark}{two} {a.last.name}")
+    for line in (if backward { lines.reversed() } else { lines }) { family.add_line(line) }
+
+    asked = family.envelopes().map(letter => household.question_about(letter))
+    for line in lines {
+      expect asked.has(household.question_about(family.envelope_for(Sample { line, kind: :own })))
+    }
+  }
+}

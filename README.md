@@ -45,7 +45,7 @@ out a crash. [promises.stet](site/src/rules/promises.stet) is the place to start
   it in the matching pigeonhole, and merging samples that read the same, are only tested.
 - **A name that could mean someone at home is never forwarded without a choice** to forward that
   very name, made with that person among those it could mean. Reading a name to find who it could
-  mean is only tested, on examples and on generated pairs of clashing names.
+  mean is only tested, on examples and on generated households with clashing names.
 - **One person can't have two forwarding addresses on one date.** Someone who is listed twice counts
   as two people, whose shared names need choices.
 - **A letter is only forwarded to that day's address of someone it could mean,** whatever was chosen.
@@ -59,7 +59,9 @@ Making the samples, checking a person's form, saving, and all that the page draw
 ## How it behaves
 
 - Case, accents and punctuation don't matter in names or addresses, and nor does "Inc." or "LLC".
-  Titles and joining words are read in English. Everyone needs a first name and a last name.
+  But a comma, semicolon, slash or plus joins two names as "&" does, so "J/R Okafor" and "J. R.
+  Okafor" get separate envelopes if they could mean different people.
+- Titles and joining words are read in English. Everyone needs a first name and a last name.
 - Ms., Mrs. and Miss are read as one title, as are Dr. and Prof. Mr. rules out only someone listed
   with a woman's title, and the reverse. Any other title rules out those who listed theirs without it.
 - Mr. beside a woman's title, in either order, reads as if "&" stood between them. Any other run of

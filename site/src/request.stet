@@ -2,12 +2,14 @@
 import locale
 import storage
 import ./rules/address { Address }
+import ./rules/addressee { LineKey }
 import ./rules/days { Day }
 import ./rules/envelope { Answer, Envelope }
 import ./rules/example
 import ./rules/household { Household }
 import ./rules/person { Person, PersonId }
 import ./rules/pigeonholes
+import ./rules/samples { Sample }
 import ./rules/schedule
 import ./rules/spelling
 
@@ -25,8 +27,12 @@ pub live destinations = pigeonholes.destinations(@family.people)
 
 pub var today: Day = locale.local_date(Clock.now())?.day_number() else panic("today has a date")
 
+// Failing an envelope that reads the same, one with the same words and the same people will do.
 pub fn find_letter(line: Str) -> Envelope? {
-  @letters.first_where(letter => spelling.key(letter.line) == spelling.key(line))
+  question = household.question_about(@family.envelope_for(Sample { line, kind: :own }))
+  same_words = @letters.filter(letter => spelling.key(letter.line) == question.line_key)
+  same_words.first_where(letter => LineKey(letter.line) == LineKey(line))
+    else same_words.first_where(letter => household.question_about(letter) == question)
 }
 
 pub fn color_of(address: Address) -> Int {

@@ -46,6 +46,14 @@ pub fn business_key(name: Str) -> Text {
   spelling.words(name).filter(word => not company_words.has(word)).join("")
 }
 
+// Two lines read the same if they have the same words, split into the same names. "A. B. Ng" has
+// one name, and "A/B Ng" has two.
+pub type LineKey { words: Text, names: List<Written> }
+
+pub fn LineKey.new(line: Str) -> LineKey {
+  LineKey { words: spelling.key(line), names: read_names(line) }
+}
+
 fn read_names(line: Str) -> List<Written> {
   var names = List<Written>()
   for part in split_joint(line) {

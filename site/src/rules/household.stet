@@ -1,7 +1,7 @@
 // Everything that the customer has told us, and the sample envelopes that follow from it.
 import json { Json }
 import ./address { Address }
-import ./addressee { Addressee }
+import ./addressee { Addressee, LineKey }
 import ./envelope { Answer, Envelope }
 import ./person { Person, PersonId }
 import ./samples { Sample }
@@ -71,7 +71,7 @@ pub fn Household.add_line(edit self, line: Str) {
 }
 
 pub fn Household.remove_line(edit self, line: Str) {
-  @own_lines.retain(own => spelling.key(own) != spelling.key(line))
+  @own_lines.retain(own => LineKey(own) != LineKey(line))
 }
 
 // An answer of none takes the choice back.
@@ -81,8 +81,17 @@ pub fn Household.choose(edit self, question: Question, answer: Answer?) {
     (old @choices).has(choice) or (choice.question == question and answer == choice.answer)
   }
 
-  @choices.retain(choice => choice.question.line_key != question.line_key)
+  // Another envelope may have the same words, and keeps its answer. Lapsed answers are dropped.
+  same_words = @choices.filter(choice => choice.question.line_key == question.line_key)
+  dropped = same_words.filter(it => it.question == question or not @still_asks(it.question))
+  @choices.retain(choice => not dropped.has(choice))
   if answer is some(given) { @choices.push(Choice { question, answer: given }) }
+}
+
+fn Household.still_asks(self, question: Question) -> Bool {
+  samples.generate(@people, @own_lines).any(it => {
+    spelling.key(it.line) == question.line_key and question_about(@envelope_for(it)) == question
+  })
 }
 
 pub fn Household.envelopes(self) -> List<Envelope> {

@@ -35,6 +35,26 @@ test "a choice between two leavers lapses when one of them decides to stay" {
   expect in_july(family, "Mrs. Okafor") == :unsettled
 }
 
+test "a lapsed choice that was answered again doesn't come back" {
+  var family = household_of([james, julia])
+  answer(edit family, "J. Okafor", :follow(julia.id))
+  family.add_person(Person { ..james, names: Names { first: "Joy", last: "Okafor" } })
+  answer(edit family, "J. Okafor", :keep)
+  family.remove_person(PersonId(2))
+  expect in_july(family, "J. Okafor") == :unsettled
+}
+
+test "lines with the same words but different people are settled and removed separately" {
+  var family = household_of([james, julia, maya])
+  for line in ["J B Okafor", "J/B Okafor"] { family.add_line(line) }
+  answer(edit family, "J B Okafor", :keep)
+  expect in_july(family, "J/B Okafor") == :unsettled
+  answer(edit family, "J/B Okafor", :follow(julia.id))
+  expect in_july(family, "J/B Okafor") == :forwarded(harbor)
+  family.remove_line("J/B Okafor")
+  expect in_july(family, "J B Okafor") == :stays
+}
+
 test "a choice outlasts a change of dates" {
   var family = household_of([james, julia])
   answer(edit family, "J. Okafor", :follow(julia.id))

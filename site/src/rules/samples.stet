@@ -1,4 +1,5 @@
 // Makes up the names that senders are likely to write for a household.
+import ./addressee { LineKey }
 import ./person { Names, Person, PersonId }
 import ./spelling
 
@@ -21,7 +22,6 @@ pub fn generate(people: [Person], own_lines: [Text]) -> List<Sample> {
   var all = people.flat_map(person => personal_samples(person))
   all += joint_samples(people.filter(person => not person.is_child))
   all += family_samples(people)
-  all += own_lines.map(line => Sample { line, kind: :own })
 
   var by_key = Map<Text, Sample>()
   for sample in all {
@@ -29,7 +29,12 @@ pub fn generate(people: [Person], own_lines: [Text]) -> List<Sample> {
     kept.made_for += sample.made_for
   }
 
-  by_key.values()
+  var by_reading = Map.of(by_key.values(), sample => (LineKey(sample.line), sample))
+  for line in own_lines {
+    _ = by_reading.get_or_insert(LineKey(line), Sample { line, kind: :own })
+  }
+
+  by_reading.values()
 }
 
 fn personal_samples(person: Person) -> List<Sample> {

@@ -58,7 +58,10 @@ test "each sample is read as meaning the people that it was made for" {
 }
 
 test "no two samples read the same" (a: Person, b: Person, own_lines: List<Text>) {
-  keys = generate([a, b, a], own_lines).map(sample => spelling.key(sample.line))
+  keys = generate([a, b, a], own_lines).map(sample => LineKey(sample.line))
   expect Set.of(keys).size == keys.size
-  expect own_lines.all(line => keys.has(spelling.key(line)))
+  expect own_lines.all(line => keys.has(LineKey(line)))
+
+  made_up = generate([a, b, a], []).map(sample => spelling.key(sample.line))
+  expect Set.of(made_up).size == made_up.size
 }

@@ -56,6 +56,12 @@ test "a name that's already in the pile opens that envelope" {
   expect tab.texts(css(".count")) == ["3", "8", "9", "2"]
 }
 
+test "so does one with a comma that makes no difference to who it means" {
+  tab = open_envelopes()
+  test_line(tab, "Julia, Brandt")
+  expect tab.texts(css(".details .addressee")) == ["Julia Brandt"]
+}
+
 test "a name that fits nobody stays, and a line with no name can't be tested" {
   tab = open_envelopes()
   tab.type("Try a name from your real mail", " ?? ")

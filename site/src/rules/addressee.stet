@@ -14,7 +14,8 @@ data Written { titles: List<Title> = [], words: List<Text> = [], suffix: Suffix?
 pub type Addressee { named: List<PersonId>, pub readonly has_stranger: Bool, business: Text }
 
 pub fn Addressee.new(line: Str, people: [Person]) -> Addressee {
-  names = read_names(line)
+  parts = split_joint(line)
+  names = read_names(split_couples(parts))
   var reading = Addressee { named: [], has_stranger: false, business: business_key(line) }
   for at, name in names {
     // In "Al & Bo Ng", Al's last name is at the end of a later name.
@@ -28,9 +29,16 @@ pub fn Addressee.new(line: Str, people: [Person]) -> Addressee {
     if not husbands.is_empty() or not shared_with.is_empty() {
       reading.add_name(name.spouses(last_names, people))
     }
+  }
 
-    // Read as "Al Bo Ng" it could mean Bo, but that doesn't show that Al is listed.
-    if last_names != borrowed { reading.named += name.bearers(borrowed, people) }
+  // Each part is also read whole, and run on into the last. As "Al Bo Ng", "Al & Bo Ng" could mean
+  // Bo, though that doesn't show that Al is listed.
+  if names.size > 1 {
+    whole = read_names(parts)
+    endings = whole[whole.size - 1].endings()
+    for at, name in whole {
+      reading.named += name.bearers(if at + 1 < whole.size { endings } else { [] }, people)
+    }
   }
 
   reading
@@ -51,12 +59,12 @@ pub fn business_key(name: Str) -> Text {
 pub type LineKey { words: Text, names: List<Written> }
 
 pub fn LineKey.new(line: Str) -> LineKey {
-  LineKey { words: spelling.key(line), names: read_names(line) }
+  LineKey { words: spelling.key(line), names: read_names(split_couples(split_joint(line))) }
 }
 
-fn read_names(line: Str) -> List<Written> {
+fn read_names(parts: [List<Text>]) -> List<Written> {
   var names = List<Written>()
-  for part in split_joint(line) {
+  for part in parts {
     // The comma in "Al Ng, Jr." doesn't start another name.
     if part is [only] and Suffix.from_name(only) is some(suffix) and not names.is_empty() {
       names[names.size - 1].suffix = suffix
@@ -74,10 +82,6 @@ fn split_joint(line: Str) -> List<List<Text>> {
 
   var parts: List<List<Text>> = [[]]
   for word in spelling.words(joined) {
-    if parts[parts.size - 1].last() is some(previous) and are_couple(previous, word) {
-      parts.push([])
-    }
-
     if word is "and" | "or" { parts.push([]) } else { parts[parts.size - 1].push(word) }
   }
 
@@ -85,6 +89,18 @@ fn split_joint(line: Str) -> List<List<Text>> {
 }
 
 // Senders leave the "&" out of "Mr. & Mrs."
+fn split_couples(parts: [List<Text>]) -> List<List<Text>> {
+  var split = List<List<Text>>()
+  for part in parts {
+    for at, word in part {
+      if at == 0 or are_couple(part[at - 1], word) { split.push([]) }
+      split[split.size - 1].push(word)
+    }
+  }
+
+  split
+}
+
 fn are_couple(first: Str, second: Str) -> Bool {
   groups = (Title.from_name(first)?.group, Title.from_name(second)?.group)
   groups is (some(:man), some(:woman)) | (some(:woman), some(:man))

@@ -104,6 +104,10 @@ test "a joint name means each of its people" {
   expect who("Mr.{joiner}Dr. Okafor") == "James Julia"
 }
 
+test "a first name still counts after a couple's titles in mid-line" {
+  expect who("Attn Mrs Mr Julia & James Okafor") == "James Julia"
+}
+
 test "a wife may be written to by any form of her husband's name" {
   expect who(each("Mrs. Sonny Okafor", "Ms James T. Okafor, Jr.", "Dr Mrs T. James Okafor"))
     == "James Julia Maya"

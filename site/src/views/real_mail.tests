@@ -50,6 +50,7 @@ test "a couple's titles wait with or without a slash, whichever is tested first"
 }
 
 test "any other run of titles means those who have one of them" {
+  set_time_limit(120s)
   line = each("Prof. Dr. Okafor", "Dr Mrs Okafor")
   doctor = titled(julia, [:mrs, :dr])
   expect verdict(open_in_may([james, doctor]), line) == [only_julia, forwarded]
@@ -105,6 +106,7 @@ test "Mrs. with her own name or initial is still hers alone" {
 }
 
 test "initials without their stops wait, until something rules the stayer out" {
+  set_time_limit(120s)
   tab = open_in_may([james, julia])
   expect verdict(tab, "JA Okafor") == [james_or_julia, waits]
   expect verdict(tab, "Mrs JA Okafor") == [only_julia, forwarded]

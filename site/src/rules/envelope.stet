@@ -87,5 +87,10 @@ pub fn Envelope.followed(self) -> Person? {
 
 // Returns whether it could be this person's, and was chosen to go with someone else.
 pub fn Envelope.is_given_up_by(self, id: PersonId) -> Bool {
+  claim if result { @answer is some(:follow(other)) and other != id }
+  claim if result {
+    any person in @people { person.id == id }
+  }
+
   @followed() is some(chosen) and chosen.id != id and @people.any(person => person.id == id)
 }

@@ -1,9 +1,10 @@
 // The brief's rules, stated for any household on any day, and worded as the harm to be avoided.
 import ./days { Day }
-import ./envelope { is_at, is_home }
+import ./envelope { Envelope, is_at, is_home }
 import ./household { Household, question_about }
 import ./person { Person }
 import ./samples { Sample }
+import ./signatures { signature_of }
 import ./spelling
 
 // If a letter that could be for someone at home is sent away, the customer chose to forward that
@@ -27,6 +28,24 @@ pub proof fn nobody_at_home_loses_mail_unasked(
   }
 
   if letter.outcome(day) is :forwarded(address) { prove letter.people.has(who) }
+}
+
+// If a letter that could be someone's ever goes where they aren't, they sign for that line. That
+// covers a stayer, and also a leaver who is at home or at another address.
+pub proof fn nobody_loses_mail_without_signing(
+  family: Household,
+  letter: Envelope,
+  who: Person,
+  day: Day,
+) {
+  require family.envelopes().has(letter) and letter.people.has(who)
+
+  claim if letter.outcome(day) is :forwarded(address) and not is_at(who, address, day) {
+    signature_of(who, family.envelopes()) is some(signature) and signature.given_up.has(letter.line)
+  }
+
+  prove every person in letter.people { family.people.has(person) }
+  prove every person in letter.people { person.id != who.id or person == who }
 }
 
 // Whatever was chosen, a letter only goes to where someone it could mean is living that day.

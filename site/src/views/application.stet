@@ -1,6 +1,7 @@
 import ../request
 import ../rules/envelope { Envelope }
 import ../rules/person { Person }
+import ../rules/signatures { Signature }
 import ./wording
 
 pub view Application() {
@@ -43,7 +44,7 @@ view People(people: [Person]) {
 }
 
 view Entry(person: Person) {
-  live given_up = request.letters.filter(it => it.is_given_up_by(person.id)).map(it => it.line)
+  live signature = signatures.signature_of(person, request.letters)
 
   <div class="entry">
     <strong class="typed">{person.names.full()}</strong>
@@ -56,23 +57,24 @@ view Entry(person: Person) {
         <Field label="Dates" values={[wording.dates(move.period)]}/>
       }
     </dl>
-    if not @given_up.is_empty() {
-      <p class="consent">
-        "I agree that these may be forwarded with someone else: "
-        <span class="typed">{@given_up.join("; ")}</span>
-      </p>
-    }
-
-    // Someone who stays signs too if a choice could take mail that's theirs.
-    if person.is_leaving() or not @given_up.is_empty() {
-      <p class="signature">
-        <span>
-          if person.is_child { "Signature of parent or guardian" } else { "Signature" }
-        </span>
-        <span>"Date"</span>
-      </p>
-    }
+    if @signature is some(signature) { <PlaceToSign signature={signature}/> }
   </div>
+}
+
+view PlaceToSign(signature: Signature) {
+  if not signature.given_up.is_empty() {
+    <p class="consent">
+      "I agree that these may be forwarded with someone else: "
+      <span class="typed">{signature.given_up.join("; ")}</span>
+    </p>
+  }
+
+  <p class="signature">
+    <span>
+      if signature.is_by_guardian { "Signature of parent or guardian" } else { "Signature" }
+    </span>
+    <span>"Date"</span>
+  </p>
 }
 
 view Field(label: Str, values: [Text]) {

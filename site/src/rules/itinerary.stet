@@ -45,4 +45,8 @@ pub fn Itinerary.address_on(self, day: Day) -> Address? {
   move.address
 }
 
-pub fn Itinerary.in_order(self) -> List<Move> { @moves.sorted_by(move => move.period.first) }
+pub fn Itinerary.in_order(self) -> List<Move> {
+  claim is_permutation(result, @moves)
+
+  @moves.sorted_by(move => move.period.first)
+}

@@ -1,11 +1,15 @@
 // The brief's rules, stated for any household on any day, and worded as the harm to be avoided.
+import ./address { Address }
 import ./days { Day }
 import ./envelope { Envelope, is_at, is_home }
 import ./household { Household, question_about }
 import ./person { Person }
+import ./pigeonholes { is_same_place }
 import ./samples { Sample }
 import ./signatures { signature_of }
 import ./spelling
+
+part proofs/promises
 
 // If a letter that could be for someone at home is sent away, the customer chose to forward that
 // very name, and had been told that it could mean that person.
@@ -55,6 +59,27 @@ pub proof fn no_mail_goes_to_the_wrong_house(family: Household, sample: Sample, 
       family.could_mean(sample, who) and who.itinerary.address_on(day) == address
     }
   }
+}
+
+pub proof fn each_envelope_is_in_one_pigeonhole(family: Household, letter: Envelope, day: Day) {
+  require family.envelopes().has(letter) and letter.outcome(day) returns _
+
+  spec addresses = pigeonholes.destinations(family.people)
+  spec holes = pigeonholes.sort(family.envelopes(), addresses, day)
+  spec outcome = letter.outcome(day)
+  claim any hole in holes {
+    is_same_place(outcome, hole.outcome) and hole.letters.has(letter)
+  }
+
+  claim every i, one in holes {
+    every j, other in holes {
+      if one.letters.has(letter) and other.letters.has(letter) { i == j }
+    }
+  }
+
+  prove every person in letter.people { family.people.has(person) }
+  has_its_address(family.people, letter, day)
+  is_sorted_once(family.envelopes(), addresses, letter, day)
 }
 
 pub proof fn nobody_has_two_addresses(who: Person, day: Day) {

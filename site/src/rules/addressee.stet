@@ -4,11 +4,10 @@
 import ./person { Names, Person, PersonId, Suffix, Title }
 import ./spelling
 
+part splitting
+
 const company_words: List<Text> = ["the", "inc", "llc", "ltd", "co", "corp"]
 const resident_words: List<Text> = ["resident", "residents", "occupant", "occupants", "occupier"]
-
-// One person's name as a sender wrote it. `words` has the given names and then the last name.
-data Written { titles: List<Title> = [], words: List<Text> = [], suffix: Suffix? = none }
 
 // `has_stranger` says that one of its names is a name that nobody here goes by.
 pub type Addressee { named: List<PersonId>, pub readonly has_stranger: Bool, business: Text }
@@ -52,73 +51,6 @@ fn Addressee.add_name(edit self, bearers: [PersonId]) {
 // "The Acme Co." and "Acme, Inc." are one business.
 pub fn business_key(name: Str) -> Text {
   spelling.words(name).filter(word => not company_words.has(word)).join("")
-}
-
-// Two lines read the same if they have the same words, split into the same names. "A. B. Ng" has
-// one name, and "A/B Ng" has two.
-pub type LineKey { words: Text, names: List<Written> }
-
-pub fn LineKey.new(line: Str) -> LineKey {
-  LineKey { words: spelling.key(line), names: read_names(split_couples(split_joint(line))) }
-}
-
-fn read_names(parts: [List<Text>]) -> List<Written> {
-  var names = List<Written>()
-  for part in parts {
-    // The comma in "Al Ng, Jr." doesn't start another name.
-    if part is [only] and Suffix.from_name(only) is some(suffix) and not names.is_empty() {
-      names[names.size - 1].suffix = suffix
-    } else {
-      names.push(read_name(part))
-    }
-  }
-
-  names
-}
-
-fn split_joint(line: Str) -> List<List<Text>> {
-  var joined = line.lower_ascii()
-  for mark in ["c/o", ",", ";", "/", "+"] { joined = joined.replace(mark, "&") }
-
-  var parts: List<List<Text>> = [[]]
-  for word in spelling.words(joined) {
-    if word is "and" | "or" { parts.push([]) } else { parts[parts.size - 1].push(word) }
-  }
-
-  parts.filter(part => not part.is_empty())
-}
-
-// Senders leave the "&" out of "Mr. & Mrs."
-fn split_couples(parts: [List<Text>]) -> List<List<Text>> {
-  var split = List<List<Text>>()
-  for part in parts {
-    for at, word in part {
-      if at == 0 or are_couple(part[at - 1], word) { split.push([]) }
-      split[split.size - 1].push(word)
-    }
-  }
-
-  split
-}
-
-fn are_couple(first: Str, second: Str) -> Bool {
-  groups = (Title.from_name(first)?.group, Title.from_name(second)?.group)
-  groups is (some(:man), some(:woman)) | (some(:woman), some(:man))
-}
-
-fn read_name(words: [Text]) -> Written {
-  var name = Written { words }
-  while name.words.first() is some(word) and Title.from_name(word) is some(title) {
-    name.titles.push(title)
-    _ = name.words.remove(0)
-  }
-
-  if name.words.size > 1 and Suffix.from_name(name.words[name.words.size - 1]) is some(suffix) {
-    name.suffix = suffix
-    _ = name.words.pop()
-  }
-
-  name
 }
 
 pub fn Addressee.is_business_of(self, person: Names) -> Bool {

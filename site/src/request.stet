@@ -2,7 +2,7 @@
 import locale
 import storage
 import ./rules/address { Address }
-import ./rules/addressee { LineKey }
+import ./rules/addressee { line_key }
 import ./rules/days { Day }
 import ./rules/envelope { Answer, Envelope }
 import ./rules/example
@@ -29,10 +29,11 @@ pub var today: Day = locale.local_date(Clock.now())?.day_number() else panic("to
 
 // Failing an envelope that reads the same, one with the same words and the same people will do.
 pub fn find_letter(line: Str) -> Envelope? {
-  question = household.question_about(@family.envelope_for(Sample { line, kind: :own }))
-  same_words = @letters.filter(letter => spelling.key(letter.line) == question.line_key)
-  same_words.first_where(letter => LineKey(letter.line) == LineKey(line))
-    else same_words.first_where(letter => household.question_about(letter) == question)
+  typed = @family.envelope_for(Sample { line, kind: :own })
+  same_words = @letters.filter(letter => spelling.key(letter.line) == spelling.key(line))
+  same_words.first_where(it => line_key(it.line) == line_key(line)) else same_words.first_where(
+    it => it.people == typed.people and it.has_stranger == typed.has_stranger
+  )
 }
 
 pub fn color_of(address: Address) -> Int {

@@ -172,3 +172,11 @@ test "any line can be read" (line: Text, person: Names) {
   reading = Addressee(line, people)
   if spelling.words(line).is_empty() { expect not reading.has_name_of(people[0]) }
 }
+
+test "a line's key is its words, unless a mark changes how they split into names" {
+  expect line_key("J. R. Okafor") == "j r okafor" and line_key("Al Ng, Jr.") == "al ng jr"
+  expect line_key("Mr/Mrs Ng") == "mr mrs ng" and line_key("Al & Bo Ng") == "al and bo ng"
+  expect line_key("J/R Okafor") == line_key("J., R. Okafor")
+  keys = ["J R Okafor", "J/R Okafor", "J R/Okafor", "J/R/Okafor"].map(line => line_key(line))
+  expect Set.of(keys).size == 4
+}

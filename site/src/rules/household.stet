@@ -1,7 +1,7 @@
 // Everything that the customer has told us, and the sample envelopes that follow from it.
 import json { Json }
 import ./address { Address }
-import ./addressee { Addressee, LineKey }
+import ./addressee { Addressee, line_key }
 import ./envelope { Answer, Envelope }
 import ./person { Person, PersonId }
 import ./samples { Sample }
@@ -22,7 +22,7 @@ pub fn question_about(letter: Envelope) -> Question {
   }
 
   Question {
-    line_key: spelling.key(letter.line),
+    line_key: line_key(letter.line),
     leaving: letter.people.filter(it => it.is_leaving()).map(it => it.id),
     staying: letter.people.filter(it => not it.is_leaving()).map(it => it.id),
     has_stranger: letter.has_stranger,
@@ -71,7 +71,7 @@ pub fn Household.add_line(edit self, line: Str) {
 }
 
 pub fn Household.remove_line(edit self, line: Str) {
-  @own_lines.retain(own => LineKey(own) != LineKey(line))
+  @own_lines.retain(own => line_key(own) != line_key(line))
 }
 
 // An answer of none takes the choice back.
@@ -81,17 +81,9 @@ pub fn Household.choose(edit self, question: Question, answer: Answer?) {
     (old @choices).has(choice) or (choice.question == question and answer == choice.answer)
   }
 
-  // Another envelope may have the same words, and keeps its answer. Lapsed answers are dropped.
-  same_words = @choices.filter(choice => choice.question.line_key == question.line_key)
-  dropped = same_words.filter(it => it.question == question or not @still_asks(it.question))
-  @choices.retain(choice => not dropped.has(choice))
+  // This drops any lapsed answer about the same envelope too.
+  @choices.retain(choice => choice.question.line_key != question.line_key)
   if answer is some(given) { @choices.push(Choice { question, answer: given }) }
-}
-
-fn Household.still_asks(self, question: Question) -> Bool {
-  samples.generate(@people, @own_lines).any(it => {
-    spelling.key(it.line) == question.line_key and question_about(@envelope_for(it)) == question
-  })
 }
 
 pub fn Household.envelopes(self) -> List<Envelope> {

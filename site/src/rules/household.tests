@@ -55,6 +55,25 @@ test "lines with the same words but different people are settled and removed sep
   expect in_july(family, "J B Okafor") == :stays
 }
 
+test "a line that comes to mean the same people as another doesn't take over its choice" {
+  ruth = Person { ..james, names: Names { first: "Ruth", last: "Okafor" } }
+  var family = household_of([ruth, Person { ..julia, names: james.names }])
+  for line in ["J R Okafor", "J/R Okafor"] { family.add_line(line) }
+  answer(edit family, "J/R Okafor", :follow(julia.id))
+  family.update_person(Person { ..ruth, names: Names { ..ruth.names, other_firsts: ["Jo"] } })
+  expect in_july(family, "J R Okafor") == :unsettled
+  answer(edit family, "J R Okafor", :keep)
+  expect in_july(family, "J/R Okafor") == :forwarded(harbor)
+}
+
+test "a business that could mean a stayer isn't merged into its owner's initials" {
+  ruth = Person { ..james, names: Names { first: "Ruth", last: "Okafor" } }
+  names = Names { ..james.names, middle: "Roy", businesses: ["J/R Okafor"] }
+  family = household_of([ruth, Person { ..julia, names }])
+  expect in_july(family, "J. R. Okafor") == :forwarded(harbor)
+  expect in_july(family, "J/R Okafor") == :unsettled
+}
+
 test "a choice outlasts a change of dates" {
   var family = household_of([james, julia])
   answer(edit family, "J. Okafor", :follow(julia.id))

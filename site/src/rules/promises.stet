@@ -1,5 +1,6 @@
 // The brief's rules, stated for any household on any day, and worded as the harm to be avoided.
 import ./address { Address }
+import ./addressee { line_key }
 import ./days { Day }
 import ./envelope { Envelope, is_at, is_home }
 import ./household { Household, question_about }
@@ -7,7 +8,6 @@ import ./person { Person }
 import ./pigeonholes { is_same_place }
 import ./samples { Sample }
 import ./signatures { signature_of }
-import ./spelling
 
 part proofs/promises
 
@@ -25,7 +25,7 @@ pub proof fn nobody_at_home_loses_mail_unasked(
   claim if letter.outcome(day) is :forwarded(_) {
     any choice in family.choices {
       told = if who.is_leaving() { choice.question.leaving } else { choice.question.staying }
-      choice.question.line_key == spelling.key(letter.line)
+      choice.question.line_key == line_key(letter.line)
         and choice.answer is :follow(_)
         and told.has(who.id)
     }

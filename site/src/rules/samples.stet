@@ -1,5 +1,5 @@
 // Makes up the names that senders are likely to write for a household.
-import ./addressee { LineKey }
+import ./addressee { line_key }
 import ./person { Names, Person, PersonId }
 import ./spelling
 
@@ -25,16 +25,15 @@ pub fn generate(people: [Person], own_lines: [Text]) -> List<Sample> {
 
   var by_key = Map<Text, Sample>()
   for sample in all {
-    edit kept = by_key.get_or_insert(spelling.key(sample.line), Sample { ..sample, made_for: [] })
+    edit kept = by_key.get_or_insert(line_key(sample.line), Sample { ..sample, made_for: [] })
     kept.made_for += sample.made_for
   }
 
-  var by_reading = Map.of(by_key.values(), sample => (LineKey(sample.line), sample))
   for line in own_lines {
-    _ = by_reading.get_or_insert(LineKey(line), Sample { line, kind: :own })
+    _ = by_key.get_or_insert(line_key(line), Sample { line, kind: :own })
   }
 
-  by_reading.values()
+  by_key.values()
 }
 
 fn personal_samples(person: Person) -> List<Sample> {

@@ -1,16 +1,27 @@
 // Splits the first line of an envelope into the names that are written on it.
 part of addressee
 
+const joining_marks: List<Text> = ["c/o", ",", ";", "/", "+"]
+
 // One person's name as a sender wrote it. `words` has the given names and then the last name.
 data Written { titles: List<Title> = [], words: List<Text> = [], suffix: Suffix? = none }
 
-// Two lines read the same if they have the same words, split into the same names. "A. B. Ng" has
-// one name, and "A/B Ng" has two.
-pub type LineKey { words: Text, names: List<Written> }
+// Two lines have the same key if they have the same words, split into the same names. "A. B. Ng"
+// has one name, and "A/B Ng" has two. A saved choice knows its envelope by this key.
+pub fn line_key(line: Str) -> Text {
+  words = spelling.key(line)
+  if not joining_marks.any(mark => line.contains(mark)) { return words }
 
-pub fn LineKey.new(line: Str) -> LineKey {
-  LineKey { words: spelling.key(line), names: read_names(split_couples(split_joint(line))) }
+  names = names_in(line)
+  if names == names_in(words) { return words }
+  "{words}: {names.map(name => name.key()).join(", ")}"
 }
+
+fn Written.key(self) -> Text {
+  "{@titles.map(title => "{title.name}").join(" ")}|{@words.join(" ")}|{@suffix?.name else ""}"
+}
+
+fn names_in(line: Str) -> List<Written> { read_names(split_couples(split_joint(line))) }
 
 fn read_names(parts: [List<Text>]) -> List<Written> {
   var names = List<Written>()
@@ -28,7 +39,7 @@ fn read_names(parts: [List<Text>]) -> List<Written> {
 
 fn split_joint(line: Str) -> List<List<Text>> {
   var joined = line.lower_ascii()
-  for mark in ["c/o", ",", ";", "/", "+"] { joined = joined.replace(mark, "&") }
+  for mark in joining_marks { joined = joined.replace(mark, "&") }
 
   var parts: List<List<Text>> = [[]]
   for word in spelling.words(joined) {

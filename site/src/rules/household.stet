@@ -4,7 +4,7 @@ import ./address { Address }
 import ./addressee { Addressee, line_key }
 import ./envelope { Answer, Envelope }
 import ./person { Person, PersonId }
-import ./samples { Sample }
+import ./samples { Sample, read_the_same }
 import ./spelling
 
 // What the customer was looking at when they answered. If any of it changes, as when a second
@@ -66,11 +66,16 @@ pub fn Household.remove_person(edit self, id: PersonId) {
 }
 
 pub fn Household.add_line(edit self, line: Str) {
+  claim @own_lines.has(spelling.tidy(line))
+  claim every own in old @own_lines { @own_lines.has(own) or line_key(own) == line_key(line) }
+
   @remove_line(line)
   @own_lines.push(spelling.tidy(line))
 }
 
 pub fn Household.remove_line(edit self, line: Str) {
+  claim every own in old @own_lines { @own_lines.has(own) == (line_key(own) != line_key(line)) }
+
   @own_lines.retain(own => line_key(own) != line_key(line))
 }
 
@@ -89,6 +94,41 @@ pub fn Household.choose(edit self, question: Question, answer: Answer?) {
 pub fn Household.envelopes(self) -> List<Envelope> {
   claim every letter in result {
     any sample: Sample { letter == @envelope_for(sample) }
+  }
+
+  claim every later in 0..result.size {
+    every earlier in 0..later { not read_the_same(result[earlier].line, result[later].line) }
+  }
+
+  // None is left out, whether it was made up or typed in.
+  claim every line in @own_lines {
+    any letter in result { read_the_same(letter.line, line) }
+  }
+
+  claim every sample in samples.made_up(@people) {
+    any letter in result {
+      read_the_same(letter.line, sample.line) and every person in @people {
+        not sample.made_for.has(person.id) or letter.people.has(person)
+      }
+    }
+  }
+
+  claim every person in @people {
+    every line: Text {
+      if samples.is_usual_for(line, person.names) {
+        any letter in result {
+          read_the_same(letter.line, line) and letter.people.has(person)
+        }
+      }
+    }
+  }
+
+  claim every one in @people {
+    every other in @people {
+      if one.id != other.id and not one.is_child and not other.is_child {
+        any letter in result { letter.people.has(one) and letter.people.has(other) }
+      }
+    }
   }
 
   samples.generate(@people, @own_lines).map(sample => @envelope_for(sample))

@@ -6,10 +6,29 @@ import ./envelope { Envelope, is_at, is_home }
 import ./household { Household, question_about }
 import ./person { Person }
 import ./pigeonholes { is_same_place }
-import ./samples { Sample }
+import ./readiness
+import ./samples { Sample, is_usual_for, read_the_same }
 import ./signatures { signature_of }
 
 part proofs/promises
+
+// A request can't be ready for want of an envelope. Each usual way to write someone's name has one,
+// which could be theirs, and is settled.
+pub proof fn a_ready_request_settles_every_name(
+  family: Household,
+  who: Person,
+  line: Str,
+  day: Day,
+) {
+  require family.people.has(who) and is_usual_for(line, who.names)
+  require readiness.obstacles(family).is_empty()
+
+  claim any letter in family.envelopes() {
+    read_the_same(letter.line, line)
+      and letter.people.has(who)
+      and if letter.outcome(day) returns outcome { outcome != :unsettled }
+  }
+}
 
 // If a letter that could be for someone at home is sent away, the customer chose to forward that
 // very name, and had been told that it could mean that person.

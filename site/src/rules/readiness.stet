@@ -15,6 +15,19 @@ pub fn obstacles(family: Household) -> List<Obstacle> {
     }
   }
 
+  // Each obstacle is reported only when it's there, so a sound request is ready.
+  claim result.has(:no_old_address) == not family.home.is_complete()
+  claim result.has(:nobody_leaving) == every person in family.people { not person.is_leaving() }
+  claim result.has(:forwards_to_old_address) == any person in family.people {
+    any move in person.itinerary.moves { move.address.key() == family.home.key() }
+  }
+
+  claim every obstacle in result {
+    if obstacle is :unsettled(_) {
+      any letter in family.envelopes() { schedule.needs_answer(letter) }
+    }
+  }
+
   moves = family.people.flat_map(person => person.itinerary.moves)
   unsettled = family.envelopes().count(letter => schedule.needs_answer(letter))
 

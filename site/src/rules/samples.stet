@@ -1,7 +1,9 @@
 // Makes up the names that senders are likely to write for a household.
 import ./addressee { line_key }
-import ./person { Names, Person, PersonId }
+import ./person { Names, Person, PersonId, Title }
 import ./spelling
+
+part proofs/samples
 
 pub table Kind | label: Str {
   full         | "Full name"
@@ -17,46 +19,122 @@ pub table Kind | label: Str {
 // `made_for` has the people whose names the line was made from. It may fit others too.
 pub data Sample { line: Text, kind: Kind, made_for: List<PersonId> = [] }
 
+// A proof knows nothing of a call that doesn't return, so this says that these do.
+pub spec fn read_the_same(a: Str, b: Str) -> Bool {
+  line_key(a) returns _ and line_key(b) returns _ and line_key(a) == line_key(b)
+}
+
+// The lines that everyone can count on getting an envelope for.
+pub spec fn is_usual_for(line: Str, names: Names) -> Bool {
+  names.businesses.has(line)
+    or (any last in [names.last] + names.former_lasts {
+      (any first in [names.first] + names.other_firsts {
+        line == "{first} {last}"
+          or (spelling.initial(first) returns _ and line == "{spelling.initial(first)}. {last}")
+      })
+        or any title in names.titles {
+          line == "{title.label} {last}" or line == "{title.label} {names.first} {last}"
+        }
+    })
+}
+
 // Lines that read the same are one sample, so that they can't be sorted two ways.
 pub fn generate(people: [Person], own_lines: [Text]) -> List<Sample> {
-  var all = people.flat_map(person => personal_samples(person))
-  all += joint_samples(people.filter(person => not person.is_child))
-  all += family_samples(people)
-
-  var by_key = Map<Text, Sample>()
-  for sample in all {
-    edit kept = by_key.get_or_insert(line_key(sample.line), Sample { ..sample, made_for: [] })
-    kept.made_for += sample.made_for
+  claim every later in 0..result.size {
+    every earlier in 0..later { not read_the_same(result[earlier].line, result[later].line) }
   }
 
-  for line in own_lines {
-    _ = by_key.get_or_insert(line_key(line), Sample { line, kind: :own })
+  // Merging loses no line, and nobody whom a line was made for.
+  claim every made in made_up(people) {
+    any sample in result { sample.covers(made) }
+  }
+
+  claim every line in own_lines {
+    any sample in result { read_the_same(sample.line, line) }
+  }
+
+  all = made_up(people) + own_lines.map(line => Sample { line, kind: :own })
+  var by_key = Map<Text, Sample>()
+  for at, sample in all {
+    invariant every key, merged in by_key {
+      line_key(merged.line) returns _ and line_key(merged.line) == key
+    }
+
+    invariant every earlier in all[..at] {
+      line_key(earlier.line) returns _
+        and by_key.get(line_key(earlier.line)) is some(merged)
+        and merged.covers(earlier)
+    }
+
+    edit kept = by_key.get_or_insert(line_key(sample.line), Sample { ..sample, made_for: [] })
+    kept.made_for += sample.made_for
   }
 
   by_key.values()
 }
 
-fn personal_samples(person: Person) -> List<Sample> {
-  Kind.all.flat_map(kind => {
-    personal_lines(person.names, kind).map(line => Sample { line, kind, made_for: [person.id] })
-  })
+pub spec fn Sample.covers(self, other: Sample) -> Bool {
+  read_the_same(@line, other.line) and every id in other.made_for { @made_for.has(id) }
 }
 
-fn personal_lines(names: Names, kind: Kind) -> List<Text> {
-  match kind {
-    :full => full_lines(names)
-    :initials => initial_lines(names)
-    :title => title_lines(names)
-    :former => former_lines(names)
-    :business => names.businesses
-    :joint | :family | :own => []
+pub fn made_up(people: [Person]) -> List<Sample> {
+  claim every person in people {
+    every line: Text {
+      if is_usual_for(line, person.names) {
+        any sample in result { sample.line == line and sample.made_for.has(person.id) }
+      }
+    }
   }
+
+  claim every one in people {
+    every other in people {
+      if one.id != other.id and not one.is_child and not other.is_child {
+        any sample in result {
+          sample.made_for.has(one.id) and sample.made_for.has(other.id)
+        }
+      }
+    }
+  }
+
+  claim every person in people {
+    people.size < 2 or any sample in result {
+      sample.line == "The {person.names.last} Family" and sample.made_for.has(person.id)
+    }
+  }
+
+  var all = people.flat_map(person => personal_samples(person))
+  all += joint_samples(people.filter(person => not person.is_child))
+  all + family_samples(people)
+}
+
+fn personal_samples(person: Person) -> List<Sample> {
+  claim every line: Text {
+    if is_usual_for(line, person.names) {
+      any sample in result { sample.line == line and sample.made_for.has(person.id) }
+    }
+  }
+
+  as_samples(full_lines(person.names), :full, person.id)
+    + as_samples(initial_lines(person.names), :initials, person.id)
+    + as_samples(title_lines(person.names), :title, person.id)
+    + as_samples(former_lines(person.names), :former, person.id)
+    + as_samples(person.names.businesses, :business, person.id)
+}
+
+fn as_samples(lines: [Text], kind: Kind, id: PersonId) -> List<Sample> {
+  claim every line in lines {
+    any sample in result { sample.line == line and sample.made_for.has(id) }
+  }
+
+  lines.map(line => Sample { line, kind, made_for: [id] })
 }
 
 fn dotted(name: Str) -> Text { "{spelling.initial(name)}." }
 
 // The sorter forwards only the names on the card, so each usual way to write one is needed.
 fn full_lines(names: Names) -> List<Text> {
+  claim any line in result { line == "{names.first} {names.last}" }
+
   var lines: List<Text> = ["{names.first} {names.last}"]
   if spelling.has_words(names.middle) {
     lines.push("{names.first} {dotted(names.middle)} {names.last}")
@@ -68,6 +146,8 @@ fn full_lines(names: Names) -> List<Text> {
 }
 
 fn initial_lines(names: Names) -> List<Text> {
+  claim any line in result { line == "{spelling.initial(names.first)}. {names.last}" }
+
   var lines: List<Text> = ["{dotted(names.first)} {names.last}"]
   if spelling.has_words(names.middle) {
     lines.push("{dotted(names.first)} {dotted(names.middle)} {names.last}")
@@ -77,6 +157,8 @@ fn initial_lines(names: Names) -> List<Text> {
 }
 
 fn title_lines(names: Names) -> List<Text> {
+  claim every title in names.titles { has_titled(result, title, names.first, names.last) }
+
   var lines = List<Text>()
   for title in names.titles {
     lines.push("{title.label} {names.first} {names.last}")
@@ -88,6 +170,14 @@ fn title_lines(names: Names) -> List<Text> {
 }
 
 fn former_lines(names: Names) -> List<Text> {
+  claim every last in [names.last] + names.former_lasts {
+    every first in [names.first] + names.other_firsts { has_if_former(result, first, last, names) }
+  }
+
+  claim every last in names.former_lasts {
+    every title in names.titles { has_titled(result, title, names.first, last) }
+  }
+
   var lines = List<Text>()
   for last in names.lasts() {
     for first in names.firsts() {
@@ -109,9 +199,21 @@ fn former_lines(names: Names) -> List<Text> {
 
 // The form doesn't ask who is a couple, so any two adults may get a letter together.
 fn joint_samples(adults: [Person]) -> List<Sample> {
+  claim every later in 0..adults.size {
+    every earlier in 0..later { has_pair(result, adults[earlier], adults[later]) }
+  }
+
   var samples = List<Sample>()
   for at, second in adults {
-    for first in adults[..at] {
+    invariant every later in 0..at {
+      every earlier in 0..later { has_pair(samples, adults[earlier], adults[later]) }
+    }
+
+    spec before = samples
+    for done, first in adults[..at] {
+      invariant every sample in before { samples.has(sample) }
+      invariant every earlier in 0..done { has_pair(samples, adults[earlier], second) }
+
       made_for: List<PersonId> = [first.id, second.id]
       samples.push(Sample { line: joint_line(first.names, second.names), kind: :joint, made_for })
       if couple_line(first.names, second.names, is_first_pair: at == 1) is some(line) {

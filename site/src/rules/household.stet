@@ -17,6 +17,7 @@ pub data Question {
 }
 
 pub fn question_about(letter: Envelope) -> Question {
+  claim result.line_key == line_key(letter.line) and result.has_stranger == letter.has_stranger
   claim every person in letter.people {
     if person.is_leaving() { result.leaving.has(person.id) } else { result.staying.has(person.id) }
   }
@@ -86,9 +87,21 @@ pub fn Household.choose(edit self, question: Question, answer: Answer?) {
     (old @choices).has(choice) or (choice.question == question and answer == choice.answer)
   }
 
+  // The answer is recorded, and every other line keeps its own.
+  claim @answer_to(question) == answer
+  claim every other: Question {
+    other.line_key == question.line_key or @answer_to(other) == (old self).answer_to(other)
+  }
+
+  claim identical(self, Household { ..old self, choices: @choices })
+
   // This drops any lapsed answer about the same envelope too.
   @choices.retain(choice => choice.question.line_key != question.line_key)
   if answer is some(given) { @choices.push(Choice { question, answer: given }) }
+}
+
+pub fn Household.answer_to(self, question: Question) -> Answer? {
+  @choices.first_where(choice => choice.question == question)?.answer
 }
 
 pub fn Household.envelopes(self) -> List<Envelope> {
@@ -152,6 +165,7 @@ pub fn Household.envelope_for(self, sample: Sample) -> Envelope {
   }
 
   claim every person in result.people { @people.has(person) and @could_mean(sample, person) }
+  claim result.answer == @answer_to(question_about(result))
   claim if result.answer is some(given) {
     any choice in @choices {
       choice.question == question_about(result) and choice.answer == given
@@ -166,8 +180,7 @@ pub fn Household.envelope_for(self, sample: Sample) -> Envelope {
     has_stranger: sample.made_for.is_empty() and @names_a_stranger(reading),
   }
 
-  question = question_about(letter)
-  Envelope { ..letter, answer: @choices.first_where(it => it.question == question)?.answer }
+  Envelope { ..letter, answer: @answer_to(question_about(letter)) }
 }
 
 fn Household.names_a_stranger(self, reading: Addressee) -> Bool {

@@ -2,8 +2,8 @@
 import ./address { Address }
 import ./addressee { line_key }
 import ./days { Day }
-import ./envelope { Envelope, is_at, is_home }
-import ./household { Household, question_about }
+import ./envelope { Answer, Envelope, is_at, is_home }
+import ./household { Household, Question, question_about }
 import ./person { Person }
 import ./pigeonholes { is_same_place }
 import ./readiness
@@ -51,6 +51,23 @@ pub proof fn nobody_at_home_loses_mail_unasked(
   }
 
   if letter.outcome(day) is :forwarded(address) { prove letter.people.has(who) }
+}
+
+// A choice changes that envelope's answer, and nothing else about it or about any other envelope.
+pub proof fn a_choice_settles_just_its_envelope(family: Household, at: Int, answer: Answer?) {
+  require 0 <= at < family.envelopes().size
+
+  spec before = family.envelopes()
+  spec after = having_chosen(family, question_about(before[at]), answer).envelopes()
+  claim after.size == before.size
+  claim after[at] == Envelope { ..before[at], answer }
+  claim every other in 0..before.size { other == at or after[other] == before[other] }
+}
+
+fn having_chosen(family: Household, question: Question, answer: Answer?) -> Household {
+  var changed = family
+  changed.choose(question, answer)
+  changed
 }
 
 // If a letter that could be someone's ever goes where they aren't, they sign for that line. That

@@ -54,9 +54,24 @@ pub fn MoveDraft.from(move: Move) -> MoveDraft {
 
 // A newcomer's id is a placeholder, which `Household.add_person` replaces.
 pub fn Draft.to_person(self, home: Address) -> Person {
+  // A stayer gets no moves, and a leaver gets just the dates and addresses that were typed.
+  claim if succeeds and not @is_leaving { not result.is_leaving() }
+  claim if succeeds and @is_leaving { are_as_typed(result.itinerary.moves, @moves) }
+
   names = checked_names(@names)
   itinerary = if @is_leaving { checked_itinerary(@moves, home) } else { Itinerary() }
   Person { id: @id else PersonId(0), names, is_child: @is_child, itinerary }
+}
+
+pub spec fn are_as_typed(moves: [Move], typed: [MoveDraft]) -> Bool {
+  moves.size == typed.size and every at, move in moves { is_as_typed(move, typed[at]) }
+}
+
+spec fn is_as_typed(move: Move, typed: MoveDraft) -> Bool {
+  typed.first?.day_number() == move.period.first
+    and (typed.last?.day_number() else days.forever) == move.period.last
+    and (if spelling.tidy(typed.address.street) returns street { move.address.street == street })
+    and if spelling.tidy(typed.address.town) returns town { move.address.town == town }
 }
 
 pub fn Draft.mistake(self, home: Address) -> Mistake? {
@@ -102,6 +117,8 @@ fn without_last(name: Str, last: Str) -> Text {
 }
 
 fn checked_itinerary(moves: [MoveDraft], home: Address) -> Itinerary {
+  claim if succeeds { are_as_typed(result.moves, moves) }
+
   var itinerary = Itinerary()
   for position, typed in moves {
     move = checked_move(typed, position, home)
@@ -112,6 +129,8 @@ fn checked_itinerary(moves: [MoveDraft], home: Address) -> Itinerary {
 }
 
 fn checked_move(typed: MoveDraft, position: Int, home: Address) -> Move {
+  claim if succeeds { is_as_typed(result, typed) }
+
   address = Address {
     street: spelling.tidy(typed.address.street),
     town: spelling.tidy(typed.address.town),

@@ -52,16 +52,33 @@ pub fn Household.new() -> Household { Household {} }
 
 // The person is given a new id.
 pub fn Household.add_person(edit self, person: Person) {
+  claim @people == old @people + [Person { ..person, id: PersonId(old @next_id) }]
+  claim @next_id > old @next_id
+  claim identical(self, Household { ..old self, people: @people, next_id: @next_id })
+
   @people.push(Person { ..person, id: PersonId(@next_id) })
   @next_id += 1
 }
 
 pub fn Household.update_person(edit self, person: Person) {
+  claim @people.size == (old @people).size
+  claim every i, was in old @people {
+    @people[i] == if was.id == person.id { person } else { was }
+  }
+
+  claim identical(self, Household { ..old self, people: @people })
+
   at = @people.find_where(it => it.id == person.id) else return
   @people[at] = person
 }
 
 pub fn Household.remove_person(edit self, id: PersonId) {
+  claim every person: Person {
+    @people.has(person) == ((old @people).has(person) and person.id != id)
+  }
+
+  claim identical(self, Household { ..old self, people: @people })
+
   at = @people.find_where(it => it.id == id) else return
   _ = @people.remove(at)
 }
@@ -69,6 +86,7 @@ pub fn Household.remove_person(edit self, id: PersonId) {
 pub fn Household.add_line(edit self, line: Str) {
   claim @own_lines.has(spelling.tidy(line))
   claim every own in old @own_lines { @own_lines.has(own) or line_key(own) == line_key(line) }
+  claim identical(self, Household { ..old self, own_lines: @own_lines })
 
   @remove_line(line)
   @own_lines.push(spelling.tidy(line))
@@ -76,6 +94,7 @@ pub fn Household.add_line(edit self, line: Str) {
 
 pub fn Household.remove_line(edit self, line: Str) {
   claim every own in old @own_lines { @own_lines.has(own) == (line_key(own) != line_key(line)) }
+  claim identical(self, Household { ..old self, own_lines: @own_lines })
 
   @own_lines.retain(own => line_key(own) != line_key(line))
 }

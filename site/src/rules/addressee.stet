@@ -13,7 +13,7 @@ const resident_words: List<Text> = ["resident", "residents", "occupant", "occupa
 pub type Addressee { named: List<PersonId>, pub readonly has_stranger: Bool, business: Text }
 
 pub fn Addressee.new(line: Str, people: [Person]) -> Addressee {
-  parts = split_joint(line)
+  parts = split_joint(line_words(line))
   names = read_names(split_couples(parts))
   var reading = Addressee { named: [], has_stranger: false, business: business_key(line) }
   for at, name in names {

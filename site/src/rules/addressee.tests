@@ -104,6 +104,18 @@ test "a joint name means each of its people" {
   expect who("Mr.{joiner}Dr. Okafor") == "James Julia"
 }
 
+test "a slash between a C and an O isn't always a c/o" {
+  people = [Names { first: "Eric", last: "Kovac" }, Names { first: "Olga", last: "Kovac" }]
+  expect who(each("Eric/Olga Kovac", "Eric Kovac/Olga Kovac"), people) == "Eric Olga"
+}
+
+test "c/o joins two names however it's written, and so does a wide mark" {
+  joiner = each(" (C/O ", ",c/o ", " ℅ ", " care of ", " In Care Of: ", "\u{ff0c}", "\u{ff0f}")
+  expect who("Julia Okafor{joiner}James Okafor") == "James Julia"
+  expect not has_stranger("Julia Okafor{joiner}James Okafor", [james, julia])
+  expect has_stranger("Tom Smith{joiner}James Okafor", [james, julia])
+}
+
 test "a first name still counts after a couple's titles in mid-line" {
   expect who("Attn Mrs Mr Julia & James Okafor") == "James Julia"
 }

@@ -64,6 +64,7 @@ test "no two samples read the same" (a: Person, b: Person, own_lines: List<Text>
 
   // Only a mark that joins two names can tell apart lines with the same words.
   made_up = generate([a, b, a], []).map(sample => sample.line)
-  unmarked = made_up.filter(line => not [",", ";", "/", "+"].any(mark => line.contains(mark)))
+  marks = [",", ";", "/", "+", "℅", "\u{ff0c}", "\u{ff1b}", "\u{ff0f}", "\u{ff0b}"]
+  unmarked = made_up.filter(line => not marks.any(mark => line.contains(mark)))
   expect Set.of(unmarked.map(line => spelling.key(line))).size == unmarked.size
 }

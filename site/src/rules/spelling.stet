@@ -14,6 +14,10 @@ pub fn key(text: Str) -> Text { words(text).join(" ") }
 
 pub fn has_words(text: Str) -> Bool { not words(text).is_empty() }
 
+pub fn ends_in_word(text: Str) -> Bool {
+  unicode.split_where(text, c => not unicode.is_word_char(c)).last() != ""
+}
+
 // Returns what was typed, without its stray spaces.
 pub fn tidy(text: Str) -> Text { unicode.words(text).join(" ") }
 

@@ -1,7 +1,9 @@
 // Splits the first line of an envelope into the names that are written on it.
 part of addressee
 
-const joining_marks: List<Text> = ["c/o", ",", ";", "/", "+"]
+// East Asian keyboards type the wide forms.
+const wide_marks: List<Text> = ["\u{ff0c}", "\u{ff1b}", "\u{ff0f}", "\u{ff0b}"]
+const joining_marks: List<Text> = [",", ";", "/", "+", "℅"] + wide_marks
 
 // One person's name as a sender wrote it. `words` has the given names and then the last name.
 data Written { titles: List<Title> = [], words: List<Text> = [], suffix: Suffix? = none }
@@ -21,7 +23,7 @@ fn Written.key(self) -> Text {
   "{@titles.map(title => "{title.name}").join(" ")}|{@words.join(" ")}|{@suffix?.name else ""}"
 }
 
-fn names_in(line: Str) -> List<Written> { read_names(split_couples(split_joint(line))) }
+fn names_in(line: Str) -> List<Written> { read_names(split_couples(split_joint(line_words(line)))) }
 
 fn read_names(parts: [List<Text>]) -> List<Written> {
   var names = List<Written>()
@@ -37,12 +39,35 @@ fn read_names(parts: [List<Text>]) -> List<Written> {
   names
 }
 
-fn split_joint(line: Str) -> List<List<Text>> {
-  var joined = line.lower_ascii()
-  for mark in joining_marks { joined = joined.replace(mark, "&") }
+// Returns a line's words, with "and" in place of each mark or "care of" that joins two names.
+pub fn line_words(line: Str) -> List<Text> {
+  var joined = without_c_o(line.lower_ascii())
+  for mark in joining_marks {
+    if joined.contains(mark) { joined = joined.replace(mark, "&") }
+  }
 
+  words = spelling.words(joined)
+  if not words.has("care") { return words }
+  spelling.words(" {words.join(" ")} ".replace(" in care of ", " & ").replace(" care of ", " & "))
+}
+
+// There's no c/o in "Eric/Olga Ng".
+fn without_c_o(line: Str) -> Text {
+  var rewritten = ""
+  for at, piece in line.split_text("c/o") {
+    if at > 0 {
+      rewritten.add(if spelling.ends_in_word(rewritten) { "c/o" } else { "&" })
+    }
+
+    rewritten.add(piece)
+  }
+
+  rewritten
+}
+
+fn split_joint(words: [Text]) -> List<List<Text>> {
   var parts: List<List<Text>> = [[]]
-  for word in spelling.words(joined) {
+  for word in words {
     if word is "and" | "or" { parts.push([]) } else { parts[parts.size - 1].push(word) }
   }
 

@@ -25,6 +25,7 @@ pub fn Addressee.new(line: Str, people: [Person]) -> Addressee {
 
     either = Written { ..copy name, titles: copy name.titles + shared_with }
     reading.add_name(either.bearers(last_names, people) + husbands)
+    if not last_names.is_empty() and not name.is_known(people) { reading.has_stranger = true }
     if not husbands.is_empty() or not shared_with.is_empty() {
       reading.add_name(name.spouses(last_names, people))
     }
@@ -63,6 +64,27 @@ fn Written.endings(self) -> List<List<Text>> { List.filled_by(@words.size, at =>
 
 fn has_no_given_name(words: [Text], people: [Person]) -> Bool {
   people.any(person => last_name_fits(words, person.names) or group_includes(words, person.names))
+}
+
+// "A. Li & Al Ng" could be Al's as "A. Li Ng", but that doesn't show that A. Li is listed. So a
+// name has to be known by its own words, as a whole name or as the start of one.
+fn Written.is_known(self, people: [Person]) -> Bool {
+  if @words.is_empty() { return true }
+  if @words[0] == "the" and has_no_given_name(@words[1..], people) { return true }
+  people.any(person => are_only_given_names(@words, person.names))
+    or not Written { words: @words }.bearers([], people).is_empty()
+}
+
+fn are_only_given_names(words: [Text], person: Names) -> Bool {
+  if words is [only] {
+    return given_names_fit(words, person) or initials_of(person).any(it => it.join("") == only)
+  }
+
+  // A last word that's written out, and isn't one of theirs, may be a stranger's last name.
+  ending = words[words.size - 1]
+  own = spelling.words("{person.firsts().join(" ")} {person.middle}")
+  given_names_fit(words, person)
+    and (ending == spelling.initial(ending) or own.any(word => word_fits(ending, word)))
 }
 
 // Returns those whom it fits, as it stands or with one of the endings added.

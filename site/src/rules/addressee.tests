@@ -173,6 +173,12 @@ test "a name that isn't listed is a stranger's" {
   expect not has_stranger("Julia Brandt C/O James Okafor", [james, julia])
 }
 
+test "listed names that wait for a last name aren't a stranger's" {
+  start = each("Julia Anne", "Julia A.", "JA", "James T.", "T. James", "Maya Rose", "Dr. Julia")
+  expect not has_stranger("{start} & Sonny Okafor", [james, julia, maya])
+  expect not has_stranger("The Brandt/Okafor Family", [james, julia])
+}
+
 test "a business is known with or without its legal ending" {
   expect Addressee("The Brandt Translations, Inc.", []).is_business_of(julia)
   expect not Addressee("Brandt Translations", []).is_business_of(james)

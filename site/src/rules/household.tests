@@ -117,6 +117,13 @@ test "a stranger who comes first needs a choice too" {
   expect in_july(family, line) == :unsettled
 }
 
+test "a stranger isn't taken for someone listed by borrowing the end of a later name" {
+  var family = household_of([Person { ..julia, names: Names { ..julia.names, middle: "" } }])
+  line = each("J. Smith & Julia Okafor", "Tom Okafor or Current Resident", "The Ngs or Occupant")
+  family.add_line(line)
+  expect in_july(family, line) == :unsettled
+}
+
 // There are few of each, so that two people's names often clash.
 type First = jo | joe | ann
 type Last = ng | lee

@@ -24,11 +24,15 @@ pub fn Addressee.new(line: Str, people: [Person]) -> Addressee {
     shared_with = if at > 0 { name.shared_with(names[at - 1], people) } else { [] }
 
     either = Written { ..copy name, titles: copy name.titles + shared_with }
-    reading.add_name(either.bearers(last_names, people) + husbands)
+    bearers = either.bearers(last_names, people) + husbands
+    reading.add_name(bearers)
     if not last_names.is_empty() and not name.is_known(people) { reading.has_stranger = true }
     if not husbands.is_empty() or not shared_with.is_empty() {
       reading.add_name(name.spouses(last_names, people))
     }
+
+    reading.named += name.side_by_side(people)
+    if at > 0 and bearers.is_empty() { reading.named += name.bearers_after(names[..at], people) }
   }
 
   // Each part is also read whole, and run on into the last. As "Al Bo Ng", "Al & Bo Ng" could mean
@@ -93,6 +97,28 @@ fn Written.bearers(self, endings: [List<Text>], people: [Person]) -> List<Person
   forms.push(self)
   forms += people.flat_map(person => with_initials_apart(forms, person.names))
   people.filter(person => forms.any(form => form.fits(person.names))).map(person => person.id)
+}
+
+// In "Al Ng & Bo" and "Al Ng & Family", the last name is at the end of an earlier name.
+fn Written.bearers_after(self, earlier: [Written], people: [Person]) -> List<PersonId> {
+  last_names = earlier.flat_map(name => name.endings()).filter(it => has_no_given_name(it, people))
+  is_family = @words is ["family" | "household"]
+  (if is_family { Written {} } else { self }).bearers(last_names, people)
+}
+
+// A label may have two names with nothing between them, as in "Al Ng Bo Ng".
+fn Written.side_by_side(self, people: [Person]) -> List<PersonId> {
+  var found = List<PersonId>()
+  for cut in 2..@words.size - 1 {
+    if not has_no_given_name(@words[cut - 1..cut], people) { continue }
+    if has_no_given_name(@words[cut..], people) { continue }
+
+    first = Written { titles: copy @titles, words: copy @words[..cut] }.bearers([], people)
+    second = Written { ..read_name(@words[cut..]), suffix: @suffix }.bearers([], people)
+    if not first.is_empty() and not second.is_empty() { found += first + second }
+  }
+
+  found
 }
 
 // "JA Ng" is also read as "J. A. Ng", if those are this person's initials.

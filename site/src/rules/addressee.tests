@@ -116,6 +116,20 @@ test "c/o joins two names however it's written, and so does a wide mark" {
   expect has_stranger("Tom Smith{joiner}James Okafor", [james, julia])
 }
 
+test "two whole names side by side mean both people" {
+  line = each("Julia Okafor James Okafor", "Mr J Okafor Dr Okafor", "Julia Brandt FBO James Okafor")
+  expect who(line) == "James Julia"
+
+  // The end of a last name isn't a second person.
+  people = [Names { first: "Eva", last: "de la Cruz" }, Names { first: "Max", last: "de la Cruz" }]
+  expect who("Eva de la Cruz", people) == "Eva"
+}
+
+test "a last name also counts for a name that comes after it" {
+  expect who("Julia Okafor & James") == "James Julia" and who("Julia Brandt & James") == "Julia"
+  expect who("Julia Okafor and Family") == "James Julia Maya"
+}
+
 test "a first name still counts after a couple's titles in mid-line" {
   expect who("Attn Mrs Mr Julia & James Okafor") == "James Julia"
 }

@@ -9,13 +9,39 @@ part splitting
 const company_words: List<Text> = ["the", "inc", "llc", "ltd", "co", "corp"]
 const resident_words: List<Text> = ["resident", "residents", "occupant", "occupants", "occupier"]
 
+// Two names have no more words than this, and trying each cut of a longer line would be slow.
+const longest_pair = 20
+
 // `has_stranger` says that one of its names is a name that nobody here goes by.
 pub type Addressee { named: List<PersonId>, pub readonly has_stranger: Bool, business: Text }
 
 pub fn Addressee.new(line: Str, people: [Person]) -> Addressee {
-  parts = split_joint(line_words(line))
-  names = read_names(split_couples(parts))
-  var reading = Addressee { named: [], has_stranger: false, business: business_key(line) }
+  words = line_words(line)
+  var reading = Addressee { ..read_line(words, Grammar {}, people), business: business_key(line) }
+
+  // Someone may be called Or, Ii or Rev. The line is then read again, with that word as a name.
+  name_words = words.filter(word => {
+    Grammar {}.is_reserved(word) and is_in_a_name(word, people) and spelling.words(line).has(word)
+  })
+
+  if not name_words.is_empty() {
+    reading.named += read_line(words, Grammar { name_words }, people).named
+  }
+
+  reading
+}
+
+fn is_in_a_name(word: Str, people: [Person]) -> Bool {
+  people.any(person => {
+    names = person.names.firsts() + [person.names.middle] + person.names.lasts()
+    spelling.words(names.join(" ")).has(word)
+  })
+}
+
+fn read_line(words: [Text], grammar: Grammar, people: [Person]) -> Addressee {
+  parts = grammar.split_joint(words)
+  names = grammar.read_names(grammar.split_couples(parts))
+  var reading = Addressee { named: [], has_stranger: false, business: "" }
   for at, name in names {
     // In "Al & Bo Ng", Al's last name is at the end of a later name.
     borrowed = names[at + 1..].flat_map(later => later.endings())
@@ -38,7 +64,7 @@ pub fn Addressee.new(line: Str, people: [Person]) -> Addressee {
   // Each part is also read whole, and run on into the last. As "Al Bo Ng", "Al & Bo Ng" could mean
   // Bo, though that doesn't show that Al is listed.
   if names.size > 1 {
-    whole = read_names(parts)
+    whole = grammar.read_names(parts)
     endings = whole[whole.size - 1].endings()
     for at, name in whole {
       reading.named += name.bearers(if at + 1 < whole.size { endings } else { [] }, people)
@@ -108,13 +134,15 @@ fn Written.bearers_after(self, earlier: [Written], people: [Person]) -> List<Per
 
 // A label may have two names with nothing between them, as in "Al Ng Bo Ng".
 fn Written.side_by_side(self, people: [Person]) -> List<PersonId> {
+  if @words.size > longest_pair { return [] }
+
   var found = List<PersonId>()
   for cut in 2..@words.size - 1 {
     if not has_no_given_name(@words[cut - 1..cut], people) { continue }
     if has_no_given_name(@words[cut..], people) { continue }
 
     first = Written { titles: copy @titles, words: copy @words[..cut] }.bearers([], people)
-    second = Written { ..read_name(@words[cut..]), suffix: @suffix }.bearers([], people)
+    second = Written { ..Grammar {}.read_name(@words[cut..]), suffix: @suffix }.bearers([], people)
     if not first.is_empty() and not second.is_empty() { found += first + second }
   }
 

@@ -199,6 +199,15 @@ test "a business is known with or without its legal ending" {
   expect not Addressee("Brandt Transport", []).is_business_of(julia)
 }
 
+test "a mark isn't taken for someone called And" {
+  expect who("/", [Names { first: "Metin", last: "And" }]) == ""
+}
+
+test "a very long name is read in good time" {
+  expect who("Julia {"Okafor ".repeat(1000)}", [james]) == ""
+  expect who("&".repeat(1000), [Names { first: "Metin", last: "And" }]) == ""
+}
+
 test "any line can be read" (line: Text, person: Names) {
   people = listed([person])
   reading = Addressee(line, people)

@@ -170,7 +170,7 @@ pub spec fn Household.could_mean(self, sample: Sample, person: Person) -> Bool {
   is_meant(person, sample, Addressee(sample.line, @people))
 }
 
-// `made_for` covers someone whose name would be misread, such as a person called Or.
+// `made_for` covers someone whose name would be misread, such as one with a comma in it.
 fn is_meant(person: Person, sample: Sample, reading: Addressee) -> Bool {
   sample.made_for.has(person.id)
     or reading.is_business_of(person.names)

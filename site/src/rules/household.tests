@@ -102,6 +102,15 @@ test "a stayer whose name looks like a joining word is still protected" {
   expect in_july(family, "Or & Julia Okafor") == :unsettled
 }
 
+test "so is one whose name is on a sample that was made for the leaver alone" {
+  odd = each("Or", "And", "Ii", "Rev")
+  for (first, last, line) in [("Jo", odd, "J. A. {odd}"), (odd, "Levi", "{odd} A. Levi")] {
+    stayer = Person { ..james, names: Names { first, last } }
+    leaver = Person { ..julia, names: Names { first, middle: "Anne", last } }
+    expect in_july(household_of([stayer, leaver]), line) == :unsettled
+  }
+}
+
 test "an added envelope that also names a stranger needs a choice" {
   var family = household_of([julia])
   family.add_line("Julia  & Tom Okafor")

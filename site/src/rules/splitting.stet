@@ -23,20 +23,9 @@ fn Written.key(self) -> Text {
   "{@titles.map(title => "{title.name}").join(" ")}|{@words.join(" ")}|{@suffix?.name else ""}"
 }
 
-fn names_in(line: Str) -> List<Written> { read_names(split_couples(split_joint(line_words(line)))) }
-
-fn read_names(parts: [List<Text>]) -> List<Written> {
-  var names = List<Written>()
-  for part in parts {
-    // The comma in "Al Ng, Jr." doesn't start another name.
-    if part is [only] and Suffix.from_name(only) is some(suffix) and not names.is_empty() {
-      names[names.size - 1].suffix = suffix
-    } else {
-      names.push(read_name(part))
-    }
-  }
-
-  names
+fn names_in(line: Str) -> List<Written> {
+  grammar = Grammar {}
+  grammar.read_names(grammar.split_couples(grammar.split_joint(line_words(line))))
 }
 
 // Returns a line's words, with "and" in place of each mark or "care of" that joins two names.
@@ -65,44 +54,74 @@ fn without_c_o(line: Str) -> Text {
   rewritten
 }
 
-fn split_joint(words: [Text]) -> List<List<Text>> {
-  var parts: List<List<Text>> = [[]]
-  for word in words {
-    if word is "and" | "or" { parts.push([]) } else { parts[parts.size - 1].push(word) }
+// Says which words are titles, suffixes or joining words. `name_words` only look like them.
+data Grammar { name_words: List<Text> = [] }
+
+fn Grammar.title(self, word: Str) -> Title? {
+  if @name_words.has(word) { none } else { Title.from_name(word) }
+}
+
+fn Grammar.suffix(self, word: Str) -> Suffix? {
+  if @name_words.has(word) { none } else { Suffix.from_name(word) }
+}
+
+fn Grammar.joins(self, word: Str) -> Bool { word is "and" | "or" and not @name_words.has(word) }
+
+fn Grammar.is_reserved(self, word: Str) -> Bool {
+  @joins(word) or @title(word) is not none or @suffix(word) is not none
+}
+
+fn Grammar.split_joint(self, words: [Text]) -> List<List<Text>> {
+  var parts = List<List<Text>>(), start = 0
+  for end in 0..words.size + 1 {
+    if end < words.size and not @joins(words[end]) { continue }
+    if start < end { parts.push(words[start..end]) }
+    start = end + 1
   }
 
-  parts.filter(part => not part.is_empty())
+  parts
 }
 
 // Senders leave the "&" out of "Mr. & Mrs."
-fn split_couples(parts: [List<Text>]) -> List<List<Text>> {
-  var split = List<List<Text>>()
-  for part in parts {
-    for at, word in part {
-      if at == 0 or are_couple(part[at - 1], word) { split.push([]) }
-      split[split.size - 1].push(word)
+fn Grammar.split_couples(self, parts: [List<Text>]) -> List<List<Text>> {
+  parts.flat_map(part => @split_couple(part))
+}
+
+fn Grammar.split_couple(self, part: [Text]) -> List<List<Text>> {
+  var pieces = List<List<Text>>(), start = 0
+  for at in 1..part.size {
+    groups = (@title(part[at - 1])?.group, @title(part[at])?.group)
+    if groups is (some(:man), some(:woman)) | (some(:woman), some(:man)) {
+      pieces.push(part[start..at])
+      start = at
     }
   }
 
-  split
+  pieces.push(part[start..])
+  pieces
 }
 
-fn are_couple(first: Str, second: Str) -> Bool {
-  groups = (Title.from_name(first)?.group, Title.from_name(second)?.group)
-  groups is (some(:man), some(:woman)) | (some(:woman), some(:man))
+fn Grammar.read_names(self, parts: [List<Text>]) -> List<Written> {
+  var names = List<Written>()
+  for part in parts {
+    // The comma in "Al Ng, Jr." doesn't start another name.
+    if part is [only] and @suffix(only) is some(suffix) and not names.is_empty() {
+      names[names.size - 1].suffix = suffix
+    } else {
+      names.push(@read_name(part))
+    }
+  }
+
+  names
 }
 
-fn read_name(words: [Text]) -> Written {
-  var name = Written { words }
-  while name.words.first() is some(word) and Title.from_name(word) is some(title) {
-    name.titles.push(title)
-    _ = name.words.remove(0)
+fn Grammar.read_name(self, words: [Text]) -> Written {
+  start = words.find_where(word => @title(word) is none) else words.size
+  suffix = if words.size - start > 1 { @suffix(words[words.size - 1]) } else { none }
+  end = if suffix is none { words.size } else { words.size - 1 }
+  Written {
+    titles: words[..start].filter_map(word => @title(word)),
+    words: words[start..end],
+    suffix,
   }
-
-  if name.words.size > 1 and Suffix.from_name(name.words[name.words.size - 1]) is some(suffix) {
-    name.suffix = suffix
-    _ = name.words.pop()
-  }
-
-  name
 }

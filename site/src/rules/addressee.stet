@@ -4,7 +4,9 @@
 import ./person { Names, Person, PersonId, Suffix, Title }
 import ./spelling
 
+part must_mean
 part splitting
+part proofs/addressee
 
 const company_words: List<Text> = ["the", "inc", "llc", "ltd", "co", "corp"]
 const resident_words: List<Text> = ["resident", "residents", "occupant", "occupants", "occupier"]
@@ -13,9 +15,21 @@ const resident_words: List<Text> = ["resident", "residents", "occupant", "occupa
 const longest_pair = 20
 
 // `has_stranger` says that one of its names is a name that nobody here goes by.
-pub type Addressee { named: List<PersonId>, pub readonly has_stranger: Bool, business: Text }
+pub type Addressee {
+  named: List<PersonId> = [],
+  pub readonly has_stranger: Bool = false,
+  business: Text = "",
+}
 
 pub fn Addressee.new(line: Str, people: [Person]) -> Addressee {
+  claim every person in people {
+    if plainly_name(line_words(line), person.names) { result.has_name_of(person) }
+  }
+
+  claim every person in people {
+    if person.names.businesses.has(line) { result.is_business_of(person.names) }
+  }
+
   words = line_words(line)
   var reading = Addressee { ..read_line(words, Grammar {}, people), business: business_key(line) }
 
@@ -39,39 +53,71 @@ fn is_in_a_name(word: Str, people: [Person]) -> Bool {
 }
 
 fn read_line(words: [Text], grammar: Grammar, people: [Person]) -> Addressee {
-  parts = grammar.split_joint(words)
-  names = grammar.read_names(grammar.split_couples(parts))
-  var reading = Addressee { named: [], has_stranger: false, business: "" }
-  for at, name in names {
-    // In "Al & Bo Ng", Al's last name is at the end of a later name.
-    borrowed = names[at + 1..].flat_map(later => later.endings())
-    last_names = borrowed.filter(ending => ending.size == 1 or has_no_given_name(ending, people))
-    husbands = name.husbands(last_names, people)
-    shared_with = if at > 0 { name.shared_with(names[at - 1], people) } else { [] }
-
-    either = Written { ..copy name, titles: copy name.titles + shared_with }
-    bearers = either.bearers(last_names, people) + husbands
-    reading.add_name(bearers)
-    if not last_names.is_empty() and not name.is_known(people) { reading.has_stranger = true }
-    if not husbands.is_empty() or not shared_with.is_empty() {
-      reading.add_name(name.spouses(last_names, people))
+  claim every person in people {
+    if grammar.name_words.is_empty() and plainly_name(words, person.names) {
+      result.has_name_of(person)
     }
-
-    reading.named += name.side_by_side(people)
-    if at > 0 and bearers.is_empty() { reading.named += name.bearers_after(names[..at], people) }
   }
 
-  // Each part is also read whole, and run on into the last. As "Al Bo Ng", "Al & Bo Ng" could mean
-  // Bo, though that doesn't show that Al is listed.
+  names = grammar.names(words)
+  var reading = Addressee {}
+  for at in 0..names.size {
+    invariant every done in 0..at { has_owners(reading.named, names[done], people) }
+
+    one = read_one(names, at, people)
+    reading.named += one.named
+    if one.has_stranger { reading.has_stranger = true }
+  }
+
   if names.size > 1 {
-    whole = grammar.read_names(parts)
-    endings = whole[whole.size - 1].endings()
-    for at, name in whole {
-      reading.named += name.bearers(if at + 1 < whole.size { endings } else { [] }, people)
+    reading.named += run_on(grammar.read_names(grammar.split_joint(words)), people)
+  }
+
+  prove every name in names { has_owners(reading.named, name, people) }
+  prove every person in people {
+    if grammar.name_words.is_empty() and plainly_name(words, person.names) {
+      any name in names { must_fit(name, person.names) }
     }
   }
 
   reading
+}
+
+fn read_one(names: [Written], at: Int, people: [Person]) -> Addressee {
+  require 0 <= at < names.size
+  claim has_owners(result.named, names[at], people)
+
+  // In "Al & Bo Ng", Al's last name is at the end of a later name.
+  name = names[at]
+  borrowed = names[at + 1..].flat_map(later => later.endings())
+  last_names = borrowed.filter(ending => ending.size == 1 or has_no_given_name(ending, people))
+  husbands = name.husbands(last_names, people)
+  shared_with = if at > 0 { name.shared_with(names[at - 1], people) } else { [] }
+
+  either = Written { ..name, titles: name.titles + shared_with }
+  bearers = either.bearers(last_names, people) + husbands
+  var reading = Addressee {}
+  reading.add_name(bearers)
+  if not last_names.is_empty() and not name.is_known(people) { reading.has_stranger = true }
+  if not husbands.is_empty() or not shared_with.is_empty() {
+    reading.add_name(name.spouses(last_names, people))
+  }
+
+  reading.named += name.side_by_side(people)
+  if at > 0 and bearers.is_empty() { reading.named += name.bearers_after(names[..at], people) }
+  reading
+}
+
+// Each part is also read whole, and run on into the last. As "Al Bo Ng", "Al & Bo Ng" could mean
+// Bo, though that doesn't show that Al is listed.
+fn run_on(whole: [Written], people: [Person]) -> List<PersonId> {
+  endings = whole[whole.size - 1].endings()
+  var found = List<PersonId>()
+  for at, name in whole {
+    found += name.bearers(if at + 1 < whole.size { endings } else { [] }, people)
+  }
+
+  found
 }
 
 fn Addressee.add_name(edit self, bearers: [PersonId]) {
@@ -119,6 +165,8 @@ fn are_only_given_names(words: [Text], person: Names) -> Bool {
 
 // Returns those whom it fits, as it stands or with one of the endings added.
 fn Written.bearers(self, endings: [List<Text>], people: [Person]) -> List<PersonId> {
+  claim has_owners(result, self, people)
+
   var forms = endings.map(ending => Written { ..self, words: @words + ending })
   forms.push(self)
   forms += people.flat_map(person => with_initials_apart(forms, person.names))
@@ -201,6 +249,8 @@ fn Written.spouses(self, borrowed: [List<Text>], people: [Person]) -> List<Perso
 }
 
 fn Written.fits(self, person: Names) -> Bool {
+  claim if must_fit(self, person) { result }
+
   if group_includes(@words, person) { return true }
   if not @titles.is_empty() and not @titles.any(it => title_fits(it, person.titles)) {
     return false
@@ -235,16 +285,20 @@ fn title_fits(written: Title, own: [Title]) -> Bool {
 
 // Senders drop half of a name such as García-López, and close up the space in De Silva.
 fn last_name_fits(written: [Text], person: Names) -> Bool {
+  claim if written.size > 0 and is_own_last_name(written, person) { result }
+
   wanted = written.join("")
   person.lasts().any(last => {
     own = spelling.words(last)
-    any end in 1..=own.size {
+    own == written or any end in 1..=own.size {
       any start in 0..end { own[start..end].join("") == wanted }
     }
   })
 }
 
 fn given_names_fit(written: [Text], person: Names) -> Bool {
+  claim if are_own_given_names(written, person) { result }
+
   if written.is_empty() { return true }
 
   person.firsts().any(first => {
@@ -275,5 +329,7 @@ fn spare_last_names(person: Names) -> List<Text> {
 }
 
 fn word_fits(written: Str, own: Str) -> Bool {
+  claim result == (stands_for(written, own) or stands_for(own, written))
+
   written == own or written == spelling.initial(own) or own == spelling.initial(written)
 }

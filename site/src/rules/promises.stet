@@ -1,6 +1,6 @@
 // The brief's rules, stated for any household on any day, and worded as the harm to be avoided.
 import ./address { Address }
-import ./addressee { line_key }
+import ./addressee { line_key, line_words, plainly_name }
 import ./days { Day }
 import ./envelope { Answer, Envelope, is_at, is_home }
 import ./household { Household, Question, question_about }
@@ -28,6 +28,14 @@ pub proof fn a_ready_request_settles_every_name(
       and letter.people.has(who)
       and if letter.outcome(day) returns outcome { outcome != :unsettled }
   }
+}
+
+// This is the least that `could_mean` covers in the next rule, whether a line was made up or typed.
+pub proof fn an_own_name_means_its_owner(family: Household, sample: Sample, who: Person) {
+  require family.people.has(who)
+  require plainly_name(line_words(sample.line), who.names) or who.names.businesses.has(sample.line)
+
+  claim family.could_mean(sample, who)
 }
 
 // If a letter that could be for someone at home is sent away, the customer chose to forward that

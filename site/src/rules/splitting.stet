@@ -6,7 +6,7 @@ const wide_marks: List<Text> = ["\u{ff0c}", "\u{ff1b}", "\u{ff0f}", "\u{ff0b}"]
 const joining_marks: List<Text> = [",", ";", "/", "+", "℅"] + wide_marks
 
 // One person's name as a sender wrote it. `words` has the given names and then the last name.
-data Written { titles: List<Title> = [], words: List<Text> = [], suffix: Suffix? = none }
+pub data Written { titles: List<Title> = [], words: List<Text> = [], suffix: Suffix? = none }
 
 // Two lines have the same key if they have the same words, split into the same names. "A. B. Ng"
 // has one name, and "A/B Ng" has two. A saved choice knows its envelope by this key.
@@ -23,10 +23,7 @@ fn Written.key(self) -> Text {
   "{@titles.map(title => "{title.name}").join(" ")}|{@words.join(" ")}|{@suffix?.name else ""}"
 }
 
-fn names_in(line: Str) -> List<Written> {
-  grammar = Grammar {}
-  grammar.read_names(grammar.split_couples(grammar.split_joint(line_words(line))))
-}
+fn names_in(line: Str) -> List<Written> { Grammar {}.names(line_words(line)) }
 
 // Returns a line's words, with "and" in place of each mark or "care of" that joins two names.
 pub fn line_words(line: Str) -> List<Text> {
@@ -71,9 +68,40 @@ fn Grammar.is_reserved(self, word: Str) -> Bool {
   @joins(word) or @title(word) is not none or @suffix(word) is not none
 }
 
+fn Grammar.names(self, words: [Text]) -> List<Written> {
+  claim every name: Written {
+    if @name_words.is_empty() and is_written_in(name, words) { is_among(name, result) }
+  }
+
+  claim every name in result { has_suffix_from(name, words) }
+
+  @read_names(@split_couples(@split_joint(words)))
+}
+
 fn Grammar.split_joint(self, words: [Text]) -> List<List<Text>> {
+  claim every from in 0..words.size {
+    every to in 0..=words.size {
+      if @name_words.is_empty() and stands_apart(words, from, to) {
+        any part in result { part == words[from..to] }
+      }
+    }
+  }
+
+  claim every part in result { is_from(part, words) }
+
   var parts = List<List<Text>>(), start = 0
   for end in 0..words.size + 1 {
+    invariant 0 <= start <= end and (start == 0 or start > words.size or @joins(words[start - 1]))
+    invariant every at in start..end { at < words.size and not @joins(words[at]) }
+    invariant every part in parts { is_from(part, words) }
+    invariant every from in 0..words.size {
+      every to in 0..end {
+        if @name_words.is_empty() and stands_apart(words, from, to) {
+          any part in parts { part == words[from..to] }
+        }
+      }
+    }
+
     if end < words.size and not @joins(words[end]) { continue }
     if start < end { parts.push(words[start..end]) }
     start = end + 1
@@ -84,10 +112,26 @@ fn Grammar.split_joint(self, words: [Text]) -> List<List<Text>> {
 
 // Senders leave the "&" out of "Mr. & Mrs."
 fn Grammar.split_couples(self, parts: [List<Text>]) -> List<List<Text>> {
+  claim every part in parts {
+    every name: Written {
+      if spells(part, name) { result.has(part) }
+    }
+  }
+
+  claim every piece in result {
+    any part in parts { is_from(piece, part) }
+  }
+
   parts.flat_map(part => @split_couple(part))
 }
 
 fn Grammar.split_couple(self, part: [Text]) -> List<List<Text>> {
+  claim every name: Written {
+    if spells(part, name) { result.size == 1 and result[0] == part }
+  }
+
+  claim every piece in result { is_from(piece, part) }
+
   var pieces = List<List<Text>>(), start = 0
   for at in 1..part.size {
     groups = (@title(part[at - 1])?.group, @title(part[at])?.group)
@@ -102,6 +146,16 @@ fn Grammar.split_couple(self, part: [Text]) -> List<List<Text>> {
 }
 
 fn Grammar.read_names(self, parts: [List<Text>]) -> List<Written> {
+  claim every part in parts {
+    every name: Written {
+      if @name_words.is_empty() and spells(part, name) { is_among(name, result) }
+    }
+  }
+
+  claim every name in result {
+    any part in parts { has_suffix_from(name, part) }
+  }
+
   var names = List<Written>()
   for part in parts {
     // The comma in "Al Ng, Jr." doesn't start another name.
@@ -116,6 +170,12 @@ fn Grammar.read_names(self, parts: [List<Text>]) -> List<Written> {
 }
 
 fn Grammar.read_name(self, words: [Text]) -> Written {
+  claim every name: Written {
+    if @name_words.is_empty() and spells(words, name) { result == name }
+  }
+
+  claim has_suffix_from(result, words)
+
   start = words.find_where(word => @title(word) is none) else words.size
   suffix = if words.size - start > 1 { @suffix(words[words.size - 1]) } else { none }
   end = if suffix is none { words.size } else { words.size - 1 }

@@ -1,0 +1,82 @@
+// What the claims about reading a line are stated in. These say the least that a line has to mean,
+// and share no code with the reader but `spelling`, so keep the two apart.
+part of addressee
+
+// The name is the whole line, or has an "and" or an "or" between it and the rest.
+pub spec fn is_written_in(name: Written, words: [Text]) -> Bool {
+  any start in 0..words.size {
+    any end in start + 1..=words.size {
+      stands_apart(words, start, end) and spells(words[start..end], name)
+    }
+  }
+}
+
+spec fn is_joining(word: Str) -> Bool { word == "and" or word == "or" }
+
+spec fn stands_apart(words: [Text], start: Int, end: Int) -> Bool {
+  0 <= start < end <= words.size
+    and (start == 0 or is_joining(words[start - 1]))
+    and (end == words.size or is_joining(words[end]))
+    and every at in start..end { not is_joining(words[at]) }
+}
+
+// There's one title or none, then words that aren't titles or suffixes, and then any suffix.
+spec fn spells(part: [Text], name: Written) -> Bool {
+  (start, end) = (name.titles.size, name.titles.size + name.words.size)
+  start <= 1
+    and start < end
+    and part.size == (if name.suffix is none { end } else { end + 1 })
+    and (start == 0 or Title.from_name(part[0]) == name.titles[0])
+    and part[start..end] == name.words
+    and (name.suffix is none or Suffix.from_name(part[end]) == name.suffix)
+    and every at in start..end {
+      Title.from_name(part[at]) is none and Suffix.from_name(part[at]) is none
+    }
+}
+
+// This is a present or former last name, after any of the person's own given names. It may have a
+// title that they ticked, or any title if they ticked none.
+pub spec fn is_own_name(name: Written, person: Names) -> Bool {
+  (name.titles.is_empty()
+      or person.titles.is_empty()
+      or any title in name.titles { person.titles.has(title) })
+    and any cut in 0..name.words.size {
+      are_own_given_names(name.words[..cut], person) and is_own_last_name(name.words[cut..], person)
+    }
+}
+
+spec fn is_own_last_name(words: [Text], person: Names) -> Bool {
+  any last in [person.last] + person.former_lasts {
+    if spelling.words(last) returns own { words == own }
+  }
+}
+
+// A first name or a nickname comes first. Any middle name will do for someone who listed none.
+spec fn are_own_given_names(words: [Text], person: Names) -> Bool {
+  words.is_empty() or any first in [person.first] + person.other_firsts {
+    if spelling.words(first) returns own {
+      if spelling.words(person.middle) returns middle {
+        own.size > 0
+          and stands_for(words[0], own[0])
+          and (middle.is_empty() or every word in words[1..] {
+            any other in own[1..] + middle { stands_for(word, other) }
+          })
+      }
+    }
+  }
+}
+
+spec fn stands_for(word: Str, name: Str) -> Bool {
+  word == name or if spelling.initial(name) returns initial { word == initial }
+}
+
+pub spec fn has_no_other_suffix(words: [Text], person: Names) -> Bool {
+  person.suffix is none or every word in words {
+    Suffix.from_name(word) is none or Suffix.from_name(word) == person.suffix
+  }
+}
+
+pub spec fn plainly_name(words: [Text], person: Names) -> Bool {
+  has_no_other_suffix(words, person)
+    and any name: Written { is_written_in(name, words) and is_own_name(name, person) }
+}

@@ -30,6 +30,12 @@ pub fn Addressee.new(line: Str, people: [Person]) -> Addressee {
     if person.names.businesses.has(line) { result.is_business_of(person.names) }
   }
 
+  claim every person in people {
+    if result.is_business_of(person.names) returns true { names_their_business(line, person.names) }
+  }
+
+  claim if name_someone_unlisted(line_words(line), people) { result.has_stranger }
+
   words = line_words(line)
   var reading = Addressee { ..read_line(words, Grammar {}, people), business: business_key(line) }
 
@@ -59,10 +65,17 @@ fn read_line(words: [Text], grammar: Grammar, people: [Person]) -> Addressee {
     }
   }
 
+  claim if grammar.name_words.is_empty() and name_someone_unlisted(words, people) {
+    result.has_stranger
+  }
+
   names = grammar.names(words)
   var reading = Addressee {}
   for at in 0..names.size {
     invariant every done in 0..at { has_owners(reading.named, names[done], people) }
+    invariant every done in 0..at {
+      reading.has_stranger or not is_unlisted(names[done].words, people)
+    }
 
     one = read_one(names, at, people)
     reading.named += one.named
@@ -86,6 +99,7 @@ fn read_line(words: [Text], grammar: Grammar, people: [Person]) -> Addressee {
 fn read_one(names: [Written], at: Int, people: [Person]) -> Addressee {
   require 0 <= at < names.size
   claim has_owners(result.named, names[at], people)
+  claim if is_unlisted(names[at].words, people) { result.has_stranger }
 
   // In "Al & Bo Ng", Al's last name is at the end of a later name.
   name = names[at]
@@ -145,6 +159,8 @@ fn has_no_given_name(words: [Text], people: [Person]) -> Bool {
 // "A. Li & Al Ng" could be Al's as "A. Li Ng", but that doesn't show that A. Li is listed. So a
 // name has to be known by its own words, as a whole name or as the start of one.
 fn Written.is_known(self, people: [Person]) -> Bool {
+  claim if is_unlisted(@words, people) { not result }
+
   if @words.is_empty() { return true }
   if @words[0] == "the" and has_no_given_name(@words[1..], people) { return true }
   people.any(person => are_only_given_names(@words, person.names))
@@ -152,6 +168,8 @@ fn Written.is_known(self, people: [Person]) -> Bool {
 }
 
 fn are_only_given_names(words: [Text], person: Names) -> Bool {
+  claim if is_not_theirs(words, person) { not result }
+
   if words is [only] {
     return given_names_fit(words, person) or initials_of(person).any(it => it.join("") == only)
   }
@@ -166,6 +184,7 @@ fn are_only_given_names(words: [Text], person: Names) -> Bool {
 // Returns those whom it fits, as it stands or with one of the endings added.
 fn Written.bearers(self, endings: [List<Text>], people: [Person]) -> List<PersonId> {
   claim has_owners(result, self, people)
+  claim if endings.is_empty() and is_unlisted(@words, people) { result.is_empty() }
 
   var forms = endings.map(ending => Written { ..self, words: @words + ending })
   forms.push(self)
@@ -199,6 +218,8 @@ fn Written.side_by_side(self, people: [Person]) -> List<PersonId> {
 
 // "JA Ng" is also read as "J. A. Ng", if those are this person's initials.
 fn with_initials_apart(forms: [Written], person: Names) -> List<Written> {
+  claim if every form in forms { is_not_theirs(form.words, person) } { result.is_empty() }
+
   initials_of(person).flat_map(initials => {
     forms.filter_map(form => {
       if form.words.first() != initials.join("") { return none }
@@ -227,6 +248,8 @@ fn Written.shared_with(self, previous: Written, people: [Person]) -> List<Title>
 
 // "Mrs. Al Ng" may be written to Al's wife. Returns those who could be that Al.
 fn Written.husbands(self, borrowed: [List<Text>], people: [Person]) -> List<PersonId> {
+  claim if borrowed.is_empty() and is_unlisted(@words, people) { result.is_empty() }
+
   if not has_womans_title(@titles) { return [] }
   candidates = people.filter(it => {
     not it.is_child and not has_womans_title(it.names.titles) and @writes_out_first_name(it.names)
@@ -250,6 +273,7 @@ fn Written.spouses(self, borrowed: [List<Text>], people: [Person]) -> List<Perso
 
 fn Written.fits(self, person: Names) -> Bool {
   claim if must_fit(self, person) { result }
+  claim if is_not_theirs(@words, person) { not result }
 
   if group_includes(@words, person) { return true }
   if not @titles.is_empty() and not @titles.any(it => title_fits(it, person.titles)) {
@@ -265,6 +289,8 @@ fn Written.fits(self, person: Names) -> Bool {
 
 // These are lines such as "The Ng Family", "The Ngs" and "Current Resident".
 fn group_includes(words: [Text], person: Names) -> Bool {
+  claim if result { is_to_a_group(words) }
+
   ending = words.last() else return false
   if resident_words.has(ending) { return true }
   is_family = ending is "family" | "household"
@@ -286,6 +312,7 @@ fn title_fits(written: Title, own: [Title]) -> Bool {
 // Senders drop half of a name such as García-López, and close up the space in De Silva.
 fn last_name_fits(written: [Text], person: Names) -> Bool {
   claim if written.size > 0 and is_own_last_name(written, person) { result }
+  claim if result { is_from_their_last_name(written, person) }
 
   wanted = written.join("")
   person.lasts().any(last => {
@@ -298,6 +325,7 @@ fn last_name_fits(written: [Text], person: Names) -> Bool {
 
 fn given_names_fit(written: [Text], person: Names) -> Bool {
   claim if are_own_given_names(written, person) { result }
+  claim if result { written.is_empty() or has_their_first_name(written, person) }
 
   if written.is_empty() { return true }
 
@@ -329,7 +357,7 @@ fn spare_last_names(person: Names) -> List<Text> {
 }
 
 fn word_fits(written: Str, own: Str) -> Bool {
-  claim result == (stands_for(written, own) or stands_for(own, written))
+  claim result == could_be_one(written, own)
 
   written == own or written == spelling.initial(own) or own == spelling.initial(written)
 }

@@ -163,11 +163,23 @@ pub fn Household.envelopes(self) -> List<Envelope> {
     }
   }
 
+  claim every letter in result {
+    if @names_someone_unlisted(letter.line) and not letter.has_stranger {
+      any made in samples.made_up(@people) { read_the_same(letter.line, made.line) }
+    }
+  }
+
   samples.generate(@people, @own_lines).map(sample => @envelope_for(sample))
 }
 
 pub spec fn Household.could_mean(self, sample: Sample, person: Person) -> Bool {
   is_meant(person, sample, Addressee(sample.line, @people))
+}
+
+pub spec fn Household.names_someone_unlisted(self, line: Str) -> Bool {
+  addressee.line_words(line) returns _
+    and addressee.name_someone_unlisted(addressee.line_words(line), @people)
+    and every person in @people { not addressee.names_their_business(line, person.names) }
 }
 
 // `made_for` covers someone whose name would be misread, such as one with a comma in it.
@@ -184,6 +196,10 @@ pub fn Household.envelope_for(self, sample: Sample) -> Envelope {
   }
 
   claim every person in result.people { @people.has(person) and @could_mean(sample, person) }
+  claim if sample.made_for.is_empty() and @names_someone_unlisted(sample.line) {
+    result.has_stranger
+  }
+
   claim result.answer == @answer_to(question_about(result))
   claim if result.answer is some(given) {
     any choice in @choices {

@@ -80,3 +80,73 @@ pub spec fn plainly_name(words: [Text], person: Names) -> Bool {
   has_no_other_suffix(words, person)
     and any name: Written { is_written_in(name, words) and is_own_name(name, person) }
 }
+
+pub spec fn name_someone_unlisted(words: [Text], people: [Person]) -> Bool {
+  any name: Written {
+    is_written_in(name, words) and is_unlisted(name.words, people)
+  }
+}
+
+// Among Okafors with no Tom, these are such names as "Tom", "T. Okafor" and "Tom Smith".
+spec fn is_unlisted(words: [Text], people: [Person]) -> Bool {
+  words.size > 0
+    and words[0] != "the"
+    and every person in people { is_not_theirs(words, person.names) }
+}
+
+spec fn is_not_theirs(words: [Text], person: Names) -> Bool {
+  words.size > 0
+    and not is_to_a_group(words)
+    and not has_their_first_name(words, person)
+    and not are_their_initials(words[0], person)
+    and not is_from_their_last_name(words, person)
+}
+
+spec fn is_to_a_group(words: [Text]) -> Bool {
+  words.first() == "the"
+    or words.last() is some(
+      "family" | "household" | "resident" | "residents" | "occupant" | "occupants" | "occupier"
+    )
+}
+
+// It may begin with the first name or its initial, or have it written out further on. The form
+// refuses a first name with no words, so nothing is claimed of one.
+spec fn has_their_first_name(words: [Text], person: Names) -> Bool {
+  words.size > 0 and any first in [person.first] + person.other_firsts {
+    if spelling.words(first) returns own {
+      own.is_empty()
+        or could_be_one(words[0], own[0])
+        or (if closed_up_name(first) returns closed { could_be_one(words[0], closed) })
+        or any at in 1..words.size { words[at] == own.join("") }
+    }
+  }
+}
+
+// This isn't a spec function, since only text that code has built can be passed to `initial`.
+fn closed_up_name(name: Str) -> Text { spelling.words(name).join("") }
+
+spec fn could_be_one(a: Str, b: Str) -> Bool { stands_for(a, b) or stands_for(b, a) }
+
+spec fn are_their_initials(word: Str, person: Names) -> Bool {
+  if initials_of(person) returns all {
+    any initials in all { initials.join("") == word }
+  }
+}
+
+spec fn is_from_their_last_name(words: [Text], person: Names) -> Bool {
+  any last in [person.last] + person.former_lasts {
+    if spelling.words(last) returns own {
+      own == words or any end in 1..=own.size {
+        any start in 0..end { own[start..end].join("") == words.join("") }
+      }
+    }
+  }
+}
+
+pub spec fn names_their_business(line: Str, person: Names) -> Bool {
+  any name in person.businesses {
+    if business_key(name) returns own {
+      if business_key(line) returns written { own == written }
+    }
+  }
+}

@@ -61,6 +61,21 @@ pub proof fn nobody_at_home_loses_mail_unasked(
   if letter.outcome(day) is :forwarded(address) { prove letter.people.has(who) }
 }
 
+// Someone who isn't listed counts as staying, unless the line is one that the page made up.
+pub proof fn no_stranger_loses_mail_unasked(family: Household, letter: Envelope, day: Day) {
+  require family.envelopes().has(letter) and family.names_someone_unlisted(letter.line)
+  require every made in samples.made_up(family.people) { not read_the_same(letter.line, made.line) }
+
+  claim letter.has_stranger
+  claim if letter.outcome(day) is :forwarded(_) {
+    any choice in family.choices {
+      choice.question.line_key == line_key(letter.line)
+        and choice.answer is :follow(_)
+        and choice.question.has_stranger
+    }
+  }
+}
+
 // A choice changes that envelope's answer, and nothing else about it or about any other envelope.
 pub proof fn a_choice_settles_just_its_envelope(family: Household, at: Int, answer: Answer?) {
   require 0 <= at < family.envelopes().size

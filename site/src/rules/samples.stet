@@ -45,12 +45,19 @@ pub fn generate(people: [Person], own_lines: [Text]) -> List<Sample> {
   }
 
   // Merging loses no line, and nobody whom a line was made for.
+  claim made_up(people) returns _
   claim every made in made_up(people) {
     any sample in result { sample.covers(made) }
   }
 
   claim every line in own_lines {
     any sample in result { read_the_same(sample.line, line) }
+  }
+
+  // A typed line isn't made for anyone, so a stranger in it still counts.
+  claim every sample in result {
+    sample.made_for.is_empty()
+      or any made in made_up(people) { read_the_same(sample.line, made.line) }
   }
 
   all = made_up(people) + own_lines.map(line => Sample { line, kind: :own })
@@ -64,6 +71,12 @@ pub fn generate(people: [Person], own_lines: [Text]) -> List<Sample> {
       line_key(earlier.line) returns _
         and by_key.get(line_key(earlier.line)) is some(merged)
         and merged.covers(earlier)
+    }
+
+    invariant every _, merged in by_key {
+      merged.made_for.is_empty() or any made in all {
+        not made.made_for.is_empty() and read_the_same(merged.line, made.line)
+      }
     }
 
     edit kept = by_key.get_or_insert(line_key(sample.line), Sample { ..sample, made_for: [] })

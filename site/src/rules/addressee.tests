@@ -221,3 +221,24 @@ test "a line's key is its words, unless a mark changes how they split into names
   keys = ["J R Okafor", "J/R Okafor", "J R/Okafor", "J/R/Okafor"].map(line => line_key(line))
   expect Set.of(keys).size == 4
 }
+
+// The proofs would still pass if no line met their conditions, so these try them on real lines.
+test "the claim about own names covers the usual ways to write one" {
+  (before, after) = each(("", ""), ("Tom Smith c/o ", ""), ("Al, ", " or Bo Ng"))
+  for text in ["Julia Okafor", "J. A. Okafor", "Dr. Brandt", "Mrs. Julia Anne Okafor Jr."] {
+    (name, words) = (names_in(text)[0], line_words("{before}{text}{after}"))
+    claim is_written_in(name, words) and has_no_other_suffix(words, julia)
+    claim is_own_name(name, julia) and not is_own_name(name, maya)
+  }
+
+  claim is_own_name(Written { words: ["sonny", "t", "okafor"] }, james)
+}
+
+test "the claim about strangers covers the usual ways to name one" {
+  people = listed([james, julia, maya])
+  for text in ["Tom", "John Okafor", "T. Okafor", "Mr. Tom Smith Jr.", "Dr. Smith", "JT Okafor"] {
+    (name, line) = (names_in(text)[0], "{text} & Julia Okafor")
+    claim is_written_in(name, line_words(line)) and is_unlisted(name.words, people)
+    claim not names_their_business(line, julia)
+  }
+}

@@ -68,3 +68,8 @@ test "no two samples read the same" (a: Person, b: Person, own_lines: List<Text>
   unmarked = made_up.filter(line => not marks.any(mark => line.contains(mark)))
   expect Set.of(unmarked.map(line => spelling.key(line))).size == unmarked.size
 }
+
+test "the claims about usual lines cover each kind" {
+  line = each("Julia Okafor", "J. Brandt", "Mrs. Okafor", "Mrs. Julia Brandt", "Okafor & Sons")
+  claim is_usual_for(line, julia.names) and not is_usual_for(line, james.names)
+}

@@ -19,3 +19,8 @@ test "an address is the same place however it's punctuated, but not with another
   expect flat.key() == Address { street: "1/23 quay st", town: "BATH ME" }.key()
   expect flat.key() != Address { ..flat, street: "12-3 Quay St." }.key()
 }
+
+test "the same street in another town is another place" {
+  main = Address { street: "1 Main St.", town: "Bath, ME" }
+  expect main.key() != Address { ..main, town: "Keene, NH" }.key()
+}

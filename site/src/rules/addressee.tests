@@ -98,7 +98,7 @@ test "half of a double name could mean its owner" {
 }
 
 test "a joint name means each of its people" {
-  joiner = each(" & ", " and ", " or ", ", ", "/", " + ")
+  joiner = each(" & ", " and ", " or ", ", ", "; ", "/", " + ")
   expect who("James{joiner}Maya Okafor") == "James Maya"
   expect who("Julia Brandt{joiner}James Okafor") == "James Julia"
   expect who("Mr.{joiner}Dr. Okafor") == "James Julia"

@@ -182,3 +182,8 @@ test "a household reads back as it was saved" {
   answer(edit family, "J. Okafor", :follow(julia.id))
   expect json.try_decode<Household>(json.encode(family)) == family
 }
+
+test "a saved household in which two people share an id isn't read back" {
+  saved = json.encode(household_of([james, julia]))
+  expect json.try_decode<Household>(saved.replace(`"id":1`, `"id":0`)) is none
+}

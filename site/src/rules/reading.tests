@@ -138,3 +138,20 @@ test "a line keeps its meaning, whatever else was added" (a: Member, b: Member, 
     }
   }
 }
+
+const awkward_names: List<Text> = [
+  "Zoë", "O’Neil", "Mary-Jo", "de la Cruz", "St. John", "Łukasz", "İpek", "李", "J", "Kovac",
+  "Olga", "Care", "Or", "Ii", "Rev",
+]
+
+// The proofs start from a line's words, so this tries getting those from what's printed.
+test "an awkward name means its owner, however it's printed" {
+  first = awkward_names[each(0..awkward_names.size)]
+  last = awkward_names[each(0..awkward_names.size)]
+  family = household_of([Person { id: PersonId(0), names: Names { first, last } }])
+  for name in ["{first} {last}", " {first}.\u{a0}{last}. ".upper_ascii()] {
+    for form in ["#", "Eric/#", "Tom Smith; #", "# c/o Tom Smith"] {
+      expect meaning(family, form.replace("#", name)).ids == [0]
+    }
+  }
+}

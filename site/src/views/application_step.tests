@@ -56,6 +56,13 @@ test "the card lists each name under its instruction" {
     "Mr. J. Okafor", "Mr. James Okafor", "Mr. Okafor ★", "Mrs. Okafor ★", "Okafor & Sons ★",
     "The Okafor Family ★",
   ]
+  expect tab.texts(css(".manila header > *, .caution, .kept p")) == [
+    "Sorter's instruction card",
+    "14 Alder Lane",
+    "Keene, NH 03431",
+    "Do not forward by last name. Match the whole line.",
+    "Also any name that isn't on this card, and any name outside its dates.",
+  ]
 }
 
 test "a form with no stayers is questioned, and one with no old address is refused" {
@@ -66,6 +73,7 @@ test "a form with no stayers is questioned, and one with no old address is refus
   tab.type("Street", " ")
   tab.click("Application")
   expect tab.texts(css(".alert.danger")) == ["Give the old street and town under Household."]
+  expect tab.is_disabled(print) and tab.count(css(".draft")) == 2
 }
 
 test "only the two sheets are printed" {
@@ -87,5 +95,40 @@ test "the card has each of a name's addresses, and a stayer who gives nothing up
     "From Jun 1, 2027",
     "8 Harbor Row, Portland, ME 04101",
   ]
+  expect tab.texts(css(".leavers dd")) == [
+    "Box 212, Elm Hall, Amherst, MA 01002",
+    "Feb 1, 2027 through May 31, 2027",
+    "8 Harbor Row, Portland, ME 04101",
+    "From Jun 1, 2027",
+  ]
   expect tab.texts(css(".signature :first-child")) == ["Signature of parent or guardian"]
+}
+
+test "each person agrees to every line that they give up, whether they stay or leave" {
+  tab = open_with([james, julia, maya])
+  tab.click("Choices")
+  choose(tab, "J. Okafor", "Forward with Julia Anne Okafor")
+  choose(tab, "The Okafor Family", "Forward with Julia Anne Okafor")
+  tab.click("Application")
+  expect tab.texts(css(".entry > strong, .consent .typed")) == [
+    "Julia Anne Okafor",
+    "Maya Okafor",
+    "The Okafor Family",
+    "James Okafor",
+    "J. Okafor; The Okafor Family",
+  ]
+}
+
+test "it's a draft if nobody leaves" {
+  tab = open_with([james])
+  tab.click("Application")
+  expect tab.is_disabled(print) and tab.count(css(".draft")) == 2
+}
+
+test "it's a draft if the old address is changed to a new one" {
+  tab = open_with([julia])
+  tab.type("Street", harbor.street)
+  tab.type("Town and postal code", harbor.town)
+  tab.click("Application")
+  expect tab.is_disabled(print) and tab.count(css(".draft")) == 2
 }

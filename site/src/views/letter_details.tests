@@ -81,3 +81,12 @@ test "a joint name with a stranger says so, and waits for a choice" {
   tab.click("Done")
   expect in_hole(tab, 2).last() == "Julia & Tom Okafor"
 }
+
+test "a line that names a stranger isn't answered by one with the same words that doesn't" {
+  tab = open_envelopes()
+  test_line(tab, "M T Okafor")
+  tab.click("Done")
+  test_line(tab, "M/T Okafor")
+  tab.click("Done")
+  expect in_hole(tab, 4).last() == "M T Okafor" and in_hole(tab, 2).last() == "M/T Okafor"
+}

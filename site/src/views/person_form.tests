@@ -1,5 +1,5 @@
 import test_tabs { BrowserTab, css, open_tab, role }
-import ../browsing { open_with }
+import ../browsing { in_hole, open_with }
 import ../rules/fixtures { james, julia, maya }
 
 with test_tabs
@@ -26,6 +26,22 @@ test "someone leaving is added with all their names, even one that's still being
   expect tab.texts(css(".leaving h3")) == ["Ana Silva Jr."]
   expect tab.texts(css(".leaving dd")) == ["Ms., Dr.", "Reis", "Tidal Press"]
   expect tab.texts(css(".move > *")) == ["5 Quay Street, Bath", "From Apr 1, 2027"]
+}
+
+test "a stayer's middle name, nickname and age are saved, and the nickname protects their mail" {
+  tab = open_with([julia])
+  tab.click("Add someone staying")
+  type_name(tab, "Tobias", "Okafor")
+  tab.type("Middle name", "Milo")
+  tab.click("Under 18")
+  tab.type("Nicknames, former first names", "Jay")
+  tab.click("Save")
+  expect tab.texts(css(".staying h3, .staying .badge, .staying dl > *"))
+    == ["Tobias Milo Okafor", "Under 18", "Also called", "Jay"]
+  tab.click("Envelopes")
+  expect in_hole(tab, 2).has("J. Okafor") and in_hole(tab, 3).has("J. A. Okafor")
+  tab.click("Application")
+  expect tab.texts(css(".stayers .typed")) == ["Tobias Milo Okafor", "Jay"]
 }
 
 test "a half-filled form is refused, and says what's missing until it's mended" {

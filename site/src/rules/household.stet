@@ -22,6 +22,15 @@ pub fn question_about(letter: Envelope) -> Question {
     if person.is_leaving() { result.leaving.has(person.id) } else { result.staying.has(person.id) }
   }
 
+  // It lists nobody else, so an answer lapses if any of them goes, or changes sides.
+  claim every id in result.leaving {
+    any person in letter.people { person.id == id and person.is_leaving() }
+  }
+
+  claim every id in result.staying {
+    any person in letter.people { person.id == id and not person.is_leaving() }
+  }
+
   Question {
     line_key: line_key(letter.line),
     leaving: letter.people.filter(it => it.is_leaving()).map(it => it.id),

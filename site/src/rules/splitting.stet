@@ -11,6 +11,8 @@ pub data Written { titles: List<Title> = [], words: List<Text> = [], suffix: Suf
 // Two lines have the same key if they have the same words, split into the same names. "A. B. Ng"
 // has one name, and "A/B Ng" has two. A saved choice knows its envelope by this key.
 pub fn line_key(line: Str) -> Text {
+  claim result == spelling.key(line) or result.starts_with("{spelling.key(line)}: ")
+
   words = spelling.key(line)
   if not joining_marks.any(mark => line.contains(mark)) { return words }
 

@@ -205,6 +205,13 @@ pub fn Household.envelope_for(self, sample: Sample) -> Envelope {
   }
 
   claim every person in result.people { @people.has(person) and @could_mean(sample, person) }
+  claim every person in @people {
+    if addressee.plainly_name(addressee.line_words(sample.line), person.names)
+        or person.names.businesses.has(sample.line) {
+      result.people.has(person)
+    }
+  }
+
   claim if sample.made_for.is_empty() and @names_someone_unlisted(sample.line) {
     result.has_stranger
   }

@@ -1,4 +1,5 @@
 // The brief's rules, stated for any household on any day, and worded as the harm to be avoided.
+// A proof knows nothing of a call that crashes, which is all that `returns _` leaves out.
 import ./address { Address }
 import ./addressee { line_key, line_words, plainly_name }
 import ./days { Day }
@@ -30,12 +31,12 @@ pub proof fn a_ready_request_settles_every_name(
   }
 }
 
-// This is the least that `could_mean` covers in the next rule, whether a line was made up or typed.
+// An envelope's people are those it `could_mean`, so this is the least that the next rule covers.
 pub proof fn an_own_name_means_its_owner(family: Household, sample: Sample, who: Person) {
-  require family.people.has(who)
+  require family.people.has(who) and family.envelope_for(sample) returns _
   require plainly_name(line_words(sample.line), who.names) or who.names.businesses.has(sample.line)
 
-  claim family.could_mean(sample, who)
+  claim family.envelope_for(sample).people.has(who)
 }
 
 // If a letter that could be for someone at home is sent away, the customer chose to forward that
@@ -78,7 +79,9 @@ pub proof fn no_stranger_loses_mail_unasked(family: Household, letter: Envelope,
 
 // A choice changes that envelope's answer, and nothing else about it or about any other envelope.
 pub proof fn a_choice_settles_just_its_envelope(family: Household, at: Int, answer: Answer?) {
-  require 0 <= at < family.envelopes().size
+  require family.envelopes() returns _ and 0 <= at < family.envelopes().size
+  require having_chosen(family, question_about(family.envelopes()[at]), answer)
+    .envelopes() returns _
 
   spec before = family.envelopes()
   spec after = having_chosen(family, question_about(before[at]), answer).envelopes()
@@ -122,6 +125,11 @@ pub proof fn no_mail_goes_to_the_wrong_house(family: Household, sample: Sample, 
 
 pub proof fn each_envelope_is_in_one_pigeonhole(family: Household, letter: Envelope, day: Day) {
   require family.envelopes().has(letter) and letter.outcome(day) returns _
+  require pigeonholes.sort(
+    family.envelopes(),
+    pigeonholes.destinations(family.people),
+    day,
+  ) returns _
 
   spec addresses = pigeonholes.destinations(family.people)
   spec holes = pigeonholes.sort(family.envelopes(), addresses, day)

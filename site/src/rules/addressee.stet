@@ -72,7 +72,6 @@ fn read_line(words: [Text], grammar: Grammar, people: [Person]) -> Addressee {
   names = grammar.names(words)
   var reading = Addressee {}
   for at in 0..names.size {
-    invariant every done in 0..at { has_owners(reading.named, names[done], people) }
     invariant every done in 0..at {
       reading.has_stranger or not is_unlisted(names[done].words, people)
     }

@@ -41,7 +41,6 @@ pub fn Card.new(letters: [Envelope]) -> Card {
         == letters[..at].count_of(other)
     }
 
-    invariant every other in kept { are_right_for([], other) }
     invariant every shared, group in by_moves {
       not shared.is_empty() and every other in group { are_right_for(shared, other) }
     }

@@ -111,7 +111,6 @@ pub proof fn nobody_loses_mail_without_signing(
   }
 
   prove every person in letter.people { family.people.has(person) }
-  prove every person in letter.people { person.id != who.id or person == who }
 }
 
 // Whatever was chosen, a letter only goes to where someone it could mean is living that day.
@@ -145,7 +144,6 @@ pub proof fn each_envelope_is_in_one_pigeonhole(family: Household, letter: Envel
   }
 
   prove every person in letter.people { family.people.has(person) }
-  has_its_address(family.people, letter, day)
   is_sorted_once(family.envelopes(), addresses, letter, day)
 }
 

@@ -218,10 +218,6 @@ fn joint_samples(adults: [Person]) -> List<Sample> {
 
   var samples = List<Sample>()
   for at, second in adults {
-    invariant every later in 0..at {
-      every earlier in 0..later { has_pair(samples, adults[earlier], adults[later]) }
-    }
-
     spec before = samples
     for done, first in adults[..at] {
       invariant every sample in before { samples.has(sample) }

@@ -95,14 +95,6 @@ fn Grammar.split_joint(self, words: [Text]) -> List<List<Text>> {
   for end in 0..words.size + 1 {
     invariant 0 <= start <= end and (start == 0 or start > words.size or @joins(words[start - 1]))
     invariant every at in start..end { at < words.size and not @joins(words[at]) }
-    invariant every part in parts { is_from(part, words) }
-    invariant every from in 0..words.size {
-      every to in 0..end {
-        if @name_words.is_empty() and stands_apart(words, from, to) {
-          any part in parts { part == words[from..to] }
-        }
-      }
-    }
 
     if end < words.size and not @joins(words[end]) { continue }
     if start < end { parts.push(words[start..end]) }

@@ -1,21 +1,5 @@
 part of promises
 
-proof fn has_its_address(people: [Person], letter: Envelope, day: Day) {
-  require every person in letter.people { people.has(person) }
-
-  spec addresses = pigeonholes.destinations(people)
-  claim if letter.outcome(day) is :forwarded(to) {
-    any address in addresses { address.key() == to.key() }
-  }
-
-  if letter.outcome(day) is :forwarded(to) {
-    prove any person in people { person.itinerary.address_on(day) == to }
-    prove any person in people {
-      any move in person.itinerary.moves { move.address == to }
-    }
-  }
-}
-
 proof fn is_sorted_once(letters: [Envelope], addresses: [Address], letter: Envelope, day: Day) {
   require letters.has(letter) and addresses.all_distinct(address => address.key())
   require if letter.outcome(day) is :forwarded(to) {

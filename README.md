@@ -33,6 +33,8 @@ The brief leaves these open. This is what the page does today.
   one title here.
 - **What if James has no title ticked, and no wife is listed?** "Mrs. Okafor" then fits James, so
   "Mrs. James Okafor" and "Mr. and Mrs. James Okafor" fit only him, and go where he does.
+- **Is "Mary Ann" in "Mary Ann & John Okafor" someone who isn't listed?** She may be, unless Mary
+  listed Ann or A. as her middle name, since Ann could be a last name. So the line waits.
 - **How long may forwarding last?** There's no limit, and it may start in the past.
 
 ## The rules that it keeps
@@ -41,26 +43,66 @@ These are proved for any household and any day. The proofs cover calls that fini
 out a crash. [promises.stet](site/src/rules/promises.stet) is the place to start reading.
 
 - **On any day, each envelope has exactly one outcome.** It stays, goes to one address, or waits for
-  a choice. Until there's a choice, it waits just when the people it could mean are apart. Putting
-  it in the matching pigeonhole, and merging samples that read the same, are only tested.
+  a choice. Until there's a choice, it waits just when the people it could mean are apart. It's in
+  the pigeonhole for that outcome, once, and in no other.
 - **A name that could mean someone at home is never forwarded without a choice** to forward that
-  very name, made with that person among those it could mean. Reading a name to find who it could
-  mean is only tested, on examples and on generated households with clashing names.
-- **One person can't have two forwarding addresses on one date.** Someone who is listed twice counts
-  as two people, whose shared names need choices.
+  very envelope, made with that person among those it could mean.
+- **A person's own name could mean them,** alone or as a whole name in a joint line. That's a
+  present or former last name, by itself or after their first name or nickname and any of their
+  middle names, in full or as initials. It may have their suffix and one of their titles. Where they
+  listed no middle name, suffix or title, it may have any. So could a line that's just their
+  business's name, as they listed it.
+- **An unlisted name in a typed line is noticed,** wherever it stands among the joined names, and
+  the line isn't forwarded without a choice. That's a name that doesn't start with anyone's first
+  name, nickname or initials, has none of those names further on, and isn't just a listed last name
+  or part of one. It leaves out a line that reads as a listed business or a made-up sample.
+- **No envelope is left out.** There's one for each typed line, each pair of adults and, with two
+  people or more, each "The Okafor Family". Each person has one for each business, and for each
+  present or former last name after their first name, a nickname, the initial of either, or a title
+  with or without the first name. A made-up one could mean everyone it was made for, whatever
+  they're called. Lines that read the same share one envelope.
+- **A choice is recorded for its envelope, and changes no other.** So is taking one back. It only
+  applies while the name fits the same people, each still leaving or staying.
+- **Whoever could lose a letter signs for it.** If a line that could be theirs ever goes where they
+  aren't, it's among those they agree to. Leavers always sign, and a stayer only if such a line was
+  chosen to go with someone else.
+- **One person can't have two forwarding addresses on one date.** A form that's accepted keeps just
+  the dates and addresses that were typed, and saving or removing a person changes nobody else.
+  Someone who is listed twice counts as two people, whose shared names need choices.
 - **A letter is only forwarded to that day's address of someone it could mean,** whatever was chosen.
-- **The dates and addresses worked out for a name on the card match its outcome on every day.**
-  Grouping the names under those instructions is only tested.
-- **A request that's ready leaves no sample in doubt on any day.** That the page marks any other
-  request as a draft is only tested.
+- **The card has each envelope exactly once,** under dates and addresses that match its outcome on
+  every day.
+- **A request is ready just when** it has an old address, someone is leaving, no new address is the
+  old one, and no envelope is in doubt on any day.
+- **Start over only erases the form after a yes.**
 
-Making the samples, checking a person's form, saving, and all that the page draws are only tested.
+### What's only tested
+
+- **Turning text into words and initials.** The proofs start from those. So it's only tested that
+  case, accents and marks are read rightly, and which lines, businesses or addresses are the same.
+- **The rest of reading a line,** on examples and on generated households with clashing names:
+  - a first name that borrows its last name, as James does in a typed "James & Julia Okafor";
+  - a wife named by her husband's name, a run of titles, and Ms. for Mrs.;
+  - a line in which another name has a different suffix;
+  - run-together initials, half of a last name, and two names side by side;
+  - typed lines to a family or a resident, and names that start with "The";
+  - a name that's spelled like a title, a suffix or a joining word;
+  - that a line means nobody more than it should.
+- The samples that have a middle name, a suffix, a title with an initial or a couple's titles, and
+  the wording of joint ones.
+- That a choice outlasts edits to dates, and leaving the rest at the old address.
+- Adding a typed line or finding the envelope that already stands for it.
+- Which forms are refused, how their names are tidied, and saving.
+- All that the page draws, including the draft mark on a request that isn't ready.
+
+A saved form is checked as it's read, and isn't used if its moves overlap or two people share an id.
 
 ## How it behaves
 
 - Case, accents and punctuation don't matter in names or addresses, and nor does "Inc." or "LLC".
-  But a comma, semicolon, slash or plus joins two names as "&" does, so "J/R Okafor" and "J. R.
-  Okafor" get separate envelopes if they could mean different people.
+  But a comma, semicolon, slash, plus, "c/o" or "care of" joins two names as "&" does, so "J/R
+  Okafor" and "J. R. Okafor" get separate envelopes if they could mean different people. Each then
+  has its own choice, even if they later come to mean the same people.
 - Titles and joining words are read in English. Everyone needs a first name and a last name.
 - Ms., Mrs. and Miss are read as one title, as are Dr. and Prof. Mr. rules out only someone listed
   with a woman's title, and the reverse. Any other title rules out those who listed theirs without it.
@@ -75,6 +117,13 @@ Making the samples, checking a person's form, saving, and all that the page draw
   Other letters are read as a name, and ones that spell a title, such as "MR", as that title.
 - Half of a double last name could mean its owner. Nicknames count only if they're listed.
 - Every pair of adults gets a joint envelope. An unlisted name in a joint line counts as staying.
+  One person may account for both names, so "J. & J. Okafor" goes with Julia if she's the only J.
+- "Julia Okafor & Ruth" could mean Ruth Okafor, and "Julia Okafor & Family" any Okafor. Both may
+  also mean someone who isn't listed.
+- Two listed people's names with nothing between them mean both. An unlisted one isn't noticed
+  there, so "Tom Smith Julia Okafor" is read as Julia's.
+- A name that's backward with no comma, or is followed by a word such as "MD", fits nobody.
+- Someone may be called Or, Ii or Rev. A typed line for them may also be taken for a stranger's.
 - A choice applies on all dates, and outlasts edits to dates and addresses. It's asked again if the
   name comes to fit different people, or if one of them changes between leaving and staying.
 - A move includes its first and last days. Outside them, mail goes to the old address.
@@ -87,6 +136,7 @@ Making the samples, checking a person's form, saving, and all that the page draw
 ## The code
 
 - `site/src/rules/` has the rules, as plain types and functions with their claims and tests.
+  `must_mean.stet` says what the claims about reading cover, and `proofs/` has their helpers.
 - `site/src/request.stet` has the state.
 - `site/src/views/` has each view, with its styles and page tests.
 

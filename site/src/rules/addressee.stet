@@ -193,7 +193,8 @@ fn Written.bearers(self, endings: [List<Text>], people: [Person]) -> List<Person
 
 // In "Al Ng & Bo" and "Al Ng & Family", the last name is at the end of an earlier name.
 fn Written.bearers_after(self, earlier: [Written], people: [Person]) -> List<PersonId> {
-  last_names = earlier.flat_map(name => name.endings()).filter(it => has_no_given_name(it, people))
+  endings = Set.of(earlier.flat_map(name => name.endings())).keys()
+  last_names = endings.filter(ending => has_no_given_name(ending, people))
   is_family = @words is ["family" | "household"]
   (if is_family { Written {} } else { self }).bearers(last_names, people)
 }

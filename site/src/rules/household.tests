@@ -133,6 +133,15 @@ test "a stranger isn't taken for someone listed by borrowing the end of a later 
   expect in_july(family, line) == :unsettled
 }
 
+test "a line to a father and son by their suffixes could be for either" {
+  father = Person { ..james, names: Names { ..james.names, suffix: :sr } }
+  var family =
+    household_of([father, Person { ..julia, names: Names { ..james.names, suffix: :jr } }])
+  line = each("James Okafor Sr. & Jr.", "James Okafor, Sr. and Jr.", "James Okafor & Jr.")
+  family.add_line(line)
+  expect in_july(family, line) == :unsettled and letter_to(family, line).people.size == 2
+}
+
 // There are few of each, so that two people's names often clash.
 type First = jo | joe | ann
 type Last = ng | lee

@@ -88,7 +88,7 @@ fn read_line(words: [Text], grammar: Grammar, people: [Person]) -> Addressee {
   prove every name in names { has_owners(reading.named, name, people) }
   prove every person in people {
     if grammar.name_words.is_empty() and plainly_name(words, person.names) {
-      any name in names { must_fit(name, person.names) }
+      any name in names { is_own_name(name, person.names) }
     }
   }
 
@@ -272,7 +272,7 @@ fn Written.spouses(self, borrowed: [List<Text>], people: [Person]) -> List<Perso
 }
 
 fn Written.fits(self, person: Names) -> Bool {
-  claim if must_fit(self, person) { result }
+  claim if is_own_name(self, person) { result }
   claim if is_not_theirs(@words, person) { not result }
 
   if group_includes(@words, person) { return true }

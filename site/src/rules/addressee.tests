@@ -227,7 +227,7 @@ test "the claim about own names covers the usual ways to write one" {
   (before, after) = each(("", ""), ("Tom Smith c/o ", ""), ("Al, ", " or Bo Ng"))
   for text in ["Julia Okafor", "J. A. Okafor", "Dr. Brandt", "Mrs. Julia Anne Okafor Jr."] {
     (name, words) = (names_in(text)[0], line_words("{before}{text}{after}"))
-    claim is_written_in(name, words) and has_no_other_suffix(words, julia)
+    claim is_written_in(name, words)
     claim is_own_name(name, julia) and not is_own_name(name, maya)
   }
 

@@ -35,11 +35,12 @@ spec fn spells(part: [Text], name: Written) -> Bool {
 }
 
 // This is a present or former last name, after any of the person's own given names. It may have a
-// title that they ticked, or any title if they ticked none.
+// title or a suffix that they listed, or any if they listed none.
 pub spec fn is_own_name(name: Written, person: Names) -> Bool {
   (name.titles.is_empty()
       or person.titles.is_empty()
       or any title in name.titles { person.titles.has(title) })
+    and (name.suffix is none or person.suffix is none or name.suffix == person.suffix)
     and any cut in 0..name.words.size {
       are_own_given_names(name.words[..cut], person) and is_own_last_name(name.words[cut..], person)
     }
@@ -70,15 +71,8 @@ spec fn stands_for(word: Str, name: Str) -> Bool {
   word == name or if spelling.initial(name) returns initial { word == initial }
 }
 
-pub spec fn has_no_other_suffix(words: [Text], person: Names) -> Bool {
-  person.suffix is none or every word in words {
-    Suffix.from_name(word) is none or Suffix.from_name(word) == person.suffix
-  }
-}
-
 pub spec fn plainly_name(words: [Text], person: Names) -> Bool {
-  has_no_other_suffix(words, person)
-    and any name: Written { is_written_in(name, words) and is_own_name(name, person) }
+  any name: Written { is_written_in(name, words) and is_own_name(name, person) }
 }
 
 pub spec fn name_someone_unlisted(words: [Text], people: [Person]) -> Bool {

@@ -13,11 +13,6 @@ spec fn is_from(part: [Text], words: [Text]) -> Bool {
   every word in part { words.has(word) }
 }
 
-spec fn must_fit(name: Written, person: Names) -> Bool {
-  is_own_name(name, person)
-    and (name.suffix is none or person.suffix is none or name.suffix == person.suffix)
-}
-
 spec fn has_owners(ids: [PersonId], name: Written, people: [Person]) -> Bool {
-  every person in people { not must_fit(name, person.names) or ids.has(person.id) }
+  every person in people { not is_own_name(name, person.names) or ids.has(person.id) }
 }

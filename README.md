@@ -83,7 +83,7 @@ out a crash. [promises.stet](site/src/rules/promises.stet) is the place to start
 - **The rest of reading a line,** on examples and on generated households with clashing names:
   - a first name that borrows its last name, as James does in a typed "James & Julia Okafor";
   - a wife named by her husband's name, a run of titles, and Ms. for Mrs.;
-  - a line in which another name has a different suffix;
+  - a suffix that stands for a whole name, as in "James Okafor Sr. & Jr.";
   - run-together initials, half of a last name, and two names side by side;
   - typed lines to a family or a resident, and names that start with "The";
   - a name that's spelled like a title, a suffix or a joining word;

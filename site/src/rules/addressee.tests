@@ -87,6 +87,15 @@ test "a suffix rules out only someone who has another" {
   expect who("A. Ng Jr.", [Names { ..father, suffix: none }, son]) == "Al Abe"
 }
 
+test "a suffix by itself is a second person, unless it follows a comma and no other suffix" {
+  people = [
+    Names { first: "Al", last: "Ng", suffix: :sr },
+    Names { first: "Abe", last: "Ng", suffix: :jr },
+  ]
+  expect who(each("A. Ng Jr./Sr.", "A. Ng, Sr., Jr.", "A. Ng & Jr."), people) == "Al Abe"
+  expect who(each("A. Ng, Jr. & Bo Li", "A. Ng\u{ff0c}Jr. care of Bo Li"), people) == "Abe"
+}
+
 test "half of a double name could mean its owner" {
   people = [
     Names { first: "Mary-Jo", last: "García-López" },

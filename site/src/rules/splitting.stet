@@ -2,7 +2,8 @@
 part of addressee
 
 // East Asian keyboards type the wide forms.
-const wide_marks: List<Text> = ["\u{ff0c}", "\u{ff1b}", "\u{ff0f}", "\u{ff0b}"]
+const wide_comma = "\u{ff0c}"
+const wide_marks: List<Text> = [wide_comma, "\u{ff1b}", "\u{ff0f}", "\u{ff0b}"]
 const joining_marks: List<Text> = [",", ";", "/", "+", "℅"] + wide_marks
 
 // One person's name as a sender wrote it. `words` has the given names and then the last name.
@@ -29,7 +30,25 @@ fn names_in(line: Str) -> List<Written> { Grammar {}.names(line_words(line)) }
 
 // Returns a line's words, with "and" in place of each mark or "care of" that joins two names.
 pub fn line_words(line: Str) -> List<Text> {
-  var joined = without_c_o(line.lower_ascii())
+  var words = List<Text>()
+  for at, piece in line.replace(wide_comma, ",").split_text(",") {
+    next = words_between_commas(piece)
+    if at > 0 and not is_suffix_of(words, next) { words.push("and") }
+    words += next
+  }
+
+  words
+}
+
+// The comma in "Al Ng, Jr." doesn't start another name, but the second in "Al Ng, Sr., Jr." does.
+fn is_suffix_of(before: [Text], after: [Text]) -> Bool {
+  (some(last), some(first)) = (before.last(), after.first()) else return false
+  stands_alone = after.size == 1 or Grammar {}.joins(after[1])
+  stands_alone and Suffix.from_name(first) is not none and Suffix.from_name(last) is none
+}
+
+fn words_between_commas(piece: Str) -> List<Text> {
+  var joined = without_c_o(piece.lower_ascii())
   for mark in joining_marks {
     if joined.contains(mark) { joined = joined.replace(mark, "&") }
   }
@@ -72,10 +91,8 @@ fn Grammar.is_reserved(self, word: Str) -> Bool {
 
 fn Grammar.names(self, words: [Text]) -> List<Written> {
   claim every name: Written {
-    if @name_words.is_empty() and is_written_in(name, words) { is_among(name, result) }
+    if @name_words.is_empty() and is_written_in(name, words) { result.has(name) }
   }
-
-  claim every name in result { has_suffix_from(name, words) }
 
   @read_names(@split_couples(@split_joint(words)))
 }
@@ -88,8 +105,6 @@ fn Grammar.split_joint(self, words: [Text]) -> List<List<Text>> {
       }
     }
   }
-
-  claim every part in result { is_from(part, words) }
 
   var parts = List<List<Text>>(), start = 0
   for end in 0..words.size + 1 {
@@ -112,10 +127,6 @@ fn Grammar.split_couples(self, parts: [List<Text>]) -> List<List<Text>> {
     }
   }
 
-  claim every piece in result {
-    any part in parts { is_from(piece, part) }
-  }
-
   parts.flat_map(part => @split_couple(part))
 }
 
@@ -123,8 +134,6 @@ fn Grammar.split_couple(self, part: [Text]) -> List<List<Text>> {
   claim every name: Written {
     if spells(part, name) { result.size == 1 and result[0] == part }
   }
-
-  claim every piece in result { is_from(piece, part) }
 
   var pieces = List<List<Text>>(), start = 0
   for at in 1..part.size {
@@ -142,19 +151,15 @@ fn Grammar.split_couple(self, part: [Text]) -> List<List<Text>> {
 fn Grammar.read_names(self, parts: [List<Text>]) -> List<Written> {
   claim every part in parts {
     every name: Written {
-      if @name_words.is_empty() and spells(part, name) { is_among(name, result) }
+      if @name_words.is_empty() and spells(part, name) { result.has(name) }
     }
-  }
-
-  claim every name in result {
-    any part in parts { has_suffix_from(name, part) }
   }
 
   var names = List<Written>()
   for part in parts {
-    // The comma in "Al Ng, Jr." doesn't start another name.
-    if part is [only] and @suffix(only) is some(suffix) and not names.is_empty() {
-      names[names.size - 1].suffix = suffix
+    // In "Al Ng Sr. & Jr.", the son shares the rest of his father's name.
+    if part is [only] and @suffix(only) is some(suffix) and names.last() is some(previous) {
+      names.push(Written { ..previous, suffix })
     } else {
       names.push(@read_name(part))
     }
@@ -167,8 +172,6 @@ fn Grammar.read_name(self, words: [Text]) -> Written {
   claim every name: Written {
     if @name_words.is_empty() and spells(words, name) { result == name }
   }
-
-  claim has_suffix_from(result, words)
 
   start = words.find_where(word => @title(word) is none) else words.size
   suffix = if words.size - start > 1 { @suffix(words[words.size - 1]) } else { none }

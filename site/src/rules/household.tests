@@ -133,6 +133,13 @@ test "a stranger isn't taken for someone listed by borrowing the end of a later 
   expect in_july(family, line) == :unsettled
 }
 
+test "a stranger needs a choice even with nothing between the names" {
+  var family = household_of([Person { ..julia, names: Names { ..julia.names, middle: "" } }])
+  line = each("Tom Smith Julia Okafor", "Julia Okafor Tom Okafor", "Alder Bakery Attn Julia Okafor")
+  family.add_line(line)
+  expect in_july(family, line) == :unsettled
+}
+
 test "a line to a father and son by their suffixes could be for either" {
   father = Person { ..james, names: Names { ..james.names, suffix: :sr } }
   var family =

@@ -120,3 +120,9 @@ test "two people's initials aren't taken for a line with one person's" {
   expect verdict(tab, "J R Okafor") == ["It fits only James Okafor (leaving).", forwarded]
   expect verdict(tab, "J/R Okafor") == [james_or_ruth, waits]
 }
+
+test "a letter to a student's parents doesn't follow her to college" {
+  tab = open_in_may([james, julia])
+  meaning = "It could be for Julia Anne Okafor (leaving) or someone who isn't listed."
+  expect verdict(tab, "To the Parents of Julia Okafor") == [meaning, waits]
+}

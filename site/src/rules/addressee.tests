@@ -246,7 +246,7 @@ test "the claim about own names covers the usual ways to write one" {
 
 test "the claim about strangers covers the usual ways to name one" {
   people = listed([james, julia, maya])
-  for text in ["Tom", "John Okafor", "T. Okafor", "Mr. Tom Smith Jr.", "Dr. Smith", "JT Okafor"] {
+  for text in ["Tom", "John Okafor", "T. Okafor", "Mr. Tom Smith Jr.", "Dr. Smith", "JT Okafor", "Parents of Maya Okafor"] {
     (name, line) = (names_in(text)[0], "{text} & Julia Okafor")
     claim is_written_in(name, line_words(line)) and is_unlisted(name.words, people)
     claim not names_their_business(line, julia)

@@ -81,7 +81,8 @@ pub spec fn name_someone_unlisted(words: [Text], people: [Person]) -> Bool {
   }
 }
 
-// Among Okafors with no Tom, these are such names as "Tom", "T. Okafor" and "Tom Smith".
+// Among Okafors with no Tom, these are such names as "Tom", "T. Okafor", "Tom Smith" and
+// "Parents of Julia Okafor".
 spec fn is_unlisted(words: [Text], people: [Person]) -> Bool {
   words.size > 0
     and words[0] != "the"
@@ -103,21 +104,25 @@ spec fn is_to_a_group(words: [Text]) -> Bool {
     )
 }
 
-// It may begin with the first name or its initial, or have it written out further on. The form
-// refuses a first name with no words, so nothing is claimed of one.
+// It may begin with the first name or its initial, or have it written out after another initial.
+// The form refuses a first name with no words, so nothing is claimed of one.
 spec fn has_their_first_name(words: [Text], person: Names) -> Bool {
   words.size > 0 and any first in [person.first] + person.other_firsts {
     if spelling.words(first) returns own {
       own.is_empty()
         or could_be_one(words[0], own[0])
         or (if closed_up_name(first) returns closed { could_be_one(words[0], closed) })
-        or any at in 1..words.size { words[at] == own.join("") }
+        or (is_an_initial(words[0]) and any at in 1..words.size { words[at] == own.join("") })
     }
   }
 }
 
 // This isn't a spec function, since only text that code has built can be passed to `initial`.
 fn closed_up_name(name: Str) -> Text { spelling.words(name).join("") }
+
+spec fn is_an_initial(word: Str) -> Bool {
+  if spelling.initial(word) returns initial { word == initial }
+}
 
 spec fn could_be_one(a: Str, b: Str) -> Bool { stands_for(a, b) or stands_for(b, a) }
 

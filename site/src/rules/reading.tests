@@ -125,6 +125,17 @@ test "a stranger is noticed anywhere in a joint line" (a: Member, b: Member, las
   }
 }
 
+test "a stranger is noticed with nothing between the names" (a: Member, b: Member, last: Last?) {
+  family = listing([a, b])
+  for own in [a.names().full(), "{a.first.name[..1]} {(a.former else a.last).name}"] {
+    expect not meaning(family, own).has_stranger
+    for other in ["Tom", "T."].map(given => "{given} {last?.name else "Smith"}") {
+      expect meaning(family, "{other} {own}").has_stranger
+      expect meaning(family, "{own} {other}").has_stranger
+    }
+  }
+}
+
 test "a line keeps its meaning, whatever else was added" (a: Member, b: Member, backward: Bool) {
   (first, second) = (a.first.name, b.first.name)
   for (one, two) in [(first, second), (first[..1], second[..1]), ("Dr", "Mrs"), ("Mr", "Mrs")] {

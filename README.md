@@ -54,8 +54,8 @@ out a crash. [promises.stet](site/src/rules/promises.stet) is the place to start
   business's name, as they listed it.
 - **An unlisted name in a typed line is noticed,** wherever it stands among the joined names, and
   the line isn't forwarded without a choice. That's a name that doesn't start with anyone's first
-  name, nickname or initials, has none of those names further on, and isn't just a listed last name
-  or part of one. It leaves out a line that reads as a listed business or a made-up sample.
+  name, nickname or initials, and isn't just a listed last name or part of one. It leaves out a name
+  such as "T. Julia Okafor", and a line that reads as a listed business or a made-up sample.
 - **No envelope is left out.** There's one for each typed line, each pair of adults and, with two
   people or more, each "The Okafor Family". Each person has one for each business, and for each
   present or former last name after their first name, a nickname, the initial of either, or a title
@@ -84,7 +84,7 @@ out a crash. [promises.stet](site/src/rules/promises.stet) is the place to start
   - a first name that borrows its last name, as James does in a typed "James & Julia Okafor";
   - a wife named by her husband's name, a run of titles, and Ms. for Mrs.;
   - a suffix that stands for a whole name, as in "James Okafor Sr. & Jr.";
-  - run-together initials, half of a last name, and two names side by side;
+  - run-together initials, half of a last name, and a second name with nothing before it;
   - typed lines to a family or a resident, and names that start with "The";
   - a name that's spelled like a title, a suffix or a joining word;
   - that a line means nobody more than it should.
@@ -120,8 +120,9 @@ A saved form is checked as it's read, and isn't used if its moves overlap or two
   One person may account for both names, so "J. & J. Okafor" goes with Julia if she's the only J.
 - "Julia Okafor & Ruth" could mean Ruth Okafor, and "Julia Okafor & Family" any Okafor. Both may
   also mean someone who isn't listed.
-- Two listed people's names with nothing between them mean both. An unlisted one isn't noticed
-  there, so "Tom Smith Julia Okafor" is read as Julia's.
+- A name may also be a stranger's if a word comes before the first name, or it has two words that
+  its owner didn't list. So "Parents of Julia Okafor" and "Julia Okafor Tom Okafor" wait.
+- Two listed people's names with nothing between them mean both, and may mean a stranger too.
 - A name that's backward with no comma, or is followed by a word such as "MD", fits nobody.
 - Someone may be called Or, Ii or Rev. A typed line for them may also be taken for a stranger's.
 - A choice applies on all dates, and outlasts edits to dates and addresses. It's asked again if the

@@ -111,7 +111,7 @@ fn read_one(names: [Written], at: Int, people: [Person]) -> Addressee {
   bearers = either.bearers(last_names, people) + husbands
   var reading = Addressee {}
   reading.add_name(bearers)
-  if not last_names.is_empty() and not name.is_known(people) { reading.has_stranger = true }
+  if not name.is_known(people) { reading.has_stranger = true }
   if not husbands.is_empty() or not shared_with.is_empty() {
     reading.add_name(name.spouses(last_names, people))
   }
@@ -155,35 +155,54 @@ fn has_no_given_name(words: [Text], people: [Person]) -> Bool {
   people.any(person => last_name_fits(words, person.names) or group_includes(words, person.names))
 }
 
-// "A. Li & Al Ng" could be Al's as "A. Li Ng", but that doesn't show that A. Li is listed. So a
-// name has to be known by its own words, as a whole name or as the start of one.
+// "Parents of Al Ng" could be Al's, and so could "A. Li" in "A. Li & Al Ng", but that doesn't show
+// that it's nobody else's. For that, its own words have to be one listed name, or the start of one.
 fn Written.is_known(self, people: [Person]) -> Bool {
   claim if is_unlisted(@words, people) { not result }
 
-  if @words.is_empty() { return true }
+  if @words.is_empty() or has_no_given_name(@words, people) { return true }
   if @words[0] == "the" and has_no_given_name(@words[1..], people) { return true }
-  people.any(person => are_only_given_names(@words, person.names))
-    or not Written { words: @words }.bearers([], people).is_empty()
+  people.any(it => is_whole_name(@words, it.names) or is_start_of_name(@words, it.names))
 }
 
-fn are_only_given_names(words: [Text], person: Names) -> Bool {
+fn is_whole_name(words: [Text], person: Names) -> Bool {
   claim if is_not_theirs(words, person) { not result }
 
-  if words is [only] {
-    return given_names_fit(words, person) or initials_of(person).any(it => it.join("") == only)
+  any at in 1..words.size {
+    last_name_fits(words[at..], person) and are_only_given_names(words[..at], person)
+  }
+}
+
+// A last word that's written out, and isn't one of theirs, may be a stranger's last name.
+fn is_start_of_name(words: [Text], person: Names) -> Bool {
+  claim if is_not_theirs(words, person) { not result }
+
+  ending = words.last() else return false
+  are_only_given_names(words, person)
+    and (words.size == 1 or ending == spelling.initial(ending) or is_given_to(ending, person))
+}
+
+// One word may be a middle name that they didn't list, or an initial before their first name.
+fn are_only_given_names(words: [Text], person: Names) -> Bool {
+  claim if result {
+    words.size > 0 and (has_their_first_name(words, person) or are_their_initials(words[0], person))
   }
 
-  // A last word that's written out, and isn't one of theirs, may be a stranger's last name.
-  ending = words[words.size - 1]
-  own = spelling.words("{person.firsts().join(" ")} {person.middle}")
-  given_names_fit(words, person)
-    and (ending == spelling.initial(ending) or own.any(word => word_fits(ending, word)))
+  start = words.first() else return false
+  if words.size == 1 and initials_of(person).any(it => it.join("") == start) { return true }
+
+  (start == spelling.initial(start) or given_names_fit(words[..1], person))
+    and given_names_fit(words, person)
+    and words.count(word => not is_given_to(word, person)) <= 1
+}
+
+fn is_given_to(word: Str, person: Names) -> Bool {
+  spelling.words("{person.firsts().join(" ")} {person.middle}").any(own => word_fits(word, own))
 }
 
 // Returns those whom it fits, as it stands or with one of the endings added.
 fn Written.bearers(self, endings: [List<Text>], people: [Person]) -> List<PersonId> {
   claim has_owners(result, self, people)
-  claim if endings.is_empty() and is_unlisted(@words, people) { result.is_empty() }
 
   var forms = endings.map(ending => Written { ..self, words: @words + ending })
   forms.push(self)
@@ -218,8 +237,6 @@ fn Written.side_by_side(self, people: [Person]) -> List<PersonId> {
 
 // "JA Ng" is also read as "J. A. Ng", if those are this person's initials.
 fn with_initials_apart(forms: [Written], person: Names) -> List<Written> {
-  claim if every form in forms { is_not_theirs(form.words, person) } { result.is_empty() }
-
   initials_of(person).flat_map(initials => {
     forms.filter_map(form => {
       if form.words.first() != initials.join("") { return none }
@@ -248,8 +265,6 @@ fn Written.shared_with(self, previous: Written, people: [Person]) -> List<Title>
 
 // "Mrs. Al Ng" may be written to Al's wife. Returns those who could be that Al.
 fn Written.husbands(self, borrowed: [List<Text>], people: [Person]) -> List<PersonId> {
-  claim if borrowed.is_empty() and is_unlisted(@words, people) { result.is_empty() }
-
   if not has_womans_title(@titles) { return [] }
   candidates = people.filter(it => {
     not it.is_child and not has_womans_title(it.names.titles) and @writes_out_first_name(it.names)
@@ -273,7 +288,6 @@ fn Written.spouses(self, borrowed: [List<Text>], people: [Person]) -> List<Perso
 
 fn Written.fits(self, person: Names) -> Bool {
   claim if is_own_name(self, person) { result }
-  claim if is_not_theirs(@words, person) { not result }
 
   if group_includes(@words, person) { return true }
   if not @titles.is_empty() and not @titles.any(it => title_fits(it, person.titles)) {
@@ -325,7 +339,9 @@ fn last_name_fits(written: [Text], person: Names) -> Bool {
 
 fn given_names_fit(written: [Text], person: Names) -> Bool {
   claim if are_own_given_names(written, person) { result }
-  claim if result { written.is_empty() or has_their_first_name(written, person) }
+  claim if result and written.size > 0 and (written.size == 1 or is_an_initial(written[0])) {
+    has_their_first_name(written, person)
+  }
 
   if written.is_empty() { return true }
 

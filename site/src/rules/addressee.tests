@@ -202,6 +202,17 @@ test "listed names that wait for a last name aren't a stranger's" {
   expect not has_stranger("The Brandt/Okafor Family", [james, julia])
 }
 
+test "a name may have one word that its owner didn't list, but not start with it" {
+  people = [james, julia]
+  for given in ["James Tobias", "T. James", "Sonny T.", "Julia Anne Brandt", "JA"] {
+    expect not has_stranger("{given} Okafor", people)
+  }
+
+  for given in ["James Tobias Roy", "Tobias James", "M M James", "Attn James"] {
+    expect has_stranger("{given} Okafor", people)
+  }
+}
+
 test "a business is known with or without its legal ending" {
   expect Addressee("The Brandt Translations, Inc.", []).is_business_of(julia)
   expect not Addressee("Brandt Translations", []).is_business_of(james)
@@ -246,7 +257,15 @@ test "the claim about own names covers the usual ways to write one" {
 
 test "the claim about strangers covers the usual ways to name one" {
   people = listed([james, julia, maya])
-  for text in ["Tom", "John Okafor", "T. Okafor", "Mr. Tom Smith Jr.", "Dr. Smith", "JT Okafor", "Parents of Maya Okafor"] {
+  for text in [
+    "Tom",
+    "John Okafor",
+    "T. Okafor",
+    "Mr. Tom Smith Jr.",
+    "Dr. Smith",
+    "JT Okafor",
+    "Parents of Maya Okafor",
+  ] {
     (name, line) = (names_in(text)[0], "{text} & Julia Okafor")
     claim is_written_in(name, line_words(line)) and is_unlisted(name.words, people)
     claim not names_their_business(line, julia)

@@ -140,6 +140,13 @@ test "a stranger needs a choice even with nothing between the names" {
   expect in_july(family, line) == :unsettled
 }
 
+test "mail for whoever lives there doesn't follow the last to leave" {
+  var family = household_of([julia])
+  line = each("Current Resident", "Tom Smith - Current Resident")
+  family.add_line(line)
+  expect in_july(family, line) == :unsettled
+}
+
 test "a line to a father and son by their suffixes could be for either" {
   father = Person { ..james, names: Names { ..james.names, suffix: :sr } }
   var family =

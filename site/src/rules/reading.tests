@@ -136,6 +136,15 @@ test "a stranger is noticed with nothing between the names" (a: Member, b: Membe
   }
 }
 
+test "a line to whoever lives there means everyone, and a stranger too" (a: Member, b: Member) {
+  family = listing([a, b])
+  for start in ["", "The", "Current", "{a.first.name} {a.last.name} or", "{b.last.name} Family/"] {
+    for word in ["Resident", "Residents", "Occupant", "Occupants", "Occupier"] {
+      expect meaning(family, "{start} {word}") == Meaning { ids: [0, 1], has_stranger: true }
+    }
+  }
+}
+
 test "a line keeps its meaning, whatever else was added" (a: Member, b: Member, backward: Bool) {
   (first, second) = (a.first.name, b.first.name)
   for (one, two) in [(first, second), (first[..1], second[..1]), ("Dr", "Mrs"), ("Mr", "Mrs")] {

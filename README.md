@@ -119,7 +119,7 @@ A saved form is checked as it's read, and isn't used if its moves overlap or two
 - Every pair of adults gets a joint envelope. An unlisted name in a joint line counts as staying.
   One person may account for both names, so "J. & J. Okafor" goes with Julia if she's the only J.
 - "Julia Okafor & Ruth" could mean Ruth Okafor, and "Julia Okafor & Family" any Okafor. Both may
-  also mean someone who isn't listed.
+  also mean someone who isn't listed, and so may "Current Resident", which means everyone.
 - A name may also be a stranger's if a word comes before the first name, or it has two words that
   its owner didn't list. So "Parents of Julia Okafor" and "Julia Okafor Tom Okafor" wait.
 - Two listed people's names with nothing between them mean both, and may mean a stranger too.

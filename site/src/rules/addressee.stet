@@ -160,7 +160,9 @@ fn has_no_given_name(words: [Text], people: [Person]) -> Bool {
 fn Written.is_known(self, people: [Person]) -> Bool {
   claim if is_unlisted(@words, people) { not result }
 
-  if @words.is_empty() or has_no_given_name(@words, people) { return true }
+  ending = @words.last() else return true
+  if resident_words.has(ending) { return false }
+  if has_no_given_name(@words, people) { return true }
   if @words[0] == "the" and has_no_given_name(@words[1..], people) { return true }
   people.any(it => is_whole_name(@words, it.names) or is_start_of_name(@words, it.names))
 }

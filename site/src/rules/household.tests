@@ -147,6 +147,21 @@ test "mail for whoever lives there doesn't follow the last to leave" {
   expect in_july(family, line) == :unsettled
 }
 
+test "a couple's letter doesn't follow the one who fits both of its names" {
+  doctor = Person { ..julia, names: Names { ..julia.names, titles: [:mrs, :dr] } }
+  ruth = Person { ..james, names: Names { first: "Ruth", last: "Okafor" } }
+  untitled = Person { ..julia, names: Names { ..james.names, titles: [] } }
+  (listed, line) = each(
+    (household_of([james, doctor]), "Dr. & Mrs. Okafor"),
+    (household_of([ruth, julia]), "J. & J. Okafor"),
+    (household_of([untitled]), "Mr. and Mrs. James Okafor"),
+  )
+
+  var family = listed
+  family.add_line(line)
+  expect in_july(family, line) == :unsettled
+}
+
 test "a line to a father and son by their suffixes could be for either" {
   father = Person { ..james, names: Names { ..james.names, suffix: :sr } }
   var family =

@@ -125,6 +125,22 @@ test "a stranger is noticed anywhere in a joint line" (a: Member, b: Member, las
   }
 }
 
+test "each joined name needs a person of its own" (a: Member, b: Member, c: Member, title: Title) {
+  family = listing([a, b, c])
+  names = ["J.", title.name, "Dr.", a.first.name].map(start => "{start} {a.last.name}")
+  fitted = names.map(name => meaning(family, name).ids)
+  for one in 0..names.size {
+    for other in 0..names.size {
+      are_two = fitted[one].any(x => fitted[other].any(y => x != y))
+      expect meaning(family, "{names[one]} & {names[other]}").has_stranger == not are_two
+    }
+  }
+
+  are_three =
+    fitted[0].any(x => fitted[1].any(y => x != y and fitted[3].any(z => z != x and z != y)))
+  expect meaning(family, "{names[0]}, {names[1]} & {names[3]}").has_stranger == not are_three
+}
+
 test "a stranger is noticed with nothing between the names" (a: Member, b: Member, last: Last?) {
   family = listing([a, b])
   for own in [a.names().full(), "{a.first.name[..1]} {(a.former else a.last).name}"] {

@@ -32,7 +32,7 @@ The brief leaves these open. This is what the page does today.
 - **Is "Ms. James Okafor" read like "Mrs. James Okafor"?** Yes, and so is Miss, since the three are
   one title here.
 - **What if James has no title ticked, and no wife is listed?** "Mrs. Okafor" then fits James, so
-  "Mrs. James Okafor" and "Mr. and Mrs. James Okafor" fit only him, and go where he does.
+  "Mrs. James Okafor" fits only him, and goes where he does.
 - **Is "Mary Ann" in "Mary Ann & John Okafor" someone who isn't listed?** She may be, unless Mary
   listed Ann or A. as her middle name, since Ann could be a last name. So the line waits.
 - **How long may forwarding last?** There's no limit, and it may start in the past.
@@ -82,6 +82,7 @@ out a crash. [promises.stet](site/src/rules/promises.stet) is the place to start
   case, accents and marks are read rightly, and which lines, businesses or addresses are the same.
 - **The rest of reading a line,** on examples and on generated households with clashing names:
   - a first name that borrows its last name, as James does in a typed "James & Julia Okafor";
+  - that each joined name has a person of its own;
   - a wife named by her husband's name, a run of titles, and Ms. for Mrs.;
   - a suffix that stands for a whole name, as in "James Okafor Sr. & Jr.";
   - run-together initials, half of a last name, and a second name with nothing before it;
@@ -117,7 +118,7 @@ A saved form is checked as it's read, and isn't used if its moves overlap or two
   Other letters are read as a name, and ones that spell a title, such as "MR", as that title.
 - Half of a double last name could mean its owner. Nicknames count only if they're listed.
 - Every pair of adults gets a joint envelope. An unlisted name in a joint line counts as staying.
-  One person may account for both names, so "J. & J. Okafor" goes with Julia if she's the only J.
+  Each name needs a person of its own, so "J. & J. Okafor" waits if Julia is the only J.
 - "Julia Okafor & Ruth" could mean Ruth Okafor, and "Julia Okafor & Family" any Okafor. Both may
   also mean someone who isn't listed, and so may "Current Resident", which means everyone.
 - A name may also be a stranger's if a word comes before the first name, or it has two words that

@@ -70,7 +70,7 @@ fn read_line(words: [Text], grammar: Grammar, people: [Person]) -> Addressee {
   }
 
   names = grammar.names(words)
-  var reading = Addressee {}
+  var reading = Addressee {}, candidates = List<Set<PersonId>>()
   for at in 0..names.size {
     invariant every done in 0..at {
       reading.has_stranger or not is_unlisted(names[done].words, people)
@@ -78,9 +78,11 @@ fn read_line(words: [Text], grammar: Grammar, people: [Person]) -> Addressee {
 
     one = read_one(names, at, people)
     reading.named += one.named
+    candidates.push(Set.of(one.named))
     if one.has_stranger { reading.has_stranger = true }
   }
 
+  if are_too_few(candidates) { reading.has_stranger = true }
   if names.size > 1 {
     reading.named += run_on(grammar.read_names(grammar.split_joint(words)), people)
   }
@@ -93,6 +95,14 @@ fn read_line(words: [Text], grammar: Grammar, people: [Person]) -> Addressee {
   }
 
   reading
+}
+
+// Each name needs a person of its own, so "J. & J. Ng" needs two Js. This looks for more names than
+// people among those who fit any one name.
+fn are_too_few(candidates: [Set<PersonId>]) -> Bool {
+  candidates.any(group => {
+    candidates.count(other => other.keys().all(id => group.has(id))) > group.size
+  })
 }
 
 fn read_one(names: [Written], at: Int, people: [Person]) -> Addressee {

@@ -198,7 +198,8 @@ test "a name that isn't listed is a stranger's" {
 
 test "listed names that wait for a last name aren't a stranger's" {
   start = each("Julia Anne", "Julia A.", "JA", "James T.", "T. James", "Maya Rose", "Dr. Julia")
-  expect not has_stranger("{start} & Sonny Okafor", [james, julia, maya])
+  tom = Names { first: "Thomas", last: "Okafor", other_firsts: ["Tom"] }
+  expect not has_stranger("{start} & Tom Okafor", [james, julia, maya, tom])
   expect not has_stranger("The Brandt/Okafor Family", [james, julia])
 }
 

@@ -75,10 +75,15 @@ test "a given name that a couple shares rules out neither" (a: Member, b: Member
   (first, last) = (a.first.name, (a.former else a.last).name)
   for titles in ["Mr. and Mrs.", "MR MRS", "Mrs & Mr", "Mr/Ms", "Dr. & Mrs."] {
     couple = meaning(family, "{titles} {last}")
+    halves = [if titles.starts_with("Dr.") { "Dr." } else { "Mr." }, "Mrs."]
+    is_one_person = halves.all(title => meaning(family, "{title} {last}").ids == [0])
     for given in [first, first[..1], "{first} {a.middle?.name else "x"}"] {
       line = meaning(family, "{titles} {given} {last}")
       expect line.ids == in_any([couple.ids, meaning(family, "Mrs. {given} {last}").ids])
-      if couple.ids.has(0) { expect line.has_stranger == couple.has_stranger }
+
+      // Where one person has both titles, the given name may find the other.
+      has_stranger = if is_one_person { line.ids == [0] } else { couple.has_stranger }
+      if couple.ids.has(0) { expect line.has_stranger == has_stranger }
     }
   }
 }
@@ -119,7 +124,8 @@ test "a stranger is noticed anywhere in a joint line" (a: Member, b: Member, las
   family = listing([a, b])
   (one, other, tom) = (a.names().full(), b.names().full(), "Tom {last?.name else ""}")
   expect not meaning(family, "{one} & {other}").has_stranger
-  expect not meaning(family, "{a.first.name} & {one}").has_stranger
+  is_alone = ["{a.first.name} {a.last.name}", one].all(name => meaning(family, name).ids == [0])
+  expect meaning(family, "{a.first.name} & {one}").has_stranger == is_alone
   for line in ["{tom} & {one} & {other}", "{one} & {tom} & {other}", "{one} & {other} & {tom}"] {
     expect meaning(family, line) == Meaning { ids: [0, 1], has_stranger: true }
   }

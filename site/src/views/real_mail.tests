@@ -126,3 +126,14 @@ test "a letter to a student's parents doesn't follow her to college" {
   meaning = "It could be for Julia Anne Okafor (leaving) or someone who isn't listed."
   expect verdict(tab, "To the Parents of Julia Okafor") == [meaning, waits]
 }
+
+test "a stayer signs for a line that has his business, or his name with letters after it" {
+  baker = Person { ..james, names: Names { ..james.names, businesses: ["Alder Bakery"] } }
+  line = each("Julia Okafor c/o Alder Bakery", "Julia Okafor & J. Okafor MD")
+  tab = open_in_may([baker, julia])
+  test_line(tab, line)
+  choose(tab, line, "Forward with Julia Anne Okafor")
+  tab.click("Done")
+  tab.click("Application")
+  expect tab.texts(css(".stayers .consent .typed")) == [line]
+}

@@ -167,6 +167,33 @@ test "a line to whoever lives there means everyone, and a stranger too" (a: Memb
   }
 }
 
+test "a name still means its people among other words" (a: Member, b: Member, title: Title) {
+  family = listing([a, b])
+  (first, last) = (a.first.name, (a.former else a.last).name)
+  for name in ["{first} {last}", "{first[..1]}. {last}", "{title.name} {last}", "{last} Family"] {
+    alone = meaning(family, name).ids
+    for form in ["# MD", "Attn #", "Estate of # et al", "Tom Smith & # Esq"] {
+      line = meaning(family, form.replace("#", name))
+      expect line.has_stranger and alone.all(id => line.ids.has(id))
+    }
+  }
+}
+
+test "a business still means its owner beside another name" (a: Member, b: Member) {
+  for business in ["Acme", "Salt & Rye", "The {a.last.name} Bakery, Inc."] {
+    var family = listing([a, b])
+    family.update_person(Person {
+      ..family.people[0],
+      names: Names { ..a.names(), businesses: [business] },
+    })
+
+    other = b.names().full()
+    for form in ["{other} c/o #", "# Attn {other}", "#/{other}", "# Accounts Dept"] {
+      expect meaning(family, form.replace("#", business)).ids.has(0)
+    }
+  }
+}
+
 test "a line keeps its meaning, whatever else was added" (a: Member, b: Member, backward: Bool) {
   (first, second) = (a.first.name, b.first.name)
   for (one, two) in [(first, second), (first[..1], second[..1]), ("Dr", "Mrs"), ("Mr", "Mrs")] {

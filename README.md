@@ -83,6 +83,7 @@ out a crash. [promises.stet](site/src/rules/promises.stet) is the place to start
 - **The rest of reading a line,** on examples and on generated households with clashing names:
   - a first name that borrows its last name, as James does in a typed "James & Julia Okafor";
   - that each joined name has a person of its own;
+  - a name or a business that stands among other words;
   - a wife named by her husband's name, a run of titles, and Ms. for Mrs.;
   - a suffix that stands for a whole name, as in "James Okafor Sr. & Jr.";
   - run-together initials, half of a last name, and a second name with nothing before it;
@@ -124,7 +125,9 @@ A saved form is checked as it's read, and isn't used if its moves overlap or two
 - A name may also be a stranger's if a word comes before the first name, or it has two words that
   its owner didn't list. So "Parents of Julia Okafor" and "Julia Okafor Tom Okafor" wait.
 - Two listed people's names with nothing between them mean both, and may mean a stranger too.
-- A name that's backward with no comma, or is followed by a word such as "MD", fits nobody.
+- A listed name or business still counts among other words, as in "Ruth Okafor MD" or "Julia Okafor
+  c/o Alder Bakery", in a line of up to 20 words. Such a line may also be a stranger's.
+- A name that's backward with no comma fits nobody.
 - Someone may be called Or, Ii or Rev. A typed line for them may also be taken for a stranger's.
 - A choice applies on all dates, and outlasts edits to dates and addresses. It's asked again if the
   name comes to fit different people, or if one of them changes between leaving and staying.

@@ -11,7 +11,7 @@ part proofs/addressee
 const company_words: List<Text> = ["the", "inc", "llc", "ltd", "co", "corp"]
 const resident_words: List<Text> = ["resident", "residents", "occupant", "occupants", "occupier"]
 
-// Two names have no more words than this, and trying each cut of a longer line would be slow.
+// Two names have no more words than this, and trying each part of a longer line would be slow.
 const longest_pair = 20
 
 // `has_stranger` says that one of its names is a name that nobody here goes by.
@@ -48,7 +48,43 @@ pub fn Addressee.new(line: Str, people: [Person]) -> Addressee {
     reading.named += read_line(words, Grammar { name_words }, people).named
   }
 
+  // A listed business accounts for all of its own words, whoever they mention.
+  if reading.has_stranger and not people.any(person => reading.is_business_of(person.names)) {
+    unknown = Grammar {}.names(words).filter(name => not name.is_known(people))
+    reading.named += unknown.flat_map(name => name.bearers_within(people))
+    reading.named += owners_within(line, people)
+  }
+
   reading
+}
+
+// Returns those whose business is part of the line, as in "Al Ng c/o Acme".
+fn owners_within(line: Str, people: [Person]) -> List<PersonId> {
+  keys = runs_of(spelling.words(line)).map(run => business_key(run.join(" ")))
+  owners = people.filter(it => it.names.businesses.any(name => keys.has(business_key(name))))
+  owners.map(owner => owner.id)
+}
+
+// Returns those whose name is part of this one, as in "Attn A. Ng MD". A last name by itself
+// doesn't count, or "Tom Ng" would mean every Ng.
+fn Written.bearers_within(self, people: [Person]) -> List<PersonId> {
+  runs_of(@words).flat_map(run => {
+    var part = Grammar {}.read_name(run)
+    if @words.starts_with(run) { part.titles += @titles }
+    is_last_name = people.any(person => last_name_fits(part.words, person.names))
+    if is_last_name and part.titles.is_empty() { [] } else { part.bearers([], people) }
+  })
+}
+
+fn runs_of(words: [Text]) -> List<List<Text>> {
+  if words.size > longest_pair { return [] }
+
+  var runs = List<List<Text>>()
+  for end in 1..=words.size {
+    for start in 0..end { runs.push(words[start..end]) }
+  }
+
+  runs
 }
 
 fn is_in_a_name(word: Str, people: [Person]) -> Bool {

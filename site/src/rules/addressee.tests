@@ -214,6 +214,16 @@ test "a name may have one word that its owner didn't list, but not start with it
   }
 }
 
+test "a name among other words means nobody whom it wouldn't by itself" {
+  expect who("Julia Okafor MD") == "Julia" and who("Mr. J. Okafor Esq") == "James"
+  expect who("Attn Dr. Okafor") == "Julia" and who("Tom Okafor MD") == ""
+}
+
+test "a listed business doesn't mean those whom its name mentions" {
+  plumber = Names { ..julia, businesses: ["J. Okafor Plumbing"] }
+  expect who("J. Okafor Plumbing Inc.", [james, plumber]) == ""
+}
+
 test "a business is known with or without its legal ending" {
   expect Addressee("The Brandt Translations, Inc.", []).is_business_of(julia)
   expect not Addressee("Brandt Translations", []).is_business_of(james)

@@ -97,6 +97,15 @@ test "a business goes with its owner, unless a stayer shares it or its name" {
   expect in_july(family, each("ACME", "Acme Inc.", "Okafor & Sons")) == :unsettled
 }
 
+test "partners share a business however each of them wrote it" {
+  written = each("Salt & Rye L.L.C.", "Salt & Rye Company", "Salt + Rye")
+  family = household_of([
+    Person { ..james, names: Names { ..james.names, businesses: ["Salt & Rye LLC"] } },
+    Person { ..julia, names: Names { ..julia.names, businesses: [written] } },
+  ])
+  expect in_july(family, written) == :unsettled
+}
+
 test "a stayer whose name looks like a joining word is still protected" {
   family = household_of([Person { ..james, names: Names { first: "Or", last: "Okafor" } }, julia])
   expect in_july(family, "Or & Julia Okafor") == :unsettled

@@ -230,6 +230,28 @@ test "a business is known with or without its legal ending" {
   expect not Addressee("Brandt Transport", []).is_business_of(julia)
 }
 
+test "no legal ending or way to write an ampersand makes it another business" {
+  ending = each(
+    "Inc",
+    "Incorporated",
+    "LLC",
+    "L.L.C.",
+    "LLP",
+    "L. L. P.",
+    "Ltd",
+    "Limited",
+    "Co",
+    "Company",
+    "Corp",
+    "Corporation",
+    "Co., Ltd",
+  )
+  for joiner in ["&", "and", "+"] {
+    expect business_key("Salt {joiner} Rye, {ending}.") == business_key("Salt & Rye")
+    expect business_key("Salt {joiner} Oat, {ending}.") != business_key("Salt & Rye")
+  }
+}
+
 test "a mark isn't taken for someone called And" {
   expect who("/", [Names { first: "Metin", last: "And" }]) == ""
 }

@@ -101,8 +101,8 @@ A saved form is checked as it's read, and isn't used if its moves overlap or two
 
 ## How it behaves
 
-- Case, accents and punctuation don't matter in names or addresses, and nor does "Inc." or "LLC".
-  But a comma, semicolon, slash, plus, "c/o" or "care of" joins two names as "&" does, so "J/R
+- Case, accents and punctuation don't matter in names or addresses, and nor does a business's
+  Inc., LLC, LLP, Ltd., Co. or Corp. But a comma, semicolon, slash, plus, "c/o" or "care of" joins two names as "&" does, so "J/R
   Okafor" and "J. R. Okafor" get separate envelopes if they could mean different people. Each then
   has its own choice, even if they later come to mean the same people.
 - Titles and joining words are read in English. Everyone needs a first name and a last name.

@@ -8,7 +8,11 @@ part must_mean
 part splitting
 part proofs/addressee
 
-const company_words: List<Text> = ["the", "inc", "llc", "ltd", "co", "corp"]
+const company_words: List<Text> = [
+  "the", "inc", "incorporated", "llc", "llp", "ltd", "limited", "co", "company", "corp",
+  "corporation",
+]
+
 const resident_words: List<Text> = ["resident", "residents", "occupant", "occupants", "occupier"]
 
 // Two names have no more words than this, and trying each part of a longer line would be slow.
@@ -184,9 +188,11 @@ fn Addressee.add_name(edit self, bearers: [PersonId]) {
   if bearers.is_empty() { @has_stranger = true }
 }
 
-// "The Acme Co." and "Acme, Inc." are one business.
+// "The Acme Co.", "Acme, Inc." and "Acme L.L.C." are one business.
 pub fn business_key(name: Str) -> Text {
-  spelling.words(name).filter(word => not company_words.has(word)).join("")
+  spaced = " {spelling.key(name.replace(" + ", " & "))} "
+  words = spelling.words(spaced.replace(" l l c ", " llc ").replace(" l l p ", " llp "))
+  words.filter(word => not company_words.has(word)).join("")
 }
 
 pub fn Addressee.is_business_of(self, person: Names) -> Bool {

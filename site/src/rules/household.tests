@@ -1,5 +1,5 @@
 import ./envelope { Outcome }
-import ./fixtures { answer, day, harbor, household_of, james, julia, letter_to, maya }
+import ./fixtures { answer, day, harbor, household_of, james, julia, letter_to, maya, move, plans }
 import ./person { Names, Suffix, Title }
 
 fn in_july(family: Household, line: Str) -> Outcome {
@@ -95,6 +95,12 @@ test "a business goes with its owner, unless a stayer shares it or its name" {
   family.add_line("Salt and Rye LLC")
   expect in_july(family, each("Salt & Rye", "Salt and Rye LLC")) == :forwarded(harbor)
   expect in_july(family, each("ACME", "Acme Inc.", "Okafor & Sons")) == :unsettled
+}
+
+test "two leavers at 8 and 8½ are apart" {
+  next_door = Address { ..harbor, street: "8½ Harbor Row" }
+  moved = Person { ..james, itinerary: plans([move(next_door, "2027-03-01")]) }
+  expect in_july(household_of([moved, julia]), "J. Okafor") == :unsettled
 }
 
 test "partners share a business however each of them wrote it" {

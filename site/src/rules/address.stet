@@ -1,4 +1,5 @@
 import json { Json }
+import unicode
 import ./spelling
 
 // `town` is the whole last line, with the state and the postal code.
@@ -23,4 +24,14 @@ test "an address is the same place however it's punctuated, but not with another
 test "the same street in another town is another place" {
   main = Address { street: "1 Main St.", town: "Bath, ME" }
   expect main.key() != Address { ..main, town: "Keene, NH" }.key()
+}
+
+test "any kind of number makes it another place" {
+  plain = Address { street: "8 Harbor Row", town: "Bath" }
+  for code in 0..0x3000 {
+    c = Char.of(code) else continue
+    if unicode.category(c) is :decimal_number | :letter_number | :other_number {
+      expect Address { ..plain, street: "8{c} Harbor Row" }.key() != plain.key()
+    }
+  }
 }

@@ -2,10 +2,15 @@
 import text_search
 import unicode
 
+// A fraction counts, since 8½ isn't the same house as 8.
+fn is_in_word(c: Char) -> Bool {
+  unicode.is_word_char(c) or unicode.category(c) == :other_number
+}
+
 // An apostrophe doesn't end a word, since senders write both O'Neil and ONeil.
 pub fn words(text: Str) -> List<Text> {
   folded = text_search.fold(text).replace("'", "").replace("’", "").replace("&", " and ")
-  parts = unicode.split_where(folded, c => not unicode.is_word_char(c))
+  parts = unicode.split_where(folded, c => not is_in_word(c))
   parts.filter(part => not part.is_empty()).map(part => "{part}")
 }
 
@@ -15,7 +20,7 @@ pub fn key(text: Str) -> Text { words(text).join(" ") }
 pub fn has_words(text: Str) -> Bool { not words(text).is_empty() }
 
 pub fn ends_in_word(text: Str) -> Bool {
-  unicode.split_where(text, c => not unicode.is_word_char(c)).last() != ""
+  unicode.split_where(text, c => not is_in_word(c)).last() != ""
 }
 
 // Returns what was typed, without its stray spaces.
@@ -23,7 +28,7 @@ pub fn tidy(text: Str) -> Text { unicode.words(text).join(" ") }
 
 // Returns a name's first letter, with any accent that it has.
 pub fn initial(name: Str) -> Text {
-  unicode.first_graphemes(unicode.trim_where(name, c => not unicode.is_word_char(c)), 1)
+  unicode.first_graphemes(unicode.trim_where(name, c => not is_in_word(c)), 1)
 }
 
 expect words("  Dr. Zoë O’Neil-Díaz ") == ["dr", "zoe", "oneil", "diaz"]

@@ -1,5 +1,5 @@
 import test_tabs { css, open_tab, wait }
-import ./browsing { open_with }
+import ./browsing { open_with, test_line }
 import ./rules/fixtures { james, julia, maya }
 import ./rules/person { Names, Person }
 
@@ -48,6 +48,22 @@ test "starting over leaves nothing behind for the next customer" {
   tab.click("Erase it all")
   expect tab.count(css(".person")) == 0 and tab.value("Street") == ""
   expect not (tab.stored(:session, "request") else "").contains("Okafor")
+}
+
+test "a typed name can still be erased once the rest was cleared by hand" {
+  tab = open_with([julia])
+  tab.click("Envelopes")
+  test_line(tab, "Tom Smith")
+  tab.click("Done")
+  tab.click("Household")
+  tab.click("Remove Julia Anne Okafor")
+  tab.click("Remove")
+  for field in ["Street", "Town and postal code"] { tab.type(field, "") }
+  expect tab.is_visible("Start over")
+  tab.click("Start over")
+  tab.click("Erase it all")
+  expect not (tab.stored(:session, "request") else "").contains("Smith")
+  expect not tab.is_visible("Start over")
 }
 
 test "every step fits a phone, even with a very long name" {

@@ -20,7 +20,7 @@ const color_count = 6
 live saved = storage.slot("request", Household(), area: :session)
 
 pub live family = @saved.value
-pub live is_blank = @family.people.is_empty() and @family.home == Household().home
+pub live is_blank = @family.is_blank()
 pub live letters = @family.envelopes()
 pub live unsettled = @letters.filter(letter => schedule.needs_answer(letter))
 pub live destinations = pigeonholes.destinations(@family.people)

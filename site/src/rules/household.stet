@@ -59,6 +59,12 @@ pub Household is Json
 
 pub fn Household.new() -> Household { Household {} }
 
+pub fn Household.is_blank(self) -> Bool {
+  claim result == (self == Household { next_id: @next_id })
+
+  @people.is_empty() and @home == Address {}
+}
+
 // The person is given a new id.
 pub fn Household.add_person(edit self, person: Person) {
   claim @people == old @people + [Person { ..person, id: PersonId(old @next_id) }]

@@ -20,7 +20,7 @@ action try_example() {
   skip if running
 
   if not request.is_blank {
-    detail = "It replaces the address that you've typed."
+    detail = "It replaces what you've typed."
     if not await dialog.confirm("Load the example?", detail, accept: "Load it") { return }
   }
 

@@ -62,7 +62,7 @@ pub fn Household.new() -> Household { Household {} }
 pub fn Household.is_blank(self) -> Bool {
   claim result == (self == Household { next_id: @next_id })
 
-  @people.is_empty() and @home == Address {}
+  @home == Address {} and @people.is_empty() and @own_lines.is_empty() and @choices.is_empty()
 }
 
 // The person is given a new id.

@@ -106,3 +106,14 @@ test "Escape asks before it throws typing away, and only then" {
   tab.click("Discard")
   expect tab.texts(css(".person h3")) == ["James Okafor"]
 }
+
+test "Escape asks about a business name that's still being typed" {
+  tab = open_with([james])
+  tab.click("Edit James Okafor")
+  tab.type("Business names", "Alder Bakery")
+  tab.press("escape")
+  expect tab.is_visible("Keep editing")
+  tab.click("Keep editing")
+  tab.click("Save")
+  expect tab.texts(css(".staying dd")) == ["Mr.", "Alder Bakery"]
+}

@@ -117,3 +117,28 @@ test "Escape asks about a business name that's still being typed" {
   tab.click("Save")
   expect tab.texts(css(".staying dd")) == ["Mr.", "Alder Bakery"]
 }
+
+test "Escape asks after typing in any field of the form" {
+  set_time_limit(120s)
+  tab = open_with([julia])
+  tab.click("Edit Julia Anne Okafor")
+  fields = [
+    "First name",
+    "Middle name",
+    "Last name",
+    "Former last names",
+    "Nicknames, former first names",
+    "Business names",
+    "New street",
+    "New town and postal code",
+  ]
+  expect tab.count(css("form input:not([type=checkbox], [type=date], [type=hidden])"))
+    == fields.size
+  for field in fields {
+    tab.type(field, "Reis")
+    tab.press("escape")
+    expect tab.is_visible("Keep editing")
+    tab.click("Discard")
+    tab.click("Edit Julia Anne Okafor")
+  }
+}

@@ -11,6 +11,9 @@ pub view PersonForm(start: Draft, on.close) {
   var typed = start
   var was_refused = false
 
+  // A list of names keeps its text until Enter is pressed, so `typed` may not have it yet.
+  var was_typed_in = false
+
   // After one refusal, the message follows the typing, and goes once the mistake is mended.
   live mistake = if @was_refused { @typed.mistake(request.family.home) } else { none }
   live heading = if start.id is none { "Add a person" } else { "Edit {start.names.full()}" }
@@ -28,7 +31,7 @@ pub view PersonForm(start: Draft, on.close) {
   action close() {
     skip if running
 
-    if @typed != start {
+    if @was_typed_in or @typed != start {
       question = "Discard what you've typed?"
       if not await dialog.confirm(question, accept: "Discard", decline: "Keep editing") { return }
     }
@@ -37,7 +40,7 @@ pub view PersonForm(start: Draft, on.close) {
   }
 
   <dialog.AlertDialog class="person-form" aria-label={@heading} on.close={close()}>
-    <form on.submit={save()}>
+    <form on.submit={save()} on.input={@was_typed_in = true}>
       <header>
         <h2>{@heading}</h2>
         <div class="segmented" role="group" aria-label="Leaving or staying">

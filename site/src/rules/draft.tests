@@ -54,3 +54,16 @@ test "a whole name is cut down to the half that was asked for" {
   expect saved.other_firsts == ["Jules", "Julie Ann"]
   expect saved.former_lasts == ["Brandt", "van Dam"]
 }
+
+test "names that come to the same once they're tidied are kept once" {
+  names = Names {
+    ..julia.names,
+    other_firsts: ["Jules", "Jules Okafor"],
+    former_lasts: ["Brandt", "Reis", "Julia Brandt"],
+    businesses: ["Tidal Press", "Tidal  Press"],
+  }
+
+  saved = Draft { names, is_leaving: false }.to_person(home).names
+  expect saved.other_firsts == ["Jules"] and saved.former_lasts == ["Brandt", "Reis"]
+  expect saved.businesses == ["Tidal Press"]
+}

@@ -97,9 +97,9 @@ fn checked_names(typed: Names) -> Names {
     first: spelling.tidy(typed.first),
     middle: spelling.tidy(typed.middle),
     last: spelling.tidy(typed.last),
-    other_firsts: typed.other_firsts.map(name => without_last(name, typed.last)),
-    former_lasts: typed.former_lasts.map(name => without_first(name, typed.first)),
-    businesses: typed.businesses.map(name => spelling.tidy(name)),
+    other_firsts: Set.of(typed.other_firsts.map(name => without_last(name, typed.last))).keys(),
+    former_lasts: Set.of(typed.former_lasts.map(name => without_first(name, typed.first))).keys(),
+    businesses: Set.of(typed.businesses.map(name => spelling.tidy(name))).keys(),
   }
 }
 

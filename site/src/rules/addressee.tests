@@ -94,6 +94,7 @@ test "a suffix by itself is a second person, unless it follows a comma and no ot
   ]
   expect who(each("A. Ng Jr./Sr.", "A. Ng, Sr., Jr.", "A. Ng & Jr."), people) == "Al Abe"
   expect who(each("A. Ng, Jr. & Bo Li", "A. Ng\u{ff0c}Jr. care of Bo Li"), people) == "Abe"
+  expect who("Mr., Jr. & Al Ng", people) == "Al Abe"
 }
 
 test "half of a double name could mean its owner" {

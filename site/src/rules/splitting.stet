@@ -44,7 +44,7 @@ pub fn line_words(line: Str) -> List<Text> {
 fn is_suffix_of(before: [Text], after: [Text]) -> Bool {
   (some(last), some(first)) = (before.last(), after.first()) else return false
   stands_alone = after.size == 1 or Grammar {}.joins(after[1])
-  stands_alone and Suffix.from_name(first) is not none and Suffix.from_name(last) is none
+  stands_alone and Suffix.from_name(first) is not none and not Grammar {}.is_reserved(last)
 }
 
 fn words_between_commas(piece: Str) -> List<Text> {

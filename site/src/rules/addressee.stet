@@ -18,7 +18,7 @@ const resident_words: List<Text> = ["resident", "residents", "occupant", "occupa
 // Two names have no more words than this, and trying each part of a longer line would be slow.
 const longest_pair = 20
 
-// `has_stranger` says that one of its names is a name that nobody here goes by.
+// `has_stranger` says that one of its names may be that of someone who isn't listed.
 pub type Addressee {
   named: List<PersonId> = [],
   pub readonly has_stranger: Bool = false,
@@ -53,7 +53,8 @@ pub fn Addressee.new(line: Str, people: [Person]) -> Addressee {
   }
 
   // A listed business accounts for all of its own words, whoever they mention.
-  if reading.has_stranger and not people.any(person => reading.is_business_of(person.names)) {
+  owners = people.filter(person => reading.is_business_of(person.names))
+  if reading.has_stranger and owners.is_empty() {
     unknown = Grammar {}.names(words).filter(name => not name.is_known(people))
     reading.named += unknown.flat_map(name => name.bearers_within(people))
     reading.named += owners_within(line, people)
@@ -65,8 +66,7 @@ pub fn Addressee.new(line: Str, people: [Person]) -> Addressee {
 // Returns those whose business is part of the line, as in "Al Ng c/o Acme".
 fn owners_within(line: Str, people: [Person]) -> List<PersonId> {
   keys = runs_of(spelling.words(line)).map(run => business_key(run.join(" ")))
-  owners = people.filter(it => it.names.businesses.any(name => keys.has(business_key(name))))
-  owners.map(owner => owner.id)
+  people.filter(it => it.names.businesses.any(name => keys.has(business_key(name)))).map(it => it.id)
 }
 
 // Returns those whose name is part of this one, as in "Attn A. Ng MD". A last name by itself

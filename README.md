@@ -28,13 +28,26 @@ The brief leaves these open. This is what the page does today.
 - **Who counts as staying?** Anyone at the old address on that day, including a leaver who hasn't
   gone yet or has come back. A name that fits leavers at two addresses needs a choice too.
 - **What about a spelling that no sample has?** The card says to deliver it as addressed. The
-  customer can put it on the card by adding it as an envelope.
+  customer can add it as an envelope, and have it forwarded if it fits a leaver. A backward name
+  with no comma, as in "OKAFOR JULIA", fits nobody, so it can't be forwarded.
 - **Is "Ms. James Okafor" read like "Mrs. James Okafor"?** Yes, and so is Miss, since the three are
   one title here.
 - **What if James has no title ticked, and no wife is listed?** "Mrs. Okafor" then fits James, so
   "Mrs. James Okafor" fits only him, and goes where he does.
 - **Is "Mary Ann" in "Mary Ann & John Okafor" someone who isn't listed?** She may be, unless Mary
   listed Ann or A. as her middle name, since Ann could be a last name. So the line waits.
+- **Could "Mrs. J. Okafor" be the wife of a J?** It's read as her own initial. So it goes unasked
+  with a daughter Jane, or with a James who has no title ticked, even if his wife Ruth stays.
+- **Could someone go by their middle name?** Only if it's listed as a nickname too. So "Tobias
+  Okafor" goes unasked with a leaver of that name, even if James Tobias Okafor stays.
+- **Is "Julia Tom Okafor" two people?** If Julia listed no middle name, Tom is taken for it.
+- **Should "Parents of Maya Okafor" name her parents?** It waits, as Maya's or a stranger's, so they
+  don't sign if it's then forwarded with her.
+- **Should the same name be refused twice?** It's taken for two people, as a father and son may be.
+  So someone who is listed twice can get a ready application with two addresses on one date.
+- **Should the name fields be checked more?** They're taken as typed. A stayer with the first name
+  "Dr. James" isn't meant by "J. Okafor", and the middle name "N/A" rules out "J. B. Okafor". A
+  comma splits a business's name in two, as the hint under it warns.
 - **How long may forwarding last?** There's no limit, and it may start in the past.
 
 ## The rules that it keeps
@@ -63,9 +76,9 @@ out a crash. [promises.stet](site/src/rules/promises.stet) is the place to start
   they're called. Lines that read the same share one envelope.
 - **A choice is recorded for its envelope, and changes no other.** So is taking one back. It only
   applies while the name fits the same people, each still leaving or staying.
-- **Whoever could lose a letter signs for it.** If a line that could be theirs ever goes where they
-  aren't, it's among those they agree to. Leavers always sign, and a stayer only if such a line was
-  chosen to go with someone else.
+- **Whoever could lose a letter signs for it.** If a line that could be theirs is ever forwarded to
+  where they aren't, it's among those they agree to. Leavers always sign, and a stayer only if such
+  a line was chosen to go with someone else.
 - **One person can't have two forwarding addresses on one date.** A form that's accepted keeps just
   the dates and addresses that were typed, and saving or removing a person changes nobody else.
   Someone who is listed twice counts as two people, whose shared names need choices.
@@ -102,9 +115,11 @@ A saved form is checked as it's read, and isn't used if its moves overlap or two
 ## How it behaves
 
 - Case, accents and punctuation don't matter in names or addresses, and nor does a business's
-  Inc., LLC, LLP, Ltd., Co. or Corp. But a comma, semicolon, slash, plus, "c/o" or "care of" joins two names as "&" does, so "J/R
-  Okafor" and "J. R. Okafor" get separate envelopes if they could mean different people. Each then
-  has its own choice, even if they later come to mean the same people.
+  Inc., LLC, LLP, Ltd., Co. or Corp., short or spelled out. But a comma, semicolon, slash, plus,
+  "c/o" or "care of" joins two names as "&" does, so "J/R Okafor" and "J. R. Okafor" get separate
+  envelopes if they could mean different people. Each then has its own choice, even if they later
+  come to mean the same people.
+- "James Okafor, Jr." is one name. "James Okafor Sr. & Jr." and "James Okafor & Jr." are two.
 - Titles and joining words are read in English. Everyone needs a first name and a last name.
 - Ms., Mrs. and Miss are read as one title, as are Dr. and Prof. Mr. rules out only someone listed
   with a woman's title, and the reverse. Any other title rules out those who listed theirs without it.
@@ -114,20 +129,20 @@ A saved form is checked as it's read, and isn't used if its moves overlap or two
   also mean whoever "Mrs. Okafor" could. "Mrs. James Okafor" could mean them and James, if he's an
   adult with no woman's title ticked. In both, if "Mrs. Okafor" fits nobody, she is someone who
   isn't listed.
-- "Mrs. J. Okafor" alone is read as her own initial, so it doesn't find a wife by her husband's.
 - "JA Okafor" means everyone whom "J. A. Okafor" could, if those are a listed Okafor's initials.
   Other letters are read as a name, and ones that spell a title, such as "MR", as that title.
-- Half of a double last name could mean its owner. Nicknames count only if they're listed.
+- Half of a double last name could mean its owner. Nicknames count only if they're listed. A former
+  last name may stand before the present one. After it, as in "J. Okafor-Brandt", it may be missed.
 - Every pair of adults gets a joint envelope. An unlisted name in a joint line counts as staying.
   Each name needs a person of its own, so "J. & J. Okafor" waits if Julia is the only J.
 - "Julia Okafor & Ruth" could mean Ruth Okafor, and "Julia Okafor & Family" any Okafor. Both may
   also mean someone who isn't listed, and so may "Current Resident", which means everyone.
-- A name may also be a stranger's if a word comes before the first name, or it has two words that
-  its owner didn't list. So "Parents of Julia Okafor" and "Julia Okafor Tom Okafor" wait.
+- A name may also be a stranger's if more than an initial comes before the first name, or if it has
+  two given names that its owner didn't list. So "Attn Julia Okafor" and "Julia Mary Anne Okafor"
+  wait, as "Tom Smith Julia Okafor" does.
 - Two listed people's names with nothing between them mean both, and may mean a stranger too.
 - A listed name or business still counts among other words, as in "Ruth Okafor MD" or "Julia Okafor
   c/o Alder Bakery", in a line of up to 20 words. Such a line may also be a stranger's.
-- A name that's backward with no comma fits nobody.
 - Someone may be called Or, Ii or Rev. A typed line for them may also be taken for a stranger's.
 - A choice applies on all dates, and outlasts edits to dates and addresses. It's asked again if the
   name comes to fit different people, or if one of them changes between leaving and staying.

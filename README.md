@@ -134,7 +134,7 @@ A saved form is checked as it's read, and isn't used if its moves overlap or two
 - Half of a double last name could mean its owner. Nicknames count only if they're listed. A former
   last name may stand before the present one. After it, as in "J. Okafor-Brandt", it may be missed.
 - Every pair of adults gets a joint envelope. An unlisted name in a joint line counts as staying.
-  Each name needs a person of its own, so "J. & J. Okafor" waits if Julia is the only J.
+  Each name but a bare last name needs its own person, so "J. & J. Okafor" waits if there's one J.
 - "Julia Okafor & Ruth" could mean Ruth Okafor, and "Julia Okafor & Family" any Okafor. Both may
   also mean someone who isn't listed, and so may "Current Resident", which means everyone.
 - A name may also be a stranger's if more than an initial comes before the first name, or if it has

@@ -66,7 +66,9 @@ pub fn Addressee.new(line: Str, people: [Person]) -> Addressee {
 // Returns those whose business is part of the line, as in "Al Ng c/o Acme".
 fn owners_within(line: Str, people: [Person]) -> List<PersonId> {
   keys = runs_of(spelling.words(line)).map(run => business_key(run.join(" ")))
-  people.filter(it => it.names.businesses.any(name => keys.has(business_key(name)))).map(it => it.id)
+  people
+    .filter(it => it.names.businesses.any(name => keys.has(business_key(name))))
+    .map(it => it.id)
 }
 
 // Returns those whose name is part of this one, as in "Attn A. Ng MD". A last name by itself
@@ -118,8 +120,11 @@ fn read_line(words: [Text], grammar: Grammar, people: [Person]) -> Addressee {
 
     one = read_one(names, at, people)
     reading.named += one.named
-    candidates.push(Set.of(one.named))
     if one.has_stranger { reading.has_stranger = true }
+
+    // A bare last name may be the same person's, as in "Al Li/Ng".
+    is_bare = names[at].titles.is_empty() and has_no_given_name(names[at].words, people)
+    if not is_bare { candidates.push(Set.of(one.named)) }
   }
 
   if are_too_few(candidates) { reading.has_stranger = true }

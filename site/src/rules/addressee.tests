@@ -204,6 +204,11 @@ test "listed names that wait for a last name aren't a stranger's" {
   expect not has_stranger("The Brandt/Okafor Family", [james, julia])
 }
 
+test "a bare last name needs no person of its own" {
+  expect not has_stranger(each("Julia Brandt/Okafor", "Julia, Brandt"), [julia])
+  expect has_stranger("Julia Brandt/Mrs. Okafor", [julia])
+}
+
 test "a name may have one word that its owner didn't list, but not start with it" {
   people = [james, julia]
   for given in ["James Tobias", "T. James", "Sonny T.", "Julia Anne Brandt", "JA"] {

@@ -230,6 +230,13 @@ test "however a stayer's name is written, it isn't forwarded" (stayer: Namesake,
   }
 }
 
+fn paragraph() -> Text { List.filled_by(150, at => "word{at}").join(" ") }
+
+test "a paragraph that's pasted as a last name doesn't hang the form" {
+  pasted = Person { ..julia, names: Names { ..julia.names, last: paragraph() } }
+  expect in_july(household_of([james, pasted]), "Julia {paragraph()}") == :forwarded(harbor)
+}
+
 test "a household reads back as it was saved" {
   var family = household_of([james, julia, maya])
   answer(edit family, "J. Okafor", :follow(julia.id))

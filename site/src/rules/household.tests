@@ -237,6 +237,19 @@ test "a paragraph that's pasted as a last name doesn't hang the form" {
   expect in_july(household_of([james, pasted]), "Julia {paragraph()}") == :forwarded(harbor)
 }
 
+test "nor does one in any other name field" {
+  names = each(
+    Names { ..julia.names, first: paragraph() },
+    Names { ..julia.names, middle: paragraph() },
+    Names { ..julia.names, other_firsts: [paragraph()] },
+    Names { ..julia.names, former_lasts: [paragraph()] },
+    Names { ..julia.names, businesses: [paragraph()] },
+  )
+
+  expect in_july(household_of([james, Person { ..julia, names }]), names.full())
+    == :forwarded(harbor)
+}
+
 test "a household reads back as it was saved" {
   var family = household_of([james, julia, maya])
   answer(edit family, "J. Okafor", :follow(julia.id))

@@ -390,8 +390,11 @@ fn last_name_fits(written: [Text], person: Names) -> Bool {
   wanted = written.join("")
   person.lasts().any(last => {
     own = spelling.words(last)
-    own == written or any end in 1..=own.size {
-      any start in 0..end { own[start..end].join("") == wanted }
+    own == written or any start in 0..own.size {
+      // Checking the ends first saves joining every run of a long name.
+      wanted.starts_with(own[start]) and any end in start + 1..=own.size {
+        wanted.ends_with(own[end - 1]) and own[start..end].join("") == wanted
+      }
     }
   })
 }

@@ -4,6 +4,8 @@ import test_tabs { BrowserTab, css, open_tab }
 import ./rules/fixtures { household_of }
 import ./rules/person { Person }
 
+pub const waits = "Not forwarded until you choose"
+
 // Opens the page with these people already listed at 14 Alder Lane.
 pub fn open_with(people: [Person]) -> BrowserTab {
   tab = open_tab("/")
@@ -24,4 +26,12 @@ pub fn choose(tab: BrowserTab, line: Str, option: Str) {
 pub fn test_line(tab: BrowserTab, line: Str) {
   tab.type("Try a name from your real mail", line)
   tab.click("Test it")
+}
+
+// Returns who the page says a line could be for, and what happens to it that day.
+pub fn verdict(tab: BrowserTab, line: Str) -> List<Text> {
+  test_line(tab, line)
+  said = tab.texts(css(".meaning, .details [aria-current=date] span"))
+  tab.click("Done")
+  said
 }

@@ -260,3 +260,9 @@ test "a saved household in which two people share an id isn't read back" {
   saved = json.encode(household_of([james, julia]))
   expect json.try_decode<Household>(saved.replace(`"id":1`, `"id":0`)) is none
 }
+
+test "nor is one in which two people have the same name" {
+  saved = json.encode(household_of([james, maya]))
+  expect json.try_decode<Household>(saved.replace("Maya", "Jamie")) is not none
+  expect json.try_decode<Household>(saved.replace("Maya", "JAMES")) is none
+}

@@ -1,12 +1,25 @@
 import test_tabs { BrowserTab, css, open_tab, role }
-import ../browsing { in_hole, open_with }
+import ../browsing { in_hole, open_with, verdict, waits }
 import ../rules/fixtures { james, julia, maya }
+import ../rules/person { Names, Person }
 
 with test_tabs
 
 fn type_name(tab: BrowserTab, first: Str, last: Str) {
   tab.type("First name", first)
   tab.type("Last name", last)
+}
+
+fn type_move(tab: BrowserTab, street: Str) {
+  tab.type("New street", street)
+  tab.type("New town and postal code", "Bath")
+  tab.type("First day", "2027-04-01")
+}
+
+fn verdict_in_may(tab: BrowserTab, line: Str) -> List<Text> {
+  tab.click("Envelopes")
+  tab.type("Day to test", "2027-05-01")
+  verdict(tab, line)
 }
 
 test "someone leaving is added with all their names, even one that's still being typed" {
@@ -71,6 +84,47 @@ test "two addresses on one date are refused" {
   tab.type(first_day, "2027-06-01")
   tab.click("Save")
   expect tab.texts(css(".move span")) == ["Feb 1, 2027 through May 31, 2027", "From Jun 1, 2027"]
+}
+
+const same_name_advice =
+  "Add the address to that person, or tell two people apart by a middle name or a suffix."
+
+test "someone who is already listed is refused, until a middle name tells the two apart" {
+  set_time_limit(120s)
+  refusal = "Julia Okafor is already on the form. {same_name_advice}"
+  tab = open_with([Person { ..julia, names: Names { ..julia.names, middle: "" } }])
+  tab.click("Add someone leaving")
+  type_name(tab, "JULIA", "Okafor")
+  type_move(tab, "5 Quay Street")
+  if each(false, true) { tab.click("Staying") }
+  tab.click("Save")
+  expect tab.texts(css("form .alert")) == [refusal] and tab.value("First name") == "JULIA"
+  tab.type("Middle name", "Anne")
+  tab.click("Save")
+  expect tab.texts(css(".person h3")) == ["Julia Okafor", "JULIA Anne Okafor"]
+
+  tab.click("Edit JULIA Anne Okafor")
+  tab.type("Middle name", "")
+  tab.click("Save")
+  expect tab.texts(css("form .alert")) == [refusal]
+  tab.click("Cancel")
+  tab.click("Discard")
+
+  tab.click("Edit Julia Okafor")
+  tab.click("Save")
+  expect tab.count(css("form")) == 0
+  expect tab.texts(css(".person h3")) == ["Julia Okafor", "JULIA Anne Okafor"]
+}
+
+test "a son with a suffix is another person, and the name that they share waits" {
+  tab = open_with([james])
+  tab.click("Add someone leaving")
+  type_name(tab, "James", "Okafor")
+  tab.type("Suffix", "Jr.")
+  type_move(tab, "8 Harbor Row")
+  tab.click("Save")
+  expect verdict_in_may(tab, "James Okafor")
+    == ["It could be for James Okafor (staying) or James Okafor Jr. (leaving).", waits]
 }
 
 test "removing the first address leaves the second" {

@@ -54,6 +54,11 @@ pub type Household {
   claim every later in 0..@people.size {
     every earlier in 0..later { @people[earlier].id != @people[later].id }
   }
+  // Nobody is listed twice, or they could be given two addresses on one date.
+  // allow(slow-guard): The same goes for their names.
+  claim every later in 0..@people.size {
+    every earlier in 0..later { @people[earlier].names.key() != @people[later].names.key() }
+  }
 
 pub Household is Json
 

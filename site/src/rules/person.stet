@@ -1,5 +1,6 @@
 import json { Json }
 import ./itinerary { Itinerary }
+import ./spelling
 
 pub type PersonId = distinct Int
 
@@ -46,6 +47,9 @@ pub fn Names.full(self) -> Text {
   parts: List<Text> = [@first, @middle, @last, @suffix?.label else ""]
   parts.filter(part => not part.is_empty()).join(" ")
 }
+
+// Two full names with the same key read the same, whichever field each word was typed in.
+pub fn Names.key(self) -> Text { spelling.key(@full()) }
 
 pub data Person {
   key id: PersonId,

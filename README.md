@@ -43,8 +43,6 @@ The brief leaves these open. This is what the page does today.
 - **Is "Julia Tom Okafor" two people?** If Julia listed no middle name, Tom is taken for it.
 - **Should "Parents of Maya Okafor" name her parents?** It waits, as Maya's or a stranger's, so they
   don't sign if it's then forwarded with her.
-- **Should the same name be refused twice?** It's taken for two people, as a father and son may be.
-  So someone who is listed twice can get a ready application with two addresses on one date.
 - **Should the name fields be checked more?** They're taken as typed. A stayer with the first name
   "Dr. James" isn't meant by "J. Okafor", and the middle name "N/A" rules out "J. B. Okafor". A
   comma splits a business's name in two, as the hint under it warns.
@@ -81,7 +79,8 @@ out a crash. [promises.stet](site/src/rules/promises.stet) is the place to start
   a line was chosen to go with someone else.
 - **One person can't have two forwarding addresses on one date.** A form that's accepted keeps just
   the dates and addresses that were typed, and saving or removing a person changes nobody else.
-  Someone who is listed twice counts as two people, whose shared names need choices.
+- **No two people have the same full name.** The form refuses a name that's taken, and that's
+  checked again each time someone is saved.
 - **A letter is only forwarded to that day's address of someone it could mean,** whatever was chosen.
 - **The card has each envelope exactly once,** under dates and addresses that match its outcome on
   every day.
@@ -110,7 +109,8 @@ out a crash. [promises.stet](site/src/rules/promises.stet) is the place to start
 - Which forms are refused, how their names are tidied, and saving.
 - All that the page draws, including the draft mark on a request that isn't ready.
 
-A saved form is checked as it's read, and isn't used if its moves overlap or two people share an id.
+A saved form is checked as it's read, and isn't used if its moves overlap, or if two people share an
+id or a full name.
 
 ## How it behaves
 
@@ -120,6 +120,8 @@ A saved form is checked as it's read, and isn't used if its moves overlap or two
   envelopes if they could mean different people. Each then has its own choice, even if they later
   come to mean the same people.
 - "James Okafor, Jr." is one name. "James Okafor Sr. & Jr." and "James Okafor & Jr." are two.
+- Two people have the same full name if it has the same words, whichever fields they were typed in.
+  Any other names are two people, even "Julia Okafor" and "Julia A. Okafor".
 - Titles and joining words are read in English. Everyone needs a first name and a last name.
 - Ms., Mrs. and Miss are read as one title, as are Dr. and Prof. Mr. rules out only someone listed
   with a woman's title, and the reverse. Any other title rules out those who listed theirs without it.

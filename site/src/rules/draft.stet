@@ -3,6 +3,7 @@ import time { Date }
 import ./address { Address }
 import ./addressee
 import ./days { Day, Period }
+import ./household { Household }
 import ./itinerary { Itinerary, Move }
 import ./person { Names, Person, PersonId }
 import ./spelling
@@ -22,6 +23,7 @@ pub data Draft {
 pub type Mistake =
   | no_name
   | not_a_name(Text)
+  | already_listed(Text)
   | no_address(Int)
   | old_address(Int)
   | no_start(Int)
@@ -53,13 +55,20 @@ pub fn MoveDraft.from(move: Move) -> MoveDraft {
 }
 
 // A newcomer's id is a placeholder, which `Household.add_person` replaces.
-pub fn Draft.to_person(self, home: Address) -> Person {
+pub fn Draft.to_person(self, family: Household) -> Person {
   // A stayer gets no moves, and a leaver gets just the dates and addresses that were typed.
   claim if succeeds and not @is_leaving { not result.is_leaving() }
   claim if succeeds and @is_leaving { are_as_typed(result.itinerary.moves, @moves) }
 
+  // It's refused if anyone else has its name.
+  claim if succeeds { family.namesake(result.names, except: @id) is none }
+
   names = checked_names(@names)
-  itinerary = if @is_leaving { checked_itinerary(@moves, home) } else { Itinerary() }
+  if family.namesake(names, except: @id) is some(listed) {
+    fail Mistake.already_listed(listed.names.full())
+  }
+
+  itinerary = if @is_leaving { checked_itinerary(@moves, family.home) } else { Itinerary() }
   Person { id: @id else PersonId(0), names, is_child: @is_child, itinerary }
 }
 
@@ -74,8 +83,8 @@ spec fn is_as_typed(move: Move, typed: MoveDraft) -> Bool {
     and if spelling.tidy(typed.address.town) returns town { move.address.town == town }
 }
 
-pub fn Draft.mistake(self, home: Address) -> Mistake? {
-  _ = @to_person(home) catch mistake { return mistake }
+pub fn Draft.mistake(self, family: Household) -> Mistake? {
+  _ = @to_person(family) catch mistake { return mistake }
   none
 }
 

@@ -1,27 +1,28 @@
-import ./fixtures { college, day, harbor, james, julia, maya }
+import ./fixtures { college, day, harbor, household_of, james, julia, maya }
 
-const home = Address { street: "14 Alder Lane", town: "Keene" }
+const nobody = household_of([])
 
 fn typed(address: Address, first: Str, last: Str = "") -> MoveDraft {
   MoveDraft { address, first: Date.parse(first), last: Date.parse(last) }
 }
 
 fn mistake_in(moves: [MoveDraft], names: Names = james.names) -> Mistake? {
-  Draft { names, is_leaving: true, moves }.mistake(home)
+  Draft { names, is_leaving: true, moves }.mistake(nobody)
 }
 
 test "opening a person's form and saving it changes nothing" {
   person = each(james, julia, maya)
-  expect Draft.from(person).to_person(home) == person
+  expect Draft.from(person).to_person(household_of([james, julia, maya])) == person
 }
 
 test "someone who is staying has no moves, whatever was typed" {
-  expect not Draft { ..Draft.from(julia), is_leaving: false }.to_person(home).is_leaving()
+  expect not Draft { ..Draft.from(julia), is_leaving: false }.to_person(nobody).is_leaving()
 }
 
 test "each mistake in a move is named" {
   expect mistake_in([typed(Address { street: "8 Harbor Row" }, "2027-03-01")]) == :no_address(0)
-  expect mistake_in([typed(Address { ..home, town: "KEENE" }, "2027-03-01")]) == :old_address(0)
+  expect mistake_in([typed(Address { ..nobody.home, town: "KEENE NH 03431" }, "2027-03-01")])
+    == :old_address(0)
   expect mistake_in([typed(harbor, "")]) == :no_start(0)
   expect mistake_in([typed(harbor, "0027-03-01")]) == :short_year(0)
   expect mistake_in([typed(harbor, "2027-03-01", "2027-02-28")]) == :ends_too_soon(0)
@@ -50,7 +51,7 @@ test "a whole name is cut down to the half that was asked for" {
     former_lasts: ["julia  Brandt", "van Dam"],
   }
 
-  saved = Draft { names, is_leaving: false }.to_person(home).names
+  saved = Draft { names, is_leaving: false }.to_person(nobody).names
   expect saved.other_firsts == ["Jules", "Julie Ann"]
   expect saved.former_lasts == ["Brandt", "van Dam"]
 }
@@ -63,7 +64,26 @@ test "names that come to the same once they're tidied are kept once" {
     businesses: ["Tidal Press", "Tidal  Press"],
   }
 
-  saved = Draft { names, is_leaving: false }.to_person(home).names
+  saved = Draft { names, is_leaving: false }.to_person(nobody).names
   expect saved.other_firsts == ["Jules"] and saved.former_lasts == ["Brandt", "Reis"]
   expect saved.businesses == ["Tidal Press"]
+}
+
+test "a name is taken if it reads the same, whichever fields its words are in" {
+  family = household_of([james, julia])
+  for (names, is_taken) in [
+    (Names { first: " JÚLIA", middle: "anne.", last: "Okafor", titles: [:dr] }, true),
+    (Names { first: "Julia-Anne", last: "Okafor" }, true),
+    (Names { first: "Julia", last: "Anne Okafor" }, true),
+    (Names { first: "Julia", last: "Okafor" }, false),
+    (Names { ..julia.names, first: "Julie" }, false),
+    (Names { ..julia.names, middle: "A." }, false),
+    (Names { ..julia.names, last: "Brandt" }, false),
+    (Names { ..julia.names, suffix: :ii }, false),
+  ] {
+    refusal: Mistake? = if is_taken { :already_listed("Julia Anne Okafor") } else { none }
+    expect Draft { names, is_leaving: false }.mistake(family) == refusal
+    expect Draft { id: james.id, names, is_leaving: false }.mistake(family) == refusal
+    expect Draft { id: julia.id, names, is_leaving: false }.mistake(family) is none
+  }
 }

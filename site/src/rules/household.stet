@@ -3,7 +3,7 @@ import json { Json }
 import ./address { Address }
 import ./addressee { Addressee, line_key }
 import ./envelope { Answer, Envelope }
-import ./person { Person, PersonId }
+import ./person { Names, Person, PersonId }
 import ./samples { Sample, read_the_same }
 import ./spelling
 
@@ -55,12 +55,19 @@ pub type Household {
     every earlier in 0..later { @people[earlier].id != @people[later].id }
   }
   // Nobody is listed twice, or they could be given two addresses on one date.
-  // allow(slow-guard): The same goes for their names.
-  claim every later in 0..@people.size {
-    every earlier in 0..later { @people[earlier].names.key() != @people[later].names.key() }
-  }
+  claim have_different_names(@people)
 
 pub Household is Json
+
+fn have_different_names(people: [Person]) -> Bool {
+  // A saved form is checked with this, whatever it holds.
+  claim never panics
+  claim terminates
+
+  every later in 0..people.size {
+    every earlier in 0..later { people[earlier].names.key() != people[later].names.key() }
+  }
+}
 
 pub fn Household.new() -> Household { Household {} }
 
@@ -70,8 +77,17 @@ pub fn Household.is_blank(self) -> Bool {
   @home == Address {} and @people.is_empty() and @own_lines.is_empty() and @choices.is_empty()
 }
 
+// Returns whoever has this full name already. `except` is someone who is being edited.
+pub fn Household.namesake(self, names: Names, except: PersonId? = none) -> Person? {
+  claim (result is none)
+    == every other in @people { other.id == except or other.names.key() != names.key() }
+
+  @people.first_where(other => other.id != except and other.names.key() == names.key())
+}
+
 // The person is given a new id.
 pub fn Household.add_person(edit self, person: Person) {
+  require @namesake(person.names) is none
   claim @people == old @people + [Person { ..person, id: PersonId(old @next_id) }]
   claim @next_id > old @next_id
   claim identical(self, Household { ..old self, people: @people, next_id: @next_id })
@@ -81,6 +97,7 @@ pub fn Household.add_person(edit self, person: Person) {
 }
 
 pub fn Household.update_person(edit self, person: Person) {
+  require @namesake(person.names, except: person.id) is none
   claim @people.size == (old @people).size
   claim every i, was in old @people {
     @people[i] == if was.id == person.id { person } else { was }

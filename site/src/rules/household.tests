@@ -217,6 +217,9 @@ test "however a stayer's name is written, it isn't forwarded" (stayer: Namesake,
   suffix = stayer.suffix?.label else leaver.suffix?.label else ""
   (first, last) = (stayer.first.name, (stayer.former else stayer.last).name)
 
+  // The form refuses two people with one full name.
+  if stayer.names().full() == leaver.names().full() { return }
+
   family = household_of([
     Person { ..james, names: stayer.names() },
     Person { ..julia, names: leaver.names() },

@@ -1,7 +1,7 @@
 // Who a typed line could mean, tried on drawn households whose names often clash.
 import ./fixtures { household_of }
 import ./household { Household }
-import ./person { Names, Person, PersonId, Title }
+import ./person { Names, Person, PersonId, Suffix, Title }
 import ./samples { Sample }
 
 type First = james | julia | ann
@@ -26,12 +26,16 @@ fn Member.names(self) -> Names {
   }
 }
 
+// The form refuses a name that's taken, so a namesake gets a suffix.
 fn listing(members: [Member]) -> Household {
-  household_of(members.map(it => Person {
-    id: PersonId(0),
-    names: it.names(),
-    is_child: it.is_child,
-  }))
+  var family = household_of([])
+  for at, member in members {
+    var names = member.names()
+    if family.namesake(names) is not none { names.suffix = Suffix.all[at] }
+    family.add_person(Person { id: PersonId(0), names, is_child: member.is_child })
+  }
+
+  family
 }
 
 data Meaning { ids: List<Int>, has_stranger: Bool }

@@ -15,11 +15,11 @@ pub view PersonForm(start: Draft, on.close) {
   var was_typed_in = false
 
   // After one refusal, the message follows the typing, and goes once the mistake is mended.
-  live mistake = if @was_refused { @typed.mistake(request.family.home) } else { none }
+  live mistake = if @was_refused { @typed.mistake(request.family) } else { none }
   live heading = if start.id is none { "Add a person" } else { "Edit {start.names.full()}" }
 
   fn save() {
-    checked = @typed.to_person(request.family.home) catch _ {
+    checked = @typed.to_person(request.family) catch _ {
       @was_refused = true
       return
     }
@@ -137,6 +137,11 @@ fn explain(mistake: Mistake) -> Text {
   match mistake {
     :no_name => "Give a first name and a last name."
     :not_a_name(text) => "“{text}” isn't a name by itself. Remove it, or write the name in full."
+    :already_listed(name) => {
+      advice =
+        "Add the address to that person, or tell two people apart by a middle name or a suffix."
+      "{name} is already on the form. {advice}"
+    }
     :no_address(at) => "New address {at + 1} needs a street and a town."
     :old_address(at) => "New address {at + 1} is the same as the old address."
     :no_start(at) => "New address {at + 1} needs a first day."

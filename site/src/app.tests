@@ -1,6 +1,7 @@
+import json
 import test_tabs { css, open_tab, wait }
 import ./browsing { open_with, test_line }
-import ./rules/fixtures { james, julia, maya }
+import ./rules/fixtures { household_of, james, julia, maya }
 import ./rules/person { Names, Person }
 
 with test_tabs
@@ -48,6 +49,19 @@ test "starting over leaves nothing behind for the next customer" {
   tab.click("Erase it all")
   expect tab.count(css(".person")) == 0 and tab.value("Street") == ""
   expect not (tab.stored(:session, "request") else "").contains("Okafor")
+}
+
+test "a saved form that's refused isn't used, and starting over erases it too" {
+  tab = open_tab("/")
+  tab.store(:session, "request", json.encode(household_of([james, maya])).replace("Maya", "James"))
+  tab.reload()
+  expect tab.count(css(".person")) == 0 and tab.value("Street") == ""
+  if each(false, true) { tab.type("Street", "3 Mill Road") }
+  tab.click("Start over")
+  tab.click("Erase it all")
+  for key in ["request", "request.unread"] {
+    expect not (tab.stored(:session, key) else "").contains("Okafor")
+  }
 }
 
 test "a typed name can still be erased once the rest was cleared by hand" {

@@ -110,7 +110,7 @@ out a crash. [promises.stet](site/src/rules/promises.stet) is the place to start
 - All that the page draws, including the draft mark on a request that isn't ready.
 
 A saved form is checked as it's read, and isn't used if its moves overlap, or if two people share an
-id or a full name.
+id or a full name. **Start over** still erases it.
 
 ## How it behaves
 

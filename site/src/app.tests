@@ -62,6 +62,8 @@ test "a saved form that's refused isn't used, and starting over erases it too" {
   for key in ["request", "request.unread"] {
     expect not (tab.stored(:session, key) else "").contains("Okafor")
   }
+
+  expect not tab.is_visible("Start over")
 }
 
 test "a typed name can still be erased once the rest was cleared by hand" {

@@ -20,7 +20,7 @@ const color_count = 6
 live saved = storage.slot("request", Household(), area: :session)
 
 pub live family = @saved.value
-pub live is_blank = @family.is_blank()
+pub live is_blank = @family.is_blank() and not @saved.is_unreadable
 pub live letters = @family.envelopes()
 pub live unsettled = @letters.filter(letter => schedule.needs_answer(letter))
 pub live destinations = pigeonholes.destinations(@family.people)
@@ -52,7 +52,12 @@ pub fn add_line(line: Str) { @saved.change(it => it.add_line(line)) }
 pub fn remove_line(line: Str) { @saved.change(it => it.remove_line(line)) }
 
 pub fn load_example() { @saved.set(example.okafors(@today)) }
-pub fn erase() { @saved.set(Household()) }
+
+pub fn erase() {
+  // The slot keeps a form that it couldn't read, and moves it to the second key at the next save.
+  for key in ["request", "request.unread"] { _ = Storage.set(:session, key, none) }
+  @saved.set(Household())
+}
 
 pub fn choose(letter: Envelope, answer: Answer?) {
   @saved.change(it => it.choose(household.question_about(letter), answer))

@@ -127,6 +127,39 @@ test "a son with a suffix is another person, and the name that they share waits"
     == ["It could be for James Okafor (staying) or James Okafor Jr. (leaving).", waits]
 }
 
+test "a stayer whose middle name is n/a has none, so a line with any middle initial waits" {
+  set_time_limit(120s)
+  tab = open_with([Person { ..julia, names: Names { ..julia.names, middle: "Beth" } }])
+  tab.click("Add someone staying")
+  type_name(tab, "James", "Okafor")
+  tab.type("Middle name", "n/a")
+  tab.click("Save")
+  expect tab.texts(css(".staying h3")) == ["James Okafor"]
+  expect verdict_in_may(tab, "J. B. Okafor")
+    == ["It could be for Julia Beth Okafor (leaving) or James Okafor (staying).", waits]
+
+  tab.click("Household")
+  tab.click("Add someone staying")
+  type_name(tab, "James", "Okafor")
+  tab.type("Middle name", "None")
+  tab.click("Save")
+  expect tab.texts(css("form .alert"))
+    == ["James Okafor is already on the form. {same_name_advice}"]
+}
+
+test "a title in front of a first name is refused, but a name that's like a title isn't" {
+  (refused, accepted) = each(("Dr. James", "Rev"), ("mr james", "Missy Ann"))
+  tab = open_tab("/")
+  tab.click("Add someone staying")
+  type_name(tab, refused, "Okafor")
+  tab.click("Save")
+  expect tab.texts(css("form .alert"))
+    == ["The first name begins with a title. Take it out, and tick the title instead."]
+  tab.type("First name", accepted)
+  tab.click("Save")
+  expect tab.texts(css(".staying h3")) == ["{accepted} Okafor"]
+}
+
 test "removing the first address leaves the second" {
   tab = open_with([maya])
   tab.click("Edit Maya Okafor")

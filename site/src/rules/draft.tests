@@ -1,4 +1,6 @@
 import ./fixtures { college, day, harbor, household_of, james, julia, maya }
+import ./person { Title }
+import ./samples { Sample }
 
 const nobody = household_of([])
 
@@ -85,5 +87,39 @@ test "a name is taken if it reads the same, whichever fields its words are in" {
     expect Draft { names, is_leaving: false }.mistake(family) == refusal
     expect Draft { id: james.id, names, is_leaving: false }.mistake(family) == refusal
     expect Draft { id: julia.id, names, is_leaving: false }.mistake(family) is none
+  }
+}
+
+// Says whether a line could mean a stayer who filled in the form with these names.
+fn could_mean(line: Str, names: Names) -> Bool {
+  family = household_of([Draft { names, is_leaving: false }.to_person(nobody)])
+  not family.envelope_for(Sample { line, kind: :own }).people.is_empty()
+}
+
+test "no way of saying that there's no middle name rules out a middle initial" {
+  filler = each("", "-", "N/A", "N / A", "None", "NMN")
+  for written in [filler, filler.lower_ascii(), filler.upper_ascii()] {
+    for middle in [written, " {written}. ", "({written})"] {
+      for letter in "ABCDEFGHIJKLMNOPQRSTUVWXYZ".chars {
+        expect could_mean("J. {letter}. Okafor", Names { ..james.names, middle })
+      }
+    }
+  }
+}
+
+test "a real middle name is kept, however like those it looks" {
+  names = Names { ..james.names, middle: each("Na", "N. A.", "N", "Nona", "None Such", "N. M. N.") }
+  expect Draft { names, is_leaving: false }.to_person(nobody).names == names
+}
+
+test "no title that's typed into a first name hides its initial" (title: Title) {
+  for written in ["{title.label} ", "{title.name} ", " {title.name.upper_ascii()}."] {
+    names = Names { ..james.names, first: "{written}James" }
+    expect mistake_in([], names: names) is not none or could_mean("J. Okafor", names)
+
+    // Someone may be called Rev, or have a name that only starts like a title.
+    for first in [written, "{title.name}y Ann", "Ann {written}"] {
+      expect mistake_in([], names: Names { ..names, first }) is none
+    }
   }
 }

@@ -43,9 +43,7 @@ The brief leaves these open. This is what the page does today.
 - **Is "Julia Tom Okafor" two people?** If Julia listed no middle name, Tom is taken for it.
 - **Should "Parents of Maya Okafor" name her parents?** It waits, as Maya's or a stranger's, so they
   don't sign if it's then forwarded with her.
-- **Should the name fields be checked more?** They're taken as typed. A stayer with the first name
-  "Dr. James" isn't meant by "J. Okafor", and the middle name "N/A" rules out "J. B. Okafor". A
-  comma splits a business's name in two, as the hint under it warns.
+- **Should a comma split a business's name in two?** It does, as the hint under it warns.
 - **How long may forwarding last?** There's no limit, and it may start in the past.
 
 ## The rules that it keeps
@@ -120,6 +118,8 @@ id or a full name. **Start over** still erases it.
   envelopes if they could mean different people. Each then has its own choice, even if they later
   come to mean the same people.
 - "James Okafor, Jr." is one name. "James Okafor Sr. & Jr." and "James Okafor & Jr." are two.
+- A middle name that's just "N/A", "None" or "NMN" is saved as none, but "Na" and "N. A." are kept.
+  A first name is refused if it begins with a title and has more words, as "Dr. James" does.
 - Two people have the same full name if it has the same words, whichever fields they were typed in.
   Any other names are two people, even "Julia Okafor" and "Julia A. Okafor".
 - Titles and joining words are read in English. Everyone needs a first name and a last name.

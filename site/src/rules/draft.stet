@@ -5,7 +5,7 @@ import ./addressee
 import ./days { Day, Period }
 import ./household { Household }
 import ./itinerary { Itinerary, Move }
-import ./person { Names, Person, PersonId }
+import ./person { Names, Person, PersonId, Title }
 import ./spelling
 
 pub data MoveDraft { address: Address = Address {}, first: Date? = none, last: Date? = none }
@@ -22,6 +22,7 @@ pub data Draft {
 // Moves are named by their positions in the draft.
 pub type Mistake =
   | no_name
+  | title_in_first_name
   | not_a_name(Text)
   | already_listed(Text)
   | no_address(Int)
@@ -93,6 +94,11 @@ fn checked_names(typed: Names) -> Names {
     fail Mistake.no_name
   }
 
+  // A title by itself may be someone's name, as Rev is.
+  if spelling.words(typed.first) is [start, _, ..] and Title.from_name(start) is not none {
+    fail Mistake.title_in_first_name
+  }
+
   for name in typed.other_firsts + typed.former_lasts {
     if not spelling.has_words(name) { fail Mistake.not_a_name(name) }
   }
@@ -104,12 +110,18 @@ fn checked_names(typed: Names) -> Names {
   Names {
     ..typed,
     first: spelling.tidy(typed.first),
-    middle: spelling.tidy(typed.middle),
+    middle: if means_no_name(typed.middle) { "" } else { spelling.tidy(typed.middle) },
     last: spelling.tidy(typed.last),
     other_firsts: Set.of(typed.other_firsts.map(name => without_last(name, typed.last))).keys(),
     former_lasts: Set.of(typed.former_lasts.map(name => without_first(name, typed.first))).keys(),
     businesses: Set.of(typed.businesses.map(name => spelling.tidy(name))).keys(),
   }
+}
+
+// Without its slash, "N/A" may be someone's initials.
+fn means_no_name(middle: Str) -> Bool {
+  key = spelling.key(middle)
+  key is "none" | "nmn" or (key == "n a" and middle.contains("/"))
 }
 
 // People often give a whole name where only one half of it is asked for.

@@ -1,5 +1,4 @@
 import ./fixtures { college, day, harbor, household_of, james, julia, maya }
-import ./person { Title }
 import ./samples { Sample }
 
 const nobody = household_of([])

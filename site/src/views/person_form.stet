@@ -136,6 +136,8 @@ view NameList(id: HtmlName, label: Str, edit values: List<Text>) {
 fn explain(mistake: Mistake) -> Text {
   match mistake {
     :no_name => "Give a first name and a last name."
+    :title_in_first_name =>
+      "The first name begins with a title. Take it out, and tick the title instead."
     :not_a_name(text) => "“{text}” isn't a name by itself. Remove it, or write the name in full."
     :already_listed(name) => {
       advice =

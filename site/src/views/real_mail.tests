@@ -11,8 +11,11 @@ const only_julia = "It fits only Julia Anne Okafor (leaving)."
 const james_or_julia = "It could be for James Okafor (staying) or Julia Anne Okafor (leaving)."
 const james_or_ruth = "It could be for James Okafor (leaving) or Ruth Okafor (staying)."
 
+const james_julia_or_stranger = "It could be for James Okafor (staying), Julia Anne Okafor (leaving), or someone who isn't listed."
+
 const ruth = Person { ..james, names: Names { first: "Ruth", last: "Okafor", titles: [:mrs] } }
 const julia = leaving(Names { first: "Julia", middle: "Anne", last: "Okafor", titles: [:mrs] })
+const maya = Person { ..leaving(Names { first: "Maya", last: "Okafor" }), is_child: true }
 
 fn leaving(names: Names) -> Person {
   Person { ..james, names, itinerary: plans([move(harbor, "2027-04-01")]) }
@@ -27,6 +30,19 @@ fn open_in_may(people: [Person]) -> BrowserTab {
   tab.click("Envelopes")
   tab.type("Day to test", "2027-05-01")
   tab
+}
+
+// Forwards the line with Julia, leaves the rest, and reads James's entry on the application.
+fn expect_james_to_sign(tab: BrowserTab, line: Str) {
+  test_line(tab, line)
+  choose(tab, line, "Forward with Julia Anne Okafor")
+  tab.click("Done")
+  tab.click("Choices")
+  tab.click("Leave the rest at the old address")
+  tab.click("Get the application")
+  expect tab.texts(css(".stayers strong, .stayers .consent .typed, .stayers .signature > *"))
+    == ["James Okafor", line, "Signature", "Date"]
+  expect tab.count(css(".draft")) == 0
 }
 
 test "Mr. beside Mrs. is a couple" {
@@ -114,8 +130,29 @@ test "two people's initials aren't taken for a line with one person's" {
 
 test "a letter to a student's parents doesn't follow her to college" {
   tab = open_in_may([james, julia])
-  meaning = "It could be for Julia Anne Okafor (leaving) or someone who isn't listed."
-  expect verdict(tab, "To the Parents of Julia Okafor") == [meaning, waits]
+  expect verdict(tab, "To the Parents of Julia Okafor") == [james_julia_or_stranger, waits]
+}
+
+test "a letter to a child's parents could be for either of them" {
+  line = each(
+    "Parents of Maya Okafor",
+    "To the Parents of Maya Okafor",
+    "Parent/Guardian of Maya Okafor",
+  )
+
+  listed = "James Okafor (staying), Julia Anne Okafor (leaving), Maya Okafor (leaving)"
+  expect verdict(open_in_may([james, julia, maya]), line)
+    == ["It could be for {listed}, or someone who isn't listed.", waits]
+}
+
+test "the parent who stays signs if it's forwarded with the other" {
+  expect_james_to_sign(open_in_may([james, julia, maya]), "Parents of Maya Okafor")
+}
+
+test "a letter to someone called Parent is hers alone" {
+  tom = Person { ..james, names: Names { first: "Tom", last: "Parent" } }
+  tab = open_in_may([tom, leaving(Names { first: "Julia", last: "Parent" })])
+  expect verdict(tab, "Julia Parent") == ["It fits only Julia Parent (leaving).", forwarded]
 }
 
 test "a stayer signs for a line that has his business, or his name with letters after it" {

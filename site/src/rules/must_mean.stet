@@ -149,3 +149,7 @@ pub spec fn names_their_business(line: Str, person: Names) -> Bool {
     }
   }
 }
+
+pub spec fn mention_parents(words: [Text]) -> Bool {
+  any word in words { word is "parent" | "parents" | "guardian" | "guardians" }
+}

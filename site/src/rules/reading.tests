@@ -228,3 +228,55 @@ test "an awkward name means its owner, however it's printed" {
     }
   }
 }
+
+test "a line to someone's parents means every adult too" (a: Member, b: Member, c: Member) {
+  family = listing([a, b, c])
+  adults = family.people.filter(it => not it.is_child).map(it => Int(it.id))
+  name = "{a.first.name} {(a.former else a.last).name}"
+  expected = Meaning { ids: in_any([meaning(family, name).ids, adults]), has_stranger: true }
+  for word in ["Parent", "PARENTS", "guardian", "Guardians", "Parent(s)/Guardian(s)"] {
+    for line in ["To the {word} of {name}", "{name} c/o {word}", "{name} ({word})"] {
+      expect meaning(family, line) == expected
+    }
+
+    expect meaning(family, "{word} of Tom Smith").ids.is_empty()
+  }
+}
+
+test "a name or a business with such a word in it reads like any other" (a: Member, b: Member) {
+  forms = ["Jo #", "J. #", "#", "Mrs. #", "#, Jo", "Jo & Al #", "The # Family", "# Press Inc."]
+  for word in ["Parent", "Guardians"] {
+    (with_word, plain) = (named_for(word, a, b), named_for("Reis", a, b))
+    for form in forms {
+      expect meaning(with_word, form.replace("#", word))
+        == meaning(plain, form.replace("#", "Reis"))
+    }
+
+    expect with_word.envelopes().map(it => it.people.size)
+      == plain.envelopes().map(it => it.people.size)
+  }
+}
+
+// Rev's own samples look like a stranger's to the reader.
+fn named_for(last: Str, a: Member, b: Member) -> Household {
+  var family = listing([a])
+  for names in [
+    Names { ..b.names(), first: "Jo", last, businesses: ["{last} Press"] },
+    Names { first: "Al", last, titles: [:mr] },
+    Names { first: "Rev", middle: "Roy", last, titles: [:mr] },
+  ] {
+    family.add_person(Person { id: PersonId(0), names })
+  }
+
+  family
+}
+
+test "a line to a child or a parent names the adults, even if one of them is called Parent" {
+  family = household_of([
+    Person { id: PersonId(0), names: Names { first: "Al", last: "Ng" } },
+    Person { id: PersonId(0), names: Names { first: "Bo", last: "Ng" }, is_child: true },
+    Person { id: PersonId(0), names: Names { first: "Jo", last: "Parent" } },
+  ])
+  expect meaning(family, each("Bo Ng or Parent", "Parent of Bo Ng"))
+    == Meaning { ids: [0, 1, 2], has_stranger: true }
+}

@@ -41,8 +41,6 @@ The brief leaves these open. This is what the page does today.
 - **Could someone go by their middle name?** Only if it's listed as a nickname too. So "Tobias
   Okafor" goes unasked with a leaver of that name, even if James Tobias Okafor stays.
 - **Is "Julia Tom Okafor" two people?** If Julia listed no middle name, Tom is taken for it.
-- **Should "Parents of Maya Okafor" name her parents?** It waits, as Maya's or a stranger's, so they
-  don't sign if it's then forwarded with her.
 - **Should a comma split a business's name in two?** It does, as the hint under it warns.
 - **How long may forwarding last?** There's no limit, and it may start in the past.
 
@@ -65,6 +63,9 @@ out a crash. [promises.stet](site/src/rules/promises.stet) is the place to start
   the line isn't forwarded without a choice. That's a name that doesn't start with anyone's first
   name, nickname or initials, and isn't just a listed last name or part of one. It leaves out a name
   such as "T. Julia Okafor", and a line that reads as a listed business or a made-up sample.
+- **A line to parents could mean every adult,** if it could mean anyone listed. That's a line of
+  the kind above that has the word parent, parents, guardian or guardians, such as "Parents of Maya
+  Okafor". Finding Maya in it is only tested, and so is "Maya Okafor (Parents)".
 - **No envelope is left out.** There's one for each typed line, each pair of adults and, with two
   people or more, each "The Okafor Family". Each person has one for each business, and for each
   present or former last name after their first name, a nickname, the initial of either, or a title
@@ -142,6 +143,9 @@ id or a full name. **Start over** still erases it.
 - A name may also be a stranger's if more than an initial comes before the first name, or if it has
   two given names that its owner didn't list. So "Attn Julia Okafor" and "Julia Mary Anne Okafor"
   wait, as "Tom Smith Julia Okafor" does.
+- "Parents of Maya Okafor" could mean Maya, any adult or someone who isn't listed. So could any typed
+  line with a listed name and the word parent, parents, guardian or guardians, unless it's just
+  listed names or a listed business, as "Julia Parent" may be.
 - Two listed people's names with nothing between them mean both, and may mean a stranger too.
 - A listed name or business still counts among other words, as in "Ruth Okafor MD" or "Julia Okafor
   c/o Alder Bakery", in a line of up to 20 words. Such a line may also be a stranger's.

@@ -14,14 +14,17 @@ const company_words: List<Text> = [
 ]
 
 const resident_words: List<Text> = ["resident", "residents", "occupant", "occupants", "occupier"]
+const parent_words: List<Text> = ["parent", "parents", "guardian", "guardians"]
 
 // Two names have no more words than this, and trying each part of a longer line would be slow.
 const longest_pair = 20
 
 // `has_stranger` says that one of its names may be that of someone who isn't listed.
+// `is_to_parents` says that it may be to the parents or guardians of someone whom it names.
 pub type Addressee {
   named: List<PersonId> = [],
   pub readonly has_stranger: Bool = false,
+  pub readonly is_to_parents: Bool = false,
   business: Text = "",
 }
 
@@ -39,6 +42,9 @@ pub fn Addressee.new(line: Str, people: [Person]) -> Addressee {
   }
 
   claim if name_someone_unlisted(line_words(line), people) { result.has_stranger }
+  claim if name_someone_unlisted(line_words(line), people) and mention_parents(line_words(line)) {
+    result.is_to_parents or every person in people { not result.has_name_of(person) }
+  }
 
   words = line_words(line)
   var reading = Addressee { ..read_line(words, Grammar {}, people), business: business_key(line) }
@@ -60,7 +66,23 @@ pub fn Addressee.new(line: Str, people: [Person]) -> Addressee {
     reading.named += owners_within(line, people)
   }
 
+  if not reading.named.is_empty() and speaks_of_parents(words, people) {
+    reading.is_to_parents = true
+    reading.has_stranger = true
+  }
+
   reading
+}
+
+// A line that's just listed names doesn't, since someone may be called Parent. Even so, the one in
+// "Al Ng or Parent" may be Al's.
+fn speaks_of_parents(words: [Text], people: [Person]) -> Bool {
+  claim if mention_parents(words) and name_someone_unlisted(words, people) { result }
+
+  words.any(word => parent_words.has(word)) and any at, name in Grammar {}.names(words) {
+    is_bare = name.titles.is_empty() and name.words is [only] and parent_words.has(only)
+    (at > 0 and is_bare) or not name.is_known(people)
+  }
 }
 
 // Returns those whose business is part of the line, as in "Al Ng c/o Acme".

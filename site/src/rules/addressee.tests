@@ -309,4 +309,6 @@ test "the claim about strangers covers the usual ways to name one" {
     claim is_written_in(name, line_words(line)) and is_unlisted(name.words, people)
     claim not names_their_business(line, julia)
   }
+
+  claim mention_parents(line_words("Parents of Maya Okafor"))
 }

@@ -210,7 +210,7 @@ pub fn Household.envelopes(self) -> List<Envelope> {
 }
 
 pub spec fn Household.could_mean(self, sample: Sample, person: Person) -> Bool {
-  is_meant(person, sample, Addressee(sample.line, @people))
+  @is_meant(person, sample, Addressee(sample.line, @people))
 }
 
 pub spec fn Household.names_someone_unlisted(self, line: Str) -> Bool {
@@ -220,10 +220,12 @@ pub spec fn Household.names_someone_unlisted(self, line: Str) -> Bool {
 }
 
 // `made_for` covers someone whose name would be misread, such as one with a comma in it.
-fn is_meant(person: Person, sample: Sample, reading: Addressee) -> Bool {
+// Any adult may be a parent, but a made-up line or a listed business is only a name.
+fn Household.is_meant(self, person: Person, sample: Sample, reading: Addressee) -> Bool {
   sample.made_for.has(person.id)
     or reading.is_business_of(person.names)
     or reading.has_name_of(person)
+    or (reading.is_to_parents and not person.is_child and @names_a_stranger(sample, reading))
 }
 
 pub fn Household.envelope_for(self, sample: Sample) -> Envelope {
@@ -244,6 +246,14 @@ pub fn Household.envelope_for(self, sample: Sample) -> Envelope {
     result.has_stranger
   }
 
+  claim every person in @people {
+    if sample.made_for.is_empty()
+        and @names_someone_unlisted(sample.line)
+        and addressee.mention_parents(addressee.line_words(sample.line)) {
+      person.is_child or result.people.is_empty() or result.people.has(person)
+    }
+  }
+
   claim result.answer == @answer_to(question_about(result))
   claim if result.answer is some(given) {
     any choice in @choices {
@@ -255,13 +265,15 @@ pub fn Household.envelope_for(self, sample: Sample) -> Envelope {
   letter = Envelope {
     line: sample.line,
     kind: sample.kind,
-    people: @people.filter(person => is_meant(person, sample, reading)),
-    has_stranger: sample.made_for.is_empty() and @names_a_stranger(reading),
+    people: @people.filter(person => @is_meant(person, sample, reading)),
+    has_stranger: @names_a_stranger(sample, reading),
   }
 
   Envelope { ..letter, answer: @answer_to(question_about(letter)) }
 }
 
-fn Household.names_a_stranger(self, reading: Addressee) -> Bool {
-  reading.has_stranger and not @people.any(person => reading.is_business_of(person.names))
+fn Household.names_a_stranger(self, sample: Sample, reading: Addressee) -> Bool {
+  sample.made_for.is_empty()
+    and reading.has_stranger
+    and not @people.any(person => reading.is_business_of(person.names))
 }

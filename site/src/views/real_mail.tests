@@ -165,3 +165,17 @@ test "a stayer signs for a line that has his business, or his name with letters 
   tab.click("Application")
   expect tab.texts(css(".stayers .consent .typed")) == [line]
 }
+
+test "a word in front of a couple's name doesn't hide the husband" {
+  line = each("To Mr. and Mrs. Okafor", "Attn Mr & Mrs Okafor")
+  expect verdict(open_in_may([james, julia]), line) == [james_julia_or_stranger, waits]
+}
+
+test "he signs if such a line is forwarded with his wife" {
+  expect_james_to_sign(open_in_may([james, julia]), "To Mr. and Mrs. Okafor")
+}
+
+test "a word in front of her own name doesn't make it his" {
+  meaning = "It could be for Julia Anne Okafor (leaving) or someone who isn't listed."
+  expect verdict(open_in_may([james, julia]), "Attn Julia Okafor") == [meaning, waits]
+}

@@ -225,6 +225,25 @@ test "a name among other words means nobody whom it wouldn't by itself" {
   expect who("Attn Dr. Okafor") == "Julia" and who("Tom Okafor MD") == ""
 }
 
+test "a couple is found behind any number of words, and whatever they're called" {
+  expect who("{"word ".repeat(100)} Mr. & Dr. Okafor") == "James Julia"
+  expect who("To Mr. & Dr. Or", [Names { ..james, last: "Or" }, Names { ..julia, last: "Or" }])
+    == "James Julia"
+}
+
+test "no listed name is cut short to find a couple, and no stranger's is cut to a last name" {
+  anne = Names { first: "Anne", middle: "Beth", last: "Okafor" }
+  line = each(
+    "Mrs. J. Okafor & Tom Smith",
+    "Julia A. Okafor & Tom Smith",
+    "Tom Okafor & Julia Okafor",
+    "Julia Okafor c/o Okafor Plumbing",
+    "Julia Okafor & Anne Smith",
+    "To Mrs. J. & Tom Okafor",
+  )
+  expect who(line, [james, julia, anne]) == "Julia"
+}
+
 test "a listed business doesn't mean those whom its name mentions" {
   plumber = Names { ..julia, businesses: ["J. Okafor Plumbing"] }
   expect who("J. Okafor Plumbing Inc.", [james, plumber]) == ""

@@ -183,6 +183,30 @@ test "a name still means its people among other words" (a: Member, b: Member, ti
   }
 }
 
+test "so does a couple's name" (a: Member, b: Member, c: Member, title: Title) {
+  set_time_limit(120s)
+  family = listing([a, b, c])
+  (one, other, last) = (a.first.name, b.first.name, (a.former else a.last).name)
+  for start in [
+    "Mr. and Mrs.",
+    "MRS MR",
+    "{title.label} & Mrs.",
+    "Mrs. & Mr. {one[..1]}.",
+    "Mr/Mrs {one}",
+    "Mrs. {one}",
+    "{one} & {other}",
+    "{one[..1]}. & {other[..1]}.",
+    "{title.label} {one} or Ms. {other}",
+  ] {
+    name = "{start} {last}"
+    alone = meaning(family, name).ids
+    for form in ["To #", "For and on behalf of #", "Tom Smith c/o The #", "# Esq", "Re # et al"] {
+      line = meaning(family, form.replace("#", name))
+      expect line.has_stranger and alone.all(id => line.ids.has(id))
+    }
+  }
+}
+
 test "a business still means its owner beside another name" (a: Member, b: Member) {
   for business in ["Acme", "Salt & Rye", "The {a.last.name} Bakery, Inc."] {
     var family = listing([a, b])

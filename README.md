@@ -94,7 +94,7 @@ out a crash. [promises.stet](site/src/rules/promises.stet) is the place to start
 - **The rest of reading a line,** on examples and on generated households with clashing names:
   - a first name that borrows its last name, as James does in a typed "James & Julia Okafor";
   - that each joined name has a person of its own;
-  - a name or a business that stands among other words;
+  - a name, a couple or a business that stands among other words;
   - a wife named by her husband's name, a run of titles, and Ms. for Mrs.;
   - a suffix that stands for a whole name, as in "James Okafor Sr. & Jr.";
   - run-together initials, half of a last name, and a second name with nothing before it;
@@ -147,8 +147,9 @@ id or a full name. **Start over** still erases it.
   line with a listed name and the word parent, parents, guardian or guardians, unless it's just
   listed names or a listed business, as "Julia Parent" may be.
 - Two listed people's names with nothing between them mean both, and may mean a stranger too.
-- A listed name or business still counts among other words, as in "Ruth Okafor MD" or "Julia Okafor
-  c/o Alder Bakery", in a line of up to 20 words. Such a line may also be a stranger's.
+- A listed name, couple or business still counts among other words, as in "Ruth Okafor MD", "To Mr.
+  and Mrs. Okafor" or "Julia Okafor c/o Alder Bakery", in a line of up to 20 words. A couple also
+  counts in the last 20 words of a longer one. Such a line may also be a stranger's.
 - Someone may be called Or, Ii or Rev. A typed line for them may also be taken for a stranger's.
 - A choice applies on all dates, and outlasts edits to dates and addresses. It's asked again if the
   name comes to fit different people, or if one of them changes between leaving and staying.

@@ -64,6 +64,10 @@ pub fn Addressee.new(line: Str, people: [Person]) -> Addressee {
     unknown = Grammar {}.names(words).filter(name => not name.is_known(people))
     reading.named += unknown.flat_map(name => name.bearers_within(people))
     reading.named += owners_within(line, people)
+    reading.named += couples_within(words, Grammar {}, people)
+    if not name_words.is_empty() {
+      reading.named += couples_within(words, Grammar { name_words }, people)
+    }
   }
 
   if not reading.named.is_empty() and speaks_of_parents(words, people) {
@@ -80,8 +84,8 @@ fn speaks_of_parents(words: [Text], people: [Person]) -> Bool {
   claim if mention_parents(words) and name_someone_unlisted(words, people) { result }
 
   words.any(word => parent_words.has(word)) and any at, name in Grammar {}.names(words) {
-    is_bare = name.titles.is_empty() and name.words is [only] and parent_words.has(only)
-    (at > 0 and is_bare) or not name.is_known(people)
+    stands_alone = name.titles.is_empty() and name.words is [only] and parent_words.has(only)
+    (at > 0 and stands_alone) or not name.is_known(people)
   }
 }
 
@@ -102,6 +106,31 @@ fn Written.bearers_within(self, people: [Person]) -> List<PersonId> {
     is_last_name = people.any(person => last_name_fits(part.words, person.names))
     if is_last_name and part.titles.is_empty() { [] } else { part.bearers([], people) }
   })
+}
+
+// A couple share their words, so "To Mr. & Mrs. Ng MD" is read again without those at its ends.
+// Only a name that isn't known is cut, and never from its title or down to a bare last name.
+fn couples_within(words: [Text], grammar: Grammar, people: [Person]) -> List<PersonId> {
+  names = grammar.names(words)
+  var starts: List<Int> = [0], ends: List<Int> = [words.size]
+  for cut in max(1, words.size - longest_pair)..words.size {
+    if grammar.joins(words[cut - 1]) or grammar.joins(words[cut]) { continue }
+    if names[grammar.names(words[..cut]).size - 1].is_known(people) { continue }
+    if grammar.title(words[cut - 1]) is none { starts.push(cut) }
+    if has_no_given_name(words[cut - 1..cut], people) { ends.push(cut) }
+  }
+
+  var found = List<PersonId>()
+  for start in starts {
+    for end in ends.filter(end => start < end <= start + longest_pair) {
+      kept = grammar.names(words[start..end])
+      if start > 0 and kept[0].is_bare(people) { continue }
+      if end < words.size and kept[kept.size - 1].is_bare(people) { continue }
+      found += read_line(words[start..end], grammar, people).named
+    }
+  }
+
+  found
 }
 
 fn runs_of(words: [Text]) -> List<List<Text>> {
@@ -145,8 +174,7 @@ fn read_line(words: [Text], grammar: Grammar, people: [Person]) -> Addressee {
     if one.has_stranger { reading.has_stranger = true }
 
     // A bare last name may be the same person's, as in "Al Li/Ng".
-    is_bare = names[at].titles.is_empty() and has_no_given_name(names[at].words, people)
-    if not is_bare { candidates.push(Set.of(one.named)) }
+    if not names[at].is_bare(people) { candidates.push(Set.of(one.named)) }
   }
 
   if are_too_few(candidates) { reading.has_stranger = true }
@@ -232,6 +260,10 @@ fn Written.endings(self) -> List<List<Text>> { List.filled_by(@words.size, at =>
 
 fn has_no_given_name(words: [Text], people: [Person]) -> Bool {
   people.any(person => last_name_fits(words, person.names) or group_includes(words, person.names))
+}
+
+fn Written.is_bare(self, people: [Person]) -> Bool {
+  @titles.is_empty() and has_no_given_name(@words, people)
 }
 
 // "Parents of Al Ng" could be Al's, and so could "A. Li" in "A. Li & Al Ng", but that doesn't show

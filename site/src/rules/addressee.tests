@@ -141,7 +141,8 @@ test "a last name also counts for a name that comes after it" {
 }
 
 test "a first name still counts after a couple's titles in mid-line" {
-  expect who("Attn Mrs Mr Julia & James Okafor") == "James Julia"
+  expect who("Attn Mrs Mr Julia & James Okafor", [james, julia]) == "James Julia"
+  expect who(each("Attn ", "") + "Mrs Mr Julia & James Okafor") == "James Julia Maya"
 }
 
 test "a wife may be written to by any form of her husband's name" {

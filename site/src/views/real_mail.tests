@@ -179,3 +179,12 @@ test "a word in front of her own name doesn't make it his" {
   meaning = "It could be for Julia Anne Okafor (leaving) or someone who isn't listed."
   expect verdict(open_in_may([james, julia]), "Attn Julia Okafor") == [meaning, waits]
 }
+
+test "a stayer's two last names could be hers with the former one last" {
+  set_time_limit(120s)
+  stayer = Person { ..james, names: Names { ..julia.names, former_lasts: ["Brandt"] } }
+  tab = open_in_may([stayer, leaving(Names { first: "Jane", last: "Brandt" })])
+  expect verdict(tab, "J. Okafor-Brandt")
+    == ["It could be for Julia Anne Okafor (staying) or Jane Brandt (leaving).", waits]
+  expect verdict(tab, "Jane Brandt") == ["It fits only Jane Brandt (leaving).", forwarded]
+}

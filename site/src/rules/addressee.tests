@@ -59,6 +59,21 @@ test "a spare last name may stand in the middle" {
   expect who("E. G. Lopez", [Names { first: "Eva", middle: "Luz", last: "García López" }]) == "Eva"
 }
 
+test "half of each of two last names will do, in either order" {
+  people = [
+    Names { first: "Eva", middle: "Luz", last: "García López", former_lasts: ["de la Cruz"] },
+    Names { first: "Ed", last: "Cruz" },
+  ]
+  expect who(each("E. López-Cruz", "E. García López de la Cruz"), people) == "Eva Ed"
+  expect who("E. Cruz-López", people) == "Eva"
+}
+
+test "a line with her two last names still means whoever else it could" {
+  expect who("J. Okafor-Brandt") == "James Julia" and who("Mrs. Okafor-Brandt") == "Julia Maya"
+  expect who("Julia Okafor-Brandt") == "Julia" and who("Tom Okafor-Brandt") == ""
+  expect has_stranger(each("Okafor-Brandt", "Tom & Julia Okafor-Brandt"), [james, julia])
+}
+
 test "Ms., Mrs. and Miss don't tell people apart, but Mr. and Dr. do" {
   expect who("Mrs. Okafor") == "Julia Maya" and who("Ms Okafor") == "Julia Maya"
   expect who("Mr. J. Okafor") == "James"

@@ -222,6 +222,32 @@ test "a business still means its owner beside another name" (a: Member, b: Membe
   }
 }
 
+test "two last names could mean their owner in either order" (a: Member, b: Member, c: Member) {
+  set_time_limit(120s)
+  former = if a.last == :ng { Last.lee } else { Last.ng }
+  (first, title) = (a.first.name, a.titles.0?.label else "")
+  for (one, two) in [(a.last.name, former.name), (former.name, a.last.name)] {
+    // Someone else may have that very name, such as her child.
+    var family = listing([Member { ..a, former }, b, c])
+    if b.is_child {
+      family.add_person(Person {
+        id: PersonId(0),
+        names: Names { first, last: "{one}-{two}", suffix: :iv },
+      })
+    }
+
+    given = "{first[..1]}. {a.middle?.name else ""}"
+    for form in ["{first} #", "{given} #", "{title} #", "The # Family", "To {first} & Tom # Esq"] {
+      for joined in ["{one}-{two}", "{one}{two}"] {
+        expect meaning(family, form.replace("#", joined)).ids.has(0)
+      }
+    }
+
+    expect meaning(family, "{first} {one[..1]}. {two}").ids.has(0)
+    expect not meaning(family, "{first} {one}-{two}").has_stranger
+  }
+}
+
 test "a line keeps its meaning, whatever else was added" (a: Member, b: Member, backward: Bool) {
   (first, second) = (a.first.name, b.first.name)
   for (one, two) in [(first, second), (first[..1], second[..1]), ("Dr", "Mrs"), ("Mr", "Mrs")] {

@@ -98,6 +98,7 @@ out a crash. [promises.stet](site/src/rules/promises.stet) is the place to start
   - a wife named by her husband's name, a run of titles, and Ms. for Mrs.;
   - a suffix that stands for a whole name, as in "James Okafor Sr. & Jr.";
   - run-together initials, half of a last name, and a second name with nothing before it;
+  - a present and a former last name together;
   - typed lines to a family or a resident, and names that start with "The";
   - a name that's spelled like a title, a suffix or a joining word;
   - that a line means nobody more than it should.
@@ -134,8 +135,9 @@ id or a full name. **Start over** still erases it.
   isn't listed.
 - "JA Okafor" means everyone whom "J. A. Okafor" could, if those are a listed Okafor's initials.
   Other letters are read as a name, and ones that spell a title, such as "MR", as that title.
-- Half of a double last name could mean its owner. Nicknames count only if they're listed. A former
-  last name may stand before the present one. After it, as in "J. Okafor-Brandt", it may be missed.
+- Half of a double last name could mean its owner. Nicknames count only if they're listed.
+- A present and a former last name together could mean their owner in either order, as in "J.
+  Okafor-Brandt" or "Mrs. Brandt-Okafor". With no given name, the line may also be a stranger's.
 - Every pair of adults gets a joint envelope. An unlisted name in a joint line counts as staying.
   Each name but a bare last name needs its own person, so "J. & J. Okafor" waits if there's one J.
 - "Julia Okafor & Ruth" could mean Ruth Okafor, and "Julia Okafor & Family" any Okafor. Both may

@@ -46,6 +46,51 @@ pub fn Addressee.new(line: Str, people: [Person]) -> Addressee {
     result.is_to_parents or every person in people { not result.has_name_of(person) }
   }
 
+  var reading = read_as_listed(line, people)
+  closed_up = line_words(line).join("")
+  if people.all(person => double_names(person.names, closed_up).is_empty()) { return reading }
+
+  // "A. Ng-Li" is read again as if that were one more name of the Ng who was once Li. The first
+  // reading is kept, since it may find other people in a name that it doesn't know.
+  var doubled = people.map(person => person)
+  for edit person in doubled {
+    person.names.former_lasts += double_names(person.names, closed_up)
+  }
+
+  again = read_as_listed(line, doubled)
+  reading.named += again.named
+  if again.is_to_parents { reading.is_to_parents = true }
+
+  // With no given name, "Ng-Li" may still be someone else's.
+  if not again.has_stranger and names_in(line).all(it => it.is_known_or_has_first_name(people)) {
+    reading.has_stranger = false
+  }
+
+  reading
+}
+
+// Joins their present last name to each former one, both ways round, if the line has a word of each
+// side by side. The present one may be just an initial.
+fn double_names(person: Names, closed_up_line: Str) -> List<Text> {
+  written = person.former_lasts.filter(former => {
+    spelling.words(person.last).any(own => {
+      spelling.words(former).any(was => {
+        pairs = ["{own}{was}", "{was}{own}", "{spelling.initial(own)}{was}"]
+        pairs.any(pair => closed_up_line.contains(pair))
+      })
+    })
+  })
+
+  written.flat_map(former => ["{person.last} {former}", "{former} {person.last}"])
+}
+
+fn Written.is_known_or_has_first_name(self, people: [Person]) -> Bool {
+  claim if is_unlisted(@words, people) { not result }
+
+  @is_known(people) or people.any(person => are_only_given_names(@words[..1], person.names))
+}
+
+fn read_as_listed(line: Str, people: [Person]) -> Addressee {
   words = line_words(line)
   var reading = Addressee { ..read_line(words, Grammar {}, people), business: business_key(line) }
 

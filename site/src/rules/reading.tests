@@ -294,7 +294,10 @@ test "a line to someone's parents means every adult too" (a: Member, b: Member, 
 }
 
 test "a name or a business with such a word in it reads like any other" (a: Member, b: Member) {
-  forms = ["Jo #", "J. #", "#", "Mrs. #", "#, Jo", "Jo & Al #", "The # Family", "# Press Inc."]
+  var forms: List<Text> = [
+    "Jo #", "J. #", "#", "Mrs. #", "#, Jo", "Jo & Al #", "The # Family", "# Press Inc.",
+  ]
+  forms += ["Jo #-Li", "Jo Li-#"]
   for word in ["Parent", "Guardians"] {
     (with_word, plain) = (named_for(word, a, b), named_for("Reis", a, b))
     for form in forms {
@@ -311,7 +314,7 @@ test "a name or a business with such a word in it reads like any other" (a: Memb
 fn named_for(last: Str, a: Member, b: Member) -> Household {
   var family = listing([a])
   for names in [
-    Names { ..b.names(), first: "Jo", last, businesses: ["{last} Press"] },
+    Names { ..b.names(), first: "Jo", last, former_lasts: ["Li"], businesses: ["{last} Press"] },
     Names { first: "Al", last, titles: [:mr] },
     Names { first: "Rev", middle: "Roy", last, titles: [:mr] },
   ] {

@@ -269,3 +269,12 @@ test "nor is one in which two people have the same name" {
   expect json.try_decode<Household>(saved.replace("Maya", "Jamie")) is not none
   expect json.try_decode<Household>(saved.replace("Maya", "JAMES")) is none
 }
+
+test "nor is one with a name of over 100 characters" {
+  saved = json.encode(household_of([james, julia]))
+  name = each("Julia", "Anne", "Okafor", "Brandt", "Okafor & Sons")
+  for (size, is_read) in [(100, true), (101, false), (4000, false)] {
+    changed = saved.replace("\"{name}\"", "\"{"é".repeat(size)}\"")
+    expect (json.try_decode<Household>(changed) is not none) == is_read
+  }
+}

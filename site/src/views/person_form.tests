@@ -160,6 +160,25 @@ test "a title in front of a first name is refused, but a name that's like a titl
   expect tab.texts(css(".staying h3")) == ["{accepted} Okafor"]
 }
 
+test "a name of 101 letters is refused, and one of 100 is accepted" {
+  set_time_limit(120s)
+  refusal = "A name can have up to 100 characters. Shorten the one that begins “{"k".repeat(20)}”."
+  tab = open_tab("/")
+  tab.click("Add someone staying")
+  type_name(tab, "Al", "k".repeat(101))
+  tab.click("Save")
+  expect tab.texts(css("form .alert")) == [refusal]
+  tab.type("Last name", "k".repeat(100))
+  tab.click("Save")
+  expect tab.texts(css(".staying h3")) == ["Al {"k".repeat(100)}"]
+
+  tab.click("Add someone staying")
+  type_name(tab, "Bo", "Ng")
+  tab.type("Business names", "k".repeat(101))
+  tab.click("Save")
+  expect tab.texts(css("form .alert")) == [refusal]
+}
+
 test "removing the first address leaves the second" {
   tab = open_with([maya])
   tab.click("Edit Maya Okafor")

@@ -56,6 +56,8 @@ pub type Household {
   }
   // Nobody is listed twice, or they could be given two addresses on one date.
   claim have_different_names(@people)
+  // No name is long enough to stall the page.
+  claim every person in @people { person.names.too_long() is none }
 
 pub Household is Json
 

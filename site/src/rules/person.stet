@@ -28,6 +28,9 @@ pub table Suffix | label: Str {
   iv             | "IV"
 }
 
+// In characters. Reading a line takes far longer as a name grows.
+pub const longest_name = 100
+
 // Everything that a sender might call one person.
 pub data Names {
   first: Text,
@@ -42,6 +45,15 @@ pub data Names {
 
 pub fn Names.firsts(self) -> List<Text> { [@first] + @other_firsts }
 pub fn Names.lasts(self) -> List<Text> { [@last] + @former_lasts }
+
+// Returns a name of any kind that's over the limit.
+pub fn Names.too_long(self) -> Text? {
+  claim never panics
+  claim terminates
+
+  names = @firsts() + [@middle] + @lasts() + @businesses
+  names.first_where(name => name.char_count() > longest_name)
+}
 
 pub fn Names.full(self) -> Text {
   parts: List<Text> = [@first, @middle, @last, @suffix?.label else ""]

@@ -78,8 +78,8 @@ out a crash. [promises.stet](site/src/rules/promises.stet) is the place to start
   a line was chosen to go with someone else.
 - **One person can't have two forwarding addresses on one date.** A form that's accepted keeps just
   the dates and addresses that were typed, and saving or removing a person changes nobody else.
-- **No two people have the same full name.** The form refuses a name that's taken, and that's
-  checked again each time someone is saved.
+- **No two people have the same full name, and no name has over 100 characters.** The form refuses
+  either, and both are checked again each time someone is saved.
 - **A letter is only forwarded to that day's address of someone it could mean,** whatever was chosen.
 - **The card has each envelope exactly once,** under dates and addresses that match its outcome on
   every day.
@@ -109,8 +109,8 @@ out a crash. [promises.stet](site/src/rules/promises.stet) is the place to start
 - Which forms are refused, how their names are tidied, and saving.
 - All that the page draws, including the draft mark on a request that isn't ready.
 
-A saved form is checked as it's read, and isn't used if its moves overlap, or if two people share an
-id or a full name. **Start over** still erases it.
+A saved form is checked as it's read, and isn't used if its moves overlap, a name is too long, or two
+people share an id or a full name. **Start over** still erases it.
 
 ## How it behaves
 
@@ -122,6 +122,7 @@ id or a full name. **Start over** still erases it.
 - "James Okafor, Jr." is one name. "James Okafor Sr. & Jr." and "James Okafor & Jr." are two.
 - A middle name that's just "N/A", "None" or "NMN" is saved as none, but "Na" and "N. A." are kept.
   A first name is refused if it begins with a title and has more words, as "Dr. James" does.
+- Each name, nickname, former name and business name may have up to 100 characters, once it's tidied.
 - Two people have the same full name if it has the same words, whichever fields they were typed in.
   Any other names are two people, even "Julia Okafor" and "Julia A. Okafor".
 - Titles and joining words are read in English. Everyone needs a first name and a last name.

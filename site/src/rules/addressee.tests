@@ -304,6 +304,8 @@ test "a very long name is read in good time" {
 
 test "any line can be read" (line: Text, person: Names) {
   set_time_limit(120s)
+  if person.too_long() is not none { return }
+
   people = listed([person])
   reading = Addressee(line, people)
   if spelling.words(line).is_empty() { expect not reading.has_name_of(people[0]) }

@@ -24,6 +24,7 @@ pub type Mistake =
   | no_name
   | title_in_first_name
   | not_a_name(Text)
+  | too_long(Text)
   | already_listed(Text)
   | no_address(Int)
   | old_address(Int)
@@ -61,10 +62,12 @@ pub fn Draft.to_person(self, family: Household) -> Person {
   claim if succeeds and not @is_leaving { not result.is_leaving() }
   claim if succeeds and @is_leaving { are_as_typed(result.itinerary.moves, @moves) }
 
-  // It's refused if anyone else has its name.
+  // It's refused if a name is too long, or if anyone else has its full name.
+  claim if succeeds { result.names.too_long() is none }
   claim if succeeds { family.namesake(result.names, except: @id) is none }
 
   names = checked_names(@names)
+  if names.too_long() is some(name) { fail Mistake.too_long(name) }
   if family.namesake(names, except: @id) is some(listed) {
     fail Mistake.already_listed(listed.names.full())
   }

@@ -122,3 +122,35 @@ test "no title that's typed into a first name hides its initial" (title: Title) 
     }
   }
 }
+
+fn with_name_in_each_field(name: Str) -> List<Names> {
+  [
+    Names { ..james.names, first: name },
+    Names { ..james.names, middle: name },
+    Names { ..james.names, last: name },
+    Names { ..james.names, other_firsts: ["Jim", name] },
+    Names { ..james.names, former_lasts: ["Reis", name] },
+    Names { ..james.names, businesses: ["Acme", name] },
+  ]
+}
+
+test "each kind of name may have 100 characters, and no more" {
+  letter = each("k", "é", "李")
+  for names in with_name_in_each_field(letter.repeat(100)) {
+    expect mistake_in([], names: names) is none
+  }
+
+  for name in [letter.repeat(101), "{"{letter} Ng ".repeat(1000)}Li"] {
+    for names in with_name_in_each_field(name) {
+      expect mistake_in([], names: names) == :too_long(name)
+    }
+  }
+}
+
+test "a name is measured once it's tidied" {
+  spaced = "  {"k".repeat(50)}   {"k".repeat(49)} "
+  for names in with_name_in_each_field(spaced) { expect mistake_in([], names: names) is none }
+
+  last = "k".repeat(100)
+  expect mistake_in([], names: Names { first: "Al", last, other_firsts: ["Bert {last}"] }) is none
+}

@@ -89,7 +89,7 @@ pub fn Household.namesake(self, names: Names, except: PersonId? = none) -> Perso
 
 // The person is given a new id.
 pub fn Household.add_person(edit self, person: Person) {
-  require @namesake(person.names) is none
+  require @namesake(person.names) is none and person.names.too_long() is none
   claim @people == old @people + [Person { ..person, id: PersonId(old @next_id) }]
   claim @next_id > old @next_id
   claim identical(self, Household { ..old self, people: @people, next_id: @next_id })
@@ -99,7 +99,7 @@ pub fn Household.add_person(edit self, person: Person) {
 }
 
 pub fn Household.update_person(edit self, person: Person) {
-  require @namesake(person.names, except: person.id) is none
+  require @namesake(person.names, except: person.id) is none and person.names.too_long() is none
   claim @people.size == (old @people).size
   claim every i, was in old @people {
     @people[i] == if was.id == person.id { person } else { was }

@@ -233,20 +233,21 @@ test "however a stayer's name is written, it isn't forwarded" (stayer: Namesake,
   }
 }
 
-fn paragraph() -> Text { List.filled_by(150, at => "word{at}").join(" ") }
+// Two words that repeat are the slowest to read, and this has as many as the form allows.
+const longest = "{"x y ".repeat(24)}x yz"
 
-test "a paragraph that's pasted as a last name doesn't hang the form" {
-  pasted = Person { ..julia, names: Names { ..julia.names, last: paragraph() } }
-  expect in_july(household_of([james, pasted]), "Julia {paragraph()}") == :forwarded(harbor)
+test "the longest last name doesn't hang the form" {
+  pasted = Person { ..julia, names: Names { ..julia.names, last: longest } }
+  expect in_july(household_of([james, pasted]), "Julia {longest}") == :forwarded(harbor)
 }
 
 test "nor does one in any other name field" {
   names = each(
-    Names { ..julia.names, first: paragraph() },
-    Names { ..julia.names, middle: paragraph() },
-    Names { ..julia.names, other_firsts: [paragraph()] },
-    Names { ..julia.names, former_lasts: [paragraph()] },
-    Names { ..julia.names, businesses: [paragraph()] },
+    Names { ..julia.names, first: longest },
+    Names { ..julia.names, middle: longest },
+    Names { ..julia.names, other_firsts: [longest] },
+    Names { ..julia.names, former_lasts: [longest] },
+    Names { ..julia.names, businesses: [longest] },
   )
 
   expect in_july(household_of([james, Person { ..julia, names }]), names.full())

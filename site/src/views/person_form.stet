@@ -1,8 +1,9 @@
+import unicode
 import widgets/combobox
 import widgets/dialog
 import ../request
 import ../rules/draft { Draft, Mistake }
-import ../rules/person { Names, Suffix, Title }
+import ../rules/person { Names, Suffix, Title, longest_name }
 import ./move_fields { MoveList }
 import ./wording
 
@@ -139,6 +140,10 @@ fn explain(mistake: Mistake) -> Text {
     :title_in_first_name =>
       "The first name begins with a title. Take it out, and tick the title instead."
     :not_a_name(text) => "“{text}” isn't a name by itself. Remove it, or write the name in full."
+    :too_long(name) => {
+      start = unicode.first_graphemes(name, 20)
+      "A name can have up to {longest_name} characters. Shorten the one that begins “{start}”."
+    }
     :already_listed(name) => {
       advice =
         "Add the address to that person, or tell two people apart by a middle name or a suffix."

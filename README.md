@@ -19,30 +19,27 @@ commands need Node 22.15 or later, and the tests need Chromium too.
     stet prove          # proves the claims
     stet release        # writes the site to site/dist
 
-## Open questions
+## Limits
 
-The brief leaves these open. This is what the page does today.
-
-- **When could a name "equally" mean someone?** Whenever nothing on the envelope rules them out, so
-  the page errs toward asking. "J. A. Okafor" could mean a James Okafor who listed no middle name.
-- **Who counts as staying?** Anyone at the old address on that day, including a leaver who hasn't
-  gone yet or has come back. A name that fits leavers at two addresses needs a choice too.
-- **What about a spelling that no sample has?** The card says to deliver it as addressed. The
-  customer can add it as an envelope, and have it forwarded if it fits a leaver. A backward name
-  with no comma, as in "OKAFOR JULIA", fits nobody, so it can't be forwarded.
-- **Is "Ms. James Okafor" read like "Mrs. James Okafor"?** Yes, and so is Miss, since the three are
-  one title here.
-- **What if James has no title ticked, and no wife is listed?** "Mrs. Okafor" then fits James, so
-  "Mrs. James Okafor" fits only him, and goes where he does.
-- **Is "Mary Ann" in "Mary Ann & John Okafor" someone who isn't listed?** She may be, unless Mary
-  listed Ann or A. as her middle name, since Ann could be a last name. So the line waits.
-- **Could "Mrs. J. Okafor" be the wife of a J?** It's read as her own initial. So it goes unasked
-  with a daughter Jane, or with a James who has no title ticked, even if his wife Ruth stays.
-- **Could someone go by their middle name?** Only if it's listed as a nickname too. So "Tobias
-  Okafor" goes unasked with a leaver of that name, even if James Tobias Okafor stays.
-- **Is "Julia Tom Okafor" two people?** If Julia listed no middle name, Tom is taken for it.
-- **Should a comma split a business's name in two?** It does, as the hint under it warns.
-- **How long may forwarding last?** There's no limit, and it may start in the past.
+- **A name could "equally" mean someone whenever nothing on the envelope rules them out,** so the
+  page errs toward asking. "J. A. Okafor" could mean a James Okafor who listed no middle name.
+- **Anyone at the old address on that day counts as staying,** including a leaver who hasn't gone
+  yet or has come back. A name that fits leavers at two addresses needs a choice too.
+- **A spelling that no sample has is delivered as addressed,** as the card says. The customer can
+  add it as an envelope, and have it forwarded if it fits a leaver.
+- **A backward name with no comma fits nobody,** so "OKAFOR JULIA" can't be forwarded.
+- **A middle name counts by itself only if it's listed as a nickname,** as the form says beside that
+  field. Otherwise "Tobias Okafor" goes unasked with a leaver of that name, even if James Tobias
+  Okafor stays.
+- **"Mrs. J. Okafor" has her own initial.** So it goes unasked with a daughter Jane, or with a James
+  who has no title ticked, even if his wife Ruth stays.
+- **Ms. and Miss read like Mrs.,** even in "Ms. James Okafor".
+- **"Mrs. James Okafor" fits an untitled James alone if no wife is listed,** and goes where he does.
+- **"Julia Tom Okafor" has a middle name,** if Julia listed none, and isn't two people.
+- **"Mary Ann & John Okafor" waits,** since Ann could be a stranger's last name, unless Mary listed
+  Ann or A. as her middle name.
+- **A comma splits a business's name in two,** as the hint under it warns.
+- **Forwarding has no limit on its dates,** and may start in the past.
 
 ## The rules that it keeps
 

@@ -26,7 +26,7 @@ header {
   align-items: start;
 }
 
-.other-names small { grid-column: 1 / -1; }
+.other-names > small { grid-column: 1 / -1; }
 .name-list { display: grid; grid-template-columns: minmax(0, 1fr); gap: 0.4rem; }
 
 /* The buttons and any refusal stay in sight, however long the form is. */

@@ -111,6 +111,7 @@ view NameFields(edit names: Names) {
     <NameList
       id="other-firsts"
       label="Nicknames, former first names"
+      hint="List a middle name here too, if they go by it."
       values={edit @names.other_firsts}
     />
     <NameList id="businesses" label="Business names" values={edit @names.businesses}/>
@@ -120,17 +121,19 @@ view NameFields(edit names: Names) {
   </div>
 }
 
-view NameList(id: HtmlName, label: Str, edit values: List<Text>) {
+view NameList(id: HtmlName, label: Str, hint: Str = "", edit values: List<Text>) {
   <div class="name-list">
     <label for={id}>{label}</label>
     <combobox.MultiSelect
       id={id}
+      aria-describedby={if hint.is_empty() { none } else { "{id}-hint" }}
       allows_custom={true}
       options={[]}
       no_options=""
       chosen={@values.map(name => combobox.Option { value: name, label: name })}
       on.change={@values = value.map(option => option.value)}
     />
+    if not hint.is_empty() { <small id="{id}-hint" class="muted">{hint}</small> }
   </div>
 }
 

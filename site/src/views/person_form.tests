@@ -57,6 +57,14 @@ test "a stayer's middle name, nickname and age are saved, and the nickname prote
   expect tab.texts(css(".stayers .typed")) == ["Tobias Milo Okafor", "Jay"]
 }
 
+test "the nickname field says to list a middle name that they go by" {
+  tab = open_tab("/")
+  tab.click("Add someone staying")
+  expect tab.texts(css(".name-list:has(#other-firsts) #other-firsts-hint"))
+    == ["List a middle name here too, if they go by it."]
+  expect tab.attribute("Nicknames, former first names", "aria-describedby") == "other-firsts-hint"
+}
+
 test "a half-filled form is refused, and says what's missing until it's mended" {
   tab = open_tab("/")
   tab.click("Add someone leaving")

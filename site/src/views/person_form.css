@@ -43,7 +43,7 @@ footer {
   background: var(--popover);
 }
 
-footer p { flex-basis: 100%; max-width: none; }
+footer p { flex-basis: 100%; max-width: none; overflow-wrap: anywhere; }
 
 @media (width < 36rem) {
   .name { grid-template-columns: 1fr 1fr; }

@@ -20,11 +20,10 @@ const parent_words: List<Text> = ["parent", "parents", "guardian", "guardians"]
 const longest_pair = 20
 
 // `has_stranger` says that one of its names may be that of someone who isn't listed.
-// `is_to_parents` says that it may be to the parents or guardians of someone whom it names.
 pub type Addressee {
   named: List<PersonId> = [],
   pub readonly has_stranger: Bool = false,
-  pub readonly is_to_parents: Bool = false,
+  has_parent_word: Bool = false,
   business: Text = "",
 }
 
@@ -43,29 +42,26 @@ pub fn Addressee.new(line: Str, people: [Person]) -> Addressee {
 
   claim if name_someone_unlisted(line_words(line), people) { result.has_stranger }
   claim if name_someone_unlisted(line_words(line), people) and mention_parents(line_words(line)) {
-    result.is_to_parents or every person in people { not result.has_name_of(person) }
+    result.has_parent_word
   }
 
   var reading = read_as_listed(line, people)
-  closed_up = line_words(line).join("")
+  words = line_words(line)
+  closed_up = words.join("")
   if people.all(person => double_names(person.names, closed_up).is_empty()) { return reading }
 
   // "A. Ng-Li" is read again as if that were one more name of the Ng who was once Li. The first
   // reading is kept, since it may find other people in a name that it doesn't know.
-  var doubled = people.map(person => person)
-  for edit person in doubled {
-    person.names.former_lasts += double_names(person.names, closed_up)
-  }
+  doubled = people.map(person => {
+    former_lasts = person.names.former_lasts + double_names(person.names, closed_up)
+    Person { ..person, names: Names { ..person.names, former_lasts } }
+  })
 
   again = read_as_listed(line, doubled)
   reading.named += again.named
-  if again.is_to_parents { reading.is_to_parents = true }
 
   // With no given name, "Ng-Li" may still be someone else's.
-  if not again.has_stranger and names_in(line).all(it => it.is_known_or_has_first_name(people)) {
-    reading.has_stranger = false
-  }
-
+  if not again.has_stranger and all_start_as_listed(words, people) { reading.has_stranger = false }
   reading
 }
 
@@ -84,12 +80,16 @@ fn double_names(person: Names, closed_up_line: Str) -> List<Text> {
   written.flat_map(former => ["{person.last} {former}", "{former} {person.last}"])
 }
 
-fn Written.is_known_or_has_first_name(self, people: [Person]) -> Bool {
-  claim if is_unlisted(@words, people) { not result }
+// Says whether each of a line's names is known, or at least starts with someone's first name.
+fn all_start_as_listed(words: [Text], people: [Person]) -> Bool {
+  claim if name_someone_unlisted(words, people) { not result }
 
-  @is_known(people) or people.any(person => are_only_given_names(@words[..1], person.names))
+  Grammar {}.names(words).all(name => {
+    name.is_known(people) or people.any(it => are_only_given_names(name.words[..1], it.names))
+  })
 }
 
+// Reads the line with just the names that these people have.
 fn read_as_listed(line: Str, people: [Person]) -> Addressee {
   words = line_words(line)
   var reading = Addressee { ..read_line(words, Grammar {}, people), business: business_key(line) }
@@ -115,8 +115,8 @@ fn read_as_listed(line: Str, people: [Person]) -> Addressee {
     }
   }
 
-  if not reading.named.is_empty() and speaks_of_parents(words, people) {
-    reading.is_to_parents = true
+  if speaks_of_parents(words, people) {
+    reading.has_parent_word = true
     reading.has_stranger = true
   }
 
@@ -300,6 +300,9 @@ pub fn Addressee.is_business_of(self, person: Names) -> Bool {
 }
 
 pub fn Addressee.has_name_of(self, person: Person) -> Bool { @named.has(person.id) }
+
+// Says whether it may be to the parents or guardians of someone whom it names.
+pub fn Addressee.is_to_parents(self) -> Bool { @has_parent_word and not @named.is_empty() }
 
 fn Written.endings(self) -> List<List<Text>> { List.filled_by(@words.size, at => @words[at..]) }
 

@@ -212,7 +212,7 @@ pub fn Household.envelopes(self) -> List<Envelope> {
 }
 
 pub spec fn Household.could_mean(self, sample: Sample, person: Person) -> Bool {
-  @is_meant(person, sample, Addressee(sample.line, @people))
+  is_meant(person, sample, Addressee(sample.line, @people), @people)
 }
 
 pub spec fn Household.names_someone_unlisted(self, line: Str) -> Bool {
@@ -223,11 +223,13 @@ pub spec fn Household.names_someone_unlisted(self, line: Str) -> Bool {
 
 // `made_for` covers someone whose name would be misread, such as one with a comma in it.
 // Any adult may be a parent, but a made-up line or a listed business is only a name.
-fn Household.is_meant(self, person: Person, sample: Sample, reading: Addressee) -> Bool {
+fn is_meant(person: Person, sample: Sample, reading: Addressee, people: [Person]) -> Bool {
   sample.made_for.has(person.id)
     or reading.is_business_of(person.names)
     or reading.has_name_of(person)
-    or (reading.is_to_parents and not person.is_child and @names_a_stranger(sample, reading))
+    or (reading.is_to_parents()
+      and not person.is_child
+      and names_a_stranger(sample, reading, people))
 }
 
 pub fn Household.envelope_for(self, sample: Sample) -> Envelope {
@@ -267,15 +269,15 @@ pub fn Household.envelope_for(self, sample: Sample) -> Envelope {
   letter = Envelope {
     line: sample.line,
     kind: sample.kind,
-    people: @people.filter(person => @is_meant(person, sample, reading)),
-    has_stranger: @names_a_stranger(sample, reading),
+    people: @people.filter(person => is_meant(person, sample, reading, @people)),
+    has_stranger: names_a_stranger(sample, reading, @people),
   }
 
   Envelope { ..letter, answer: @answer_to(question_about(letter)) }
 }
 
-fn Household.names_a_stranger(self, sample: Sample, reading: Addressee) -> Bool {
+fn names_a_stranger(sample: Sample, reading: Addressee, people: [Person]) -> Bool {
   sample.made_for.is_empty()
     and reading.has_stranger
-    and not @people.any(person => reading.is_business_of(person.names))
+    and not people.any(person => reading.is_business_of(person.names))
 }

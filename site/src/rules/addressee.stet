@@ -162,13 +162,16 @@ fn couples_within(words: [Text], grammar: Grammar, people: [Person]) -> List<Per
     if grammar.joins(words[cut - 1]) or grammar.joins(words[cut]) { continue }
     if names[grammar.names(words[..cut]).size - 1].is_known(people) { continue }
     if grammar.title(words[cut - 1]) is none { starts.push(cut) }
-    if has_no_given_name(words[cut - 1..cut], people) { ends.push(cut) }
+    if ends_last_name(words, cut, people) { ends.push(cut) }
   }
 
   var found = List<PersonId>()
   for start in starts {
     for end in ends.filter(end => start < end <= start + longest_pair) {
       kept = grammar.names(words[start..end])
+
+      // One name with no title means just its bearers, whom `bearers_within` finds.
+      if kept is [only] and only.titles.is_empty() { continue }
       if start > 0 and kept[0].is_bare(people) { continue }
       if end < words.size and kept[kept.size - 1].is_bare(people) { continue }
       found += read_line(words[start..end], grammar, people).named
@@ -176,6 +179,10 @@ fn couples_within(words: [Text], grammar: Grammar, people: [Person]) -> List<Per
   }
 
   found
+}
+
+fn ends_last_name(words: [Text], at: Int, people: [Person]) -> Bool {
+  has_no_given_name(words[at - 1..at], people) and not has_no_given_name(words[at..at + 1], people)
 }
 
 fn runs_of(words: [Text]) -> List<List<Text>> {
@@ -492,8 +499,10 @@ fn last_name_fits(written: [Text], person: Names) -> Bool {
   wanted = written.join("")
   person.lasts().any(last => {
     own = spelling.words(last)
-    own == written or any start in 0..own.size {
-      // Checking the ends first saves joining every run of a long name.
+
+    // Checking the whole name, and then a run's ends, saves joining every run of a long one.
+    if own == written { return true }
+    own.join("").contains(wanted) and any start in 0..own.size {
       wanted.starts_with(own[start]) and any end in start + 1..=own.size {
         wanted.ends_with(own[end - 1]) and own[start..end].join("") == wanted
       }

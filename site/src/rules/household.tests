@@ -254,6 +254,15 @@ test "nor does one in any other name field" {
     == :forwarded(harbor)
 }
 
+test "nor does a long typed line that repeats the words of two such last names" {
+  set_time_limit(60s)
+  names = Names { ..julia.names, last: longest, former_lasts: [longest.replace("z", "w")] }
+  var family = household_of([james, Person { ..julia, names }])
+  line = each("To {"x y ".repeat(4)}q & q {"x y ".repeat(4)}z", "{"x y ".repeat(500)}z")
+  family.add_line(line)
+  expect in_july(family, line) == :stays
+}
+
 test "a household reads back as it was saved" {
   var family = household_of([james, julia, maya])
   answer(edit family, "J. Okafor", :follow(julia.id))

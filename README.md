@@ -27,7 +27,9 @@ commands need Node 22.15 or later, and the tests need Chromium too.
   yet or has come back. A name that fits leavers at two addresses needs a choice too.
 - **A spelling that no sample has is delivered as addressed,** as the card says. The customer can
   add it as an envelope, and have it forwarded if it fits a leaver.
-- **A backward name with no comma fits nobody,** so "OKAFOR JULIA" can't be forwarded.
+- **A backward name with no comma fits nobody,** so "OKAFOR JULIA" can't be forwarded. Nor
+  can a possessive, such as "Maya Okafor's Parents".
+- **A nickname is taken as typed,** so "Dr. Jim" doesn't make "Jim Okafor" his.
 - **A middle name counts by itself only if it's listed as a nickname,** as the form says beside that
   field. Otherwise "Tobias Okafor" goes unasked with a leaver of that name, even if James Tobias
   Okafor stays.
@@ -60,9 +62,9 @@ out a crash. [promises.stet](site/src/rules/promises.stet) is the place to start
   the line isn't forwarded without a choice. That's a name that doesn't start with anyone's first
   name, nickname or initials, and isn't just a listed last name or part of one. It leaves out a name
   such as "T. Julia Okafor", and a line that reads as a listed business or a made-up sample.
-- **A line to parents could mean every adult,** if it could mean anyone listed. That's a line of
-  the kind above that has the word parent, parents, guardian or guardians, such as "Parents of Maya
-  Okafor". Finding Maya in it is only tested, and so is "Maya Okafor (Parents)".
+- **A line to parents could mean every adult,** if it could mean anyone listed. That's a typed line
+  with such an unlisted name and the word parent, parents, guardian or guardians, as "Parents of
+  Maya Okafor" is. Finding Maya in it is only tested, and so is "Maya Okafor (Parents)".
 - **No envelope is left out.** There's one for each typed line, each pair of adults and, with two
   people or more, each "The Okafor Family". Each person has one for each business, and for each
   present or former last name after their first name, a nickname, the initial of either, or a title
@@ -76,7 +78,8 @@ out a crash. [promises.stet](site/src/rules/promises.stet) is the place to start
 - **One person can't have two forwarding addresses on one date.** A form that's accepted keeps just
   the dates and addresses that were typed, and saving or removing a person changes nobody else.
 - **No two people have the same full name, and no name has over 100 characters.** The form refuses
-  either, and both are checked again each time someone is saved.
+  either, and both are checked again each time someone is saved. Which full names read the same, and
+  that every name field is measured, is only tested.
 - **A letter is only forwarded to that day's address of someone it could mean,** whatever was chosen.
 - **The card has each envelope exactly once,** under dates and addresses that match its outcome on
   every day.
@@ -118,8 +121,9 @@ people share an id or a full name. **Start over** still erases it.
   come to mean the same people.
 - "James Okafor, Jr." is one name. "James Okafor Sr. & Jr." and "James Okafor & Jr." are two.
 - A middle name that's just "N/A", "None" or "NMN" is saved as none, but "Na" and "N. A." are kept.
-  A first name is refused if it begins with a title and has more words, as "Dr. James" does.
-- Each name, nickname, former name and business name may have up to 100 characters, once it's tidied.
+  A first name is refused if it begins with a title and has more words, as "Dr. James" does. Both
+  happen as a person is saved, so a form that's already in the tab keeps such names until then.
+- Each name, nickname, former name and business name may have 100 characters, once it's tidied.
 - Two people have the same full name if it has the same words, whichever fields they were typed in.
   Any other names are two people, even "Julia Okafor" and "Julia A. Okafor".
 - Titles and joining words are read in English. Everyone needs a first name and a last name.
@@ -143,9 +147,9 @@ people share an id or a full name. **Start over** still erases it.
 - A name may also be a stranger's if more than an initial comes before the first name, or if it has
   two given names that its owner didn't list. So "Attn Julia Okafor" and "Julia Mary Anne Okafor"
   wait, as "Tom Smith Julia Okafor" does.
-- "Parents of Maya Okafor" could mean Maya, any adult or someone who isn't listed. So could any typed
-  line with a listed name and the word parent, parents, guardian or guardians, unless it's just
-  listed names or a listed business, as "Julia Parent" may be.
+- "Parents of Maya Okafor" could mean Maya, any adult or someone who isn't listed. So could any
+  typed line with a listed name and the word parent, parents, guardian or guardians, unless it's
+  just listed names or a listed business, as "Julia Parent" and "Julia & Tom Parent" may be.
 - Two listed people's names with nothing between them mean both, and may mean a stranger too.
 - A listed name, couple or business still counts among other words, as in "Ruth Okafor MD", "To Mr.
   and Mrs. Okafor" or "Julia Okafor c/o Alder Bakery", in a line of up to 20 words. A couple also

@@ -109,8 +109,8 @@ out a crash. [promises.stet](site/src/rules/promises.stet) is the place to start
 - Which forms are refused, how their names are tidied, and saving.
 - All that the page draws, including the draft mark on a request that isn't ready.
 
-A saved form is checked as it's read, and isn't used if its moves overlap, a name is too long, or two
-people share an id or a full name. **Start over** still erases it.
+A saved form is checked as it's read, and isn't used if its moves overlap, a name is too long, or
+two people share an id or a full name. **Start over** still erases it.
 
 ## How it behaves
 

@@ -9,7 +9,8 @@ server. Press **Try it with the Okafor family** to see it filled in.
 2. **Envelopes.** Drag along the timeline, and watch the samples move between pigeonholes. Open one
    to see why it's there, or add a name from your real mail.
 3. **Choices.** Leave each doubtful name at the old address, or forward it with one person.
-4. **Application.** Print the application and the sorter's instruction card.
+4. **Application.** Print the application and the sorter's instruction card, which has a rule for
+   each leaver.
 
 It's written in Stet, whose pages are experimental, and has been tried only in Chromium. These
 commands need Node 22.15 or later, and the tests need Chromium too.
@@ -25,10 +26,9 @@ commands need Node 22.15 or later, and the tests need Chromium too.
   page errs toward asking. "J. A. Okafor" could mean a James Okafor who listed no middle name.
 - **Anyone at the old address on that day counts as staying,** including a leaver who hasn't gone
   yet or has come back. A name that fits leavers at two addresses needs a choice too.
-- **A spelling that no sample has is delivered as addressed,** as the card says. The customer can
-  add it as an envelope, and have it forwarded if it fits a leaver.
-- **A backward name with no comma fits nobody,** so "OKAFOR JULIA" can't be forwarded. Nor
-  can a possessive, such as "Maya Okafor's Parents".
+- **A spelling that no rule covers and no sample has is delivered as addressed,** as the card says.
+  The customer can add it as an envelope, and have it forwarded if it fits a leaver.
+- **A possessive fits nobody,** so "Maya Okafor's Parents" can't be forwarded.
 - **A nickname is taken as typed,** so "Dr. Jim" doesn't make "Jim Okafor" his.
 - **A middle name counts by itself only if it's listed as a nickname,** as the form says beside that
   field. Otherwise "Tobias Okafor" goes unasked with a leaver of that name, even if James Tobias
@@ -123,12 +123,20 @@ two people share an id or a full name. **Start over** still erases it.
 - A middle name that's just "N/A", "None" or "NMN" is saved as none, but "Na" and "N. A." are kept.
   A first name is refused if it begins with a title and has more words, as "Dr. James" does. Both
   happen as a person is saved, so a form that's already in the tab keeps such names until then.
-- Each name, nickname, former name and business name may have 100 characters, once it's tidied.
+- Each name, nickname, former name and business name may have 100 characters, once it's tidied. A
+  typed line may have 200, though a longer one that's already saved is kept.
 - Two people have the same full name if it has the same words, whichever fields they were typed in.
   Any other names are two people, even "Julia Okafor" and "Julia A. Okafor".
 - Titles and joining words are read in English. Everyone needs a first name and a last name.
 - Ms., Mrs. and Miss are read as one title, as are Dr. and Prof. Mr. rules out only someone listed
   with a woman's title, and the reverse. Any other title rules out those who listed theirs without it.
+- If a name with its first name written out fits nobody only because of Dr., Prof., Rev. or Mx.,
+  it's read without that title. So "Rev. James Okafor" is James's, and "Rev. J. Okafor" isn't.
+- A line reads the same with Attn or Attention before it, or MD, PhD, DDS or Esq after it, however
+  they're punctuated. A listed name or business with such a word in it counts as well.
+- A listed last name and then only given names or initials is also read last name first, as in
+  "OKAFOR JULIA A", "Okafor, Mrs. James" or "SMITH JOHN JR". If that fits someone, a comma after the
+  last name is ignored. The line still means anyone whom it fits in the order written.
 - Mr. beside a woman's title, in either order, reads as if "&" stood between them. Any other run of
   titles could mean anyone whom the line would fit with just one of them.
 - A given name or initial that two titles share rules out neither, so "Mr. and Mrs. J. Okafor" could
@@ -145,13 +153,13 @@ two people share an id or a full name. **Start over** still erases it.
 - "Julia Okafor & Ruth" could mean Ruth Okafor, and "Julia Okafor & Family" any Okafor. Both may
   also mean someone who isn't listed, and so may "Current Resident", which means everyone.
 - A name may also be a stranger's if more than an initial comes before the first name, or if it has
-  two given names that its owner didn't list. So "Attn Julia Okafor" and "Julia Mary Anne Okafor"
+  two given names that its owner didn't list. So "To Julia Okafor" and "Julia Mary Anne Okafor"
   wait, as "Tom Smith Julia Okafor" does.
 - "Parents of Maya Okafor" could mean Maya, any adult or someone who isn't listed. So could any
   typed line with a listed name and the word parent, parents, guardian or guardians, unless it's
   just listed names or a listed business, as "Julia Parent" and "Julia & Tom Parent" may be.
 - Two listed people's names with nothing between them mean both, and may mean a stranger too.
-- A listed name, couple or business still counts among other words, as in "Ruth Okafor MD", "To Mr.
+- A listed name, couple or business still counts among other words, as in "Ruth Okafor RN", "To Mr.
   and Mrs. Okafor" or "Julia Okafor c/o Alder Bakery", in a line of up to 20 words. A couple also
   counts in the last 20 words of a longer one. Such a line may also be a stranger's.
 - Someone may be called Or, Ii or Rev. A typed line for them may also be taken for a stranger's.
@@ -163,6 +171,23 @@ two people share an id or a full name. **Start over** still erases it.
 - The counter's computer may be shared, so the form is kept in the tab's session storage. It
   outlasts a reload, a new tab doesn't see it, and **Start over** erases it. A person's details are
   kept once they're saved.
+
+### Rules and the card
+
+- A leaver's rule covers a line to one person with their first name or a nickname and a present or
+  former last name, written out, in either order. The line may also have any one title, their middle
+  name or its initials, their own suffix, and words such as Attn or MD. If they listed no middle
+  name, it may have any one initial.
+- A rule leaves out any pair of names, title or middle name that would make a line not that leaver's
+  alone. It requires their suffix where only that tells them from someone else. With no pair of names
+  left, they have no rule, and their lines are matched whole.
+- Rules follow every edit to the household. No choice or typed line changes one.
+- The card gives each rule with that leaver's dates and addresses, and lists whole any forwarded
+  line that no rule covers. A listed line outranks a rule.
+- "Deliver as addressed" has each stayer once, with their businesses. Then it has the doubtful lines
+  that are never forwarded, and any line that a rule would otherwise catch.
+- Each leaver's entry on the application gives their rule, and an opened envelope says whose rule
+  covers it, if any.
 
 ## The code
 

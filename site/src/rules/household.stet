@@ -7,6 +7,11 @@ import ./person { Names, Person, PersonId }
 import ./samples { Sample, read_the_same }
 import ./spelling
 
+// In characters, once it's tidied. A saved form may have a longer line, from before the limit.
+pub const longest_line = 200
+
+pub fn is_too_long(line: Str) -> Bool { spelling.tidy(line).char_count() > longest_line }
+
 // What the customer was looking at when they answered. If any of it changes, as when a second
 // J. Ng is listed, the old answer no longer applies and they're asked again.
 pub data Question {
@@ -123,6 +128,7 @@ pub fn Household.remove_person(edit self, id: PersonId) {
 }
 
 pub fn Household.add_line(edit self, line: Str) {
+  require not is_too_long(line)
   claim @own_lines.has(spelling.tidy(line))
   claim every own in old @own_lines { @own_lines.has(own) or line_key(own) == line_key(line) }
   claim identical(self, Household { ..old self, own_lines: @own_lines })

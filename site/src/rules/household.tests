@@ -254,12 +254,12 @@ test "nor does one in any other name field" {
     == :forwarded(harbor)
 }
 
-test "nor does a long typed line that repeats the words of two such last names" {
+test "nor does a long saved line that repeats the words of two such last names" {
   set_time_limit(60s)
   names = Names { ..julia.names, last: longest, former_lasts: [longest.replace("z", "w")] }
   var family = household_of([james, Person { ..julia, names }])
   line = each("To {"x y ".repeat(4)}q & q {"x y ".repeat(4)}z", "{"x y ".repeat(500)}z")
-  family.add_line(line)
+  family.own_lines.push(line)
   expect in_july(family, line) == :stays
 }
 

@@ -1,6 +1,7 @@
+import json
 import test_tabs { BrowserTab, css }
 import ../browsing { choose, in_hole, open_with, test_line }
-import ../rules/fixtures { james, julia, maya }
+import ../rules/fixtures { household_of, james, julia, maya }
 
 with test_tabs
 
@@ -89,4 +90,29 @@ test "a line that names a stranger isn't answered by one with the same words tha
   test_line(tab, "M/T Okafor")
   tab.click("Done")
   expect in_hole(tab, 4).last() == "M T Okafor" and in_hole(tab, 2).last() == "M/T Okafor"
+}
+
+test "a line of 200 letters is accepted, and one of 201 is refused" {
+  tab = open_envelopes()
+  letter = each("x", "é")
+  test_line(tab, letter.repeat(201))
+  expect tab.texts(css(".own-line .alert"))
+    == ["A line can have up to 200 characters. Shorten this one."]
+  expect tab.count(css(".details")) == 0 and tab.texts(css(".count")) == ["3", "8", "9", "2"]
+
+  test_line(tab, "  {letter.repeat(200)}  ")
+  tab.click("Done")
+  expect in_hole(tab, 1).last() == letter.repeat(200) and tab.count(css(".own-line .alert")) == 0
+}
+
+test "a longer line that's already saved is kept, and can be opened" {
+  var family = household_of([james, julia])
+  family.add_line("Tom")
+  long = "x".repeat(300)
+  tab = open_envelopes()
+  tab.store(:session, "request", json.encode(family).replace("Tom", long))
+  tab.reload()
+  tab.click("Envelopes")
+  tab.click("Open {long}")
+  expect tab.texts(css(".meaning")) == ["It doesn't fit anyone on the form."]
 }

@@ -84,6 +84,7 @@ li :global(.letter) { pointer-events: none; transition: translate 0.15s; }
 
 .own-line label { font-weight: 600; }
 .own-line input { flex: 1 1 10rem; width: auto; }
+.own-line .alert { flex-basis: 100%; max-width: none; }
 
 @media (prefers-reduced-motion: no-preference) {
   li { animation: drop-in 0.3s ease-out; }

@@ -3,6 +3,7 @@ import locale
 import time { Date }
 import ../request
 import ../rules/days { Day }
+import ../rules/household
 import ../rules/pigeonholes { Pigeonhole }
 import ../rules/scale
 import ../rules/spelling
@@ -73,8 +74,10 @@ pub view SortingStep() {
 view OwnLineForm(on.open: Text) {
   var typed = ""
 
+  live is_too_long = household.is_too_long(@typed)
+
   fn submit() {
-    if not spelling.has_words(@typed) { return }
+    if not spelling.has_words(@typed) or @is_too_long { return }
     if request.find_letter(@typed) is none { request.add_line(@typed) }
     on.open(@typed)
     @typed = ""
@@ -89,6 +92,11 @@ view OwnLineForm(on.open: Text) {
       value={edit @typed}
     />
     <button disabled={not spelling.has_words(@typed)}>"Test it"</button>
+    if @is_too_long {
+      <p class="alert danger" role="alert">
+        "A line can have up to {household.longest_line} characters. Shorten this one."
+      </p>
+    }
   </form>
 }
 

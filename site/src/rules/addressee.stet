@@ -265,7 +265,11 @@ fn read_one(names: [Written], at: Int, people: [Person]) -> Addressee {
   shared_with = if at > 0 { name.shared_with(names[at - 1], people) } else { [] }
 
   either = Written { ..name, titles: name.titles + shared_with }
-  bearers = either.bearers(last_names, people) + husbands
+  var bearers = either.bearers(last_names, people) + husbands
+  if bearers.is_empty() and not shared_with.is_empty() {
+    bearers = name.bearers(last_names, people)
+  }
+
   var reading = Addressee {}
   reading.add_name(bearers)
   if not name.is_known(people) { reading.has_stranger = true }
@@ -375,7 +379,16 @@ fn Written.bearers(self, endings: [List<Text>], people: [Person]) -> List<Person
   var forms = endings.map(ending => Written { ..self, words: @words + ending })
   forms.push(self)
   forms += people.flat_map(person => with_initials_apart(forms, person.names))
-  people.filter(person => forms.any(form => form.fits(person.names))).map(person => person.id)
+  fitted = people.filter(person => forms.any(form => form.fits(person.names)))
+  if not fitted.is_empty() or @titles.all(title => title.is_gendered()) {
+    return fitted.map(person => person.id)
+  }
+
+  // Senders give people titles that they didn't list, so "Dr. Al Ng" is Al's if it's nobody else's.
+  for edit form in forms { form.titles.retain(title => title.is_gendered()) }
+  untitled = people.filter(person => forms.any(form => form.fits(person.names)))
+  if not untitled.any(person => @writes_out_first_name(person.names)) { return [] }
+  untitled.map(person => person.id)
 }
 
 // In "Al Ng & Bo" and "Al Ng & Family", the last name is at the end of an earlier name.

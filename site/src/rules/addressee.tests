@@ -89,6 +89,22 @@ test "Mr. and Ms. could each mean someone who's known only as Dr. or Mx." {
   expect who("Mr. Ng", [person]) == "Al" and who("Ms. Ng", [person]) == "Al"
 }
 
+test "a first name that's written out outweighs Dr., Prof., Rev. or Mx., if it fits nobody else" {
+  title = each("Dr.", "Prof.", "Rev.", "Mx.", "Rev. Dr.")
+  expect who("{title} James Okafor") == "James" and who("{title} Sonny T. Okafor") == "James"
+  expect not has_stranger("{title} James Okafor", [james, julia])
+  expect who("{title} James & Maya Okafor") == "James Maya"
+  expect who("Mrs. & {title} James Okafor") == "James Julia Maya"
+  expect who("{title} M. Okafor") == "" and who("{title} Maya T. Okafor") == ""
+}
+
+test "such a title still tells two people apart, and Mr. is never dropped" {
+  people = [james, Names { first: "Jim", last: "Okafor", titles: [:dr], other_firsts: ["James"] }]
+  expect who("Dr. James Okafor", people) == "Jim"
+  expect who("Rev. James Okafor", people) == "James Jim"
+  expect who(each("Mr. Julia Okafor", "Rev. Mr. Julia Okafor", "Rev. J. Okafor")) == ""
+}
+
 test "former names and nicknames count" {
   expect who("J. Brandt") == "Julia" and who("James Brandt") == ""
   expect who("Sonny Okafor") == "James" and who("S. Okafor") == "James"

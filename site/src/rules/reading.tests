@@ -55,7 +55,18 @@ test "no title in a run is overlooked" (a: Member, b: Member, first: Title, seco
   for given in ["", "J.", a.first.name] {
     name = "{given} {a.last.name}"
     run = meaning(family, "{first.name} {second.name} {name}")
-    with_one = in_any([first, second].map(title => meaning(family, "{title.name} {name}").ids))
+    var with_one = in_any([first, second].map(title => {
+      holders = meaning(family, "{title.name} {a.last.name}").ids
+      fitted = meaning(family, "{title.name} {name}").ids
+      fitted.filter(id => title.is_gendered() or holders.has(id))
+    }))
+
+    // A title is only dropped if the whole run fits nobody.
+    if with_one.is_empty() and given == a.first.name {
+      kept = [first, second].filter(title => title.is_gendered()).map(title => "{title.name}")
+      with_one = meaning(family, "{kept.join(" ")} {name}").ids
+    }
+
     if is_couple {
       expect with_one.all(id => run.ids.has(id))
       expect run == meaning(family, "{first.name} & {second.name} {name}")

@@ -1,6 +1,7 @@
 // Reads the first line of an envelope, and says who it could mean. A detail that the envelope or
 // the form leaves out never rules anyone out, since a needless question costs less than a lost
 // letter.
+import ./office
 import ./person { Names, Person, PersonId, Suffix, Title }
 import ./spelling
 
@@ -24,12 +25,15 @@ pub type Addressee {
   named: List<PersonId> = [],
   pub readonly has_stranger: Bool = false,
   has_parent_word: Bool = false,
-  business: Text = "",
+  business_keys: List<Text> = [],
 }
+
+// A line as it's being read. `business_keys` has those of its forms with office words too.
+data Line { text: Text, words: List<Text>, business_keys: List<Text> }
 
 pub fn Addressee.new(line: Str, people: [Person]) -> Addressee {
   claim every person in people {
-    if plainly_name(line_words(line), person.names) { result.has_name_of(person) }
+    if plainly_name(core_words(line), person.names) { result.has_name_of(person) }
   }
 
   claim every person in people {
@@ -40,13 +44,44 @@ pub fn Addressee.new(line: Str, people: [Person]) -> Addressee {
     if result.is_business_of(person.names) returns true { names_their_business(line, person.names) }
   }
 
-  claim if name_someone_unlisted(line_words(line), people) { result.has_stranger }
-  claim if name_someone_unlisted(line_words(line), people) and mention_parents(line_words(line)) {
+  claim if has_unlisted_name(line, people) { result.has_stranger }
+  claim if has_unlisted_name(line, people) and mention_parents(core_words(line)) {
     result.has_parent_word
   }
 
+  wrapped = office.unwrap(line)
+  business_keys = office.forms(line).map(form => business_key(form))
+  core = Line { text: wrapped.core, words: line_words(wrapped.core), business_keys }
+  var reading = read_forward(core, people)
+  if wrapped.core == line { return reading }
+
+  // Someone may be called Attention or Md, so their name is looked for with that word put back.
+  is_all_listed = not reading.has_stranger
+  for person in people {
+    for text in wrapped.keeping(office.words_in(person.names)) {
+      words = line_words(text)
+      again = if is_all_listed {
+        read_line(words, Grammar {}, people)
+      } else {
+        read_forward(Line { ..core, text, words }, people)
+      }
+
+      if not again.has_name_of(person) { continue }
+      reading.named.push(person.id)
+      if not again.has_stranger {
+        reading.named += again.named
+        reading.has_stranger = false
+      }
+    }
+  }
+
+  reading
+}
+
+// Reads the line with each last name after its given names.
+fn read_forward(line: Line, people: [Person]) -> Addressee {
   var reading = read_as_listed(line, people)
-  words = line_words(line)
+  words = line.words
   closed_up = words.join("")
   if people.all(person => double_names(person.names, closed_up).is_empty()) { return reading }
 
@@ -90,13 +125,16 @@ fn all_start_as_listed(words: [Text], people: [Person]) -> Bool {
 }
 
 // Reads the line with just the names that these people have.
-fn read_as_listed(line: Str, people: [Person]) -> Addressee {
-  words = line_words(line)
-  var reading = Addressee { ..read_line(words, Grammar {}, people), business: business_key(line) }
+fn read_as_listed(line: Line, people: [Person]) -> Addressee {
+  words = line.words
+  var reading = read_line(words, Grammar {}, people)
+  reading.business_keys = line.business_keys
 
   // Someone may be called Or, Ii or Rev. The line is then read again, with that word as a name.
   name_words = words.filter(word => {
-    Grammar {}.is_reserved(word) and is_in_a_name(word, people) and spelling.words(line).has(word)
+    Grammar {}.is_reserved(word)
+      and is_in_a_name(word, people)
+      and spelling.words(line.text).has(word)
   })
 
   if not name_words.is_empty() {
@@ -108,7 +146,7 @@ fn read_as_listed(line: Str, people: [Person]) -> Addressee {
   if reading.has_stranger and owners.is_empty() {
     unknown = Grammar {}.names(words).filter(name => not name.is_known(people))
     reading.named += unknown.flat_map(name => name.bearers_within(people))
-    reading.named += owners_within(line, people)
+    reading.named += owners_within(line.text, people)
     reading.named += couples_within(words, Grammar {}, people)
     if not name_words.is_empty() {
       reading.named += couples_within(words, Grammar { name_words }, people)
@@ -142,7 +180,7 @@ fn owners_within(line: Str, people: [Person]) -> List<PersonId> {
     .map(it => it.id)
 }
 
-// Returns those whose name is part of this one, as in "Attn A. Ng MD". A last name by itself
+// Returns those whose name is part of this one, as in "To A. Ng RN". A last name by itself
 // doesn't count, or "Tom Ng" would mean every Ng.
 fn Written.bearers_within(self, people: [Person]) -> List<PersonId> {
   runs_of(@words).flat_map(run => {
@@ -153,7 +191,7 @@ fn Written.bearers_within(self, people: [Person]) -> List<PersonId> {
   })
 }
 
-// A couple share their words, so "To Mr. & Mrs. Ng MD" is read again without those at its ends.
+// A couple share their words, so "To Mr. & Mrs. Ng RN" is read again without those at its ends.
 // Only a name that isn't known is cut, and never from its title or down to a bare last name.
 fn couples_within(words: [Text], grammar: Grammar, people: [Person]) -> List<PersonId> {
   names = grammar.names(words)
@@ -197,10 +235,7 @@ fn runs_of(words: [Text]) -> List<List<Text>> {
 }
 
 fn is_in_a_name(word: Str, people: [Person]) -> Bool {
-  people.any(person => {
-    names = person.names.firsts() + [person.names.middle] + person.names.lasts()
-    spelling.words(names.join(" ")).has(word)
-  })
+  people.any(person => spelling.words(person.names.all_parts().join(" ")).has(word))
 }
 
 fn read_line(words: [Text], grammar: Grammar, people: [Person]) -> Addressee {
@@ -307,7 +342,7 @@ pub fn business_key(name: Str) -> Text {
 }
 
 pub fn Addressee.is_business_of(self, person: Names) -> Bool {
-  person.businesses.any(name => business_key(name) == @business)
+  person.businesses.any(name => @business_keys.has(business_key(name)))
 }
 
 pub fn Addressee.has_name_of(self, person: Person) -> Bool { @named.has(person.id) }

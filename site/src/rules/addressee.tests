@@ -172,8 +172,8 @@ test "a last name also counts for a name that comes after it" {
 }
 
 test "a first name still counts after a couple's titles in mid-line" {
-  expect who("Attn Mrs Mr Julia & James Okafor", [james, julia]) == "James Julia"
-  expect who(each("Attn ", "") + "Mrs Mr Julia & James Okafor") == "James Julia Maya"
+  expect who(each("Attn", "To") + " Mrs Mr Julia & James Okafor", [james, julia]) == "James Julia"
+  expect who(each("Attn ", "To ", "") + "Mrs Mr Julia & James Okafor") == "James Julia Maya"
 }
 
 test "a wife may be written to by any form of her husband's name" {
@@ -247,14 +247,40 @@ test "a name may have one word that its owner didn't list, but not start with it
     expect not has_stranger("{given} Okafor", people)
   }
 
-  for given in ["James Tobias Roy", "Tobias James", "M M James", "Attn James"] {
+  for given in ["James Tobias Roy", "Tobias James", "M M James", "To James"] {
     expect has_stranger("{given} Okafor", people)
   }
 }
 
 test "a name among other words means nobody whom it wouldn't by itself" {
-  expect who("Julia Okafor MD") == "Julia" and who("Mr. J. Okafor Esq") == "James"
-  expect who("Attn Dr. Okafor") == "Julia" and who("Tom Okafor MD") == ""
+  (before, after) = each(("Attn", "MD"), ("Attn", "Esq"), ("To", "RN"))
+  expect who("Julia Okafor {after}") == "Julia" and who("Mr. J. Okafor {after}") == "James"
+  expect who("{before} Dr. Okafor") == "Julia" and who("Tom Okafor {after}") == ""
+}
+
+test "a name with an office word in it still counts" {
+  people = [
+    Names { first: "Attention", middle: "Roy", last: "Moyo" },
+    Names { first: "Md", last: "Moyo" },
+    Names { first: "Jo", last: "Esq" },
+    Names { first: "Mia", last: "Moyo" },
+  ]
+  line = each("Jo Esq", "Attn: Dr. J. Esq.", "Jo Esq, MD")
+  expect who(line, people) == "Jo" and not has_stranger(line, people)
+  expect who("To Jo Esq", people) == "Jo" and has_stranger("Tom & Jo Esq", people)
+  expect who("Attention R. Moyo", people) == "Attention"
+  expect not has_stranger("Attention R. Moyo", people)
+  expect who("Attention Moyo", people) == "Attention Md Mia"
+  expect who("Md Moyo, MD", people) == "Md" and who("Mia M. Moyo, M.D.", people) == "Mia"
+  expect who("Mia Moyo & Md", people) == "Md Mia"
+}
+
+test "so does a business, which still accounts for its own words" {
+  dentist = Names { ..julia, businesses: ["Smile DDS", "Attention Please", "Ask J. Okafor MD"] }
+  line = each("Smile, D.D.S.", "Attn: Smile DDS PhD", "Attention Please Esq", "Ask J. Okafor MD")
+  expect Addressee(line, listed([james, dentist])).is_business_of(dentist)
+  expect who(line, [james, dentist]) == ""
+  expect not Addressee(each("Smile", "Smile MD", "Please"), []).is_business_of(dentist)
 }
 
 test "a couple is found behind any number of words, and whatever they're called" {

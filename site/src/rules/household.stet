@@ -222,8 +222,7 @@ pub spec fn Household.could_mean(self, sample: Sample, person: Person) -> Bool {
 }
 
 pub spec fn Household.names_someone_unlisted(self, line: Str) -> Bool {
-  addressee.line_words(line) returns _
-    and addressee.name_someone_unlisted(addressee.line_words(line), @people)
+  addressee.has_unlisted_name(line, @people)
     and every person in @people { not addressee.names_their_business(line, person.names) }
 }
 
@@ -246,7 +245,7 @@ pub fn Household.envelope_for(self, sample: Sample) -> Envelope {
 
   claim every person in result.people { @people.has(person) and @could_mean(sample, person) }
   claim every person in @people {
-    if addressee.plainly_name(addressee.line_words(sample.line), person.names)
+    if addressee.plainly_name(addressee.core_words(sample.line), person.names)
         or person.names.businesses.has(sample.line) {
       result.people.has(person)
     }
@@ -259,7 +258,7 @@ pub fn Household.envelope_for(self, sample: Sample) -> Envelope {
   claim every person in @people {
     if sample.made_for.is_empty()
         and @names_someone_unlisted(sample.line)
-        and addressee.mention_parents(addressee.line_words(sample.line)) {
+        and addressee.mention_parents(addressee.core_words(sample.line)) {
       person.is_child or result.people.is_empty() or result.people.has(person)
     }
   }

@@ -2,6 +2,17 @@
 // and share no code with the reader but `spelling`, so keep the two apart.
 part of addressee
 
+// These are the line's words, without an "Attn" before them or an "MD" after.
+pub fn core_words(line: Str) -> List<Text> { line_words(office.unwrap(line).core) }
+
+// An office word that's part of someone's name may account for what looks like a stranger's.
+pub spec fn has_unlisted_name(line: Str, people: [Person]) -> Bool {
+  core_words(line) returns _
+    and name_someone_unlisted(core_words(line), people)
+    and (office.unwrap(line).core == line
+      or every person in people { office.words_in(person.names).is_empty() })
+}
+
 // The name is the whole line, or has an "and" or an "or" between it and the rest.
 pub spec fn is_written_in(name: Written, words: [Text]) -> Bool {
   any start in 0..words.size {
@@ -145,7 +156,11 @@ spec fn is_from_their_last_name(words: [Text], person: Names) -> Bool {
 pub spec fn names_their_business(line: Str, person: Names) -> Bool {
   any name in person.businesses {
     if business_key(name) returns own {
-      if business_key(line) returns written { own == written }
+      if office.forms(line) returns forms {
+        any form in forms {
+          if business_key(form) returns written { own == written }
+        }
+      }
     }
   }
 }

@@ -46,6 +46,9 @@ pub data Names {
 pub fn Names.firsts(self) -> List<Text> { [@first] + @other_firsts }
 pub fn Names.lasts(self) -> List<Text> { [@last] + @former_lasts }
 
+// A business isn't part of a person's name.
+pub fn Names.all_parts(self) -> List<Text> { @firsts() + [@middle] + @lasts() }
+
 // Returns a name of any kind that's over the limit.
 pub fn Names.too_long(self) -> Text? {
   claim never panics

@@ -1,7 +1,7 @@
 // The brief's rules, stated for any household on any day, and worded as the harm to be avoided.
 // A proof knows nothing of a call that crashes, which is all that `returns _` leaves out.
 import ./address { Address }
-import ./addressee { line_key, line_words, mention_parents, plainly_name }
+import ./addressee { core_words, line_key, mention_parents, plainly_name }
 import ./days { Day }
 import ./envelope { Answer, Envelope, is_at, is_home }
 import ./household { Household, Question, question_about }
@@ -34,7 +34,7 @@ pub proof fn a_ready_request_settles_every_name(
 // An envelope's people are those it `could_mean`, so this is the least that the next rule covers.
 pub proof fn an_own_name_means_its_owner(family: Household, sample: Sample, who: Person) {
   require family.people.has(who) and family.envelope_for(sample) returns _
-  require plainly_name(line_words(sample.line), who.names) or who.names.businesses.has(sample.line)
+  require plainly_name(core_words(sample.line), who.names) or who.names.businesses.has(sample.line)
 
   claim family.envelope_for(sample).people.has(who)
 }
@@ -43,7 +43,7 @@ pub proof fn an_own_name_means_its_owner(family: Household, sample: Sample, who:
 pub proof fn no_parent_is_overlooked(family: Household, sample: Sample, who: Person) {
   require family.people.has(who) and not who.is_child and family.envelope_for(sample) returns _
   require sample.made_for.is_empty() and family.names_someone_unlisted(sample.line)
-  require mention_parents(line_words(sample.line))
+  require mention_parents(core_words(sample.line))
 
   spec letter = family.envelope_for(sample)
   claim letter.people.is_empty() or (letter.people.has(who) and letter.has_stranger)

@@ -187,14 +187,45 @@ test "a name still means its people among other words" (a: Member, b: Member, ti
   (first, last) = (a.first.name, (a.former else a.last).name)
   for name in ["{first} {last}", "{first[..1]}. {last}", "{title.name} {last}", "{last} Family"] {
     alone = meaning(family, name).ids
-    for form in ["# MD", "Attn #", "Estate of # et al", "Tom Smith & # Esq"] {
+    for form in ["# RN", "To #", "Estate of # et al", "Tom Smith & # Esq"] {
       line = meaning(family, form.replace("#", name))
       expect line.has_stranger and alone.all(id => line.ids.has(id))
     }
   }
 }
 
-test "so does a couple's name" (a: Member, b: Member, c: Member, title: Title) {
+test "office words change nothing" (a: Member, b: Member, title: Title, last: Last) {
+  set_time_limit(120s)
+  var family = listing([a])
+  family.add_person(Person {
+    id: PersonId(0),
+    names: Names { ..b.names(), suffix: :jr, businesses: ["Acme"] },
+  })
+
+  (one, other) = (a.first.name, b.first.name)
+  for start in [
+    "",
+    one,
+    "{title.label} {one[..1]}.",
+    "Mr & Mrs",
+    "Tom & {other}",
+    "Parents of {one}",
+  ] {
+    for line in ["{start} {last.name}", "{start} {last.name}, Jr.", "{start} Acme"] {
+      alone = meaning(family, line)
+      for form in ["ATTN #", "Attention, # (Esq.)", "#, M.D.", "Attn: # Ph.D./D.D.S."] {
+        expect meaning(family, form.replace("#", line)) == alone
+      }
+    }
+  }
+}
+
+test "a couple's name still means them among other words" (
+  a: Member,
+  b: Member,
+  c: Member,
+  title: Title,
+) {
   set_time_limit(120s)
   family = listing([a, b, c])
   (one, other, last) = (a.first.name, b.first.name, (a.former else a.last).name)
@@ -211,7 +242,7 @@ test "so does a couple's name" (a: Member, b: Member, c: Member, title: Title) {
   ] {
     name = "{start} {last}"
     alone = meaning(family, name).ids
-    for form in ["To #", "For and on behalf of #", "Tom Smith c/o The #", "# Esq", "Re # et al"] {
+    for form in ["To #", "For and on behalf of #", "Tom Smith c/o The #", "# RN", "Re # et al"] {
       line = meaning(family, form.replace("#", name))
       expect line.has_stranger and alone.all(id => line.ids.has(id))
     }

@@ -23,6 +23,25 @@ pub fn ends_in_word(text: Str) -> Bool {
   unicode.split_where(text, c => not is_in_word(c)).last() != ""
 }
 
+// Any marks before the word are cut off with it.
+pub fn cut_first_word(text: Str) -> (Str, Str) {
+  (_, from_word) = unicode.split_prefix_where(text, c => is_between_words(c))
+  (_, rest) = unicode.split_prefix_where(from_word, c => not is_between_words(c))
+  (text[..text.size - rest.size], rest)
+}
+
+// The marks on both sides of the word go with it.
+pub fn without_last_word(text: Str) -> Str {
+  (to_word, _) = unicode.split_suffix_where(text, c => is_between_words(c))
+  (rest, _) = unicode.split_suffix_where(to_word, c => not is_between_words(c))
+  unicode.split_suffix_where(rest, c => is_between_words(c)).0
+}
+
+// An "&" stays, since it's read as a word.
+pub fn trim_marks(text: Str) -> Str { unicode.trim_where(text, c => not is_in_word(c) and c != '&') }
+
+fn is_between_words(c: Char) -> Bool { not is_in_word(c) and c is not '\'' | '’' }
+
 // Returns what was typed, without its stray spaces.
 pub fn tidy(text: Str) -> Text { unicode.words(text).join(" ") }
 
@@ -36,4 +55,6 @@ expect key("J.A. Okafor & Sons") == key("j a okafor AND sons")
 expect key("Zoe\u{308}") == key("Zoë")
 expect has_words("李") and not has_words(" ?! ")
 expect tidy("  van  der\u{a0}Berg ") == "van der Berg"
+expect cut_first_word("(O'Neil), Al") == ("(O'Neil", "), Al")
+expect without_last_word("Zoë, O’Neil.") == "Zoë" and trim_marks(", Al &.") == "Al &"
 expect initial("Émile") == "É" and initial("'Ana") == "A" and initial("") == ""

@@ -167,8 +167,9 @@ test "a stayer signs for a line that has his business, or his name with letters 
 }
 
 test "a word in front of a couple's name doesn't hide the husband" {
-  line = each("To Mr. and Mrs. Okafor", "Attn Mr & Mrs Okafor")
-  expect verdict(open_in_may([james, julia]), line) == [james_julia_or_stranger, waits]
+  tab = open_in_may([james, julia])
+  expect verdict(tab, "To Mr. and Mrs. Okafor") == [james_julia_or_stranger, waits]
+  expect verdict(tab, "Attn Mr & Mrs Okafor") == [james_or_julia, waits]
 }
 
 test "he signs if such a line is forwarded with his wife" {
@@ -177,7 +178,9 @@ test "he signs if such a line is forwarded with his wife" {
 
 test "a word in front of her own name doesn't make it his" {
   meaning = "It could be for Julia Anne Okafor (leaving) or someone who isn't listed."
-  expect verdict(open_in_may([james, julia]), "Attn Julia Okafor") == [meaning, waits]
+  tab = open_in_may([james, julia])
+  expect verdict(tab, "To Julia Okafor") == [meaning, waits]
+  expect verdict(tab, "Attn Julia Okafor") == [only_julia, forwarded]
 }
 
 test "a stayer's two last names could be hers with the former one last" {

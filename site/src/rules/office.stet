@@ -1,0 +1,95 @@
+// Offices put "Attn" before a name and "M.D." after it. Neither says whose the letter is.
+import ./addressee { line_words }
+import ./person { Names }
+import ./spelling
+
+pub const openers: List<Text> = ["Attn", "Attention"]
+pub const closers: List<Text> = ["MD", "PhD", "DDS", "Esq"]
+
+// "D.D.S." is three words.
+const longest_closer = 3
+
+// A line, and the office words that were taken off its ends, in the order written.
+pub data Wrapped { before: List<Text> = [], core: Text, after: List<Text> = [] }
+
+pub fn unwrap(line: Str) -> Wrapped {
+  claim if result.before.is_empty() and result.after.is_empty() { result.core == line }
+
+  var wrapped = Wrapped { core: line }
+  while cut_opener(wrapped.core) is some((opener, rest)) {
+    wrapped.before.push(opener)
+    wrapped.core = rest
+  }
+
+  while cut_closer(wrapped.core) is some((rest, closer)) {
+    wrapped.after.insert(0, closer)
+    wrapped.core = rest
+  }
+
+  wrapped
+}
+
+fn cut_opener(line: Str) -> (Text, Text)? {
+  (start, rest) = spelling.cut_first_word(line)
+  if not is_among(start, openers) or not spelling.has_words(rest) { return none }
+  (spelling.key(start), "{spelling.trim_marks(rest)}")
+}
+
+// The letters in "Al Ng & M. D." or "Al Ng c/o M. D." are a second person's initials.
+fn cut_closer(line: Str) -> (Text, Text)? {
+  var rest = line
+  for _ in 0..longest_closer {
+    rest = spelling.without_last_word(rest)
+    end = line[rest.size..]
+    if is_among(end, closers) {
+      if line_words(rest).last() is none | some("and" | "or") { return none }
+      return ("{rest}", spelling.key(end))
+    }
+  }
+
+  none
+}
+
+fn is_among(text: Str, known: [Text]) -> Bool {
+  closed_up = spelling.words(text).join("")
+  known.any(word => word.lower_ascii() == closed_up)
+}
+
+// Returns the line as it's written, and with any number of its office words taken off.
+pub fn forms(line: Str) -> List<Text> {
+  claim result.has(line)
+
+  wrapped = unwrap(line)
+  var all: List<Text> = [line]
+  if wrapped.core != line { all += [wrapped.core] + wrapped.keeping(openers + closers) }
+  all
+}
+
+// Returns each longer form of the core that reaches out just as far as one of these words.
+pub fn Wrapped.keeping(self, kept: [Text]) -> List<Text> {
+  var found = List<Text>()
+  for start in 0..=@before.size {
+    if start < @before.size and not is_among(@before[start], kept) { continue }
+    for end in 0..=@after.size {
+      is_wanted = if end > 0 { is_among(@after[end - 1], kept) } else { start < @before.size }
+      if is_wanted {
+        found.push((@before[start..] + [@core] + @after[..end]).join(" "))
+      }
+    }
+  }
+
+  found
+}
+
+// Returns the office words that are part of someone's name, as Md and Attention can be.
+pub fn words_in(person: Names) -> List<Text> {
+  own = spelling.words(person.all_parts().join(" "))
+  var runs = List<Text>()
+  for start in 0..own.size {
+    for end in start + 1..=min(start + longest_closer, own.size) {
+      runs.push(own[start..end].join(""))
+    }
+  }
+
+  (openers + closers).filter(word => runs.has(word.lower_ascii()))
+}

@@ -2,7 +2,6 @@
 import locale
 import storage
 import ./rules/address { Address }
-import ./rules/addressee { line_key }
 import ./rules/days { Day }
 import ./rules/envelope { Answer, Envelope }
 import ./rules/example
@@ -31,7 +30,7 @@ pub var today: Day = locale.local_date(Clock.now())?.day_number() else panic("to
 pub fn find_letter(line: Str) -> Envelope? {
   typed = @family.envelope_for(Sample { line, kind: :own })
   same_words = @letters.filter(letter => spelling.key(letter.line) == spelling.key(line))
-  same_words.first_where(it => line_key(it.line) == line_key(line)) else same_words.first_where(
+  same_words.first_where(it => it.line_key == typed.line_key) else same_words.first_where(
     it => it.people == typed.people and it.has_stranger == typed.has_stranger
   )
 }

@@ -5,6 +5,7 @@ import ./office
 import ./person { Names, Person, PersonId, Suffix, Title }
 import ./spelling
 
+part backward
 part must_mean
 part splitting
 part proofs/addressee
@@ -29,11 +30,33 @@ pub type Addressee {
 }
 
 // A line as it's being read. `business_keys` has those of its forms with office words too.
-data Line { text: Text, words: List<Text>, business_keys: List<Text> }
+data Line {
+  text: Text,
+  words: List<Text>,
+  business_keys: List<Text>,
+  may_hold_business: Bool = true,
+}
+
+// Its office words are taken off.
+fn Line.new(line: Str) -> Line {
+  text = office.unwrap(line).core
+  Line {
+    text,
+    words: line_words(text),
+    business_keys: office.forms(line).map(it => business_key(it)),
+  }
+}
+
+// Someone may be called Or, Ii or Rev. Returns any such words that the line has.
+fn Line.name_words(self, people: [Person]) -> List<Text> {
+  @words.filter(word => {
+    Grammar {}.is_reserved(word) and is_in_a_name(word, people) and spelling.words(@text).has(word)
+  })
+}
 
 pub fn Addressee.new(line: Str, people: [Person]) -> Addressee {
   claim every person in people {
-    if plainly_name(core_words(line), person.names) { result.has_name_of(person) }
+    if has_own_name(line, person.names, people) { result.has_name_of(person) }
   }
 
   claim every person in people {
@@ -49,13 +72,12 @@ pub fn Addressee.new(line: Str, people: [Person]) -> Addressee {
     result.has_parent_word
   }
 
-  wrapped = office.unwrap(line)
-  business_keys = office.forms(line).map(form => business_key(form))
-  core = Line { text: wrapped.core, words: line_words(wrapped.core), business_keys }
-  var reading = read_forward(core, people)
-  if wrapped.core == line { return reading }
+  core = Line(line)
+  var reading = read_either_way(core, people)
+  if core.text == line { return reading }
 
   // Someone may be called Attention or Md, so their name is looked for with that word put back.
+  wrapped = office.unwrap(line)
   is_all_listed = not reading.has_stranger
   for person in people {
     for text in wrapped.keeping(office.words_in(person.names)) {
@@ -63,7 +85,7 @@ pub fn Addressee.new(line: Str, people: [Person]) -> Addressee {
       again = if is_all_listed {
         read_line(words, Grammar {}, people)
       } else {
-        read_forward(Line { ..core, text, words }, people)
+        read_either_way(Line { ..copy core, text, words }, people)
       }
 
       if not again.has_name_of(person) { continue }
@@ -130,13 +152,8 @@ fn read_as_listed(line: Line, people: [Person]) -> Addressee {
   var reading = read_line(words, Grammar {}, people)
   reading.business_keys = line.business_keys
 
-  // Someone may be called Or, Ii or Rev. The line is then read again, with that word as a name.
-  name_words = words.filter(word => {
-    Grammar {}.is_reserved(word)
-      and is_in_a_name(word, people)
-      and spelling.words(line.text).has(word)
-  })
-
+  // It's read again if a word that looks like a title, a suffix or a joining word may be a name.
+  name_words = line.name_words(people)
   if not name_words.is_empty() {
     reading.named += read_line(words, Grammar { name_words }, people).named
   }
@@ -146,7 +163,8 @@ fn read_as_listed(line: Line, people: [Person]) -> Addressee {
   if reading.has_stranger and owners.is_empty() {
     unknown = Grammar {}.names(words).filter(name => not name.is_known(people))
     reading.named += unknown.flat_map(name => name.bearers_within(people))
-    reading.named += owners_within(line.text, people)
+    reading.named += unknown.flat_map(name => name.bearers_backward(people))
+    if line.may_hold_business { reading.named += owners_within(line.text, people) }
     reading.named += couples_within(words, Grammar {}, people)
     if not name_words.is_empty() {
       reading.named += couples_within(words, Grammar { name_words }, people)

@@ -138,6 +138,55 @@ test "half of a double name could mean its owner" {
   expect who("Maryjo GarciaLopez", people) == "Mary-Jo" and who("Mary Lopez", people) == "Mary-Jo"
 }
 
+test "a last name may come first, with or without a comma" {
+  start = each("OKAFOR ", "Okafor, ", "Okafor\u{ff0c}", ", Okafor,", "Attn: Okafor, ")
+  for (rest, expected) in [
+    ("JULIA", "Julia"),
+    ("Julia A., M.D.", "Julia"),
+    ("Dr. Sonny Tom, Jr.", "James"),
+    ("J", "James Julia"),
+    ("JA", "James Julia"),
+    ("James & Maya,", "James Maya"),
+    ("Mrs. James", "James Julia Maya"),
+  ] {
+    expect who(start + rest) == expected and not has_stranger(start + rest, [james, julia, maya])
+  }
+
+  expect who("{start}Julia & Tom") == "Julia" and has_stranger("{start}Julia & Tom", [julia])
+}
+
+test "so may a former name, a double one or half of it" {
+  people = [julia, Names { first: "Eva", last: "García López" }, Names { ..maya, last: "López" }]
+  expect who("Brandt, Julia", people) == "Julia" and who("GARCIA EVA", people) == "Eva"
+  expect who(each("García López, Eva", "GARCIA LOPEZ E", "López, Eva"), people) == "Eva"
+}
+
+test "the comma still joins two names if the rest fits nobody, or isn't just given names" {
+  people = [james, julia, maya, Names { first: "Jane", last: "Ng", businesses: ["Acme"] }]
+  rest = each("Tom", "Mr. Julia", "Dr.", "Julia & Family", "Julia or Occupant", "Sonny Acme")
+  expect who("Okafor, {rest}", people).starts_with("James Julia Maya")
+  expect who("Okafor, J. Ng", people) == "James Julia Maya Jane"
+  expect who("OKAFOR TOM") == "" and has_stranger("Okafor, Tom", people)
+}
+
+test "no other mark is ignored, and nor is a comma after a title" {
+  expect who(each("Okafor/Julia", "Okafor; Julia", "Okafor & Julia", "Okafor + Julia, A."))
+    == "James Julia Maya"
+  expect who("Dr. Okafor, Maya") == "Julia Maya"
+}
+
+test "a backward line still means whoever it fits as it's written" {
+  people = [Names { first: "Thomas", last: "James" }, Names { first: "James", last: "Thomas" }]
+  line = each("Thomas James", "Thomas, James", "Thomas James RN", "Thomas, T. James")
+  expect who(line, people) == "Thomas James"
+}
+
+test "a backward name counts in a joint line, and isn't a business of that last name" {
+  expect who("Maya Okafor c/o OKAFOR SONNY") == "James Maya"
+  people = [Names { ..james, businesses: ["Okafor Inc.", "Okafor J. Plumbing"] }, julia]
+  expect who("OKAFOR JULIA", people) == "Julia" and who("Okafor J. Plumbing", people) == ""
+}
+
 test "a joint name means each of its people" {
   joiner = each(" & ", " and ", " or ", ", ", "; ", "/", " + ")
   expect who("James{joiner}Maya Okafor") == "James Maya"

@@ -1,7 +1,7 @@
 import ./fixtures { college, day, harbor, james, julia, maya, move, plans }
 
 fn to(people: [Person], answer: Answer? = none) -> Envelope {
-  Envelope { line: "Okafor", kind: :own, people, answer }
+  Envelope { line: "Okafor", line_key: "okafor", kind: :own, people, answer }
 }
 
 test "one person's mail follows them out and home again" {

@@ -1,7 +1,7 @@
 // Everything that the customer has told us, and the sample envelopes that follow from it.
 import json { Json }
 import ./address { Address }
-import ./addressee { Addressee, line_key }
+import ./addressee { Addressee, envelope_key }
 import ./envelope { Answer, Envelope }
 import ./person { Names, Person, PersonId }
 import ./samples { Sample, read_the_same }
@@ -22,7 +22,7 @@ pub data Question {
 }
 
 pub fn question_about(letter: Envelope) -> Question {
-  claim result.line_key == line_key(letter.line) and result.has_stranger == letter.has_stranger
+  claim result.line_key == letter.line_key and result.has_stranger == letter.has_stranger
   claim every person in letter.people {
     if person.is_leaving() { result.leaving.has(person.id) } else { result.staying.has(person.id) }
   }
@@ -37,7 +37,7 @@ pub fn question_about(letter: Envelope) -> Question {
   }
 
   Question {
-    line_key: line_key(letter.line),
+    line_key: letter.line_key,
     leaving: letter.people.filter(it => it.is_leaving()).map(it => it.id),
     staying: letter.people.filter(it => not it.is_leaving()).map(it => it.id),
     has_stranger: letter.has_stranger,
@@ -130,7 +130,10 @@ pub fn Household.remove_person(edit self, id: PersonId) {
 pub fn Household.add_line(edit self, line: Str) {
   require not is_too_long(line)
   claim @own_lines.has(spelling.tidy(line))
-  claim every own in old @own_lines { @own_lines.has(own) or line_key(own) == line_key(line) }
+  claim every own in old @own_lines {
+    @own_lines.has(own) or envelope_key(own, @people) == envelope_key(line, @people)
+  }
+
   claim identical(self, Household { ..old self, own_lines: @own_lines })
 
   @remove_line(line)
@@ -138,10 +141,14 @@ pub fn Household.add_line(edit self, line: Str) {
 }
 
 pub fn Household.remove_line(edit self, line: Str) {
-  claim every own in old @own_lines { @own_lines.has(own) == (line_key(own) != line_key(line)) }
+  claim every own in old @own_lines {
+    @own_lines.has(own) == (envelope_key(own, @people) != envelope_key(line, @people))
+  }
+
   claim identical(self, Household { ..old self, own_lines: @own_lines })
 
-  @own_lines.retain(own => line_key(own) != line_key(line))
+  removed = envelope_key(line, @people)
+  @own_lines = @own_lines.filter(own => envelope_key(own, @people) != removed)
 }
 
 // An answer of none takes the choice back.
@@ -174,17 +181,19 @@ pub fn Household.envelopes(self) -> List<Envelope> {
   }
 
   claim every later in 0..result.size {
-    every earlier in 0..later { not read_the_same(result[earlier].line, result[later].line) }
+    every earlier in 0..later {
+      not read_the_same(result[earlier].line, result[later].line, @people)
+    }
   }
 
   // None is left out, whether it was made up or typed in.
   claim every line in @own_lines {
-    any letter in result { read_the_same(letter.line, line) }
+    any letter in result { read_the_same(letter.line, line, @people) }
   }
 
   claim every sample in samples.made_up(@people) {
     any letter in result {
-      read_the_same(letter.line, sample.line) and every person in @people {
+      read_the_same(letter.line, sample.line, @people) and every person in @people {
         not sample.made_for.has(person.id) or letter.people.has(person)
       }
     }
@@ -194,7 +203,7 @@ pub fn Household.envelopes(self) -> List<Envelope> {
     every line: Text {
       if samples.is_usual_for(line, person.names) {
         any letter in result {
-          read_the_same(letter.line, line) and letter.people.has(person)
+          read_the_same(letter.line, line, @people) and letter.people.has(person)
         }
       }
     }
@@ -210,7 +219,7 @@ pub fn Household.envelopes(self) -> List<Envelope> {
 
   claim every letter in result {
     if @names_someone_unlisted(letter.line) and not letter.has_stranger {
-      any made in samples.made_up(@people) { read_the_same(letter.line, made.line) }
+      any made in samples.made_up(@people) { read_the_same(letter.line, made.line, @people) }
     }
   }
 
@@ -238,14 +247,14 @@ fn is_meant(person: Person, sample: Sample, reading: Addressee, people: [Person]
 }
 
 pub fn Household.envelope_for(self, sample: Sample) -> Envelope {
-  claim result.line == sample.line
+  claim result.line == sample.line and result.line_key == envelope_key(sample.line, @people)
   claim every person in @people {
     if @could_mean(sample, person) { result.people.has(person) }
   }
 
   claim every person in result.people { @people.has(person) and @could_mean(sample, person) }
   claim every person in @people {
-    if addressee.plainly_name(addressee.core_words(sample.line), person.names)
+    if addressee.has_own_name(sample.line, person.names, @people)
         or person.names.businesses.has(sample.line) {
       result.people.has(person)
     }
@@ -273,6 +282,7 @@ pub fn Household.envelope_for(self, sample: Sample) -> Envelope {
   reading = Addressee(sample.line, @people)
   letter = Envelope {
     line: sample.line,
+    line_key: envelope_key(sample.line, @people),
     kind: sample.kind,
     people: @people.filter(person => is_meant(person, sample, reading, @people)),
     has_stranger: names_a_stranger(sample, reading, @people),

@@ -55,6 +55,24 @@ test "lines with the same words but different people are settled and removed sep
   expect in_july(family, "J B Okafor") == :stays
 }
 
+test "so are a backward name and the same words with a slash, whichever came first" {
+  var family = household_of([james, julia, maya])
+  lines: List<Text> = ["Okafor, J.", "Okafor/J."]
+  for line in each(lines, lines.reversed()) { family.add_line(line) }
+  expect lines.map(line => letter_to(family, line).people.size) == [2, 3]
+  answer(edit family, "Okafor, J.", :follow(julia.id))
+  answer(edit family, "Okafor/J.", :keep)
+  expect lines.map(line => in_july(family, line)) == [:forwarded(harbor), :stays]
+  family.remove_line("Okafor/J.")
+  expect family.own_lines == ["Okafor, J."]
+}
+
+test "a line whose comma still counts has the key that its saved choice knows it by" {
+  var family = household_of([james, julia])
+  family.add_line("Okafor, Tom")
+  expect question_about(letter_to(family, "Okafor, Tom")).line_key == "okafor tom: |okafor|, |tom|"
+}
+
 test "a line that comes to mean the same people as another doesn't take over its choice" {
   ruth = Person { ..james, names: Names { first: "Ruth", last: "Okafor" } }
   var family = household_of([ruth, Person { ..julia, names: james.names }])

@@ -5,10 +5,16 @@ part of addressee
 // These are the line's words, without an "Attn" before them or an "MD" after.
 pub fn core_words(line: Str) -> List<Text> { line_words(office.unwrap(line).core) }
 
-// An office word that's part of someone's name may account for what looks like a stranger's.
+// Where a comma is ignored, the last name before it isn't a name by itself.
+pub spec fn has_own_name(line: Str, person: Names, people: [Person]) -> Bool {
+  plainly_name(core_words(line), person) and not ignores_comma(line, people)
+}
+
+// What looks like a stranger's name may be someone's backward, or with an office word of theirs.
 pub spec fn has_unlisted_name(line: Str, people: [Person]) -> Bool {
   core_words(line) returns _
     and name_someone_unlisted(core_words(line), people)
+    and not is_backward(line, people)
     and (office.unwrap(line).core == line
       or every person in people { office.words_in(person.names).is_empty() })
 }

@@ -1,7 +1,7 @@
 // The brief's rules, stated for any household on any day, and worded as the harm to be avoided.
 // A proof knows nothing of a call that crashes, which is all that `returns _` leaves out.
 import ./address { Address }
-import ./addressee { core_words, line_key, mention_parents, plainly_name }
+import ./addressee { core_words, envelope_key, has_own_name, mention_parents }
 import ./days { Day }
 import ./envelope { Answer, Envelope, is_at, is_home }
 import ./household { Household, Question, question_about }
@@ -25,7 +25,7 @@ pub proof fn a_ready_request_settles_every_name(
   require readiness.obstacles(family).is_empty()
 
   claim any letter in family.envelopes() {
-    read_the_same(letter.line, line)
+    read_the_same(letter.line, line, family.people)
       and letter.people.has(who)
       and if letter.outcome(day) returns outcome { outcome != :unsettled }
   }
@@ -34,7 +34,8 @@ pub proof fn a_ready_request_settles_every_name(
 // An envelope's people are those it `could_mean`, so this is the least that the next rule covers.
 pub proof fn an_own_name_means_its_owner(family: Household, sample: Sample, who: Person) {
   require family.people.has(who) and family.envelope_for(sample) returns _
-  require plainly_name(core_words(sample.line), who.names) or who.names.businesses.has(sample.line)
+  require has_own_name(sample.line, who.names, family.people)
+    or who.names.businesses.has(sample.line)
 
   claim family.envelope_for(sample).people.has(who)
 }
@@ -63,7 +64,7 @@ pub proof fn nobody_at_home_loses_mail_unasked(
   claim if letter.outcome(day) is :forwarded(_) {
     any choice in family.choices {
       told = if who.is_leaving() { choice.question.leaving } else { choice.question.staying }
-      choice.question.line_key == line_key(letter.line)
+      choice.question.line_key == envelope_key(letter.line, family.people)
         and choice.answer is :follow(_)
         and told.has(who.id)
     }
@@ -75,12 +76,14 @@ pub proof fn nobody_at_home_loses_mail_unasked(
 // Someone who isn't listed counts as staying, unless the line is one that the page made up.
 pub proof fn no_stranger_loses_mail_unasked(family: Household, letter: Envelope, day: Day) {
   require family.envelopes().has(letter) and family.names_someone_unlisted(letter.line)
-  require every made in samples.made_up(family.people) { not read_the_same(letter.line, made.line) }
+  require every made in samples.made_up(family.people) {
+    not read_the_same(letter.line, made.line, family.people)
+  }
 
   claim letter.has_stranger
   claim if letter.outcome(day) is :forwarded(_) {
     any choice in family.choices {
-      choice.question.line_key == line_key(letter.line)
+      choice.question.line_key == envelope_key(letter.line, family.people)
         and choice.answer is :follow(_)
         and choice.question.has_stranger
     }

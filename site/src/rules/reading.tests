@@ -194,6 +194,29 @@ test "a name still means its people among other words" (a: Member, b: Member, ti
   }
 }
 
+test "a name means the same with its last name first" (a: Member, b: Member, title: Title?) {
+  set_time_limit(120s)
+  family = listing([a, b])
+  (one, other, last) = (a.first.name, b.first.name, (a.former else a.last).name)
+  for given in [
+    one,
+    one[..1],
+    "{one} {a.middle?.name else "x"}",
+    "{one} & {other}",
+    "Tom & {one}",
+  ] {
+    for suffix in ["", "Jr."] {
+      start = "{title?.label else ""} {given}"
+      forward = meaning(family, "{start} {last} {suffix}")
+
+      if forward.ids.is_empty() { continue }
+      for mark in [" ", ", "] {
+        expect meaning(family, "{last}{mark}{start} {suffix}") == forward
+      }
+    }
+  }
+}
+
 test "office words change nothing" (a: Member, b: Member, title: Title, last: Last) {
   set_time_limit(120s)
   var family = listing([a])

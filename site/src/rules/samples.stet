@@ -1,5 +1,5 @@
 // Makes up the names that senders are likely to write for a household.
-import ./addressee { line_key }
+import ./addressee { envelope_key }
 import ./person { Names, Person, PersonId, Title }
 import ./spelling
 
@@ -20,8 +20,10 @@ pub table Kind | label: Str {
 pub data Sample { line: Text, kind: Kind, made_for: List<PersonId> = [] }
 
 // A proof knows nothing of a call that doesn't return, so this says that these do.
-pub spec fn read_the_same(a: Str, b: Str) -> Bool {
-  line_key(a) returns _ and line_key(b) returns _ and line_key(a) == line_key(b)
+pub spec fn read_the_same(a: Str, b: Str, people: [Person]) -> Bool {
+  envelope_key(a, people) returns _
+    and envelope_key(b, people) returns _
+    and envelope_key(a, people) == envelope_key(b, people)
 }
 
 // The lines that everyone can count on getting an envelope for.
@@ -41,53 +43,56 @@ pub spec fn is_usual_for(line: Str, names: Names) -> Bool {
 // Lines that read the same are one sample, so that they can't be sorted two ways.
 pub fn generate(people: [Person], own_lines: [Text]) -> List<Sample> {
   claim every later in 0..result.size {
-    every earlier in 0..later { not read_the_same(result[earlier].line, result[later].line) }
+    every earlier in 0..later {
+      not read_the_same(result[earlier].line, result[later].line, people)
+    }
   }
 
   // Merging loses no line, and nobody whom a line was made for.
   claim made_up(people) returns _
   claim every made in made_up(people) {
-    any sample in result { sample.covers(made) }
+    any sample in result { sample.covers(made, people) }
   }
 
   claim every line in own_lines {
-    any sample in result { read_the_same(sample.line, line) }
+    any sample in result { read_the_same(sample.line, line, people) }
   }
 
   // A typed line isn't made for anyone, so a stranger in it still counts.
   claim every sample in result {
     sample.made_for.is_empty()
-      or any made in made_up(people) { read_the_same(sample.line, made.line) }
+      or any made in made_up(people) { read_the_same(sample.line, made.line, people) }
   }
 
   all = made_up(people) + own_lines.map(line => Sample { line, kind: :own })
   var by_key = Map<Text, Sample>()
   for at, sample in all {
     invariant every key, merged in by_key {
-      line_key(merged.line) returns _ and line_key(merged.line) == key
+      envelope_key(merged.line, people) returns _ and envelope_key(merged.line, people) == key
     }
 
     invariant every earlier in all[..at] {
-      line_key(earlier.line) returns _
-        and by_key.get(line_key(earlier.line)) is some(merged)
-        and merged.covers(earlier)
+      envelope_key(earlier.line, people) returns _
+        and by_key.get(envelope_key(earlier.line, people)) is some(merged)
+        and merged.covers(earlier, people)
     }
 
     invariant every _, merged in by_key {
       merged.made_for.is_empty() or any made in all {
-        not made.made_for.is_empty() and read_the_same(merged.line, made.line)
+        not made.made_for.is_empty() and read_the_same(merged.line, made.line, people)
       }
     }
 
-    edit kept = by_key.get_or_insert(line_key(sample.line), Sample { ..sample, made_for: [] })
+    edit kept =
+      by_key.get_or_insert(envelope_key(sample.line, people), Sample { ..sample, made_for: [] })
     kept.made_for += sample.made_for
   }
 
   by_key.values()
 }
 
-pub spec fn Sample.covers(self, other: Sample) -> Bool {
-  read_the_same(@line, other.line) and every id in other.made_for { @made_for.has(id) }
+pub spec fn Sample.covers(self, other: Sample, people: [Person]) -> Bool {
+  read_the_same(@line, other.line, people) and every id in other.made_for { @made_for.has(id) }
 }
 
 pub fn made_up(people: [Person]) -> List<Sample> {

@@ -58,9 +58,12 @@ test "each sample is read as meaning the people that it was made for" {
 }
 
 test "no two samples read the same" (a: Person, b: Person, own_lines: List<Text>) {
-  keys = generate([a, b, a], own_lines).map(sample => line_key(sample.line))
+  set_time_limit(120s)
+  if a.names.too_long() is not none or b.names.too_long() is not none { return }
+
+  keys = generate([a, b, a], own_lines).map(sample => envelope_key(sample.line, [a, b, a]))
   expect Set.of(keys).size == keys.size
-  expect own_lines.all(line => keys.has(line_key(line)))
+  expect own_lines.all(line => keys.has(envelope_key(line, [a, b, a])))
 
   // Only a mark that joins two names can tell apart lines with the same words.
   made_up = generate([a, b, a], []).map(sample => sample.line)

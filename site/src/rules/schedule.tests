@@ -2,7 +2,7 @@ import ./envelope { Answer }
 import ./fixtures { college, day, harbor, james, julia, maya, move, plans }
 
 fn to(people: [Person], answer: Answer? = none) -> Envelope {
-  Envelope { line: "Okafor", kind: :own, people, answer }
+  Envelope { line: "Okafor", line_key: "okafor", kind: :own, people, answer }
 }
 
 fn stage(first: Str, last: Str, outcome: Outcome) -> Stage {

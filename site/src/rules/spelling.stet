@@ -38,7 +38,9 @@ pub fn without_last_word(text: Str) -> Str {
 }
 
 // An "&" stays, since it's read as a word.
-pub fn trim_marks(text: Str) -> Str { unicode.trim_where(text, c => not is_in_word(c) and c != '&') }
+pub fn trim_marks(text: Str) -> Str {
+  unicode.trim_where(text, c => not is_in_word(c) and c != '&')
+}
 
 fn is_between_words(c: Char) -> Bool { not is_in_word(c) and c is not '\'' | '’' }
 

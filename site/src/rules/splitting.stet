@@ -10,7 +10,7 @@ const joining_marks: List<Text> = [",", ";", "/", "+", "℅"] + wide_marks
 pub data Written { titles: List<Title> = [], words: List<Text> = [], suffix: Suffix? = none }
 
 // Two lines have the same key if they have the same words, split into the same names. "A. B. Ng"
-// has one name, and "A/B Ng" has two. A saved choice knows its envelope by this key.
+// has one name, and "A/B Ng" has two.
 pub fn line_key(line: Str) -> Text {
   claim result == spelling.key(line) or result.starts_with("{spelling.key(line)}: ")
 

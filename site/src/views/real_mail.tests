@@ -191,3 +191,15 @@ test "a stayer's two last names could be hers with the former one last" {
     == ["It could be for Julia Anne Okafor (staying) or Jane Brandt (leaving).", waits]
   expect verdict(tab, "Jane Brandt") == ["It fits only Jane Brandt (leaving).", forwarded]
 }
+
+test "a wife is named when his name is written backward" {
+  expect verdict(open_in_may([leaving(james.names), ruth]), "Okafor, Mrs. James")
+    == [james_or_ruth, waits]
+}
+
+test "two people whose names are each other's backward could each get the other's mail" {
+  stayer = Person { ..james, names: Names { first: "James", last: "Thomas" } }
+  tab = open_in_may([leaving(Names { first: "Thomas", last: "James" }), stayer])
+  expect verdict(tab, "Thomas James")
+    == ["It could be for Thomas James (leaving) or James Thomas (staying).", waits]
+}

@@ -1,0 +1,120 @@
+// Reads a line that has its last name first, as "NG AL B" and "Ng, Mrs. Al" do.
+part of addressee
+
+// One way to take a line as a last name and the rest. Any comma between them is left out.
+data Turn { last: List<Text>, rest: List<Text>, has_comma: Bool = false }
+
+// Says whether the line fits someone when it's read last name first.
+pub fn is_backward(line: Str, people: [Person]) -> Bool {
+  not Line(line).fitting_turns(people).is_empty()
+}
+
+// Says whether it does so with a comma after that last name, which then doesn't join two names.
+pub fn ignores_comma(line: Str, people: [Person]) -> Bool {
+  if not line.contains(",") and not line.contains(wide_comma) { return false }
+
+  core = Line(line)
+  core.turns(people).any(turn => turn.has_comma and core.fits_when_turned(turn, people))
+}
+
+// Lines with the same key share an envelope, and a saved choice knows its envelope by this key.
+// "Ng, Al" splits into the same names as "Ng/Al", but doesn't read the same if Al is listed.
+pub fn envelope_key(line: Str, people: [Person]) -> Text {
+  if ignores_comma(line, people) { "{line_key(line)}; last name first" } else { line_key(line) }
+}
+
+fn read_either_way(line: Line, people: [Person]) -> Addressee {
+  turns = line.fitting_turns(people)
+  if turns.is_empty() { return read_forward(line, people) }
+
+  // It's still read in the order written, though a business called Ng isn't part of "Ng Al".
+  words = if turns.first_where(it => it.has_comma) is some(turn) {
+    turn.last + turn.rest
+  } else {
+    line.words
+  }
+
+  var reading = read_forward(Line { ..line, words, may_hold_business: false }, people)
+  for turn in turns {
+    turned = read_forward(Line { ..copy line, words: turn.words() }, people)
+    reading.named += turned.named
+    if not turned.has_stranger { reading.has_stranger = false }
+  }
+
+  reading
+}
+
+fn Line.fitting_turns(self, people: [Person]) -> List<Turn> {
+  @turns(people).filter(turn => @fits_when_turned(turn, people))
+}
+
+fn Line.turns(self, people: [Person]) -> List<Turn> {
+  text = spelling.trim_marks(@text).replace(wide_comma, ",")
+  words = line_words(text)
+  last_name_ends(words, people).map(cut => {
+    has_comma = words[cut] == "and" and line_words(text.cut(',').0).size == cut
+    Turn { last: words[..cut], rest: words[if has_comma { cut + 1 } else { cut }..], has_comma }
+  })
+}
+
+fn Line.fits_when_turned(self, turn: Turn, people: [Person]) -> Bool {
+  @could_be_given_names(turn.rest, people)
+    and [Grammar {}, Grammar { name_words: @name_words(people) }].any(grammar => {
+      not read_line(turn.words(), grammar, people).named.is_empty()
+    })
+}
+
+// Returns those whom one name of a joint line could mean, as in "Bo Li c/o NG AL".
+fn Written.bearers_backward(self, people: [Person]) -> List<PersonId> {
+  last_name_ends(@words, people).flat_map(cut => {
+    turn = Turn { last: copy @words[..cut], rest: copy @words[cut..] }
+    name = Written { ..Grammar {}.read_name(turn.words()), suffix: @suffix }
+    if @titles.is_empty() { name.bearers([], people) } else { [] }
+  })
+}
+
+// For each listed last name that the words start with, returns where it ends, if more follows.
+fn last_name_ends(words: [Text], people: [Person]) -> List<Int> {
+  lasts = Set.of(people.flat_map(person => person.names.lasts())).keys()
+  Set.of(lasts.filter_map(last => end_of(last, words))).keys()
+}
+
+fn end_of(last: Str, words: [Text]) -> Int? {
+  closed_up = spelling.words(last).join("")
+  var end: Int? = none
+  for cut in 1..words.size {
+    if not closed_up.contains(words[..cut].join("")) { break }
+    if last_name_fits(words[..cut], Names { first: "", last }) { end = cut }
+  }
+
+  end
+}
+
+// The last name goes before any suffixes, as in "Al Ng Sr. & Jr."
+fn Turn.words(self) -> List<Text> {
+  final =
+    @rest.find_last_where(word => Suffix.from_name(word) is none and not Grammar {}.joins(word))
+  end = min((final else 0) + 1, @rest.size)
+  @rest[..end] + @last + @rest[end..]
+}
+
+// Any word could be a given name, unless the form shows that it's something else.
+fn Line.could_be_given_names(self, words: [Text], people: [Person]) -> Bool {
+  if words.is_empty() or Grammar {}.joins(words[0]) { return false }
+
+  listed = people.flat_map(it => spelling.words("{it.names.firsts().join(" ")} {it.names.middle}"))
+  given = words.filter(word => listed.has(word) or not Grammar {}.is_reserved(word))
+  if given.is_empty() or given.any(word => is_to_others(word)) { return false }
+
+  unlisted = given.filter(word => not listed.has(word) and word != spelling.initial(word))
+  if unlisted.is_empty() { return true }
+
+  businesses = people.flat_map(person => person.names.businesses)
+  not businesses.any(name => @business_keys.has(business_key(name)))
+    and not unlisted.any(word => has_no_given_name([word], people))
+    and owners_within(words.join(" "), people).is_empty()
+}
+
+fn is_to_others(word: Str) -> Bool {
+  word is "family" | "household" or resident_words.has(word) or parent_words.has(word)
+}

@@ -11,7 +11,7 @@ pub fn is_backward(line: Str, people: [Person]) -> Bool {
 
 // Says whether it does so with a comma after that last name, which then doesn't join two names.
 pub fn ignores_comma(line: Str, people: [Person]) -> Bool {
-  if not line.contains(",") and not line.contains(wide_comma) { return false }
+  if first_comma(line) is none { return false }
 
   core = Line(line)
   core.turns(people).any(turn => turn.has_comma and core.fits_when_turned(turn, people))
@@ -49,10 +49,9 @@ fn Line.fitting_turns(self, people: [Person]) -> List<Turn> {
 }
 
 fn Line.turns(self, people: [Person]) -> List<Turn> {
-  text = spelling.trim_marks(@text).replace(wide_comma, ",")
-  words = line_words(text)
+  words = line_words(spelling.trim_marks(@text))
   last_name_ends(words, people).map(cut => {
-    has_comma = words[cut] == "and" and line_words(text.cut(',').0).size == cut
+    has_comma = first_comma(@text) == cut
     Turn { last: words[..cut], rest: words[if has_comma { cut + 1 } else { cut }..], has_comma }
   })
 }

@@ -291,6 +291,13 @@ pub fn Household.envelope_for(self, sample: Sample) -> Envelope {
   Envelope { ..letter, answer: @answer_to(question_about(letter)) }
 }
 
+// Says whether the line would be shown as this person's alone, if it were typed in.
+pub fn means_only(line: Str, person: Person, people: [Person]) -> Bool {
+  (sample, reading) = (Sample { line, kind: :own }, Addressee(line, people))
+  people.filter(it => is_meant(it, sample, reading, people)) == [person]
+    and not names_a_stranger(sample, reading, people)
+}
+
 fn names_a_stranger(sample: Sample, reading: Addressee, people: [Person]) -> Bool {
   sample.made_for.is_empty()
     and reading.has_stranger

@@ -40,6 +40,15 @@ pub fn line_words(line: Str) -> List<Text> {
   words
 }
 
+// Returns where the line's words have the "and" for its first comma, if that comma joins two names.
+// Marks at the line's ends aren't counted.
+pub fn first_comma(line: Str) -> Int? {
+  text = spelling.trim_marks(line).replace(wide_comma, ",")
+  (before, some(_)) = text.cut(',') else return none
+  at = line_words(before).size
+  if line_words(text).get(at) == "and" { at } else { none }
+}
+
 // The comma in "Al Ng, Jr." doesn't start another name, but the second in "Al Ng, Sr., Jr." does.
 fn is_suffix_of(before: [Text], after: [Text]) -> Bool {
   (some(last), some(first)) = (before.last(), after.first()) else return false

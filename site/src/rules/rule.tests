@@ -1,0 +1,87 @@
+import ./example
+import ./fixtures { day, household_of, james }
+import ./person { Names }
+
+const julia = Names { first: "Julia", last: "Okafor", titles: [:mrs] }
+const womens_titles: List<Title> = [:ms, :mrs, :miss]
+
+fn rule_of(leaver: Names, others: [Names]) -> Rule {
+  people = household_of(([leaver] + others).map(names => Person { ..james, names })).people
+  Rule(people[0], people)
+}
+
+fn left_out_titles(rule: Rule) -> List<Title> { Title.all.filter(it => not rule.titles.has(it)) }
+
+fn pairs_of(rule: Rule) -> List<Text> { rule.pairs.map(pair => "{pair.first} {pair.last}") }
+
+test "each of the example's leavers has a rule" {
+  [mother, daughter] = for_leavers(example.okafors(day("2027-01-01")).people) else panic("not two")
+  expect pairs_of(mother) == ["Julia Okafor", "Julia Brandt"]
+    and pairs_of(daughter) == ["Maya Okafor"]
+  expect left_out_titles(mother) == [:mr] and left_out_titles(daughter) == [:mr]
+  expect mother.takes_any_initial and mother.middles.is_empty()
+  expect not daughter.takes_any_initial and daughter.middles == ["Rose", "R."]
+}
+
+test "a rule covers its names in either order, with what else it allows" {
+  rule = rule_of(Names { ..julia, other_firsts: ["Jo Jo"], former_lasts: ["de Wit"] }, [])
+  for line in [
+    "Ms. Julia Okafor",
+    "OKAFOR JULIA A",
+    "Okafor, Julia",
+    "Attn: Jo-Jo de Wit",
+    "De Wit, Rev Julia É.",
+    "Julia Okafor, M.D., PhD",
+    ", Okafor\u{ff0c}Julia;",
+  ] {
+    expect rule.covers(line)
+  }
+
+  for line in [
+    "J. Okafor", "Okafor", "Julia", "Mr. Julia Okafor", "Julia Anne Okafor", "Julia A. B. Okafor",
+    "Julia 3 Okafor", "Julia Okafor Jr.", "Dr. Mrs. Julia Okafor", "Dr. Okafor, Julia", "Jo Okafor",
+    "Julia Wit", "Julia, Okafor", "Okafor/Julia", "Okafor & Julia", "Julia & Tom Okafor",
+    "To Julia Okafor", "Julia Okafor RN", "Julia Okafor & M. D.", "Julia Okafor-de Wit", "",
+  ] {
+    expect not rule.covers(line)
+  }
+}
+
+test "a husband's rule leaves out the titles by which his wife is written to" {
+  has_titles = each(true, false)
+  husband = Names { ..james.names, titles: if has_titles { [:mr] } else { [] } }
+  wife = Names { first: "Ruth", last: "Okafor", titles: if has_titles { [:mrs] } else { [] } }
+  rule = rule_of(husband, [wife])
+  expect left_out_titles(rule) == womens_titles and rule.covers("Dr. James Okafor")
+  expect not rule.covers(each("Mrs. James Okafor", "Okafor, Mrs. James"))
+}
+
+test "a middle name is left out if it's someone else's first name" {
+  rule = rule_of(Names { ..julia, middle: "Anne" }, [Names { first: "Anne", last: "Okafor" }])
+  expect rule.middles == ["A."] and rule.left_out_middles == ["Anne"]
+  expect rule.covers("Julia Okafor") and rule.covers("Julia A. Okafor")
+  expect not rule.covers(each("Julia Anne Okafor", "OKAFOR JULIA ANNE", "Julia B. Okafor"))
+}
+
+test "several middle names count together, and one that's an initial counts once" {
+  expect rule_of(Names { ..julia, middle: "Anne-Marie" }, []).middles == ["Anne-Marie", "A. M."]
+  expect rule_of(Names { ..julia, middle: "A" }, []).middles == ["A"]
+}
+
+test "a son's rule requires his suffix, if his father has another" {
+  father = Names { first: "John", last: "Smith", suffix: :sr, titles: [:mr] }
+  son = Names { ..father, suffix: :jr, other_firsts: ["Jack"] }
+  rule = rule_of(son, [father])
+  expect rule.covers(each("SMITH JOHN JR", "Mr. John Smith, Jr.", "Jack Smith", "Jack Smith Jr"))
+  expect not rule.covers("John Smith") and not rule.covers("John Smith Sr.")
+  expect pairs_of(rule_of(son, [Names { ..father, suffix: none }])) == ["Jack Smith"]
+}
+
+test "a pair is left out if it could be someone else's, forward or backward" {
+  rule = rule_of(Names { ..julia, former_lasts: ["Brandt"] }, [Names { ..julia, last: "Brandt" }])
+  expect pairs_of(rule) == ["Julia Okafor"] and not rule.covers("Julia Brandt")
+  expect rule.left_out_pairs == [Pair { first: "Julia", last: "Brandt" }]
+
+  thomas = Names { first: "Thomas", last: "James" }
+  expect rule_of(thomas, [Names { first: "James", last: "Thomas" }]).pairs.is_empty()
+}

@@ -74,10 +74,11 @@ pub fn Addressee.new(line: Str, people: [Person]) -> Addressee {
 
   core = Line(line)
   var reading = read_either_way(core, people)
-  if core.text == line { return reading }
+  if core.text == line or people.all(it => office.words_in(it.names).is_empty()) { return reading }
 
   // Someone may be called Attention or Md, so their name is looked for with that word put back.
-  wrapped = office.unwrap(line)
+  written = core.words_as_written(core.fitting_turns(people)).join(" ")
+  wrapped = office.Wrapped { ..office.unwrap(line), core: written }
   is_all_listed = not reading.has_stranger
   for person in people {
     for text in wrapped.keeping(office.words_in(person.names)) {

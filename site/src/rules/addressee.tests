@@ -321,7 +321,7 @@ test "a name with an office word in it still counts" {
   expect not has_stranger("Attention R. Moyo", people)
   expect who("Attention Moyo", people) == "Attention Md Mia"
   expect who("Md Moyo, MD", people) == "Md" and who("Mia M. Moyo, M.D.", people) == "Mia"
-  expect who("Mia Moyo & Md", people) == "Md Mia"
+  expect who("Mia Moyo & Md", people) == "Md Mia" and who("Moyo, Mia, MD", people) == "Mia"
 }
 
 test "so does a business, which still accounts for its own words" {

@@ -28,12 +28,7 @@ fn read_either_way(line: Line, people: [Person]) -> Addressee {
   if turns.is_empty() { return read_forward(line, people) }
 
   // It's still read in the order written, though a business called Ng isn't part of "Ng Al".
-  words = if turns.first_where(it => it.has_comma) is some(turn) {
-    turn.last + turn.rest
-  } else {
-    line.words
-  }
-
+  words = line.words_as_written(turns)
   var reading = read_forward(Line { ..line, words, may_hold_business: false }, people)
   for turn in turns {
     turned = read_forward(Line { ..copy line, words: turn.words() }, people)
@@ -42,6 +37,11 @@ fn read_either_way(line: Line, people: [Person]) -> Addressee {
   }
 
   reading
+}
+
+// Leaves out a comma that's ignored.
+fn Line.words_as_written(self, turns: [Turn]) -> List<Text> {
+  if turns.first_where(it => it.has_comma) is some(turn) { turn.last + turn.rest } else { @words }
 }
 
 fn Line.fitting_turns(self, people: [Person]) -> List<Turn> {

@@ -93,3 +93,17 @@ pub fn words_in(person: Names) -> List<Text> {
 
   (openers + closers).filter(word => runs.has(word.lower_ascii()))
 }
+
+// Takes them off the ends of text that has no spaces, such as a business's key.
+pub fn unwrap_closed_up(text: Str) -> Text {
+  var rest = text
+  while openers.filter_map(word => rest.strip_prefix(word.lower_ascii())).first() is some(shorter) {
+    rest = shorter
+  }
+
+  while closers.filter_map(word => rest.strip_suffix(word.lower_ascii())).first() is some(shorter) {
+    rest = shorter
+  }
+
+  "{rest}"
+}

@@ -15,3 +15,7 @@ test "a line's forms have each way to take them off" {
   expect unwrap("Attn Al DDS Esq MD").keeping(["Esq"]) == ["Al dds esq"]
   expect words_in(Names { first: "Attention", last: "Ahmd Ph.D." }) == ["Attention", "PhD"]
 }
+
+test "they come off a business's key too" {
+  expect unwrap_closed_up("attnattentionalngmdphd") == "alng" and unwrap_closed_up("mdng") == "mdng"
+}

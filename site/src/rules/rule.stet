@@ -1,11 +1,15 @@
 // A leaver's rule, which lets the sorter forward spellings of their name that nobody tried. It's
 // made by trying each spelling that it could cover, and leaving out what isn't theirs alone.
 import unicode
-import ./addressee { line_words }
+import ./addressee { business_key, line_words }
 import ./household
 import ./office
 import ./person { Person, Suffix, Title }
 import ./spelling
+
+part trial
+
+const alphabet: List<Text> = "abcdefghijklmnopqrstuvwxyz".char_list().map(letter => "{letter}")
 
 // `needs_suffix` says that only their suffix tells this name from someone else's.
 pub data Pair { first: Text, last: Text, needs_suffix: Bool = false }
@@ -27,7 +31,7 @@ pub fn for_leavers(people: [Person]) -> List<Rule> {
 }
 
 pub fn Rule.new(leaver: Person, people: [Person]) -> Rule {
-  trial = Trial { leaver, people }
+  trial = Trial(leaver, people)
   var rule = Rule { leaver }
   for first in each_once(leaver.names.firsts()) {
     for last in each_once(leaver.names.lasts()) {
@@ -48,7 +52,18 @@ pub fn Rule.new(leaver: Person, people: [Person]) -> Rule {
   own = middle_names(leaver.names.middle)
   rule.middles = own.filter(middle => trial.passes(rule.pairs, rule.titles, middle))
   rule.left_out_middles = own.filter(middle => not rule.middles.has(middle))
-  rule.takes_any_initial = own.is_empty() and trial.passes(rule.pairs, rule.titles, "X.")
+  if not own.is_empty() { return rule }
+
+  // Most initials read alike, so one of those stands for them all.
+  telling = trial.telling_initials(rule.pairs)
+  ordinary = alphabet.first_where(initial => not telling.has(initial))
+  rule.takes_any_initial =
+    ordinary is some(initial) and trial.passes(rule.pairs, rule.titles, initial)
+  if rule.takes_any_initial {
+    refused = telling.filter(initial => not trial.passes(rule.pairs, rule.titles, initial))
+    rule.left_out_middles = refused.map(initial => dotted(initial))
+  }
+
   rule
 }
 
@@ -67,27 +82,6 @@ fn middle_names(middle: Str) -> List<Text> {
 }
 
 fn dotted(initial: Str) -> Text { "{unicode.upper(initial)}." }
-
-data Trial { leaver: read Person, people: [Person] }
-
-// Tries each pair with that middle name, with no title and with each of these.
-fn Trial.passes(self, pairs: [Pair], titles: [Title], middle: Str) -> Bool {
-  labels = titles.map(title => "{title.label}") + [""]
-  pairs.all(pair => {
-    labels.all(label => @spellings(pair, label, middle).all(line => @is_theirs(line)))
-  })
-}
-
-// A backward line reads the same without its comma.
-fn Trial.spellings(self, pair: Pair, title: Str, middle: Str) -> List<Text> {
-  var suffixes: List<Text> = if pair.needs_suffix { [] } else { [""] }
-  if @leaver.names.suffix is some(suffix) { suffixes.push(suffix.label) }
-
-  given = "{title} {pair.first} {middle}"
-  suffixes.flat_map(suffix => ["{given} {pair.last} {suffix}", "{pair.last}, {given} {suffix}"])
-}
-
-fn Trial.is_theirs(self, line: Str) -> Bool { household.means_only(line, @leaver, @people) }
 
 // Does what the printed rule tells a sorter to, and knows nothing of the rest of the household.
 pub fn Rule.covers(self, line: Str) -> Bool {

@@ -85,3 +85,29 @@ test "a pair is left out if it could be someone else's, forward or backward" {
   thomas = Names { first: "Thomas", last: "James" }
   expect rule_of(thomas, [Names { first: "James", last: "Thomas" }]).pairs.is_empty()
 }
+
+test "whatever spells someone else's business is left out, even with office words around it" {
+  owner = Names { ..james.names, businesses: ["Dr. Julia Okafor LLC", "Okafor Julia Q, D.D.S."] }
+  rule = rule_of(julia, [owner])
+  expect left_out_titles(rule) == [:mr, :dr] and rule.left_out_middles == ["Q."]
+  expect rule.covers("Julia R. Okafor") and not rule.covers("Julia Q. Okafor")
+
+  business = each("Julia Okafor Inc.", "Julia Okafor MD", "Attention JuliaOkafor Esq")
+  expect rule_of(julia, [Names { ..owner, businesses: [business] }]).pairs.is_empty()
+  expect rule_of(Names { ..julia, businesses: [business] }, [james.names]).pairs.size == 1
+}
+
+test "so is an initial that makes it someone else's name" {
+  neil = Names { first: "Al", last: "Neil" }
+  expect rule_of(neil, [Names { first: "Al", last: "O'Neil" }]).left_out_middles == ["O."]
+
+  // Backward, "Thomas É. James" is É. James Thomas.
+  others = [Names { first: "Émile", last: "Thomas" }, Names { first: "James", last: "Ng" }]
+  expect rule_of(Names { first: "Thomas", last: "James" }, others).left_out_middles == ["E."]
+}
+
+test "so is a pair that an office word makes someone else's name" {
+  other = each(Names { first: "Attention", last: "Okafor" }, Names { first: "Julia", last: "Esq" })
+  expect rule_of(julia, [other]).pairs.is_empty()
+  expect rule_of(julia, [Names { first: "Md", last: "Okafor" }]).covers("Okafor, Julia, MD")
+}

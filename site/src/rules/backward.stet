@@ -29,7 +29,12 @@ fn read_either_way(line: Line, people: [Person]) -> Addressee {
 
   // It's still read in the order written, though a business called Ng isn't part of "Ng Al".
   words = line.words_as_written(turns)
-  var reading = read_forward(Line { ..line, words, may_hold_business: false }, people)
+  var reading = if may_end_in_last_name(words, people) {
+    read_forward(Line { ..line, words, may_hold_business: false }, people)
+  } else {
+    Addressee { ..read_line(words, Grammar {}, people), business_keys: line.business_keys }
+  }
+
   for turn in turns {
     turned = read_forward(Line { ..copy line, words: turn.words() }, people)
     reading.named += turned.named
@@ -37,6 +42,14 @@ fn read_either_way(line: Line, people: [Person]) -> Addressee {
   }
 
   reading
+}
+
+// If no last name ends after the first word, there's no name to look for among the words.
+fn may_end_in_last_name(words: [Text], people: [Person]) -> Bool {
+  own = spelling.words(people.flat_map(person => person.names.lasts()).join(" "))
+  any at in 1..words.size {
+    own.any(it => it.ends_with(words[at]) or words[at].ends_with(it))
+  }
 }
 
 // Leaves out a comma that's ignored.

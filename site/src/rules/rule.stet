@@ -54,11 +54,10 @@ pub fn Rule.new(leaver: Person, people: [Person]) -> Rule {
   rule.left_out_middles = own.filter(middle => not rule.middles.has(middle))
   if not own.is_empty() { return rule }
 
-  // Most initials read alike, so one of those stands for them all.
+  // Most initials read alike under any title, so one of those stands for them all.
   telling = trial.telling_initials(rule.pairs)
   ordinary = alphabet.first_where(initial => not telling.has(initial))
-  rule.takes_any_initial =
-    ordinary is some(initial) and trial.passes(rule.pairs, rule.titles, initial)
+  rule.takes_any_initial = ordinary is some(initial) and trial.passes(rule.pairs, [], initial)
   if rule.takes_any_initial {
     refused = telling.filter(initial => not trial.passes(rule.pairs, rule.titles, initial))
     rule.left_out_middles = refused.map(initial => dotted(initial))

@@ -55,10 +55,7 @@ fn Trial.is_theirs(self, line: Str) -> Bool {
 // another name, as in "Al O. Neil", or be read as a first initial, as in "Thomas E. James".
 fn Trial.telling_initials(self, pairs: [Pair]) -> List<Text> {
   lasts = @people.flat_map(person => person.names.lasts())
-  var spelled = @people.flat_map(person => {
-    person.names.lasts().map(last => closed_up("{person.names.last} {last} {person.names.last}"))
-  })
-
+  var spelled = lasts.map(last => closed_up(last))
   first_words = pairs.flat_map(pair => spelling.words(pair.first))
   may_come_first = first_words.any(word => {
     Title.from_name(word) is not none or spelled.any(name => name.contains(word))

@@ -77,16 +77,19 @@ pub fn Addressee.new(line: Str, people: [Person]) -> Addressee {
   if core.text == line or people.all(it => office.words_in(it.names).is_empty()) { return reading }
 
   // Someone may be called Attention or Md, so their name is looked for with that word put back.
-  written = core.words_as_written(core.fitting_turns(people)).join(" ")
-  wrapped = office.Wrapped { ..office.unwrap(line), core: written }
-  is_all_listed = not reading.has_stranger
+  written = core.words_as_written(core.fitting_turns(people))
+  var wrapped = office.Wrapped { ..office.unwrap(line), core: written.join(" ") }
+  for edit closer in wrapped.after { closer = closer.replace(" ", "") }
+
+  had_stranger = reading.has_stranger
   for person in people {
     for text in wrapped.keeping(office.words_in(person.names)) {
+      // It's only searched, or read backward, if that one word may be what the line was missing.
       words = line_words(text)
-      again = if is_all_listed {
-        read_line(words, Grammar {}, people)
-      } else {
+      again = if had_stranger and words.size == written.size + 1 {
         read_either_way(Line { ..copy core, text, words }, people)
+      } else {
+        read_line(words, Grammar {}, people)
       }
 
       if not again.has_name_of(person) { continue }

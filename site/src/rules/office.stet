@@ -43,7 +43,7 @@ fn cut_closer(line: Str) -> (Text, Text)? {
     end = line[rest.size..]
     if is_among(end, closers) {
       if line_words(rest).last() is none | some("and" | "or") { return none }
-      return ("{rest}", spelling.key(end))
+      return ("{spelling.trim_marks(rest)}", spelling.key(end))
     }
   }
 

@@ -111,3 +111,34 @@ test "so is a pair that an office word makes someone else's name" {
   expect rule_of(julia, [other]).pairs.is_empty()
   expect rule_of(julia, [Names { first: "Md", last: "Okafor" }]).covers("Okafor, Julia, MD")
 }
+
+// Drawn households found these.
+test "an awkward name's rule covers nothing that isn't theirs alone" {
+  (leaver, other, line) = each(
+    (
+      Names { first: "Anna", last: "Ii", suffix: :jr },
+      Names { first: "Lee", last: "Rev" },
+      "Rev. Anna L. Ii Jr.",
+    ),
+    (
+      Names { first: "Al", last: "Attention" },
+      Names { first: "Mia", last: "Md" },
+      "Attention Al M., M.D.",
+    ),
+    (Names { first: "Md", last: "Rev" }, james.names, ", Rev, Md."),
+    (Names { first: "Ii", middle: "Parent", last: "Parent" }, james.names, "Parent Ii Parent"),
+    (
+      Names { first: "Or", last: "M", suffix: :sr },
+      Names { first: "Lee", last: "Md" },
+      "M Or Sr, M.D.",
+    ),
+    (
+      Names { first: "Lee", last: "Attention", suffix: :sr },
+      Names { first: "Attention", last: "Ann-Lee", suffix: :ii },
+      "Attention Attn Attention, Lee Sr.",
+    ),
+  )
+
+  people = household_of([leaver, other].map(names => Person { ..james, names })).people
+  expect not Rule(people[0], people).covers(line) or household.means_only(line, people[0], people)
+}

@@ -33,13 +33,13 @@ fn Trial.passes(self, pairs: [Pair], titles: [Title], middle: Str) -> Bool {
   })
 }
 
-// A backward line reads the same without its comma.
 fn Trial.spellings(self, pair: Pair, title: Str, middle: Str) -> List<Text> {
   var suffixes: List<Text> = if pair.needs_suffix { [] } else { [""] }
   if @leaver.names.suffix is some(suffix) { suffixes.push(suffix.label) }
 
   given = "{title} {pair.first} {middle}"
-  suffixes.flat_map(suffix => ["{given} {pair.last} {suffix}", "{pair.last}, {given} {suffix}"])
+  names = ["{given} {pair.last}", "{pair.last} {given}", "{pair.last}, {given}"]
+  suffixes.flat_map(suffix => names.map(name => "{name} {suffix}"))
 }
 
 // After someone's name Or, "MD" would be a second person.
@@ -55,22 +55,21 @@ fn Trial.is_theirs(self, line: Str) -> Bool {
 // another name, as in "Al O. Neil", or be read as a first initial, as in "Thomas E. James".
 fn Trial.telling_initials(self, pairs: [Pair]) -> List<Text> {
   lasts = @people.flat_map(person => person.names.lasts())
-  var spelled = lasts.map(last => closed_up(last))
-  first_words = pairs.flat_map(pair => spelling.words(pair.first))
-  may_come_first = first_words.any(word => {
-    Title.from_name(word) is not none or spelled.any(name => name.contains(word))
-  })
+  last_words = spelling.words(lasts.join(" "))
+  own_firsts = pairs.flat_map(pair => spelling.words(pair.first))
+  own_lasts = pairs.flat_map(pair => spelling.words(pair.last))
 
-  spelled += @people.flat_map(person => person.names.businesses).map(name => business_key(name))
-  spelled += office.closers.map(word => closed_up(word))
-  last_words = pairs.flat_map(pair => spelling.words(pair.last))
-  var found = spelled.flat_map(name => unicode.graphemes(name).list().map(letter => "{letter}"))
-  found = Set.of(found).keys().filter(letter => {
-    joined = first_words.map(word => word + letter) + last_words.map(word => letter + word)
+  businesses = @people.flat_map(person => person.names.businesses).map(name => business_key(name))
+  spelled = (lasts + office.closers).map(name => closed_up(name)) + businesses
+  letters = Set.of(unicode.graphemes(spelled.join("")).list().map(letter => "{letter}")).keys()
+  var found = last_words + letters.filter(letter => {
+    joined = own_firsts.map(word => word + letter) + own_lasts.map(word => letter + word)
     joined.any(part => spelled.any(name => name.contains(part)))
   })
 
-  found += lasts.flat_map(last => spelling.words(last))
+  may_come_first = (own_firsts + last_words).any(word => Title.from_name(word) is not none)
+    or own_firsts.any(word => lasts.any(last => closed_up(last).contains(word)))
+    or not office.words_in(@leaver.names).is_empty()
   if may_come_first {
     firsts = @people.flat_map(person => person.names.firsts())
     found += firsts.map(first => spelling.initial(closed_up(first)))

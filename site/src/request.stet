@@ -8,6 +8,7 @@ import ./rules/example
 import ./rules/household { Household }
 import ./rules/person { Person, PersonId }
 import ./rules/pigeonholes
+import ./rules/rule
 import ./rules/samples { Sample }
 import ./rules/schedule
 import ./rules/spelling
@@ -23,6 +24,10 @@ pub live is_blank = @family.is_blank() and not @saved.is_unreadable
 pub live letters = @family.envelopes()
 pub live unsettled = @letters.filter(letter => schedule.needs_answer(letter))
 pub live destinations = pigeonholes.destinations(@family.people)
+
+// Rules are slow to work out, so they follow just the people, and not each choice.
+live people = @family.people
+pub live rules = rule.for_leavers(@people)
 
 pub var today: Day = locale.local_date(Clock.now())?.day_number() else panic("today has a date")
 

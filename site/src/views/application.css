@@ -33,6 +33,7 @@ dd { margin: 0; }
 .typed { color: #17346b; font: 0.88rem/1.4 var(--font-typed); }
 strong.typed { font-size: 1rem; font-weight: bold; }
 
+.own-rule { margin-top: 0.4rem; font-size: 0.8rem; }
 .consent { max-width: none; margin-top: 0.3rem; font-size: 0.8rem; }
 
 .signature {

@@ -2,6 +2,7 @@ import ../request
 import ../rules/envelope { Envelope }
 import ../rules/person { Person }
 import ../rules/signatures { Signature }
+import ./rule_text { RuleKey, RuleText }
 import ./wording
 
 pub view Application() {
@@ -20,6 +21,7 @@ pub view Application() {
   <section class="leavers">
     <h3>"B. Forward mail for"</h3>
     <People people={request.family.people.filter(it => it.is_leaving())}/>
+    if request.rules.any(rule => not rule.pairs.is_empty()) { <div class="entry"><RuleKey/></div> }
   </section>
   <section class="stayers">
     <h3>"C. Keep delivering mail for"</h3>
@@ -57,6 +59,9 @@ view Entry(person: Person) {
         <Field label="Dates" values={[wording.dates(move.period)]}/>
       }
     </dl>
+    if request.rules.first_where(it => it.leaver.id == person.id) is some(rule) {
+      <div class="own-rule"><RuleText rule={rule}/></div>
+    }
     if @signature is some(signature) { <PlaceToSign signature={signature}/> }
   </div>
 }

@@ -1,13 +1,16 @@
 // What's printed on the sorter's instruction card.
+import ./addressee { envelope_key }
 import ./days { Day }
 import ./envelope { Envelope }
 import ./itinerary { Move }
+import ./person { Person }
+import ./rule { Rule }
 import ./schedule
 
-// Names that are forwarded to the same places on the same dates share one instruction.
-pub data Instruction { letters: List<Envelope>, moves: List<Move> }
+// Rules and lines that are forwarded to the same places on the same dates share one instruction.
+pub data Instruction { rules: List<Rule>, letters: List<Envelope>, moves: List<Move> }
 
-// `kept` has the names that are never forwarded.
+// `kept` has the lines that are never forwarded, if they're doubtful or a rule would catch them.
 pub data Card { instructions: List<Instruction>, kept: List<Envelope> }
 
 pub spec fn Card.times_listed(self, letter: Envelope) -> Int {
@@ -25,20 +28,53 @@ pub spec fn are_right_for(moves: [Move], letter: Envelope) -> Bool {
   }
 }
 
-pub fn Card.new(letters: [Envelope]) -> Card {
-  claim every letter: Envelope { result.times_listed(letter) == letters.count_of(letter) }
+// A sorter follows the line if it's listed, and otherwise any rule that covers it. Failing both,
+// it's delivered as addressed.
+pub spec fn Card.is_right_for(self, letter: Envelope) -> Bool {
+  spec is_covered = any instruction in @instructions {
+    any rule in instruction.rules { rule.covers(letter.line) }
+  }
+
+  (not @kept.has(letter) or are_right_for([], letter))
+    and (every instruction in @instructions {
+      not instruction.letters.has(letter) or are_right_for(instruction.moves, letter)
+    })
+    and (@times_listed(letter) > 0
+      or (is_covered or are_right_for([], letter)) and every instruction in @instructions {
+        every rule in instruction.rules {
+          not rule.covers(letter.line) or are_right_for(instruction.moves, letter)
+        }
+      })
+}
+
+pub fn Card.new(letters: [Envelope], rules: [Rule]) -> Card {
+  claim every letter in letters { result.is_right_for(letter) }
+  claim every letter: Envelope {
+    result.times_listed(letter) == letters.filter(it => needs_listing(it, rules)).count_of(letter)
+  }
+
   claim every letter in result.kept { are_right_for([], letter) }
   claim every instruction in result.instructions {
     every letter in instruction.letters { are_right_for(instruction.moves, letter) }
   }
 
+  claim every instruction in result.instructions {
+    every rule in instruction.rules { are_right_for(instruction.moves, only_for(rule.leaver)) }
+  }
+
   claim every instruction in result.instructions { not instruction.moves.is_empty() }
 
   var by_moves = Map<List<Move>, List<Envelope>>(), kept = List<Envelope>()
-  for at, letter in letters {
+  for rule in rules {
+    moves = forwardings(only_for(rule.leaver))
+    if not moves.is_empty() { by_moves[moves] = [] }
+  }
+
+  listed = letters.filter(letter => needs_listing(letter, rules))
+  for at, letter in listed {
     invariant every other: Envelope {
       kept.count_of(other) + by_moves.values().sum(group => group.count_of(other))
-        == letters[..at].count_of(other)
+        == listed[..at].count_of(other)
     }
 
     invariant every shared, group in by_moves {
@@ -53,7 +89,30 @@ pub fn Card.new(letters: [Envelope]) -> Card {
     }
   }
 
-  Card { instructions: by_moves.map((moves, group) => Instruction { letters: group, moves }), kept }
+  instructions = by_moves.map((moves, group) => {
+    shared = rules.filter(rule => forwardings(only_for(rule.leaver)) == moves)
+    Instruction { rules: shared, letters: group, moves }
+  })
+
+  Card { instructions, kept }
+}
+
+// A line is left off if a rule rightly covers it, or if it plainly stays.
+fn needs_listing(letter: Envelope, rules: [Rule]) -> Bool {
+  covering = rules.filter(rule => rule.covers(letter.line))
+  if covering.is_empty() {
+    schedule.is_doubtful(letter) or not forwardings(letter).is_empty()
+  } else {
+    covering.any(rule => not is_only_for(letter, rule.leaver))
+  }
+}
+
+fn is_only_for(letter: Envelope, leaver: Person) -> Bool {
+  letter.people == [leaver] and not letter.has_stranger and letter.answer is none
+}
+
+fn only_for(leaver: Person) -> Envelope {
+  Envelope { line: "", line_key: "", kind: :own, people: [leaver] }
 }
 
 // Returns the dates and addresses that the card gives for a name.
@@ -66,4 +125,29 @@ pub fn forwardings(letter: Envelope) -> List<Move> {
 fn as_move(stage: schedule.Stage) -> Move? {
   :forwarded(address) = stage.outcome else return none
   Move { address, period: stage.period }
+}
+
+// A stayer's full name or business. If it could mean someone else too, the customer may have chosen
+// where that very line goes.
+pub data StayingName { text: Text, is_business: Bool, is_chosen: Bool, is_forwarded: Bool }
+
+// Returns what's under "Deliver as addressed": the stayers, and then the other lines that are kept.
+pub fn Card.as_addressed(self, people: [Person]) -> (List<StayingName>, List<Envelope>) {
+  forwarded = @instructions.flat_map(instruction => instruction.letters)
+  var names = List<StayingName>(), others = @kept
+  for stayer in people.filter(person => not person.is_leaving()) {
+    for at, text in [stayer.names.full()] + stayer.names.businesses {
+      key = envelope_key(text, people)
+      names.push(StayingName {
+        text,
+        is_business: at > 0,
+        is_chosen: @kept.any(letter => letter.line_key == key and letter.answer is not none),
+        is_forwarded: forwarded.any(letter => letter.line_key == key),
+      })
+
+      others.retain(letter => letter.line_key != key)
+    }
+  }
+
+  (names, others)
 }

@@ -42,26 +42,25 @@ test "the application has everyone's details, and a line for each who has to sig
     == ["Mr. Okafor", "Leave at the old address", "J. A. Okafor", "Forward with Julia Anne Okafor"]
 }
 
-test "the card lists each name under its instruction" {
+test "the card has each rule and each other forwarded name under its instruction" {
   tab = open_finished()
-  expect tab.texts(css(".instruction li, .route > *")) == [
-    "J. A. Okafor ★", "J. Brandt", "Julia A. Okafor", "Julia Anne Okafor", "Julia Brandt",
-    "Julia Okafor", "Mrs. Brandt", "Mrs. J. Okafor", "Mrs. Julia Brandt",
-    "Mrs. Julia Okafor", "From Mar 1, 2027", "8 Harbor Row, Portland, ME 04101",
-    "M. Okafor", "Maya Okafor", "Feb 1, 2027 through May 31, 2027",
+  expect tab.texts(css(".instruction .names, .instruction li, .route > *")) == [
+    "Julia with Okafor or Brandt", "J. A. Okafor ★", "J. Brandt", "Mrs. Brandt", "Mrs. J. Okafor",
+    "From Mar 1, 2027", "8 Harbor Row, Portland, ME 04101",
+    "Maya with Okafor", "M. Okafor", "Feb 1, 2027 through May 31, 2027",
     "Box 212, Elm Hall, Amherst, MA 01002",
   ]
   expect tab.texts(css(".kept li")) == [
-    "J. Okafor ★", "James & Julia Okafor ★", "James Okafor", "Mr. & Mrs. Okafor ★",
-    "Mr. J. Okafor", "Mr. James Okafor", "Mr. Okafor ★", "Mrs. Okafor ★", "Okafor & Sons ★",
+    "James Okafor", "J. Okafor ★", "James & Julia Okafor ★", "Mr. & Mrs. Okafor ★",
+    "Mr. Okafor ★", "Mrs. Okafor ★", "Okafor & Sons ★",
     "The Okafor Family ★",
   ]
   expect tab.texts(css(".manila header > *, .caution, .kept p")) == [
     "Sorter's instruction card",
     "14 Alder Lane",
     "Keene, NH 03431",
-    "Do not forward by last name. Match the whole line.",
-    "Also any name that isn't on this card, and any name outside its dates.",
+    "Do not forward by last name. If the whole line is listed, do as it says. If it isn't, forward it only if a rule covers it. Deliver anything else as addressed.",
+    "Also any name with no rule or line here, and any name outside its dates.",
   ]
 }
 

@@ -34,6 +34,10 @@ ul { padding: 0; columns: 11.5rem; font: 0.88rem/1.45 var(--font-typed); list-st
 /* A name that wraps is indented, so that its second line isn't read as another name. */
 li { margin: 0; padding-inline-start: 1.5em; text-indent: -1.5em; break-inside: avoid; }
 
+.staying { columns: auto; font-weight: bold; }
+.staying .business { margin-inline-start: 1.5em; font-weight: normal; }
+.staying small { font-weight: normal; }
+
 .route {
   display: grid;
   padding: 0.4rem 0.7rem;

@@ -2,6 +2,7 @@
 import locale
 import storage
 import ./rules/address { Address }
+import ./rules/card
 import ./rules/days { Day }
 import ./rules/envelope { Answer, Envelope }
 import ./rules/example
@@ -31,14 +32,19 @@ pub live rules = rule.for_leavers(@people)
 
 pub var today: Day = locale.local_date(Clock.now())?.day_number() else panic("today has a date")
 
-// Failing an envelope that reads the same, one with the same words and the same people will do.
+// Failing an envelope that reads the same, one with the same words and the same people will do,
+// unless a rule covers only the typed one.
 pub fn find_letter(line: Str) -> Envelope? {
   typed = @family.envelope_for(Sample { line, kind: :own })
   same_words = @letters.filter(letter => spelling.key(letter.line) == spelling.key(line))
-  same_words.first_where(it => it.line_key == typed.line_key) else same_words.first_where(
-    it => it.people == typed.people and it.has_stranger == typed.has_stranger
-  )
+  same_words.first_where(it => it.line_key == typed.line_key) else same_words.first_where(it => {
+    it.people == typed.people
+      and it.has_stranger == typed.has_stranger
+      and (is_covered(it) or not is_covered(typed))
+  })
 }
+
+fn is_covered(letter: Envelope) -> Bool { card.covered_for(letter, @people) is not none }
 
 pub fn color_of(address: Address) -> Int {
   position = @destinations.find_where(it => it.key() == address.key()) else 0

@@ -107,6 +107,13 @@ fn needs_listing(letter: Envelope, rules: [Rule]) -> Bool {
   }
 }
 
+// Returns the leaver whose rule the sorter forwards it by.
+pub fn covered_for(letter: Envelope, people: [Person]) -> Person? {
+  [only] = letter.people else return none
+  if not only.is_leaving() or not is_only_for(letter, only) { return none }
+  if Rule(only, people).covers(letter.line) { only } else { none }
+}
+
 fn is_only_for(letter: Envelope, leaver: Person) -> Bool {
   letter.people == [leaver] and not letter.has_stranger and letter.answer is none
 }

@@ -1,5 +1,6 @@
 import widgets/dialog
 import ../request
+import ../rules/card
 import ../rules/days { Day }
 import ../rules/envelope { Envelope }
 import ../rules/schedule
@@ -8,6 +9,8 @@ import ./letter { Letter }
 import ./wording
 
 pub view LetterDetails(letter: Envelope, day: Day, on.close) {
+  live covered_for = card.covered_for(letter, request.family.people)
+
   fn remove() {
     request.remove_line(letter.line)
     on.close()
@@ -25,6 +28,13 @@ pub view LetterDetails(letter: Envelope, day: Day, on.close) {
       </div>
       <div class="stack">
         <p class="meaning">{wording.meaning(letter)}</p>
+        <p class="coverage">
+          if @covered_for is some(leaver) {
+            "The rule for {leaver.names.full()} covers it."
+          } else {
+            "No rule covers it."
+          }
+        </p>
         if letter.has_stranger {
           <p class="muted">
             "If someone here goes by that name, add it to their details under Household."

@@ -1,0 +1,152 @@
+// What an opened envelope says about the rules, and what typing it in does to the card.
+import test_tabs { BrowserTab, css, open_tab }
+import ../browsing { choose, open_with, test_line, waits }
+import ../rules/fixtures { harbor, james, move, plans }
+import ../rules/person { Names, Person }
+
+with test_tabs
+
+const uncovered = "No rule covers it."
+const forwarded = "Forwarded to 8 Harbor Row, Portland, ME 04101"
+const stays = "Stays at the old address"
+const only_julia = "It fits only Julia Okafor (leaving)."
+const james_or_julia = "It could be for James Okafor (staying) or Julia Okafor (leaving)."
+
+// The day that it opens on is when Julia goes.
+fn open_example() -> BrowserTab {
+  tab = open_tab("/")
+  tab.click("Try it with the Okafor family")
+  tab.click("Choices")
+  tab.click("Leave the rest at the old address")
+  tab.click("Envelopes")
+  tab
+}
+
+fn open_in_may(leaver: Names, stayer: Names) -> BrowserTab {
+  itinerary = plans([move(harbor, "2027-04-01")])
+  tab = open_with([Person { ..james, names: leaver, itinerary }, Person { ..james, names: stayer }])
+  tab.click("Envelopes")
+  tab.type("Day to test", "2027-05-01")
+  tab
+}
+
+// Returns whose it is, whether a rule covers it, where it goes that day, and any choices offered.
+fn report(tab: BrowserTab, line: Str) -> List<Text> {
+  test_line(tab, line)
+  said = tab.texts(css(".meaning, .coverage, .details [aria-current=date] span, .option strong"))
+  tab.click("Done")
+  said
+}
+
+fn card_of(tab: BrowserTab) -> List<Text> {
+  tab.click("Application")
+  said = tab.texts(css(".manila p, .manila li"))
+  tab.click("Envelopes")
+  said
+}
+
+test "a line that a rule covers asks nothing, and doesn't change the card" {
+  set_time_limit(180s)
+  tab = open_example()
+  before = card_of(tab)
+  for line in [
+    "Ms. Julia Okafor", "OKAFOR JULIA A", "Okafor, Julia", "Attn: Julia Brandt",
+    "Julia Okafor, M.D.",
+  ] {
+    expect report(tab, line) == [only_julia, "The rule for Julia Okafor covers it.", forwarded]
+  }
+
+  expect report(tab, "Prof. Maya R. Okafor") == [
+    "It fits only Maya Rose Okafor (leaving).",
+    "The rule for Maya Rose Okafor covers it.",
+    "Forwarded to Box 212, Elm Hall, Amherst, MA 01002",
+  ]
+  expect card_of(tab) == before
+
+  expect report(tab, "Julia Anne Okafor") == [only_julia, uncovered, forwarded]
+  expect card_of(tab).filter(said => not before.has(said)) == ["Julia Anne Okafor"]
+}
+
+test "no rule covers a line that could be someone else's" {
+  set_time_limit(180s)
+  tab = open_example()
+  for line in ["OKAFOR JAMES & JULIA", "OKAFOR J"] {
+    expect report(tab, line)[..3] == [james_or_julia, uncovered, waits]
+  }
+
+  expect report(tab, "Okafor, Milo")
+    == ["It fits only Milo Tobias Okafor (staying).", uncovered, stays]
+  expect report(tab, "Rev. James Okafor")
+    == ["It fits only James Okafor (staying).", uncovered, stays]
+  for line in ["Mr. Julia Okafor", "Rev. J. Okafor", "Maya T. Okafor"] {
+    expect report(tab, line) == ["It doesn't fit anyone on the form.", uncovered, stays]
+  }
+
+  all_four = "James Okafor (staying), Julia Okafor (leaving), Maya Rose Okafor (leaving), Milo Tobias Okafor (staying)"
+  expect report(tab, "Okafor, Tom")[..2]
+    == ["It could be for {all_four}, or someone who isn't listed.", uncovered]
+  expect report(tab, "Attn Mr & Mrs Okafor")[..2] == [report(tab, "Mr & Mrs Okafor")[0], uncovered]
+}
+
+test "a husband's rule covers Dr., and his name with Mrs. waits" {
+  set_time_limit(120s)
+  tab = open_in_may(james.names, Names { first: "Ruth", last: "Okafor", titles: [:mrs] })
+  expect report(tab, "Dr. James Okafor")[1..] == ["The rule for James Okafor covers it.", forwarded]
+  for line in ["Mrs. James Okafor", "Okafor, Mrs. James"] {
+    expect report(tab, line)[..3]
+      == ["It could be for James Okafor (leaving) or Ruth Okafor (staying).", uncovered, waits]
+  }
+}
+
+test "a choice settles just its own line, and doesn't widen the rule" {
+  set_time_limit(180s)
+  julia = Names { first: "Julia", middle: "Anne", last: "Okafor", titles: [:mrs] }
+  tab = open_in_may(julia, Names { first: "Anne", last: "Okafor" })
+  for line in ["Julia Okafor", "Julia A. Okafor"] {
+    expect report(tab, line)[1..] == ["The rule for Julia Anne Okafor covers it.", forwarded]
+  }
+
+  either = "It could be for Julia Anne Okafor (leaving) or Anne Okafor (staying)."
+  for line in ["Julia Anne Okafor", "OKAFOR JULIA ANNE"] {
+    expect report(tab, line)[..3] == [either, uncovered, waits]
+  }
+
+  tab.click("Application")
+  before = tab.texts(css(".rule"))
+  tab.click("Choices")
+  choose(tab, "Julia Anne Okafor", "Forward with Julia Anne Okafor")
+  tab.click("Application")
+  expect tab.texts(css(".instruction li")).has("Julia Anne Okafor ★")
+  expect tab.texts(css(".stayers strong, .stayers .consent .typed, .stayers .signature > *"))
+    == ["Anne Okafor", "Julia Anne Okafor", "Signature", "Date"]
+  expect tab.texts(css(".rule")) == before
+
+  tab.click("Envelopes")
+  expect report(tab, "Mrs. Julia Anne Okafor")[..3] == [either, uncovered, waits]
+}
+
+test "a son's rule covers his name only with his suffix" {
+  set_time_limit(120s)
+  father = Names { first: "John", last: "Smith", suffix: :sr, titles: [:mr] }
+  tab = open_in_may(Names { ..father, suffix: :jr }, father)
+  for line in ["SMITH JOHN JR", "Mr. John Smith, Jr."] {
+    expect report(tab, line)[1..] == ["The rule for John Smith Jr. covers it.", forwarded]
+  }
+
+  expect report(tab, "John Smith")[1..3] == [uncovered, waits]
+}
+
+test "someone whose name is a stayer's backward has no rule" {
+  tab = open_in_may(
+    Names { first: "Thomas", last: "James" },
+    Names { first: "James", last: "Thomas" },
+  )
+  expect card_of(tab).has("Thomas James has no rule. Their lines are matched whole.")
+}
+
+test "a covered line isn't taken for one with a stray comma, which is matched whole" {
+  set_time_limit(120s)
+  tab = open_example()
+  expect report(tab, "Ms. Julia, Brandt") == [only_julia, uncovered, forwarded]
+  expect report(tab, "Ms. Julia Brandt")[1] == "The rule for Julia Okafor covers it."
+}

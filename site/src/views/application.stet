@@ -20,8 +20,8 @@ pub view Application() {
   </section>
   <section class="leavers">
     <h3>"B. Forward mail for"</h3>
-    <People people={request.family.people.filter(it => it.is_leaving())}/>
     if request.rules.any(rule => not rule.pairs.is_empty()) { <div class="entry"><RuleKey/></div> }
+    <People people={request.family.people.filter(it => it.is_leaving())}/>
   </section>
   <section class="stayers">
     <h3>"C. Keep delivering mail for"</h3>

@@ -5,3 +5,4 @@ p { max-width: none; }
 .names strong { font: bold 1.05rem/1.3 var(--font-typed); }
 
 .rule-key { display: grid; gap: 0.25rem; font-size: 0.78rem; line-height: 1.35; }
+.rule-key b { display: inline-block; }

@@ -33,7 +33,7 @@ pub view RuleKey() {
       "written out, in either order: "
       <b>"Title First Middle Last, Suffix"</b>" or "<b>"Last, Title First Middle, Suffix"</b>". "
       "It may have {either(office.openers)} before it, {either(office.closers)} after it, "
-      "and nothing else that the rule doesn't allow."
+      "however punctuated, and nothing else that the rule doesn't allow."
     </p>
     <p>
       "The titles are {titles} Case, accents, punctuation and the commas shown don't matter, "

@@ -38,7 +38,7 @@ test "each leaver's entry has their rule, above the signature" {
     ]
   expect tab.count(css(".stayers .rule")) == 0
   expect tab.texts(css(".leavers .rule-key p")) == [
-    "A rule covers a line to one person with one of its first names and one of its last names, written out, in either order: Title First Middle Last, Suffix or Last, Title First Middle, Suffix. It may have Attn or Attention before it, MD, PhD, DDS, or Esq after it, and nothing else that the rule doesn't allow.",
+    "A rule covers a line to one person with one of its first names and one of its last names, written out, in either order: Title First Middle Last, Suffix or Last, Title First Middle, Suffix. It may have Attn or Attention before it, MD, PhD, DDS, or Esq after it, however punctuated, and nothing else that the rule doesn't allow.",
     "The titles are Mr., Ms., Mrs., Miss, Mx., Dr., Prof., and Rev. Case, accents, punctuation and the commas shown don't matter, but any other comma, or & / + or ; between names, means two people.",
   ]
 }

@@ -39,6 +39,12 @@ data Line {
 
 // Its office words are taken off.
 fn Line.new(line: Str) -> Line {
+  claim result.text == office.unwrap(line).core and result.words == core_words(line)
+  claim result.business_keys.has(business_key(line))
+  claim every key in result.business_keys {
+    any form in office.forms(line) { business_key(form) == key }
+  }
+
   text = office.unwrap(line).core
   Line {
     text,
@@ -60,7 +66,9 @@ pub fn Addressee.new(line: Str, people: [Person]) -> Addressee {
   }
 
   claim every person in people {
-    if person.names.businesses.has(line) { result.is_business_of(person.names) }
+    if result.is_business_of(person.names) returns is_theirs {
+      is_theirs or not person.names.businesses.has(line)
+    }
   }
 
   claim every person in people {
@@ -74,14 +82,38 @@ pub fn Addressee.new(line: Str, people: [Person]) -> Addressee {
 
   core = Line(line)
   var reading = read_either_way(core, people)
-  if core.text == line or people.all(it => office.words_in(it.names).is_empty()) { return reading }
+  if core.text != line and not has_no_office_words(people) {
+    again = read_with_office_words(line, core, reading.has_stranger, people)
+    reading.named += again.named
+    reading.has_stranger = again.has_stranger
+  }
 
-  // Someone may be called Attention or Md, so their name is looked for with that word put back.
+  prove reading.business_keys == core.business_keys
+  prove every person in people {
+    if person.names.businesses.has(line) {
+      any name in person.names.businesses { core.business_keys.has(business_key(name)) }
+    }
+  }
+
+  reading
+}
+
+fn has_no_office_words(people: [Person]) -> Bool {
+  people.all(person => office.words_in(person.names).is_empty())
+}
+
+// Someone may be called Attention or Md, so their name is looked for with that word put back.
+fn read_with_office_words(
+  line: Str,
+  core: Line,
+  had_stranger: Bool,
+  people: [Person],
+) -> Addressee {
   written = core.words_as_written(core.fitting_turns(people))
   var wrapped = office.Wrapped { ..office.unwrap(line), core: written.join(" ") }
   for edit closer in wrapped.after { closer = closer.replace(" ", "") }
 
-  had_stranger = reading.has_stranger
+  var reading = Addressee { has_stranger: had_stranger }
   for person in people {
     for text in wrapped.keeping(office.words_in(person.names)) {
       // It's only searched, or read backward, if that one word may be what the line was missing.
@@ -106,6 +138,16 @@ pub fn Addressee.new(line: Str, people: [Person]) -> Addressee {
 
 // Reads the line with each last name after its given names.
 fn read_forward(line: Line, people: [Person]) -> Addressee {
+  claim result.business_keys == line.business_keys
+  claim every person in people {
+    if plainly_name(line.words, person.names) { result.has_name_of(person) }
+  }
+
+  claim if name_someone_unlisted(line.words, people) { result.has_stranger }
+  claim if name_someone_unlisted(line.words, people) and mention_parents(line.words) {
+    result.has_parent_word
+  }
+
   var reading = read_as_listed(line, people)
   words = line.words
   closed_up = words.join("")

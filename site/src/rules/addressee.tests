@@ -440,3 +440,10 @@ test "the claim about strangers covers the usual ways to name one" {
 
   claim mention_parents(line_words("Parents of Maya Okafor"))
 }
+
+test "those claims' exceptions leave out no line that's written forward" {
+  people = listed([james, julia, maya])
+  line = each("Julia Okafor", "Okafor", "Tom & Julia Okafor", "Okafor & Tom", "Okafor, Tom")
+  expect not is_backward(line, people) and not ignores_comma(line, people)
+  expect core_words(line) == line_words(line) and has_no_office_words(people)
+}

@@ -6,15 +6,23 @@ data Turn { last: List<Text>, rest: List<Text>, has_comma: Bool = false }
 
 // Says whether the line fits someone when it's read last name first.
 pub fn is_backward(line: Str, people: [Person]) -> Bool {
+  claim if result { starts_with_last_name(line, people) }
+
   not Line(line).fitting_turns(people).is_empty()
 }
 
 // Says whether it does so with a comma after that last name, which then doesn't join two names.
 pub fn ignores_comma(line: Str, people: [Person]) -> Bool {
-  if first_comma(line) is none { return false }
+  claim if result {
+    first_comma(Line(line).text) is not none and starts_with_last_name(line, people)
+  }
 
-  core = Line(line)
-  core.turns(people).any(turn => turn.has_comma and core.fits_when_turned(turn, people))
+  Line(line).ignores_comma(people)
+}
+
+fn Line.ignores_comma(self, people: [Person]) -> Bool {
+  first_comma(@text) is not none
+    and @turns(people).any(turn => turn.has_comma and @fits_when_turned(turn, people))
 }
 
 // Lines with the same key share an envelope, and a saved choice knows its envelope by this key.
@@ -24,6 +32,19 @@ pub fn envelope_key(line: Str, people: [Person]) -> Text {
 }
 
 fn read_either_way(line: Line, people: [Person]) -> Addressee {
+  claim result.business_keys == line.business_keys
+  claim every person in people {
+    if plainly_name(line.words, person.names)
+        and line.ignores_comma(people) returns _
+        and not line.ignores_comma(people) {
+      result.has_name_of(person)
+    }
+  }
+
+  claim if line.fitting_turns(people).is_empty() and name_someone_unlisted(line.words, people) {
+    result.has_stranger and (result.has_parent_word or not mention_parents(line.words))
+  }
+
   turns = line.fitting_turns(people)
   if turns.is_empty() { return read_forward(line, people) }
 
@@ -87,14 +108,31 @@ fn Written.bearers_backward(self, people: [Person]) -> List<PersonId> {
 
 // For each listed last name that the words start with, returns where it ends, if more follows.
 fn last_name_ends(words: [Text], people: [Person]) -> List<Int> {
-  lasts = Set.of(people.flat_map(person => person.names.lasts())).keys()
-  Set.of(lasts.filter_map(last => end_of(last, words))).keys()
+  claim every cut in result {
+    0 < cut < words.size
+      and any person in people { is_from_their_last_name(words[..cut], person.names) }
+  }
+
+  var ends = List<Int>()
+  for person in people {
+    for last in person.names.lasts() {
+      if end_of(last, words) is some(cut) and not ends.has(cut) { ends.push(cut) }
+    }
+  }
+
+  ends
 }
 
 fn end_of(last: Str, words: [Text]) -> Int? {
+  claim if result is some(cut) {
+    0 < cut < words.size and is_from_last_name(words[..cut], last)
+  }
+
   closed_up = spelling.words(last).join("")
   var end: Int? = none
   for cut in 1..words.size {
+    invariant if end is some(at) { 0 < at < words.size and is_from_last_name(words[..at], last) }
+
     if not closed_up.contains(words[..cut].join("")) { break }
     if last_name_fits(words[..cut], Names { first: "", last }) { end = cut }
   }

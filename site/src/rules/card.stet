@@ -1,7 +1,7 @@
 // What's printed on the sorter's instruction card.
 import ./addressee { envelope_key }
 import ./days { Day }
-import ./envelope { Envelope }
+import ./envelope { Envelope, is_home }
 import ./itinerary { Move }
 import ./person { Person }
 import ./rule { Rule }
@@ -59,14 +59,19 @@ pub fn Card.new(letters: [Envelope], rules: [Rule]) -> Card {
   }
 
   claim every instruction in result.instructions {
-    every rule in instruction.rules { are_right_for(instruction.moves, only_for(rule.leaver)) }
+    every rule in instruction.rules {
+      rules.has(rule) and instruction.moves == route_of(rule.leaver)
+    }
   }
 
   claim every instruction in result.instructions { not instruction.moves.is_empty() }
 
   var by_moves = Map<List<Move>, List<Envelope>>(), kept = List<Envelope>()
-  for rule in rules {
-    moves = forwardings(only_for(rule.leaver))
+  for at, rule in rules {
+    invariant every shared, group in by_moves { not shared.is_empty() and group.is_empty() }
+    invariant every earlier in rules[..at] { has_route(by_moves, earlier) }
+
+    moves = route_of(rule.leaver)
     if not moves.is_empty() { by_moves[moves] = [] }
   }
 
@@ -81,6 +86,8 @@ pub fn Card.new(letters: [Envelope], rules: [Rule]) -> Card {
       not shared.is_empty() and every other in group { are_right_for(shared, other) }
     }
 
+    invariant every rule in rules { has_route(by_moves, rule) }
+
     moves = forwardings(letter)
     if moves.is_empty() {
       kept.push(letter)
@@ -90,21 +97,52 @@ pub fn Card.new(letters: [Envelope], rules: [Rule]) -> Card {
   }
 
   instructions = by_moves.map((moves, group) => {
-    shared = rules.filter(rule => forwardings(only_for(rule.leaver)) == moves)
+    shared = rules.filter(rule => route_of(rule.leaver) == moves)
     Instruction { rules: shared, letters: group, moves }
   })
 
-  Card { instructions, kept }
+  prove every instruction in instructions {
+    every rule in instruction.rules {
+      rules.has(rule) and instruction.moves == route_of(rule.leaver)
+    }
+  }
+
+  prove every rule in rules {
+    route_of(rule.leaver).is_empty()
+      or any instruction in instructions { instruction.rules.has(rule) }
+  }
+
+  card = Card { instructions, kept }
+  prove every letter: Envelope { card.times_listed(letter) == listed.count_of(letter) }
+  prove every letter in letters {
+    card.times_listed(letter) > 0 or not needs_listing(letter, rules)
+  }
+
+  prove every letter in letters { card.is_right_for(letter) } by {
+    prove card.times_listed(letter) > 0 or are_right_for([], letter) or any rule in rules {
+      rule.covers(letter.line) and not route_of(rule.leaver).is_empty()
+    }
+  }
+
+  card
 }
 
 // A line is left off if a rule rightly covers it, or if it plainly stays.
 fn needs_listing(letter: Envelope, rules: [Rule]) -> Bool {
-  covering = rules.filter(rule => rule.covers(letter.line))
-  if covering.is_empty() {
-    schedule.is_doubtful(letter) or not forwardings(letter).is_empty()
-  } else {
-    covering.any(rule => not is_only_for(letter, rule.leaver))
+  claim result or are_right_for([], letter) or any rule in rules { rule.covers(letter.line) }
+  claim result or every rule in rules {
+    not rule.covers(letter.line) or are_right_for(route_of(rule.leaver), letter)
   }
+
+  moves = forwardings(letter)
+  covering = rules.filter(rule => rule.covers(letter.line))
+  if covering.is_empty() { return schedule.is_doubtful(letter) or not moves.is_empty() }
+  covering.any(rule => not is_only_for(letter, rule.leaver) or route_of(rule.leaver) != moves)
+}
+
+spec fn has_route(by_moves: Map<List<Move>, List<Envelope>>, rule: Rule) -> Bool {
+  route_of(rule.leaver) returns _
+    and (route_of(rule.leaver).is_empty() or by_moves.has(route_of(rule.leaver)))
 }
 
 // Returns the leaver whose rule the sorter forwards it by.
@@ -116,6 +154,19 @@ pub fn covered_for(letter: Envelope, people: [Person]) -> Person? {
 
 fn is_only_for(letter: Envelope, leaver: Person) -> Bool {
   letter.people == [leaver] and not letter.has_stranger and letter.answer is none
+}
+
+// Returns the dates and addresses that stand with a leaver's rule.
+fn route_of(leaver: Person) -> List<Move> {
+  claim every day: Day {
+    if only_for(leaver).outcome(day) returns _ {
+      (every move in result {
+        not move.period.has(day) or leaver.itinerary.address_on(day) == move.address
+      }) and (is_home(leaver, day) or any move in result { move.period.has(day) })
+    }
+  }
+
+  forwardings(only_for(leaver))
 }
 
 fn only_for(leaver: Person) -> Envelope {

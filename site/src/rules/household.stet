@@ -284,7 +284,7 @@ pub fn Household.envelope_for(self, sample: Sample) -> Envelope {
     line: sample.line,
     line_key: envelope_key(sample.line, @people),
     kind: sample.kind,
-    people: @people.filter(person => is_meant(person, sample, reading, @people)),
+    people: those_meant(sample, reading, @people),
     has_stranger: names_a_stranger(sample, reading, @people),
   }
 
@@ -294,8 +294,11 @@ pub fn Household.envelope_for(self, sample: Sample) -> Envelope {
 // Says whether the line would be shown as this person's alone, if it were typed in.
 pub fn means_only(line: Str, person: Person, people: [Person]) -> Bool {
   (sample, reading) = (Sample { line, kind: :own }, Addressee(line, people))
-  people.filter(it => is_meant(it, sample, reading, people)) == [person]
-    and not names_a_stranger(sample, reading, people)
+  those_meant(sample, reading, people) == [person] and not names_a_stranger(sample, reading, people)
+}
+
+fn those_meant(sample: Sample, reading: Addressee, people: [Person]) -> List<Person> {
+  people.filter(person => is_meant(person, sample, reading, people))
 }
 
 fn names_a_stranger(sample: Sample, reading: Addressee, people: [Person]) -> Bool {

@@ -7,16 +7,19 @@ pub fn core_words(line: Str) -> List<Text> { line_words(office.unwrap(line).core
 
 // Where a comma is ignored, the last name before it isn't a name by itself.
 pub spec fn has_own_name(line: Str, person: Names, people: [Person]) -> Bool {
-  plainly_name(core_words(line), person) and not ignores_comma(line, people)
+  ignores_comma(line, people) returns _
+    and not ignores_comma(line, people)
+    and plainly_name(core_words(line), person)
 }
 
 // What looks like a stranger's name may be someone's backward, or with an office word of theirs.
 pub spec fn has_unlisted_name(line: Str, people: [Person]) -> Bool {
   core_words(line) returns _
     and name_someone_unlisted(core_words(line), people)
+    and is_backward(line, people) returns _
     and not is_backward(line, people)
     and (office.unwrap(line).core == line
-      or every person in people { office.words_in(person.names).is_empty() })
+      or (has_no_office_words(people) returns _ and has_no_office_words(people)))
 }
 
 // The name is the whole line, or has an "and" or an "or" between it and the rest.
@@ -150,11 +153,22 @@ spec fn are_their_initials(word: Str, person: Names) -> Bool {
 }
 
 spec fn is_from_their_last_name(words: [Text], person: Names) -> Bool {
-  any last in [person.last] + person.former_lasts {
-    if spelling.words(last) returns own {
-      own == words or any end in 1..=own.size {
-        any start in 0..end { own[start..end].join("") == words.join("") }
-      }
+  any last in [person.last] + person.former_lasts { is_from_last_name(words, last) }
+}
+
+spec fn is_from_last_name(words: [Text], last: Str) -> Bool {
+  if spelling.words(last) returns own {
+    own == words or any end in 1..=own.size {
+      any start in 0..end { own[start..end].join("") == words.join("") }
+    }
+  }
+}
+
+// More has to follow it.
+spec fn starts_with_last_name(line: Str, people: [Person]) -> Bool {
+  if line_words(spelling.trim_marks(office.unwrap(line).core)) returns words {
+    any cut in 1..words.size {
+      any person in people { is_from_their_last_name(words[..cut], person.names) }
     }
   }
 }

@@ -2,12 +2,14 @@
 // A proof knows nothing of a call that crashes, which is all that `returns _` leaves out.
 import ./address { Address }
 import ./addressee { core_words, envelope_key, has_own_name, mention_parents }
+import ./card { Card }
 import ./days { Day }
 import ./envelope { Answer, Envelope, is_at, is_home }
 import ./household { Household, Question, question_about }
 import ./person { Person }
 import ./pigeonholes { is_same_place }
 import ./readiness
+import ./rule
 import ./samples { Sample, is_usual_for, read_the_same }
 import ./signatures { signature_of }
 
@@ -133,6 +135,23 @@ pub proof fn no_mail_goes_to_the_wrong_house(family: Household, sample: Sample, 
       family.could_mean(sample, who) and who.itinerary.address_on(day) == address
     }
   }
+}
+
+// Whether it's listed, covered by a rule or neither, it goes just when and where the page shows.
+pub proof fn the_sorter_agrees_with_the_page(family: Household, letter: Envelope) {
+  require family.envelopes().has(letter)
+  require Card(family.envelopes(), rule.for_leavers(family.people)) returns _
+
+  claim Card(family.envelopes(), rule.for_leavers(family.people)).is_right_for(letter)
+}
+
+// A rule only takes the spellings that pass this trial, so it has to be the page's own reading.
+pub proof fn a_spelling_is_tried_as_if_typed(family: Household, line: Text, who: Person) {
+  require household.means_only(line, who, family.people)
+  require family.envelope_for(Sample { line, kind: :own }) returns _
+
+  spec letter = family.envelope_for(Sample { line, kind: :own })
+  claim not letter.has_stranger and letter.people == [who]
 }
 
 pub proof fn each_envelope_is_in_one_pigeonhole(family: Household, letter: Envelope, day: Day) {

@@ -84,6 +84,8 @@ fn dotted(initial: Str) -> Text { "{unicode.upper(initial)}." }
 
 // Does what the printed rule tells a sorter to, and knows nothing of the rest of the household.
 pub fn Rule.covers(self, line: Str) -> Bool {
+  claim not result or not @pairs.is_empty()
+
   office.forms(line).any(form => {
     words = line_words(spelling.trim_marks(form))
     comma = addressee.first_comma(form)

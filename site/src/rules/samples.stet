@@ -65,30 +65,41 @@ pub fn generate(people: [Person], own_lines: [Text]) -> List<Sample> {
   }
 
   all = made_up(people) + own_lines.map(line => Sample { line, kind: :own })
-  var by_key = Map<Text, Sample>()
-  for at, sample in all {
-    invariant every key, merged in by_key {
-      envelope_key(merged.line, people) returns _ and envelope_key(merged.line, people) == key
-    }
+  keys = all.map(sample => envelope_key(sample.line, people))
+  by_key = merge(all, keys)
+  prove every at, sample in all {
+    envelope_key(sample.line, people) returns _ and envelope_key(sample.line, people) == keys[at]
+  }
 
-    invariant every earlier in all[..at] {
-      envelope_key(earlier.line, people) returns _
-        and by_key.get(envelope_key(earlier.line, people)) is some(merged)
-        and merged.covers(earlier, people)
-    }
+  prove every key, merged in by_key {
+    envelope_key(merged.line, people) returns _ and envelope_key(merged.line, people) == key
+  }
 
-    invariant every _, merged in by_key {
-      merged.made_for.is_empty() or any made in all {
-        not made.made_for.is_empty() and read_the_same(merged.line, made.line, people)
-      }
-    }
+  prove every sample in all {
+    any merged in by_key.values() { merged.covers(sample, people) }
+  }
 
-    edit kept =
-      by_key.get_or_insert(envelope_key(sample.line, people), Sample { ..sample, made_for: [] })
-    kept.made_for += sample.made_for
+  prove every line in own_lines {
+    any sample in all { sample.line == line }
   }
 
   by_key.values()
+}
+
+// Keeps the first sample with each key, made for everyone whom any of them was made for.
+fn merge(all: [Sample], keys: [Text]) -> Map<Text, Sample> {
+  require keys.size == all.size
+  claim is_merged(result, all, keys, all.size)
+
+  var by_key = Map<Text, Sample>()
+  for at, sample in all {
+    invariant is_merged(by_key, all, keys, at)
+
+    edit kept = by_key.get_or_insert(keys[at], Sample { ..sample, made_for: [] })
+    kept.made_for += sample.made_for
+  }
+
+  by_key
 }
 
 pub spec fn Sample.covers(self, other: Sample, people: [Person]) -> Bool {

@@ -22,3 +22,20 @@ spec fn has_pair(samples: [Sample], one: Person, other: Person) -> Bool {
     sample.made_for.has(one.id) and sample.made_for.has(other.id)
   }
 }
+
+// Says that the map has just the first `done` samples, each merged under its key.
+spec fn is_merged(by_key: Map<Text, Sample>, all: [Sample], keys: [Text], done: Int) -> Bool {
+  0 <= done <= all.size
+    and keys.size == all.size
+    and (every key, merged in by_key {
+      any at in 0..done { keys[at] == key and all[at].line == merged.line }
+    })
+    and (every at in 0..done {
+      by_key.get(keys[at]) is some(merged)
+        and every id in all[at].made_for { merged.made_for.has(id) }
+    })
+    and every key, merged in by_key {
+      merged.made_for.is_empty()
+        or any at in 0..done { keys[at] == key and not all[at].made_for.is_empty() }
+    }
+}

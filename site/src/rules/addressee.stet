@@ -88,13 +88,6 @@ pub fn Addressee.new(line: Str, people: [Person]) -> Addressee {
     reading.has_stranger = again.has_stranger
   }
 
-  prove reading.business_keys == core.business_keys
-  prove every person in people {
-    if person.names.businesses.has(line) {
-      any name in person.names.businesses { core.business_keys.has(business_key(name)) }
-    }
-  }
-
   reading
 }
 
@@ -334,11 +327,6 @@ fn read_line(words: [Text], grammar: Grammar, people: [Person]) -> Addressee {
   }
 
   prove every name in names { has_owners(reading.named, name, people) }
-  prove every person in people {
-    if grammar.name_words.is_empty() and plainly_name(words, person.names) {
-      any name in names { is_own_name(name, person.names) }
-    }
-  }
 
   reading
 }

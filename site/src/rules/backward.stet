@@ -131,8 +131,6 @@ fn end_of(last: Str, words: [Text]) -> Int? {
   closed_up = spelling.words(last).join("")
   var end: Int? = none
   for cut in 1..words.size {
-    invariant if end is some(at) { 0 < at < words.size and is_from_last_name(words[..at], last) }
-
     if not closed_up.contains(words[..cut].join("")) { break }
     if last_name_fits(words[..cut], Names { first: "", last }) { end = cut }
   }

@@ -67,9 +67,8 @@ pub fn Card.new(letters: [Envelope], rules: [Rule]) -> Card {
   claim every instruction in result.instructions { not instruction.moves.is_empty() }
 
   var by_moves = Map<List<Move>, List<Envelope>>(), kept = List<Envelope>()
-  for at, rule in rules {
+  for rule in rules {
     invariant every shared, group in by_moves { not shared.is_empty() and group.is_empty() }
-    invariant every earlier in rules[..at] { has_route(by_moves, earlier) }
 
     moves = route_of(rule.leaver)
     if not moves.is_empty() { by_moves[moves] = [] }

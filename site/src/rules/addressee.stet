@@ -202,7 +202,7 @@ fn read_as_listed(line: Line, people: [Person]) -> Addressee {
   if reading.has_stranger and owners.is_empty() {
     unknown = Grammar {}.names(words).filter(name => not name.is_known(people))
     reading.named += unknown.flat_map(name => name.bearers_within(people))
-    reading.named += unknown.flat_map(name => name.bearers_backward(people))
+    reading.named += unknown.flat_map(name => line.bearers_backward(name, people))
     if line.may_hold_business { reading.named += owners_within(line.text, people) }
     reading.named += couples_within(words, Grammar {}, people)
     if not name_words.is_empty() {

@@ -183,6 +183,7 @@ test "a backward line still means whoever it fits as it's written" {
 
 test "a backward name counts in a joint line, and isn't a business of that last name" {
   expect who("Maya Okafor c/o OKAFOR SONNY") == "James Maya"
+  expect who(each("Okafor Dr.", "Okafor Sonny Brandt", "Tom & Okafor Mr.")) == ""
   people = [Names { ..james, businesses: ["Okafor Inc.", "Okafor J. Plumbing"] }, julia]
   expect who("OKAFOR JULIA", people) == "Julia" and who("Okafor J. Plumbing", people) == ""
 }

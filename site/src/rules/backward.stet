@@ -98,11 +98,13 @@ fn Line.fits_when_turned(self, turn: Turn, people: [Person]) -> Bool {
 }
 
 // Returns those whom one name of a joint line could mean, as in "Bo Li c/o NG AL".
-fn Written.bearers_backward(self, people: [Person]) -> List<PersonId> {
-  last_name_ends(@words, people).flat_map(cut => {
-    turn = Turn { last: copy @words[..cut], rest: copy @words[cut..] }
-    name = Written { ..Grammar {}.read_name(turn.words()), suffix: @suffix }
-    if @titles.is_empty() { name.bearers([], people) } else { [] }
+fn Line.bearers_backward(self, name: Written, people: [Person]) -> List<PersonId> {
+  if not name.titles.is_empty() { return [] }
+
+  last_name_ends(name.words, people).flat_map(cut => {
+    turn = Turn { last: copy name.words[..cut], rest: copy name.words[cut..] }
+    turned = Written { ..Grammar {}.read_name(turn.words()), suffix: name.suffix }
+    if @could_be_given_names(turn.rest, people) { turned.bearers([], people) } else { [] }
   })
 }
 

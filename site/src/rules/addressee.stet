@@ -251,11 +251,11 @@ fn Written.bearers_within(self, people: [Person]) -> List<PersonId> {
 // A couple share their words, so "To Mr. & Mrs. Ng RN" is read again without those at its ends.
 // Only a name that isn't known is cut, and never from its title or down to a bare last name.
 fn couples_within(words: [Text], grammar: Grammar, people: [Person]) -> List<PersonId> {
-  names = grammar.names(words)
+  are_known = grammar.names(words).map(name => name.is_known(people))
   var starts: List<Int> = [0], ends: List<Int> = [words.size]
   for cut in max(1, words.size - longest_pair)..words.size {
     if grammar.joins(words[cut - 1]) or grammar.joins(words[cut]) { continue }
-    if names[grammar.names(words[..cut]).size - 1].is_known(people) { continue }
+    if are_known[grammar.names(words[..cut]).size - 1] { continue }
     if grammar.title(words[cut - 1]) is none { starts.push(cut) }
     if ends_last_name(words, cut, people) { ends.push(cut) }
   }

@@ -50,7 +50,7 @@ fn read_either_way(line: Line, people: [Person]) -> Addressee {
 
   // It's still read in the order written, though a business called Ng isn't part of "Ng Al".
   words = line.words_as_written(turns)
-  var reading = if may_end_in_last_name(words, people) {
+  var reading = if turns.any(turn => may_end_last_name(turn.rest, people)) {
     read_forward(Line { ..line, words, may_hold_business: false }, people)
   } else {
     Addressee { ..read_line(words, Grammar {}, people), business_keys: line.business_keys }
@@ -65,12 +65,10 @@ fn read_either_way(line: Line, people: [Person]) -> Addressee {
   reading
 }
 
-// If no last name ends after the first word, there's no name to look for among the words.
-fn may_end_in_last_name(words: [Text], people: [Person]) -> Bool {
+// If no last name ends among the given names, there's no name to look for in the order written.
+fn may_end_last_name(given: [Text], people: [Person]) -> Bool {
   own = spelling.words(people.flat_map(person => person.names.lasts()).join(" "))
-  any at in 1..words.size {
-    own.any(it => it.ends_with(words[at]) or words[at].ends_with(it))
-  }
+  given.any(word => own.any(it => it.ends_with(word) or word.ends_with(it)))
 }
 
 // Leaves out a comma that's ignored.

@@ -29,6 +29,14 @@ commands need Node 22.15 or later, and the tests need Chromium too.
 - **A spelling that no rule covers and no sample has is delivered as addressed,** as the card says.
   The customer can add it as an envelope, and have it forwarded if it fits a leaver.
 - **A possessive fits nobody,** so "Maya Okafor's Parents" can't be forwarded.
+- **A backward line starts with one listed last name.** "Dr. Okafor, Maya" is still two people, and
+  the card says where a title goes. "Okafor, Julia Brandt" and "Okafor/Julia" still mean every
+  Okafor, and "OKAFOR-BRANDT JULIA" fits nobody.
+- **A name with an office word in it is read both ways.** "Rahman, Md" and a business called "Okafor
+  DDS" could also mean anyone with that last name, so Md Rahman has no rule if another Rahman is
+  listed.
+- **Rules take longer to work out than envelopes.** That's about 3 seconds for ten leavers with four
+  pairs of names each, once after each edit to the people.
 - **A nickname is taken as typed,** so "Dr. Jim" doesn't make "Jim Okafor" his.
 - **A middle name counts by itself only if it's listed as a nickname,** as the form says beside that
   field. Otherwise "Tobias Okafor" goes unasked with a leaver of that name, even if James Tobias
@@ -57,11 +65,13 @@ out a crash. [promises.stet](site/src/rules/promises.stet) is the place to start
   present or former last name, by itself or after their first name or nickname and any of their
   middle names, in full or as initials. It may have their suffix and one of their titles. Where they
   listed no middle name, suffix or title, it may have any. So could a line that's just their
-  business's name, as they listed it.
+  business's name, as they listed it. This leaves out a line whose comma is ignored, which has to
+  start with a listed last name.
 - **An unlisted name in a typed line is noticed,** wherever it stands among the joined names, and
   the line isn't forwarded without a choice. That's a name that doesn't start with anyone's first
   name, nickname or initials, and isn't just a listed last name or part of one. It leaves out a name
-  such as "T. Julia Okafor", and a line that reads as a listed business or a made-up sample.
+  such as "T. Julia Okafor", and a line that reads as a listed business or a made-up sample, or that
+  fits someone backward. If anyone's name has an office word, it leaves out lines with those too.
 - **A line to parents could mean every adult,** if it could mean anyone listed. That's a typed line
   with such an unlisted name and the word parent, parents, guardian or guardians, as "Parents of
   Maya Okafor" is. Finding Maya in it is only tested, and so is "Maya Okafor (Parents)".
@@ -80,9 +90,12 @@ out a crash. [promises.stet](site/src/rules/promises.stet) is the place to start
 - **No two people have the same full name, and no name has over 100 characters.** The form refuses
   either, and both are checked again each time someone is saved. Which full names read the same, and
   that every name field is measured, is only tested.
-- **A letter is only forwarded to that day's address of someone it could mean,** whatever was chosen.
-- **The card has each envelope exactly once,** under dates and addresses that match its outcome on
-  every day.
+- **A letter is only forwarded to that day's address of someone it could mean,** whatever was
+  chosen.
+- **A sorter who follows the card sends each envelope where the page does, on every day,** whether
+  it's listed, covered by a rule or neither. The card's lists have no envelope twice, and a rule
+  stands with just its leaver's dates and addresses. Setting the stayers' names apart from the other
+  lines that stay is only tested.
 - **A request is ready just when** it has an old address, someone is leaving, no new address is the
   old one, and no envelope is in doubt on any day.
 - **Start over only erases the form after a yes.**
@@ -90,7 +103,13 @@ out a crash. [promises.stet](site/src/rules/promises.stet) is the place to start
 ### What's only tested
 
 - **Turning text into words and initials.** The proofs start from those. So it's only tested that
-  case, accents and marks are read rightly, and which lines, businesses or addresses are the same.
+  case, accents and marks are read rightly, that office words such as Attn and MD are taken off, and
+  which lines, businesses or addresses are the same.
+- **That any line a rule covers is its leaver's alone.** Each time a rule is made, it's checked by
+  reading its spellings, and that's proved to be how a typed line is read. But one initial stands
+  for all that spell no other name, and one way to punctuate a line for the rest. That this is
+  enough is tested on generated households with clashing names.
+- **That a rule's words say just what it covers,** and that it leaves out no more than it has to.
 - **The rest of reading a line,** on examples and on generated households with clashing names:
   - a first name that borrows its last name, as James does in a typed "James & Julia Okafor";
   - that each joined name has a person of its own;
@@ -100,12 +119,13 @@ out a crash. [promises.stet](site/src/rules/promises.stet) is the place to start
   - run-together initials, half of a last name, and a second name with nothing before it;
   - a present and a former last name together;
   - typed lines to a family or a resident, and names that start with "The";
-  - a name that's spelled like a title, a suffix or a joining word;
+  - a name that's spelled like a title, a suffix, a joining word or an office word;
+  - a name with its last name first, and a title that's dropped because it fits nobody;
   - that a line means nobody more than it should.
 - The samples that have a middle name, a suffix, a title with an initial or a couple's titles, and
   the wording of joint ones.
 - That a choice outlasts edits to dates, and leaving the rest at the old address.
-- Adding a typed line or finding the envelope that already stands for it.
+- Adding or refusing a typed line, or finding the envelope that already stands for it.
 - Which forms are refused, how their names are tidied, and saving.
 - All that the page draws, including the draft mark on a request that isn't ready.
 
@@ -129,16 +149,20 @@ two people share an id or a full name. **Start over** still erases it.
   Any other names are two people, even "Julia Okafor" and "Julia A. Okafor".
 - Titles and joining words are read in English. Everyone needs a first name and a last name.
 - Ms., Mrs. and Miss are read as one title, as are Dr. and Prof. Mr. rules out only someone listed
-  with a woman's title, and the reverse. Any other title rules out those who listed theirs without it.
+  with a woman's title, and the reverse. Any other title rules out those who listed theirs without
+  it.
 - If a name with its first name written out fits nobody only because of Dr., Prof., Rev. or Mx.,
   it's read without that title. So "Rev. James Okafor" is James's, and "Rev. J. Okafor" isn't.
 - A line reads the same with Attn or Attention before it, or MD, PhD, DDS or Esq after it, however
-  they're punctuated. A listed name or business with such a word in it counts as well.
+  they're punctuated. A listed name or business with such an office word in it counts as well. After
+  "&", "or" or "c/o", the letters are a second person's initials.
 - A listed last name and then only given names or initials is also read last name first, as in
   "OKAFOR JULIA A", "Okafor, Mrs. James" or "SMITH JOHN JR". If that fits someone, a comma after the
-  last name is ignored. The line still means anyone whom it fits in the order written.
+  last name is ignored. The line still means anyone whom it fits in the order written. Any word may
+  be a given name but one such as Family, or one that's only listed as a last name or a business.
 - Mr. beside a woman's title, in either order, reads as if "&" stood between them. Any other run of
-  titles could mean anyone whom the line would fit with just one of them.
+  titles could mean anyone whom the line would fit with just one of them, and a title is only
+  dropped from it if that's nobody.
 - A given name or initial that two titles share rules out neither, so "Mr. and Mrs. J. Okafor" could
   also mean whoever "Mrs. Okafor" could. "Mrs. James Okafor" could mean them and James, if he's an
   adult with no woman's title ticked. In both, if "Mrs. Okafor" fits nobody, she is someone who
@@ -179,13 +203,16 @@ two people share an id or a full name. **Start over** still erases it.
   name or its initials, their own suffix, and words such as Attn or MD. If they listed no middle
   name, it may have any one initial.
 - A rule leaves out any pair of names, title or middle name that would make a line not that leaver's
-  alone. It requires their suffix where only that tells them from someone else. With no pair of names
-  left, they have no rule, and their lines are matched whole.
+  alone. It requires their suffix for each pair of names where only that tells them from someone
+  else. With no pair of names left, they have no rule, and their lines are matched whole.
+- The middle name Anne Marie has the initials "A. M.", so a line with just "A." is matched whole.
+- What would spell someone else's business, even with an office word, is left out of a rule too.
 - Rules follow every edit to the household. No choice or typed line changes one.
 - The card gives each rule with that leaver's dates and addresses, and lists whole any forwarded
   line that no rule covers. A listed line outranks a rule.
 - "Deliver as addressed" has each stayer once, with their businesses. Then it has the doubtful lines
-  that are never forwarded, and any line that a rule would otherwise catch.
+  that are never forwarded, and any line that a rule would otherwise catch. If a stayer's own name
+  or business is doubtful, its star is there, or a note that it was chosen to be forwarded.
 - Each leaver's entry on the application gives their rule, and an opened envelope says whose rule
   covers it, if any.
 
@@ -193,6 +220,7 @@ two people share an id or a full name. **Start over** still erases it.
 
 - `site/src/rules/` has the rules, as plain types and functions with their claims and tests.
   `must_mean.stet` says what the claims about reading cover, and `proofs/` has their helpers.
+  `rule.stet` and `trial.stet` make a leaver's rule.
 - `site/src/request.stet` has the state.
 - `site/src/views/` has each view, with its styles and page tests.
 

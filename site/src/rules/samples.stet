@@ -160,7 +160,7 @@ fn as_samples(lines: [Text], kind: Kind, id: PersonId) -> List<Sample> {
 
 fn dotted(name: Str) -> Text { "{spelling.initial(name)}." }
 
-// The sorter forwards only the names on the card, so each usual way to write one is needed.
+// A leaver may have no rule, so each usual way to write their name needs an envelope.
 fn full_lines(names: Names) -> List<Text> {
   claim any line in result { line == "{names.first} {names.last}" }
 

@@ -137,8 +137,8 @@ two people share an id or a full name. **Start over** still erases it.
 - Case, accents and punctuation don't matter in names or addresses, and nor does a business's
   Inc., LLC, LLP, Ltd., Co. or Corp., short or spelled out. But a comma, semicolon, slash, plus,
   "c/o" or "care of" joins two names as "&" does, so "J/R Okafor" and "J. R. Okafor" get separate
-  envelopes if they could mean different people. Each then has its own choice, even if they later
-  come to mean the same people.
+  envelopes if they could mean different people. So do "Okafor, J." and "Okafor/J." Each then has
+  its own choice, even if they later come to mean the same people.
 - "James Okafor, Jr." is one name. "James Okafor Sr. & Jr." and "James Okafor & Jr." are two.
 - A middle name that's just "N/A", "None" or "NMN" is saved as none, but "Na" and "N. A." are kept.
   A first name is refused if it begins with a title and has more words, as "Dr. James" does. Both
@@ -187,14 +187,30 @@ two people share an id or a full name. **Start over** still erases it.
   and Mrs. Okafor" or "Julia Okafor c/o Alder Bakery", in a line of up to 20 words. A couple also
   counts in the last 20 words of a longer one. Such a line may also be a stranger's.
 - Someone may be called Or, Ii or Rev. A typed line for them may also be taken for a stranger's.
-- A choice applies on all dates, and outlasts edits to dates and addresses. It's asked again if the
-  name comes to fit different people, or if one of them changes between leaving and staying.
 - A move includes its first and last days. Outside them, mail goes to the old address.
 - Leavers sign the application, and so does a stayer whose mail a choice could take. A parent or
   guardian signs for anyone under 18.
 - The counter's computer may be shared, so the form is kept in the tab's session storage. It
   outlasts a reload, a new tab doesn't see it, and **Start over** erases it. A person's details are
   kept once they're saved.
+
+### Choices, when the household is corrected
+
+- A choice applies on all dates, and belongs to the name that it was made for. It's kept when
+  someone is added, removed or edited, and is then like any other.
+- A choice to leave a name at the old address always stands. A choice to forward it is asked again
+  if the person it goes with is removed, now stays or no longer fits the name.
+- It's also asked again if it would take the mail of someone at home whom the customer wasn't asked
+  about, since that's never done without a choice. That's someone new to the name who is at home on
+  a day when it's forwarded, a leaver who now stays, or an unlisted person that it didn't have.
+- A question that's asked again says that the household has changed since it was settled.
+- If an edit changes who a name fits, or who of them is leaving, and leaves nothing in doubt, the
+  name goes where its people do, with no star.
+- A choice that's out of use is remembered until it's answered again, and comes back if a later edit
+  puts its name in doubt and lets it stand. One that was undone never comes back.
+- Edits to dates and addresses keep a choice, even if they leave nothing in doubt. The one exception
+  is a leaver who came to fit a forwarded name after it was settled, and whose mail the new dates
+  would take while they're at home.
 
 ### Rules and the card
 

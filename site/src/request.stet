@@ -32,6 +32,10 @@ pub live rules = rule.for_leavers(@people)
 
 pub var today: Day = locale.local_date(Clock.now())?.day_number() else panic("today has a date")
 
+task bring_up_to_date {
+  if @family.is_old_form { @saved.change(it => it.bring_up_to_date()) }
+}
+
 // Failing an envelope that reads the same, one with the same words and the same people will do,
 // unless a rule covers only the typed one.
 pub fn find_letter(line: Str) -> Envelope? {

@@ -194,7 +194,7 @@ pub fn Card.as_addressed(self, people: [Person]) -> (List<StayingName>, List<Env
   var names = List<StayingName>(), others = @kept
   for stayer in people.filter(person => not person.is_leaving()) {
     for at, text in [stayer.names.full()] + stayer.names.businesses {
-      key = envelope_key(text, people)
+      key = envelope_key(text)
       names.push(StayingName {
         text,
         is_business: at > 0,

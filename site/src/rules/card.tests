@@ -9,10 +9,10 @@ fn card_for(family: Household) -> Card { Card(family.envelopes(), rule.for_leave
 // Reads the card as a sorter would, and returns every address that it gives for a line.
 fn look_up(card: Card, people: [Person], line: Str, on: Day) -> List<Address> {
   (stayers, others) = card.as_addressed(people)
-  key = envelope_key(line, people)
+  key = envelope_key(line)
   var matching = card.instructions.filter(it => it.letters.any(letter => letter.line == line))
   is_kept = others.any(letter => letter.line == line)
-    or stayers.any(name => envelope_key(name.text, people) == key and not name.is_forwarded)
+    or stayers.any(name => envelope_key(name.text) == key and not name.is_forwarded)
   expect matching.is_empty() or not is_kept
   if matching.is_empty() and not is_kept {
     matching = card.instructions.filter(it => it.rules.any(own => own.covers(line)))

@@ -7,6 +7,8 @@ import ./person { Names, Person, PersonId }
 import ./samples { Sample, read_the_same }
 import ./spelling
 
+part old_forms
+
 // In characters, once it's tidied. A saved form may have a longer line, from before the limit.
 pub const longest_line = 200
 
@@ -52,6 +54,7 @@ pub type Household {
   pub readonly own_lines: List<Text> = [],
   pub readonly choices: List<Choice> = [],
   next_id: Int = 0,
+  pub readonly is_old_form: Bool = true,
 }
   // No id is used twice, so that a newcomer can't inherit an answer that was about someone else.
   claim every person in @people { Int(person.id) < @next_id }
@@ -76,10 +79,10 @@ fn have_different_names(people: [Person]) -> Bool {
   }
 }
 
-pub fn Household.new() -> Household { Household {} }
+pub fn Household.new() -> Household { Household { is_old_form: false } }
 
 pub fn Household.is_blank(self) -> Bool {
-  claim result == (self == Household { next_id: @next_id })
+  claim result == (self == Household { next_id: @next_id, is_old_form: @is_old_form })
 
   @home == Address {} and @people.is_empty() and @own_lines.is_empty() and @choices.is_empty()
 }
@@ -131,7 +134,7 @@ pub fn Household.add_line(edit self, line: Str) {
   require not is_too_long(line)
   claim @own_lines.has(spelling.tidy(line))
   claim every own in old @own_lines {
-    @own_lines.has(own) or envelope_key(own, @people) == envelope_key(line, @people)
+    @own_lines.has(own) or envelope_key(own) == envelope_key(line)
   }
 
   claim identical(self, Household { ..old self, own_lines: @own_lines })
@@ -142,13 +145,13 @@ pub fn Household.add_line(edit self, line: Str) {
 
 pub fn Household.remove_line(edit self, line: Str) {
   claim every own in old @own_lines {
-    @own_lines.has(own) == (envelope_key(own, @people) != envelope_key(line, @people))
+    @own_lines.has(own) == (envelope_key(own) != envelope_key(line))
   }
 
   claim identical(self, Household { ..old self, own_lines: @own_lines })
 
-  removed = envelope_key(line, @people)
-  @own_lines = @own_lines.filter(own => envelope_key(own, @people) != removed)
+  removed = envelope_key(line)
+  @own_lines = @own_lines.filter(own => envelope_key(own) != removed)
 }
 
 // An answer of none takes the choice back.
@@ -181,19 +184,17 @@ pub fn Household.envelopes(self) -> List<Envelope> {
   }
 
   claim every later in 0..result.size {
-    every earlier in 0..later {
-      not read_the_same(result[earlier].line, result[later].line, @people)
-    }
+    every earlier in 0..later { not read_the_same(result[earlier].line, result[later].line) }
   }
 
   // None is left out, whether it was made up or typed in.
   claim every line in @own_lines {
-    any letter in result { read_the_same(letter.line, line, @people) }
+    any letter in result { read_the_same(letter.line, line) }
   }
 
   claim every sample in samples.made_up(@people) {
     any letter in result {
-      read_the_same(letter.line, sample.line, @people) and every person in @people {
+      read_the_same(letter.line, sample.line) and every person in @people {
         not sample.made_for.has(person.id) or letter.people.has(person)
       }
     }
@@ -203,7 +204,7 @@ pub fn Household.envelopes(self) -> List<Envelope> {
     every line: Text {
       if samples.is_usual_for(line, person.names) {
         any letter in result {
-          read_the_same(letter.line, line, @people) and letter.people.has(person)
+          read_the_same(letter.line, line) and letter.people.has(person)
         }
       }
     }
@@ -219,7 +220,7 @@ pub fn Household.envelopes(self) -> List<Envelope> {
 
   claim every letter in result {
     if @names_someone_unlisted(letter.line) and not letter.has_stranger {
-      any made in samples.made_up(@people) { read_the_same(letter.line, made.line, @people) }
+      any made in samples.made_up(@people) { read_the_same(letter.line, made.line) }
     }
   }
 
@@ -247,7 +248,7 @@ fn is_meant(person: Person, sample: Sample, reading: Addressee, people: [Person]
 }
 
 pub fn Household.envelope_for(self, sample: Sample) -> Envelope {
-  claim result.line == sample.line and result.line_key == envelope_key(sample.line, @people)
+  claim result.line == sample.line and result.line_key == envelope_key(sample.line)
   claim every person in @people {
     if @could_mean(sample, person) { result.people.has(person) }
   }
@@ -282,7 +283,7 @@ pub fn Household.envelope_for(self, sample: Sample) -> Envelope {
   reading = Addressee(sample.line, @people)
   letter = Envelope {
     line: sample.line,
-    line_key: envelope_key(sample.line, @people),
+    line_key: envelope_key(sample.line),
     kind: sample.kind,
     people: those_meant(sample, reading, @people),
     has_stranger: names_a_stranger(sample, reading, @people),

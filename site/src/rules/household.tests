@@ -67,10 +67,21 @@ test "so are a backward name and the same words with a slash, whichever came fir
   expect family.own_lines == ["Okafor, J."]
 }
 
-test "a line whose comma still counts has the key that its saved choice knows it by" {
-  var family = household_of([james, julia])
-  family.add_line("Okafor, Tom")
-  expect question_about(letter_to(family, "Okafor, Tom")).line_key == "okafor tom: |okafor|, |tom|"
+test "they stay apart when an edit makes them read alike" {
+  var family = household_of([james, julia, maya])
+  for line in ["Okafor, Julia", "Okafor/Julia"] { family.add_line(line) }
+  answer(edit family, "Okafor/Julia", :keep)
+  family.update_person(Person { ..julia, names: Names { ..julia.names, first: "Ruth" } })
+  expect letter_to(family, "Okafor, Julia").people == letter_to(family, "Okafor/Julia").people
+  expect in_july(family, "Okafor, Julia") == :unsettled
+  answer(edit family, "Okafor, Julia", :follow(julia.id))
+  expect in_july(family, "Okafor/Julia") != :forwarded(harbor)
+}
+
+test "a comma only sets a line apart if it could follow a last name" {
+  expect envelope_key("Ng, Al/Bo") != envelope_key("Ng/Al, Bo")
+  expect envelope_key("Ng, Al, and Bo") == envelope_key("NG,AL & BO")
+  expect envelope_key("Ng,/Al") == envelope_key("Ng/Al")
 }
 
 test "a line that comes to mean the same people as another doesn't take over its choice" {

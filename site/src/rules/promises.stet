@@ -27,7 +27,7 @@ pub proof fn a_ready_request_settles_every_name(
   require readiness.obstacles(family).is_empty()
 
   claim any letter in family.envelopes() {
-    read_the_same(letter.line, line, family.people)
+    read_the_same(letter.line, line)
       and letter.people.has(who)
       and if letter.outcome(day) returns outcome { outcome != :unsettled }
   }
@@ -66,7 +66,7 @@ pub proof fn nobody_at_home_loses_mail_unasked(
   claim if letter.outcome(day) is :forwarded(_) {
     any choice in family.choices {
       told = if who.is_leaving() { choice.question.leaving } else { choice.question.staying }
-      choice.question.line_key == envelope_key(letter.line, family.people)
+      choice.question.line_key == envelope_key(letter.line)
         and choice.answer is :follow(_)
         and told.has(who.id)
     }
@@ -78,14 +78,12 @@ pub proof fn nobody_at_home_loses_mail_unasked(
 // Someone who isn't listed counts as staying, unless the line is one that the page made up.
 pub proof fn no_stranger_loses_mail_unasked(family: Household, letter: Envelope, day: Day) {
   require family.envelopes().has(letter) and family.names_someone_unlisted(letter.line)
-  require every made in samples.made_up(family.people) {
-    not read_the_same(letter.line, made.line, family.people)
-  }
+  require every made in samples.made_up(family.people) { not read_the_same(letter.line, made.line) }
 
   claim letter.has_stranger
   claim if letter.outcome(day) is :forwarded(_) {
     any choice in family.choices {
-      choice.question.line_key == envelope_key(letter.line, family.people)
+      choice.question.line_key == envelope_key(letter.line)
         and choice.answer is :follow(_)
         and choice.question.has_stranger
     }

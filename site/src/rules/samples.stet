@@ -20,10 +20,8 @@ pub table Kind | label: Str {
 pub data Sample { line: Text, kind: Kind, made_for: List<PersonId> = [] }
 
 // A proof knows nothing of a call that doesn't return, so this says that these do.
-pub spec fn read_the_same(a: Str, b: Str, people: [Person]) -> Bool {
-  envelope_key(a, people) returns _
-    and envelope_key(b, people) returns _
-    and envelope_key(a, people) == envelope_key(b, people)
+pub spec fn read_the_same(a: Str, b: Str) -> Bool {
+  envelope_key(a) returns _ and envelope_key(b) returns _ and envelope_key(a) == envelope_key(b)
 }
 
 // The lines that everyone can count on getting an envelope for.
@@ -43,40 +41,38 @@ pub spec fn is_usual_for(line: Str, names: Names) -> Bool {
 // Lines that read the same are one sample, so that they can't be sorted two ways.
 pub fn generate(people: [Person], own_lines: [Text]) -> List<Sample> {
   claim every later in 0..result.size {
-    every earlier in 0..later {
-      not read_the_same(result[earlier].line, result[later].line, people)
-    }
+    every earlier in 0..later { not read_the_same(result[earlier].line, result[later].line) }
   }
 
   // Merging loses no line, and nobody whom a line was made for.
   claim made_up(people) returns _
   claim every made in made_up(people) {
-    any sample in result { sample.covers(made, people) }
+    any sample in result { sample.covers(made) }
   }
 
   claim every line in own_lines {
-    any sample in result { read_the_same(sample.line, line, people) }
+    any sample in result { read_the_same(sample.line, line) }
   }
 
   // A typed line isn't made for anyone, so a stranger in it still counts.
   claim every sample in result {
     sample.made_for.is_empty()
-      or any made in made_up(people) { read_the_same(sample.line, made.line, people) }
+      or any made in made_up(people) { read_the_same(sample.line, made.line) }
   }
 
   all = made_up(people) + own_lines.map(line => Sample { line, kind: :own })
-  keys = all.map(sample => envelope_key(sample.line, people))
+  keys = all.map(sample => envelope_key(sample.line))
   by_key = merge(all, keys)
   prove every at, sample in all {
-    envelope_key(sample.line, people) returns _ and envelope_key(sample.line, people) == keys[at]
+    envelope_key(sample.line) returns _ and envelope_key(sample.line) == keys[at]
   }
 
   prove every key, merged in by_key {
-    envelope_key(merged.line, people) returns _ and envelope_key(merged.line, people) == key
+    envelope_key(merged.line) returns _ and envelope_key(merged.line) == key
   }
 
   prove every sample in all {
-    any merged in by_key.values() { merged.covers(sample, people) }
+    any merged in by_key.values() { merged.covers(sample) }
   }
 
   prove every line in own_lines {
@@ -102,8 +98,8 @@ fn merge(all: [Sample], keys: [Text]) -> Map<Text, Sample> {
   by_key
 }
 
-pub spec fn Sample.covers(self, other: Sample, people: [Person]) -> Bool {
-  read_the_same(@line, other.line, people) and every id in other.made_for { @made_for.has(id) }
+pub spec fn Sample.covers(self, other: Sample) -> Bool {
+  read_the_same(@line, other.line) and every id in other.made_for { @made_for.has(id) }
 }
 
 pub fn made_up(people: [Person]) -> List<Sample> {

@@ -61,9 +61,9 @@ test "no two samples read the same" (a: Person, b: Person, own_lines: List<Text>
   set_time_limit(120s)
   if a.names.too_long() is not none or b.names.too_long() is not none { return }
 
-  keys = generate([a, b, a], own_lines).map(sample => envelope_key(sample.line, [a, b, a]))
+  keys = generate([a, b, a], own_lines).map(sample => envelope_key(sample.line))
   expect Set.of(keys).size == keys.size
-  expect own_lines.all(line => keys.has(envelope_key(line, [a, b, a])))
+  expect own_lines.all(line => keys.has(envelope_key(line)))
 
   // Only a mark that joins two names can tell apart lines with the same words.
   made_up = generate([a, b, a], []).map(sample => sample.line)

@@ -3,6 +3,7 @@ import locale
 import storage
 import ./rules/address { Address }
 import ./rules/card
+import ./rules/choices
 import ./rules/days { Day }
 import ./rules/envelope { Answer, Envelope }
 import ./rules/example
@@ -74,11 +75,11 @@ pub fn erase() {
 }
 
 pub fn choose(letter: Envelope, answer: Answer?) {
-  @saved.change(it => it.choose(household.question_about(letter), answer))
+  @saved.change(it => it.choose(choices.question_about(letter), answer))
 }
 
 pub fn keep_the_rest() {
-  questions = @unsettled.map(letter => household.question_about(letter))
+  questions = @unsettled.map(letter => choices.question_about(letter))
   @saved.change(it => {
     for question in questions { it.choose(question, :keep) }
   })

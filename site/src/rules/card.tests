@@ -1,5 +1,6 @@
 import ./address { Address }
 import ./example
+import ./choices
 import ./fixtures { answer, day, household_of, james, julia, maya }
 import ./household { Household }
 import ./person { Names }
@@ -47,7 +48,7 @@ test "the card has no name twice, and sorts each as the customer was shown" {
   pick = each(0..3)
   for letter in family.envelopes().filter(it => schedule.needs_answer(it)) {
     chosen = letter.people.filter(it => it.is_leaving()).get(pick)?.id else continue
-    family.choose(household.question_about(letter), :follow(chosen))
+    family.choose(choices.question_about(letter), :follow(chosen))
   }
 
   card = card_for(family)

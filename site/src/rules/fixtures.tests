@@ -1,6 +1,7 @@
 // Short ways for tests to write dates, addresses and people.
 import time
 import ./address { Address }
+import ./choices
 import ./days { Day, Period }
 import ./envelope { Answer, Envelope }
 import ./household { Household }
@@ -65,5 +66,5 @@ pub fn letter_to(family: Household, line: Str) -> Envelope {
 }
 
 pub fn answer(edit family: Household, line: Str, given: Answer?) {
-  family.choose(household.question_about(letter_to(family, line)), given)
+  family.choose(choices.question_about(letter_to(family, line)), given)
 }

@@ -2,6 +2,7 @@
 import json { Json }
 import ./address { Address }
 import ./addressee { Addressee, envelope_key }
+import ./choices { Choice, Question, question_about }
 import ./envelope { Answer, Envelope }
 import ./person { Names, Person, PersonId }
 import ./samples { Sample, read_the_same }
@@ -13,40 +14,6 @@ part old_forms
 pub const longest_line = 200
 
 pub fn is_too_long(line: Str) -> Bool { spelling.tidy(line).char_count() > longest_line }
-
-// What the customer was looking at when they answered. If any of it changes, as when a second
-// J. Ng is listed, the old answer no longer applies and they're asked again.
-pub data Question {
-  line_key: Text,
-  leaving: List<PersonId>,
-  staying: List<PersonId>,
-  has_stranger: Bool,
-}
-
-pub fn question_about(letter: Envelope) -> Question {
-  claim result.line_key == letter.line_key and result.has_stranger == letter.has_stranger
-  claim every person in letter.people {
-    if person.is_leaving() { result.leaving.has(person.id) } else { result.staying.has(person.id) }
-  }
-
-  // It lists nobody else, so an answer lapses if any of them goes, or changes sides.
-  claim every id in result.leaving {
-    any person in letter.people { person.id == id and person.is_leaving() }
-  }
-
-  claim every id in result.staying {
-    any person in letter.people { person.id == id and not person.is_leaving() }
-  }
-
-  Question {
-    line_key: letter.line_key,
-    leaving: letter.people.filter(it => it.is_leaving()).map(it => it.id),
-    staying: letter.people.filter(it => not it.is_leaving()).map(it => it.id),
-    has_stranger: letter.has_stranger,
-  }
-}
-
-pub data Choice { question: Question, answer: Answer }
 
 pub type Household {
   pub home: Address = Address {},
@@ -162,20 +129,20 @@ pub fn Household.choose(edit self, question: Question, answer: Answer?) {
   }
 
   // The answer is recorded, and every other line keeps its own.
-  claim @answer_to(question) == answer
-  claim every other: Question {
-    other.line_key == question.line_key or @answer_to(other) == (old self).answer_to(other)
+  claim @choice_for(question.line_key) == answer.map(given => Choice { question, answer: given })
+  claim every other: Text {
+    other == question.line_key or @choice_for(other) == (old self).choice_for(other)
   }
 
   claim identical(self, Household { ..old self, choices: @choices })
 
-  // This drops any lapsed answer about the same envelope too.
-  @choices.retain(choice => choice.question.line_key != question.line_key)
+  @choices.retain(made => made.question.line_key != question.line_key)
   if answer is some(given) { @choices.push(Choice { question, answer: given }) }
 }
 
-pub fn Household.answer_to(self, question: Question) -> Answer? {
-  @choices.first_where(choice => choice.question == question)?.answer
+// Returns what was last chosen for a line, whether or not it still applies.
+pub fn Household.choice_for(self, line_key: Str) -> Choice? {
+  @choices.first_where(made => made.question.line_key == line_key)
 }
 
 pub fn Household.envelopes(self) -> List<Envelope> {
@@ -273,12 +240,7 @@ pub fn Household.envelope_for(self, sample: Sample) -> Envelope {
     }
   }
 
-  claim result.answer == @answer_to(question_about(result))
-  claim if result.answer is some(given) {
-    any choice in @choices {
-      choice.question == question_about(result) and choice.answer == given
-    }
-  }
+  claim result.answer == @answer_for(Envelope { ..result, answer: none })
 
   reading = Addressee(sample.line, @people)
   letter = Envelope {
@@ -289,7 +251,12 @@ pub fn Household.envelope_for(self, sample: Sample) -> Envelope {
     has_stranger: names_a_stranger(sample, reading, @people),
   }
 
-  Envelope { ..letter, answer: @answer_to(question_about(letter)) }
+  Envelope { ..letter, answer: @answer_for(letter) }
+}
+
+fn Household.answer_for(self, unanswered: Envelope) -> Answer? {
+  made = try @choice_for(unanswered.line_key)
+  if made.applies_to(unanswered) { made.answer } else { none }
 }
 
 // Says whether the line would be shown as this person's alone, if it were typed in.

@@ -19,7 +19,7 @@ test "a shared initial waits for a choice, which can be changed or taken back" {
   expect in_july(family, "J. Okafor") == :unsettled
 }
 
-test "a choice lapses when the name could mean someone new" {
+test "a choice to forward lapses when the name could mean a new stayer" {
   var family = household_of([james, julia])
   answer(edit family, "J. Okafor", :follow(julia.id))
   if each(false, true) { family.remove_person(james.id) }
@@ -41,7 +41,7 @@ test "a lapsed choice that was answered again doesn't come back" {
   family.add_person(Person { ..james, names: Names { first: "Joy", last: "Okafor" } })
   answer(edit family, "J. Okafor", :keep)
   family.remove_person(PersonId(2))
-  expect in_july(family, "J. Okafor") == :unsettled
+  expect in_july(family, "J. Okafor") == :stays
 }
 
 test "lines with the same words but different people are settled and removed separately" {
@@ -75,7 +75,7 @@ test "they stay apart when an edit makes them read alike" {
   expect letter_to(family, "Okafor, Julia").people == letter_to(family, "Okafor/Julia").people
   expect in_july(family, "Okafor, Julia") == :unsettled
   answer(edit family, "Okafor, Julia", :follow(julia.id))
-  expect in_july(family, "Okafor/Julia") != :forwarded(harbor)
+  expect in_july(family, "Okafor/Julia") == :stays
 }
 
 test "a comma only sets a line apart if it could follow a last name" {

@@ -9,18 +9,18 @@ pub fn Household.bring_up_to_date(edit self) {
 
   letters = @envelopes()
   old_keys = letters.map(letter => old_key(letter.line, @people))
-  var choices = List<Choice>()
+  var filed = List<Choice>()
   for at, letter in letters {
     choice = @choices.first_where(it => it.question.line_key == old_keys[at]) else continue
     question = Question { ..choice.question, line_key: letter.line_key }
 
     // If an edit had merged two lines, a choice from before it may have been for either.
     if old_keys.count(key => key == old_keys[at]) == 1 or question == question_about(letter) {
-      choices.push(Choice { ..choice, question })
+      filed.push(Choice { ..choice, question })
     }
   }
 
-  @choices = choices
+  @choices = filed
   @is_old_form = false
 }
 

@@ -3,9 +3,10 @@
 import ./address { Address }
 import ./addressee { core_words, envelope_key, has_own_name, mention_parents }
 import ./card { Card }
+import ./choices { Question, question_about }
 import ./days { Day }
 import ./envelope { Answer, Envelope, is_at, is_home }
-import ./household { Household, Question, question_about }
+import ./household { Household }
 import ./person { Person }
 import ./pigeonholes { is_same_place }
 import ./readiness

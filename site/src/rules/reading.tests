@@ -1,4 +1,5 @@
 // Who a typed line could mean, tried on drawn households whose names often clash.
+import ./choices
 import ./fixtures { household_of }
 import ./household { Household }
 import ./person { Names, Person, PersonId, Suffix, Title }
@@ -320,9 +321,9 @@ test "a line keeps its meaning, whatever else was added" (a: Member, b: Member, 
     lines = [" ", "/", "-", ", ", " & "].map(mark => "{one}{mark}{two} {a.last.name}")
     for line in (if backward { lines.reversed() } else { lines }) { family.add_line(line) }
 
-    asked = family.envelopes().map(letter => household.question_about(letter))
+    asked = family.envelopes().map(letter => choices.question_about(letter))
     for line in lines {
-      expect asked.has(household.question_about(family.envelope_for(Sample { line, kind: :own })))
+      expect asked.has(choices.question_about(family.envelope_for(Sample { line, kind: :own })))
     }
   }
 }

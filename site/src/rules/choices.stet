@@ -1,0 +1,67 @@
+// What the customer chose for a name, and whether it still stands once the household is corrected.
+import ./days { Day }
+import ./envelope { Answer, Envelope, is_home }
+import ./person { Person, PersonId }
+import ./schedule
+
+// What the customer was looking at when they answered.
+pub data Question {
+  line_key: Text,
+  leaving: List<PersonId>,
+  staying: List<PersonId>,
+  has_stranger: Bool,
+}
+
+pub fn question_about(letter: Envelope) -> Question {
+  claim result.line_key == letter.line_key and result.has_stranger == letter.has_stranger
+  claim every person in letter.people {
+    if person.is_leaving() { result.leaving.has(person.id) } else { result.staying.has(person.id) }
+  }
+
+  // It lists nobody else, so nobody passes for someone whom the customer was asked about.
+  claim every id in result.leaving {
+    any person in letter.people { person.id == id and person.is_leaving() }
+  }
+
+  claim every id in result.staying {
+    any person in letter.people { person.id == id and not person.is_leaving() }
+  }
+
+  Question {
+    line_key: letter.line_key,
+    leaving: letter.people.filter(it => it.is_leaving()).map(it => it.id),
+    staying: letter.people.filter(it => not it.is_leaving()).map(it => it.id),
+    has_stranger: letter.has_stranger,
+  }
+}
+
+pub data Choice { question: Question, answer: Answer }
+
+// A choice that stands isn't used if an edit has left its name with nothing in doubt.
+pub fn Choice.applies_to(self, unanswered: Envelope) -> Bool {
+  @question == question_about(unanswered)
+    or (@can_stand_for(unanswered) and schedule.needs_answer(unanswered))
+}
+
+// Forwarding has to go with a leaver whom the name still fits, and take no mail from anyone at home
+// whom the customer wasn't asked about. Someone who isn't listed is always at home.
+fn Choice.can_stand_for(self, letter: Envelope) -> Bool {
+  :follow(id) = @answer else return true
+  leaver = letter.people.first_where(it => it.id == id and it.is_leaving()) else return false
+  (@question.has_stranger or not letter.has_stranger)
+    and letter.people.all(it => @question.warned_of(it) or not is_left_behind(it, leaver))
+}
+
+// Being asked about a leaver's mail isn't agreeing to take it once they stay for good.
+pub fn Question.warned_of(self, person: Person) -> Bool {
+  @staying.has(person.id) or (person.is_leaving() and @leaving.has(person.id))
+}
+
+fn is_left_behind(person: Person, leaver: Person) -> Bool {
+  claim result == any day: Day { is_home(person, day) and not is_home(leaver, day) }
+
+  alone = Envelope { line: "", line_key: "", kind: :own, people: [person] }
+  schedule.stages(alone).any(stage => {
+    stage.outcome == :stays and leaver.itinerary.moves.any(it => it.period.overlaps(stage.period))
+  })
+}

@@ -35,12 +35,20 @@ pub fn question_about(letter: Envelope) -> Question {
   }
 }
 
-pub data Choice { question: Question, answer: Answer }
+// `question` never changes, since it's what the customer agreed to. `held_for` has whom the name
+// fitted just before the latest edit to the people, if the choice was in use then.
+pub data Choice { question: Question, answer: Answer, held_for: Question? = none }
 
-// A choice that stands isn't used if an edit has left its name with nothing in doubt.
+pub fn Choice.new(question: Question, answer: Answer) -> Choice {
+  Choice { question, answer, held_for: question }
+}
+
+// With nothing in doubt, a choice is only used if the latest edit didn't change whom its name fits.
+// So new dates keep any choice, whether it was made for these very people or kept from others.
 pub fn Choice.applies_to(self, unanswered: Envelope) -> Bool {
-  @question == question_about(unanswered)
-    or (@can_stand_for(unanswered) and schedule.needs_answer(unanswered))
+  asked = question_about(unanswered)
+  (@question == asked or @can_stand_for(unanswered))
+    and (@held_for == asked or schedule.needs_answer(unanswered))
 }
 
 // Forwarding has to go with a leaver whom the name still fits, and take no mail from anyone at home

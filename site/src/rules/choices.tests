@@ -119,3 +119,39 @@ test "a backward line keeps its choice when its comma starts or stops being igno
   for id in [2, 3] { family.remove_person(PersonId(id)) }
   expect is_asked(family, line)
 }
+
+const joy = Person { ..okafor("Joy", itinerary: maya.itinerary), id: PersonId(2) }
+const joy_with_julia = Person { ..joy, itinerary: julia.itinerary }
+
+test "a kept choice outlasts dates that leave nothing in doubt, as any other does" {
+  given = each(Answer.keep, with_julia)
+  var family = settled([james, julia, joy], "J. Okafor", given)
+  family.remove_person(james.id)
+  family.update_person(joy_with_julia)
+  expect answer_on(family, "J. Okafor") == given
+  family.add_person(okafor("Ruth"))
+  expect answer_on(family, "J. Okafor") == given
+}
+
+test "the same edits in the other order leave the name with no choice" {
+  var family = settled([james, julia, joy], "J. Okafor", each(Answer.keep, with_julia))
+  family.update_person(joy_with_julia)
+  family.remove_person(james.id)
+  expect answer_on(family, "J. Okafor") is none and not is_asked(family, "J. Okafor")
+}
+
+test "so does an edit that brings back the same people with nothing in doubt" {
+  var family = settled([james, julia, joy], "Julia & Joy Okafor", :keep)
+  family.update_person(Person { ..joy, itinerary: Itinerary() })
+  family.update_person(joy_with_julia)
+  expect answer_on(family, "Julia & Joy Okafor") is none
+}
+
+test "new dates don't let forwarding take the mail of a leaver whom it wasn't asked about" {
+  var family = settled([james, julia], "J. Okafor", with_julia)
+  family.add_person(joy_with_julia)
+  family.update_person(Person { ..james, itinerary: maya.itinerary })
+  expect answer_on(family, "J. Okafor") == with_julia
+  family.update_person(joy)
+  expect is_asked(family, "J. Okafor")
+}

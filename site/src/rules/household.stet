@@ -67,8 +67,16 @@ pub fn Household.add_person(edit self, person: Person) {
   require @namesake(person.names) is none and person.names.too_long() is none
   claim @people == old @people + [Person { ..person, id: PersonId(old @next_id) }]
   claim @next_id > old @next_id
-  claim identical(self, Household { ..old self, people: @people, next_id: @next_id })
+  claim identical(self, Household {
+    ..old self,
+    people: @people,
+    choices: @choices,
+    next_id: @next_id,
+  })
 
+  claim are_as_chosen(@choices, old @choices)
+
+  @choices = @choices_as_held()
   @people.push(Person { ..person, id: PersonId(@next_id) })
   @next_id += 1
 }
@@ -80,9 +88,11 @@ pub fn Household.update_person(edit self, person: Person) {
     @people[i] == if was.id == person.id { person } else { was }
   }
 
-  claim identical(self, Household { ..old self, people: @people })
+  claim identical(self, Household { ..old self, people: @people, choices: @choices })
+  claim are_as_chosen(@choices, old @choices)
 
   at = @people.find_where(it => it.id == person.id) else return
+  @choices = @choices_as_held()
   @people[at] = person
 }
 
@@ -91,10 +101,34 @@ pub fn Household.remove_person(edit self, id: PersonId) {
     @people.has(person) == ((old @people).has(person) and person.id != id)
   }
 
-  claim identical(self, Household { ..old self, people: @people })
+  claim identical(self, Household { ..old self, people: @people, choices: @choices })
+  claim are_as_chosen(@choices, old @choices)
 
   at = @people.find_where(it => it.id == id) else return
+  @choices = @choices_as_held()
   _ = @people.remove(at)
+}
+
+// No choice is added or lost, and each has the name, the people and the answer that it had.
+spec fn are_as_chosen(now: [Choice], before: [Choice]) -> Bool {
+  now.size == before.size and every at, made in before {
+    now[at].question == made.question and now[at].answer == made.answer
+  }
+}
+
+// Notes which choices are in use, and for whom, ahead of an edit to the people.
+fn Household.choices_as_held(self) -> List<Choice> {
+  claim are_as_chosen(result, @choices)
+
+  if @choices.is_empty() { return [] }
+
+  all = samples.generate(@people, @own_lines)
+  chosen = all.filter(sample => @choice_for(envelope_key(sample.line)) is not none)
+  letters = chosen.map(sample => @envelope_for(sample))
+  in_use = letters.filter(letter => letter.answer is not none).map(letter => question_about(letter))
+  @choices.map(made => {
+    Choice { ..made, held_for: in_use.first_where(it => it.line_key == made.question.line_key) }
+  })
 }
 
 pub fn Household.add_line(edit self, line: Str) {
@@ -129,7 +163,7 @@ pub fn Household.choose(edit self, question: Question, answer: Answer?) {
   }
 
   // The answer is recorded, and every other line keeps its own.
-  claim @choice_for(question.line_key) == answer.map(given => Choice { question, answer: given })
+  claim @choice_for(question.line_key) == answer.map(given => Choice(question, given))
   claim every other: Text {
     other == question.line_key or @choice_for(other) == (old self).choice_for(other)
   }
@@ -137,7 +171,7 @@ pub fn Household.choose(edit self, question: Question, answer: Answer?) {
   claim identical(self, Household { ..old self, choices: @choices })
 
   @choices.retain(made => made.question.line_key != question.line_key)
-  if answer is some(given) { @choices.push(Choice { question, answer: given }) }
+  if answer is some(given) { @choices.push(Choice(question, given)) }
 }
 
 // Returns what was last chosen for a line, whether or not it still applies.

@@ -12,11 +12,11 @@ pub fn Household.bring_up_to_date(edit self) {
   var filed = List<Choice>()
   for at, letter in letters {
     choice = @choices.first_where(it => it.question.line_key == old_keys[at]) else continue
-    question = Question { ..choice.question, line_key: letter.line_key }
+    question = Question { ..copy choice.question, line_key: letter.line_key }
 
     // If an edit had merged two lines, a choice from before it may have been for either.
     if old_keys.count(key => key == old_keys[at]) == 1 or question == question_about(letter) {
-      filed.push(Choice { ..choice, question })
+      filed.push(Choice(question, choice.answer))
     }
   }
 

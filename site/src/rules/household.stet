@@ -7,6 +7,7 @@ import ./envelope { Answer, Envelope }
 import ./person { Names, Person, PersonId }
 import ./samples { Sample, read_the_same }
 import ./spelling
+import ./schedule
 
 part old_forms
 
@@ -177,6 +178,10 @@ pub fn Household.choose(edit self, question: Question, answer: Answer?) {
 // Returns what was last chosen for a line, whether or not it still applies.
 pub fn Household.choice_for(self, line_key: Str) -> Choice? {
   @choices.first_where(made => made.question.line_key == line_key)
+}
+
+pub fn Household.is_asked_again(self, letter: Envelope) -> Bool {
+  @choice_for(letter.line_key) is not none and schedule.needs_answer(letter)
 }
 
 pub fn Household.envelopes(self) -> List<Envelope> {

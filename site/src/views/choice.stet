@@ -23,6 +23,12 @@ pub view ChoiceOptions(letter: Envelope, group: HtmlName) {
       />
     }
   </div>
+  // This goes once the name is settled, so it's below the options, where it moves them least.
+  if request.family.is_asked_again(letter) {
+    <p class="alert warning asked-again">
+      "The household has changed since it was settled. Please choose again."
+    </p>
+  }
 }
 
 view Option(letter: Envelope, group: HtmlName, answer: Answer, label: Str, cost: Str) {

@@ -1,0 +1,143 @@
+// What becomes of the example family's choices when the household is corrected.
+import test_tabs { BrowserTab, css, open_tab }
+import ../browsing { choose, test_line }
+
+with test_tabs
+
+const everyone = "The Okafor Family"
+const left = "Leave at the old address"
+const with_julia = "Forward with Julia Okafor"
+const changed = "The household has changed since it was settled. Please choose again."
+
+fn open_example() -> BrowserTab {
+  tab = open_tab("/")
+  tab.click("Try it with the Okafor family")
+  tab.click("Choices")
+  tab
+}
+
+fn leave_the_rest(tab: BrowserTab) {
+  tab.click("Choices")
+  tab.click("Leave the rest at the old address")
+}
+
+fn remove_milo(tab: BrowserTab) {
+  tab.click("Household")
+  tab.click("Remove Milo Tobias Okafor")
+  tab.click("Remove")
+  tab.click("Choices")
+}
+
+fn add_mr_okafor(tab: BrowserTab, first: Str, middle: Str = "", is_child: Bool = false) {
+  tab.click("Household")
+  tab.click("Add someone staying")
+  tab.type("First name", first)
+  tab.type("Middle name", middle)
+  tab.type("Last name", "Okafor")
+  tab.click("Mr.")
+  if is_child { tab.click("Under 18") }
+  tab.click("Save")
+  tab.click("Choices")
+}
+
+fn summary(tab: BrowserTab) -> Text { tab.texts(css(".summary h2"))[0] }
+fn to_settle(tab: BrowserTab) -> List<Text> { tab.texts(css(".question.open .addressee")) }
+
+fn ticked(tab: BrowserTab, line: Str) -> List<Text> {
+  tab.texts(css("[aria-label='Where {line} goes'] input:checked + span strong"))
+}
+
+test "removing Milo leaves every name settled, and one with nothing in doubt" {
+  set_time_limit(120s)
+  tab = open_example()
+  leave_the_rest(tab)
+  remove_milo(tab)
+  expect summary(tab) == "Every name is settled" and tab.count(css(".question")) == 8
+  tab.click("Application")
+  expect tab.texts(css(".verdict h2")) == ["Ready to sign"]
+  kept = tab.texts(css(".kept li"))
+  expect kept.has("{everyone} ★") and kept.has("Mr. & Mrs. Okafor ★")
+  expect tab.texts(css(".instruction:nth-of-type(2) li"))
+    == ["M. Okafor", "M. R. Okafor", "Ms. M. Okafor"]
+}
+
+test "adding Joseph asks only about the new names" {
+  set_time_limit(120s)
+  tab = open_example()
+  leave_the_rest(tab)
+  add_mr_okafor(tab, "Joseph")
+  for line in ["J. Okafor", "Mr. & Mrs. Okafor", everyone] { expect ticked(tab, line) == [left] }
+  expect summary(tab) == "2 of 11 names still to settle"
+  expect to_settle(tab) == ["Julia & Joseph Okafor", "Maya & Joseph Okafor"]
+  expect tab.count(css(".asked-again")) == 0
+}
+
+test "a name is still forwarded and signed for once Milo is removed, and after a reload" {
+  set_time_limit(120s)
+  tab = open_example()
+  choose(tab, everyone, with_julia)
+  leave_the_rest(tab)
+  tab.click("Application")
+  julias = ".instruction:nth-of-type(1)"
+  route = tab.texts(css("{julias} .route > *"))
+  expect route.size == 2 and route[1] == "8 Harbor Row, Portland, ME 04101"
+
+  remove_milo(tab)
+  if each(false, true) { tab.reload() }
+  tab.click("Application")
+  expect tab.texts(css("{julias} li")).has("{everyone} ★")
+  expect tab.texts(css("{julias} .route > *")) == route
+  expect tab.texts(css(".settled dl > *"))[14..] == [everyone, with_julia]
+  expect tab.texts(css(".entry > strong, .consent .typed"))
+    == ["Julia Okafor", "Maya Rose Okafor", everyone, "James Okafor", everyone]
+  expect tab.texts(css(".verdict h2")) == ["Ready to sign"]
+}
+
+test "a name that went with Maya is asked again once she stays, and says why" {
+  set_time_limit(120s)
+  tab = open_example()
+  choose(tab, everyone, "Forward with Maya Rose Okafor")
+  leave_the_rest(tab)
+  tab.click("Household")
+  tab.click("Edit Maya Rose Okafor")
+  tab.click("Staying")
+  tab.click("Save")
+  tab.click("Choices")
+  expect summary(tab) == "1 of 7 names still to settle" and to_settle(tab) == [everyone]
+  expect ticked(tab, everyone).is_empty() and tab.texts(css(".open .asked-again")) == [changed]
+  for line in ["Julia & Maya Okafor", "Mrs. Okafor"] { expect ticked(tab, line) == [left] }
+
+  tab.click("Envelopes")
+  tab.click("Open {everyone}")
+  expect tab.texts(css(".details .asked-again")) == [changed]
+  choose(tab, everyone, left)
+  expect tab.count(css(".asked-again")) == 0
+  tab.click("Undo choice for {everyone}")
+  expect tab.count(css(".asked-again")) == 0
+}
+
+test "a typed line keeps its choice, until that's undone" {
+  set_time_limit(120s)
+  tab = open_example()
+  tab.click("Envelopes")
+  test_line(tab, "Okafor, Tom")
+  tab.click("Done")
+  leave_the_rest(tab)
+  remove_milo(tab)
+  expect ticked(tab, "Okafor, Tom") == [left]
+  tab.click("Undo choice for Okafor, Tom")
+  expect to_settle(tab) == ["Okafor, Tom"]
+  add_mr_okafor(tab, "Milo", middle: "Tobias", is_child: true)
+  expect to_settle(tab) == ["Okafor, Tom"] and tab.count(css(".asked-again")) == 0
+}
+
+test "forwarding doesn't take a new stayer's mail until it's chosen again" {
+  set_time_limit(120s)
+  tab = open_example()
+  choose(tab, "J. Okafor", with_julia)
+  add_mr_okafor(tab, "Joseph")
+  expect ticked(tab, "J. Okafor").is_empty() and tab.texts(css(".asked-again")) == [changed]
+  choose(tab, "J. Okafor", with_julia)
+  tab.click("Application")
+  expect tab.texts(css(".stayers .consent .typed")) == ["J. Okafor", "J. Okafor"]
+}

@@ -1,5 +1,5 @@
 // What the customer chose for a name, and whether it still stands once the household is corrected.
-import ./days { Day }
+import ./days { Day, Period }
 import ./envelope { Answer, Envelope, is_home }
 import ./person { Person, PersonId }
 import ./schedule
@@ -54,6 +54,19 @@ pub fn Choice.applies_to(self, unanswered: Envelope) -> Bool {
 // Forwarding has to go with a leaver whom the name still fits, and take no mail from anyone at home
 // whom the customer wasn't asked about. Someone who isn't listed is always at home.
 fn Choice.can_stand_for(self, letter: Envelope) -> Bool {
+  claim every leaver in letter.people {
+    if @answer == :follow(leaver.id)
+        and (every other in letter.people { other.id != leaver.id or other == leaver }) {
+      result
+        == (leaver.is_leaving()
+          and (@question.has_stranger or not letter.has_stranger)
+          and every who in letter.people {
+            @question.warned_of(who)
+              or every day: Day { is_home(leaver, day) or not is_home(who, day) }
+          })
+    }
+  }
+
   :follow(id) = @answer else return true
   leaver = letter.people.first_where(it => it.id == id and it.is_leaving()) else return false
   (@question.has_stranger or not letter.has_stranger)
@@ -61,15 +74,28 @@ fn Choice.can_stand_for(self, letter: Envelope) -> Bool {
 }
 
 // Being asked about a leaver's mail isn't agreeing to take it once they stay for good.
-pub fn Question.warned_of(self, person: Person) -> Bool {
+fn Question.warned_of(self, person: Person) -> Bool {
   @staying.has(person.id) or (person.is_leaving() and @leaving.has(person.id))
 }
 
 fn is_left_behind(person: Person, leaver: Person) -> Bool {
   claim result == any day: Day { is_home(person, day) and not is_home(leaver, day) }
 
-  alone = Envelope { line: "", line_key: "", kind: :own, people: [person] }
-  schedule.stages(alone).any(stage => {
-    stage.outcome == :stays and leaver.itinerary.moves.any(it => it.period.overlaps(stage.period))
-  })
+  leaver.itinerary.moves.any(move => is_home_during(person, move.period))
+}
+
+fn is_home_during(person: Person, period: Period) -> Bool {
+  claim result == any day: Day { period.has(day) and is_home(person, day) }
+
+  var next = period.first
+  while person.itinerary.moves.first_where(it => it.period.has(next)) is some(move) {
+    invariant period.has(next) and every day: Day {
+      not period.has(day) or day >= next or not is_home(person, day)
+    }
+
+    if move.period.last >= period.last { return false }
+    next = move.period.last + 1
+  }
+
+  true
 }

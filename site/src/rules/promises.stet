@@ -3,7 +3,7 @@
 import ./address { Address }
 import ./addressee { core_words, envelope_key, has_own_name, mention_parents }
 import ./card { Card }
-import ./choices { Question, question_about }
+import ./choices { Choice, Question, question_about }
 import ./days { Day }
 import ./envelope { Answer, Envelope, is_at, is_home }
 import ./household { Household }
@@ -13,6 +13,7 @@ import ./readiness
 import ./rule
 import ./samples { Sample, is_usual_for, read_the_same }
 import ./signatures { signature_of }
+import ./schedule
 
 part proofs/promises
 
@@ -54,7 +55,7 @@ pub proof fn no_parent_is_overlooked(family: Household, sample: Sample, who: Per
 }
 
 // If a letter that could be for someone at home is sent away, the customer chose to forward that
-// very name, and had been told that it could mean that person.
+// very name, and had been told that it could mean that person, and if they're staying, told so.
 pub proof fn nobody_at_home_loses_mail_unasked(
   family: Household,
   sample: Sample,
@@ -66,14 +67,25 @@ pub proof fn nobody_at_home_loses_mail_unasked(
   spec letter = family.envelope_for(sample)
   claim if letter.outcome(day) is :forwarded(_) {
     any choice in family.choices {
-      told = if who.is_leaving() { choice.question.leaving } else { choice.question.staying }
       choice.question.line_key == envelope_key(letter.line)
         and choice.answer is :follow(_)
-        and told.has(who.id)
+        and (choice.question.staying.has(who.id)
+          or (who.is_leaving() and choice.question.leaving.has(who.id)))
     }
   }
 
-  if letter.outcome(day) is :forwarded(address) { prove letter.people.has(who) }
+  if letter.outcome(day) is :forwarded(address) {
+    prove letter.people.has(who)
+    prove every one in letter.people { family.people.has(one) }
+    prove letter.answer is some(:follow(_))
+    prove every one in letter.people {
+      every other in letter.people { one.id != other.id or one == other }
+    }
+
+    prove any leaver in letter.people {
+      letter.answer == :follow(leaver.id) and not is_home(leaver, day)
+    }
+  }
 }
 
 // Someone who isn't listed counts as staying, unless the line is one that the page made up.
@@ -108,6 +120,55 @@ fn having_chosen(family: Household, question: Question, answer: Answer?) -> Hous
   var changed = family
   changed.choose(question, answer)
   changed
+}
+
+// The key is the line's alone, and no edit to the people adds a choice or changes one's key or
+// answer. So whatever was edited since, this is what the customer last chose for that very name.
+pub proof fn an_answer_is_the_one_given_for_its_name(family: Household, sample: Sample) {
+  require family.envelope_for(sample) returns _
+
+  claim if family.envelope_for(sample).answer is some(given) {
+    family.choice_for(envelope_key(sample.line)) is some(made) and made.answer == given
+  }
+}
+
+// Whoever the name has come to fit, it's left at the old address unless nothing is in doubt.
+pub proof fn a_name_that_was_left_is_never_asked_again(
+  family: Household,
+  sample: Sample,
+  day: Day,
+) {
+  require family.envelope_for(sample) returns _
+  require family.choice_for(envelope_key(sample.line)) is some(made) and made.answer == :keep
+
+  claim if family.envelope_for(sample).outcome(day) returns outcome { outcome != :unsettled }
+}
+
+// It stands while its leaver fits it, unless it would take the mail of someone at home unasked.
+pub proof fn forwarding_is_kept_if_it_can_stand(
+  family: Household,
+  sample: Sample,
+  made: Choice,
+  leaver: Person,
+  day: Day,
+) {
+  require family.envelope_for(sample) returns _
+  require family.choice_for(envelope_key(sample.line)) == made and made.answer == :follow(leaver.id)
+  require leaver.is_leaving() and family.envelope_for(sample).people.has(leaver)
+  require made.question.has_stranger or not family.envelope_for(sample).has_stranger
+  require every who in family.envelope_for(sample).people {
+    made.question.staying.has(who.id)
+      or (who.is_leaving() and made.question.leaving.has(who.id))
+      or every other: Day { is_home(leaver, other) or not is_home(who, other) }
+  }
+
+  claim if family.envelope_for(sample).outcome(day) returns outcome { outcome != :unsettled }
+
+  spec letter = family.envelope_for(sample)
+  prove every who in letter.people { family.people.has(who) }
+  prove every who in letter.people { who.id != leaver.id or who == leaver }
+  prove letter.answer == made.answer
+    or (letter.answer is none and not schedule.needs_answer(letter))
 }
 
 // If a letter that could be someone's ever goes where they aren't, they sign for that line. That

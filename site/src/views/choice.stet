@@ -23,6 +23,7 @@ pub view ChoiceOptions(letter: Envelope, group: HtmlName) {
       />
     }
   </div>
+
   // This goes once the name is settled, so it's below the options, where it moves them least.
   if request.family.is_asked_again(letter) {
     <p class="alert warning asked-again">

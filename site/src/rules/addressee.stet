@@ -76,7 +76,7 @@ pub fn Addressee.new(line: Str, people: [Person]) -> Addressee {
   }
 
   claim if has_unlisted_name(line, people) { result.has_stranger }
-  claim if has_unlisted_name(line, people) and mention_parents(core_words(line)) {
+  claim if has_unlisted_name(line, people) and has_parent_word(line, people) {
     result.has_parent_word
   }
 

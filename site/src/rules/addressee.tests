@@ -181,6 +181,13 @@ test "a backward line still means whoever it fits as it's written" {
   expect who(line, people) == "Thomas James"
 }
 
+test "an unlisted name isn't lost when the last name is put after it" {
+  ann = Names { first: "Ann", last: "Neil" }
+  people = [ann, Names { first: "Bo", last: "O'Neil" }, Names { ..ann, first: "Cy" }]
+  expect has_stranger(each("Neil, Ann & O.", "NEIL ANN & O"), people)
+  expect not has_stranger(each("Neil, Ann & C.", "NEIL ANN & CY"), people)
+}
+
 test "a backward name counts in a joint line, and isn't a business of that last name" {
   expect who("Maya Okafor c/o OKAFOR SONNY") == "James Maya"
   expect who(each("Okafor Dr.", "Okafor Sonny Brandt", "Tom & Okafor Mr.")) == ""
@@ -447,4 +454,18 @@ test "those claims' exceptions leave out no line that's written forward" {
   line = each("Julia Okafor", "Okafor", "Tom & Julia Okafor", "Okafor & Tom", "Okafor, Tom")
   expect not is_backward(line, people) and not ignores_comma(line, people)
   expect core_words(line) == line_words(line) and has_no_office_words(people)
+}
+
+test "the claim about strangers covers a line with its last name first" {
+  people = listed([james, julia, maya])
+  for line in ["Okafor, Julia & Tom", "OKAFOR JULIA & TOM", "Okafor, Tom & Julia"] {
+    words = line_words(line)
+    expect is_backward(line, people)
+    expect core_words(line) == words and line_words(spelling.trim_marks(line)) == words
+
+    tom = Written { words: ["tom"] }
+    claim is_written_in(tom, words) and is_written_in(tom, words[1..])
+    claim is_unlisted(tom.words, people)
+    claim every cut in 2..words.size { not is_from_their_last_name(words[..cut], julia) }
+  }
 }

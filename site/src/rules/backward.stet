@@ -49,6 +49,11 @@ fn read_either_way(line: Line, people: [Person]) -> Addressee {
     result.has_stranger and (result.has_parent_word or not mention_parents(line.words))
   }
 
+  claim if name_someone_unlisted(line.words, people)
+      and has_unlisted_after_last_name(line.text, people) {
+    result.has_stranger
+  }
+
   turns = line.fitting_turns(people)
   if turns.is_empty() { return read_forward(line, people) }
 
@@ -66,7 +71,22 @@ fn read_either_way(line: Line, people: [Person]) -> Addressee {
     if not turned.has_stranger { reading.has_stranger = false }
   }
 
+  // A last name may hide the name that it's put after, as "Neil, Al & O." would as "O. Neil".
+  if not reading.has_stranger and line.has_unknown_name_either_way(people) {
+    reading.has_stranger = true
+  }
+
   reading
+}
+
+fn Line.has_unknown_name_either_way(self, people: [Person]) -> Bool {
+  claim if name_someone_unlisted(@words, people) and has_unlisted_after_last_name(@text, people) {
+    result
+  }
+
+  words = line_words(spelling.trim_marks(@text))
+  last_name_ends(words, people).all(cut => not all_start_as_listed(words[cut..], people))
+    and not all_start_as_listed(@words, people)
 }
 
 // If no last name ends among the given names, there's no name to look for in the order written.

@@ -274,7 +274,7 @@ pub fn Household.envelope_for(self, sample: Sample) -> Envelope {
   claim every person in @people {
     if sample.made_for.is_empty()
         and @names_someone_unlisted(sample.line)
-        and addressee.mention_parents(addressee.core_words(sample.line)) {
+        and addressee.has_parent_word(sample.line, @people) {
       person.is_child or result.people.is_empty() or result.people.has(person)
     }
   }

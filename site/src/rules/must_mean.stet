@@ -12,14 +12,31 @@ pub spec fn has_own_name(line: Str, person: Names, people: [Person]) -> Bool {
     and plainly_name(core_words(line), person)
 }
 
-// What looks like a stranger's name may be someone's backward, or with an office word of theirs.
+// What looks like a stranger's name may be someone's backward, as "Ng Al" is, so a backward line
+// also needs one after its last name. It may be someone's with an office word of theirs, too.
 pub spec fn has_unlisted_name(line: Str, people: [Person]) -> Bool {
   core_words(line) returns _
     and name_someone_unlisted(core_words(line), people)
     and is_backward(line, people) returns _
-    and not is_backward(line, people)
+    and (not is_backward(line, people)
+      or has_unlisted_after_last_name(office.unwrap(line).core, people))
     and (office.unwrap(line).core == line
       or (has_no_office_words(people) returns _ and has_no_office_words(people)))
+}
+
+// Wherever its last name is taken to end, the rest has an unlisted name, as "Ng, Al & Tom" does.
+spec fn has_unlisted_after_last_name(text: Str, people: [Person]) -> Bool {
+  if line_words(spelling.trim_marks(text)) returns words {
+    every cut in 1..words.size {
+      name_someone_unlisted(words[cut..], people)
+        or every person in people { not is_from_their_last_name(words[..cut], person.names) }
+    }
+  }
+}
+
+// A backward line's last name may be Parent.
+pub spec fn has_parent_word(line: Str, people: [Person]) -> Bool {
+  mention_parents(core_words(line)) and not is_backward(line, people)
 }
 
 // The name is the whole line, or has an "and" or an "or" between it and the rest.

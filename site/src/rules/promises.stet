@@ -1,7 +1,7 @@
 // The brief's rules, stated for any household on any day, and worded as the harm to be avoided.
 // A proof knows nothing of a call that crashes, which is all that `returns _` leaves out.
 import ./address { Address }
-import ./addressee { core_words, envelope_key, has_own_name, mention_parents }
+import ./addressee { envelope_key, has_own_name, has_parent_word }
 import ./card { Card }
 import ./choices { Choice, Question, question_about }
 import ./days { Day }
@@ -48,7 +48,7 @@ pub proof fn an_own_name_means_its_owner(family: Household, sample: Sample, who:
 pub proof fn no_parent_is_overlooked(family: Household, sample: Sample, who: Person) {
   require family.people.has(who) and not who.is_child and family.envelope_for(sample) returns _
   require sample.made_for.is_empty() and family.names_someone_unlisted(sample.line)
-  require mention_parents(core_words(sample.line))
+  require has_parent_word(sample.line, family.people)
 
   spec letter = family.envelope_for(sample)
   claim letter.people.is_empty() or (letter.people.has(who) and letter.has_stranger)

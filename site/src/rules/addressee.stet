@@ -29,10 +29,12 @@ pub type Addressee {
   business_keys: List<Text> = [],
 }
 
-// A line as it's being read. `business_keys` has those of its forms with office words too.
+// A line as it's being read. `comma` is where its first comma is among its words, and
+// `business_keys` has those of its forms with office words too.
 data Line {
   text: Text,
   words: List<Text>,
+  comma: Int?,
   business_keys: List<Text>,
   may_hold_business: Bool = true,
 }
@@ -40,6 +42,7 @@ data Line {
 // Its office words are taken off.
 fn Line.new(line: Str) -> Line {
   claim result.text == office.unwrap(line).core and result.words == core_words(line)
+  claim result.comma == first_comma(result.text)
   claim result.business_keys.has(business_key(line))
   claim every key in result.business_keys {
     any form in office.forms(line) { business_key(form) == key }
@@ -49,6 +52,7 @@ fn Line.new(line: Str) -> Line {
   Line {
     text,
     words: line_words(text),
+    comma: first_comma(text),
     business_keys: office.forms(line).map(it => business_key(it)),
   }
 }
@@ -80,10 +84,18 @@ pub fn Addressee.new(line: Str, people: [Person]) -> Addressee {
     result.has_parent_word
   }
 
-  core = Line(line)
+  (core, wrapped) = (Line(line), office.unwrap(line))
+  prove every person in people {
+    if name_with_office_words(wrapped, core.words, person.names) {
+      not wrapped.is_bare() and if has_no_office_words(people) returns has_none { not has_none }
+    }
+  } by {
+    office_words_are_found(person.names)
+  }
+
   var reading = read_either_way(core, people)
-  if core.text != line and not has_no_office_words(people) {
-    again = read_with_office_words(line, core, reading.has_stranger, people)
+  if not wrapped.is_bare() and not has_no_office_words(people) {
+    again = read_with_office_words(wrapped, core, reading.has_stranger, people)
     reading.named += again.named
     reading.has_stranger = again.has_stranger
   }
@@ -97,22 +109,48 @@ fn has_no_office_words(people: [Person]) -> Bool {
 
 // Someone may be called Attention or Md, so their name is looked for with that word put back.
 fn read_with_office_words(
-  line: Str,
+  wrapped: office.Wrapped,
   core: Line,
   had_stranger: Bool,
   people: [Person],
 ) -> Addressee {
+  claim every person in people {
+    if core.ignores_comma(people) returns false
+        and name_with_office_words(wrapped, core.words, person.names) {
+      result.has_name_of(person)
+    }
+  }
+
   written = core.words_as_written(core.fitting_turns(people))
-  var wrapped = office.Wrapped { ..office.unwrap(line), core: written.join(" ") }
-  for edit closer in wrapped.after { closer = closer.replace(" ", "") }
+  closers = wrapped.after.map(word => office.closed_up(word))
+  prove if core.ignores_comma(people) returns false { written == core.words }
 
   var reading = Addressee { has_stranger: had_stranger }
-  for person in people {
-    for text in wrapped.keeping(office.words_in(person.names)) {
+  for done, person in people {
+    invariant every one in people[..done] {
+      reading.has_name_of(one) or not name_with_office_words(wrapped, written, one.names)
+    }
+
+    proof office_words_are_found(person.names)
+    reaches = wrapped.reaches(office.words_in(person.names))
+    prove if name_with_office_words(wrapped, written, person.names) {
+      any reach in reaches {
+        name_once_put_back(wrapped, written, reach.0, reach.1, person.names)
+      }
+    }
+
+    spec earlier = reading.named
+    for at, reach in reaches {
+      invariant every id in earlier { reading.named.has(id) }
+      invariant every tried in reaches[..at] {
+        reading.has_name_of(person)
+          or not name_once_put_back(wrapped, written, tried.0, tried.1, person.names)
+      }
+
       // It's only searched, or read backward, if that one word may be what the line was missing.
-      words = line_words(text)
+      words = wrapped.before[reach.0..] + written + closers[..reach.1]
       again = if had_stranger and words.size == written.size + 1 {
-        read_either_way(Line { ..copy core, text, words }, people)
+        read_either_way(Line { ..copy core, text: words.join(" "), words, comma: none }, people)
       } else {
         read_line(words, Grammar {}, people)
       }

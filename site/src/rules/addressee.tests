@@ -469,3 +469,16 @@ test "the claim about strangers covers a line with its last name first" {
     claim every cut in 2..words.size { not is_from_their_last_name(words[..cut], julia) }
   }
 }
+
+test "the claim about own names covers those with an office word" {
+  for (line, text, person) in [
+    ("Attention Moyo", "Attention Moyo", Names { first: "Attention", last: "Moyo" }),
+    ("Tom & Mrs. Jo Md", "Mrs. Jo Md", Names { first: "Jo", last: "Md" }),
+    ("Attention R. Esq.", "Attention R. Esq", Names { first: "Attention", last: "Esq" }),
+  ] {
+    (wrapped, name, words) = (office.unwrap(line), names_in(text)[0], line_words(line))
+    claim is_written_in(name, words) and is_own_name(name, person)
+    claim every word in wrapped.before + wrapped.after { is_their_office_word(word, person) }
+    expect not wrapped.is_bare() and wrapped.before + core_words(line) + wrapped.after == words
+  }
+}

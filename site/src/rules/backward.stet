@@ -21,7 +21,7 @@ pub fn ignores_comma(line: Str, people: [Person]) -> Bool {
 }
 
 fn Line.ignores_comma(self, people: [Person]) -> Bool {
-  first_comma(@text) is not none
+  @comma is not none
     and @turns(people).any(turn => turn.has_comma and @fits_when_turned(turn, people))
 }
 
@@ -107,7 +107,7 @@ fn Line.fitting_turns(self, people: [Person]) -> List<Turn> {
 fn Line.turns(self, people: [Person]) -> List<Turn> {
   words = line_words(spelling.trim_marks(@text))
   last_name_ends(words, people).map(cut => {
-    has_comma = first_comma(@text) == cut
+    has_comma = @comma == cut
     Turn { last: words[..cut], rest: words[if has_comma { cut + 1 } else { cut }..], has_comma }
   })
 }

@@ -9,7 +9,44 @@ pub fn core_words(line: Str) -> List<Text> { line_words(office.unwrap(line).core
 pub spec fn has_own_name(line: Str, person: Names, people: [Person]) -> Bool {
   ignores_comma(line, people) returns _
     and not ignores_comma(line, people)
-    and plainly_name(core_words(line), person)
+    and (plainly_name(core_words(line), person)
+      or name_with_office_words(office.unwrap(line), core_words(line), person))
+}
+
+// What was taken off "Attention Ng" or "Al Md" may be a word of the name. So the line is also taken
+// with its office words put back, out to one at either end that's theirs.
+spec fn name_with_office_words(line: office.Wrapped, core: [Text], person: Names) -> Bool {
+  any start in 0..=line.before.size {
+    any end in 0..=line.after.size {
+      (start < line.before.size or end > 0)
+        and (start == line.before.size
+          or is_their_office_word(office.closed_up(line.before[start]), person))
+        and (end == 0 or is_their_office_word(office.closed_up(line.after[end - 1]), person))
+        and name_once_put_back(line, core, start, end, person)
+    }
+  }
+}
+
+spec fn name_once_put_back(
+  line: office.Wrapped,
+  core: [Text],
+  start: Int,
+  end: Int,
+  person: Names,
+) -> Bool {
+  after = line.after.map(word => office.closed_up(word))
+  0 <= start <= line.before.size
+    and 0 <= end <= line.after.size
+    and plainly_name(line.before[start..] + core + after[..end], person)
+}
+
+spec fn is_their_office_word(word: Str, person: Names) -> Bool {
+  (any known in office.openers + office.closers { known.lower_ascii() == word })
+    and any part in [person.first, person.middle, person.last]
+        + person.other_firsts
+        + person.former_lasts {
+          spelling.words(part) returns _ and spelling.words(part).has(word)
+        }
 }
 
 // What looks like a stranger's name may be someone's backward, as "Ng Al" is, so a backward line
@@ -20,7 +57,7 @@ pub spec fn has_unlisted_name(line: Str, people: [Person]) -> Bool {
     and is_backward(line, people) returns _
     and (not is_backward(line, people)
       or has_unlisted_after_last_name(office.unwrap(line).core, people))
-    and (office.unwrap(line).core == line
+    and (office.unwrap(line).is_bare()
       or (has_no_office_words(people) returns _ and has_no_office_words(people)))
 }
 

@@ -65,33 +65,78 @@ pub fn forms(line: Str) -> List<Text> {
   all
 }
 
+pub fn Wrapped.is_bare(self) -> Bool { @before.is_empty() and @after.is_empty() }
+
 // Returns each longer form of the core that reaches out just as far as one of these words.
 pub fn Wrapped.keeping(self, kept: [Text]) -> List<Text> {
-  var found = List<Text>()
-  for start in 0..=@before.size {
-    if start < @before.size and not is_among(@before[start], kept) { continue }
-    for end in 0..=@after.size {
-      is_wanted = if end > 0 { is_among(@after[end - 1], kept) } else { start < @before.size }
-      if is_wanted {
-        found.push((@before[start..] + [@core] + @after[..end]).join(" "))
-      }
+  @reaches(kept).map(((start, end)) => (@before[start..] + [@core] + @after[..end]).join(" "))
+}
+
+// Returns where each of those forms starts in `before`, and where it ends in `after`.
+pub fn Wrapped.reaches(self, kept: [Text]) -> List<(Int, Int)> {
+  claim every start in 0..=@before.size {
+    every end in 0..=@after.size {
+      result.has((start, end)) or not @reaches_to(start, end, kept)
+    }
+  }
+
+  var found = List<(Int, Int)>()
+  for start in 0..@before.size + 1 {
+    invariant every from in 0..start {
+      every to in 0..=@after.size { found.has((from, to)) or not @reaches_to(from, to, kept) }
+    }
+
+    spec earlier = found
+    for end in 0..@after.size + 1 {
+      invariant every reach in earlier { found.has(reach) }
+      invariant every to in 0..end { found.has((start, to)) or not @reaches_to(start, to, kept) }
+
+      if @reaches_to(start, end, kept) { found.push((start, end)) }
     }
   }
 
   found
 }
 
+pub fn Wrapped.reaches_to(self, start: Int, end: Int, kept: [Text]) -> Bool {
+  (start < @before.size or end > 0)
+    and (start == @before.size or is_kept(@before[start], kept))
+    and (end == 0 or is_kept(@after[end - 1], kept))
+}
+
+// "M.D." is taken off as "m d".
+pub fn closed_up(word: Str) -> Text { word.replace(" ", "") }
+
+fn is_kept(word: Str, kept: [Text]) -> Bool { kept.any(it => it.lower_ascii() == closed_up(word)) }
+
 // Returns the office words that are part of someone's name, as Md and Attention can be.
 pub fn words_in(person: Names) -> List<Text> {
-  own = spelling.words(person.all_parts().join(" "))
-  var runs = List<Text>()
-  for start in 0..own.size {
-    for end in start + 1..=min(start + longest_closer, own.size) {
-      runs.push(own[start..end].join(""))
+  claim every word in openers + closers {
+    every part in [person.first, person.middle, person.last]
+        + person.other_firsts
+        + person.former_lasts {
+      if spelling.words(part) returns own { result.has(word) or not own.has(word.lower_ascii()) }
     }
   }
 
-  (openers + closers).filter(word => runs.has(word.lower_ascii()))
+  own = person.all_parts().flat_map(part => spelling.words(part))
+  prove every part in person.all_parts() {
+    spelling.words(part) returns _ and every word in spelling.words(part) { own.has(word) }
+  }
+
+  runs = closed_up_runs(own)
+  (openers + closers).filter(word => own.has(word.lower_ascii()) or runs.has(word.lower_ascii()))
+}
+
+fn closed_up_runs(words: [Text]) -> List<Text> {
+  var runs = List<Text>()
+  for start in 0..words.size {
+    for end in start + 2..=min(start + longest_closer, words.size) {
+      runs.push(words[start..end].join(""))
+    }
+  }
+
+  runs
 }
 
 // Takes them off the ends of text that has no spaces, such as a business's key.

@@ -131,14 +131,7 @@ fn read_with_office_words(
       reading.has_name_of(one) or not name_with_office_words(wrapped, written, one.names)
     }
 
-    proof office_words_are_found(person.names)
-    reaches = wrapped.reaches(office.words_in(person.names))
-    prove if name_with_office_words(wrapped, written, person.names) {
-      any reach in reaches {
-        name_once_put_back(wrapped, written, reach.0, reach.1, person.names)
-      }
-    }
-
+    reaches = reaches_for(person.names, wrapped)
     spec earlier = reading.named
     for at, reach in reaches {
       invariant every id in earlier { reading.named.has(id) }
@@ -165,6 +158,18 @@ fn read_with_office_words(
   }
 
   reading
+}
+
+// Returns the ways to put back office words that may complete this person's name.
+fn reaches_for(person: Names, wrapped: office.Wrapped) -> List<(Int, Int)> {
+  claim every start in 0..=wrapped.before.size {
+    every end in 0..=wrapped.after.size {
+      result.has((start, end)) or not reaches_their_words(wrapped, start, end, person)
+    }
+  }
+
+  proof office_words_are_found(person)
+  wrapped.reaches(office.words_in(person))
 }
 
 // Reads the line with each last name after its given names.

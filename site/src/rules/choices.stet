@@ -89,6 +89,7 @@ fn is_home_during(person: Person, period: Period) -> Bool {
 
   var next = period.first
   while person.itinerary.moves.first_where(it => it.period.has(next)) is some(move) {
+    // They're away on each of the period's days before `next`.
     invariant period.has(next) and every day: Day {
       not period.has(day) or day >= next or not is_home(person, day)
     }

@@ -1,5 +1,5 @@
 // What the claims about reading a line are stated in. These say the least that a line has to mean,
-// and share no code with the reader but `spelling`, so keep the two apart.
+// and share no code with the reader but how a line is cut into words, so keep the two apart.
 part of addressee
 
 // These are the line's words, without an "Attn" before them or an "MD" after.
@@ -18,13 +18,19 @@ pub spec fn has_own_name(line: Str, person: Names, people: [Person]) -> Bool {
 spec fn name_with_office_words(line: office.Wrapped, core: [Text], person: Names) -> Bool {
   any start in 0..=line.before.size {
     any end in 0..=line.after.size {
-      (start < line.before.size or end > 0)
-        and (start == line.before.size
-          or is_their_office_word(office.closed_up(line.before[start]), person))
-        and (end == 0 or is_their_office_word(office.closed_up(line.after[end - 1]), person))
+      reaches_their_words(line, start, end, person)
         and name_once_put_back(line, core, start, end, person)
     }
   }
+}
+
+spec fn reaches_their_words(line: office.Wrapped, start: Int, end: Int, person: Names) -> Bool {
+  0 <= start <= line.before.size
+    and 0 <= end <= line.after.size
+    and (start < line.before.size or end > 0)
+    and (start == line.before.size
+      or is_their_office_word(office.closed_up(line.before[start]), person))
+    and (end == 0 or is_their_office_word(office.closed_up(line.after[end - 1]), person))
 }
 
 spec fn name_once_put_back(

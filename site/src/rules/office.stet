@@ -82,14 +82,9 @@ pub fn Wrapped.reaches(self, kept: [Text]) -> List<(Int, Int)> {
 
   var found = List<(Int, Int)>()
   for start in 0..@before.size + 1 {
-    invariant every from in 0..start {
-      every to in 0..=@after.size { found.has((from, to)) or not @reaches_to(from, to, kept) }
-    }
-
     spec earlier = found
     for end in 0..@after.size + 1 {
       invariant every reach in earlier { found.has(reach) }
-      invariant every to in 0..end { found.has((start, to)) or not @reaches_to(start, to, kept) }
 
       if @reaches_to(start, end, kept) { found.push((start, end)) }
     }

@@ -35,6 +35,10 @@ commands need Node 22.15 or later, and the tests need Chromium too.
 - **A name with an office word in it is read both ways.** "Rahman, Md" and a business called "Okafor
   DDS" could also mean anyone with that last name, so Md Rahman has no rule if another Rahman is
   listed.
+- **A comma or slash beside an office word joins nobody,** so "Julia Okafor, Esq" isn't also a Jo
+  Esq's.
+- **A forwarded name is asked again when it comes to fit someone new at home,** though other choices
+  are kept. Otherwise a person who was remembered late would lose mail unasked.
 - **Rules take longer to work out than envelopes.** That's about 3 seconds for ten leavers with four
   pairs of names each, once after each edit to the people.
 - **A nickname is taken as typed,** so "Dr. Jim" doesn't make "Jim Okafor" his.
@@ -60,28 +64,38 @@ out a crash. [promises.stet](site/src/rules/promises.stet) is the place to start
   a choice. Until there's a choice, it waits just when the people it could mean are apart. It's in
   the pigeonhole for that outcome, once, and in no other.
 - **A name that could mean someone at home is never forwarded without a choice** to forward that
-  very envelope, made with that person among those it could mean.
+  very envelope, made with that person among those it could mean, and listed as staying if they now
+  are.
 - **A person's own name could mean them,** alone or as a whole name in a joint line. That's a
   present or former last name, by itself or after their first name or nickname and any of their
   middle names, in full or as initials. It may have their suffix and one of their titles. Where they
   listed no middle name, suffix or title, it may have any. So could a line that's just their
-  business's name, as they listed it. This leaves out a line whose comma is ignored, which has to
-  start with a listed last name.
+  business's name, as they listed it. The name may have an office word in it, as "Md Rahman", "Jo
+  Md" and "Attention Moyo" do. This leaves out a line whose comma is ignored, which has to start
+  with a listed last name.
 - **An unlisted name in a typed line is noticed,** wherever it stands among the joined names, and
   the line isn't forwarded without a choice. That's a name that doesn't start with anyone's first
   name, nickname or initials, and isn't just a listed last name or part of one. It leaves out a name
-  such as "T. Julia Okafor", and a line that reads as a listed business or a made-up sample, or that
-  fits someone backward. If anyone's name has an office word, it leaves out lines with those too.
+  such as "T. Julia Okafor", and a line that reads as a listed business or a made-up sample. If the
+  line fits someone backward, there has to be such a name after its last name too, as Tom is in
+  "Okafor, Julia & Tom". If anyone's name has an office word, it leaves out lines with those.
 - **A line to parents could mean every adult,** if it could mean anyone listed. That's a typed line
   with such an unlisted name and the word parent, parents, guardian or guardians, as "Parents of
-  Maya Okafor" is. Finding Maya in it is only tested, and so is "Maya Okafor (Parents)".
+  Maya Okafor" is, and that fits nobody backward. Finding Maya in it is only tested, and so is "Maya
+  Okafor (Parents)".
 - **No envelope is left out.** There's one for each typed line, each pair of adults and, with two
   people or more, each "The Okafor Family". Each person has one for each business, and for each
   present or former last name after their first name, a nickname, the initial of either, or a title
   with or without the first name. A made-up one could mean everyone it was made for, whatever
   they're called. Lines that read the same share one envelope.
-- **A choice is recorded for its envelope, and changes no other.** So is taking one back. It only
-  applies while the name fits the same people, each still leaving or staying.
+- **A choice is recorded for its envelope, and changes no other.** So is taking one back.
+- **A kept choice is the one that was made for that very name.** Adding, removing or editing someone
+  adds no choice, loses none, and changes none's name or answer. An envelope has no answer but the
+  one recorded for its name, and which lines are one name doesn't depend on who is listed.
+- **A name isn't asked again while its answer can stand.** One that was left at the old address
+  never is. Nor is one that was forwarded, so long as that leaver still fits it and is leaving, it
+  names no new stranger, and the customer was asked about everyone it fits who is at home on a day
+  when it's forwarded, and about each stayer as a stayer.
 - **Whoever could lose a letter signs for it.** If a line that could be theirs is ever forwarded to
   where they aren't, it's among those they agree to. Leavers always sign, and a stayer only if such
   a line was chosen to go with someone else.
@@ -103,8 +117,8 @@ out a crash. [promises.stet](site/src/rules/promises.stet) is the place to start
 ### What's only tested
 
 - **Turning text into words and initials.** The proofs start from those. So it's only tested that
-  case, accents and marks are read rightly, that office words such as Attn and MD are taken off, and
-  which lines, businesses or addresses are the same.
+  case, accents and marks are read rightly, that a line is rightly cut into office words such as
+  Attn and MD and the rest, and which lines, businesses or addresses are the same.
 - **That any line a rule covers is its leaver's alone.** Each time a rule is made, it's checked by
   reading its spellings, and that's proved to be how a typed line is read. But one initial stands
   for all that spell no other name, and one way to punctuate a line for the rest. That this is
@@ -119,12 +133,15 @@ out a crash. [promises.stet](site/src/rules/promises.stet) is the place to start
   - run-together initials, half of a last name, and a second name with nothing before it;
   - a present and a former last name together;
   - typed lines to a family or a resident, and names that start with "The";
-  - a name that's spelled like a title, a suffix, a joining word or an office word;
-  - a name with its last name first, and a title that's dropped because it fits nobody;
+  - a name that's spelled like a title, a suffix or a joining word, or with stops as in "Jo Ph.D.";
+  - whom a backward name fits, and a title that's dropped because it fits nobody;
   - that a line means nobody more than it should.
 - The samples that have a middle name, a suffix, a title with an initial or a couple's titles, and
   the wording of joint ones.
-- That a choice outlasts edits to dates, and leaving the rest at the old address.
+- When a name with nothing in doubt keeps its choice, as after an edit to dates, and when it has no
+  star. Drawn runs of edits and choices are compared with a plain model.
+- Saying that the household has changed, and leaving the rest at the old address.
+- That a form from before choices were kept still has the choices for its envelopes.
 - Adding or refusing a typed line, or finding the envelope that already stands for it.
 - Which forms are refused, how their names are tidied, and saving.
 - All that the page draws, including the draft mark on a request that isn't ready.
@@ -236,7 +253,7 @@ two people share an id or a full name. **Start over** still erases it.
 
 - `site/src/rules/` has the rules, as plain types and functions with their claims and tests.
   `must_mean.stet` says what the claims about reading cover, and `proofs/` has their helpers.
-  `rule.stet` and `trial.stet` make a leaver's rule.
+  `rule.stet` and `trial.stet` make a leaver's rule, and `choices.stet` says when a choice is kept.
 - `site/src/request.stet` has the state.
 - `site/src/views/` has each view, with its styles and page tests.
 

@@ -280,6 +280,11 @@ pub fn Household.envelope_for(self, sample: Sample) -> Envelope {
   }
 
   claim result.answer == @answer_for(Envelope { ..result, answer: none })
+  claim if result.answer is some(given) {
+    any made in @choices {
+      made.question.line_key == result.line_key and made.answer == given
+    }
+  }
 
   reading = Addressee(sample.line, @people)
   letter = Envelope {

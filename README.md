@@ -57,48 +57,70 @@ commands need Node 22.15 or later, and the tests need Chromium too.
 
 ## The rules that it keeps
 
-These are proved for any household and any day. The proofs cover calls that finish, and don't rule
-out a crash. [promises.stet](site/src/rules/promises.stet) is the place to start reading.
+These are proved for any household and any day, except where they say otherwise. The proofs cover
+calls that finish, and don't rule out a crash. [promises.stet](site/src/rules/promises.stet) is the
+place to start reading.
+
+Two gaps run through them, and [REVIEWS.md](REVIEWS.md) has known bugs in both:
+
+- **"Could mean" is the page's own reading of a line.** That reading is proved only as far as "Whom
+  a line could mean" says below. If it overlooks a stayer, their mail can be forwarded with no
+  choice and no signature.
+- **They cover the envelopes that the form has now.** It isn't proved that an envelope outlasts an
+  edit to the people. A made-up one can vanish, even if the customer settled it or typed the same
+  line, and its choice is then missing from the card and the application.
+
+### Whom a line could mean
+
+- **A person's own name could mean them,** alone or written whole in a joint line. So could a line
+  that's just their business's name, as they listed it.
+  - An own name is a present or former last name, by itself or after their first name or nickname
+    and any of their middle names, in full or as initials. It may have one of their titles in front,
+    and their suffix. Where they listed no middle name, title or suffix, it may have any.
+  - It may have an office word in it, as "Md Rahman", "Jo Md" and "Attention Moyo" do.
+  - Each name has to be split into words as it was listed, so "Lee Ann" for a LeeAnn isn't covered.
+    Nor is a line with its last name first, such as "Okafor, Julia".
+- **An unlisted name in a typed line is noticed,** wherever it stands among the joined names, and
+  the line isn't forwarded without a choice.
+  - An unlisted name doesn't start with anyone's first name, nickname or initials, and isn't just a
+    listed last name or part of one.
+  - In a line that fits someone last name first, it has to come after that last name, as Tom does in
+    "Okafor, Julia & Tom".
+  - The proof leaves out a name such as "T. Julia Okafor", and a line that reads as a listed
+    business or a made-up sample. If anyone's name has an office word, it also leaves out every line
+    that starts or ends with one.
+- **A line to parents could mean every adult,** if it could mean anyone listed. This is proved for a
+  typed line such as "Parents of Maya Okafor", which has an unlisted name and the word parent,
+  parents, guardian or guardians, and fits nobody last name first. Finding Maya in it is only
+  tested, and so is "Maya Okafor (Parents)".
+- **A made-up envelope could mean everyone it was made for,** whatever they're called.
+
+### Envelopes, choices and the card
 
 - **On any day, each envelope has exactly one outcome.** It stays, goes to one address, or waits for
   a choice. Until there's a choice, it waits just when the people it could mean are apart. It's in
   the pigeonhole for that outcome, once, and in no other.
 - **A name that could mean someone at home is never forwarded without a choice** to forward that
-  very envelope, made with that person among those it could mean, and listed as staying if they now
-  are.
-- **A person's own name could mean them,** alone or as a whole name in a joint line. That's a
-  present or former last name, by itself or after their first name or nickname and any of their
-  middle names, in full or as initials. It may have their suffix and one of their titles. Where they
-  listed no middle name, suffix or title, it may have any. So could a line that's just their
-  business's name, as they listed it. The name may have an office word in it, as "Md Rahman", "Jo
-  Md" and "Attention Moyo" do. This leaves out a line whose comma is ignored, which has to start
-  with a listed last name.
-- **An unlisted name in a typed line is noticed,** wherever it stands among the joined names, and
-  the line isn't forwarded without a choice. That's a name that doesn't start with anyone's first
-  name, nickname or initials, and isn't just a listed last name or part of one. It leaves out a name
-  such as "T. Julia Okafor", and a line that reads as a listed business or a made-up sample. If the
-  line fits someone backward, there has to be such a name after its last name too, as Tom is in
-  "Okafor, Julia & Tom". If anyone's name has an office word, it leaves out lines with those.
-- **A line to parents could mean every adult,** if it could mean anyone listed. That's a typed line
-  with such an unlisted name and the word parent, parents, guardian or guardians, as "Parents of
-  Maya Okafor" is, and that fits nobody backward. Finding Maya in it is only tested, and so is "Maya
-  Okafor (Parents)".
-- **No envelope is left out.** There's one for each typed line, each pair of adults and, with two
-  people or more, each "The Okafor Family". Each person has one for each business, and for each
-  present or former last name after their first name, a nickname, the initial of either, or a title
-  with or without the first name. A made-up one could mean everyone it was made for, whatever
-  they're called. Lines that read the same share one envelope.
+  very name. The question listed that person, and if they're staying now, listed them as staying.
+  Someone whose name is edited afterward still counts as the same person.
+- **No envelope is left out.** There's one for each pair of adults and, with two people or more,
+  each "The Okafor Family". Each person has one for each business, and for each present or former
+  last name after their first name, a nickname, the initial of either, or a title with or without
+  the first name. There's one for each typed line that was saved, but a line isn't saved if an
+  envelope already stands for it. Lines that read the same share one envelope.
 - **A choice is recorded for its envelope, and changes no other.** So is taking one back.
 - **A kept choice is the one that was made for that very name.** Adding, removing or editing someone
-  adds no choice, loses none, and changes none's name or answer. An envelope has no answer but the
-  one recorded for its name, and which lines are one name doesn't depend on who is listed.
+  doesn't add, erase or change a recorded choice. An envelope has no answer but the one recorded for
+  its name, and no edit makes two names one.
 - **A name isn't asked again while its answer can stand.** One that was left at the old address
-  never is. Nor is one that was forwarded, so long as that leaver still fits it and is leaving, it
-  names no new stranger, and the customer was asked about everyone it fits who is at home on a day
-  when it's forwarded, and about each stayer as a stayer.
-- **Whoever could lose a letter signs for it.** If a line that could be theirs is ever forwarded to
-  where they aren't, it's among those they agree to. Leavers always sign, and a stayer only if such
-  a line was chosen to go with someone else.
+  never is. Nor is one that was forwarded, so long as:
+  - its leaver still fits it, and is still leaving;
+  - it names nobody unlisted, or already did when it was settled;
+  - the customer was asked about everyone it fits who is at home on a day when it's forwarded, and
+    about each stayer as a stayer.
+- **Whoever could lose a letter signs for it.** If an envelope that could mean them is ever
+  forwarded to where they aren't, it's among those they agree to. Leavers always sign, and a stayer
+  only if such a line was chosen to go with someone else.
 - **One person can't have two forwarding addresses on one date.** A form that's accepted keeps just
   the dates and addresses that were typed, and saving or removing a person changes nobody else.
 - **No two people have the same full name, and no name has over 100 characters.** The form refuses
@@ -108,8 +130,9 @@ out a crash. [promises.stet](site/src/rules/promises.stet) is the place to start
   chosen.
 - **A sorter who follows the card sends each envelope where the page does, on every day,** whether
   it's listed, covered by a rule or neither. The card's lists have no envelope twice, and a rule
-  stands with just its leaver's dates and addresses. Setting the stayers' names apart from the other
-  lines that stay is only tested.
+  stands with just its leaver's dates and addresses. This assumes that the sorter tells apart lines
+  as close as "TJ Okafor" and "T. J. Okafor". Setting the stayers' names apart from the other lines
+  that stay is only tested.
 - **A request is ready just when** it has an old address, someone is leaving, no new address is the
   old one, and no envelope is in doubt on any day.
 - **Start over only erases the form after a yes.**

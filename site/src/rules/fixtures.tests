@@ -68,3 +68,31 @@ pub fn letter_to(family: Household, line: Str) -> Envelope {
 pub fn answer(edit family: Household, line: Str, given: Answer?) {
   family.choose(choices.question_about(letter_to(family, line)), given)
 }
+
+pub fn staying(names: Names) -> Person { Person { ..james, names } }
+
+// They go to one address, for good.
+pub fn leaving(names: Names) -> Person { Person { ..julia, names } }
+
+// Their names have many words, and share some of them.
+pub const long_named: List<Person> = [
+  leaving(Names {
+    first: "María del Carmen",
+    last: "López de la Fuente",
+    titles: [:mrs],
+    other_firsts: ["Carmen", "Mamen"],
+    former_lasts: ["López de la Cruz"],
+  }),
+  leaving(Names { first: "Ana Sofía", last: "de la Cruz López", other_firsts: ["Sofi"] }),
+  Person {
+    ..leaving(Names { first: "María José", last: "de la Cruz López", other_firsts: ["Majo"] }),
+    is_child: true,
+  },
+  staying(Names { first: "Juan Carlos", last: "de la Cruz López" }),
+  staying(Names {
+    first: "José Luis",
+    last: "de la Cruz García",
+    titles: [:mr],
+    other_firsts: ["Pepe"],
+  }),
+]

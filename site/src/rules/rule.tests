@@ -1,5 +1,5 @@
 import ./example
-import ./fixtures { day, household_of, james }
+import ./fixtures { day, household_of, james, long_named }
 import ./person { Names }
 
 const julia = Names { first: "Julia", last: "Okafor", titles: [:mrs] }
@@ -110,6 +110,14 @@ test "so is a pair that an office word makes someone else's name" {
   other = each(Names { first: "Attention", last: "Okafor" }, Names { first: "Julia", last: "Esq" })
   expect rule_of(julia, [other]).pairs.is_empty()
   expect rule_of(julia, [Names { first: "Md", last: "Okafor" }]).covers("Okafor, Julia, MD")
+}
+
+test "long last names leave out only what could be someone else's" {
+  rules = for_leavers(household_of(long_named).people)
+  expect rules.map(rule => rule.left_out_pairs.map(pair => "{pair.first} {pair.last}"))
+    == [["María del Carmen López de la Cruz"], [], ["María José de la Cruz López"]]
+  expect rules.map(rule => left_out_titles(rule)) == [[:mr], womens_titles, []]
+  expect rules.all(rule => rule.takes_any_initial and rule.left_out_middles.is_empty())
 }
 
 // Drawn households found these.

@@ -1,0 +1,42 @@
+// Last names of several words aren't much more work than last names of one. Work is counted in
+// bytes of memory asked for, which is the same on any machine.
+import sim
+import ./fixtures { household_of, leaving }
+import ./person { Names }
+import ./rule
+
+// They share words with each other, and with the first names.
+table Last     | several: Str          | one: Str {
+  lopez_fuente | "López de la Fuente"  | "Fuente"
+  lopez_cruz   | "López de la Cruz"    | "López"
+  cruz_lopez   | "de la Cruz López"    | "Cruz"
+  garcia_cruz  | "García de la Cruz"   | "García"
+  van_der_berg | "van der Berg"        | "Berg"
+  santos_silva | "dos Santos da Silva" | "Silva"
+}
+
+table First | text: Str {
+  maria     | "María del Carmen"
+  ana       | "Ana"
+  jose      | "José Luis"
+  van       | "Evan"
+  eva       | "Eva"
+}
+
+data Member { first: First, last: Last, former: Last }
+
+fn work_for(members: [Member], spell: fn(Last) -> Str) -> Int {
+  var family = household_of([])
+  for member in members {
+    former_lasts: List<Text> = [spell(member.former)]
+    names = Names { first: member.first.text, last: spell(member.last), former_lasts }
+    if family.namesake(names) is none { family.add_person(leaving(names)) }
+  }
+
+  sim.bytes_allocated(() => _ = (rule.for_leavers(family.people), family.envelopes()))
+}
+
+test "longer last names take at most eight times the work" (a: Member, b: Member, c: Member) {
+  set_time_limit(120s)
+  expect work_for([a, b, c], it => it.several) <= 8 * work_for([a, b, c], it => it.one)
+}

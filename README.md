@@ -39,8 +39,9 @@ commands need Node 22.15 or later, and the tests need Chromium too.
   Esq's.
 - **A forwarded name is asked again when it comes to fit someone new at home,** though other choices
   are kept. Otherwise a person who was remembered late would lose mail unasked.
-- **Rules take longer to work out than envelopes.** That's about 3 seconds for ten leavers with four
-  pairs of names each, once after each edit to the people.
+- **Rules take longer to work out than envelopes,** once after each edit to the people or reload.
+  Ten leavers who each have a nickname and two last names like García de la Cruz take about 1 second
+  in Chromium on our test machine, and a slower computer may take three times that.
 - **A nickname is taken as typed,** so "Dr. Jim" doesn't make "Jim Okafor" his.
 - **A middle name counts by itself only if it's listed as a nickname,** as the form says beside that
   field. Otherwise "Tobias Okafor" goes unasked with a leaver of that name, even if James Tobias

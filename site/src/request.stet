@@ -49,7 +49,16 @@ pub fn find_letter(line: Str) -> Envelope? {
   })
 }
 
-fn is_covered(letter: Envelope) -> Bool { card.covered_for(letter, @people) is not none }
+fn is_covered(letter: Envelope) -> Bool { covered_for(letter) is not none }
+
+// Only an envelope that's one leaver's has to wait for the rules.
+pub fn covered_for(letter: Envelope) -> Person? {
+  if letter.people is [only] and only.is_leaving() {
+    card.covered_for(letter, @rules)
+  } else {
+    none
+  }
+}
 
 pub fn color_of(address: Address) -> Int {
   position = @destinations.find_where(it => it.key() == address.key()) else 0

@@ -6,6 +6,7 @@ import ./person { Names, Person, PersonId, Suffix, Title }
 import ./spelling
 
 part backward
+part listed
 part must_mean
 part splitting
 part proofs/addressee
@@ -58,7 +59,7 @@ fn Line.new(line: Str) -> Line {
 }
 
 // Someone may be called Or, Ii or Rev. Returns any such words that the line has.
-fn Line.name_words(self, people: [Person]) -> List<Text> {
+fn Line.name_words(self, people: [Listed]) -> List<Text> {
   @words.filter(word => {
     Grammar {}.is_reserved(word) and is_in_a_name(word, people) and spelling.words(@text).has(word)
   })
@@ -66,7 +67,7 @@ fn Line.name_words(self, people: [Person]) -> List<Text> {
 
 pub fn Addressee.new(line: Str, people: [Person]) -> Addressee {
   claim every person in people {
-    if has_own_name(line, person.names, people) { result.has_name_of(person) }
+    if has_own_name(line, person, people) { result.has_name_of(person.id) }
   }
 
   claim every person in people {
@@ -86,16 +87,17 @@ pub fn Addressee.new(line: Str, people: [Person]) -> Addressee {
 
   (core, wrapped) = (Line(line), office.unwrap(line))
   prove every person in people {
-    if name_with_office_words(wrapped, core.words, person.names) {
+    if name_with_office_words(wrapped, core.words, Listed(person)) {
       not wrapped.is_bare() and if has_no_office_words(people) returns has_none { not has_none }
     }
   } by {
     office_words_are_found(person.names)
   }
 
-  var reading = read_either_way(core, people)
+  listed = listing(people)
+  var reading = read_either_way(core, listed)
   if not wrapped.is_bare() and not has_no_office_words(people) {
-    again = read_with_office_words(wrapped, core, reading.has_stranger, people)
+    again = read_with_office_words(wrapped, core, reading.has_stranger, listed)
     reading.named += again.named
     reading.has_stranger = again.has_stranger
   }
@@ -112,12 +114,12 @@ fn read_with_office_words(
   wrapped: office.Wrapped,
   core: Line,
   had_stranger: Bool,
-  people: [Person],
+  people: [Listed],
 ) -> Addressee {
   claim every person in people {
     if core.ignores_comma(people) returns false
-        and name_with_office_words(wrapped, core.words, person.names) {
-      result.has_name_of(person)
+        and name_with_office_words(wrapped, core.words, person) {
+      result.has_name_of(person.id)
     }
   }
 
@@ -128,7 +130,7 @@ fn read_with_office_words(
   var reading = Addressee { has_stranger: had_stranger }
   for done, person in people {
     invariant every one in people[..done] {
-      reading.has_name_of(one) or not name_with_office_words(wrapped, written, one.names)
+      reading.has_name_of(one.id) or not name_with_office_words(wrapped, written, one)
     }
 
     reaches = reaches_for(person.names, wrapped)
@@ -136,8 +138,8 @@ fn read_with_office_words(
     for at, reach in reaches {
       invariant every id in earlier { reading.named.has(id) }
       invariant every tried in reaches[..at] {
-        reading.has_name_of(person)
-          or not name_once_put_back(wrapped, written, tried.0, tried.1, person.names)
+        reading.has_name_of(person.id)
+          or not name_once_put_back(wrapped, written, tried.0, tried.1, person)
       }
 
       // It's only searched, or read backward, if that one word may be what the line was missing.
@@ -148,7 +150,7 @@ fn read_with_office_words(
         read_line(words, Grammar {}, people)
       }
 
-      if not again.has_name_of(person) { continue }
+      if not again.has_name_of(person.id) { continue }
       reading.named.push(person.id)
       if not again.has_stranger {
         reading.named += again.named
@@ -173,10 +175,10 @@ fn reaches_for(person: Names, wrapped: office.Wrapped) -> List<(Int, Int)> {
 }
 
 // Reads the line with each last name after its given names.
-fn read_forward(line: Line, people: [Person]) -> Addressee {
+fn read_forward(line: Line, people: [Listed]) -> Addressee {
   claim result.business_keys == line.business_keys
   claim every person in people {
-    if plainly_name(line.words, person.names) { result.has_name_of(person) }
+    if plainly_name(line.words, person) { result.has_name_of(person.id) }
   }
 
   claim if name_someone_unlisted(line.words, people) { result.has_stranger }
@@ -187,15 +189,11 @@ fn read_forward(line: Line, people: [Person]) -> Addressee {
   var reading = read_as_listed(line, people)
   words = line.words
   closed_up = words.join("")
-  if people.all(person => double_names(person.names, closed_up).is_empty()) { return reading }
+  if people.all(person => double_names(person, closed_up).is_empty()) { return reading }
 
   // "A. Ng-Li" is read again as if that were one more name of the Ng who was once Li. The first
   // reading is kept, since it may find other people in a name that it doesn't know.
-  doubled = people.map(person => {
-    former_lasts = person.names.former_lasts + double_names(person.names, closed_up)
-    Person { ..person, names: Names { ..person.names, former_lasts } }
-  })
-
+  doubled = people.map(it => Listed { ..it, lasts: it.lasts + double_names(it, closed_up) })
   again = read_as_listed(line, doubled)
   reading.named += again.named
 
@@ -206,30 +204,31 @@ fn read_forward(line: Line, people: [Person]) -> Addressee {
 
 // Joins their present last name to each former one, both ways round, if the line has a word of each
 // side by side. The present one may be just an initial.
-fn double_names(person: Names, closed_up_line: Str) -> List<Text> {
-  written = person.former_lasts.filter(former => {
-    spelling.words(person.last).any(own => {
-      spelling.words(former).any(was => {
+fn double_names(person: Listed, closed_up_line: Str) -> List<Name> {
+  last = person.lasts[0].words
+  written = person.lasts[1..].filter(former => {
+    last.any(own => {
+      former.words.any(was => {
         pairs = ["{own}{was}", "{was}{own}", "{spelling.initial(own)}{was}"]
         pairs.any(pair => closed_up_line.contains(pair))
       })
     })
   })
 
-  written.flat_map(former => ["{person.last} {former}", "{former} {person.last}"])
+  written.flat_map(former => [Name(copy last + former.words), Name(former.words + copy last)])
 }
 
 // Says whether each of a line's names is known, or at least starts with someone's first name.
-fn all_start_as_listed(words: [Text], people: [Person]) -> Bool {
+fn all_start_as_listed(words: [Text], people: [Listed]) -> Bool {
   claim if name_someone_unlisted(words, people) { not result }
 
   Grammar {}.names(words).all(name => {
-    name.is_known(people) or people.any(it => are_only_given_names(name.words[..1], it.names))
+    name.is_known(people) or people.any(it => are_only_given_names(name.words[..1], it))
   })
 }
 
 // Reads the line with just the names that these people have.
-fn read_as_listed(line: Line, people: [Person]) -> Addressee {
+fn read_as_listed(line: Line, people: [Listed]) -> Addressee {
   words = line.words
   var reading = read_line(words, Grammar {}, people)
   reading.business_keys = line.business_keys
@@ -263,7 +262,7 @@ fn read_as_listed(line: Line, people: [Person]) -> Addressee {
 
 // A line that's just listed names doesn't, since someone may be called Parent. Even so, the one in
 // "Al Ng or Parent" may be Al's.
-fn speaks_of_parents(words: [Text], people: [Person]) -> Bool {
+fn speaks_of_parents(words: [Text], people: [Listed]) -> Bool {
   claim if mention_parents(words) and name_someone_unlisted(words, people) { result }
 
   words.any(word => parent_words.has(word)) and any at, name in Grammar {}.names(words) {
@@ -273,7 +272,7 @@ fn speaks_of_parents(words: [Text], people: [Person]) -> Bool {
 }
 
 // Returns those whose business is part of the line, as in "Al Ng c/o Acme".
-fn owners_within(line: Str, people: [Person]) -> List<PersonId> {
+fn owners_within(line: Str, people: [Listed]) -> List<PersonId> {
   keys = runs_of(spelling.words(line)).map(run => business_key(run.join(" ")))
   people
     .filter(it => it.names.businesses.any(name => keys.has(business_key(name))))
@@ -282,18 +281,18 @@ fn owners_within(line: Str, people: [Person]) -> List<PersonId> {
 
 // Returns those whose name is part of this one, as in "To A. Ng RN". A last name by itself
 // doesn't count, or "Tom Ng" would mean every Ng.
-fn Written.bearers_within(self, people: [Person]) -> List<PersonId> {
+fn Written.bearers_within(self, people: [Listed]) -> List<PersonId> {
   runs_of(@words).flat_map(run => {
     var part = Grammar {}.read_name(run)
     if @words.starts_with(run) { part.titles += @titles }
-    is_last_name = people.any(person => last_name_fits(part.words, person.names))
+    is_last_name = people.any(person => last_name_fits(part.words, person))
     if is_last_name and part.titles.is_empty() { [] } else { part.bearers([], people) }
   })
 }
 
 // A couple share their words, so "To Mr. & Mrs. Ng RN" is read again without those at its ends.
 // Only a name that isn't known is cut, and never from its title or down to a bare last name.
-fn couples_within(words: [Text], grammar: Grammar, people: [Person]) -> List<PersonId> {
+fn couples_within(words: [Text], grammar: Grammar, people: [Listed]) -> List<PersonId> {
   are_known = grammar.names(words).map(name => name.is_known(people))
   var starts: List<Int> = [0], ends: List<Int> = [words.size]
   for cut in max(1, words.size - longest_pair)..words.size {
@@ -319,7 +318,7 @@ fn couples_within(words: [Text], grammar: Grammar, people: [Person]) -> List<Per
   found
 }
 
-fn ends_last_name(words: [Text], at: Int, people: [Person]) -> Bool {
+fn ends_last_name(words: [Text], at: Int, people: [Listed]) -> Bool {
   has_no_given_name(words[at - 1..at], people) and not has_no_given_name(words[at..at + 1], people)
 }
 
@@ -334,14 +333,14 @@ fn runs_of(words: [Text]) -> List<List<Text>> {
   runs
 }
 
-fn is_in_a_name(word: Str, people: [Person]) -> Bool {
-  people.any(person => spelling.words(person.names.all_parts().join(" ")).has(word))
+fn is_in_a_name(word: Str, people: [Listed]) -> Bool {
+  people.any(person => person.given_words().has(word) or person.last_words().has(word))
 }
 
-fn read_line(words: [Text], grammar: Grammar, people: [Person]) -> Addressee {
+fn read_line(words: [Text], grammar: Grammar, people: [Listed]) -> Addressee {
   claim every person in people {
-    if grammar.name_words.is_empty() and plainly_name(words, person.names) {
-      result.has_name_of(person)
+    if grammar.name_words.is_empty() and plainly_name(words, person) {
+      result.has_name_of(person.id)
     }
   }
 
@@ -382,7 +381,7 @@ fn are_too_few(candidates: [Set<PersonId>]) -> Bool {
   })
 }
 
-fn read_one(names: [Written], at: Int, people: [Person]) -> Addressee {
+fn read_one(names: [Written], at: Int, people: [Listed]) -> Addressee {
   require 0 <= at < names.size
   claim has_owners(result.named, names[at], people)
   claim if is_unlisted(names[at].words, people) { result.has_stranger }
@@ -414,7 +413,7 @@ fn read_one(names: [Written], at: Int, people: [Person]) -> Addressee {
 
 // Each part is also read whole, and run on into the last. As "Al Bo Ng", "Al & Bo Ng" could mean
 // Bo, though that doesn't show that Al is listed.
-fn run_on(whole: [Written], people: [Person]) -> List<PersonId> {
+fn run_on(whole: [Written], people: [Listed]) -> List<PersonId> {
   endings = whole[whole.size - 1].endings()
   var found = List<PersonId>()
   for at, name in whole {
@@ -440,34 +439,34 @@ pub fn Addressee.is_business_of(self, person: Names) -> Bool {
   person.businesses.any(name => @business_keys.has(business_key(name)))
 }
 
-pub fn Addressee.has_name_of(self, person: Person) -> Bool { @named.has(person.id) }
+pub fn Addressee.has_name_of(self, id: PersonId) -> Bool { @named.has(id) }
 
 // Says whether it may be to the parents or guardians of someone whom it names.
 pub fn Addressee.is_to_parents(self) -> Bool { @has_parent_word and not @named.is_empty() }
 
 fn Written.endings(self) -> List<List<Text>> { List.filled_by(@words.size, at => @words[at..]) }
 
-fn has_no_given_name(words: [Text], people: [Person]) -> Bool {
-  people.any(person => last_name_fits(words, person.names) or group_includes(words, person.names))
+fn has_no_given_name(words: [Text], people: [Listed]) -> Bool {
+  people.any(person => last_name_fits(words, person) or group_includes(words, person))
 }
 
-fn Written.is_bare(self, people: [Person]) -> Bool {
+fn Written.is_bare(self, people: [Listed]) -> Bool {
   @titles.is_empty() and has_no_given_name(@words, people)
 }
 
 // "Parents of Al Ng" could be Al's, and so could "A. Li" in "A. Li & Al Ng", but that doesn't show
 // that it's nobody else's. For that, its own words have to be one listed name, or the start of one.
-fn Written.is_known(self, people: [Person]) -> Bool {
+fn Written.is_known(self, people: [Listed]) -> Bool {
   claim if is_unlisted(@words, people) { not result }
 
   ending = @words.last() else return true
   if resident_words.has(ending) { return false }
   if has_no_given_name(@words, people) { return true }
   if @words[0] == "the" and has_no_given_name(@words[1..], people) { return true }
-  people.any(it => is_whole_name(@words, it.names) or is_start_of_name(@words, it.names))
+  people.any(it => is_whole_name(@words, it) or is_start_of_name(@words, it))
 }
 
-fn is_whole_name(words: [Text], person: Names) -> Bool {
+fn is_whole_name(words: [Text], person: Listed) -> Bool {
   claim if is_not_theirs(words, person) { not result }
 
   any at in 1..words.size {
@@ -476,7 +475,7 @@ fn is_whole_name(words: [Text], person: Names) -> Bool {
 }
 
 // A last word that's written out, and isn't one of theirs, may be a stranger's last name.
-fn is_start_of_name(words: [Text], person: Names) -> Bool {
+fn is_start_of_name(words: [Text], person: Listed) -> Bool {
   claim if is_not_theirs(words, person) { not result }
 
   ending = words.last() else return false
@@ -485,44 +484,44 @@ fn is_start_of_name(words: [Text], person: Names) -> Bool {
 }
 
 // One word may be a middle name that they didn't list, or an initial before their first name.
-fn are_only_given_names(words: [Text], person: Names) -> Bool {
+fn are_only_given_names(words: [Text], person: Listed) -> Bool {
   claim if result {
     words.size > 0 and (has_their_first_name(words, person) or are_their_initials(words[0], person))
   }
 
   start = words.first() else return false
-  if words.size == 1 and initials_of(person).any(it => it.join("") == start) { return true }
+  if words.size == 1 and person.initials.any(it => it.join("") == start) { return true }
 
   (start == spelling.initial(start) or given_names_fit(words[..1], person))
     and given_names_fit(words, person)
     and words.count(word => not is_given_to(word, person)) <= 1
 }
 
-fn is_given_to(word: Str, person: Names) -> Bool {
-  spelling.words("{person.firsts().join(" ")} {person.middle}").any(own => word_fits(word, own))
+fn is_given_to(word: Str, person: Listed) -> Bool {
+  person.given_words().any(own => word_fits(word, own))
 }
 
 // Returns those whom it fits, as it stands or with one of the endings added.
-fn Written.bearers(self, endings: [List<Text>], people: [Person]) -> List<PersonId> {
+fn Written.bearers(self, endings: [List<Text>], people: [Listed]) -> List<PersonId> {
   claim has_owners(result, self, people)
 
   var forms = endings.map(ending => Written { ..self, words: @words + ending })
   forms.push(self)
-  forms += people.flat_map(person => with_initials_apart(forms, person.names))
-  fitted = people.filter(person => forms.any(form => form.fits(person.names)))
+  forms += people.flat_map(person => with_initials_apart(forms, person))
+  fitted = people.filter(person => forms.any(form => form.fits(person)))
   if not fitted.is_empty() or @titles.all(title => title.is_gendered()) {
     return fitted.map(person => person.id)
   }
 
   // Senders give people titles that they didn't list, so "Dr. Al Ng" is Al's if it's nobody else's.
   for edit form in forms { form.titles.retain(title => title.is_gendered()) }
-  untitled = people.filter(person => forms.any(form => form.fits(person.names)))
-  if not untitled.any(person => @writes_out_first_name(person.names)) { return [] }
+  untitled = people.filter(person => forms.any(form => form.fits(person)))
+  if not untitled.any(person => @writes_out_first_name(person)) { return [] }
   untitled.map(person => person.id)
 }
 
 // In "Al Ng & Bo" and "Al Ng & Family", the last name is at the end of an earlier name.
-fn Written.bearers_after(self, earlier: [Written], people: [Person]) -> List<PersonId> {
+fn Written.bearers_after(self, earlier: [Written], people: [Listed]) -> List<PersonId> {
   endings = Set.of(earlier.flat_map(name => name.endings())).keys()
   last_names = endings.filter(ending => has_no_given_name(ending, people))
   is_family = @words is ["family" | "household"]
@@ -530,7 +529,7 @@ fn Written.bearers_after(self, earlier: [Written], people: [Person]) -> List<Per
 }
 
 // A label may have two names with nothing between them, as in "Al Ng Bo Ng".
-fn Written.side_by_side(self, people: [Person]) -> List<PersonId> {
+fn Written.side_by_side(self, people: [Listed]) -> List<PersonId> {
   if @words.size > longest_pair { return [] }
 
   var found = List<PersonId>()
@@ -547,8 +546,8 @@ fn Written.side_by_side(self, people: [Person]) -> List<PersonId> {
 }
 
 // "JA Ng" is also read as "J. A. Ng", if those are this person's initials.
-fn with_initials_apart(forms: [Written], person: Names) -> List<Written> {
-  initials_of(person).flat_map(initials => {
+fn with_initials_apart(forms: [Written], person: Listed) -> List<Written> {
+  person.initials.flat_map(initials => {
     forms.filter_map(form => {
       if form.words.first() != initials.join("") { return none }
       if not last_name_fits(form.words[1..], person) { return none }
@@ -557,55 +556,48 @@ fn with_initials_apart(forms: [Written], person: Names) -> List<Written> {
   })
 }
 
-// Mary-Jo Anne may be M. J. A. or M. A.
-fn initials_of(person: Names) -> List<List<Text>> {
-  person.firsts().flat_map(first => {
-    own = spelling.words(first)
-    spellings: List<List<Text>> = [own, [own.join("")]]
-    spellings.map(it => (it + spelling.words(person.middle)).map(word => spelling.initial(word)))
-  })
-}
-
 fn has_womans_title(titles: [Title]) -> Bool { titles.any(title => title.group == :woman) }
 
 // In "Mr. & Mrs. A. Ng", the given name may be either one's. Returns the partner's titles, if so.
-fn Written.shared_with(self, previous: Written, people: [Person]) -> List<Title> {
+fn Written.shared_with(self, previous: Written, people: [Listed]) -> List<Title> {
   if @titles.is_empty() or not previous.words.is_empty() { return [] }
   if has_no_given_name(@words, people) { [] } else { previous.titles }
 }
 
 // "Mrs. Al Ng" may be written to Al's wife. Returns those who could be that Al.
-fn Written.husbands(self, borrowed: [List<Text>], people: [Person]) -> List<PersonId> {
+fn Written.husbands(self, borrowed: [List<Text>], people: [Listed]) -> List<PersonId> {
   if not has_womans_title(@titles) { return [] }
   candidates = people.filter(it => {
-    not it.is_child and not has_womans_title(it.names.titles) and @writes_out_first_name(it.names)
+    not it.is_child and not has_womans_title(it.names.titles) and @writes_out_first_name(it)
   })
 
   Written { ..self, titles: [] }.bearers(borrowed, candidates)
 }
 
-fn Written.writes_out_first_name(self, person: Names) -> Bool {
+fn Written.writes_out_first_name(self, person: Listed) -> Bool {
   given_count = @endings().find_where(ending => last_name_fits(ending, person)) else @words.size
   written_out = @words[..given_count].filter(word => word != spelling.initial(word))
   written_out.any(word => given_names_fit([word], person))
 }
 
 // For "Mrs. Al Ng", returns whoever "Mrs. Ng" could mean, and likewise for another title.
-fn Written.spouses(self, borrowed: [List<Text>], people: [Person]) -> List<PersonId> {
+fn Written.spouses(self, borrowed: [List<Text>], people: [Listed]) -> List<PersonId> {
   spouse = Written { titles: if has_womans_title(@titles) { [:mrs] } else { @titles } }
   has_last_name = not Written {}.bearers(@endings(), people).is_empty()
   spouse.bearers(if has_last_name { @endings() } else { borrowed }, people)
 }
 
-fn Written.fits(self, person: Names) -> Bool {
+fn Written.fits(self, person: Listed) -> Bool {
   claim if is_own_name(self, person) { result }
 
   if group_includes(@words, person) { return true }
-  if not @titles.is_empty() and not @titles.any(it => title_fits(it, person.titles)) {
+  if not @titles.is_empty() and not @titles.any(it => title_fits(it, person.names.titles)) {
     return false
   }
 
-  if @suffix is some(written) and person.suffix is some(own) and written != own { return false }
+  if @suffix is some(written) and person.names.suffix is some(own) and written != own {
+    return false
+  }
 
   any at in 0..@words.size {
     last_name_fits(@words[at..], person) and given_names_fit(@words[..at], person)
@@ -613,7 +605,7 @@ fn Written.fits(self, person: Names) -> Bool {
 }
 
 // These are lines such as "The Ng Family", "The Ngs" and "Current Resident".
-fn group_includes(words: [Text], person: Names) -> Bool {
+fn group_includes(words: [Text], person: Listed) -> Bool {
   claim if result { is_to_a_group(words) }
 
   ending = words.last() else return false
@@ -635,25 +627,31 @@ fn title_fits(written: Title, own: [Title]) -> Bool {
 }
 
 // Senders drop half of a name such as García-López, and close up the space in De Silva.
-fn last_name_fits(written: [Text], person: Names) -> Bool {
+fn last_name_fits(written: [Text], person: Listed) -> Bool {
   claim if written.size > 0 and is_own_last_name(written, person) { result }
   claim if result { is_from_their_last_name(written, person) }
 
   wanted = written.join("")
-  person.lasts().any(last => {
-    own = spelling.words(last)
-
-    // Checking the whole name, and then a run's ends, saves joining every run of a long one.
-    if own == written { return true }
-    own.join("").contains(wanted) and any start in 0..own.size {
-      wanted.starts_with(own[start]) and any end in start + 1..=own.size {
-        wanted.ends_with(own[end - 1]) and own[start..end].join("") == wanted
-      }
-    }
-  })
+  person.lasts.any(last => last.has_run(wanted))
 }
 
-fn given_names_fit(written: [Text], person: Names) -> Bool {
+// Part of one counts too.
+pub fn is_a_last_name(word: Text, people: [Person]) -> Bool {
+  listing(people).any(person => last_name_fits([word], person))
+}
+
+// Says whether some of its words in a row, or all of them, spell this when they're closed up.
+fn Name.has_run(self, wanted: Str) -> Bool {
+  // Checking the whole name, and then a run's ends, saves joining every run of a long one.
+  if @closed_up == wanted { return not @words.is_empty() }
+  @closed_up.contains(wanted) and any start in 0..@words.size {
+    wanted.starts_with(@words[start]) and any end in start + 1..=@words.size {
+      wanted.ends_with(@words[end - 1]) and @words[start..end].join("") == wanted
+    }
+  }
+}
+
+fn given_names_fit(written: [Text], person: Listed) -> Bool {
   claim if are_own_given_names(written, person) { result }
   claim if result and written.size > 0 and (written.size == 1 or is_an_initial(written[0])) {
     has_their_first_name(written, person)
@@ -661,9 +659,8 @@ fn given_names_fit(written: [Text], person: Names) -> Bool {
 
   if written.is_empty() { return true }
 
-  person.firsts().any(first => {
-    own = spelling.words(first)
-    closed_up = own.join("")
+  person.firsts.any(first => {
+    (own, closed_up) = (first.words, first.closed_up)
 
     // A first name that's written out also counts further on, as in "J. Edgar Ng".
     comes_later = closed_up.char_count() > 1 and written[1..].has(closed_up)
@@ -672,8 +669,8 @@ fn given_names_fit(written: [Text], person: Names) -> Bool {
 }
 
 // The first word has to fit, and each later one has to be among the middle names, if any are known.
-fn fit_in_order(written: [Text], first: [Text], person: Names) -> Bool {
-  middle = spelling.words(person.middle)
+fn fit_in_order(written: [Text], first: [Text], person: Listed) -> Bool {
+  middle = person.middle.words
   own = first + middle
   if own.is_empty() or not word_fits(written[0], own[0]) { return false }
 
@@ -682,10 +679,10 @@ fn fit_in_order(written: [Text], first: [Text], person: Names) -> Bool {
 }
 
 // A former last name, or the first half of a double one, is often written as a middle name.
-fn spare_last_names(person: Names) -> List<Text> {
-  var spare = spelling.words(person.last)
+fn spare_last_names(person: Listed) -> List<Text> {
+  var spare = person.lasts[0].words
   _ = spare.pop()
-  spare + person.former_lasts.flat_map(name => spelling.words(name))
+  spare + person.lasts[1..].flat_map(name => name.words)
 }
 
 fn word_fits(written: Str, own: Str) -> Bool {

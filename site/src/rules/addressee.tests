@@ -15,10 +15,12 @@ fn listed(people: [Names]) -> List<Person> {
   List.filled_by(people.size, at => Person { id: PersonId(at), names: people[at] })
 }
 
+fn alone(names: Names) -> Listed { Listed(Person { id: PersonId(0), names }) }
+
 // Returns the first names of those whom a line could mean.
 fn who(line: Str, people: [Names] = [james, julia, maya]) -> Text {
   reading = Addressee(line, listed(people))
-  listed(people).filter(it => reading.has_name_of(it)).map(it => it.names.first).join(" ")
+  listed(people).filter(it => reading.has_name_of(it.id)).map(it => it.names.first).join(" ")
 }
 
 fn has_stranger(line: Str, people: [Names]) -> Bool { Addressee(line, listed(people)).has_stranger }
@@ -407,7 +409,7 @@ test "any line can be read" (line: Text, person: Names) {
 
   people = listed([person])
   reading = Addressee(line, people)
-  if spelling.words(line).is_empty() { expect not reading.has_name_of(people[0]) }
+  if spelling.words(line).is_empty() { expect not reading.has_name_of(people[0].id) }
 }
 
 test "a line's key is its words, unless a mark changes how they split into names" {
@@ -424,10 +426,10 @@ test "the claim about own names covers the usual ways to write one" {
   for text in ["Julia Okafor", "J. A. Okafor", "Dr. Brandt", "Mrs. Julia Anne Okafor Jr."] {
     (name, words) = (names_in(text)[0], line_words("{before}{text}{after}"))
     claim is_written_in(name, words)
-    claim is_own_name(name, julia) and not is_own_name(name, maya)
+    claim is_own_name(name, alone(julia)) and not is_own_name(name, alone(maya))
   }
 
-  claim is_own_name(Written { words: ["sonny", "t", "okafor"] }, james)
+  claim is_own_name(Written { words: ["sonny", "t", "okafor"] }, alone(james))
 }
 
 test "the claim about strangers covers the usual ways to name one" {
@@ -442,7 +444,7 @@ test "the claim about strangers covers the usual ways to name one" {
     "Parents of Maya Okafor",
   ] {
     (name, line) = (names_in(text)[0], "{text} & Julia Okafor")
-    claim is_written_in(name, line_words(line)) and is_unlisted(name.words, people)
+    claim is_written_in(name, line_words(line)) and is_unlisted(name.words, listing(people))
     claim not names_their_business(line, julia)
   }
 
@@ -465,8 +467,8 @@ test "the claim about strangers covers a line with its last name first" {
 
     tom = Written { words: ["tom"] }
     claim is_written_in(tom, words) and is_written_in(tom, words[1..])
-    claim is_unlisted(tom.words, people)
-    claim every cut in 2..words.size { not is_from_their_last_name(words[..cut], julia) }
+    claim is_unlisted(tom.words, listing(people))
+    claim every cut in 2..words.size { not is_from_their_last_name(words[..cut], alone(julia)) }
   }
 }
 
@@ -477,7 +479,7 @@ test "the claim about own names covers those with an office word" {
     ("Attention R. Esq.", "Attention R. Esq", Names { first: "Attention", last: "Esq" }),
   ] {
     (wrapped, name, words) = (office.unwrap(line), names_in(text)[0], line_words(line))
-    claim is_written_in(name, words) and is_own_name(name, person)
+    claim is_written_in(name, words) and is_own_name(name, alone(person))
     claim every word in wrapped.before + wrapped.after { is_their_office_word(word, person) }
     expect not wrapped.is_bare() and wrapped.before + core_words(line) + wrapped.after == words
   }

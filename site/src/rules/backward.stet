@@ -6,21 +6,21 @@ data Turn { last: List<Text>, rest: List<Text>, has_comma: Bool = false }
 
 // Says whether the line fits someone when it's read last name first.
 pub fn is_backward(line: Str, people: [Person]) -> Bool {
-  claim if result { starts_with_last_name(line, people) }
+  claim if result { starts_with_last_name(line, listing(people)) }
 
-  not Line(line).fitting_turns(people).is_empty()
+  not Line(line).fitting_turns(listing(people)).is_empty()
 }
 
 // Says whether it does so with a comma after that last name, which then doesn't join two names.
 pub fn ignores_comma(line: Str, people: [Person]) -> Bool {
   claim if result {
-    first_comma(Line(line).text) is not none and starts_with_last_name(line, people)
+    first_comma(Line(line).text) is not none and starts_with_last_name(line, listing(people))
   }
 
-  Line(line).ignores_comma(people)
+  Line(line).ignores_comma(listing(people))
 }
 
-fn Line.ignores_comma(self, people: [Person]) -> Bool {
+fn Line.ignores_comma(self, people: [Listed]) -> Bool {
   @comma is not none
     and @turns(people).any(turn => turn.has_comma and @fits_when_turned(turn, people))
 }
@@ -35,13 +35,13 @@ pub fn envelope_key(line: Str) -> Text {
   if Grammar {}.joins(next) { line_key(line) } else { "{line_key(line)}; comma at {comma}" }
 }
 
-fn read_either_way(line: Line, people: [Person]) -> Addressee {
+fn read_either_way(line: Line, people: [Listed]) -> Addressee {
   claim result.business_keys == line.business_keys
   claim every person in people {
-    if plainly_name(line.words, person.names)
+    if plainly_name(line.words, person)
         and line.ignores_comma(people) returns _
         and not line.ignores_comma(people) {
-      result.has_name_of(person)
+      result.has_name_of(person.id)
     }
   }
 
@@ -79,7 +79,7 @@ fn read_either_way(line: Line, people: [Person]) -> Addressee {
   reading
 }
 
-fn Line.has_unknown_name_either_way(self, people: [Person]) -> Bool {
+fn Line.has_unknown_name_either_way(self, people: [Listed]) -> Bool {
   claim if name_someone_unlisted(@words, people) and has_unlisted_after_last_name(@text, people) {
     result
   }
@@ -90,8 +90,8 @@ fn Line.has_unknown_name_either_way(self, people: [Person]) -> Bool {
 }
 
 // If no last name ends among the given names, there's no name to look for in the order written.
-fn may_end_last_name(given: [Text], people: [Person]) -> Bool {
-  own = spelling.words(people.flat_map(person => person.names.lasts()).join(" "))
+fn may_end_last_name(given: [Text], people: [Listed]) -> Bool {
+  own = people.flat_map(person => person.last_words())
   given.any(word => own.any(it => it.ends_with(word) or word.ends_with(it)))
 }
 
@@ -100,11 +100,11 @@ fn Line.words_as_written(self, turns: [Turn]) -> List<Text> {
   if turns.first_where(it => it.has_comma) is some(turn) { turn.last + turn.rest } else { @words }
 }
 
-fn Line.fitting_turns(self, people: [Person]) -> List<Turn> {
+fn Line.fitting_turns(self, people: [Listed]) -> List<Turn> {
   @turns(people).filter(turn => @fits_when_turned(turn, people))
 }
 
-fn Line.turns(self, people: [Person]) -> List<Turn> {
+fn Line.turns(self, people: [Listed]) -> List<Turn> {
   words = line_words(spelling.trim_marks(@text))
   last_name_ends(words, people).map(cut => {
     has_comma = @comma == cut
@@ -112,7 +112,7 @@ fn Line.turns(self, people: [Person]) -> List<Turn> {
   })
 }
 
-fn Line.fits_when_turned(self, turn: Turn, people: [Person]) -> Bool {
+fn Line.fits_when_turned(self, turn: Turn, people: [Listed]) -> Bool {
   @could_be_given_names(turn.rest, people)
     and [Grammar {}, Grammar { name_words: @name_words(people) }].any(grammar => {
       not read_line(turn.words(), grammar, people).named.is_empty()
@@ -120,7 +120,7 @@ fn Line.fits_when_turned(self, turn: Turn, people: [Person]) -> Bool {
 }
 
 // Returns those whom one name of a joint line could mean, as in "Bo Li c/o NG AL".
-fn Line.bearers_backward(self, name: Written, people: [Person]) -> List<PersonId> {
+fn Line.bearers_backward(self, name: Written, people: [Listed]) -> List<PersonId> {
   if not name.titles.is_empty() { return [] }
 
   last_name_ends(name.words, people).flat_map(cut => {
@@ -131,15 +131,14 @@ fn Line.bearers_backward(self, name: Written, people: [Person]) -> List<PersonId
 }
 
 // For each listed last name that the words start with, returns where it ends, if more follows.
-fn last_name_ends(words: [Text], people: [Person]) -> List<Int> {
+fn last_name_ends(words: [Text], people: [Listed]) -> List<Int> {
   claim every cut in result {
-    0 < cut < words.size
-      and any person in people { is_from_their_last_name(words[..cut], person.names) }
+    0 < cut < words.size and any person in people { is_from_their_last_name(words[..cut], person) }
   }
 
   var ends = List<Int>()
   for person in people {
-    for last in person.names.lasts() {
+    for last in person.lasts {
       if end_of(last, words) is some(cut) and not ends.has(cut) { ends.push(cut) }
     }
   }
@@ -147,16 +146,16 @@ fn last_name_ends(words: [Text], people: [Person]) -> List<Int> {
   ends
 }
 
-fn end_of(last: Str, words: [Text]) -> Int? {
+fn end_of(last: Name, words: [Text]) -> Int? {
   claim if result is some(cut) {
     0 < cut < words.size and is_from_last_name(words[..cut], last)
   }
 
-  closed_up = spelling.words(last).join("")
   var end: Int? = none
   for cut in 1..words.size {
-    if not closed_up.contains(words[..cut].join("")) { break }
-    if last_name_fits(words[..cut], Names { first: "", last }) { end = cut }
+    written = words[..cut].join("")
+    if not last.closed_up.contains(written) { break }
+    if last.has_run(written) { end = cut }
   }
 
   end
@@ -171,10 +170,10 @@ fn Turn.words(self) -> List<Text> {
 }
 
 // Any word could be a given name, unless the form shows that it's something else.
-fn Line.could_be_given_names(self, words: [Text], people: [Person]) -> Bool {
+fn Line.could_be_given_names(self, words: [Text], people: [Listed]) -> Bool {
   if words.is_empty() or Grammar {}.joins(words[0]) { return false }
 
-  listed = people.flat_map(it => spelling.words("{it.names.firsts().join(" ")} {it.names.middle}"))
+  listed = people.flat_map(it => it.given_words())
   given = words.filter(word => listed.has(word) or not Grammar {}.is_reserved(word))
   if given.is_empty() or given.any(word => is_to_others(word)) { return false }
 

@@ -145,10 +145,8 @@ spec fn has_route(by_moves: Map<List<Move>, List<Envelope>>, rule: Rule) -> Bool
 }
 
 // Returns the leaver whose rule the sorter forwards it by.
-pub fn covered_for(letter: Envelope, people: [Person]) -> Person? {
-  [only] = letter.people else return none
-  if not only.is_leaving() or not is_only_for(letter, only) { return none }
-  if Rule(only, people).covers(letter.line) { only } else { none }
+pub fn covered_for(letter: Envelope, rules: [Rule]) -> Person? {
+  rules.first_where(rule => is_only_for(letter, rule.leaver) and rule.covers(letter.line))?.leaver
 }
 
 fn is_only_for(letter: Envelope, leaver: Person) -> Bool {

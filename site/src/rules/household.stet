@@ -247,7 +247,7 @@ pub spec fn Household.names_someone_unlisted(self, line: Str) -> Bool {
 fn is_meant(person: Person, sample: Sample, reading: Addressee, people: [Person]) -> Bool {
   sample.made_for.has(person.id)
     or reading.is_business_of(person.names)
-    or reading.has_name_of(person)
+    or reading.has_name_of(person.id)
     or (reading.is_to_parents()
       and not person.is_child
       and names_a_stranger(sample, reading, people))
@@ -261,7 +261,7 @@ pub fn Household.envelope_for(self, sample: Sample) -> Envelope {
 
   claim every person in result.people { @people.has(person) and @could_mean(sample, person) }
   claim every person in @people {
-    if addressee.has_own_name(sample.line, person.names, @people)
+    if addressee.has_own_name(sample.line, person, @people)
         or person.names.businesses.has(sample.line) {
       result.people.has(person)
     }

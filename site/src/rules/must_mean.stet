@@ -6,19 +6,19 @@ part of addressee
 pub fn core_words(line: Str) -> List<Text> { line_words(office.unwrap(line).core) }
 
 // Where a comma is ignored, the last name before it isn't a name by itself.
-pub spec fn has_own_name(line: Str, person: Names, people: [Person]) -> Bool {
+pub spec fn has_own_name(line: Str, person: Person, people: [Person]) -> Bool {
   ignores_comma(line, people) returns _
     and not ignores_comma(line, people)
-    and (plainly_name(core_words(line), person)
-      or name_with_office_words(office.unwrap(line), core_words(line), person))
+    and (plainly_name(core_words(line), Listed(person))
+      or name_with_office_words(office.unwrap(line), core_words(line), Listed(person)))
 }
 
 // What was taken off "Attention Ng" or "Al Md" may be a word of the name. So the line is also taken
 // with its office words put back, out to one at either end that's theirs.
-spec fn name_with_office_words(line: office.Wrapped, core: [Text], person: Names) -> Bool {
+spec fn name_with_office_words(line: office.Wrapped, core: [Text], person: Listed) -> Bool {
   any start in 0..=line.before.size {
     any end in 0..=line.after.size {
-      reaches_their_words(line, start, end, person)
+      reaches_their_words(line, start, end, person.names)
         and name_once_put_back(line, core, start, end, person)
     }
   }
@@ -38,7 +38,7 @@ spec fn name_once_put_back(
   core: [Text],
   start: Int,
   end: Int,
-  person: Names,
+  person: Listed,
 ) -> Bool {
   after = line.after.map(word => office.closed_up(word))
   0 <= start <= line.before.size
@@ -59,20 +59,20 @@ spec fn is_their_office_word(word: Str, person: Names) -> Bool {
 // also needs one after its last name. It may be someone's with an office word of theirs, too.
 pub spec fn has_unlisted_name(line: Str, people: [Person]) -> Bool {
   core_words(line) returns _
-    and name_someone_unlisted(core_words(line), people)
+    and name_someone_unlisted(core_words(line), listing(people))
     and is_backward(line, people) returns _
     and (not is_backward(line, people)
-      or has_unlisted_after_last_name(office.unwrap(line).core, people))
+      or has_unlisted_after_last_name(office.unwrap(line).core, listing(people)))
     and (office.unwrap(line).is_bare()
       or (has_no_office_words(people) returns _ and has_no_office_words(people)))
 }
 
 // Wherever its last name is taken to end, the rest has an unlisted name, as "Ng, Al & Tom" does.
-spec fn has_unlisted_after_last_name(text: Str, people: [Person]) -> Bool {
+spec fn has_unlisted_after_last_name(text: Str, people: [Listed]) -> Bool {
   if line_words(spelling.trim_marks(text)) returns words {
     every cut in 1..words.size {
       name_someone_unlisted(words[cut..], people)
-        or every person in people { not is_from_their_last_name(words[..cut], person.names) }
+        or every person in people { not is_from_their_last_name(words[..cut], person) }
     }
   }
 }
@@ -116,34 +116,28 @@ spec fn spells(part: [Text], name: Written) -> Bool {
 
 // This is a present or former last name, after any of the person's own given names. It may have a
 // title or a suffix that they listed, or any if they listed none.
-pub spec fn is_own_name(name: Written, person: Names) -> Bool {
+pub spec fn is_own_name(name: Written, person: Listed) -> Bool {
   (name.titles.is_empty()
-      or person.titles.is_empty()
-      or any title in name.titles { person.titles.has(title) })
-    and (name.suffix is none or person.suffix is none or name.suffix == person.suffix)
+      or person.names.titles.is_empty()
+      or any title in name.titles { person.names.titles.has(title) })
+    and (name.suffix is none or person.names.suffix is none or name.suffix == person.names.suffix)
     and any cut in 0..name.words.size {
       are_own_given_names(name.words[..cut], person) and is_own_last_name(name.words[cut..], person)
     }
 }
 
-spec fn is_own_last_name(words: [Text], person: Names) -> Bool {
-  any last in [person.last] + person.former_lasts {
-    if spelling.words(last) returns own { words == own }
-  }
+spec fn is_own_last_name(words: [Text], person: Listed) -> Bool {
+  any last in person.lasts { words == last.words }
 }
 
 // A first name or a nickname comes first. Any middle name will do for someone who listed none.
-spec fn are_own_given_names(words: [Text], person: Names) -> Bool {
-  words.is_empty() or any first in [person.first] + person.other_firsts {
-    if spelling.words(first) returns own {
-      if spelling.words(person.middle) returns middle {
-        own.size > 0
-          and stands_for(words[0], own[0])
-          and (middle.is_empty() or every word in words[1..] {
-            any other in own[1..] + middle { stands_for(word, other) }
-          })
-      }
-    }
+spec fn are_own_given_names(words: [Text], person: Listed) -> Bool {
+  words.is_empty() or any first in person.firsts {
+    first.words.size > 0
+      and stands_for(words[0], first.words[0])
+      and (person.middle.words.is_empty() or every word in words[1..] {
+        any other in first.words[1..] + person.middle.words { stands_for(word, other) }
+      })
   }
 }
 
@@ -151,11 +145,11 @@ spec fn stands_for(word: Str, name: Str) -> Bool {
   word == name or if spelling.initial(name) returns initial { word == initial }
 }
 
-pub spec fn plainly_name(words: [Text], person: Names) -> Bool {
+pub spec fn plainly_name(words: [Text], person: Listed) -> Bool {
   any name: Written { is_written_in(name, words) and is_own_name(name, person) }
 }
 
-pub spec fn name_someone_unlisted(words: [Text], people: [Person]) -> Bool {
+pub spec fn name_someone_unlisted(words: [Text], people: [Listed]) -> Bool {
   any name: Written {
     is_written_in(name, words) and is_unlisted(name.words, people)
   }
@@ -163,13 +157,11 @@ pub spec fn name_someone_unlisted(words: [Text], people: [Person]) -> Bool {
 
 // Among Okafors with no Tom, these are such names as "Tom", "T. Okafor", "Tom Smith" and
 // "Parents of Julia Okafor".
-spec fn is_unlisted(words: [Text], people: [Person]) -> Bool {
-  words.size > 0
-    and words[0] != "the"
-    and every person in people { is_not_theirs(words, person.names) }
+spec fn is_unlisted(words: [Text], people: [Listed]) -> Bool {
+  words.size > 0 and words[0] != "the" and every person in people { is_not_theirs(words, person) }
 }
 
-spec fn is_not_theirs(words: [Text], person: Names) -> Bool {
+spec fn is_not_theirs(words: [Text], person: Listed) -> Bool {
   words.size > 0
     and not is_to_a_group(words)
     and not has_their_first_name(words, person)
@@ -186,19 +178,14 @@ spec fn is_to_a_group(words: [Text]) -> Bool {
 
 // It may begin with the first name or its initial, or have it written out after another initial.
 // The form refuses a first name with no words, so nothing is claimed of one.
-spec fn has_their_first_name(words: [Text], person: Names) -> Bool {
-  words.size > 0 and any first in [person.first] + person.other_firsts {
-    if spelling.words(first) returns own {
-      own.is_empty()
-        or could_be_one(words[0], own[0])
-        or (if closed_up_name(first) returns closed { could_be_one(words[0], closed) })
-        or (is_an_initial(words[0]) and any at in 1..words.size { words[at] == own.join("") })
-    }
+spec fn has_their_first_name(words: [Text], person: Listed) -> Bool {
+  words.size > 0 and any first in person.firsts {
+    first.words.is_empty()
+      or could_be_one(words[0], first.words[0])
+      or could_be_one(words[0], first.closed_up)
+      or (is_an_initial(words[0]) and any at in 1..words.size { words[at] == first.closed_up })
   }
 }
-
-// This isn't a spec function, since only text that code has built can be passed to `initial`.
-fn closed_up_name(name: Str) -> Text { spelling.words(name).join("") }
 
 spec fn is_an_initial(word: Str) -> Bool {
   if spelling.initial(word) returns initial { word == initial }
@@ -206,29 +193,25 @@ spec fn is_an_initial(word: Str) -> Bool {
 
 spec fn could_be_one(a: Str, b: Str) -> Bool { stands_for(a, b) or stands_for(b, a) }
 
-spec fn are_their_initials(word: Str, person: Names) -> Bool {
-  if initials_of(person) returns all {
-    any initials in all { initials.join("") == word }
-  }
+spec fn are_their_initials(word: Str, person: Listed) -> Bool {
+  any initials in person.initials { initials.join("") == word }
 }
 
-spec fn is_from_their_last_name(words: [Text], person: Names) -> Bool {
-  any last in [person.last] + person.former_lasts { is_from_last_name(words, last) }
+spec fn is_from_their_last_name(words: [Text], person: Listed) -> Bool {
+  any last in person.lasts { is_from_last_name(words, last) }
 }
 
-spec fn is_from_last_name(words: [Text], last: Str) -> Bool {
-  if spelling.words(last) returns own {
-    own == words or any end in 1..=own.size {
-      any start in 0..end { own[start..end].join("") == words.join("") }
-    }
+spec fn is_from_last_name(words: [Text], last: Name) -> Bool {
+  any end in 1..=last.words.size {
+    any start in 0..end { last.words[start..end].join("") == words.join("") }
   }
 }
 
 // More has to follow it.
-spec fn starts_with_last_name(line: Str, people: [Person]) -> Bool {
+spec fn starts_with_last_name(line: Str, people: [Listed]) -> Bool {
   if line_words(spelling.trim_marks(office.unwrap(line).core)) returns words {
     any cut in 1..words.size {
-      any person in people { is_from_their_last_name(words[..cut], person.names) }
+      any person in people { is_from_their_last_name(words[..cut], person) }
     }
   }
 }

@@ -38,8 +38,7 @@ pub proof fn a_ready_request_settles_every_name(
 // An envelope's people are those it `could_mean`, so this is the least that the next rule covers.
 pub proof fn an_own_name_means_its_owner(family: Household, sample: Sample, who: Person) {
   require family.people.has(who) and family.envelope_for(sample) returns _
-  require has_own_name(sample.line, who.names, family.people)
-    or who.names.businesses.has(sample.line)
+  require has_own_name(sample.line, who, family.people) or who.names.businesses.has(sample.line)
 
   claim family.envelope_for(sample).people.has(who)
 }

@@ -52,7 +52,7 @@ test "each sample is read as meaning the people that it was made for" {
   for sample in generate(people, []) {
     reading = Addressee(sample.line, people)
     for person in people.filter(it => sample.made_for.has(it.id)) {
-      expect reading.has_name_of(person) or reading.is_business_of(person.names)
+      expect reading.has_name_of(person.id) or reading.is_business_of(person.names)
     }
   }
 }

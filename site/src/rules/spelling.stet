@@ -49,6 +49,9 @@ pub fn tidy(text: Str) -> Text { unicode.words(text).join(" ") }
 
 // Returns a name's first letter, with any accent that it has.
 pub fn initial(name: Str) -> Text {
+  // A plain letter with no mark after it is by far the most common, and needs no Unicode tables.
+  if name.bytes is ['a'..='z'] | ['a'..='z', 0..=127, ..] { return name[..1] }
+
   unicode.first_graphemes(unicode.trim_where(name, c => not is_in_word(c)), 1)
 }
 
@@ -60,3 +63,4 @@ expect tidy("  van  der\u{a0}Berg ") == "van der Berg"
 expect cut_first_word("(O'Neil), Al") == ("(O'Neil", "), Al")
 expect without_last_word("Zoë, O’Neil.") == "Zoë" and trim_marks(", Al &.") == "Al &"
 expect initial("Émile") == "É" and initial("'Ana") == "A" and initial("") == ""
+expect initial("al") == "a" and initial("e\u{301}mile") == "e\u{301}"

@@ -60,15 +60,23 @@ fn Trial.telling_initials(self, pairs: [Pair]) -> List<Text> {
   own_lasts = pairs.flat_map(pair => spelling.words(pair.last))
 
   businesses = @people.flat_map(person => person.names.businesses).map(name => business_key(name))
-  spelled = (lasts + office.closers).map(name => closed_up(name)) + businesses
-  letters = Set.of(unicode.graphemes(spelled.join("")).list().map(letter => "{letter}")).keys()
+  phrases = office.closers.map(word => closed_up(word)) + businesses
+  endings = lasts.flat_map(name => closed_up_endings(name))
+  spelled = (phrases + endings).join("")
+  letters = Set.of(unicode.graphemes(spelled).list().map(letter => "{letter}")).keys()
+
+  // A name is spelled from the word just before the initial on, or else from the initial on.
+  words_before = pairs.filter_map(pair => spelling.words(pair.first).last())
   var found = last_words + letters.filter(letter => {
     joined = own_firsts.map(word => word + letter) + own_lasts.map(word => letter + word)
-    joined.any(part => spelled.any(name => name.contains(part)))
+    joined.any(part => phrases.any(phrase => phrase.contains(part)))
+      or words_before.any(word => endings.any(ending => ending.contains(word + letter)))
+      or own_lasts.any(word => endings.any(ending => ending.starts_with(letter + word)))
   })
 
+  first_endings = pairs.flat_map(pair => closed_up_endings(pair.first))
   may_come_first = (own_firsts + last_words).any(word => Title.from_name(word) is not none)
-    or own_firsts.any(word => lasts.any(last => closed_up(last).contains(word)))
+    or first_endings.any(ending => addressee.is_a_last_name(ending, @people))
     or not office.words_in(@leaver.names).is_empty()
   if may_come_first {
     firsts = @people.flat_map(person => person.names.firsts())
@@ -79,3 +87,9 @@ fn Trial.telling_initials(self, pairs: [Pair]) -> List<Text> {
 }
 
 fn closed_up(name: Str) -> Text { spelling.words(name).join("") }
+
+// For "de la Cruz", returns "delacruz", "lacruz" and "cruz".
+fn closed_up_endings(name: Str) -> List<Text> {
+  words = spelling.words(name)
+  List.filled_by(words.size, at => words[at..].join(""))
+}

@@ -1,6 +1,5 @@
 import widgets/dialog
 import ../request
-import ../rules/card
 import ../rules/days { Day }
 import ../rules/envelope { Envelope }
 import ../rules/schedule
@@ -9,7 +8,7 @@ import ./letter { Letter }
 import ./wording
 
 pub view LetterDetails(letter: Envelope, day: Day, on.close) {
-  live covered_for = card.covered_for(letter, request.family.people)
+  live covered_for = request.covered_for(letter)
 
   fn remove() {
     request.remove_line(letter.line)

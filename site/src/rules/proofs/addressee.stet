@@ -1,7 +1,7 @@
 part of addressee
 
-spec fn has_owners(ids: [PersonId], name: Written, people: [Person]) -> Bool {
-  every person in people { not is_own_name(name, person.names) or ids.has(person.id) }
+spec fn has_owners(ids: [PersonId], name: Written, people: [Listed]) -> Bool {
+  every person in people { not is_own_name(name, person) or ids.has(person.id) }
 }
 
 proof fn office_words_are_found(person: Names) {

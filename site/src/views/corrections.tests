@@ -1,6 +1,8 @@
 // What becomes of the example family's choices when the household is corrected.
 import test_tabs { BrowserTab, css, open_tab }
-import ../browsing { choose, test_line }
+import ../browsing { choose, open_with, test_line }
+import ../rules/fixtures { leaving, staying }
+import ../rules/person { Names }
 
 with test_tabs
 
@@ -140,4 +142,81 @@ test "forwarding doesn't take a new stayer's mail until it's chosen again" {
   choose(tab, "J. Okafor", with_julia)
   tab.click("Application")
   expect tab.texts(css(".stayers .consent .typed")) == ["J. Okafor", "J. Okafor"]
+}
+
+fn type_in(tab: BrowserTab, line: Str) {
+  tab.click("Envelopes")
+  test_line(tab, line)
+  tab.click("Done")
+  tab.click("Choices")
+}
+
+fn make_julia_a_brandt(tab: BrowserTab) {
+  tab.click("Household")
+  tab.click("Edit Julia Okafor")
+  tab.type("Last name", "Brandt")
+  tab.press_in("Former last names", "backspace")
+  tab.type("Former last names", "Okafor")
+  tab.click("Save")
+  expect tab.texts(css(".leaving dd")).has("Okafor")
+}
+
+test "a settled name and a typed line outlast a new last name, and a reload" {
+  set_time_limit(120s)
+  (tab, both) = (open_example(), "James & Julia Okafor")
+  type_in(tab, "Dr. J. Okafor")
+  choose(tab, both, with_julia)
+  leave_the_rest(tab)
+  make_julia_a_brandt(tab)
+  leave_the_rest(tab)
+  if each(false, true) { tab.reload() }
+  tab.click("Application")
+  forwarded = tab.texts(css(".instruction:nth-of-type(1) li"))
+  expect forwarded.has("{both} ★") and forwarded.has("Dr. J. Okafor")
+  expect tab.texts(css(".stayers .consent .typed")) == [both]
+  expect tab.texts(css(".verdict h2")) == ["Ready to sign"]
+}
+
+test "a couple's settled name outlasts his title" {
+  set_time_limit(120s)
+  (tab, couple) = (open_example(), "Mr. & Mrs. Okafor")
+  choose(tab, couple, with_julia)
+  leave_the_rest(tab)
+  tab.click("Household")
+  tab.click("Edit James Okafor")
+  tab.click("Mr.")
+  tab.click("Save")
+  tab.click("Choices")
+  expect ticked(tab, couple) == [with_julia]
+  tab.click("Application")
+  expect tab.texts(css(".instruction:nth-of-type(1) li")).has("{couple} ★")
+  expect tab.texts(css(".stayers .entry:nth-of-type(1) :is(strong, .consent .typed)"))
+    == ["James Okafor", couple]
+
+  // It doesn't vanish from under a click on Undo.
+  tab.click("Choices")
+  tab.click("Undo choice for {couple}")
+  expect to_settle(tab).has(couple)
+}
+
+test "a settled name goes once it fits nobody" {
+  set_time_limit(120s)
+  tab = open_with([
+    leaving(Names { first: "Ann", last: "Okafr" }),
+    staying(Names { first: "Al", last: "Okafr" }),
+  ])
+  leave_the_rest(tab)
+  tab.click("Household")
+  for first in ["Ann", "Al"] {
+    tab.click("Edit {first} Okafr")
+    tab.type("Last name", "Okafor")
+    tab.click("Save")
+  }
+
+  for step in ["Envelopes", "Application", "Choices"] {
+    tab.click(step)
+    expect tab.screen().contains("Okafor") and not tab.screen().contains("Okafr")
+  }
+
+  expect to_settle(tab) == ["A. Okafor", "Ann & Al Okafor", everyone]
 }

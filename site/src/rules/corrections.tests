@@ -6,10 +6,12 @@ import ./fixtures { college, day, harbor, household_of, james, julia, maya, move
 import ./household { Household }
 import ./itinerary { Itinerary }
 import ./person { Names, Person, PersonId }
+import ./samples { Sample }
 import ./schedule
 import ./choices
 
 type First = james | julia | joy | tom
+type Last = okafor | brandt
 type Plan = stays | march | june | term
 
 fn Plan.itinerary(self) -> Itinerary {
@@ -31,6 +33,7 @@ type Step =
   | add(First, Plan)
   | remove(u8)
   | rename(u8, First)
+  | marry(u8, Last, keeps_former: Bool)
   | replan(u8, Plan)
   | choose(u8, u8)
   | undo(u8)
@@ -81,6 +84,14 @@ fn take_step(edit family: Household, edit made: Map<Text, Made>, step: Step, let
       was = people[pick % people.size]
       save(edit family, Person { ..was, names: Names { ..was.names, first: first.name } })
     }
+    :marry(pick, last, keeps_former) if not people.is_empty() => {
+      was = people[pick % people.size]
+      former_lasts: List<Text> = if keeps_former { [was.names.last] } else { [] }
+      save(edit family, Person {
+        ..was,
+        names: Names { ..was.names, last: last.name, former_lasts },
+      })
+    }
     :replan(pick, plan) if not people.is_empty() =>
       save(edit family, Person { ..people[pick % people.size], itinerary: plan.itinerary() })
     :choose(pick, option) if not doubtful.is_empty() =>
@@ -102,6 +113,21 @@ fn choose(edit family: Household, edit made: Map<Text, Made>, shown: Envelope, o
   made[shown.line.lower_ascii()] = Made { shown, answer }
 }
 
+// A typed line stays, and a settled name stays just while it fits someone.
+fn expect_no_name_lost(family: Household, made: Map<Text, Made>, letters: [Envelope]) {
+  shown = letters.map(letter => letter.line.lower_ascii())
+  for line in typed { expect shown.has(line.lower_ascii()) }
+  for line, _ in made {
+    fits_someone = not family.envelope_for(Sample { line, kind: :own }).people.is_empty()
+    is_typed = typed.any(it => it.lower_ascii() == line)
+    expect (line, shown.has(line)) == (line, fits_someone or is_typed)
+  }
+}
+
+const typed: List<Text> = [
+  "Okafor, Julia", "Okafor/Julia", "Okafor, J.", "Okafor, Tom", "Julia & Tom Okafor", "M. Okafor",
+]
+
 test "each name has just the choice that was made for it, wherever that can stand" (
   steps: (Step, Step, Step, Step, Step, Step),
   option: u8,
@@ -112,9 +138,7 @@ test "each name has just the choice that was made for it, wherever that can stan
   })
 
   var family = household_of(plain), made = Map<Text, Made>()
-  for line in ["Okafor, Julia", "Okafor/Julia", "Okafor, J.", "Okafor, Tom", "Julia & Tom Okafor"] {
-    family.add_line(line)
-  }
+  for line in typed { family.add_line(line) }
 
   for at, letter in family.envelopes().filter(it => is_in_doubt(it)) {
     if (option + at) % 5 > 0 { choose(edit family, edit made, letter, option + at) }
@@ -138,6 +162,7 @@ test "each name has just the choice that was made for it, wherever that can stan
       expect (letter.line, letter.answer) == (letter.line, expected)
     }
 
+    expect_no_name_lost(family, made, after)
     before = after
   }
 }

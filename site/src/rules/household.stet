@@ -237,6 +237,10 @@ pub spec fn Household.could_mean(self, sample: Sample, person: Person) -> Bool {
   is_meant(person, sample, Addressee(sample.line, @people), @people)
 }
 
+pub spec fn Household.could_mean_someone(self, line: Text) -> Bool {
+  any person in @people { @could_mean(Sample { line, kind: :own }, person) }
+}
+
 pub spec fn Household.names_someone_unlisted(self, line: Str) -> Bool {
   addressee.has_unlisted_name(line, @people)
     and every person in @people { not addressee.names_their_business(line, person.names) }

@@ -7,7 +7,7 @@ import ./choices { Choice, Question, question_about }
 import ./days { Day }
 import ./envelope { Answer, Envelope, is_at, is_home }
 import ./household { Household }
-import ./person { Person }
+import ./person { Person, PersonId }
 import ./pigeonholes { is_same_place }
 import ./readiness
 import ./rule
@@ -128,6 +128,39 @@ pub proof fn an_answer_is_the_one_given_for_its_name(family: Household, sample: 
 
   claim if family.envelope_for(sample).answer is some(given) {
     family.choice_for(envelope_key(sample.line)) is some(made) and made.answer == given
+  }
+}
+
+pub type Correction = add(Person) | update(Person) | remove(PersonId)
+
+fn having_corrected(family: Household, correction: Correction) -> Household {
+  var changed = family
+  match correction {
+    :add(person) => changed.add_person(person)
+    :update(person) => changed.update_person(person)
+    :remove(id) => changed.remove_person(id)
+  }
+
+  changed
+}
+
+// A typed line still has an envelope after any edit to the people. So does a name with a recorded
+// choice, if it could mean anyone who is listed then.
+pub proof fn no_correction_takes_away_a_name(
+  family: Household,
+  correction: Correction,
+  letter: Envelope,
+) {
+  require family.envelopes().has(letter)
+  require having_corrected(family, correction).envelopes() returns _
+
+  spec after = having_corrected(family, correction)
+  claim every line in family.own_lines {
+    any kept in after.envelopes() { read_the_same(kept.line, line) }
+  }
+
+  claim if family.choice_for(letter.line_key) is not none and after.could_mean_someone(letter.line) {
+    any kept in after.envelopes() { read_the_same(kept.line, letter.line) }
   }
 }
 

@@ -177,6 +177,28 @@ test "a settled name and a typed line outlast a new last name, and a reload" {
   expect tab.texts(css(".verdict h2")) == ["Ready to sign"]
 }
 
+test "whichever sample stood for a typed line, it stays until it's removed" {
+  set_time_limit(120s)
+  ann = leaving(Names { first: "Ann", last: "Ng", titles: [:mrs], businesses: ["Acme"] })
+  tab = open_with([ann, staying(Names { first: "Al", last: "Ng" })])
+  tab.click("Envelopes")
+  mark = each(" ", "/")
+  lines = tab.texts(css(".hole .addressee")).map(line => line.upper_ascii().replace(" ", mark))
+  for line in lines { type_in(tab, line) }
+  tab.click("Household")
+  for name in ["Ann Ng", "Al Ng"] {
+    tab.click("Remove {name}")
+    tab.click("Remove")
+  }
+
+  add_mr_okafor(tab, "Tom")
+  tab.click("Envelopes")
+  expect lines.size == 9 and tab.texts(css(".kind-own .addressee")) == lines
+  tab.click("Open {lines[0]}")
+  tab.click("Remove this envelope")
+  expect tab.texts(css(".kind-own .addressee")) == lines[1..]
+}
+
 test "a couple's settled name outlasts his title" {
   set_time_limit(120s)
   (tab, couple) = (open_example(), "Mr. & Mrs. Okafor")

@@ -62,14 +62,9 @@ These are proved for any household and any day, except where they say otherwise.
 calls that finish, and don't rule out a crash. [promises.stet](site/src/rules/promises.stet) is the
 place to start reading.
 
-Two gaps run through them, and [REVIEWS.md](REVIEWS.md) has known bugs in both:
-
-- **"Could mean" is the page's own reading of a line.** That reading is proved only as far as "Whom
-  a line could mean" says below. If it overlooks a stayer, their mail can be forwarded with no
-  choice and no signature.
-- **They cover the envelopes that the form has now.** It isn't proved that an envelope outlasts an
-  edit to the people. A made-up one can vanish, even if the customer settled it or typed the same
-  line, and its choice is then missing from the card and the application.
+One gap runs through them: **"could mean" is the page's own reading of a line.** That reading is
+proved only as far as "Whom a line could mean" says below. If it overlooks a stayer, their mail can
+be forwarded with no choice and no signature. [REVIEWS.md](REVIEWS.md) has known cases.
 
 ### Whom a line could mean
 
@@ -107,8 +102,9 @@ Two gaps run through them, and [REVIEWS.md](REVIEWS.md) has known bugs in both:
 - **No envelope is left out.** There's one for each pair of adults and, with two people or more,
   each "The Okafor Family". Each person has one for each business, and for each present or former
   last name after their first name, a nickname, the initial of either, or a title with or without
-  the first name. There's one for each typed line that was saved, but a line isn't saved if an
-  envelope already stands for it. Lines that read the same share one envelope.
+  the first name. There's one for each typed line. Lines that read the same share one envelope.
+- **No edit to the people takes away a typed line,** or a name with a recorded choice that could
+  still mean someone listed. That the page saves each line that's typed is only tested.
 - **A choice is recorded for its envelope, and changes no other.** So is taking one back.
 - **A kept choice is the one that was made for that very name.** Adding, removing or editing someone
   doesn't add, erase or change a recorded choice. An envelope has no answer but the one recorded for
@@ -166,7 +162,7 @@ Two gaps run through them, and [REVIEWS.md](REVIEWS.md) has known bugs in both:
   star. Drawn runs of edits and choices are compared with a plain model.
 - Saying that the household has changed, and leaving the rest at the old address.
 - That a form from before choices were kept still has the choices for its envelopes.
-- Adding or refusing a typed line, or finding the envelope that already stands for it.
+- Adding or refusing a typed line, and that a settled name goes once it fits nobody.
 - Which forms are refused, how their names are tidied, and saving.
 - All that the page draws, including the draft mark on a request that isn't ready.
 
@@ -178,8 +174,8 @@ two people share an id or a full name. **Start over** still erases it.
 - Case, accents and punctuation don't matter in names or addresses, and nor does a business's
   Inc., LLC, LLP, Ltd., Co. or Corp., short or spelled out. But a comma, semicolon, slash, plus,
   "c/o" or "care of" joins two names as "&" does, so "J/R Okafor" and "J. R. Okafor" get separate
-  envelopes if they could mean different people. So do "Okafor, J." and "Okafor/J." Each then has
-  its own choice, even if they later come to mean the same people.
+  envelopes. So do "Okafor, J.", "Okafor J." and "Okafor/J." Each has its own choice, even if they
+  mean the same people.
 - "James Okafor, Jr." is one name. "James Okafor Sr. & Jr." and "James Okafor & Jr." are two.
 - A middle name that's just "N/A", "None" or "NMN" is saved as none, but "Na" and "N. A." are kept.
   A first name is refused if it begins with a title and has more words, as "Dr. James" does. Both
@@ -239,6 +235,11 @@ two people share an id or a full name. **Start over** still erases it.
 
 - A choice applies on all dates, and belongs to the name that it was made for. It's kept when
   someone is added, removed or edited, and is then like any other.
+- A typed line stays until it's removed. While a sample reads the same, they share its envelope, and
+  **Remove this envelope** appears only once that sample is gone.
+- A made-up name that was settled stays while it fits anyone listed, and comes back if it fits
+  again. Once the page no longer makes it up, it's read as if it were typed, so it may name someone
+  who isn't listed. If its choice is then undone, it's asked again until the next edit to the people.
 - A choice to leave a name at the old address always stands. A choice to forward it is asked again
   if the person it goes with is removed, now stays or no longer fits the name.
 - It's also asked again if it would take the mail of someone at home whom the customer wasn't asked

@@ -2,6 +2,7 @@
 import locale
 import storage
 import ./rules/address { Address }
+import ./rules/addressee { envelope_key }
 import ./rules/card
 import ./rules/choices
 import ./rules/days { Day }
@@ -11,9 +12,7 @@ import ./rules/household { Household }
 import ./rules/person { Person, PersonId }
 import ./rules/pigeonholes
 import ./rules/rule
-import ./rules/samples { Sample }
 import ./rules/schedule
-import ./rules/spelling
 
 // style.css has this many colors for places.
 const color_count = 6
@@ -37,19 +36,10 @@ task bring_up_to_date {
   if @family.is_old_form { @saved.change(it => it.bring_up_to_date()) }
 }
 
-// Failing an envelope that reads the same, one with the same words and the same people will do,
-// unless a rule covers only the typed one.
 pub fn find_letter(line: Str) -> Envelope? {
-  typed = @family.envelope_for(Sample { line, kind: :own })
-  same_words = @letters.filter(letter => spelling.key(letter.line) == spelling.key(line))
-  same_words.first_where(it => it.line_key == typed.line_key) else same_words.first_where(it => {
-    it.people == typed.people
-      and it.has_stranger == typed.has_stranger
-      and (is_covered(it) or not is_covered(typed))
-  })
+  key = envelope_key(line)
+  @letters.first_where(letter => letter.line_key == key)
 }
-
-fn is_covered(letter: Envelope) -> Bool { covered_for(letter) is not none }
 
 // Only an envelope that's one leaver's has to wait for the rules.
 pub fn covered_for(letter: Envelope) -> Person? {

@@ -5,7 +5,7 @@ import ./addressee { Addressee, envelope_key }
 import ./choices { Choice, Question, question_about }
 import ./envelope { Answer, Envelope }
 import ./person { Names, Person, PersonId }
-import ./samples { Sample, read_the_same }
+import ./samples { Sample, Settled, read_the_same }
 import ./spelling
 import ./schedule
 
@@ -16,11 +16,13 @@ pub const longest_line = 200
 
 pub fn is_too_long(line: Str) -> Bool { spelling.tidy(line).char_count() > longest_line }
 
+// `settled` has the lines that had a choice just before the latest edit to the people.
 pub type Household {
   pub home: Address = Address {},
   pub readonly people: List<Person> = [],
   pub readonly own_lines: List<Text> = [],
   pub readonly choices: List<Choice> = [],
+  settled: List<Settled> = [],
   next_id: Int = 0,
   pub readonly is_old_form: Bool = true,
 }
@@ -52,7 +54,11 @@ pub fn Household.new() -> Household { Household { is_old_form: false } }
 pub fn Household.is_blank(self) -> Bool {
   claim result == (self == Household { next_id: @next_id, is_old_form: @is_old_form })
 
-  @home == Address {} and @people.is_empty() and @own_lines.is_empty() and @choices.is_empty()
+  @home == Address {}
+    and @people.is_empty()
+    and @own_lines.is_empty()
+    and @choices.is_empty()
+    and @settled.is_empty()
 }
 
 // Returns whoever has this full name already. `except` is someone who is being edited.
@@ -72,12 +78,13 @@ pub fn Household.add_person(edit self, person: Person) {
     ..old self,
     people: @people,
     choices: @choices,
+    settled: @settled,
     next_id: @next_id,
   })
 
   claim are_as_chosen(@choices, old @choices)
 
-  @choices = @choices_as_held()
+  @prepare_for_edit()
   @people.push(Person { ..person, id: PersonId(@next_id) })
   @next_id += 1
 }
@@ -89,11 +96,17 @@ pub fn Household.update_person(edit self, person: Person) {
     @people[i] == if was.id == person.id { person } else { was }
   }
 
-  claim identical(self, Household { ..old self, people: @people, choices: @choices })
+  claim identical(self, Household {
+    ..old self,
+    people: @people,
+    choices: @choices,
+    settled: @settled,
+  })
+
   claim are_as_chosen(@choices, old @choices)
 
   at = @people.find_where(it => it.id == person.id) else return
-  @choices = @choices_as_held()
+  @prepare_for_edit()
   @people[at] = person
 }
 
@@ -102,11 +115,17 @@ pub fn Household.remove_person(edit self, id: PersonId) {
     @people.has(person) == ((old @people).has(person) and person.id != id)
   }
 
-  claim identical(self, Household { ..old self, people: @people, choices: @choices })
+  claim identical(self, Household {
+    ..old self,
+    people: @people,
+    choices: @choices,
+    settled: @settled,
+  })
+
   claim are_as_chosen(@choices, old @choices)
 
   at = @people.find_where(it => it.id == id) else return
-  @choices = @choices_as_held()
+  @prepare_for_edit()
   _ = @people.remove(at)
 }
 
@@ -117,32 +136,32 @@ spec fn are_as_chosen(now: [Choice], before: [Choice]) -> Bool {
   }
 }
 
-// Notes which choices are in use, and for whom, ahead of an edit to the people.
-fn Household.choices_as_held(self) -> List<Choice> {
-  claim are_as_chosen(result, @choices)
+// Notes which lines are settled, and which choices are in use and for whom, ahead of an edit to the
+// people. A line that fits nobody is noted too, since a later edit may make it fit again.
+fn Household.prepare_for_edit(edit self) {
+  claim identical(self, Household { ..old self, choices: @choices, settled: @settled })
+  claim are_as_chosen(@choices, old @choices)
 
-  if @choices.is_empty() { return [] }
-
-  all = samples.generate(@people, @own_lines)
+  all = if @choices.is_empty() { [] } else { samples.generate(@people, @own_lines, @settled) }
   chosen = all.filter(sample => @choice_for(envelope_key(sample.line)) is not none)
   letters = chosen.map(sample => @envelope_for(sample))
   in_use = letters.filter(letter => letter.answer is not none).map(letter => question_about(letter))
-  @choices.map(made => {
+  @settled = chosen.map(sample => Settled { line: sample.line, kind: sample.kind })
+  @choices = @choices.map(made => {
     Choice { ..made, held_for: in_use.first_where(it => it.line_key == made.question.line_key) }
   })
 }
 
+// It's saved even if a sample reads the same, since an edit may take that sample away.
 pub fn Household.add_line(edit self, line: Str) {
   require not is_too_long(line)
-  claim @own_lines.has(spelling.tidy(line))
-  claim every own in old @own_lines {
-    @own_lines.has(own) or envelope_key(own) == envelope_key(line)
-  }
-
+  claim any own in @own_lines { envelope_key(own) == envelope_key(spelling.tidy(line)) }
+  claim every own in old @own_lines { @own_lines.has(own) }
   claim identical(self, Household { ..old self, own_lines: @own_lines })
 
-  @remove_line(line)
-  @own_lines.push(spelling.tidy(line))
+  tidied = spelling.tidy(line)
+  key = envelope_key(tidied)
+  if not @own_lines.any(own => envelope_key(own) == key) { @own_lines.push(tidied) }
 }
 
 pub fn Household.remove_line(edit self, line: Str) {
@@ -150,10 +169,15 @@ pub fn Household.remove_line(edit self, line: Str) {
     @own_lines.has(own) == (envelope_key(own) != envelope_key(line))
   }
 
-  claim identical(self, Household { ..old self, own_lines: @own_lines })
+  claim every name in old @settled {
+    @settled.has(name) == (envelope_key(name.line) != envelope_key(line))
+  }
+
+  claim identical(self, Household { ..old self, own_lines: @own_lines, settled: @settled })
 
   removed = envelope_key(line)
   @own_lines = @own_lines.filter(own => envelope_key(own) != removed)
+  @settled = @settled.filter(name => envelope_key(name.line) != removed)
 }
 
 // An answer of none takes the choice back.
@@ -230,7 +254,15 @@ pub fn Household.envelopes(self) -> List<Envelope> {
     }
   }
 
-  samples.generate(@people, @own_lines).map(sample => @envelope_for(sample))
+  fitting = still_fitting(@settled, @people)
+  samples.generate(@people, @own_lines, fitting).map(sample => @envelope_for(sample))
+}
+
+fn still_fitting(settled: [Settled], people: [Person]) -> List<Settled> {
+  settled.filter(name => {
+    (sample, reading) = (Sample { line: name.line, kind: :own }, Addressee(name.line, people))
+    not those_meant(sample, reading, people).is_empty()
+  })
 }
 
 pub spec fn Household.could_mean(self, sample: Sample, person: Person) -> Bool {

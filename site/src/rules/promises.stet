@@ -159,7 +159,8 @@ pub proof fn no_correction_takes_away_a_name(
     any kept in after.envelopes() { read_the_same(kept.line, line) }
   }
 
-  claim if family.choice_for(letter.line_key) is not none and after.could_mean_someone(letter.line) {
+  claim if family.choice_for(letter.line_key) is not none
+      and after.could_mean_someone(letter.line) {
     any kept in after.envelopes() { read_the_same(kept.line, letter.line) }
   }
 }

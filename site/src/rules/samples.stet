@@ -19,6 +19,9 @@ pub table Kind | label: Str {
 // `made_for` has the people whose names the line was made from. It may fit others too.
 pub data Sample { line: Text, kind: Kind, made_for: List<PersonId> = [] }
 
+// A line that the customer settled. It may no longer be made up, so it's read as if it were typed.
+pub data Settled { line: Text, kind: Kind }
+
 // A proof knows nothing of a call that doesn't return, so this says that these do.
 pub spec fn read_the_same(a: Str, b: Str) -> Bool {
   envelope_key(a) returns _ and envelope_key(b) returns _ and envelope_key(a) == envelope_key(b)
@@ -39,7 +42,7 @@ pub spec fn is_usual_for(line: Str, names: Names) -> Bool {
 }
 
 // Lines that read the same are one sample, so that they can't be sorted two ways.
-pub fn generate(people: [Person], own_lines: [Text]) -> List<Sample> {
+pub fn generate(people: [Person], own_lines: [Text], settled: [Settled] = []) -> List<Sample> {
   claim every later in 0..result.size {
     every earlier in 0..later { not read_the_same(result[earlier].line, result[later].line) }
   }
@@ -54,13 +57,19 @@ pub fn generate(people: [Person], own_lines: [Text]) -> List<Sample> {
     any sample in result { read_the_same(sample.line, line) }
   }
 
+  claim every name in settled {
+    any sample in result { read_the_same(sample.line, name.line) }
+  }
+
   // A typed line isn't made for anyone, so a stranger in it still counts.
   claim every sample in result {
     sample.made_for.is_empty()
       or any made in made_up(people) { read_the_same(sample.line, made.line) }
   }
 
-  all = made_up(people) + own_lines.map(line => Sample { line, kind: :own })
+  all = made_up(people)
+    + own_lines.map(line => Sample { line, kind: :own })
+    + settled.map(name => Sample { line: name.line, kind: name.kind })
   keys = all.map(sample => envelope_key(sample.line))
   by_key = merge(all, keys)
   prove every at, sample in all {
@@ -77,6 +86,10 @@ pub fn generate(people: [Person], own_lines: [Text]) -> List<Sample> {
 
   prove every line in own_lines {
     any sample in all { sample.line == line }
+  }
+
+  prove every name in settled {
+    any sample in all { sample.line == name.line }
   }
 
   by_key.values()

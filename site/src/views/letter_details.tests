@@ -57,10 +57,16 @@ test "a name that's already in the pile opens that envelope" {
   expect tab.texts(css(".count")) == ["3", "8", "9", "2"]
 }
 
-test "so does one with a comma that makes no difference to who it means" {
+test "a line that a comma sets apart has its own envelope, and keeps its first spelling" {
   tab = open_envelopes()
-  test_line(tab, "Julia, Brandt")
-  expect tab.texts(css(".details .addressee")) == ["Julia Brandt"]
+  for line in ["Julia, Brandt", "JULIA,BRANDT"] {
+    test_line(tab, line)
+    expect tab.texts(css(".details .addressee, .meaning"))
+      == ["Julia, Brandt", "It fits only Julia Anne Okafor (leaving)."]
+    tab.click("Done")
+  }
+
+  expect tab.texts(css(".count")) == ["3", "8", "10", "2"]
 }
 
 test "a name that fits nobody stays, and a line with no name can't be tested" {

@@ -78,7 +78,7 @@ view OwnLineForm(on.open: Text) {
 
   fn submit() {
     if not spelling.has_words(@typed) or @is_too_long { return }
-    if request.find_letter(@typed) is none { request.add_line(@typed) }
+    request.add_line(@typed)
     on.open(@typed)
     @typed = ""
   }

@@ -203,3 +203,36 @@ test "two people whose names are each other's backward could each get the other'
   expect verdict(tab, "Thomas James")
     == ["It could be for Thomas James (leaving) or James Thomas (staying).", waits]
 }
+
+const kim = Person { ..leaving(Names { first: "Kim", last: "Okafor" }), is_child: true }
+const adeyemi = Person { ..ruth, names: Names { ..ruth.names, last: "Adeyemi" } }
+
+test "a wife with her own last name is asked about, and signs, for the family and the couple" {
+  set_time_limit(120s)
+  line = each("The Okafor Family", "Mr. & Mrs. James Okafor")
+  tab = open_in_may([leaving(james.names), kim, adeyemi])
+  expect verdict(tab, line) == [
+    "It could be for James Okafor (leaving), Kim Okafor (leaving), or Ruth Adeyemi (staying).",
+    waits,
+  ]
+
+  tab.click("Choices")
+  choose(tab, line, "Forward with James Okafor")
+  tab.click("Application")
+  expect tab.texts(css(".stayers strong, .stayers .consent .typed")) == ["Ruth Adeyemi", line]
+}
+
+test "her family could be his too, but a family that fits nobody isn't theirs" {
+  tab = open_in_may([leaving(james.names), kim, adeyemi])
+  expect verdict(tab, "The Adeyemi Family")
+    == ["It could be for James Okafor (leaving) or Ruth Adeyemi (staying).", waits]
+  expect verdict(tab, "The Smith Family")
+    == ["It doesn't fit anyone on the form.", "Stays at the old address"]
+}
+
+test "two adults who fit a couple's name keep it to themselves, but not the family's" {
+  tab = open_in_may([leaving(james.names), julia, adeyemi])
+  expect verdict(tab, "Mr. & Mrs. Okafor")
+    == ["It could be for James Okafor (leaving) or Julia Anne Okafor (leaving).", forwarded]
+  expect verdict(tab, "The Okafor Family")[1] == waits
+}

@@ -278,6 +278,11 @@ pub spec fn Household.names_someone_unlisted(self, line: Str) -> Bool {
     and every person in @people { not addressee.names_their_business(line, person.names) }
 }
 
+pub spec fn Household.is_to_a_family(self, line: Str) -> Bool {
+  addressee.has_family_word(line, @people)
+    and every person in @people { not addressee.names_their_business(line, person.names) }
+}
+
 // `made_for` covers someone whose name would be misread, such as one with a comma in it.
 // Any adult may be a parent, but a made-up line or a listed business is only a name.
 fn is_meant(person: Person, sample: Sample, reading: Addressee, people: [Person]) -> Bool {

@@ -82,6 +82,20 @@ pub spec fn has_parent_word(line: Str, people: [Person]) -> Bool {
   mention_parents(core_words(line)) and not is_backward(line, people)
 }
 
+// Someone may be called Family or Household, and then that word doesn't count.
+pub spec fn has_family_word(line: Str, people: [Person]) -> Bool {
+  mention_family(core_words(line), listing(people))
+}
+
+spec fn mention_family(words: [Text], people: [Listed]) -> Bool {
+  any word in words {
+    word is "family" | "household" and every person in people {
+      not person.middle.words.has(word)
+        and every name in person.firsts + person.lasts { not name.words.has(word) }
+    }
+  }
+}
+
 // The name is the whole line, or has an "and" or an "or" between it and the rest.
 pub spec fn is_written_in(name: Written, words: [Text]) -> Bool {
   any start in 0..words.size {

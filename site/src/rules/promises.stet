@@ -53,6 +53,15 @@ pub proof fn no_parent_is_overlooked(family: Household, sample: Sample, who: Per
   claim letter.people.is_empty() or (letter.people.has(who) and letter.has_stranger)
 }
 
+// Nor does it ask who is related, so "The Ng Family" could be for any adult too.
+pub proof fn no_relative_is_overlooked(family: Household, sample: Sample, who: Person) {
+  require family.people.has(who) and not who.is_child and family.envelope_for(sample) returns _
+  require sample.made_for.is_empty() and family.is_to_a_family(sample.line)
+
+  spec letter = family.envelope_for(sample)
+  claim letter.people.is_empty() or letter.people.has(who)
+}
+
 // If a letter that could be for someone at home is sent away, the customer chose to forward that
 // very name, and had been told that it could mean that person, and if they're staying, told so.
 pub proof fn nobody_at_home_loses_mail_unasked(

@@ -347,7 +347,7 @@ test "an awkward name means its owner, however it's printed" {
 
 test "a line to someone's parents means every adult too" (a: Member, b: Member, c: Member) {
   family = listing([a, b, c])
-  adults = family.people.filter(it => not it.is_child).map(it => Int(it.id))
+  adults = adults_of(family)
   name = "{a.first.name} {(a.former else a.last).name}"
   expected = Meaning { ids: in_any([meaning(family, name).ids, adults]), has_stranger: true }
   for word in ["Parent", "PARENTS", "guardian", "Guardians", "Parent(s)/Guardian(s)"] {
@@ -359,7 +359,67 @@ test "a line to someone's parents means every adult too" (a: Member, b: Member, 
   }
 }
 
-test "a name or a business with such a word in it reads like any other" (a: Member, b: Member) {
+fn adults_of(family: Household) -> List<Int> {
+  family.people.filter(it => not it.is_child).map(it => Int(it.id))
+}
+
+fn bearing(last: Last, members: [Member]) -> List<Int> {
+  [0, 1, 2].filter(id => members[id].last == last or members[id].former == last)
+}
+
+test "a line to a family means every adult too" (a: Member, b: Member, c: Member, last: Last) {
+  set_time_limit(120s)
+  family = listing([a, b, c])
+  bearers = bearing(last, [a, b, c])
+  expected = if bearers.is_empty() { [] } else { in_any([bearers, adults_of(family)]) }
+  for name in ["The # Family", "# HOUSEHOLD", "The #s", "# & Family", "#, Family"] {
+    for form in ["#", "Attn: #", "To #", "# c/o Tom Smith"] {
+      line = form.replace("#", name).replace("#", last.name)
+      expect (line, meaning(family, line).ids) == (line, expected)
+    }
+  }
+
+  for letter in family.envelopes().filter(it => it.kind == :family) {
+    expect family.people.all(it => it.is_child or letter.people.has(it))
+  }
+}
+
+fn Member.could_be(self, own: [Title], other: [Title]) -> Bool {
+  titles = @names().titles
+  titles.any(it => own.has(it)) or not titles.any(it => other.has(it))
+}
+
+test "a line to a Mr. and a Mrs. does, unless two adults are that couple" (
+  a: Member,
+  b: Member,
+  c: Member,
+) {
+  set_time_limit(120s)
+  members: List<Member> = [a, b, c]
+  family = listing(members)
+  (adults, bearers) = (adults_of(family), bearing(a.last, members))
+  men = bearers.filter(id => members[id].could_be([:mr], [:ms, :mrs, :miss]))
+  women = bearers.filter(id => members[id].could_be([:ms, :mrs, :miss], [:mr]))
+  for given in ["", a.first.name, "Tom"] {
+    is_couple = men.any(him => women.any(her => {
+      is_named = given == "" or [him, her].any(id => members[id].first.name == given)
+      him != her and adults.has(him) and adults.has(her) and is_named
+    }))
+
+    expected = if is_couple { bearers } else { in_any([bearers, adults]) }
+    for form in ["Mr. & Mrs. @ #", "MRS MR @ #", "Attn Mr/Ms @ #", "To Mr. and Mrs. @ #"] {
+      line = form.replace("@", given).replace("#", a.last.name)
+      expect (line, meaning(family, line).ids) == (line, expected)
+    }
+  }
+
+  expect meaning(family, "Mr. & Mrs. Smith").ids.is_empty()
+}
+
+test "a name or a business with a word such as Parent in it reads like any other" (
+  a: Member,
+  b: Member,
+) {
   var forms: List<Text> = [
     "Jo #", "J. #", "#", "Mrs. #", "#, Jo", "Jo & Al #", "The # Family", "# Press Inc.",
   ]

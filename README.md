@@ -49,6 +49,13 @@ commands need Node 22.15 or later, and the tests need Chromium too.
 - **"Mrs. J. Okafor" has her own initial.** So it goes unasked with a daughter Jane, or with a James
   who has no title ticked, even if his wife Ruth stays.
 - **Ms. and Miss read like Mrs.,** even in "Ms. James Okafor".
+- **The form doesn't say who is married or related,** so lines to a family or a couple follow one
+  simple rule, given under "How it behaves".
+  - It takes in a lodger as readily as a wife, and never a child with another last name.
+  - Any two adults who fit are taken for the couple, even a son and his sister, and an adult with no
+    title ticked fits either half. A wife with her own last name is then overlooked.
+  - It doesn't cover "Mrs. James Okafor" by itself, or "Dr. & Mrs. Okafor". A child with no title
+    ticked may still be taken for that Mrs.
 - **"Mrs. James Okafor" fits an untitled James alone if no wife is listed,** and goes where he does.
 - **"Julia Tom Okafor" has a middle name,** if Julia listed none, and isn't two people.
 - **"Mary Ann & John Okafor" waits,** since Ann could be a stranger's last name, unless Mary listed
@@ -89,6 +96,9 @@ be forwarded with no choice and no signature. [REVIEWS.md](REVIEWS.md) has known
   typed line such as "Parents of Maya Okafor", which has an unlisted name and the word parent,
   parents, guardian or guardians, and fits nobody last name first. Finding Maya in it is only
   tested, and so is "Maya Okafor (Parents)".
+- **A typed line with the word family or household could mean every adult,** if it could mean anyone
+  listed. The proof leaves out a listed business, and a word that's in someone's name. Finding the
+  Okafors in it is only tested, and so are made-up lines, "The Okafors" and "Mr. & Mrs. Okafor".
 - **A made-up envelope could mean everyone it was made for,** whatever they're called.
 
 ### Envelopes, choices and the card
@@ -152,7 +162,7 @@ be forwarded with no choice and no signature. [REVIEWS.md](REVIEWS.md) has known
   - a suffix that stands for a whole name, as in "James Okafor Sr. & Jr.";
   - run-together initials, half of a last name, and a second name with nothing before it;
   - a present and a former last name together;
-  - typed lines to a family or a resident, and names that start with "The";
+  - whom a line to a family or a resident fits, and names that start with "The";
   - a name that's spelled like a title, a suffix or a joining word, or with stops as in "Jo Ph.D.";
   - whom a backward name fits, and a title that's dropped because it fits nobody;
   - that a line means nobody more than it should.
@@ -211,6 +221,10 @@ two people share an id or a full name. **Start over** still erases it.
   Okafor-Brandt" or "Mrs. Brandt-Okafor". With no given name, the line may also be a stranger's.
 - Every pair of adults gets a joint envelope. An unlisted name in a joint line counts as staying.
   Each name but a bare last name needs its own person, so "J. & J. Okafor" waits if there's one J.
+- A line to a family that fits someone listed could also mean every adult. That's one with the word
+  family or household, or one like "The Okafors", but not a business such as "Okafor Family Dental"
+  that's listed. So could a line with Mr. and a woman's title, unless two adults fit it as that
+  couple, side by side and with any given name that it has.
 - "Julia Okafor & Ruth" could mean Ruth Okafor, and "Julia Okafor & Family" any Okafor. Both may
   also mean someone who isn't listed, and so may "Current Resident", which means everyone.
 - A name may also be a stranger's if more than an initial comes before the first name, or if it has

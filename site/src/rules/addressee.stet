@@ -8,6 +8,7 @@ import ./spelling
 part backward
 part listed
 part must_mean
+part relatives
 part splitting
 part proofs/addressee
 
@@ -27,6 +28,7 @@ pub type Addressee {
   named: List<PersonId> = [],
   pub readonly has_stranger: Bool = false,
   has_parent_word: Bool = false,
+  has_relatives: Bool = false,
   business_keys: List<Text> = [],
 }
 
@@ -85,6 +87,10 @@ pub fn Addressee.new(line: Str, people: [Person]) -> Addressee {
     result.has_parent_word
   }
 
+  claim result.has_relatives
+    or not has_family_word(line, people)
+    or any person in people { names_their_business(line, person.names) }
+
   (core, wrapped) = (Line(line), office.unwrap(line))
   prove every person in people {
     if name_with_office_words(wrapped, core.words, Listed(person)) {
@@ -102,6 +108,7 @@ pub fn Addressee.new(line: Str, people: [Person]) -> Addressee {
     reading.has_stranger = again.has_stranger
   }
 
+  reading.has_relatives = core.is_to_relatives(reading, listed)
   reading
 }
 
@@ -443,6 +450,9 @@ pub fn Addressee.has_name_of(self, id: PersonId) -> Bool { @named.has(id) }
 
 // Says whether it may be to the parents or guardians of someone whom it names.
 pub fn Addressee.is_to_parents(self) -> Bool { @has_parent_word and not @named.is_empty() }
+
+// Says whether it may be to the family, the husband or the wife of someone whom it names.
+pub fn Addressee.is_to_relatives(self) -> Bool { @has_relatives and not @named.is_empty() }
 
 fn Written.endings(self) -> List<List<Text>> { List.filled_by(@words.size, at => @words[at..]) }
 

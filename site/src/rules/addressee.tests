@@ -283,6 +283,29 @@ test "a family or a resident means them all" {
   expect who("The Smith Family") == "" and who("The Family") == "" and who("The") == ""
 }
 
+fn is_to_relatives(line: Str, people: [Names]) -> Bool {
+  Addressee(line, listed(people)).is_to_relatives()
+}
+
+test "someone called Family isn't one, and nor is a business unless that's all of its name" {
+  people = [
+    Names { ..james, last: "Family" },
+    Names { ..julia, businesses: ["Okafor & Family Law"] },
+  ]
+  expect not is_to_relatives(each("James Family", "Okafor & Family Law"), people)
+  expect is_to_relatives(each("The Family Family", "Okafor Family", "The Okafor-Brandts"), people)
+  expect is_to_relatives("The Okafor Family", [
+    Names { ..julia, businesses: ["Okafor Family LLC"] },
+  ])
+}
+
+test "a couple is found by their own names, or backward, but isn't made from two couples" {
+  ann = Names { first: "Ann", last: "Lee", titles: [:ms] }
+  line = each("Mr. James & Mrs. Julia Okafor", "Okafor, Mr. & Mrs. James", "Mr. Okafor c/o Ms. Lee")
+  expect not is_to_relatives(line, [james, julia, ann])
+  expect is_to_relatives("Ms. Ann Lee & Mr. & Mrs. Okafor", [james, ann])
+}
+
 test "a name that isn't listed is a stranger's" {
   expect has_stranger("Julia & Tom Okafor", [james, julia])
   expect not has_stranger("Julia Brandt C/O James Okafor", [james, julia])

@@ -289,6 +289,7 @@ fn is_meant(person: Person, sample: Sample, reading: Addressee, people: [Person]
   sample.made_for.has(person.id)
     or reading.is_business_of(person.names)
     or reading.has_name_of(person.id)
+    or (reading.is_to_relatives() and not person.is_child)
     or (reading.is_to_parents()
       and not person.is_child
       and names_a_stranger(sample, reading, people))
@@ -316,6 +317,12 @@ pub fn Household.envelope_for(self, sample: Sample) -> Envelope {
     if sample.made_for.is_empty()
         and @names_someone_unlisted(sample.line)
         and addressee.has_parent_word(sample.line, @people) {
+      person.is_child or result.people.is_empty() or result.people.has(person)
+    }
+  }
+
+  claim every person in @people {
+    if sample.made_for.is_empty() and @is_to_a_family(sample.line) {
       person.is_child or result.people.is_empty() or result.people.has(person)
     }
   }

@@ -95,10 +95,11 @@ test "a given name that a couple shares rules out neither" (a: Member, b: Member
     is_one_person = halves.all(title => meaning(family, "{title} {last}").ids == [0])
     for given in [first, first[..1], "{first} {a.middle?.name else "x"}"] {
       line = meaning(family, "{titles} {given} {last}")
-      expect line.ids == in_any([couple.ids, meaning(family, "Mrs. {given} {last}").ids])
+      hers = meaning(family, "Mrs. {given} {last}").ids
+      expect line.ids == in_any([couple.ids, hers])
 
       // Where one person has both titles, the given name may find the other.
-      has_stranger = if is_one_person { line.ids == [0] } else { couple.has_stranger }
+      has_stranger = if is_one_person { hers.all(id => id == 0) } else { couple.has_stranger }
       if couple.ids.has(0) { expect line.has_stranger == has_stranger }
     }
   }

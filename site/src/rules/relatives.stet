@@ -1,0 +1,69 @@
+// The form doesn't say who is married or related, so a line to a family may be for any adult. So
+// may a line to a Mr. and a Mrs., unless two adults fit it as that couple.
+part of addressee
+
+// `reading` has those whom the line fits by name.
+fn Line.is_to_relatives(self, reading: Addressee, people: [Listed]) -> Bool {
+  claim result
+    or not mention_family(@words, people)
+    or any person in people { reading.is_business_of(person.names) }
+
+  // A listed business accounts for its own words, unless it's called just "The Ng Family".
+  is_to_family = if people.any(person => reading.is_business_of(person.names)) {
+    is_a_group(@words, people)
+  } else {
+    speaks_of_family(@words, people)
+  }
+
+  if is_to_family { return true }
+
+  groups = @words.filter_map(word => Title.from_name(word)?.group)
+  if not groups.has(:man) or not groups.has(:woman) { return false }
+
+  adults = people.filter(person => not person.is_child and reading.has_name_of(person.id))
+  orders = [copy @words] + @fitting_turns(people).map(turn => turn.words())
+  not orders.any(words => has_couple(words, adults))
+}
+
+fn is_a_group(words: [Text], people: [Listed]) -> Bool {
+  people.any(person => group_includes(words, person))
+}
+
+// Someone may be called Family. A plural may stand among other words, as in "To the Ngs".
+fn speaks_of_family(words: [Text], people: [Listed]) -> Bool {
+  words.any(word => word is "family" | "household" and not is_in_a_name(word, people))
+    or Grammar {}.names(words).any(name => is_a_group(name.words, people))
+    or (words.has("the") and words.any(word => is_a_group(["the", word], people)))
+}
+
+// The couple may stand among other words too.
+fn has_couple(words: [Text], adults: [Listed]) -> Bool {
+  any start in 0..words.size {
+    Title.from_name(words[start]) is not none
+      and any end in start + 2..=min(start + longest_pair, words.size) {
+        starts_with_couple(Grammar {}.names(words[start..end]), adults)
+      }
+  }
+}
+
+// The first two names of "Ms. Bo Li & Mr. & Mrs. Ng" aren't a couple, since its Mr. is taken.
+fn starts_with_couple(names: [Written], adults: [Listed]) -> Bool {
+  [one, other, ..] = names else return false
+  if other.words.is_empty() and not one.words.is_empty() { return false }
+
+  [(0, 1), (1, 0)].any(((his, hers)) => {
+    wives = titled(:mrs, names, hers, adults)
+    titled(:mr, names, his, adults).any(husband => wives.any(wife => wife != husband))
+  })
+}
+
+// Returns those whom one of the names could mean by this title, unless it may be a stranger's.
+fn titled(title: Title, names: [Written], at: Int, people: [Listed]) -> List<PersonId> {
+  if not names[at].titles.any(it => it.group == title.group) { return [] }
+
+  one = read_one(names, at, people)
+  if one.has_stranger { return [] }
+  people
+    .filter(it => one.has_name_of(it.id) and title_fits(title, it.names.titles))
+    .map(it => it.id)
+}

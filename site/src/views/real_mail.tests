@@ -236,3 +236,48 @@ test "two adults who fit a couple's name keep it to themselves, but not the fami
     == ["It could be for James Okafor (leaving) or Julia Anne Okafor (leaving).", forwarded]
   expect verdict(tab, "The Okafor Family")[1] == waits
 }
+
+const lee = Names { first: "Lee", last: "Okafor", titles: [:mr] }
+const leeann = Person { ..ruth, names: Names { first: "LeeAnn", last: "Okafor", titles: [:ms] } }
+
+fn coverage(tab: BrowserTab, line: Str) -> List<Text> {
+  test_line(tab, line)
+  said = tab.texts(css(".coverage"))
+  tab.click("Done")
+  said
+}
+
+test "a stayer's first name could mean her when it's written in two parts" {
+  set_time_limit(120s)
+  tab = open_in_may([leaving(lee), leeann])
+  for line in ["Lee Ann Okafor", "Lee-Ann Okafor", "Okafor, Lee Ann"] {
+    expect verdict(tab, line)
+      == ["It could be for Lee Okafor (leaving) or LeeAnn Okafor (staying).", waits]
+  }
+
+  expect coverage(tab, "Lee Okafor") == ["The rule for Lee Okafor covers it."]
+}
+
+test "so it could if those are the leaver's first and middle names, and his rule leaves it out" {
+  tab = open_in_may([leaving(Names { ..lee, middle: "Ann" }), leeann])
+  expect verdict(tab, "Lee Ann Okafor")
+    == ["It could be for Lee Ann Okafor (leaving) or LeeAnn Okafor (staying).", waits]
+  expect coverage(tab, "Lee Ann Okafor") == ["No rule covers it."]
+}
+
+test "a stayer's nickname could mean him when it's written as initials" {
+  thomas = Names { first: "Thomas", middle: "Lee", last: "Okafor", other_firsts: ["TJ"] }
+  tina = leaving(Names { first: "Tina", middle: "Jane", last: "Okafor" })
+  expect verdict(
+    open_in_may([tina, Person { ..ruth, names: thomas }]),
+    each("T. J.", "TJ") + " Okafor",
+  ) == ["It could be for Tina Jane Okafor (leaving) or Thomas Lee Okafor (staying).", waits]
+}
+
+test "a stayer's middle name could mean her when it's closed up" {
+  mary = Names { first: "Mary", last: "Smith" }
+  tab = open_in_may([leaving(mary), Person { ..ruth, names: Names { ..mary, middle: "Jo-Ann" } }])
+  expect verdict(tab, "Mary JoAnn Smith")
+    == ["It could be for Mary Smith (leaving) or Mary Jo-Ann Smith (staying).", waits]
+  expect verdict(tab, "Mary Beth Smith") == ["It fits only Mary Smith (leaving).", forwarded]
+}

@@ -453,6 +453,8 @@ test "the claim about own names covers the usual ways to write one" {
   }
 
   claim is_own_name(Written { words: ["sonny", "t", "okafor"] }, alone(james))
+  claim is_own_name(Written { words: ["son", "ny", "okafor"] }, alone(james))
+  claim is_own_name(Written { words: ["j", "an", "ne", "okafor"] }, alone(julia))
 }
 
 test "the claim about strangers covers the usual ways to name one" {

@@ -145,14 +145,24 @@ spec fn is_own_last_name(words: [Text], person: Listed) -> Bool {
 }
 
 // A first name or a nickname comes first. Any middle name will do for someone who listed none.
+// Each name may be spaced in any way.
 spec fn are_own_given_names(words: [Text], person: Listed) -> Bool {
   words.is_empty() or any first in person.firsts {
     first.words.size > 0
-      and stands_for(words[0], first.words[0])
-      and (person.middle.words.is_empty() or every word in words[1..] {
-        any other in first.words[1..] + person.middle.words { stands_for(word, other) }
-      })
+      and ((stands_for(words[0], first.words[0]) and are_own_middle(words[1..], first.words[1..], person))
+        or any cut in 1..=words.size {
+          words[..cut].join("") == first.closed_up and are_own_middle(words[cut..], [], person)
+        })
   }
+}
+
+// `unwritten` is the rest of a first name that has several words.
+spec fn are_own_middle(words: [Text], unwritten: [Text], person: Listed) -> Bool {
+  person.middle.words.is_empty()
+    or words.join("") == person.middle.closed_up
+    or every word in words {
+      any other in unwritten + person.middle.words { stands_for(word, other) }
+    }
 }
 
 spec fn stands_for(word: Str, name: Str) -> Bool {

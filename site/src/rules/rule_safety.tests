@@ -15,6 +15,7 @@ table Word | text: Str {
   anna     | "Anna"
   oneil    | "O'Neil"
   ann_lee  | "Ann-Lee"
+  annlee   | "AnnLee"
   m        | "M"
   md       | "Md"
   attn     | "Attention"

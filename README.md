@@ -42,6 +42,9 @@ commands need Node 22.15 or later, and the tests need Chromium too.
 - **Rules take longer to work out than envelopes,** once after each edit to the people or reload.
   Ten leavers who each have a nickname and two last names like García de la Cruz take about 1 second
   in Chromium on our test machine, and a slower computer may take three times that.
+- **A given name may be split at any letter,** since case doesn't matter. So "Paul A. Okafor" could
+  mean a Paula, and "Lee & Ann Okafor" a LeeAnn. But a first name isn't closed up with a middle
+  name, so "LeeAnn Okafor" doesn't mean Lee Ann Okafor if Ann is his middle name.
 - **A nickname is taken as typed,** so "Dr. Jim" doesn't make "Jim Okafor" his.
 - **A middle name counts by itself only if it's listed as a nickname,** as the form says beside that
   field. Otherwise "Tobias Okafor" goes unasked with a leaver of that name, even if James Tobias
@@ -81,12 +84,13 @@ be forwarded with no choice and no signature. [REVIEWS.md](REVIEWS.md) has known
     and any of their middle names, in full or as initials. It may have one of their titles in front,
     and their suffix. Where they listed no middle name, title or suffix, it may have any.
   - It may have an office word in it, as "Md Rahman", "Jo Md" and "Attention Moyo" do.
-  - Each name has to be split into words as it was listed, so "Lee Ann" for a LeeAnn isn't covered.
-    Nor is a line with its last name first, such as "Okafor, Julia".
+  - A whole first name, nickname or middle name may be spaced in any way, as "Lee Ann" is for LeeAnn.
+  - A last name has to be split into words as it was listed. A line with its last name first, such
+    as "Okafor, Julia", isn't covered.
 - **An unlisted name in a typed line is noticed,** wherever it stands among the joined names, and
   the line isn't forwarded without a choice.
-  - An unlisted name doesn't start with anyone's first name, nickname or initials, and isn't just a
-    listed last name or part of one.
+  - An unlisted name doesn't start with anyone's first name, nickname or initials, however spaced,
+    and isn't just a listed last name or part of one.
   - In a line that fits someone last name first, it has to come after that last name, as Tom does in
     "Okafor, Julia & Tom".
   - The proof leaves out a name such as "T. Julia Okafor", and a line that reads as a listed
@@ -160,6 +164,7 @@ be forwarded with no choice and no signature. [REVIEWS.md](REVIEWS.md) has known
   - a name, a couple or a business that stands among other words;
   - a wife named by her husband's name, a run of titles, and Ms. for Mrs.;
   - a suffix that stands for a whole name, as in "James Okafor Sr. & Jr.";
+  - part of a given name that's spaced another way, or a piece such as the Or in "Or Li";
   - run-together initials, half of a last name, and a second name with nothing before it;
   - a present and a former last name together;
   - whom a line to a family or a resident fits, and names that start with "The";
@@ -216,6 +221,9 @@ two people share an id or a full name. **Start over** still erases it.
   isn't listed.
 - "JA Okafor" means everyone whom "J. A. Okafor" could, if those are a listed Okafor's initials.
   Other letters are read as a name, and ones that spell a title, such as "MR", as that title.
+- A first name, nickname or middle name could mean its owner with its parts apart, hyphenated or
+  closed up. So could middle initials, as in "John PG Smith". A rule leaves out what would spell
+  someone else's name in that way, and covers only the spacing that its leaver listed.
 - Half of a double last name could mean its owner. Nicknames count only if they're listed.
 - A present and a former last name together could mean their owner in either order, as in "J.
   Okafor-Brandt" or "Mrs. Brandt-Okafor". With no given name, the line may also be a stranger's.

@@ -60,10 +60,13 @@ fn Line.new(line: Str) -> Line {
   }
 }
 
-// Someone may be called Or, Ii or Rev. Returns any such words that the line has.
+// Someone may be called Or, Ii or Rev, and Orli may be written "Or Li". Returns any such words that
+// the line has.
 fn Line.name_words(self, people: [Listed]) -> List<Text> {
   @words.filter(word => {
-    Grammar {}.is_reserved(word) and is_in_a_name(word, people) and spelling.words(@text).has(word)
+    Grammar {}.is_reserved(word)
+      and (is_in_a_name(word, people) or people.any(it => it.given_parts_in(@words).has(word)))
+      and spelling.words(@text).has(word)
   })
 }
 
@@ -230,7 +233,10 @@ fn all_start_as_listed(words: [Text], people: [Listed]) -> Bool {
   claim if name_someone_unlisted(words, people) { not result }
 
   Grammar {}.names(words).all(name => {
-    name.is_known(people) or people.any(it => are_only_given_names(name.words[..1], it))
+    name.is_known(people)
+      or people.any(
+        it => are_only_given_names(name.words[..1], it) or it.first_name_is_split(name.words)
+      )
   })
 }
 
@@ -490,7 +496,9 @@ fn is_start_of_name(words: [Text], person: Listed) -> Bool {
 
   ending = words.last() else return false
   are_only_given_names(words, person)
-    and (words.size == 1 or ending == spelling.initial(ending) or is_given_to(ending, person))
+    and (words.size == 1
+      or ending == spelling.initial(ending)
+      or not not_given_to(words, person).has(ending))
 }
 
 // One word may be a middle name that they didn't list, or an initial before their first name.
@@ -502,13 +510,17 @@ fn are_only_given_names(words: [Text], person: Listed) -> Bool {
   start = words.first() else return false
   if words.size == 1 and person.initials.any(it => it.join("") == start) { return true }
 
-  (start == spelling.initial(start) or given_names_fit(words[..1], person))
+  (start == spelling.initial(start)
+      or given_names_fit(words[..1], person)
+      or person.first_name_is_split(words))
     and given_names_fit(words, person)
-    and words.count(word => not is_given_to(word, person)) <= 1
+    and not_given_to(words, person).size <= 1
 }
 
-fn is_given_to(word: Str, person: Listed) -> Bool {
-  person.given_words().any(own => word_fits(word, own))
+// Returns the words that aren't among their given names.
+fn not_given_to(words: [Text], person: Listed) -> List<Text> {
+  (own, respaced) = (person.given_words(), person.given_parts_in(words))
+  words.filter(word => not respaced.has(word) and not own.any(it => word_fits(word, it)))
 }
 
 // Returns those whom it fits, as it stands or with one of the endings added.
@@ -588,6 +600,7 @@ fn Written.writes_out_first_name(self, person: Listed) -> Bool {
   given_count = @endings().find_where(ending => last_name_fits(ending, person)) else @words.size
   written_out = @words[..given_count].filter(word => word != spelling.initial(word))
   written_out.any(word => given_names_fit([word], person))
+    or any at in 0..given_count { person.first_name_is_split(@words[at..given_count]) }
 }
 
 // For "Mrs. Al Ng", returns whoever "Mrs. Ng" could mean, and likewise for another title.
@@ -650,17 +663,6 @@ pub fn is_a_last_name(word: Text, people: [Person]) -> Bool {
   listing(people).any(person => last_name_fits([word], person))
 }
 
-// Says whether some of its words in a row, or all of them, spell this when they're closed up.
-fn Name.has_run(self, wanted: Str) -> Bool {
-  // Checking the whole name, and then a run's ends, saves joining every run of a long one.
-  if @closed_up == wanted { return not @words.is_empty() }
-  @closed_up.contains(wanted) and any start in 0..@words.size {
-    wanted.starts_with(@words[start]) and any end in start + 1..=@words.size {
-      wanted.ends_with(@words[end - 1]) and @words[start..end].join("") == wanted
-    }
-  }
-}
-
 fn given_names_fit(written: [Text], person: Listed) -> Bool {
   claim if are_own_given_names(written, person) { result }
   claim if result and written.size > 0 and (written.size == 1 or is_an_initial(written[0])) {
@@ -670,22 +672,34 @@ fn given_names_fit(written: [Text], person: Listed) -> Bool {
   if written.is_empty() { return true }
 
   person.firsts.any(first => {
-    (own, closed_up) = (first.words, first.closed_up)
-
     // A first name that's written out also counts further on, as in "J. Edgar Ng".
-    comes_later = closed_up.char_count() > 1 and written[1..].has(closed_up)
-    comes_later or fit_in_order(written, own, person) or fit_in_order(written, [closed_up], person)
+    first.is_written_out_in(written[1..])
+      or fit_in_order(written, first.words, person)
+      or fit_in_order(written, [first.closed_up], person)
   })
 }
 
-// The first word has to fit, and each later one has to be among the middle names, if any are known.
+// The first word has to fit, or the first few together, and then the rest as middle names.
 fn fit_in_order(written: [Text], first: [Text], person: Listed) -> Bool {
-  middle = person.middle.words
-  own = first + middle
-  if own.is_empty() or not word_fits(written[0], own[0]) { return false }
+  own = first + person.middle.words
+  if own.is_empty() { return false }
 
-  later = own[1..] + spare_last_names(person)
-  middle.is_empty() or written[1..].all(word => later.any(it => word_fits(word, it)))
+  (word_fits(written[0], own[0]) and fit_in_middle(written[1..], own[1..], person))
+    or ends_spelling(own[0], written).any(end => fit_in_middle(written[end..], own[1..], person))
+}
+
+// Each word has to be among their later names, if a middle name is known.
+fn fit_in_middle(written: [Text], later: [Text], person: Listed) -> Bool {
+  middle = person.middle
+  if middle.words.is_empty() or written.join("") == middle.closed_up { return true }
+
+  known = later + spare_last_names(person)
+  unknown = written.filter(word => not known.any(it => word_fits(word, it)))
+  if unknown.is_empty() { return true }
+
+  initials = middle.words.map(word => spelling.initial(word)).join("")
+  respaced = Name(later).parts_in(written)
+  unknown.all(word => word == initials or respaced.has(word))
 }
 
 // A former last name, or the first half of a double one, is often written as a middle name.

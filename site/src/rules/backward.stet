@@ -173,7 +173,7 @@ fn Turn.words(self) -> List<Text> {
 fn Line.could_be_given_names(self, words: [Text], people: [Listed]) -> Bool {
   if words.is_empty() or Grammar {}.joins(words[0]) { return false }
 
-  listed = people.flat_map(it => it.given_words())
+  listed = people.flat_map(it => it.given_words() + it.given_parts_in(words))
   given = words.filter(word => listed.has(word) or not Grammar {}.is_reserved(word))
   if given.is_empty() or given.any(word => is_to_others(word)) { return false }
 

@@ -8,6 +8,53 @@ type Name { words: List<Text>, closed_up: Text }
 
 fn Name.new(words: [Text]) -> Name { Name { words, closed_up: words.join("") } }
 
+// Says whether some of its words in a row, or all of them, spell this when they're closed up.
+fn Name.has_run(self, wanted: Str) -> Bool {
+  // Checking the whole name, and then a run's ends, saves joining every run of a long one.
+  if @closed_up == wanted { return not @words.is_empty() }
+  @closed_up.contains(wanted) and any start in 0..@words.size {
+    wanted.starts_with(@words[start]) and any end in start + 1..=@words.size {
+      wanted.ends_with(@words[end - 1]) and @words[start..end].join("") == wanted
+    }
+  }
+}
+
+// Returns the words that spell it or a run of its words, as "Jo" and "Ann" do for JoAnn.
+fn Name.parts_in(self, words: [Text]) -> List<Text> {
+  var parts = List<Text>()
+  for start in 0..words.size {
+    for end in start + 1..=words.size {
+      run = words[start..end].join("")
+      if not @closed_up.contains(run) { break }
+      if @has_run(run) { parts.extend(words[start..end]) }
+    }
+  }
+
+  parts
+}
+
+// A name of one letter is never told from an initial.
+fn Name.is_written_out_in(self, words: [Text]) -> Bool {
+  @closed_up.char_count() > 1
+    and any at in 0..words.size { not ends_spelling(@closed_up, words[at..]).is_empty() }
+}
+
+// Returns where the words at the start end, if they spell this one when they're closed up.
+fn ends_spelling(word: Str, words: [Text]) -> List<Int> {
+  claim every end: Int {
+    result.has(end) == (1 <= end <= words.size and words[..end].join("") == word)
+  }
+
+  var ends = List<Int>()
+  for end in 1..=words.size {
+    start = words[..end].join("")
+    if not word.starts_with(start) { break }
+    if start == word { ends.push(end) }
+  }
+
+  ends
+}
+
 // `lasts` has the present last name, and then the former ones.
 pub type Listed {
   id: PersonId,
@@ -43,4 +90,19 @@ fn initials_of(first: Name, middle: Name) -> List<List<Text>> {
 }
 
 fn Listed.given_words(self) -> List<Text> { @firsts.flat_map(first => first.words) + @middle.words }
+
+fn Listed.given_parts_in(self, words: [Text]) -> List<Text> {
+  @firsts.flat_map(first => first.parts_in(words)) + @middle.parts_in(words)
+}
+
+// Says whether the words start with a first name of theirs in pieces, as "Lee Ann" is for LeeAnn.
+fn Listed.first_name_is_split(self, words: [Text]) -> Bool {
+  claim if result { has_their_first_name(words, self) }
+
+  @firsts.any(first => {
+    wholes = [copy first.closed_up] + first.words[..min(1, first.words.size)]
+    wholes.any(whole => ends_spelling(whole, words).any(end => end > 1))
+  })
+}
+
 fn Listed.last_words(self) -> List<Text> { @lasts.flat_map(last => last.words) }

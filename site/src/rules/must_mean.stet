@@ -149,7 +149,8 @@ spec fn is_own_last_name(words: [Text], person: Listed) -> Bool {
 spec fn are_own_given_names(words: [Text], person: Listed) -> Bool {
   words.is_empty() or any first in person.firsts {
     first.words.size > 0
-      and ((stands_for(words[0], first.words[0]) and are_own_middle(words[1..], first.words[1..], person))
+      and ((stands_for(words[0], first.words[0])
+          and are_own_middle(words[1..], first.words[1..], person))
         or any cut in 1..=words.size {
           words[..cut].join("") == first.closed_up and are_own_middle(words[cut..], [], person)
         })
@@ -207,8 +208,15 @@ spec fn has_their_first_name(words: [Text], person: Listed) -> Bool {
     first.words.is_empty()
       or could_be_one(words[0], first.words[0])
       or could_be_one(words[0], first.closed_up)
-      or (is_an_initial(words[0]) and any at in 1..words.size { words[at] == first.closed_up })
+      or start_by_spelling(words, first.words[0])
+      or start_by_spelling(words, first.closed_up)
+      or (is_an_initial(words[0])
+        and any at in 1..words.size { start_by_spelling(words[at..], first.closed_up) })
   }
+}
+
+spec fn start_by_spelling(words: [Text], name: Str) -> Bool {
+  any end in 1..=words.size { words[..end].join("") == name }
 }
 
 spec fn is_an_initial(word: Str) -> Bool {

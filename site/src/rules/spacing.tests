@@ -93,5 +93,5 @@ test "middle initials may be closed up too, but a part isn't the whole" {
   john = Names { first: "John", middle: "Paul George", last: "Ng" }
   family = household_of([staying(john), staying(Names { first: "LeeAnn", last: "Ng" })])
   expect means(family, "John PG Ng", 0) and not means(family, "John PT Ng", 0)
-  expect not means(family, each("Lee Ng", "Ann Ng", "Lee A. Ng", "Lee Anne Ng", "Lee & Ann Ng"), 1)
+  expect not means(family, each("Lee Ng", "Ann Ng", "Lee A. Ng", "Lee Anne Ng", "Ann & Lee Ng"), 1)
 }

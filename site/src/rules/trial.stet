@@ -52,7 +52,8 @@ fn Trial.is_theirs(self, line: Str) -> Bool {
 }
 
 // Returns the middle initials that may read differently from the rest. One may help to spell
-// another name, as in "Al O. Neil", or be read as a first initial, as in "Thomas E. James".
+// another name, as in "Al O. Neil" and "Ann A. Ng", or be read as a first initial, as in
+// "Thomas E. James".
 fn Trial.telling_initials(self, pairs: [Pair]) -> List<Text> {
   lasts = @people.flat_map(person => person.names.lasts())
   last_words = spelling.words(lasts.join(" "))
@@ -61,7 +62,8 @@ fn Trial.telling_initials(self, pairs: [Pair]) -> List<Text> {
 
   businesses = @people.flat_map(person => person.names.businesses).map(name => business_key(name))
   phrases = office.closers.map(word => closed_up(word)) + businesses
-  endings = lasts.flat_map(name => closed_up_endings(name))
+  names = @people.flat_map(person => person.names.all_parts())
+  endings = names.flat_map(name => closed_up_endings(name))
   spelled = (phrases + endings).join("")
   letters = Set.of(unicode.graphemes(spelled).list().map(letter => "{letter}")).keys()
 

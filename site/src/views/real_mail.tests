@@ -281,3 +281,27 @@ test "a stayer's middle name could mean her when it's closed up" {
     == ["It could be for Mary Smith (leaving) or Mary Jo-Ann Smith (staying).", waits]
   expect verdict(tab, "Mary Beth Smith") == ["It fits only Mary Smith (leaving).", forwarded]
 }
+
+test "a wife's title still names her when it comes last" {
+  set_time_limit(120s)
+  tab = open_in_may([leaving(james.names), ruth])
+  for line in ["Okafor, James (Mrs.)", "OKAFOR JAMES MRS"] {
+    expect verdict(tab, line) == [james_or_ruth, waits]
+  }
+
+  expect verdict(tab, "Okafor, James (Mr.)") == ["It fits only James Okafor (leaving).", forwarded]
+}
+
+test "so does a husband's, after an initial" {
+  tobias = Person { ..james, names: Names { ..james.names, middle: "Tobias" } }
+  tab = open_in_may([leaving(Names { ..julia.names, middle: "" }), tobias])
+  expect verdict(tab, each("Okafor, J. (Mr.)", "OKAFOR J MR"))
+    == ["It could be for Julia Okafor (leaving) or James Tobias Okafor (staying).", waits]
+}
+
+test "a father's suffix isn't just taken for his son's middle name" {
+  son = Names { first: "John", last: "Smith", suffix: :jr }
+  father = Person { ..james, names: Names { ..son, middle: "Paul", suffix: :sr } }
+  expect verdict(open_in_may([leaving(son), father]), each("John Sr. Smith", "Smith, John Senior"))
+    == ["It could be for John Smith Jr. (leaving) or John Paul Smith Sr. (staying).", waits]
+}

@@ -219,6 +219,80 @@ test "a name means the same with its last name first" (a: Member, b: Member, tit
   }
 }
 
+fn filled(around: Str, name: Str, first: Str, last: Str) -> Text {
+  around.replace("*", name).replace("@", first).replace("#", last)
+}
+
+// Each form is given with the word out of place, and then with it in its usual place.
+fn expect_also_read_in_place(
+  family: Household,
+  who: Member,
+  forms: [(Str, Str)],
+  word: Str,
+  usual: Str,
+) {
+  for (odd, in_place) in forms {
+    for first in [who.first.name, who.first.name[..1]] {
+      for around in ["*", "Attn: *, MD", "* c/o Tom Smith"] {
+        (line, model) = (odd.replace("%", word), in_place.replace("%", usual))
+        found = meaning(family, filled(around, line, first, who.last.name))
+        least = meaning(family, filled(around, model, first, who.last.name))
+        expect (around, line, least.ids.filter(id => not found.ids.has(id))) == (around, line, [])
+        expect found.has_stranger or not least.has_stranger or least.ids.is_empty()
+      }
+    }
+  }
+}
+
+test "a title after the first name means whoever it would before it" (
+  a: Member,
+  b: Member,
+  c: Member,
+  title: Title,
+) {
+  set_time_limit(120s)
+  forms: List<(Str, Str)> = [
+    ("#, @ (%)", "#, % @"),
+    ("# @ %", "# % @"),
+    ("# @ Q % Jr", "# % @ Q Jr"),
+    ("#, @, %", "#, % @"),
+    ("@ % #", "% @ #"),
+    ("Q. @ % #", "% Q. @ #"),
+    ("@ # (%)", "% @ #"),
+    ("@ #, %", "% @ #"),
+    ("Ann & @ % #", "Ann & % @ #"),
+  ]
+
+  for word in [title.label, "MR MRS"] {
+    expect_also_read_in_place(listing([a, b, c]), a, forms, word, word)
+  }
+}
+
+test "so does a suffix, at the end" (a: Member, b: Member, suffixes: (Suffix?, Suffix?), pick: u8) {
+  set_time_limit(120s)
+  var family = household_of([])
+  for (member, suffix) in [(a, suffixes.0), (b, suffixes.1), (a, some(Suffix.sr))] {
+    names = Names { ..member.names(), suffix }
+    if family.namesake(names) is none { family.add_person(Person { id: PersonId(0), names }) }
+  }
+
+  forms: List<(Str, Str)> = [
+    ("@ % #", "@ # %"),
+    ("Mr. @ % Q. #", "Mr. @ Q. # %"),
+    ("@ # %", "@ # %"),
+    ("@ #, %", "@ #, %"),
+    ("@ # Jr. & %", "@ # Jr. & %"),
+    ("#, @ %", "#, @ %"),
+    ("#, @, %", "#, @, %"),
+    ("# @ % Q", "# @ Q %"),
+    ("@ % & Ann #", "@ % & Ann #"),
+  ]
+
+  (long, short) =
+    [("Senior", "Sr."), ("Junior", "Jr."), ("2nd", "II"), ("3rd", "III"), ("4th", "IV")][pick % 5]
+  for word in [long, short] { expect_also_read_in_place(family, a, forms, word, short) }
+}
+
 test "office words change nothing" (a: Member, b: Member, title: Title, last: Last) {
   set_time_limit(120s)
   var family = listing([a])

@@ -35,6 +35,9 @@ commands need Node 22.15 or later, and the tests need Chromium too.
 - **A name with an office word in it is read both ways.** "Rahman, Md" and a business called "Okafor
   DDS" could also mean anyone with that last name, so Md Rahman has no rule if another Rahman is
   listed.
+- **A title or a suffix out of place only adds to what a line could mean.** So "James Okafor (Mr.)"
+  still waits, since it may be a stranger's, and "John Sr. Smith" goes with John Smith Jr. if no
+  other John is listed. No such word is moved past a last name that's an office word, such as Md.
 - **A comma or slash beside an office word joins nobody,** so "Julia Okafor, Esq" isn't also a Jo
   Esq's.
 - **A forwarded name is asked again when it comes to fit someone new at home,** though other choices
@@ -163,6 +166,7 @@ be forwarded with no choice and no signature. [REVIEWS.md](REVIEWS.md) has known
   - that each joined name has a person of its own;
   - a name, a couple or a business that stands among other words;
   - a wife named by her husband's name, a run of titles, and Ms. for Mrs.;
+  - a title or a suffix that's out of its usual place;
   - a suffix that stands for a whole name, as in "James Okafor Sr. & Jr.";
   - part of a given name that's spaced another way, or a piece such as the Or in "Or Li";
   - run-together initials, half of a last name, and a second name with nothing before it;
@@ -212,6 +216,9 @@ two people share an id or a full name. **Start over** still erases it.
   "OKAFOR JULIA A", "Okafor, Mrs. James" or "SMITH JOHN JR". If that fits someone, a comma after the
   last name is ignored. The line still means anyone whom it fits in the order written. Any word may
   be a given name but one such as Family, or one that's only listed as a last name or a business.
+- A line with a title or a suffix after a listed first name or any initial also means whoever it
+  would with that word in its usual place, as "Okafor, James (Mrs.)" and "John Sr. Smith" do. Senior,
+  Junior, 2nd, 3rd and 4th count as suffixes there.
 - Mr. beside a woman's title, in either order, reads as if "&" stood between them. Any other run of
   titles could mean anyone whom the line would fit with just one of them, and a title is only
   dropped from it if that's nobody.

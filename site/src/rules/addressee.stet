@@ -7,6 +7,7 @@ import ./spelling
 
 part backward
 part listed
+part misplaced
 part must_mean
 part relatives
 part splitting
@@ -111,7 +112,13 @@ pub fn Addressee.new(line: Str, people: [Person]) -> Addressee {
     reading.has_stranger = again.has_stranger
   }
 
-  reading.has_relatives = core.is_to_relatives(reading, listed)
+  reordered = core.read_in_usual_order(listed)
+  reading.named += reordered.flat_map(it => it.1.named)
+  if reordered.any(it => it.1.has_stranger) { reading.has_stranger = true }
+
+  orders: List<Line> = if reordered.is_empty() { [core] } else { reordered.map(it => it.0) }
+  reading.has_relatives =
+    core.is_to_family(reading, listed) or orders.any(it => it.lacks_its_couple(reading, listed))
   reading
 }
 

@@ -306,6 +306,36 @@ test "a couple is found by their own names, or backward, but isn't made from two
   expect is_to_relatives("Ms. Ann Lee & Mr. & Mrs. Okafor", [james, ann])
 }
 
+test "a title or a suffix is only moved from after a first name or an initial" {
+  people = [
+    Names { first: "Ann", last: "Lee", titles: [:mrs] },
+    Names { first: "Junior", last: "Lee" },
+    Names { first: "Lee", last: "Ng" },
+  ]
+  for (line, expected) in [
+    ("LEE MRS ANN", "Ann"), ("Lee, Junior", "Junior"), ("Junior Lee", "Junior"),
+  ] {
+    expect who(line, people) == expected and not has_stranger(line, people)
+  }
+
+  expect who("To Mrs. Okafor") == "Julia Maya"
+}
+
+test "someone may be called Senior, and have a title or a suffix out of place too" {
+  people = [
+    Names { first: "Al", middle: "Roy", last: "Senior", titles: [:mr], suffix: :sr },
+    Names { first: "Bo", last: "Senior", titles: [:mrs] },
+  ]
+  expect who("Al Senior", people) == "Al" and not has_stranger("Al Senior", people)
+  expect not has_stranger("Dr. Al Rev", [Names { first: "Al", last: "Rev" }])
+  expect who("Al Sr. Senior", people) == "Al" and who("Al Senior (Mrs.)", people) == "Al Bo"
+}
+
+test "a couple is still that couple with their titles last" {
+  expect not is_to_relatives("Okafor, James (Mr.) & Julia (Mrs.)", [james, julia])
+  expect is_to_relatives("Okafor, James (Mr. & Mrs.)", [james])
+}
+
 test "a name that isn't listed is a stranger's" {
   expect has_stranger("Julia & Tom Okafor", [james, julia])
   expect not has_stranger("Julia Brandt C/O James Okafor", [james, julia])

@@ -237,7 +237,9 @@ fn expect_also_read_in_place(
         (line, model) = (odd.replace("%", word), in_place.replace("%", usual))
         found = meaning(family, filled(around, line, first, who.last.name))
         least = meaning(family, filled(around, model, first, who.last.name))
-        expect (around, line, least.ids.filter(id => not found.ids.has(id))) == (around, line, [])
+        overlooked = least.ids.filter(id => not found.ids.has(id))
+        expect overlooked.map(id => "{id} in {around.replace("*", line)}, as {first}") == []
+
         expect found.has_stranger or not least.has_stranger or least.ids.is_empty()
       }
     }

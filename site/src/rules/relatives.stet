@@ -2,21 +2,21 @@
 // may a line to a Mr. and a Mrs., unless two adults fit it as that couple.
 part of addressee
 
-// `reading` has those whom the line fits by name.
-fn Line.is_to_relatives(self, reading: Addressee, people: [Listed]) -> Bool {
+fn Line.is_to_family(self, reading: Addressee, people: [Listed]) -> Bool {
   claim result
     or not mention_family(@words, people)
     or any person in people { reading.is_business_of(person.names) }
 
   // A listed business accounts for its own words, unless it's called just "The Ng Family".
-  is_to_family = if people.any(person => reading.is_business_of(person.names)) {
+  if people.any(person => reading.is_business_of(person.names)) {
     is_a_group(@words, people)
   } else {
     speaks_of_family(@words, people)
   }
+}
 
-  if is_to_family { return true }
-
+// Says whether it's to a Mr. and a Mrs., and no two of the adults whom it names are that couple.
+fn Line.lacks_its_couple(self, reading: Addressee, people: [Listed]) -> Bool {
   groups = @words.filter_map(word => Title.from_name(word)?.group)
   if not groups.has(:man) or not groups.has(:woman) { return false }
 

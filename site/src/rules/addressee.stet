@@ -73,7 +73,7 @@ fn Line.name_words(self, people: [Listed]) -> List<Text> {
 
 pub fn Addressee.new(line: Str, people: [Person]) -> Addressee {
   claim every person in people {
-    if has_own_name(line, person, people) { result.has_name_of(person.id) }
+    if has_own_name(line, Listed(person), listing(people)) { result.has_name_of(person.id) }
   }
 
   claim every person in people {
@@ -86,43 +86,72 @@ pub fn Addressee.new(line: Str, people: [Person]) -> Addressee {
     if result.is_business_of(person.names) returns true { names_their_business(line, person.names) }
   }
 
+  claim if has_unlisted_name(line, listing(people)) { result.has_stranger }
+  claim if has_unlisted_name(line, listing(people)) and has_parent_word(line, listing(people)) {
+    result.has_parent_word
+  }
+
+  claim if has_family_word(line, listing(people)) {
+    result.has_relatives or any person in people { names_their_business(line, person.names) }
+  }
+
+  (core, listed) = (Line(line), listing(people))
+  var reading = read_as_written(line, core, listed)
+  reading.widen(core, listed)
+  reading
+}
+
+// Reads the line with its titles and suffixes where they stand.
+fn read_as_written(line: Str, core: Line, people: [Listed]) -> Addressee {
+  proved require core == Line(line)
+  claim result.business_keys == core.business_keys
+  claim every person in people {
+    if has_own_name(line, person, people) { result.has_name_of(person.id) }
+  }
+
   claim if has_unlisted_name(line, people) { result.has_stranger }
   claim if has_unlisted_name(line, people) and has_parent_word(line, people) {
     result.has_parent_word
   }
 
-  claim result.has_relatives
-    or not has_family_word(line, people)
-    or any person in people { names_their_business(line, person.names) }
-
-  (core, wrapped) = (Line(line), office.unwrap(line))
+  wrapped = office.unwrap(line)
   prove every person in people {
-    if name_with_office_words(wrapped, core.words, Listed(person)) {
+    if name_with_office_words(wrapped, core.words, person) {
       not wrapped.is_bare() and if has_no_office_words(people) returns has_none { not has_none }
     }
   } by {
     office_words_are_found(person.names)
   }
 
-  listed = listing(people)
-  var reading = read_either_way(core, listed)
+  var reading = read_either_way(core, people)
   if not wrapped.is_bare() and not has_no_office_words(people) {
-    again = read_with_office_words(wrapped, core, reading.has_stranger, listed)
+    again = read_with_office_words(wrapped, core, reading.has_stranger, people)
     reading.named += again.named
     reading.has_stranger = again.has_stranger
   }
 
-  reordered = core.read_in_usual_order(listed)
-  reading.named += reordered.flat_map(it => it.1.named)
-  if reordered.any(it => it.1.has_stranger) { reading.has_stranger = true }
-
-  orders: List<Line> = if reordered.is_empty() { [core] } else { reordered.map(it => it.0) }
-  reading.has_relatives =
-    core.is_to_family(reading, listed) or orders.any(it => it.lacks_its_couple(reading, listed))
   reading
 }
 
-fn has_no_office_words(people: [Person]) -> Bool {
+// Adds whoever the line would mean in its usual order, and notes whether it's to their relatives.
+fn Addressee.widen(edit self, line: Line, people: [Listed]) {
+  claim every id in old @named { @named.has(id) }
+  claim @has_stranger or not old @has_stranger
+  claim @has_parent_word == old @has_parent_word and @business_keys == old @business_keys
+  claim if mention_family(line.words, people) {
+    @has_relatives or any person in people { @is_business_of(person.names) }
+  }
+
+  reordered = line.read_in_usual_order(people)
+  @named += reordered.flat_map(it => it.1.named)
+  if reordered.any(it => it.1.has_stranger) { @has_stranger = true }
+
+  orders: List<Line> = if reordered.is_empty() { [line] } else { reordered.map(it => it.0) }
+  @has_relatives =
+    line.is_to_family(self, people) or orders.any(it => it.lacks_its_couple(self, people))
+}
+
+fn has_no_office_words(people: [Listed]) -> Bool {
   people.all(person => office.words_in(person.names).is_empty())
 }
 
@@ -688,6 +717,21 @@ fn given_names_fit(written: [Text], person: Listed) -> Bool {
 
 // The first word has to fit, or the first few together, and then the rest as middle names.
 fn fit_in_order(written: [Text], first: [Text], person: Listed) -> Bool {
+  require written.size > 0
+  claim if first.size > 0 and stands_for(written[0], first[0]) {
+    result or not are_own_middle(written[1..], first[1..], person)
+  }
+
+  claim every cut in 1..=written.size {
+    if first.size > 0 and written[..cut].join("") == first[0] {
+      result or not are_own_middle(written[cut..], [], person)
+    }
+  }
+
+  claim if result and first.size > 0 {
+    could_be_one(written[0], first[0]) or start_by_spelling(written, first[0])
+  }
+
   own = first + person.middle.words
   if own.is_empty() { return false }
 
@@ -697,6 +741,13 @@ fn fit_in_order(written: [Text], first: [Text], person: Listed) -> Bool {
 
 // Each word has to be among their later names, if a middle name is known.
 fn fit_in_middle(written: [Text], later: [Text], person: Listed) -> Bool {
+  claim result
+    or (not person.middle.words.is_empty()
+      and written.join("") != person.middle.closed_up
+      and any word in written {
+        every other in later { not stands_for(word, other) }
+      })
+
   middle = person.middle
   if middle.words.is_empty() or written.join("") == middle.closed_up { return true }
 

@@ -507,7 +507,7 @@ test "the claim about strangers covers the usual ways to name one" {
 }
 
 test "those claims' exceptions leave out no line that's written forward" {
-  people = listed([james, julia, maya])
+  people = listing(listed([james, julia, maya]))
   line = each("Julia Okafor", "Okafor", "Tom & Julia Okafor", "Okafor & Tom", "Okafor, Tom")
   expect not is_backward(line, people) and not ignores_comma(line, people)
   expect core_words(line) == line_words(line) and has_no_office_words(people)
@@ -517,7 +517,7 @@ test "the claim about strangers covers a line with its last name first" {
   people = listed([james, julia, maya])
   for line in ["Okafor, Julia & Tom", "OKAFOR JULIA & TOM", "Okafor, Tom & Julia"] {
     words = line_words(line)
-    expect is_backward(line, people)
+    expect is_backward(line, listing(people))
     expect core_words(line) == words and line_words(spelling.trim_marks(line)) == words
 
     tom = Written { words: ["tom"] }

@@ -5,19 +5,19 @@ part of addressee
 data Turn { last: List<Text>, rest: List<Text>, has_comma: Bool = false }
 
 // Says whether the line fits someone when it's read last name first.
-pub fn is_backward(line: Str, people: [Person]) -> Bool {
-  claim if result { starts_with_last_name(line, listing(people)) }
+pub fn is_backward(line: Str, people: [Listed]) -> Bool {
+  claim if result { starts_with_last_name(line, people) }
 
-  not Line(line).fitting_turns(listing(people)).is_empty()
+  not Line(line).fitting_turns(people).is_empty()
 }
 
 // Says whether it does so with a comma after that last name, which then doesn't join two names.
-pub fn ignores_comma(line: Str, people: [Person]) -> Bool {
+pub fn ignores_comma(line: Str, people: [Listed]) -> Bool {
   claim if result {
-    first_comma(Line(line).text) is not none and starts_with_last_name(line, listing(people))
+    first_comma(Line(line).text) is not none and starts_with_last_name(line, people)
   }
 
-  Line(line).ignores_comma(listing(people))
+  Line(line).ignores_comma(people)
 }
 
 fn Line.ignores_comma(self, people: [Listed]) -> Bool {

@@ -1,7 +1,7 @@
 // Everything that the customer has told us, and the sample envelopes that follow from it.
 import json { Json }
 import ./address { Address }
-import ./addressee { Addressee, envelope_key }
+import ./addressee { Addressee, Listed, envelope_key, listing }
 import ./choices { Choice, Question, question_about }
 import ./envelope { Answer, Envelope }
 import ./person { Names, Person, PersonId }
@@ -82,7 +82,7 @@ pub fn Household.add_person(edit self, person: Person) {
     next_id: @next_id,
   })
 
-  claim are_as_chosen(@choices, old @choices)
+  claim are_as_chosen(@choices, old @choices) and @remembers_settled(old self)
 
   @prepare_for_edit()
   @people.push(Person { ..person, id: PersonId(@next_id) })
@@ -104,6 +104,7 @@ pub fn Household.update_person(edit self, person: Person) {
   })
 
   claim are_as_chosen(@choices, old @choices)
+  claim identical(self, old self) or @remembers_settled(old self)
 
   at = @people.find_where(it => it.id == person.id) else return
   @prepare_for_edit()
@@ -123,6 +124,7 @@ pub fn Household.remove_person(edit self, id: PersonId) {
   })
 
   claim are_as_chosen(@choices, old @choices)
+  claim identical(self, old self) or @remembers_settled(old self)
 
   at = @people.find_where(it => it.id == id) else return
   @prepare_for_edit()
@@ -136,17 +138,33 @@ spec fn are_as_chosen(now: [Choice], before: [Choice]) -> Bool {
   }
 }
 
+pub spec fn Household.remembers(self, line: Str) -> Bool {
+  any name in @settled { name.line == line }
+}
+
+spec fn Household.remembers_settled(self, before: Household) -> Bool {
+  before.choices.is_empty()
+    or every sample in samples_for(before.people, before.own_lines, before.settled) {
+      before.choice_for(envelope_key(sample.line)) is none or @remembers(sample.line)
+    }
+}
+
 // Notes which lines are settled, and which choices are in use and for whom, ahead of an edit to the
-// people. A line that fits nobody is noted too, since a later edit may make it fit again.
+// people. A line that fits nobody stays noted, since a later edit may make it fit again.
 fn Household.prepare_for_edit(edit self) {
   claim identical(self, Household { ..old self, choices: @choices, settled: @settled })
-  claim are_as_chosen(@choices, old @choices)
+  claim are_as_chosen(@choices, old @choices) and @remembers_settled(old self)
 
-  all = if @choices.is_empty() { [] } else { samples.generate(@people, @own_lines, @settled) }
+  all = if @choices.is_empty() { [] } else { samples_for(@people, @own_lines, @settled) }
   chosen = all.filter(sample => @choice_for(envelope_key(sample.line)) is not none)
   letters = chosen.map(sample => @envelope_for(sample))
   in_use = letters.filter(letter => letter.answer is not none).map(letter => question_about(letter))
-  @settled = chosen.map(sample => Settled { line: sample.line, kind: sample.kind })
+  unfitted = @settled.filter(name => {
+    key = envelope_key(name.line)
+    @choice_for(key) is not none and not letters.any(letter => letter.line_key == key)
+  })
+
+  @settled = chosen.map(sample => Settled { line: sample.line, kind: sample.kind }) + unfitted
   @choices = @choices.map(made => {
     Choice { ..made, held_for: in_use.first_where(it => it.line_key == made.question.line_key) }
   })
@@ -210,7 +228,7 @@ pub fn Household.is_asked_again(self, letter: Envelope) -> Bool {
 
 pub fn Household.envelopes(self) -> List<Envelope> {
   claim every letter in result {
-    any sample: Sample { letter == @envelope_for(sample) }
+    any sample in samples_for(@people, @own_lines, @settled) { letter == @envelope_for(sample) }
   }
 
   claim every later in 0..result.size {
@@ -220,6 +238,11 @@ pub fn Household.envelopes(self) -> List<Envelope> {
   // None is left out, whether it was made up or typed in.
   claim every line in @own_lines {
     any letter in result { read_the_same(letter.line, line) }
+  }
+
+  claim every name in @settled {
+    not @could_mean_someone(name.line)
+      or any letter in result { read_the_same(letter.line, name.line) }
   }
 
   claim every sample in samples.made_up(@people) {
@@ -254,15 +277,16 @@ pub fn Household.envelopes(self) -> List<Envelope> {
     }
   }
 
-  fitting = still_fitting(@settled, @people)
-  samples.generate(@people, @own_lines, fitting).map(sample => @envelope_for(sample))
+  samples_for(@people, @own_lines, @settled).map(sample => @envelope_for(sample))
 }
 
-fn still_fitting(settled: [Settled], people: [Person]) -> List<Settled> {
-  settled.filter(name => {
-    (sample, reading) = (Sample { line: name.line, kind: :own }, Addressee(name.line, people))
-    not those_meant(sample, reading, people).is_empty()
-  })
+fn samples_for(people: [Person], own_lines: [Text], settled: [Settled]) -> List<Sample> {
+  samples.generate(people, own_lines, settled.filter(name => fits_someone(name.line, people)))
+}
+
+fn fits_someone(line: Text, people: [Person]) -> Bool {
+  (sample, reading) = (Sample { line, kind: :own }, Addressee(line, people))
+  people.any(person => is_meant(person, sample, reading, people))
 }
 
 pub spec fn Household.could_mean(self, sample: Sample, person: Person) -> Bool {
@@ -274,12 +298,12 @@ pub spec fn Household.could_mean_someone(self, line: Text) -> Bool {
 }
 
 pub spec fn Household.names_someone_unlisted(self, line: Str) -> Bool {
-  addressee.has_unlisted_name(line, @people)
+  addressee.has_unlisted_name(line, listing(@people))
     and every person in @people { not addressee.names_their_business(line, person.names) }
 }
 
 pub spec fn Household.is_to_a_family(self, line: Str) -> Bool {
-  addressee.has_family_word(line, @people)
+  addressee.has_family_word(line, listing(@people))
     and every person in @people { not addressee.names_their_business(line, person.names) }
 }
 
@@ -303,7 +327,7 @@ pub fn Household.envelope_for(self, sample: Sample) -> Envelope {
 
   claim every person in result.people { @people.has(person) and @could_mean(sample, person) }
   claim every person in @people {
-    if addressee.has_own_name(sample.line, person, @people)
+    if addressee.has_own_name(sample.line, Listed(person), listing(@people))
         or person.names.businesses.has(sample.line) {
       result.people.has(person)
     }
@@ -316,7 +340,7 @@ pub fn Household.envelope_for(self, sample: Sample) -> Envelope {
   claim every person in @people {
     if sample.made_for.is_empty()
         and @names_someone_unlisted(sample.line)
-        and addressee.has_parent_word(sample.line, @people) {
+        and addressee.has_parent_word(sample.line, listing(@people)) {
       person.is_child or result.people.is_empty() or result.people.has(person)
     }
   }

@@ -35,6 +35,10 @@ fn Name.parts_in(self, words: [Text]) -> List<Text> {
 
 // A name of one letter is never told from an initial.
 fn Name.is_written_out_in(self, words: [Text]) -> Bool {
+  claim if result {
+    any at in 0..words.size { start_by_spelling(words[at..], @closed_up) }
+  }
+
   @closed_up.char_count() > 1
     and any at in 0..words.size { not ends_spelling(@closed_up, words[at..]).is_empty() }
 }
@@ -47,8 +51,20 @@ fn ends_spelling(word: Str, words: [Text]) -> List<Int> {
 
   var ends = List<Int>()
   for end in 1..=words.size {
+    invariant every other: Int {
+      ends.has(other) == (1 <= other < end and words[..other].join("") == word)
+    }
+
     start = words[..end].join("")
-    if not word.starts_with(start) { break }
+    if not word.starts_with(start) {
+      prove every later in end..=words.size { words[..later].join("").starts_with(start) } by {
+        prove words[..later] == words[..end] + words[end..later]
+        prove words[..later].join("") == words[..end].join("") + words[end..later].join("")
+      }
+
+      break
+    }
+
     if start == word { ends.push(end) }
   }
 
@@ -81,7 +97,14 @@ pub fn Listed.new(person: Person) -> Listed {
   }
 }
 
-fn listing(people: [Person]) -> List<Listed> { people.map(person => Listed(person)) }
+pub fn listing(people: [Person]) -> List<Listed> {
+  claim result.size == people.size
+  claim every at, person in people {
+    result[at] == Listed(person) and result[at].id == person.id and result[at].names == person.names
+  }
+
+  people.map(person => Listed(person))
+}
 
 // Mary-Jo Anne may be M. J. A. or M. A.
 fn initials_of(first: Name, middle: Name) -> List<List<Text>> {

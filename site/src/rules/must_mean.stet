@@ -6,11 +6,11 @@ part of addressee
 pub fn core_words(line: Str) -> List<Text> { line_words(office.unwrap(line).core) }
 
 // Where a comma is ignored, the last name before it isn't a name by itself.
-pub spec fn has_own_name(line: Str, person: Person, people: [Person]) -> Bool {
+pub spec fn has_own_name(line: Str, person: Listed, people: [Listed]) -> Bool {
   ignores_comma(line, people) returns _
     and not ignores_comma(line, people)
-    and (plainly_name(core_words(line), Listed(person))
-      or name_with_office_words(office.unwrap(line), core_words(line), Listed(person)))
+    and (plainly_name(core_words(line), person)
+      or name_with_office_words(office.unwrap(line), core_words(line), person))
 }
 
 // What was taken off "Attention Ng" or "Al Md" may be a word of the name. So the line is also taken
@@ -57,12 +57,12 @@ spec fn is_their_office_word(word: Str, person: Names) -> Bool {
 
 // What looks like a stranger's name may be someone's backward, as "Ng Al" is, so a backward line
 // also needs one after its last name. It may be someone's with an office word of theirs, too.
-pub spec fn has_unlisted_name(line: Str, people: [Person]) -> Bool {
+pub spec fn has_unlisted_name(line: Str, people: [Listed]) -> Bool {
   core_words(line) returns _
-    and name_someone_unlisted(core_words(line), listing(people))
+    and name_someone_unlisted(core_words(line), people)
     and is_backward(line, people) returns _
     and (not is_backward(line, people)
-      or has_unlisted_after_last_name(office.unwrap(line).core, listing(people)))
+      or has_unlisted_after_last_name(office.unwrap(line).core, people))
     and (office.unwrap(line).is_bare()
       or (has_no_office_words(people) returns _ and has_no_office_words(people)))
 }
@@ -78,13 +78,13 @@ spec fn has_unlisted_after_last_name(text: Str, people: [Listed]) -> Bool {
 }
 
 // A backward line's last name may be Parent.
-pub spec fn has_parent_word(line: Str, people: [Person]) -> Bool {
+pub spec fn has_parent_word(line: Str, people: [Listed]) -> Bool {
   mention_parents(core_words(line)) and not is_backward(line, people)
 }
 
 // Someone may be called Family or Household, and then that word doesn't count.
-pub spec fn has_family_word(line: Str, people: [Person]) -> Bool {
-  mention_family(core_words(line), listing(people))
+pub spec fn has_family_word(line: Str, people: [Listed]) -> Bool {
+  mention_family(core_words(line), people)
 }
 
 spec fn mention_family(words: [Text], people: [Listed]) -> Bool {

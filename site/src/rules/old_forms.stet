@@ -26,5 +26,5 @@ pub fn Household.bring_up_to_date(edit self) {
 
 fn old_key(line: Str, people: [Person]) -> Text {
   key = addressee.line_key(line)
-  if addressee.ignores_comma(line, people) { "{key}; last name first" } else { key }
+  if addressee.ignores_comma(line, listing(people)) { "{key}; last name first" } else { key }
 }

@@ -1,7 +1,7 @@
 // The brief's rules, stated for any household on any day, and worded as the harm to be avoided.
 // A proof knows nothing of a call that crashes, which is all that `returns _` leaves out.
 import ./address { Address }
-import ./addressee { envelope_key, has_own_name, has_parent_word }
+import ./addressee { Listed, envelope_key, has_own_name, has_parent_word, listing }
 import ./card { Card }
 import ./choices { Choice, Question, question_about }
 import ./days { Day }
@@ -38,7 +38,8 @@ pub proof fn a_ready_request_settles_every_name(
 // An envelope's people are those it `could_mean`, so this is the least that the next rule covers.
 pub proof fn an_own_name_means_its_owner(family: Household, sample: Sample, who: Person) {
   require family.people.has(who) and family.envelope_for(sample) returns _
-  require has_own_name(sample.line, who, family.people) or who.names.businesses.has(sample.line)
+  require has_own_name(sample.line, Listed(who), listing(family.people))
+    or who.names.businesses.has(sample.line)
 
   claim family.envelope_for(sample).people.has(who)
 }
@@ -47,7 +48,7 @@ pub proof fn an_own_name_means_its_owner(family: Household, sample: Sample, who:
 pub proof fn no_parent_is_overlooked(family: Household, sample: Sample, who: Person) {
   require family.people.has(who) and not who.is_child and family.envelope_for(sample) returns _
   require sample.made_for.is_empty() and family.names_someone_unlisted(sample.line)
-  require has_parent_word(sample.line, family.people)
+  require has_parent_word(sample.line, listing(family.people))
 
   spec letter = family.envelope_for(sample)
   claim letter.people.is_empty() or (letter.people.has(who) and letter.has_stranger)
@@ -145,7 +146,9 @@ pub type Correction = add(Person) | update(Person) | remove(PersonId)
 fn having_corrected(family: Household, correction: Correction) -> Household {
   var changed = family
   match correction {
+    // allow(slow-guard): Only proofs use this.
     :add(person) => changed.add_person(person)
+    // allow(slow-guard): Only proofs use this.
     :update(person) => changed.update_person(person)
     :remove(id) => changed.remove_person(id)
   }
@@ -172,6 +175,11 @@ pub proof fn no_correction_takes_away_a_name(
       and after.could_mean_someone(letter.line) {
     any kept in after.envelopes() { read_the_same(kept.line, letter.line) }
   }
+
+  prove letter.line_key == envelope_key(letter.line)
+  prove family.choice_for(letter.line_key) is none
+    or identical(after, family)
+    or after.remembers(letter.line)
 }
 
 // Whoever the name has come to fit, it's left at the old address unless nothing is in doubt.

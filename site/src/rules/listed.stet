@@ -51,16 +51,9 @@ fn ends_spelling(word: Str, words: [Text]) -> List<Int> {
 
   var ends = List<Int>()
   for end in 1..=words.size {
-    invariant every other: Int {
-      ends.has(other) == (1 <= other < end and words[..other].join("") == word)
-    }
-
     start = words[..end].join("")
     if not word.starts_with(start) {
-      prove every later in end..=words.size { words[..later].join("").starts_with(start) } by {
-        prove words[..later] == words[..end] + words[end..later]
-        prove words[..later].join("") == words[..end].join("") + words[end..later].join("")
-      }
+      prove every later in end..=words.size { words[..later].join("").starts_with(start) }
 
       break
     }

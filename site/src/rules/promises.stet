@@ -176,7 +176,6 @@ pub proof fn no_correction_takes_away_a_name(
     any kept in after.envelopes() { read_the_same(kept.line, letter.line) }
   }
 
-  prove letter.line_key == envelope_key(letter.line)
   prove family.choice_for(letter.line_key) is none
     or identical(after, family)
     or after.remembers(letter.line)

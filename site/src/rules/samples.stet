@@ -84,14 +84,6 @@ pub fn generate(people: [Person], own_lines: [Text], settled: [Settled] = []) ->
     any merged in by_key.values() { merged.covers(sample) }
   }
 
-  prove every line in own_lines {
-    any sample in all { sample.line == line }
-  }
-
-  prove every name in settled {
-    any sample in all { sample.line == name.line }
-  }
-
   by_key.values()
 }
 

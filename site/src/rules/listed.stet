@@ -54,7 +54,6 @@ fn ends_spelling(word: Str, words: [Text]) -> List<Int> {
     start = words[..end].join("")
     if not word.starts_with(start) {
       prove every later in end..=words.size { words[..later].join("").starts_with(start) }
-
       break
     }
 
@@ -76,6 +75,11 @@ pub type Listed {
 }
 
 pub fn Listed.new(person: Person) -> Listed {
+  // The claims about reading start from these words, so no name may be left out or added.
+  claim are_cut_from(result.firsts, [person.names.first] + person.names.other_firsts)
+  claim are_cut_from(result.lasts, [person.names.last] + person.names.former_lasts)
+  claim result.middle.words == spelling.words(person.names.middle)
+
   names = person.names
   firsts = names.firsts().map(first => Name(spelling.words(first)))
   middle = Name(spelling.words(names.middle))
@@ -88,6 +92,10 @@ pub fn Listed.new(person: Person) -> Listed {
     lasts: names.lasts().map(last => Name(spelling.words(last))),
     initials: firsts.flat_map(first => initials_of(first, middle)),
   }
+}
+
+spec fn are_cut_from(names: [Name], texts: [Text]) -> Bool {
+  names.size == texts.size and every at, text in texts { names[at].words == spelling.words(text) }
 }
 
 pub fn listing(people: [Person]) -> List<Listed> {

@@ -711,7 +711,7 @@ fn given_names_fit(written: [Text], person: Listed) -> Bool {
     // A first name that's written out also counts further on, as in "J. Edgar Ng".
     first.is_written_out_in(written[1..])
       or fit_in_order(written, first.words, person)
-      or fit_in_order(written, [first.closed_up], person)
+      or (first.words.size != 1 and fit_in_order(written, [first.closed_up], person))
   })
 }
 

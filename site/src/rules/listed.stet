@@ -124,8 +124,8 @@ fn Listed.first_name_is_split(self, words: [Text]) -> Bool {
   claim if result { has_their_first_name(words, self) }
 
   @firsts.any(first => {
-    wholes = [copy first.closed_up] + first.words[..min(1, first.words.size)]
-    wholes.any(whole => ends_spelling(whole, words).any(end => end > 1))
+    ends_spelling(first.closed_up, words).any(end => end > 1)
+      or (first.words.size > 1 and ends_spelling(first.words[0], words).any(end => end > 1))
   })
 }
 

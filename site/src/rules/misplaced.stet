@@ -84,7 +84,8 @@ fn reordered(words: [Text], movable: [Text], people: [Listed]) -> List<Text> {
 
 // Titles go just before its first name or initial, and suffixes at its end.
 fn reordered_name(words: [Text], movable: [Text], people: [Listed]) -> List<Text> {
-  for at, first in words {
+  last_movable = words.find_last_where(word => movable.has(word)) else return words
+  for at, first in words[..last_movable] {
     if not starts_with_given_name(words[at..], people) { continue }
 
     moved = words[at + 1..].filter(word => movable.has(word))

@@ -16,7 +16,7 @@ It's written in Stet, whose pages are experimental, and has been tried only in C
 commands need Node 22.15 or later, and the tests need Chromium too.
 
     stet run --watch    # serves it at http://127.0.0.1:8080
-    stet test           # runs the tests
+    stet test           # runs the tests, and with --scripts also times the built page
     stet prove          # proves the claims
     stet release        # writes the site to site/dist
 
@@ -43,8 +43,9 @@ commands need Node 22.15 or later, and the tests need Chromium too.
 - **A forwarded name is asked again when it comes to fit someone new at home,** though other choices
   are kept. Otherwise a person who was remembered late would lose mail unasked.
 - **Rules take longer to work out than envelopes,** once after each edit to the people or reload.
-  Ten leavers who each have a nickname and two last names like García de la Cruz take about 1 second
-  in Chromium on our test machine, and a slower computer may take three times that.
+  Ten leavers who each have a nickname and two last names like García de la Cruz take 2 to 3
+  seconds in Chromium on our test machine, and a family of five with such names takes half a
+  second. A slower computer may take three times as long.
 - **A given name may be split at any letter,** since case doesn't matter. So "Paul A. Okafor" could
   mean a Paula, and "Lee & Ann Okafor" a LeeAnn. But a first name isn't closed up with a middle
   name, so "LeeAnn Okafor" doesn't mean Lee Ann Okafor if Ann is his middle name.
@@ -77,7 +78,8 @@ place to start reading.
 
 One gap runs through them: **"could mean" is the page's own reading of a line.** That reading is
 proved only as far as "Whom a line could mean" says below. If it overlooks a stayer, their mail can
-be forwarded with no choice and no signature. [REVIEWS.md](REVIEWS.md) has known cases.
+be forwarded with no choice and no signature. "Limits" above has known cases, and so has
+[REVIEWS.md](REVIEWS.md), of whose bugs the one about an ʻokina is still open.
 
 ### Whom a line could mean
 
@@ -87,7 +89,8 @@ be forwarded with no choice and no signature. [REVIEWS.md](REVIEWS.md) has known
     and any of their middle names, in full or as initials. It may have one of their titles in front,
     and their suffix. Where they listed no middle name, title or suffix, it may have any.
   - It may have an office word in it, as "Md Rahman", "Jo Md" and "Attention Moyo" do.
-  - A whole first name, nickname or middle name may be spaced in any way, as "Lee Ann" is for LeeAnn.
+  - A whole first name, nickname or middle name may be spaced in any way, as in "Lee Ann" for a
+    LeeAnn, so long as no piece is a title, a suffix or a joining word.
   - A last name has to be split into words as it was listed. A line with its last name first, such
     as "Okafor, Julia", isn't covered.
 - **An unlisted name in a typed line is noticed,** wherever it stands among the joined names, and
@@ -182,6 +185,7 @@ be forwarded with no choice and no signature. [REVIEWS.md](REVIEWS.md) has known
 - Saying that the household has changed, and leaving the rest at the old address.
 - That a form from before choices were kept still has the choices for its envelopes.
 - Adding or refusing a typed line, and that a settled name goes once it fits nobody.
+- How long a step takes, and that last names of several words are at most eight times the work.
 - Which forms are refused, how their names are tidied, and saving.
 - All that the page draws, including the draft mark on a request that isn't ready.
 
@@ -217,8 +221,8 @@ two people share an id or a full name. **Start over** still erases it.
   last name is ignored. The line still means anyone whom it fits in the order written. Any word may
   be a given name but one such as Family, or one that's only listed as a last name or a business.
 - A line with a title or a suffix after a listed first name or any initial also means whoever it
-  would with that word in its usual place, as "Okafor, James (Mrs.)" and "John Sr. Smith" do. Senior,
-  Junior, 2nd, 3rd and 4th count as suffixes there.
+  would with that word in its usual place, as "Okafor, James (Mrs.)" and "John Sr. Smith" do.
+  Senior, Junior, 2nd, 3rd and 4th count as suffixes there.
 - Mr. beside a woman's title, in either order, reads as if "&" stood between them. Any other run of
   titles could mean anyone whom the line would fit with just one of them, and a title is only
   dropped from it if that's nobody.
@@ -268,7 +272,8 @@ two people share an id or a full name. **Start over** still erases it.
   **Remove this envelope** appears only once that sample is gone.
 - A made-up name that was settled stays while it fits anyone listed, and comes back if it fits
   again. Once the page no longer makes it up, it's read as if it were typed, so it may name someone
-  who isn't listed. If its choice is then undone, it's asked again until the next edit to the people.
+  who isn't listed. If its choice is then undone, it's asked again until the next edit to the
+  people.
 - A choice to leave a name at the old address always stands. A choice to forward it is asked again
   if the person it goes with is removed, now stays or no longer fits the name.
 - It's also asked again if it would take the mail of someone at home whom the customer wasn't asked
@@ -308,8 +313,10 @@ two people share an id or a full name. **Start over** still erases it.
 - `site/src/rules/` has the rules, as plain types and functions with their claims and tests.
   `must_mean.stet` says what the claims about reading cover, and `proofs/` has their helpers.
   `rule.stet` and `trial.stet` make a leaver's rule, and `choices.stet` says when a choice is kept.
+  `addressee.stet` and its parts read a line, against names that `listed.stet` has cut into words.
 - `site/src/request.stet` has the state.
 - `site/src/views/` has each view, with its styles and page tests.
+- `test/long_names.mjs` times the built page in Chromium.
 
 It uses Stet's look, tabs, dialogs, tooltips, MultiSelect, avatars and icons. It leaves out
 extra/data_table, since the only rows are the fixed lines of a paper form, and toasts, since each

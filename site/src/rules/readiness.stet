@@ -30,9 +30,13 @@ pub fn obstacles(family: Household) -> List<Obstacle> {
 
   moves = family.people.flat_map(person => person.itinerary.moves)
 
-  // Without this, the proof about the old address needs a long search.
+  // Without these, the proof about the old address needs a long search.
   prove every move in moves {
     any person in family.people { person.itinerary.moves.has(move) }
+  }
+
+  prove every person in family.people {
+    every move in person.itinerary.moves { moves.has(move) }
   }
 
   unsettled = family.envelopes().count(letter => schedule.needs_answer(letter))

@@ -1,6 +1,6 @@
 // What becomes of the example family's choices when the household is corrected.
-import test_tabs { BrowserTab, css, open_tab }
-import ../browsing { choose, open_with, test_line }
+import test_tabs { BrowserTab, css }
+import ../browsing { choose, leave_the_rest, open_example, open_with, test_line }
 import ../rules/fixtures { leaving, staying }
 import ../rules/person { Names }
 
@@ -10,18 +10,6 @@ const everyone = "The Okafor Family"
 const left = "Leave at the old address"
 const with_julia = "Forward with Julia Okafor"
 const changed = "The household has changed since it was settled. Please choose again."
-
-fn open_example() -> BrowserTab {
-  tab = open_tab("/")
-  tab.click("Try it with the Okafor family")
-  tab.click("Choices")
-  tab
-}
-
-fn leave_the_rest(tab: BrowserTab) {
-  tab.click("Choices")
-  tab.click("Leave the rest at the old address")
-}
 
 fn remove_milo(tab: BrowserTab) {
   tab.click("Household")
@@ -51,7 +39,7 @@ fn ticked(tab: BrowserTab, line: Str) -> List<Text> {
 
 test "removing Milo leaves every name settled, and one with nothing in doubt" {
   set_time_limit(120s)
-  tab = open_example()
+  tab = open_example("Choices")
   leave_the_rest(tab)
   remove_milo(tab)
   expect summary(tab) == "Every name is settled" and tab.count(css(".question")) == 8
@@ -65,7 +53,7 @@ test "removing Milo leaves every name settled, and one with nothing in doubt" {
 
 test "adding Joseph asks only about the new names" {
   set_time_limit(120s)
-  tab = open_example()
+  tab = open_example("Choices")
   leave_the_rest(tab)
   add_mr_okafor(tab, "Joseph")
   for line in ["J. Okafor", "Mr. & Mrs. Okafor", everyone] { expect ticked(tab, line) == [left] }
@@ -76,7 +64,7 @@ test "adding Joseph asks only about the new names" {
 
 test "a name is still forwarded and signed for once Milo is removed, and after a reload" {
   set_time_limit(120s)
-  tab = open_example()
+  tab = open_example("Choices")
   choose(tab, everyone, with_julia)
   leave_the_rest(tab)
   tab.click("Application")
@@ -97,7 +85,7 @@ test "a name is still forwarded and signed for once Milo is removed, and after a
 
 test "a name that went with Maya is asked again once she stays, and says why" {
   set_time_limit(120s)
-  tab = open_example()
+  tab = open_example("Choices")
   choose(tab, everyone, "Forward with Maya Rose Okafor")
   leave_the_rest(tab)
   tab.click("Household")
@@ -120,7 +108,7 @@ test "a name that went with Maya is asked again once she stays, and says why" {
 
 test "a typed line keeps its choice, until that's undone" {
   set_time_limit(120s)
-  tab = open_example()
+  tab = open_example("Choices")
   tab.click("Envelopes")
   test_line(tab, "Okafor, Tom")
   tab.click("Done")
@@ -135,7 +123,7 @@ test "a typed line keeps its choice, until that's undone" {
 
 test "forwarding doesn't take a new stayer's mail until it's chosen again" {
   set_time_limit(120s)
-  tab = open_example()
+  tab = open_example("Choices")
   choose(tab, "J. Okafor", with_julia)
   add_mr_okafor(tab, "Joseph")
   expect ticked(tab, "J. Okafor").is_empty() and tab.texts(css(".asked-again")) == [changed]
@@ -163,7 +151,7 @@ fn make_julia_a_brandt(tab: BrowserTab) {
 
 test "a settled name and a typed line outlast a new last name, and a reload" {
   set_time_limit(120s)
-  (tab, both) = (open_example(), "James & Julia Okafor")
+  (tab, both) = (open_example("Choices"), "James & Julia Okafor")
   type_in(tab, "Dr. J. Okafor")
   choose(tab, both, with_julia)
   leave_the_rest(tab)
@@ -201,7 +189,7 @@ test "whichever sample stood for a typed line, it stays until it's removed" {
 
 test "a couple's settled name outlasts his title" {
   set_time_limit(120s)
-  (tab, couple) = (open_example(), "Mr. & Mrs. Okafor")
+  (tab, couple) = (open_example("Choices"), "Mr. & Mrs. Okafor")
   choose(tab, couple, with_julia)
   leave_the_rest(tab)
   tab.click("Household")

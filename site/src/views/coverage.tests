@@ -1,41 +1,22 @@
 // What an opened envelope says about the rules, and what typing it in does to the card.
-import test_tabs { BrowserTab, css, open_tab }
-import ../browsing { choose, open_with, test_line, waits }
-import ../rules/fixtures { harbor, james, move, plans }
-import ../rules/person { Names, Person }
+import test_tabs { BrowserTab, css }
+import ../browsing { choose, forwarded, leave_the_rest, open_example, open_in_may, report, waits }
+import ../rules/fixtures { james, leaving, staying }
+import ../rules/person { Names }
 
 with test_tabs
 
 const uncovered = "No rule covers it."
-const forwarded = "Forwarded to 8 Harbor Row, Portland, ME 04101"
 const stays = "Stays at the old address"
 const only_julia = "It fits only Julia Okafor (leaving)."
 const james_or_julia = "It could be for James Okafor (staying) or Julia Okafor (leaving)."
 
 // The day that it opens on is when Julia goes.
-fn open_example() -> BrowserTab {
-  tab = open_tab("/")
-  tab.click("Try it with the Okafor family")
-  tab.click("Choices")
-  tab.click("Leave the rest at the old address")
+fn open_settled_example() -> BrowserTab {
+  tab = open_example("Choices")
+  leave_the_rest(tab)
   tab.click("Envelopes")
   tab
-}
-
-fn open_in_may(leaver: Names, stayer: Names) -> BrowserTab {
-  itinerary = plans([move(harbor, "2027-04-01")])
-  tab = open_with([Person { ..james, names: leaver, itinerary }, Person { ..james, names: stayer }])
-  tab.click("Envelopes")
-  tab.type("Day to test", "2027-05-01")
-  tab
-}
-
-// Returns whose it is, whether a rule covers it, where it goes that day, and any choices offered.
-fn report(tab: BrowserTab, line: Str) -> List<Text> {
-  test_line(tab, line)
-  said = tab.texts(css(".meaning, .coverage, .details [aria-current=date] span, .option strong"))
-  tab.click("Done")
-  said
 }
 
 fn card_of(tab: BrowserTab) -> List<Text> {
@@ -47,7 +28,7 @@ fn card_of(tab: BrowserTab) -> List<Text> {
 
 test "a line that a rule covers asks nothing, and doesn't change the card" {
   set_time_limit(180s)
-  tab = open_example()
+  tab = open_settled_example()
   before = card_of(tab)
   for line in [
     "Ms. Julia Okafor", "OKAFOR JULIA A", "Okafor, Julia", "Attn: Julia Brandt",
@@ -69,7 +50,7 @@ test "a line that a rule covers asks nothing, and doesn't change the card" {
 
 test "no rule covers a line that could be someone else's" {
   set_time_limit(180s)
-  tab = open_example()
+  tab = open_settled_example()
   for line in ["OKAFOR JAMES & JULIA", "OKAFOR J"] {
     expect report(tab, line)[..3] == [james_or_julia, uncovered, waits]
   }
@@ -90,7 +71,10 @@ test "no rule covers a line that could be someone else's" {
 
 test "a husband's rule covers Dr., and his name with Mrs. waits" {
   set_time_limit(120s)
-  tab = open_in_may(james.names, Names { first: "Ruth", last: "Okafor", titles: [:mrs] })
+  tab = open_in_may([
+    leaving(james.names),
+    staying(Names { first: "Ruth", last: "Okafor", titles: [:mrs] }),
+  ])
   expect report(tab, "Dr. James Okafor")[1..] == ["The rule for James Okafor covers it.", forwarded]
   for line in ["Mrs. James Okafor", "Okafor, Mrs. James"] {
     expect report(tab, line)[..3]
@@ -101,7 +85,7 @@ test "a husband's rule covers Dr., and his name with Mrs. waits" {
 test "a choice settles just its own line, and doesn't widen the rule" {
   set_time_limit(180s)
   julia = Names { first: "Julia", middle: "Anne", last: "Okafor", titles: [:mrs] }
-  tab = open_in_may(julia, Names { first: "Anne", last: "Okafor" })
+  tab = open_in_may([leaving(julia), staying(Names { first: "Anne", last: "Okafor" })])
   for line in ["Julia Okafor", "Julia A. Okafor"] {
     expect report(tab, line)[1..] == ["The rule for Julia Anne Okafor covers it.", forwarded]
   }
@@ -128,7 +112,7 @@ test "a choice settles just its own line, and doesn't widen the rule" {
 test "a son's rule covers his name only with his suffix" {
   set_time_limit(120s)
   father = Names { first: "John", last: "Smith", suffix: :sr, titles: [:mr] }
-  tab = open_in_may(Names { ..father, suffix: :jr }, father)
+  tab = open_in_may([leaving(Names { ..father, suffix: :jr }), staying(father)])
   for line in ["SMITH JOHN JR", "Mr. John Smith, Jr."] {
     expect report(tab, line)[1..] == ["The rule for John Smith Jr. covers it.", forwarded]
   }
@@ -137,16 +121,16 @@ test "a son's rule covers his name only with his suffix" {
 }
 
 test "someone whose name is a stayer's backward has no rule" {
-  tab = open_in_may(
-    Names { first: "Thomas", last: "James" },
-    Names { first: "James", last: "Thomas" },
-  )
+  tab = open_in_may([
+    leaving(Names { first: "Thomas", last: "James" }),
+    staying(Names { first: "James", last: "Thomas" }),
+  ])
   expect card_of(tab).has("Thomas James has no rule. Their lines are matched whole.")
 }
 
 test "a covered line isn't taken for one with a stray comma, which is matched whole" {
   set_time_limit(120s)
-  tab = open_example()
+  tab = open_settled_example()
   expect report(tab, "Ms. Julia, Brandt") == [only_julia, uncovered, forwarded]
   expect report(tab, "Ms. Julia Brandt")[1] == "The rule for Julia Okafor covers it."
 }

@@ -1,5 +1,5 @@
 import test_tabs { BrowserTab, css, open_tab, role }
-import ../browsing { in_hole, open_with, verdict, waits }
+import ../browsing { go_to_may, in_hole, open_with, verdict, waits }
 import ../rules/fixtures { james, julia, maya }
 import ../rules/person { Names, Person }
 
@@ -14,12 +14,6 @@ fn type_move(tab: BrowserTab, street: Str) {
   tab.type("New street", street)
   tab.type("New town and postal code", "Bath")
   tab.type("First day", "2027-04-01")
-}
-
-fn verdict_in_may(tab: BrowserTab, line: Str) -> List<Text> {
-  tab.click("Envelopes")
-  tab.type("Day to test", "2027-05-01")
-  verdict(tab, line)
 }
 
 test "someone leaving is added with all their names, even one that's still being typed" {
@@ -131,7 +125,8 @@ test "a son with a suffix is another person, and the name that they share waits"
   tab.type("Suffix", "Jr.")
   type_move(tab, "8 Harbor Row")
   tab.click("Save")
-  expect verdict_in_may(tab, "James Okafor")
+  go_to_may(tab)
+  expect verdict(tab, "James Okafor")
     == ["It could be for James Okafor (staying) or James Okafor Jr. (leaving).", waits]
 }
 
@@ -143,7 +138,8 @@ test "a stayer whose middle name is n/a has none, so a line with any middle init
   tab.type("Middle name", "n/a")
   tab.click("Save")
   expect tab.texts(css(".staying h3")) == ["James Okafor"]
-  expect verdict_in_may(tab, "J. B. Okafor")
+  go_to_may(tab)
+  expect verdict(tab, "J. B. Okafor")
     == ["It could be for Julia Beth Okafor (leaving) or James Okafor (staying).", waits]
 
   tab.click("Household")

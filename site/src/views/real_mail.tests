@@ -1,12 +1,14 @@
-// Names typed in from a couple's real mail, when one of the two is leaving.
+// Whom the page says a typed line could be for, and who signs for it. The lines are to couples,
+// families and parents, or have a given name, a title or a suffix that's written in an odd way.
 import test_tabs { BrowserTab, css }
-import ../browsing { choose, open_with, test_line, verdict, waits }
-import ../rules/fixtures { harbor, james, move, plans }
+import ../browsing {
+  choose, coverage, forwarded, leave_the_rest, open_in_may, said_of, test_line, verdict, waits,
+}
+import ../rules/fixtures { james, leaving }
 import ../rules/person { Names, Person, Title }
 
 with test_tabs
 
-const forwarded = "Forwarded to 8 Harbor Row, Portland, ME 04101"
 const only_julia = "It fits only Julia Anne Okafor (leaving)."
 const james_or_julia = "It could be for James Okafor (staying) or Julia Anne Okafor (leaving)."
 const james_or_ruth = "It could be for James Okafor (leaving) or Ruth Okafor (staying)."
@@ -17,19 +19,8 @@ const ruth = Person { ..james, names: Names { first: "Ruth", last: "Okafor", tit
 const julia = leaving(Names { first: "Julia", middle: "Anne", last: "Okafor", titles: [:mrs] })
 const maya = Person { ..leaving(Names { first: "Maya", last: "Okafor" }), is_child: true }
 
-fn leaving(names: Names) -> Person {
-  Person { ..james, names, itinerary: plans([move(harbor, "2027-04-01")]) }
-}
-
 fn titled(who: Person, titles: [Title]) -> Person {
   Person { ..who, names: Names { ..who.names, titles } }
-}
-
-fn open_in_may(people: [Person]) -> BrowserTab {
-  tab = open_with(people)
-  tab.click("Envelopes")
-  tab.type("Day to test", "2027-05-01")
-  tab
 }
 
 // Forwards the line with Julia, leaves the rest, and reads James's entry on the application.
@@ -37,8 +28,7 @@ fn expect_james_to_sign(tab: BrowserTab, line: Str) {
   test_line(tab, line)
   choose(tab, line, "Forward with Julia Anne Okafor")
   tab.click("Done")
-  tab.click("Choices")
-  tab.click("Leave the rest at the old address")
+  leave_the_rest(tab)
   tab.click("Get the application")
   expect tab.texts(css(".stayers strong, .stayers .consent .typed, .stayers .signature > *"))
     == ["James Okafor", line, "Signature", "Date"]
@@ -80,8 +70,7 @@ test "she signs if such a line is forwarded with him" {
   test_line(tab, "Mr. and Mrs. James Okafor")
   choose(tab, "Mr. and Mrs. James Okafor", "Forward with James Okafor")
   tab.click("Done")
-  tab.click("Choices")
-  tab.click("Leave the rest at the old address")
+  leave_the_rest(tab)
   tab.click("Get the application")
   expect tab.texts(css(".stayers strong, .stayers .consent, .stayers .signature > *")) == [
     "Ruth Okafor",
@@ -240,13 +229,6 @@ test "two adults who fit a couple's name keep it to themselves, but not the fami
 const lee = Names { first: "Lee", last: "Okafor", titles: [:mr] }
 const leeann = Person { ..ruth, names: Names { first: "LeeAnn", last: "Okafor", titles: [:ms] } }
 
-fn coverage(tab: BrowserTab, line: Str) -> List<Text> {
-  test_line(tab, line)
-  said = tab.texts(css(".coverage"))
-  tab.click("Done")
-  said
-}
-
 test "a stayer's first name could mean her when it's written in two parts" {
   set_time_limit(120s)
   tab = open_in_may([leaving(lee), leeann])
@@ -255,14 +237,14 @@ test "a stayer's first name could mean her when it's written in two parts" {
       == ["It could be for Lee Okafor (leaving) or LeeAnn Okafor (staying).", waits]
   }
 
-  expect coverage(tab, "Lee Okafor") == ["The rule for Lee Okafor covers it."]
+  expect said_of(tab, "Lee Okafor", [coverage]) == ["The rule for Lee Okafor covers it."]
 }
 
 test "so it could if those are the leaver's first and middle names, and his rule leaves it out" {
   tab = open_in_may([leaving(Names { ..lee, middle: "Ann" }), leeann])
   expect verdict(tab, "Lee Ann Okafor")
     == ["It could be for Lee Ann Okafor (leaving) or LeeAnn Okafor (staying).", waits]
-  expect coverage(tab, "Lee Ann Okafor") == ["No rule covers it."]
+  expect said_of(tab, "Lee Ann Okafor", [coverage]) == ["No rule covers it."]
 }
 
 test "a stayer's nickname could mean him when it's written as initials" {

@@ -1,5 +1,5 @@
-import test_tabs { BrowserTab, css, open_tab }
-import ../browsing { choose, open_with }
+import test_tabs { BrowserTab, css }
+import ../browsing { choose, open_example, open_with }
 import ../rules/fixtures { james, julia }
 import ../rules/person { Names, Person }
 
@@ -13,9 +13,7 @@ fn finish(tab: BrowserTab) {
 }
 
 test "the example's card has two rules, and few lines" {
-  tab = open_tab("/")
-  tab.click("Try it with the Okafor family")
-  tab.click("Choices")
+  tab = open_example("Choices")
   finish(tab)
   expect tab.texts(css(".instruction .rule p, .instruction li, .route strong")) == [
     "Julia with Okafor or Brandt",

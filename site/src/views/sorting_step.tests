@@ -1,5 +1,5 @@
 import test_tabs { css, open_tab }
-import ../browsing { in_hole, open_with }
+import ../browsing { in_hole, open_example, open_with }
 import ../rules/fixtures { james, julia, maya }
 
 with test_tabs
@@ -57,8 +57,5 @@ test "it opens on the last departure, or on today if that has passed" {
   tab.click("Envelopes")
   expect tab.value("Day to test") == "2027-03-01"
 
-  example = open_tab("/")
-  example.click("Try it with the Okafor family")
-  example.click("Envelopes")
-  expect example.value("Day to test") == "2027-04-15"
+  expect open_example("Envelopes").value("Day to test") == "2027-04-15"
 }

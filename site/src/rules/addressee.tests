@@ -1,6 +1,6 @@
 const james = Names { first: "James", last: "Okafor", titles: [:mr], other_firsts: ["Sonny"] }
 
-const julia = Names {
+const dr_julia = Names {
   first: "Julia",
   middle: "Anne",
   last: "Okafor",
@@ -11,19 +11,21 @@ const julia = Names {
 
 const maya = Names { first: "Maya", middle: "R", last: "Okafor", titles: [:miss] }
 
-fn listed(people: [Names]) -> List<Person> {
+fn people_named(people: [Names]) -> List<Person> {
   List.filled_by(people.size, at => Person { id: PersonId(at), names: people[at] })
 }
 
 fn alone(names: Names) -> Listed { Listed(Person { id: PersonId(0), names }) }
 
 // Returns the first names of those whom a line could mean.
-fn who(line: Str, people: [Names] = [james, julia, maya]) -> Text {
-  reading = Addressee(line, listed(people))
-  listed(people).filter(it => reading.has_name_of(it.id)).map(it => it.names.first).join(" ")
+fn who(line: Str, people: [Names] = [james, dr_julia, maya]) -> Text {
+  reading = Addressee(line, people_named(people))
+  people_named(people).filter(it => reading.has_name_of(it.id)).map(it => it.names.first).join(" ")
 }
 
-fn has_stranger(line: Str, people: [Names]) -> Bool { Addressee(line, listed(people)).has_stranger }
+fn has_stranger(line: Str, people: [Names]) -> Bool {
+  Addressee(line, people_named(people)).has_stranger
+}
 
 test "a full name means one person, however it's spelled" {
   expect who("Julia Okafor") == "Julia"
@@ -47,7 +49,7 @@ test "a middle name rules out only those who have a different one" {
 
 test "letters are read as initials only if someone of that last name has them" {
   expect who("Jo Okafor") == "" and who("Mr JA Okafor") == "James"
-  expect who("JA Ng", [julia, Names { first: "Joe", last: "Ng" }]) == ""
+  expect who("JA Ng", [dr_julia, Names { first: "Joe", last: "Ng" }]) == ""
   people = [
     Names { first: "Mary-Jo", middle: "Anne", last: "Ng" },
     Names { first: "Max", last: "Ng" },
@@ -73,7 +75,7 @@ test "half of each of two last names will do, in either order" {
 test "a line with her two last names still means whoever else it could" {
   expect who("J. Okafor-Brandt") == "James Julia" and who("Mrs. Okafor-Brandt") == "Julia Maya"
   expect who("Julia Okafor-Brandt") == "Julia" and who("Tom Okafor-Brandt") == ""
-  expect has_stranger(each("Okafor-Brandt", "Tom & Julia Okafor-Brandt"), [james, julia])
+  expect has_stranger(each("Okafor-Brandt", "Tom & Julia Okafor-Brandt"), [james, dr_julia])
 }
 
 test "Ms., Mrs. and Miss don't tell people apart, but Mr. and Dr. do" {
@@ -94,7 +96,7 @@ test "Mr. and Ms. could each mean someone who's known only as Dr. or Mx." {
 test "a first name that's written out outweighs Dr., Prof., Rev. or Mx., if it fits nobody else" {
   title = each("Dr.", "Prof.", "Rev.", "Mx.", "Rev. Dr.")
   expect who("{title} James Okafor") == "James" and who("{title} Sonny T. Okafor") == "James"
-  expect not has_stranger("{title} James Okafor", [james, julia])
+  expect not has_stranger("{title} James Okafor", [james, dr_julia])
   expect who("{title} James & Maya Okafor") == "James Maya"
   expect who("Mrs. & {title} James Okafor") == "James Julia Maya"
   expect who("{title} M. Okafor") == "" and who("{title} Maya T. Okafor") == ""
@@ -151,20 +153,20 @@ test "a last name may come first, with or without a comma" {
     ("James & Maya,", "James Maya"),
     ("Mrs. James", "James Julia Maya"),
   ] {
-    expect who(start + rest) == expected and not has_stranger(start + rest, [james, julia, maya])
+    expect who(start + rest) == expected and not has_stranger(start + rest, [james, dr_julia, maya])
   }
 
-  expect who("{start}Julia & Tom") == "Julia" and has_stranger("{start}Julia & Tom", [julia])
+  expect who("{start}Julia & Tom") == "Julia" and has_stranger("{start}Julia & Tom", [dr_julia])
 }
 
 test "so may a former name, a double one or half of it" {
-  people = [julia, Names { first: "Eva", last: "García López" }, Names { ..maya, last: "López" }]
+  people = [dr_julia, Names { first: "Eva", last: "García López" }, Names { ..maya, last: "López" }]
   expect who("Brandt, Julia", people) == "Julia" and who("GARCIA EVA", people) == "Eva"
   expect who(each("García López, Eva", "GARCIA LOPEZ E", "López, Eva"), people) == "Eva"
 }
 
 test "the comma still joins two names if the rest fits nobody, or isn't just given names" {
-  people = [james, julia, maya, Names { first: "Jane", last: "Ng", businesses: ["Acme"] }]
+  people = [james, dr_julia, maya, Names { first: "Jane", last: "Ng", businesses: ["Acme"] }]
   rest = each("Tom", "Mr. Julia", "Dr.", "Julia & Family", "Julia or Occupant", "Sonny Acme")
   expect who("Okafor, {rest}", people).starts_with("James Julia Maya")
   expect who("Okafor, J. Ng", people) == "James Julia Maya Jane"
@@ -193,7 +195,7 @@ test "an unlisted name isn't lost when the last name is put after it" {
 test "a backward name counts in a joint line, and isn't a business of that last name" {
   expect who("Maya Okafor c/o OKAFOR SONNY") == "James Maya"
   expect who(each("Okafor Dr.", "Okafor Sonny Brandt", "Tom & Okafor Mr.")) == ""
-  people = [Names { ..james, businesses: ["Okafor Inc.", "Okafor J. Plumbing"] }, julia]
+  people = [Names { ..james, businesses: ["Okafor Inc.", "Okafor J. Plumbing"] }, dr_julia]
   expect who("OKAFOR JULIA", people) == "Julia" and who("Okafor J. Plumbing", people) == ""
 }
 
@@ -212,8 +214,8 @@ test "a slash between a C and an O isn't always a c/o" {
 test "c/o joins two names however it's written, and so does a wide mark" {
   joiner = each(" (C/O ", ",c/o ", " ℅ ", " care of ", " In Care Of: ", "\u{ff0c}", "\u{ff0f}")
   expect who("Julia Okafor{joiner}James Okafor") == "James Julia"
-  expect not has_stranger("Julia Okafor{joiner}James Okafor", [james, julia])
-  expect has_stranger("Tom Smith{joiner}James Okafor", [james, julia])
+  expect not has_stranger("Julia Okafor{joiner}James Okafor", [james, dr_julia])
+  expect has_stranger("Tom Smith{joiner}James Okafor", [james, dr_julia])
 }
 
 test "two whole names side by side mean both people" {
@@ -231,7 +233,8 @@ test "a last name also counts for a name that comes after it" {
 }
 
 test "a first name still counts after a couple's titles in mid-line" {
-  expect who(each("Attn", "To") + " Mrs Mr Julia & James Okafor", [james, julia]) == "James Julia"
+  expect who(each("Attn", "To") + " Mrs Mr Julia & James Okafor", [james, dr_julia])
+    == "James Julia"
   expect who(each("Attn ", "To ", "") + "Mrs Mr Julia & James Okafor") == "James Julia Maya"
 }
 
@@ -248,7 +251,7 @@ test "a wife may be written to by any form of her husband's name" {
 test "she has his last name, wherever that stands in a joint line" {
   people = [
     james,
-    julia,
+    dr_julia,
     Names { first: "Bo", last: "Ng", titles: [:mr] },
     Names { ..maya, last: "Ng" },
   ]
@@ -258,13 +261,13 @@ test "she has his last name, wherever that stands in a joint line" {
 }
 
 test "a shared given name may be the wife's, or stand beside any title" {
-  expect who(each("Mrs & Mr Julia Okafor", "Mr. & Dr. James Okafor"), [james, julia])
+  expect who(each("Mrs & Mr Julia Okafor", "Mr. & Dr. James Okafor"), [james, dr_julia])
     == "James Julia"
 }
 
 test "a couple who share a given name that nobody has may be strangers" {
-  expect who("Mr. & Mrs. Tom Okafor", [james, julia]) == "James Julia"
-  expect has_stranger("Mr. & Mrs. Tom Okafor", [james, julia])
+  expect who("Mr. & Mrs. Tom Okafor", [james, dr_julia]) == "James Julia"
+  expect has_stranger("Mr. & Mrs. Tom Okafor", [james, dr_julia])
 }
 
 test "no part of a last name is taken for a husband's given name" {
@@ -284,25 +287,25 @@ test "a family or a resident means them all" {
 }
 
 fn is_to_relatives(line: Str, people: [Names]) -> Bool {
-  Addressee(line, listed(people)).is_to_relatives()
+  Addressee(line, people_named(people)).is_to_relatives()
 }
 
 test "someone called Family isn't one, and nor is a business unless that's all of its name" {
   people = [
     Names { ..james, last: "Family" },
-    Names { ..julia, businesses: ["Okafor & Family Law"] },
+    Names { ..dr_julia, businesses: ["Okafor & Family Law"] },
   ]
   expect not is_to_relatives(each("James Family", "Okafor & Family Law"), people)
   expect is_to_relatives(each("The Family Family", "Okafor Family", "The Okafor-Brandts"), people)
   expect is_to_relatives("The Okafor Family", [
-    Names { ..julia, businesses: ["Okafor Family LLC"] },
+    Names { ..dr_julia, businesses: ["Okafor Family LLC"] },
   ])
 }
 
 test "a couple is found by their own names, or backward, but isn't made from two couples" {
   ann = Names { first: "Ann", last: "Lee", titles: [:ms] }
   line = each("Mr. James & Mrs. Julia Okafor", "Okafor, Mr. & Mrs. James", "Mr. Okafor c/o Ms. Lee")
-  expect not is_to_relatives(line, [james, julia, ann])
+  expect not is_to_relatives(line, [james, dr_julia, ann])
   expect is_to_relatives("Ms. Ann Lee & Mr. & Mrs. Okafor", [james, ann])
 }
 
@@ -332,29 +335,29 @@ test "someone may be called Senior, and have a title or a suffix out of place to
 }
 
 test "a couple is still that couple with their titles last" {
-  expect not is_to_relatives("Okafor, James (Mr.) & Julia (Mrs.)", [james, julia])
+  expect not is_to_relatives("Okafor, James (Mr.) & Julia (Mrs.)", [james, dr_julia])
   expect is_to_relatives("Okafor, James (Mr. & Mrs.)", [james])
 }
 
 test "a name that isn't listed is a stranger's" {
-  expect has_stranger("Julia & Tom Okafor", [james, julia])
-  expect not has_stranger("Julia Brandt C/O James Okafor", [james, julia])
+  expect has_stranger("Julia & Tom Okafor", [james, dr_julia])
+  expect not has_stranger("Julia Brandt C/O James Okafor", [james, dr_julia])
 }
 
 test "listed names that wait for a last name aren't a stranger's" {
   start = each("Julia Anne", "Julia A.", "JA", "James T.", "T. James", "Maya Rose", "Dr. Julia")
   tom = Names { first: "Thomas", last: "Okafor", other_firsts: ["Tom"] }
-  expect not has_stranger("{start} & Tom Okafor", [james, julia, maya, tom])
-  expect not has_stranger("The Brandt/Okafor Family", [james, julia])
+  expect not has_stranger("{start} & Tom Okafor", [james, dr_julia, maya, tom])
+  expect not has_stranger("The Brandt/Okafor Family", [james, dr_julia])
 }
 
 test "a bare last name needs no person of its own" {
-  expect not has_stranger(each("Julia Brandt/Okafor", "Julia, Brandt"), [julia])
-  expect has_stranger("Julia Brandt/Mrs. Okafor", [julia])
+  expect not has_stranger(each("Julia Brandt/Okafor", "Julia, Brandt"), [dr_julia])
+  expect has_stranger("Julia Brandt/Mrs. Okafor", [dr_julia])
 }
 
 test "a name may have one word that its owner didn't list, but not start with it" {
-  people = [james, julia]
+  people = [james, dr_julia]
   for given in ["James Tobias", "T. James", "Sonny T.", "Julia Anne Brandt", "JA"] {
     expect not has_stranger("{given} Okafor", people)
   }
@@ -388,16 +391,16 @@ test "a name with an office word in it still counts" {
 }
 
 test "so does a business, which still accounts for its own words" {
-  dentist = Names { ..julia, businesses: ["Smile DDS", "Attention Please", "Ask J. Okafor MD"] }
+  dentist = Names { ..dr_julia, businesses: ["Smile DDS", "Attention Please", "Ask J. Okafor MD"] }
   line = each("Smile, D.D.S.", "Attn: Smile DDS PhD", "Attention Please Esq", "Ask J. Okafor MD")
-  expect Addressee(line, listed([james, dentist])).is_business_of(dentist)
+  expect Addressee(line, people_named([james, dentist])).is_business_of(dentist)
   expect who(line, [james, dentist]) == ""
   expect not Addressee(each("Smile", "Smile MD", "Please"), []).is_business_of(dentist)
 }
 
 test "a couple is found behind any number of words, and whatever they're called" {
   expect who("{"word ".repeat(100)} Mr. & Dr. Okafor") == "James Julia"
-  expect who("To Mr. & Dr. Or", [Names { ..james, last: "Or" }, Names { ..julia, last: "Or" }])
+  expect who("To Mr. & Dr. Or", [Names { ..james, last: "Or" }, Names { ..dr_julia, last: "Or" }])
     == "James Julia"
 }
 
@@ -411,18 +414,18 @@ test "no listed name is cut short to find a couple, and no stranger's is cut to 
     "Julia Okafor & Anne Smith",
     "To Mrs. J. & Tom Okafor",
   )
-  expect who(line, [james, julia, anne]) == "Julia"
+  expect who(line, [james, dr_julia, anne]) == "Julia"
 }
 
 test "a listed business doesn't mean those whom its name mentions" {
-  plumber = Names { ..julia, businesses: ["J. Okafor Plumbing"] }
+  plumber = Names { ..dr_julia, businesses: ["J. Okafor Plumbing"] }
   expect who("J. Okafor Plumbing Inc.", [james, plumber]) == ""
 }
 
 test "a business is known with or without its legal ending" {
-  expect Addressee("The Brandt Translations, Inc.", []).is_business_of(julia)
+  expect Addressee("The Brandt Translations, Inc.", []).is_business_of(dr_julia)
   expect not Addressee("Brandt Translations", []).is_business_of(james)
-  expect not Addressee("Brandt Transport", []).is_business_of(julia)
+  expect not Addressee("Brandt Transport", []).is_business_of(dr_julia)
 }
 
 test "no legal ending or way to write an ampersand makes it another business" {
@@ -460,7 +463,7 @@ test "any line can be read" (line: Text, person: Names) {
   set_time_limit(120s)
   if person.too_long() is not none { return }
 
-  people = listed([person])
+  people = people_named([person])
   reading = Addressee(line, people)
   if spelling.words(line).is_empty() { expect not reading.has_name_of(people[0].id) }
 }
@@ -479,16 +482,16 @@ test "the claim about own names covers the usual ways to write one" {
   for text in ["Julia Okafor", "J. A. Okafor", "Dr. Brandt", "Mrs. Julia Anne Okafor Jr."] {
     (name, words) = (names_in(text)[0], line_words("{before}{text}{after}"))
     claim is_written_in(name, words)
-    claim is_own_name(name, alone(julia)) and not is_own_name(name, alone(maya))
+    claim is_own_name(name, alone(dr_julia)) and not is_own_name(name, alone(maya))
   }
 
   claim is_own_name(Written { words: ["sonny", "t", "okafor"] }, alone(james))
   claim is_own_name(Written { words: ["son", "ny", "okafor"] }, alone(james))
-  claim is_own_name(Written { words: ["j", "an", "ne", "okafor"] }, alone(julia))
+  claim is_own_name(Written { words: ["j", "an", "ne", "okafor"] }, alone(dr_julia))
 }
 
 test "the claim about strangers covers the usual ways to name one" {
-  people = listed([james, julia, maya])
+  people = people_named([james, dr_julia, maya])
   for text in [
     "Tom",
     "John Okafor",
@@ -500,21 +503,21 @@ test "the claim about strangers covers the usual ways to name one" {
   ] {
     (name, line) = (names_in(text)[0], "{text} & Julia Okafor")
     claim is_written_in(name, line_words(line)) and is_unlisted(name.words, listing(people))
-    claim not names_their_business(line, julia)
+    claim not names_their_business(line, dr_julia)
   }
 
   claim mention_parents(line_words("Parents of Maya Okafor"))
 }
 
 test "those claims' exceptions leave out no line that's written forward" {
-  people = listing(listed([james, julia, maya]))
+  people = listing(people_named([james, dr_julia, maya]))
   line = each("Julia Okafor", "Okafor", "Tom & Julia Okafor", "Okafor & Tom", "Okafor, Tom")
   expect not is_backward(line, people) and not ignores_comma(line, people)
   expect core_words(line) == line_words(line) and has_no_office_words(people)
 }
 
 test "the claim about strangers covers a line with its last name first" {
-  people = listed([james, julia, maya])
+  people = people_named([james, dr_julia, maya])
   for line in ["Okafor, Julia & Tom", "OKAFOR JULIA & TOM", "Okafor, Tom & Julia"] {
     words = line_words(line)
     expect is_backward(line, listing(people))
@@ -523,7 +526,7 @@ test "the claim about strangers covers a line with its last name first" {
     tom = Written { words: ["tom"] }
     claim is_written_in(tom, words) and is_written_in(tom, words[1..])
     claim is_unlisted(tom.words, listing(people))
-    claim every cut in 2..words.size { not is_from_their_last_name(words[..cut], alone(julia)) }
+    claim every cut in 2..words.size { not is_from_their_last_name(words[..cut], alone(dr_julia)) }
   }
 }
 

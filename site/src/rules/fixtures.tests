@@ -54,11 +54,30 @@ pub const maya = Person {
   itinerary: plans([move(college, "2027-02-01", "2027-05-31")]),
 }
 
+// These are just a name and a title, for `leaving` and `staying`.
+pub const mrs_julia = Names { first: "Julia", last: "Okafor", titles: [:mrs] }
+pub const mrs_ruth = Names { first: "Ruth", last: "Okafor", titles: [:mrs] }
+
 pub fn household_of(people: [Person]) -> Household {
   var family = Household()
   family.home = Address { street: "14 Alder Lane", town: "Keene, NH 03431" }
   for person in people { family.add_person(person) }
   family
+}
+
+// The form refuses a name that's taken, so whoever repeats one is left out.
+pub fn household_without_namesakes(people: [Person]) -> Household {
+  var family = household_of([])
+  for person in people {
+    if family.namesake(person.names) is none { family.add_person(person) }
+  }
+
+  family
+}
+
+// Makes an envelope that could mean just these people, without reading its line.
+pub fn envelope_to(people: [Person], given: Answer? = none) -> Envelope {
+  Envelope { line: "Okafor", line_key: "okafor", kind: :own, people, answer: given }
 }
 
 pub fn letter_to(family: Household, line: Str) -> Envelope {

@@ -1,6 +1,6 @@
 // Who a typed line could mean, tried on drawn households whose names often clash.
 import ./choices
-import ./fixtures { household_of }
+import ./fixtures { household_of, household_without_namesakes, staying }
 import ./household { Household }
 import ./person { Names, Person, PersonId, Suffix, Title }
 import ./samples { Sample }
@@ -28,7 +28,7 @@ fn Member.names(self) -> Names {
 }
 
 // The form refuses a name that's taken, so a namesake gets a suffix.
-fn listing(members: [Member]) -> Household {
+fn household_with_suffixes(members: [Member]) -> Household {
   var family = household_of([])
   for at, member in members {
     var names = member.names()
@@ -51,7 +51,7 @@ fn in_any(groups: [List<Int>]) -> List<Int> {
 }
 
 test "no title in a run is overlooked" (a: Member, b: Member, first: Title, second: Title) {
-  family = listing([a, b])
+  family = household_with_suffixes([a, b])
   is_couple = (first, second) is (:mr, :ms | :mrs | :miss) | (:ms | :mrs | :miss, :mr)
   for given in ["", "J.", a.first.name] {
     name = "{given} {a.last.name}"
@@ -78,7 +78,7 @@ test "no title in a run is overlooked" (a: Member, b: Member, first: Title, seco
 }
 
 test "a line still means its people when another name follows it" (a: Member, b: Member) {
-  family = listing([a, b])
+  family = household_with_suffixes([a, b])
   for start in ["Mr Mrs", "Mrs & Mr", "{b.first.name} &", "{b.first.name} {b.last.name} Mr Mrs"] {
     line = "{start} {a.last.name}"
     longer = meaning(family, "{line} c/o Tom Smith")
@@ -87,7 +87,7 @@ test "a line still means its people when another name follows it" (a: Member, b:
 }
 
 test "a given name that a couple shares rules out neither" (a: Member, b: Member, c: Member) {
-  family = listing([a, b, c])
+  family = household_with_suffixes([a, b, c])
   (first, last) = (a.first.name, (a.former else a.last).name)
   for titles in ["Mr. and Mrs.", "MR MRS", "Mrs & Mr", "Mr/Ms", "Dr. & Mrs."] {
     couple = meaning(family, "{titles} {last}")
@@ -107,7 +107,7 @@ test "a given name that a couple shares rules out neither" (a: Member, b: Member
 
 test "Mrs. with a husband's first name means him and any wife" (a: Member, b: Member, c: Member) {
   members: List<Member> = [a, b, c]
-  family = listing(members)
+  family = household_with_suffixes(members)
   namesakes = meaning(family, "{a.first.name} {a.last.name}").ids
   wives = meaning(family, "Mrs. {a.last.name}").ids
   husbands = namesakes.filter(id => {
@@ -128,7 +128,7 @@ test "Mrs. with a husband's first name means him and any wife" (a: Member, b: Me
 
 test "someone's initials mean the same without their stops" (a: Member, b: Member, title: Title?) {
   middle = a.middle else :ann
-  family = listing([Member { ..a, middle }, b])
+  family = household_with_suffixes([Member { ..a, middle }, b])
   (one, two, last) = (a.first.name[..1], middle.name[..1], (a.former else a.last).name)
   for form in ["# {last}", "# {last} Jr.", "& Mrs # {last}", "# & Tom {last}", "Tom & # {last}"] {
     line = "{title?.name else ""} {form}"
@@ -138,7 +138,7 @@ test "someone's initials mean the same without their stops" (a: Member, b: Membe
 }
 
 test "a stranger is noticed anywhere in a joint line" (a: Member, b: Member, last: Last?) {
-  family = listing([a, b])
+  family = household_with_suffixes([a, b])
   (one, other, tom) = (a.names().full(), b.names().full(), "Tom {last?.name else ""}")
   expect not meaning(family, "{one} & {other}").has_stranger
   is_alone = ["{a.first.name} {a.last.name}", one].all(name => meaning(family, name).ids == [0])
@@ -149,7 +149,7 @@ test "a stranger is noticed anywhere in a joint line" (a: Member, b: Member, las
 }
 
 test "each joined name needs a person of its own" (a: Member, b: Member, c: Member, title: Title) {
-  family = listing([a, b, c])
+  family = household_with_suffixes([a, b, c])
   names = ["J.", title.name, "Dr.", a.first.name].map(start => "{start} {a.last.name}")
   fitted = names.map(name => meaning(family, name).ids)
   for one in 0..names.size {
@@ -165,7 +165,7 @@ test "each joined name needs a person of its own" (a: Member, b: Member, c: Memb
 }
 
 test "a stranger is noticed with nothing between the names" (a: Member, b: Member, last: Last?) {
-  family = listing([a, b])
+  family = household_with_suffixes([a, b])
   for own in [a.names().full(), "{a.first.name[..1]} {(a.former else a.last).name}"] {
     expect not meaning(family, own).has_stranger
     for other in ["Tom", "T."].map(given => "{given} {last?.name else "Smith"}") {
@@ -176,7 +176,7 @@ test "a stranger is noticed with nothing between the names" (a: Member, b: Membe
 }
 
 test "a line to whoever lives there means everyone, and a stranger too" (a: Member, b: Member) {
-  family = listing([a, b])
+  family = household_with_suffixes([a, b])
   for start in ["", "The", "Current", "{a.first.name} {a.last.name} or", "{b.last.name} Family/"] {
     for word in ["Resident", "Residents", "Occupant", "Occupants", "Occupier"] {
       expect meaning(family, "{start} {word}") == Meaning { ids: [0, 1], has_stranger: true }
@@ -185,7 +185,7 @@ test "a line to whoever lives there means everyone, and a stranger too" (a: Memb
 }
 
 test "a name still means its people among other words" (a: Member, b: Member, title: Title) {
-  family = listing([a, b])
+  family = household_with_suffixes([a, b])
   (first, last) = (a.first.name, (a.former else a.last).name)
   for name in ["{first} {last}", "{first[..1]}. {last}", "{title.name} {last}", "{last} Family"] {
     alone = meaning(family, name).ids
@@ -198,7 +198,7 @@ test "a name still means its people among other words" (a: Member, b: Member, ti
 
 test "a name means the same with its last name first" (a: Member, b: Member, title: Title?) {
   set_time_limit(120s)
-  family = listing([a, b])
+  family = household_with_suffixes([a, b])
   (one, other, last) = (a.first.name, b.first.name, (a.former else a.last).name)
   for given in [
     one,
@@ -266,17 +266,15 @@ test "a title after the first name means whoever it would before it" (
   ]
 
   for word in [title.label, "MR MRS"] {
-    expect_also_read_in_place(listing([a, b, c]), a, forms, word, word)
+    expect_also_read_in_place(household_with_suffixes([a, b, c]), a, forms, word, word)
   }
 }
 
 test "so does a suffix, at the end" (a: Member, b: Member, suffixes: (Suffix?, Suffix?), pick: u8) {
   set_time_limit(120s)
-  var family = household_of([])
-  for (member, suffix) in [(a, suffixes.0), (b, suffixes.1), (a, some(Suffix.sr))] {
-    names = Names { ..member.names(), suffix }
-    if family.namesake(names) is none { family.add_person(Person { id: PersonId(0), names }) }
-  }
+  suffixed = [(a, suffixes.0), (b, suffixes.1), (a, some(Suffix.sr))]
+  people = suffixed.map(((member, suffix)) => staying(Names { ..member.names(), suffix }))
+  family = household_without_namesakes(people)
 
   forms: List<(Str, Str)> = [
     ("@ % #", "@ # %"),
@@ -297,7 +295,7 @@ test "so does a suffix, at the end" (a: Member, b: Member, suffixes: (Suffix?, S
 
 test "office words change nothing" (a: Member, b: Member, title: Title, last: Last) {
   set_time_limit(120s)
-  var family = listing([a])
+  var family = household_with_suffixes([a])
   family.add_person(Person {
     id: PersonId(0),
     names: Names { ..b.names(), suffix: :jr, businesses: ["Acme"] },
@@ -328,7 +326,7 @@ test "a couple's name still means them among other words" (
   title: Title,
 ) {
   set_time_limit(120s)
-  family = listing([a, b, c])
+  family = household_with_suffixes([a, b, c])
   (one, other, last) = (a.first.name, b.first.name, (a.former else a.last).name)
   for start in [
     "Mr. and Mrs.",
@@ -352,7 +350,7 @@ test "a couple's name still means them among other words" (
 
 test "a business still means its owner beside another name" (a: Member, b: Member) {
   for business in ["Acme", "Salt & Rye", "The {a.last.name} Bakery, Inc."] {
-    var family = listing([a, b])
+    var family = household_with_suffixes([a, b])
     family.update_person(Person {
       ..family.people[0],
       names: Names { ..a.names(), businesses: [business] },
@@ -371,7 +369,7 @@ test "two last names could mean their owner in either order" (a: Member, b: Memb
   (first, title) = (a.first.name, a.titles.0?.label else "")
   for (one, two) in [(a.last.name, former.name), (former.name, a.last.name)] {
     // Someone else may have that very name, such as her child.
-    var family = listing([Member { ..a, former }, b, c])
+    var family = household_with_suffixes([Member { ..a, former }, b, c])
     if b.is_child {
       family.add_person(Person {
         id: PersonId(0),
@@ -394,7 +392,7 @@ test "two last names could mean their owner in either order" (a: Member, b: Memb
 test "a line keeps its meaning, whatever else was added" (a: Member, b: Member, backward: Bool) {
   (first, second) = (a.first.name, b.first.name)
   for (one, two) in [(first, second), (first[..1], second[..1]), ("Dr", "Mrs"), ("Mr", "Mrs")] {
-    var family = listing([a, b])
+    var family = household_with_suffixes([a, b])
     lines = [" ", "/", "-", ", ", " & "].map(mark => "{one}{mark}{two} {a.last.name}")
     for line in (if backward { lines.reversed() } else { lines }) { family.add_line(line) }
 
@@ -423,7 +421,7 @@ test "an awkward name means its owner, however it's printed" {
 }
 
 test "a line to someone's parents means every adult too" (a: Member, b: Member, c: Member) {
-  family = listing([a, b, c])
+  family = household_with_suffixes([a, b, c])
   adults = adults_of(family)
   name = "{a.first.name} {(a.former else a.last).name}"
   expected = Meaning { ids: in_any([meaning(family, name).ids, adults]), has_stranger: true }
@@ -446,7 +444,7 @@ fn bearing(last: Last, members: [Member]) -> List<Int> {
 
 test "a line to a family means every adult too" (a: Member, b: Member, c: Member, last: Last) {
   set_time_limit(120s)
-  family = listing([a, b, c])
+  family = household_with_suffixes([a, b, c])
   bearers = bearing(last, [a, b, c])
   expected = if bearers.is_empty() { [] } else { in_any([bearers, adults_of(family)]) }
   for name in ["The # Family", "# HOUSEHOLD", "The #s", "# & Family", "#, Family"] {
@@ -473,7 +471,7 @@ test "a line to a Mr. and a Mrs. does, unless two adults are that couple" (
 ) {
   set_time_limit(120s)
   members: List<Member> = [a, b, c]
-  family = listing(members)
+  family = household_with_suffixes(members)
   (adults, bearers) = (adults_of(family), bearing(a.last, members))
   men = bearers.filter(id => members[id].could_be([:mr], [:ms, :mrs, :miss]))
   women = bearers.filter(id => members[id].could_be([:ms, :mrs, :miss], [:mr]))
@@ -515,7 +513,7 @@ test "a name or a business with a word such as Parent in it reads like any other
 
 // Rev's own samples look like a stranger's to the reader.
 fn named_for(last: Str, a: Member, b: Member) -> Household {
-  var family = listing([a])
+  var family = household_with_suffixes([a])
   for names in [
     Names { ..b.names(), first: "Jo", last, former_lasts: ["Li"], businesses: ["{last} Press"] },
     Names { first: "Al", last, titles: [:mr] },

@@ -1,8 +1,7 @@
 import ./example
-import ./fixtures { day, household_of, james, long_named }
+import ./fixtures { day, household_of, james, long_named, mrs_julia }
 import ./person { Names }
 
-const julia = Names { first: "Julia", last: "Okafor", titles: [:mrs] }
 const womens_titles: List<Title> = [:ms, :mrs, :miss]
 
 fn rule_of(leaver: Names, others: [Names]) -> Rule {
@@ -24,7 +23,7 @@ test "each of the example's leavers has a rule" {
 }
 
 test "a rule covers its names in either order, with what else it allows" {
-  rule = rule_of(Names { ..julia, other_firsts: ["Jo Jo"], former_lasts: ["de Wit"] }, [])
+  rule = rule_of(Names { ..mrs_julia, other_firsts: ["Jo Jo"], former_lasts: ["de Wit"] }, [])
   for line in [
     "Ms. Julia Okafor",
     "OKAFOR JULIA A",
@@ -57,15 +56,15 @@ test "a husband's rule leaves out the titles by which his wife is written to" {
 }
 
 test "a middle name is left out if it's someone else's first name" {
-  rule = rule_of(Names { ..julia, middle: "Anne" }, [Names { first: "Anne", last: "Okafor" }])
+  rule = rule_of(Names { ..mrs_julia, middle: "Anne" }, [Names { first: "Anne", last: "Okafor" }])
   expect rule.middles == ["A."] and rule.left_out_middles == ["Anne"]
   expect rule.covers("Julia Okafor") and rule.covers("Julia A. Okafor")
   expect not rule.covers(each("Julia Anne Okafor", "OKAFOR JULIA ANNE", "Julia B. Okafor"))
 }
 
 test "several middle names count together, and one that's an initial counts once" {
-  expect rule_of(Names { ..julia, middle: "Anne-Marie" }, []).middles == ["Anne-Marie", "A. M."]
-  expect rule_of(Names { ..julia, middle: "A" }, []).middles == ["A"]
+  expect rule_of(Names { ..mrs_julia, middle: "Anne-Marie" }, []).middles == ["Anne-Marie", "A. M."]
+  expect rule_of(Names { ..mrs_julia, middle: "A" }, []).middles == ["A"]
 }
 
 test "a son's rule requires his suffix, if his father has another" {
@@ -78,7 +77,9 @@ test "a son's rule requires his suffix, if his father has another" {
 }
 
 test "a pair is left out if it could be someone else's, forward or backward" {
-  rule = rule_of(Names { ..julia, former_lasts: ["Brandt"] }, [Names { ..julia, last: "Brandt" }])
+  rule = rule_of(Names { ..mrs_julia, former_lasts: ["Brandt"] }, [
+    Names { ..mrs_julia, last: "Brandt" },
+  ])
   expect pairs_of(rule) == ["Julia Okafor"] and not rule.covers("Julia Brandt")
   expect rule.left_out_pairs == [Pair { first: "Julia", last: "Brandt" }]
 
@@ -88,13 +89,13 @@ test "a pair is left out if it could be someone else's, forward or backward" {
 
 test "whatever spells someone else's business is left out, even with office words around it" {
   owner = Names { ..james.names, businesses: ["Dr. Julia Okafor LLC", "Okafor Julia Q, D.D.S."] }
-  rule = rule_of(julia, [owner])
+  rule = rule_of(mrs_julia, [owner])
   expect left_out_titles(rule) == [:mr, :dr] and rule.left_out_middles == ["Q."]
   expect rule.covers("Julia R. Okafor") and not rule.covers("Julia Q. Okafor")
 
   business = each("Julia Okafor Inc.", "Julia Okafor MD", "Attention JuliaOkafor Esq")
-  expect rule_of(julia, [Names { ..owner, businesses: [business] }]).pairs.is_empty()
-  expect rule_of(Names { ..julia, businesses: [business] }, [james.names]).pairs.size == 1
+  expect rule_of(mrs_julia, [Names { ..owner, businesses: [business] }]).pairs.is_empty()
+  expect rule_of(Names { ..mrs_julia, businesses: [business] }, [james.names]).pairs.size == 1
 }
 
 test "so is an initial that makes it someone else's name" {
@@ -108,8 +109,8 @@ test "so is an initial that makes it someone else's name" {
 
 test "so is a pair that an office word makes someone else's name" {
   other = each(Names { first: "Attention", last: "Okafor" }, Names { first: "Julia", last: "Esq" })
-  expect rule_of(julia, [other]).pairs.is_empty()
-  expect rule_of(julia, [Names { first: "Md", last: "Okafor" }]).covers("Okafor, Julia, MD")
+  expect rule_of(mrs_julia, [other]).pairs.is_empty()
+  expect rule_of(mrs_julia, [Names { first: "Md", last: "Okafor" }]).covers("Okafor, Julia, MD")
 }
 
 test "long last names leave out only what could be someone else's" {

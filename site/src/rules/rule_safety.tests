@@ -1,7 +1,7 @@
 // No line that a rule covers could be anyone else's, on drawn households whose names often clash.
-import ./fixtures { household_of, james }
+import ./fixtures { household_without_namesakes, staying }
 import ./household { Household }
-import ./person { Names, Person, Suffix, Title }
+import ./person { Names, Suffix, Title }
 import ./rule { Rule }
 import ./samples { Sample }
 
@@ -36,7 +36,7 @@ data Member {
   business: (Word, Word?, Word?)?,
 }
 
-fn listed(word: Word?) -> List<Text> {
+fn as_list(word: Word?) -> List<Text> {
   if word is some(it) { [it.text] } else { [] }
 }
 
@@ -47,25 +47,14 @@ fn Member.names(self) -> Names {
     last: @last.text,
     suffix: @suffix,
     titles: if @title is some(title) { [title] } else { [] },
-    other_firsts: listed(@nickname),
-    former_lasts: listed(@former),
+    other_firsts: as_list(@nickname),
+    former_lasts: as_list(@former),
     businesses: if @business is some((a, b, c)) {
-      ["{(listed(a) + listed(b) + listed(c)).join(" ")} Inc."]
+      ["{(as_list(a) + as_list(b) + as_list(c)).join(" ")} Inc."]
     } else {
       []
     },
   }
-}
-
-// The form refuses a name that's taken.
-fn listing(members: [Member]) -> Household {
-  var family = household_of([])
-  for member in members {
-    names = member.names()
-    if family.namesake(names) is none { family.add_person(Person { ..james, names }) }
-  }
-
-  family
 }
 
 fn expect_theirs_alone(family: Household, rule: Rule, line: Str) {
@@ -91,7 +80,7 @@ test "what a rule allows is covered, and is the leaver's alone" (
   pick: u8,
 ) {
   set_time_limit(300s)
-  family = listing([leaver, others.0, others.1])
+  family = household_without_namesakes([leaver, others.0, others.1].map(it => staying(it.names())))
   rule = Rule(family.people[0], family.people)
   initials = letters.filter(it => rule.takes_any_initial and not rule.left_out_middles.has(it))
 
@@ -130,7 +119,7 @@ table Filler | text: Str {
 
 test "so is any other line that it covers" (leaver: Member, other: Member) {
   set_time_limit(300s)
-  family = listing([leaver, other])
+  family = household_without_namesakes([leaver, other].map(it => staying(it.names())))
   rule = Rule(family.people[0], family.people)
   (first, last) = (leaver.first.text, leaver.last.text)
   for (one, two) in [(first, last), (last, first)] {

@@ -1,7 +1,7 @@
 // Last names of several words aren't much more work than last names of one. Work is counted in
 // bytes of memory asked for, which is the same on any machine.
 import sim
-import ./fixtures { household_of, leaving }
+import ./fixtures { household_without_namesakes, leaving }
 import ./person { Names }
 import ./rule
 
@@ -26,12 +26,10 @@ table First | text: Str {
 data Member { first: First, last: Last, former: Last }
 
 fn work_for(members: [Member], spell: fn(Last) -> Str) -> Int {
-  var family = household_of([])
-  for member in members {
+  family = household_without_namesakes(members.map(member => {
     former_lasts: List<Text> = [spell(member.former)]
-    names = Names { first: member.first.text, last: spell(member.last), former_lasts }
-    if family.namesake(names) is none { family.add_person(leaving(names)) }
-  }
+    leaving(Names { first: member.first.text, last: spell(member.last), former_lasts })
+  }))
 
   sim.bytes_allocated(() => _ = (rule.for_leavers(family.people), family.envelopes()))
 }

@@ -1,7 +1,7 @@
 // What an opened envelope says about the rules, and what typing it in does to the card.
 import test_tabs { BrowserTab, css }
 import ../browsing { choose, forwarded, leave_the_rest, open_example, open_in_may, report, waits }
-import ../rules/fixtures { james, leaving, staying }
+import ../rules/fixtures { james, leaving, mrs_julia, mrs_ruth, staying }
 import ../rules/person { Names }
 
 with test_tabs
@@ -71,10 +71,7 @@ test "no rule covers a line that could be someone else's" {
 
 test "a husband's rule covers Dr., and his name with Mrs. waits" {
   set_time_limit(120s)
-  tab = open_in_may([
-    leaving(james.names),
-    staying(Names { first: "Ruth", last: "Okafor", titles: [:mrs] }),
-  ])
+  tab = open_in_may([leaving(james.names), staying(mrs_ruth)])
   expect report(tab, "Dr. James Okafor")[1..] == ["The rule for James Okafor covers it.", forwarded]
   for line in ["Mrs. James Okafor", "Okafor, Mrs. James"] {
     expect report(tab, line)[..3]
@@ -84,8 +81,8 @@ test "a husband's rule covers Dr., and his name with Mrs. waits" {
 
 test "a choice settles just its own line, and doesn't widen the rule" {
   set_time_limit(180s)
-  julia = Names { first: "Julia", middle: "Anne", last: "Okafor", titles: [:mrs] }
-  tab = open_in_may([leaving(julia), staying(Names { first: "Anne", last: "Okafor" })])
+  julia_anne = leaving(Names { ..mrs_julia, middle: "Anne" })
+  tab = open_in_may([julia_anne, staying(Names { first: "Anne", last: "Okafor" })])
   for line in ["Julia Okafor", "Julia A. Okafor"] {
     expect report(tab, line)[1..] == ["The rule for Julia Anne Okafor covers it.", forwarded]
   }

@@ -4,7 +4,7 @@ import test_tabs { BrowserTab, css }
 import ../browsing {
   choose, coverage, forwarded, leave_the_rest, open_in_may, said_of, test_line, verdict, waits,
 }
-import ../rules/fixtures { james, leaving }
+import ../rules/fixtures { james, leaving, mrs_julia, mrs_ruth, staying }
 import ../rules/person { Names, Person, Title }
 
 with test_tabs
@@ -15,8 +15,8 @@ const james_or_ruth = "It could be for James Okafor (leaving) or Ruth Okafor (st
 
 const james_julia_or_stranger = "It could be for James Okafor (staying), Julia Anne Okafor (leaving), or someone who isn't listed."
 
-const ruth = Person { ..james, names: Names { first: "Ruth", last: "Okafor", titles: [:mrs] } }
-const julia = leaving(Names { first: "Julia", middle: "Anne", last: "Okafor", titles: [:mrs] })
+const ruth = staying(mrs_ruth)
+const julia_anne = leaving(Names { ..mrs_julia, middle: "Anne" })
 const maya = Person { ..leaving(Names { first: "Maya", last: "Okafor" }), is_child: true }
 
 fn titled(who: Person, titles: [Title]) -> Person {
@@ -37,11 +37,11 @@ fn expect_james_to_sign(tab: BrowserTab, line: Str) {
 
 test "Mr. beside Mrs. is a couple" {
   line = each("MR MRS OKAFOR", "Mrs Mr Okafor", "Mr. Mrs. J. Okafor")
-  expect verdict(open_in_may([james, julia]), line) == [james_or_julia, waits]
+  expect verdict(open_in_may([james, julia_anne]), line) == [james_or_julia, waits]
 }
 
 test "a couple's titles wait with or without a slash, whichever is tested first" {
-  tab = open_in_may([james, julia])
+  tab = open_in_may([james, julia_anne])
   lines: List<Text> = ["MR MRS OKAFOR", "Mr/Mrs Okafor"]
   for line in each(lines, lines.reversed()) { expect verdict(tab, line) == [james_or_julia, waits] }
 }
@@ -49,7 +49,7 @@ test "a couple's titles wait with or without a slash, whichever is tested first"
 test "any other run of titles means those who have one of them" {
   set_time_limit(120s)
   line = each("Prof. Dr. Okafor", "Dr Mrs Okafor")
-  doctor = titled(julia, [:mrs, :dr])
+  doctor = titled(julia_anne, [:mrs, :dr])
   expect verdict(open_in_may([james, doctor]), line) == [only_julia, forwarded]
   expect verdict(open_in_may([titled(james, [:mr, :dr]), doctor]), line) == [james_or_julia, waits]
 }
@@ -95,7 +95,7 @@ test "a wife who isn't on the form is someone who isn't listed" {
 }
 
 test "Mrs. with her own name or initial is still hers alone" {
-  tab = open_in_may([james, julia])
+  tab = open_in_may([james, julia_anne])
   expect verdict(tab, "Mrs. Julia Okafor") == [only_julia, forwarded]
   expect verdict(tab, "Mrs. J. Okafor") == [only_julia, forwarded]
   expect verdict(tab, "Mr. and Mrs. James Okafor") == [james_or_julia, waits]
@@ -103,12 +103,12 @@ test "Mrs. with her own name or initial is still hers alone" {
 
 test "initials without their stops wait, until something rules the stayer out" {
   set_time_limit(120s)
-  tab = open_in_may([james, julia])
+  tab = open_in_may([james, julia_anne])
   expect verdict(tab, "JA Okafor") == [james_or_julia, waits]
   expect verdict(tab, "Mrs JA Okafor") == [only_julia, forwarded]
 
   tobias = Person { ..james, names: Names { ..james.names, middle: "Tobias" } }
-  expect verdict(open_in_may([tobias, julia]), "JA Okafor") == [only_julia, forwarded]
+  expect verdict(open_in_may([tobias, julia_anne]), "JA Okafor") == [only_julia, forwarded]
 }
 
 test "two people's initials aren't taken for a line with one person's" {
@@ -118,7 +118,7 @@ test "two people's initials aren't taken for a line with one person's" {
 }
 
 test "a letter to a student's parents doesn't follow her to college" {
-  tab = open_in_may([james, julia])
+  tab = open_in_may([james, julia_anne])
   expect verdict(tab, "To the Parents of Julia Okafor") == [james_julia_or_stranger, waits]
 }
 
@@ -130,12 +130,12 @@ test "a letter to a child's parents could be for either of them" {
   )
 
   listed = "James Okafor (staying), Julia Anne Okafor (leaving), Maya Okafor (leaving)"
-  expect verdict(open_in_may([james, julia, maya]), line)
+  expect verdict(open_in_may([james, julia_anne, maya]), line)
     == ["It could be for {listed}, or someone who isn't listed.", waits]
 }
 
 test "the parent who stays signs if it's forwarded with the other" {
-  expect_james_to_sign(open_in_may([james, julia, maya]), "Parents of Maya Okafor")
+  expect_james_to_sign(open_in_may([james, julia_anne, maya]), "Parents of Maya Okafor")
 }
 
 test "a letter to someone called Parent is hers alone" {
@@ -147,7 +147,7 @@ test "a letter to someone called Parent is hers alone" {
 test "a stayer signs for a line that has his business, or his name with letters after it" {
   baker = Person { ..james, names: Names { ..james.names, businesses: ["Alder Bakery"] } }
   line = each("Julia Okafor c/o Alder Bakery", "Julia Okafor & J. Okafor MD")
-  tab = open_in_may([baker, julia])
+  tab = open_in_may([baker, julia_anne])
   test_line(tab, line)
   choose(tab, line, "Forward with Julia Anne Okafor")
   tab.click("Done")
@@ -156,25 +156,25 @@ test "a stayer signs for a line that has his business, or his name with letters 
 }
 
 test "a word in front of a couple's name doesn't hide the husband" {
-  tab = open_in_may([james, julia])
+  tab = open_in_may([james, julia_anne])
   expect verdict(tab, "To Mr. and Mrs. Okafor") == [james_julia_or_stranger, waits]
   expect verdict(tab, "Attn Mr & Mrs Okafor") == [james_or_julia, waits]
 }
 
 test "he signs if such a line is forwarded with his wife" {
-  expect_james_to_sign(open_in_may([james, julia]), "To Mr. and Mrs. Okafor")
+  expect_james_to_sign(open_in_may([james, julia_anne]), "To Mr. and Mrs. Okafor")
 }
 
 test "a word in front of her own name doesn't make it his" {
   meaning = "It could be for Julia Anne Okafor (leaving) or someone who isn't listed."
-  tab = open_in_may([james, julia])
+  tab = open_in_may([james, julia_anne])
   expect verdict(tab, "To Julia Okafor") == [meaning, waits]
   expect verdict(tab, "Attn Julia Okafor") == [only_julia, forwarded]
 }
 
 test "a stayer's two last names could be hers with the former one last" {
   set_time_limit(120s)
-  stayer = Person { ..james, names: Names { ..julia.names, former_lasts: ["Brandt"] } }
+  stayer = Person { ..james, names: Names { ..julia_anne.names, former_lasts: ["Brandt"] } }
   tab = open_in_may([stayer, leaving(Names { first: "Jane", last: "Brandt" })])
   expect verdict(tab, "J. Okafor-Brandt")
     == ["It could be for Julia Anne Okafor (staying) or Jane Brandt (leaving).", waits]
@@ -220,7 +220,7 @@ test "her family could be his too, but a family that fits nobody isn't theirs" {
 }
 
 test "two adults who fit a couple's name keep it to themselves, but not the family's" {
-  tab = open_in_may([leaving(james.names), julia, adeyemi])
+  tab = open_in_may([leaving(james.names), julia_anne, adeyemi])
   expect verdict(tab, "Mr. & Mrs. Okafor")
     == ["It could be for James Okafor (leaving) or Julia Anne Okafor (leaving).", forwarded]
   expect verdict(tab, "The Okafor Family")[1] == waits
@@ -276,7 +276,7 @@ test "a wife's title still names her when it comes last" {
 
 test "so does a husband's, after an initial" {
   tobias = Person { ..james, names: Names { ..james.names, middle: "Tobias" } }
-  tab = open_in_may([leaving(Names { ..julia.names, middle: "" }), tobias])
+  tab = open_in_may([leaving(Names { ..julia_anne.names, middle: "" }), tobias])
   expect verdict(tab, each("Okafor, J. (Mr.)", "OKAFOR J MR"))
     == ["It could be for Julia Okafor (leaving) or James Tobias Okafor (staying).", waits]
 }

@@ -1,12 +1,11 @@
 import test_tabs { BrowserTab, css }
 import ../browsing { open_with }
 import ../rules/example
-import ../rules/fixtures { day, james, julia }
+import ../rules/fixtures { day, james, julia, mrs_julia }
 import ../rules/person { Names, Person }
 
 with test_tabs
 
-const mrs_okafor = Names { first: "Julia", last: "Okafor", titles: [:mrs] }
 const usual_terms = "May have: any one title but Mr.; any one middle initial"
 
 fn on_application(tab: BrowserTab) -> List<Text> {
@@ -52,7 +51,7 @@ test "a rule names the titles and initials that it leaves out" {
 }
 
 test "it says so if it leaves out the middle name" {
-  tab = open_leaving(Names { ..mrs_okafor, middle: "Anne" }, [
+  tab = open_leaving(Names { ..mrs_julia, middle: "Anne" }, [
     Names { first: "Anne", last: "Okafor" },
   ])
   expect on_application(tab) == [
@@ -85,7 +84,7 @@ test "it says when a suffix is required, and when there's no rule" {
 
 test "a rule follows each edit to the household" {
   set_time_limit(120s)
-  tab = open_leaving(Names { ..mrs_okafor, former_lasts: ["Brandt"] }, [])
+  tab = open_leaving(Names { ..mrs_julia, former_lasts: ["Brandt"] }, [])
   expect on_application(tab) == ["Julia with Okafor or Brandt", usual_terms]
 
   tab.click("Household")

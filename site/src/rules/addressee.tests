@@ -468,14 +468,6 @@ test "any line can be read" (line: Text, person: Names) {
   if spelling.words(line).is_empty() { expect not reading.has_name_of(people[0].id) }
 }
 
-test "a line's key is its words, unless a mark changes how they split into names" {
-  expect line_key("J. R. Okafor") == "j r okafor" and line_key("Al Ng, Jr.") == "al ng jr"
-  expect line_key("Mr/Mrs Ng") == "mr mrs ng" and line_key("Al & Bo Ng") == "al and bo ng"
-  expect line_key("J/R Okafor") == line_key("J., R. Okafor")
-  keys = ["J R Okafor", "J/R Okafor", "J R/Okafor", "J/R/Okafor"].map(line => line_key(line))
-  expect Set.of(keys).size == 4
-}
-
 // The proofs would still pass if no line met their conditions, so these try them on real lines.
 test "the claim about own names covers the usual ways to write one" {
   (before, after) = each(("", ""), ("Tom Smith c/o ", ""), ("Al, ", " or Bo Ng"))

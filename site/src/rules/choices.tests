@@ -1,5 +1,5 @@
 import ./fixtures {
-  answer, college, harbor, household_of, james, julia, letter_to, maya, move, plans,
+  answer, college, harbor, household_of, in_july, james, julia, letter_to, maya, move, plans,
 }
 import ./household { Household }
 import ./itinerary { Itinerary }
@@ -22,6 +22,51 @@ fn settled(people: [Person], line: Str, given: Answer) -> Household {
 fn answer_on(family: Household, line: Str) -> Answer? { letter_to(family, line).answer }
 
 fn is_asked(family: Household, line: Str) -> Bool { schedule.needs_answer(letter_to(family, line)) }
+
+test "a shared initial waits for a choice, which can be changed or taken back" {
+  var family = household_of([james, julia])
+  expect in_july(family, "Julia Okafor") == :forwarded(harbor)
+  expect in_july(family, "J. Okafor") == :unsettled
+  answer(edit family, "J. Okafor", :follow(julia.id))
+  expect in_july(family, "J. Okafor") == :forwarded(harbor)
+  expect in_july(family, "J. A. Okafor") == :unsettled
+  answer(edit family, "J. Okafor", :keep)
+  expect in_july(family, "J. Okafor") == :stays
+  answer(edit family, "J. Okafor", none)
+  expect in_july(family, "J. Okafor") == :unsettled
+}
+
+test "a choice to forward lapses when the name could mean a new stayer" {
+  var family = household_of([james, julia])
+  answer(edit family, "J. Okafor", :follow(julia.id))
+  if each(false, true) { family.remove_person(james.id) }
+  family.add_person(Person { ..james, names: Names { first: "Joy", last: "Okafor" } })
+  expect in_july(family, "J. Okafor") == :unsettled
+}
+
+test "a choice between two leavers lapses when one of them decides to stay" {
+  var family = household_of([james, julia, maya])
+  answer(edit family, "Mrs. Okafor", :follow(julia.id))
+  expect in_july(family, "Mrs. Okafor") == :forwarded(harbor)
+  family.update_person(Person { ..maya, itinerary: james.itinerary })
+  expect in_july(family, "Mrs. Okafor") == :unsettled
+}
+
+test "a lapsed choice that was answered again doesn't come back" {
+  var family = household_of([james, julia])
+  answer(edit family, "J. Okafor", :follow(julia.id))
+  family.add_person(Person { ..james, names: Names { first: "Joy", last: "Okafor" } })
+  answer(edit family, "J. Okafor", :keep)
+  family.remove_person(PersonId(2))
+  expect in_july(family, "J. Okafor") == :stays
+}
+
+test "a choice outlasts a change of dates" {
+  var family = household_of([james, julia])
+  answer(edit family, "J. Okafor", :follow(julia.id))
+  family.update_person(Person { ..julia, itinerary: maya.itinerary })
+  expect letter_to(family, "J. Okafor").answer == :follow(julia.id)
+}
 
 test "either kind of choice is kept when the name fits fewer people" {
   (line, given) = (each(everyone, "Okafor, Tom"), each(Answer.keep, with_julia))

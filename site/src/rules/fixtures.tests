@@ -3,7 +3,7 @@ import time
 import ./address { Address }
 import ./choices
 import ./days { Day, Period }
-import ./envelope { Answer, Envelope }
+import ./envelope { Answer, Envelope, Outcome }
 import ./household { Household }
 import ./itinerary { Itinerary, Move }
 import ./person { Names, Person, PersonId }
@@ -82,6 +82,11 @@ pub fn envelope_to(people: [Person], given: Answer? = none) -> Envelope {
 
 pub fn letter_to(family: Household, line: Str) -> Envelope {
   family.envelopes().first_where(it => it.line == line) else panic("no such envelope")
+}
+
+// By then Julia has gone, and Maya is home again.
+pub fn in_july(family: Household, line: Str) -> Outcome {
+  letter_to(family, line).outcome(day("2027-07-01"))
 }
 
 pub fn answer(edit family: Household, line: Str, given: Answer?) {

@@ -1,6 +1,11 @@
-// Who a typed line could mean, tried on drawn households whose names often clash.
+// Whom a line could mean, tried first on drawn households whose names often clash. The later tests
+// follow a line on to where its mail goes.
+import ./address { Address }
 import ./choices
-import ./fixtures { household_of, household_without_namesakes, staying }
+import ./fixtures {
+  day, harbor, household_of, household_without_namesakes, in_july, james, julia, letter_to, move,
+  plans, staying,
+}
 import ./household { Household }
 import ./person { Names, Person, PersonId, Suffix, Title }
 import ./samples { Sample }
@@ -533,4 +538,155 @@ test "a line to a child or a parent names the adults, even if one of them is cal
   ])
   expect meaning(family, each("Bo Ng or Parent", "Parent of Bo Ng"))
     == Meaning { ids: [0, 1, 2], has_stranger: true }
+}
+
+test "a leaver's former name may be a stayer's own" {
+  mother = Person { ..james, names: Names { first: "Jutta", last: "Brandt" } }
+  family = household_of([mother, julia])
+  expect in_july(family, "J. Brandt") == :unsettled
+  expect in_july(family, "Julia Brandt") == :forwarded(harbor)
+}
+
+test "a business goes with its owner, unless a stayer shares it or its name" {
+  owner = Names { ..julia.names, businesses: ["Salt & Rye", "Acme Inc.", "Okafor & Sons"] }
+  partner = Names { ..james.names, businesses: ["ACME"] }
+  var family = household_of([Person { ..james, names: partner }, Person { ..julia, names: owner }])
+  family.add_line("Salt and Rye LLC")
+  expect in_july(family, each("Salt & Rye", "Salt and Rye LLC")) == :forwarded(harbor)
+  expect in_july(family, each("ACME", "Acme Inc.", "Okafor & Sons")) == :unsettled
+}
+
+test "two leavers at 8 and 8½ are apart" {
+  next_door = Address { ..harbor, street: "8½ Harbor Row" }
+  moved = Person { ..james, itinerary: plans([move(next_door, "2027-03-01")]) }
+  expect in_july(household_of([moved, julia]), "J. Okafor") == :unsettled
+}
+
+test "partners share a business however each of them wrote it" {
+  written = each("Salt & Rye L.L.C.", "Salt & Rye Company", "Salt + Rye")
+  family = household_of([
+    Person { ..james, names: Names { ..james.names, businesses: ["Salt & Rye LLC"] } },
+    Person { ..julia, names: Names { ..julia.names, businesses: [written] } },
+  ])
+  expect in_july(family, written) == :unsettled
+}
+
+test "a stayer whose name looks like a joining word is still protected" {
+  family = household_of([Person { ..james, names: Names { first: "Or", last: "Okafor" } }, julia])
+  expect in_july(family, "Or & Julia Okafor") == :unsettled
+}
+
+test "so is one whose name is on a sample that was made for the leaver alone" {
+  odd = each("Or", "And", "Ii", "Rev")
+  for (first, last, line) in [("Jo", odd, "J. A. {odd}"), (odd, "Levi", "{odd} A. Levi")] {
+    stayer = Person { ..james, names: Names { first, last } }
+    leaver = Person { ..julia, names: Names { first, middle: "Anne", last } }
+    expect in_july(household_of([stayer, leaver]), line) == :unsettled
+  }
+}
+
+test "an added envelope that also names a stranger needs a choice" {
+  var family = household_of([julia])
+  family.add_line("Julia  & Tom Okafor")
+  family.add_line("Tom Okafor")
+  expect in_july(family, "Julia & Tom Okafor") == :unsettled
+  expect in_july(family, "Tom Okafor") == :stays
+}
+
+test "a stranger who comes first needs a choice too" {
+  var family = household_of([julia])
+  line = each("Tom & Julia Okafor", "Tom Smith & Julia Okafor")
+  family.add_line(line)
+  expect in_july(family, line) == :unsettled
+}
+
+test "a stranger isn't taken for someone listed by borrowing the end of a later name" {
+  var family = household_of([Person { ..julia, names: Names { ..julia.names, middle: "" } }])
+  line = each("J. Smith & Julia Okafor", "Tom Okafor or Current Resident", "The Ngs or Occupant")
+  family.add_line(line)
+  expect in_july(family, line) == :unsettled
+}
+
+test "a stranger needs a choice even with nothing between the names" {
+  var family = household_of([Person { ..julia, names: Names { ..julia.names, middle: "" } }])
+  line = each("Tom Smith Julia Okafor", "Julia Okafor Tom Okafor", "Alder Bakery Attn Julia Okafor")
+  family.add_line(line)
+  expect in_july(family, line) == :unsettled
+}
+
+test "mail for whoever lives there doesn't follow the last to leave" {
+  var family = household_of([julia])
+  line = each("Current Resident", "Tom Smith - Current Resident")
+  family.add_line(line)
+  expect in_july(family, line) == :unsettled
+}
+
+test "a couple's letter doesn't follow the one who fits both of its names" {
+  doctor = Person { ..julia, names: Names { ..julia.names, titles: [:mrs, :dr] } }
+  ruth = Person { ..james, names: Names { first: "Ruth", last: "Okafor" } }
+  untitled = Person { ..julia, names: Names { ..james.names, titles: [] } }
+  (listed, line) = each(
+    (household_of([james, doctor]), "Dr. & Mrs. Okafor"),
+    (household_of([ruth, julia]), "J. & J. Okafor"),
+    (household_of([untitled]), "Mr. and Mrs. James Okafor"),
+  )
+
+  var family = listed
+  family.add_line(line)
+  expect in_july(family, line) == :unsettled
+}
+
+test "a line to a father and son by their suffixes could be for either" {
+  father = Person { ..james, names: Names { ..james.names, suffix: :sr } }
+  var family =
+    household_of([father, Person { ..julia, names: Names { ..james.names, suffix: :jr } }])
+  line = each("James Okafor Sr. & Jr.", "James Okafor, Sr. and Jr.", "James Okafor & Jr.")
+  family.add_line(line)
+  expect in_july(family, line) == :unsettled and letter_to(family, line).people.size == 2
+}
+
+// One of these starts with another.
+type ShortName = jo | joe | ann
+
+data Namesake {
+  first: ShortName,
+  middle: ShortName?,
+  last: Last,
+  former: Last?,
+  title: Title?,
+  suffix: Suffix?,
+}
+
+fn Namesake.names(self) -> Names {
+  Names {
+    first: @first.name,
+    middle: @middle?.name else "",
+    last: @last.name,
+    suffix: @suffix,
+    titles: if @title is some(title) { [title] } else { [] },
+    former_lasts: if @former is some(former) { [former.name] } else { [] },
+  }
+}
+
+test "however a stayer's name is written, it isn't forwarded" (stayer: Namesake, leaver: Namesake) {
+  // A sender may know details that the form left out. At worst, they're the same as the leaver's.
+  title = stayer.title?.label else leaver.title?.label else ""
+  middle = stayer.middle?.name else leaver.middle?.name else "x"
+  suffix = stayer.suffix?.label else leaver.suffix?.label else ""
+  (first, last) = (stayer.first.name, (stayer.former else stayer.last).name)
+
+  // The form refuses two people with one full name.
+  if stayer.names().full() == leaver.names().full() { return }
+
+  family = household_of([
+    Person { ..james, names: stayer.names() },
+    Person { ..julia, names: leaver.names() },
+  ])
+  for given in ["", first, first[..1], "{first} {middle}", "{first[..1]}. {middle[..1]}."] {
+    for line in ["{given} {last}", "{title} {given} {last}", "{given} {last} {suffix}"] {
+      letter = family.envelope_for(Sample { line, kind: :own })
+      expect letter.people.any(person => person.id == james.id)
+      expect letter.outcome(day("2027-07-01")) is not :forwarded(_)
+    }
+  }
 }

@@ -540,6 +540,16 @@ test "a line to a child or a parent names the adults, even if one of them is cal
     == Meaning { ids: [0, 1, 2], has_stranger: true }
 }
 
+// The T could end a last name, so the second line may have other names in the order written.
+test "the last name Parent at the start of a backward line doesn't by itself mean every adult" {
+  family = household_of([
+    staying(Names { first: "Al", last: "Ng" }),
+    staying(Names { first: "Jo", last: "Parent" }),
+  ])
+  expect meaning(family, "Parent, Jo & Tom") == Meaning { ids: [1], has_stranger: true }
+  expect meaning(family, "Parent, Jo & T") == Meaning { ids: [0, 1], has_stranger: true }
+}
+
 test "a leaver's former name may be a stayer's own" {
   mother = Person { ..james, names: Names { first: "Jutta", last: "Brandt" } }
   family = household_of([mother, julia])

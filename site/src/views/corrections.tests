@@ -11,9 +11,9 @@ const left = "Leave at the old address"
 const with_julia = "Forward with Julia Okafor"
 const changed = "The household has changed since it was settled. Please choose again."
 
-fn remove_milo(tab: BrowserTab) {
+fn remove(tab: BrowserTab, name: Str) {
   tab.click("Household")
-  tab.click("Remove Milo Tobias Okafor")
+  tab.click("Remove {name}")
   tab.click("Remove")
   tab.click("Choices")
 }
@@ -41,7 +41,7 @@ test "removing Milo leaves every name settled, and one with nothing in doubt" {
   set_time_limit(120s)
   tab = open_example("Choices")
   leave_the_rest(tab)
-  remove_milo(tab)
+  remove(tab, "Milo Tobias Okafor")
   expect summary(tab) == "Every name is settled" and tab.count(css(".question")) == 8
   tab.click("Application")
   expect tab.texts(css(".verdict h2")) == ["Ready to sign"]
@@ -72,7 +72,7 @@ test "a name is still forwarded and signed for once Milo is removed, and after a
   route = tab.texts(css("{julias} .route > *"))
   expect route.size == 2 and route[1] == "8 Harbor Row, Portland, ME 04101"
 
-  remove_milo(tab)
+  remove(tab, "Milo Tobias Okafor")
   if each(false, true) { tab.reload() }
   tab.click("Application")
   expect tab.texts(css("{julias} li")).has("{everyone} ★")
@@ -113,7 +113,7 @@ test "a typed line keeps its choice, until that's undone" {
   test_line(tab, "Okafor, Tom")
   tab.click("Done")
   leave_the_rest(tab)
-  remove_milo(tab)
+  remove(tab, "Milo Tobias Okafor")
   expect ticked(tab, "Okafor, Tom") == [left]
   tab.click("Undo choice for Okafor, Tom")
   expect to_settle(tab) == ["Okafor, Tom"]
@@ -209,6 +209,30 @@ test "a couple's settled name outlasts his title" {
   expect to_settle(tab).has(couple)
 }
 
+test "a joint name is asked again once its stayer is removed, unless it was left" {
+  set_time_limit(120s)
+  (tab, both) = (open_example("Choices"), "James & Julia Okafor")
+  choose(tab, both, with_julia)
+  leave_the_rest(tab)
+  remove(tab, "James Okafor")
+
+  // Julia and Maya are now the first two adults, so they get a new sample with their titles.
+  expect to_settle(tab) == ["Mrs. & Ms. Okafor", both]
+  expect tab.texts(css(".question:has(.asked-again) :is(.addressee, .meaning p, .asked-again)"))
+    == [both, "It could be for Julia Okafor (leaving) or someone who isn't listed.", changed]
+  tab.click("Application")
+  expect tab.texts(css(".kept li")).has("James & Maya Okafor ★")
+}
+
+fn rename_ann_and_al(tab: BrowserTab, was: Str, last: Str) {
+  tab.click("Household")
+  for first in ["Ann", "Al"] {
+    tab.click("Edit {first} {was}")
+    tab.type("Last name", last)
+    tab.click("Save")
+  }
+}
+
 test "a settled name goes once it fits nobody" {
   set_time_limit(120s)
   tab = open_with([
@@ -216,17 +240,29 @@ test "a settled name goes once it fits nobody" {
     staying(Names { first: "Al", last: "Okafr" }),
   ])
   leave_the_rest(tab)
-  tab.click("Household")
-  for first in ["Ann", "Al"] {
-    tab.click("Edit {first} Okafr")
-    tab.type("Last name", "Okafor")
-    tab.click("Save")
-  }
-
+  rename_ann_and_al(tab, "Okafr", "Okafor")
   for step in ["Envelopes", "Application", "Choices"] {
     tab.click(step)
     expect tab.screen().contains("Okafor") and not tab.screen().contains("Okafr")
   }
 
   expect to_settle(tab) == ["A. Okafor", "Ann & Al Okafor", everyone]
+}
+
+test "it comes back with its choice once it fits again, even after a reload" {
+  set_time_limit(120s)
+  tab = open_with([
+    leaving(Names { first: "Ann", last: "Okafor" }),
+    staying(Names { first: "Al", last: "Okafor" }),
+  ])
+  tab.click("Choices")
+  choose(tab, "A. Okafor", "Forward with Ann Okafor")
+  leave_the_rest(tab)
+  rename_ann_and_al(tab, "Okafor", "Brandt")
+  tab.reload()
+  rename_ann_and_al(tab, "Brandt", "Okafor")
+  tab.click("Application")
+  expect tab.texts(css(".verdict h2")) == ["Ready to sign"]
+  expect tab.texts(css(".instruction li")).has("A. Okafor ★")
+  expect tab.texts(css(".stayers strong, .stayers .consent .typed")) == ["Al Okafor", "A. Okafor"]
 }

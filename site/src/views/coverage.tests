@@ -131,3 +131,26 @@ test "a covered line isn't taken for one with a stray comma, which is matched wh
   expect report(tab, "Ms. Julia, Brandt") == [only_julia, uncovered, forwarded]
   expect report(tab, "Ms. Julia Brandt")[1] == "The rule for Julia Okafor covers it."
 }
+
+test "a middle initial that spells a stayer's first name waits, and his rule takes any other" {
+  set_time_limit(120s)
+  paul = leaving(Names { first: "Paul", last: "Okafor", titles: [:mr] })
+  tab = open_in_may([paul, staying(Names { first: "Paula", last: "Okafor" })])
+  expect report(tab, "Paul A. Okafor")[..3]
+    == ["It could be for Paul Okafor (leaving) or Paula Okafor (staying).", uncovered, waits]
+  expect report(tab, "Paul B. Okafor")
+    == ["It fits only Paul Okafor (leaving).", "The rule for Paul Okafor covers it.", forwarded]
+  expect card_of(tab).any(said => said.ends_with("; any one middle initial but A."))
+}
+
+test "a double last name with a slash in it is forwarded, and is listed whole with no star" {
+  set_time_limit(120s)
+  tab = open_in_may([
+    leaving(Names { first: "Julia", last: "Okafor-Brandt" }),
+    staying(Names { first: "James", last: "Adeyemi" }),
+  ])
+  expect report(tab, "Julia Okafor/Brandt")
+    == ["It fits only Julia Okafor-Brandt (leaving).", uncovered, forwarded]
+  tab.click("Application")
+  expect tab.texts(css(".instruction li")).has("Julia Okafor/Brandt")
+}

@@ -2,7 +2,8 @@
 // families and parents, or have a given name, a title or a suffix that's written in an odd way.
 import test_tabs { BrowserTab, css }
 import ../browsing {
-  choose, coverage, forwarded, leave_the_rest, open_in_may, said_of, test_line, verdict, waits,
+  choose, coverage, forwarded, leave_the_rest, open_in_may, options, outcome_that_day, said_of,
+  test_line, verdict, waits, whose,
 }
 import ../rules/fixtures { james, leaving, mrs_julia, mrs_ruth, staying }
 import ../rules/person { Names, Person, Title }
@@ -226,6 +227,20 @@ test "two adults who fit a couple's name keep it to themselves, but not the fami
   expect verdict(tab, "The Okafor Family")[1] == waits
 }
 
+test "a family's line could be a lodger's, but not his child's" {
+  set_time_limit(120s)
+  tom = staying(Names { first: "Tom", last: "Lee" })
+  child = Person { ..staying(Names { first: "Kim", last: "Lee" }), is_child: true }
+  tab = open_in_may([leaving(james.names), leaving(mrs_julia), tom, child])
+  adults = "James Okafor (leaving), Julia Okafor (leaving), or Tom Lee (staying)"
+  for line in ["The Okafors", "Attn: Okafor Household"] {
+    expect verdict(tab, line) == ["It could be for {adults}.", waits]
+  }
+
+  expect said_of(tab, "Mr. & Mrs. Okafor", [whose, outcome_that_day, options])
+    == ["It could be for James Okafor (leaving) or Julia Okafor (leaving).", forwarded]
+}
+
 const lee = Names { first: "Lee", last: "Okafor", titles: [:mr] }
 const leeann = Person { ..ruth, names: Names { first: "LeeAnn", last: "Okafor", titles: [:ms] } }
 
@@ -245,6 +260,20 @@ test "so it could if those are the leaver's first and middle names, and his rule
   expect verdict(tab, "Lee Ann Okafor")
     == ["It could be for Lee Ann Okafor (leaving) or LeeAnn Okafor (staying).", waits]
   expect said_of(tab, "Lee Ann Okafor", [coverage]) == ["No rule covers it."]
+}
+
+test "it still could with her two last names, with office words, or with an ampersand in it" {
+  set_time_limit(120s)
+  once_brandt = staying(Names { ..leeann.names, former_lasts: ["Brandt"] })
+  tab = open_in_may([leaving(lee), once_brandt])
+  expect verdict(tab, "Lee Ann Okafor-Brandt")
+    == ["It fits only LeeAnn Okafor (staying).", "Stays at the old address"]
+  expect verdict(tab, "Attn: Okafor, Lee-Ann, M.D.")
+    == ["It could be for Lee Okafor (leaving) or LeeAnn Okafor (staying).", waits]
+
+  both = "Lee Okafor (leaving), LeeAnn Okafor (staying)"
+  expect verdict(tab, "Lee & Ann Okafor")
+    == ["It could be for {both}, or someone who isn't listed.", waits]
 }
 
 test "a stayer's nickname could mean him when it's written as initials" {
@@ -274,7 +303,18 @@ test "a wife's title still names her when it comes last" {
   expect verdict(tab, "Okafor, James (Mr.)") == ["It fits only James Okafor (leaving).", forwarded]
 }
 
-test "so does a husband's, after an initial" {
+test "it does among office words too, and his own title after his name may be a stranger's" {
+  set_time_limit(120s)
+  tab = open_in_may([leaving(james.names), ruth])
+  for line in ["Attn: OKAFOR JAMES MRS", "Okafor, James (Mrs.), M.D."] {
+    expect verdict(tab, line) == [james_or_ruth, waits]
+  }
+
+  expect verdict(tab, "James Okafor (Mr.)")
+    == ["It could be for James Okafor (leaving) or someone who isn't listed.", waits]
+}
+
+test "a husband's title still names him after an initial" {
   tobias = Person { ..james, names: Names { ..james.names, middle: "Tobias" } }
   tab = open_in_may([leaving(Names { ..julia_anne.names, middle: "" }), tobias])
   expect verdict(tab, each("Okafor, J. (Mr.)", "OKAFOR J MR"))

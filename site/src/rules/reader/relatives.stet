@@ -2,6 +2,9 @@
 // may a line to a Mr. and a Mrs., unless two adults fit it as that couple.
 part of addressee
 
+const resident_words: List<Text> = ["resident", "residents", "occupant", "occupants", "occupier"]
+const parent_words: List<Text> = ["parent", "parents", "guardian", "guardians"]
+
 fn Line.is_to_family(self, reading: Addressee, people: [Listed]) -> Bool {
   claim result
     or not mention_family(@words, people)
@@ -66,4 +69,15 @@ fn titled(title: Title, names: [Written], at: Int, people: [Listed]) -> List<Per
   people
     .filter(it => one.has_name_of(it.id) and title_fits(title, it.names.titles))
     .map(it => it.id)
+}
+
+// A line that's just listed names doesn't, since someone may be called Parent. Even so, the one in
+// "Al Ng or Parent" may be Al's.
+fn speaks_of_parents(words: [Text], people: [Listed]) -> Bool {
+  claim if mention_parents(words) and name_someone_unlisted(words, people) { result }
+
+  words.any(word => parent_words.has(word)) and any at, name in Grammar {}.names(words) {
+    stands_alone = name.titles.is_empty() and name.words is [only] and parent_words.has(only)
+    (at > 0 and stands_alone) or not name.is_known(people)
+  }
 }

@@ -130,3 +130,7 @@ fn Listed.first_name_is_split(self, words: [Text]) -> Bool {
 }
 
 fn Listed.last_words(self) -> List<Text> { @lasts.flat_map(last => last.words) }
+
+fn is_in_a_name(word: Str, people: [Listed]) -> Bool {
+  people.any(person => person.given_words().has(word) or person.last_words().has(word))
+}

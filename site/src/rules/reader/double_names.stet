@@ -1,0 +1,46 @@
+// Reads a line that has someone's present and former last names together, as "A. Ng-Li" does.
+part of addressee
+
+// Reads the line with each last name after its given names.
+fn read_forward(line: Line, people: [Listed]) -> Addressee {
+  claim result.business_keys == line.business_keys
+  claim every person in people {
+    if plainly_name(line.words, person) { result.has_name_of(person.id) }
+  }
+
+  claim if name_someone_unlisted(line.words, people) { result.has_stranger }
+  claim if name_someone_unlisted(line.words, people) and mention_parents(line.words) {
+    result.has_parent_word
+  }
+
+  var reading = read_as_listed(line, people)
+  words = line.words
+  closed_up = words.join("")
+  if people.all(person => double_names(person, closed_up).is_empty()) { return reading }
+
+  // "A. Ng-Li" is read again as if that were one more name of the Ng who was once Li. The first
+  // reading is kept, since it may find other people in a name that it doesn't know.
+  doubled = people.map(it => Listed { ..it, lasts: it.lasts + double_names(it, closed_up) })
+  again = read_as_listed(line, doubled)
+  reading.named += again.named
+
+  // With no given name, "Ng-Li" may still be someone else's.
+  if not again.has_stranger and all_start_as_listed(words, people) { reading.has_stranger = false }
+  reading
+}
+
+// Joins their present last name to each former one, both ways round, if the line has a word of each
+// side by side. The present one may be just an initial.
+fn double_names(person: Listed, closed_up_line: Str) -> List<Name> {
+  last = person.lasts[0].words
+  written = person.lasts[1..].filter(former => {
+    last.any(own => {
+      former.words.any(was => {
+        pairs = ["{own}{was}", "{was}{own}", "{spelling.initial(own)}{was}"]
+        pairs.any(pair => closed_up_line.contains(pair))
+      })
+    })
+  })
+
+  written.flat_map(former => [Name(copy last + former.words), Name(former.words + copy last)])
+}

@@ -1,6 +1,17 @@
 // Reads the first line of an envelope, and says who it could mean. A detail that the envelope or
 // the form leaves out never rules anyone out, since a needless question costs less than a lost
 // letter.
+//
+// Each step adds to what the steps before it found, and has its own file in reader/. Steps 3 to 6
+// each call the one before, and may call it again on another form of the line.
+//
+// 1. `Line.new` takes off office words such as Attn and MD, and cuts the rest into words.
+// 2. `read_joined_names` splits "Al & Bo Ng" into names, and finds whom each of them fits.
+// 3. `read_among_other_words` adds those in "To Al Ng RN", and anyone who is called Or or Rev.
+// 4. `read_with_double_names` adds the owner of a present and a former last name, as in "A. Ng-Li".
+// 5. `read_forward_and_backward` adds whoever it fits last name first, as in "NG AL".
+// 6. `read_with_office_words` adds anyone who is called Md or Attention.
+// 7. `widen` adds whoever "Ng, Al (Mrs.)" would mean with that title in its usual place.
 import ./office
 import ./person { Names, Person, PersonId, Suffix, Title }
 import ./spelling
@@ -55,7 +66,7 @@ pub fn Addressee.new(line: Str, people: [Person]) -> Addressee {
   }
 
   (core, listed) = (Line(line), listing(people))
-  var reading = read_as_written(line, core, listed)
+  var reading = read_with_office_words(line, core, listed)
   reading.widen(core, listed)
   reading
 }

@@ -35,7 +35,7 @@ pub fn envelope_key(line: Str) -> Text {
   if Grammar {}.joins(next) { line_key(line) } else { "{line_key(line)}; comma at {comma}" }
 }
 
-fn read_either_way(line: Line, people: [Listed]) -> Addressee {
+fn read_forward_and_backward(line: Line, people: [Listed]) -> Addressee {
   claim result.business_keys == line.business_keys
   claim every person in people {
     if plainly_name(line.words, person)
@@ -55,18 +55,18 @@ fn read_either_way(line: Line, people: [Listed]) -> Addressee {
   }
 
   turns = line.fitting_turns(people)
-  if turns.is_empty() { return read_forward(line, people) }
+  if turns.is_empty() { return read_with_double_names(line, people) }
 
   // It's still read in the order written, though a business called Ng isn't part of "Ng Al".
   words = line.words_as_written(turns)
   var reading = if turns.any(turn => may_end_last_name(turn.rest, people)) {
-    read_forward(Line { ..line, words, may_hold_business: false }, people)
+    read_with_double_names(Line { ..line, words, may_hold_business: false }, people)
   } else {
-    Addressee { ..read_line(words, Grammar {}, people), business_keys: line.business_keys }
+    Addressee { ..read_joined_names(words, Grammar {}, people), business_keys: line.business_keys }
   }
 
   for turn in turns {
-    turned = read_forward(Line { ..copy line, words: turn.words() }, people)
+    turned = read_with_double_names(Line { ..copy line, words: turn.words() }, people)
     reading.named += turned.named
     if not turned.has_stranger { reading.has_stranger = false }
   }
@@ -115,7 +115,7 @@ fn Line.turns(self, people: [Listed]) -> List<Turn> {
 fn Line.fits_when_turned(self, turn: Turn, people: [Listed]) -> Bool {
   @could_be_given_names(turn.rest, people)
     and [Grammar {}, Grammar { name_words: @name_words(people) }].any(grammar => {
-      not read_line(turn.words(), grammar, people).named.is_empty()
+      not read_joined_names(turn.words(), grammar, people).named.is_empty()
     })
 }
 

@@ -1,8 +1,7 @@
 // Reads a line that has someone's present and former last names together, as "A. Ng-Li" does.
 part of addressee
 
-// Reads the line with each last name after its given names.
-fn read_forward(line: Line, people: [Listed]) -> Addressee {
+fn read_with_double_names(line: Line, people: [Listed]) -> Addressee {
   claim result.business_keys == line.business_keys
   claim every person in people {
     if plainly_name(line.words, person) { result.has_name_of(person.id) }
@@ -13,7 +12,7 @@ fn read_forward(line: Line, people: [Listed]) -> Addressee {
     result.has_parent_word
   }
 
-  var reading = read_as_listed(line, people)
+  var reading = read_among_other_words(line, people)
   words = line.words
   closed_up = words.join("")
   if people.all(person => double_names(person, closed_up).is_empty()) { return reading }
@@ -21,7 +20,7 @@ fn read_forward(line: Line, people: [Listed]) -> Addressee {
   // "A. Ng-Li" is read again as if that were one more name of the Ng who was once Li. The first
   // reading is kept, since it may find other people in a name that it doesn't know.
   doubled = people.map(it => Listed { ..it, lasts: it.lasts + double_names(it, closed_up) })
-  again = read_as_listed(line, doubled)
+  again = read_among_other_words(line, doubled)
   reading.named += again.named
 
   // With no given name, "Ng-Li" may still be someone else's.

@@ -1,7 +1,7 @@
 // Reads each of the names that a line joins, with the words that they share.
 part of addressee
 
-fn read_line(words: [Text], grammar: Grammar, people: [Listed]) -> Addressee {
+fn read_joined_names(words: [Text], grammar: Grammar, people: [Listed]) -> Addressee {
   claim every person in people {
     if grammar.name_words.is_empty() and plainly_name(words, person) {
       result.has_name_of(person.id)
@@ -19,7 +19,7 @@ fn read_line(words: [Text], grammar: Grammar, people: [Listed]) -> Addressee {
       reading.has_stranger or not is_unlisted(names[done].words, people)
     }
 
-    one = read_one(names, at, people)
+    one = read_one_name(names, at, people)
     reading.named += one.named
     if one.has_stranger { reading.has_stranger = true }
 
@@ -45,7 +45,7 @@ fn are_too_few(candidates: [Set<PersonId>]) -> Bool {
   })
 }
 
-fn read_one(names: [Written], at: Int, people: [Listed]) -> Addressee {
+fn read_one_name(names: [Written], at: Int, people: [Listed]) -> Addressee {
   require 0 <= at < names.size
   claim has_owners(result.named, names[at], people)
   claim if is_unlisted(names[at].words, people) { result.has_stranger }
@@ -99,7 +99,7 @@ fn Written.bearers_after(self, earlier: [Written], people: [Listed]) -> List<Per
 
 // A label may have two names with nothing between them, as in "Al Ng Bo Ng".
 fn Written.side_by_side(self, people: [Listed]) -> List<PersonId> {
-  if @words.size > longest_pair { return [] }
+  if @words.size > most_words_searched { return [] }
 
   var found = List<PersonId>()
   for cut in 2..@words.size - 1 {

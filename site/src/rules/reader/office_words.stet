@@ -1,8 +1,7 @@
 // Reads a line for people whose own names have an office word, such as Md or Attention.
 part of addressee
 
-// Reads the line with its titles and suffixes where they stand.
-fn read_as_written(line: Str, core: Line, people: [Listed]) -> Addressee {
+fn read_with_office_words(line: Str, core: Line, people: [Listed]) -> Addressee {
   proved require core == Line(line)
   claim result.business_keys == core.business_keys
   claim every person in people {
@@ -23,9 +22,9 @@ fn read_as_written(line: Str, core: Line, people: [Listed]) -> Addressee {
     office_words_are_found(person.names)
   }
 
-  var reading = read_either_way(core, people)
+  var reading = read_forward_and_backward(core, people)
   if not wrapped.is_bare() and not has_no_office_words(people) {
-    again = read_with_office_words(wrapped, core, reading.has_stranger, people)
+    again = put_back_office_words(wrapped, core, reading.has_stranger, people)
     reading.named += again.named
     reading.has_stranger = again.has_stranger
   }
@@ -38,7 +37,7 @@ fn has_no_office_words(people: [Listed]) -> Bool {
 }
 
 // Someone may be called Attention or Md, so their name is looked for with that word put back.
-fn read_with_office_words(
+fn put_back_office_words(
   wrapped: office.Wrapped,
   core: Line,
   had_stranger: Bool,
@@ -73,9 +72,12 @@ fn read_with_office_words(
       // It's only searched, or read backward, if that one word may be what the line was missing.
       words = wrapped.before[reach.0..] + written + closers[..reach.1]
       again = if had_stranger and words.size == written.size + 1 {
-        read_either_way(Line { ..copy core, text: words.join(" "), words, comma: none }, people)
+        read_forward_and_backward(
+          Line { ..copy core, text: words.join(" "), words, comma: none },
+          people,
+        )
       } else {
-        read_line(words, Grammar {}, people)
+        read_joined_names(words, Grammar {}, people)
       }
 
       if not again.has_name_of(person.id) { continue }

@@ -1,19 +1,19 @@
 // Finds listed names, couples and businesses that stand among other words, as in "To Al Ng RN".
 part of addressee
 
-// Two names have no more words than this, and trying each part of a longer line would be slow.
-const longest_pair = 20
+// Each search within a line looks at no more words than this, since trying every part of a longer
+// one would be slow. It's enough for two names.
+const most_words_searched = 20
 
-// Reads the line with just the names that these people have.
-fn read_as_listed(line: Line, people: [Listed]) -> Addressee {
+fn read_among_other_words(line: Line, people: [Listed]) -> Addressee {
   words = line.words
-  var reading = read_line(words, Grammar {}, people)
+  var reading = read_joined_names(words, Grammar {}, people)
   reading.business_keys = line.business_keys
 
   // It's read again if a word that looks like a title, a suffix or a joining word may be a name.
   name_words = line.name_words(people)
   if not name_words.is_empty() {
-    reading.named += read_line(words, Grammar { name_words }, people).named
+    reading.named += read_joined_names(words, Grammar { name_words }, people).named
   }
 
   // A listed business accounts for all of its own words, whoever they mention.
@@ -53,7 +53,7 @@ fn Written.bearers_within(self, people: [Listed]) -> List<PersonId> {
 fn couples_within(words: [Text], grammar: Grammar, people: [Listed]) -> List<PersonId> {
   are_known = grammar.names(words).map(name => name.is_known(people))
   var starts: List<Int> = [0], ends: List<Int> = [words.size]
-  for cut in max(1, words.size - longest_pair)..words.size {
+  for cut in max(1, words.size - most_words_searched)..words.size {
     if grammar.joins(words[cut - 1]) or grammar.joins(words[cut]) { continue }
     if are_known[grammar.names(words[..cut]).size - 1] { continue }
     if grammar.title(words[cut - 1]) is none { starts.push(cut) }
@@ -62,14 +62,14 @@ fn couples_within(words: [Text], grammar: Grammar, people: [Listed]) -> List<Per
 
   var found = List<PersonId>()
   for start in starts {
-    for end in ends.filter(end => start < end <= start + longest_pair) {
+    for end in ends.filter(end => start < end <= start + most_words_searched) {
       kept = grammar.names(words[start..end])
 
       // One name with no title means just its bearers, whom `bearers_within` finds.
       if kept is [only] and only.titles.is_empty() { continue }
       if start > 0 and kept[0].is_bare(people) { continue }
       if end < words.size and kept[kept.size - 1].is_bare(people) { continue }
-      found += read_line(words[start..end], grammar, people).named
+      found += read_joined_names(words[start..end], grammar, people).named
     }
   }
 
@@ -81,7 +81,7 @@ fn ends_last_name(words: [Text], at: Int, people: [Listed]) -> Bool {
 }
 
 fn runs_of(words: [Text]) -> List<List<Text>> {
-  if words.size > longest_pair { return [] }
+  if words.size > most_words_searched { return [] }
 
   var runs = List<List<Text>>()
   for end in 1..=words.size {

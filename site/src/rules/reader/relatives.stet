@@ -43,7 +43,7 @@ fn speaks_of_family(words: [Text], people: [Listed]) -> Bool {
 fn has_couple(words: [Text], adults: [Listed]) -> Bool {
   any start in 0..words.size {
     Title.from_name(words[start]) is not none
-      and any end in start + 2..=min(start + longest_pair, words.size) {
+      and any end in start + 2..=min(start + most_words_searched, words.size) {
         starts_with_couple(Grammar {}.names(words[start..end]), adults)
       }
   }
@@ -64,7 +64,7 @@ fn starts_with_couple(names: [Written], adults: [Listed]) -> Bool {
 fn titled(title: Title, names: [Written], at: Int, people: [Listed]) -> List<PersonId> {
   if not names[at].titles.any(it => it.group == title.group) { return [] }
 
-  one = read_one(names, at, people)
+  one = read_one_name(names, at, people)
   if one.has_stranger { return [] }
   people
     .filter(it => one.has_name_of(it.id) and title_fits(title, it.names.titles))

@@ -11,9 +11,12 @@
 // 4. `read_with_double_names` adds the owner of a present and a former last name, as in "A. Ng-Li".
 // 5. `read_forward_and_backward` adds whoever it fits last name first, as in "NG AL".
 // 6. `read_with_office_words` adds anyone who is called Md or Attention.
-// 7. `widen` adds whoever "Ng, Al (Mrs.)" would mean with that title in its usual place.
+// 7. `add_usual_orders` adds whoever "Ng, Al (Mrs.)" would mean with that title in its usual place.
+//
+// Steps 4, 5 and 6 may also show that there's no stranger after all. reader/reading.stet says when.
 import ./office
 import ./person { Names, Person, PersonId, Suffix, Title }
+import ./reader/reading { Reading }
 import ./spelling
 
 part reader/backward
@@ -67,31 +70,16 @@ pub fn Addressee.new(line: Str, people: [Person]) -> Addressee {
 
   (core, listed) = (Line(line), listing(people))
   var reading = read_with_office_words(line, core, listed)
-  reading.widen(core, listed)
-  reading
-}
-
-// Adds whoever the line would mean in its usual order, and notes whether it's to their relatives.
-fn Addressee.widen(edit self, line: Line, people: [Listed]) {
-  claim every id in old @named { @named.has(id) }
-  claim @has_stranger or not old @has_stranger
-  claim @has_parent_word == old @has_parent_word and @business_keys == old @business_keys
-  claim if mention_family(line.words, people) {
-    @has_relatives or any person in people { @is_business_of(person.names) }
+  orders = core.add_usual_orders(edit reading, listed)
+  has_relatives =
+    core.is_to_family(listed) or orders.any(it => it.lacks_its_couple(reading, listed))
+  Addressee {
+    named: reading.named,
+    has_stranger: reading.has_stranger,
+    has_parent_word: reading.has_parent_word,
+    has_relatives,
+    business_keys: core.business_keys,
   }
-
-  reordered = line.read_in_usual_order(people)
-  @named += reordered.flat_map(it => it.1.named)
-  if reordered.any(it => it.1.has_stranger) { @has_stranger = true }
-
-  orders: List<Line> = if reordered.is_empty() { [line] } else { reordered.map(it => it.0) }
-  @has_relatives =
-    line.is_to_family(self, people) or orders.any(it => it.lacks_its_couple(self, people))
-}
-
-fn Addressee.add_name(edit self, bearers: [PersonId]) {
-  @named.extend(bearers)
-  if bearers.is_empty() { @has_stranger = true }
 }
 
 pub fn Addressee.is_business_of(self, person: Names) -> Bool {

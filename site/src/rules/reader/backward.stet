@@ -35,8 +35,7 @@ pub fn envelope_key(line: Str) -> Text {
   if Grammar {}.joins(next) { line_key(line) } else { "{line_key(line)}; comma at {comma}" }
 }
 
-fn read_forward_and_backward(line: Line, people: [Listed]) -> Addressee {
-  claim result.business_keys == line.business_keys
+fn read_forward_and_backward(line: Line, people: [Listed]) -> Reading {
   claim every person in people {
     if plainly_name(line.words, person)
         and line.ignores_comma(people) returns _
@@ -62,18 +61,17 @@ fn read_forward_and_backward(line: Line, people: [Listed]) -> Addressee {
   var reading = if turns.any(turn => may_end_last_name(turn.rest, people)) {
     read_with_double_names(Line { ..line, words, may_hold_business: false }, people)
   } else {
-    Addressee { ..read_joined_names(words, Grammar {}, people), business_keys: line.business_keys }
+    read_joined_names(words, Grammar {}, people)
   }
 
   for turn in turns {
     turned = read_with_double_names(Line { ..copy line, words: turn.words() }, people)
-    reading.named += turned.named
-    if not turned.has_stranger { reading.has_stranger = false }
+    reading.add_alternative(turned)
   }
 
   // A last name may hide the name that it's put after, as "Neil, Al & O." would as "O. Neil".
   if not reading.has_stranger and line.has_unknown_name_either_way(people) {
-    reading.has_stranger = true
+    reading.add_stranger()
   }
 
   reading
@@ -180,8 +178,7 @@ fn Line.could_be_given_names(self, words: [Text], people: [Listed]) -> Bool {
   unlisted = given.filter(word => not listed.has(word) and word != spelling.initial(word))
   if unlisted.is_empty() { return true }
 
-  businesses = people.flat_map(person => person.names.businesses)
-  not businesses.any(name => @business_keys.has(business_key(name)))
+  not @is_a_business(people)
     and not unlisted.any(word => has_no_given_name([word], people))
     and owners_within(words.join(" "), people).is_empty()
 }

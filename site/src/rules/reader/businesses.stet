@@ -13,6 +13,14 @@ pub fn business_key(name: Str) -> Text {
   words.filter(word => not company_words.has(word)).join("")
 }
 
+fn Line.is_business_of(self, person: Names) -> Bool {
+  person.businesses.any(name => @business_keys.has(business_key(name)))
+}
+
+fn Line.is_a_business(self, people: [Listed]) -> Bool {
+  people.any(person => @is_business_of(person.names))
+}
+
 // Returns those whose business is part of the line, as in "Al Ng c/o Acme".
 fn owners_within(line: Str, people: [Listed]) -> List<PersonId> {
   keys = runs_of(spelling.words(line)).map(run => business_key(run.join(" ")))

@@ -1,8 +1,7 @@
 // Reads a line that has someone's present and former last names together, as "A. Ng-Li" does.
 part of addressee
 
-fn read_with_double_names(line: Line, people: [Listed]) -> Addressee {
-  claim result.business_keys == line.business_keys
+fn read_with_double_names(line: Line, people: [Listed]) -> Reading {
   claim every person in people {
     if plainly_name(line.words, person) { result.has_name_of(person.id) }
   }
@@ -20,11 +19,11 @@ fn read_with_double_names(line: Line, people: [Listed]) -> Addressee {
   // "A. Ng-Li" is read again as if that were one more name of the Ng who was once Li. The first
   // reading is kept, since it may find other people in a name that it doesn't know.
   doubled = people.map(it => Listed { ..it, lasts: it.lasts + double_names(it, closed_up) })
-  again = read_among_other_words(line, doubled)
-  reading.named += again.named
+  var again = read_among_other_words(line, doubled)
 
   // With no given name, "Ng-Li" may still be someone else's.
-  if not again.has_stranger and all_start_as_listed(words, people) { reading.has_stranger = false }
+  if not again.has_stranger and not all_start_as_listed(words, people) { again.add_stranger() }
+  reading.add_alternative(again)
   reading
 }
 

@@ -1,7 +1,7 @@
 // Reads each of the names that a line joins, with the words that they share.
 part of addressee
 
-fn read_joined_names(words: [Text], grammar: Grammar, people: [Listed]) -> Addressee {
+fn read_joined_names(words: [Text], grammar: Grammar, people: [Listed]) -> Reading {
   claim every person in people {
     if grammar.name_words.is_empty() and plainly_name(words, person) {
       result.has_name_of(person.id)
@@ -13,21 +13,20 @@ fn read_joined_names(words: [Text], grammar: Grammar, people: [Listed]) -> Addre
   }
 
   names = grammar.names(words)
-  var reading = Addressee {}, candidates = List<Set<PersonId>>()
+  var reading = Reading(), candidates = List<Set<PersonId>>()
   for at in 0..names.size {
     invariant every done in 0..at {
       reading.has_stranger or not is_unlisted(names[done].words, people)
     }
 
     one = read_one_name(names, at, people)
-    reading.named += one.named
-    if one.has_stranger { reading.has_stranger = true }
+    reading.add(one)
 
     // A bare last name may be the same person's, as in "Al Li/Ng".
     if not names[at].is_bare(people) { candidates.push(Set.of(one.named)) }
   }
 
-  if are_too_few(candidates) { reading.has_stranger = true }
+  if are_too_few(candidates) { reading.add_stranger() }
   if names.size > 1 {
     reading.named += run_on(grammar.read_names(grammar.split_joint(words)), people)
   }
@@ -45,7 +44,7 @@ fn are_too_few(candidates: [Set<PersonId>]) -> Bool {
   })
 }
 
-fn read_one_name(names: [Written], at: Int, people: [Listed]) -> Addressee {
+fn read_one_name(names: [Written], at: Int, people: [Listed]) -> Reading {
   require 0 <= at < names.size
   claim has_owners(result.named, names[at], people)
   claim if is_unlisted(names[at].words, people) { result.has_stranger }
@@ -63,9 +62,9 @@ fn read_one_name(names: [Written], at: Int, people: [Listed]) -> Addressee {
     bearers = name.bearers(last_names, people)
   }
 
-  var reading = Addressee {}
+  var reading = Reading()
   reading.add_name(bearers)
-  if not name.is_known(people) { reading.has_stranger = true }
+  if not name.is_known(people) { reading.add_stranger() }
   if not husbands.is_empty() or not shared_with.is_empty() {
     reading.add_name(name.spouses(last_names, people))
   }

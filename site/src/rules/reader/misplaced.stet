@@ -17,8 +17,18 @@ fn is_title_or_suffix(word: Str) -> Bool {
   Title.from_name(word) is not none or as_suffix(word) is not none
 }
 
+// Returns the orders that were added, or else just the line as it's written.
+fn Line.add_usual_orders(self, edit reading: Reading, people: [Listed]) -> List<Line> {
+  claim every id in old reading.named { reading.named.has(id) }
+  claim reading.has_stranger or not old reading.has_stranger
+
+  reordered = @read_in_usual_order(people)
+  for (_, other) in reordered { reading.add(other) }
+  if reordered.is_empty() { [self] } else { reordered.map(it => it.0) }
+}
+
 // Returns each other order that the line may stand for, with its reading, if that fits someone.
-fn Line.read_in_usual_order(self, people: [Listed]) -> List<(Line, Addressee)> {
+fn Line.read_in_usual_order(self, people: [Listed]) -> List<(Line, Reading)> {
   movable = @words.filter(word => is_title_or_suffix(word))
   if movable.is_empty() { return [] }
 
@@ -27,7 +37,7 @@ fn Line.read_in_usual_order(self, people: [Listed]) -> List<(Line, Addressee)> {
   written = line_words(spelling.trim_marks(@text))
   words = with_lone_words_attached(written, not_names)
 
-  var found = List<(Line, Addressee)>()
+  var found = List<(Line, Reading)>()
   for start in [0] + last_name_ends(words, people) {
     for moved in [copy not_names, copy movable] {
       order = words[..start] + reordered(words[start..], moved, people)

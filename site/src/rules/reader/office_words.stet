@@ -1,9 +1,8 @@
 // Reads a line for people whose own names have an office word, such as Md or Attention.
 part of addressee
 
-fn read_with_office_words(line: Str, core: Line, people: [Listed]) -> Addressee {
+fn read_with_office_words(line: Str, core: Line, people: [Listed]) -> Reading {
   proved require core == Line(line)
-  claim result.business_keys == core.business_keys
   claim every person in people {
     if has_own_name(line, person, people) { result.has_name_of(person.id) }
   }
@@ -25,8 +24,7 @@ fn read_with_office_words(line: Str, core: Line, people: [Listed]) -> Addressee 
   var reading = read_forward_and_backward(core, people)
   if not wrapped.is_bare() and not has_no_office_words(people) {
     again = put_back_office_words(wrapped, core, reading.has_stranger, people)
-    reading.named += again.named
-    reading.has_stranger = again.has_stranger
+    reading.add_alternative(again)
   }
 
   reading
@@ -42,7 +40,7 @@ fn put_back_office_words(
   core: Line,
   had_stranger: Bool,
   people: [Listed],
-) -> Addressee {
+) -> Reading {
   claim every person in people {
     if core.ignores_comma(people) returns false
         and name_with_office_words(wrapped, core.words, person) {
@@ -54,7 +52,7 @@ fn put_back_office_words(
   closers = wrapped.after.map(word => office.closed_up(word))
   prove if core.ignores_comma(people) returns false { written == core.words }
 
-  var reading = Addressee { has_stranger: had_stranger }
+  var reading = Reading(has_stranger: had_stranger)
   for done, person in people {
     invariant every one in people[..done] {
       reading.has_name_of(one.id) or not name_with_office_words(wrapped, written, one)
@@ -82,10 +80,7 @@ fn put_back_office_words(
 
       if not again.has_name_of(person.id) { continue }
       reading.named.push(person.id)
-      if not again.has_stranger {
-        reading.named += again.named
-        reading.has_stranger = false
-      }
+      if not again.has_stranger { reading.add_alternative(again) }
     }
   }
 

@@ -5,10 +5,9 @@ part of addressee
 // one would be slow. It's enough for two names.
 const most_words_searched = 20
 
-fn read_among_other_words(line: Line, people: [Listed]) -> Addressee {
+fn read_among_other_words(line: Line, people: [Listed]) -> Reading {
   words = line.words
   var reading = read_joined_names(words, Grammar {}, people)
-  reading.business_keys = line.business_keys
 
   // It's read again if a word that looks like a title, a suffix or a joining word may be a name.
   name_words = line.name_words(people)
@@ -17,8 +16,7 @@ fn read_among_other_words(line: Line, people: [Listed]) -> Addressee {
   }
 
   // A listed business accounts for all of its own words, whoever they mention.
-  owners = people.filter(person => reading.is_business_of(person.names))
-  if reading.has_stranger and owners.is_empty() {
+  if reading.has_stranger and not line.is_a_business(people) {
     unknown = Grammar {}.names(words).filter(name => not name.is_known(people))
     reading.named += unknown.flat_map(name => name.bearers_within(people))
     reading.named += unknown.flat_map(name => line.bearers_backward(name, people))
@@ -31,7 +29,7 @@ fn read_among_other_words(line: Line, people: [Listed]) -> Addressee {
 
   if speaks_of_parents(words, people) {
     reading.has_parent_word = true
-    reading.has_stranger = true
+    reading.add_stranger()
   }
 
   reading

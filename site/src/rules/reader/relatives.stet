@@ -5,21 +5,15 @@ part of addressee
 const resident_words: List<Text> = ["resident", "residents", "occupant", "occupants", "occupier"]
 const parent_words: List<Text> = ["parent", "parents", "guardian", "guardians"]
 
-fn Line.is_to_family(self, reading: Addressee, people: [Listed]) -> Bool {
-  claim result
-    or not mention_family(@words, people)
-    or any person in people { reading.is_business_of(person.names) }
+fn Line.is_to_family(self, people: [Listed]) -> Bool {
+  claim result or not mention_family(@words, people) or @is_a_business(people)
 
   // A listed business accounts for its own words, unless it's called just "The Ng Family".
-  if people.any(person => reading.is_business_of(person.names)) {
-    is_a_group(@words, people)
-  } else {
-    speaks_of_family(@words, people)
-  }
+  if @is_a_business(people) { is_a_group(@words, people) } else { speaks_of_family(@words, people) }
 }
 
 // Says whether it's to a Mr. and a Mrs., and no two of the adults whom it names are that couple.
-fn Line.lacks_its_couple(self, reading: Addressee, people: [Listed]) -> Bool {
+fn Line.lacks_its_couple(self, reading: Reading, people: [Listed]) -> Bool {
   groups = @words.filter_map(word => Title.from_name(word)?.group)
   if not groups.has(:man) or not groups.has(:woman) { return false }
 

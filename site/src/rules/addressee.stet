@@ -12,8 +12,10 @@
 // 5. `read_forward_and_backward` adds whoever it fits last name first, as in "NG AL".
 // 6. `read_with_office_words` adds anyone who is called Md or Attention.
 // 7. `add_usual_orders` adds whoever "Ng, Al (Mrs.)" would mean with that title in its usual place.
+// 8. `is_to_any_adult` adds every adult, for a line to a family, a couple or someone's parents.
+// 9. `Addressee.could_mean` adds a business's owner, and whoever a sample was made for.
 //
-// Steps 4, 5 and 6 may also show that there's no stranger after all. reader/reading.stet says when.
+// Any of steps 2 to 7 may find a stranger. reader/reading.stet says when one is cleared again.
 import ./office
 import ./person { Names, Person, PersonId, Suffix, Title }
 import ./reader/reading { Reading }
@@ -37,14 +39,18 @@ part proofs/addressee
 
 // `has_stranger` says that one of its names may be that of someone who isn't listed.
 pub type Addressee {
-  named: List<PersonId> = [],
-  pub readonly has_stranger: Bool = false,
-  has_parent_word: Bool = false,
-  has_relatives: Bool = false,
-  business_keys: List<Text> = [],
+  line: Line,
+  made_for: List<PersonId>,
+  named: List<PersonId>,
+  is_to_any_adult: Bool,
+  pub readonly has_stranger: Bool,
 }
 
-pub fn Addressee.new(line: Str, people: [Person]) -> Addressee {
+// `made_for` has the people whose names the page made the line up from, and is empty if it's typed.
+pub fn Addressee.new(line: Str, people: [Person], made_for: [PersonId] = []) -> Addressee {
+  spec is_a_business = any person in people { names_their_business(line, person.names) }
+
+  claim result.made_for == made_for
   claim every person in people {
     if has_own_name(line, Listed(person), listing(people)) { result.has_name_of(person.id) }
   }
@@ -59,37 +65,56 @@ pub fn Addressee.new(line: Str, people: [Person]) -> Addressee {
     if result.is_business_of(person.names) returns true { names_their_business(line, person.names) }
   }
 
-  claim if has_unlisted_name(line, listing(people)) { result.has_stranger }
-  claim if has_unlisted_name(line, listing(people)) and has_parent_word(line, listing(people)) {
-    result.has_parent_word
+  claim if made_for.is_empty() and has_unlisted_name(line, listing(people)) {
+    result.has_stranger or is_a_business
+  }
+
+  claim if made_for.is_empty()
+      and has_unlisted_name(line, listing(people))
+      and has_parent_word(line, listing(people)) {
+    result.is_to_any_adult or result.named.is_empty() or is_a_business
   }
 
   claim if has_family_word(line, listing(people)) {
-    result.has_relatives or any person in people { names_their_business(line, person.names) }
+    result.is_to_any_adult or result.named.is_empty() or is_a_business
   }
+
+  claim not result.is_to_any_adult or not result.named.is_empty()
 
   (core, listed) = (Line(line), listing(people))
   var reading = read_with_office_words(line, core, listed)
   orders = core.add_usual_orders(edit reading, listed)
-  has_relatives =
-    core.is_to_family(listed) or orders.any(it => it.lacks_its_couple(reading, listed))
-  Addressee {
-    named: reading.named,
-    has_stranger: reading.has_stranger,
-    has_parent_word: reading.has_parent_word,
-    has_relatives,
-    business_keys: core.business_keys,
-  }
+
+  // A made-up line or a listed business is nobody else's name, however odd it looks.
+  has_stranger = reading.has_stranger and made_for.is_empty() and not core.is_a_business(listed)
+  is_to_any_adult = core.is_to_any_adult(orders, reading, has_stranger, listed)
+  Addressee { line: core, made_for, named: reading.named, is_to_any_adult, has_stranger }
 }
 
-pub fn Addressee.is_business_of(self, person: Names) -> Bool {
-  person.businesses.any(name => @business_keys.has(business_key(name)))
+// `made_for` covers someone whose name would be misread, such as one with a comma in it.
+pub fn Addressee.could_mean(self, person: Person) -> Bool {
+  @made_for.has(person.id)
+    or @is_business_of(person.names)
+    or @has_name_of(person.id)
+    or (@is_to_any_adult and not person.is_child)
 }
+
+pub fn Addressee.among(self, people: [Person]) -> List<Person> {
+  people.filter(person => @could_mean(person))
+}
+
+pub fn Addressee.is_business_of(self, person: Names) -> Bool { @line.is_business_of(person) }
 
 pub fn Addressee.has_name_of(self, id: PersonId) -> Bool { @named.has(id) }
 
-// Says whether it may be to the parents or guardians of someone whom it names.
-pub fn Addressee.is_to_parents(self) -> Bool { @has_parent_word and not @named.is_empty() }
+// Says whether the line could mean anyone listed, if it were typed in.
+pub fn fits_someone(line: Str, people: [Person]) -> Bool {
+  addressee = Addressee(line, people)
+  people.any(person => addressee.could_mean(person))
+}
 
-// Says whether it may be to the family, the husband or the wife of someone whom it names.
-pub fn Addressee.is_to_relatives(self) -> Bool { @has_relatives and not @named.is_empty() }
+// Says whether the line would be shown as this person's alone, if it were typed in.
+pub fn means_only(line: Str, person: Person, people: [Person]) -> Bool {
+  addressee = Addressee(line, people)
+  addressee.among(people) == [person] and not addressee.has_stranger
+}

@@ -286,8 +286,8 @@ test "a family or a resident means them all" {
   expect who("The Smith Family") == "" and who("The Family") == "" and who("The") == ""
 }
 
-fn is_to_relatives(line: Str, people: [Names]) -> Bool {
-  Addressee(line, people_named(people)).is_to_relatives()
+fn is_to_any_adult(line: Str, people: [Names]) -> Bool {
+  Addressee(line, people_named(people)).is_to_any_adult
 }
 
 test "someone called Family isn't one, and nor is a business unless that's all of its name" {
@@ -295,9 +295,9 @@ test "someone called Family isn't one, and nor is a business unless that's all o
     Names { ..james, last: "Family" },
     Names { ..dr_julia, businesses: ["Okafor & Family Law"] },
   ]
-  expect not is_to_relatives(each("James Family", "Okafor & Family Law"), people)
-  expect is_to_relatives(each("The Family Family", "Okafor Family", "The Okafor-Brandts"), people)
-  expect is_to_relatives("The Okafor Family", [
+  expect not is_to_any_adult(each("James Family", "Okafor & Family Law"), people)
+  expect is_to_any_adult(each("The Family Family", "Okafor Family", "The Okafor-Brandts"), people)
+  expect is_to_any_adult("The Okafor Family", [
     Names { ..dr_julia, businesses: ["Okafor Family LLC"] },
   ])
 }
@@ -305,8 +305,8 @@ test "someone called Family isn't one, and nor is a business unless that's all o
 test "a couple is found by their own names, or backward, but isn't made from two couples" {
   ann = Names { first: "Ann", last: "Lee", titles: [:ms] }
   line = each("Mr. James & Mrs. Julia Okafor", "Okafor, Mr. & Mrs. James", "Mr. Okafor c/o Ms. Lee")
-  expect not is_to_relatives(line, [james, dr_julia, ann])
-  expect is_to_relatives("Ms. Ann Lee & Mr. & Mrs. Okafor", [james, ann])
+  expect not is_to_any_adult(line, [james, dr_julia, ann])
+  expect is_to_any_adult("Ms. Ann Lee & Mr. & Mrs. Okafor", [james, ann])
 }
 
 test "a title or a suffix is only moved from after a first name or an initial" {
@@ -335,8 +335,8 @@ test "someone may be called Senior, and have a title or a suffix out of place to
 }
 
 test "a couple is still that couple with their titles last" {
-  expect not is_to_relatives("Okafor, James (Mr.) & Julia (Mrs.)", [james, dr_julia])
-  expect is_to_relatives("Okafor, James (Mr. & Mrs.)", [james])
+  expect not is_to_any_adult("Okafor, James (Mr.) & Julia (Mrs.)", [james, dr_julia])
+  expect is_to_any_adult("Okafor, James (Mr. & Mrs.)", [james])
 }
 
 test "a name that isn't listed is a stranger's" {

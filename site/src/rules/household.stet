@@ -1,7 +1,7 @@
 // Everything that the customer has told us, and the sample envelopes that follow from it.
 import json { Json }
 import ./address { Address }
-import ./addressee { Addressee, Listed, envelope_key, listing }
+import ./addressee { Addressee, Listed, envelope_key, fits_someone, listing }
 import ./choices { Choice, Question, question_about }
 import ./envelope { Answer, Envelope }
 import ./person { Names, Person, PersonId }
@@ -284,13 +284,8 @@ fn samples_for(people: [Person], own_lines: [Text], settled: [Settled]) -> List<
   samples.generate(people, own_lines, settled.filter(name => fits_someone(name.line, people)))
 }
 
-fn fits_someone(line: Text, people: [Person]) -> Bool {
-  (sample, reading) = (Sample { line, kind: :own }, Addressee(line, people))
-  people.any(person => is_meant(person, sample, reading, people))
-}
-
 pub spec fn Household.could_mean(self, sample: Sample, person: Person) -> Bool {
-  is_meant(person, sample, Addressee(sample.line, @people), @people)
+  Addressee(sample.line, @people, made_for: sample.made_for).could_mean(person)
 }
 
 pub spec fn Household.could_mean_someone(self, line: Text) -> Bool {
@@ -305,18 +300,6 @@ pub spec fn Household.names_someone_unlisted(self, line: Str) -> Bool {
 pub spec fn Household.is_to_a_family(self, line: Str) -> Bool {
   addressee.has_family_word(line, listing(@people))
     and every person in @people { not addressee.names_their_business(line, person.names) }
-}
-
-// `made_for` covers someone whose name would be misread, such as one with a comma in it.
-// Any adult may be a parent, but a made-up line or a listed business is only a name.
-fn is_meant(person: Person, sample: Sample, reading: Addressee, people: [Person]) -> Bool {
-  sample.made_for.has(person.id)
-    or reading.is_business_of(person.names)
-    or reading.has_name_of(person.id)
-    or (reading.is_to_relatives() and not person.is_child)
-    or (reading.is_to_parents()
-      and not person.is_child
-      and names_a_stranger(sample, reading, people))
 }
 
 pub fn Household.envelope_for(self, sample: Sample) -> Envelope {
@@ -358,13 +341,13 @@ pub fn Household.envelope_for(self, sample: Sample) -> Envelope {
     }
   }
 
-  reading = Addressee(sample.line, @people)
+  meant = Addressee(sample.line, @people, made_for: sample.made_for)
   letter = Envelope {
     line: sample.line,
     line_key: envelope_key(sample.line),
     kind: sample.kind,
-    people: those_meant(sample, reading, @people),
-    has_stranger: names_a_stranger(sample, reading, @people),
+    people: meant.among(@people),
+    has_stranger: meant.has_stranger,
   }
 
   Envelope { ..letter, answer: @answer_for(letter) }
@@ -373,20 +356,4 @@ pub fn Household.envelope_for(self, sample: Sample) -> Envelope {
 fn Household.answer_for(self, unanswered: Envelope) -> Answer? {
   made = try @choice_for(unanswered.line_key)
   if made.applies_to(unanswered) { made.answer } else { none }
-}
-
-// Says whether the line would be shown as this person's alone, if it were typed in.
-pub fn means_only(line: Str, person: Person, people: [Person]) -> Bool {
-  (sample, reading) = (Sample { line, kind: :own }, Addressee(line, people))
-  those_meant(sample, reading, people) == [person] and not names_a_stranger(sample, reading, people)
-}
-
-fn those_meant(sample: Sample, reading: Addressee, people: [Person]) -> List<Person> {
-  people.filter(person => is_meant(person, sample, reading, people))
-}
-
-fn names_a_stranger(sample: Sample, reading: Addressee, people: [Person]) -> Bool {
-  sample.made_for.is_empty()
-    and reading.has_stranger
-    and not people.any(person => reading.is_business_of(person.names))
 }

@@ -256,7 +256,7 @@ pub proof fn the_sorter_agrees_with_the_page(family: Household, letter: Envelope
 
 // A rule only takes the spellings that pass this trial, so it has to be the page's own reading.
 pub proof fn a_spelling_is_tried_as_if_typed(family: Household, line: Text, who: Person) {
-  require household.means_only(line, who, family.people)
+  require addressee.means_only(line, who, family.people)
   require family.envelope_for(Sample { line, kind: :own }) returns _
 
   spec letter = family.envelope_for(Sample { line, kind: :own })

@@ -2,7 +2,6 @@
 // made by trying each spelling that it could cover, and leaving out what isn't theirs alone.
 import unicode
 import ./addressee { business_key, line_words }
-import ./household
 import ./office
 import ./person { Person, Suffix, Title }
 import ./spelling

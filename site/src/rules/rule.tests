@@ -149,5 +149,5 @@ test "an awkward name's rule covers nothing that isn't theirs alone" {
   )
 
   people = household_of([leaver, other].map(names => Person { ..james, names })).people
-  expect not Rule(people[0], people).covers(line) or household.means_only(line, people[0], people)
+  expect not Rule(people[0], people).covers(line) or addressee.means_only(line, people[0], people)
 }

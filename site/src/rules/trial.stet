@@ -47,7 +47,7 @@ fn Trial.is_theirs(self, line: Str) -> Bool {
   not @businesses.has(bare_key(line))
     and not office.unwrap("{line} MD").after.is_empty()
     and @wrappings.all(((before, after)) => {
-      household.means_only("{before} {line} {after}", @leaver, @people)
+      addressee.means_only("{before} {line} {after}", @leaver, @people)
     })
 }
 

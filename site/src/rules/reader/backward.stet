@@ -45,7 +45,7 @@ fn read_forward_and_backward(line: Line, people: [Listed]) -> Reading {
   }
 
   claim if line.fitting_turns(people).is_empty() and name_someone_unlisted(line.words, people) {
-    result.has_stranger and (result.has_parent_word or not mention_parents(line.words))
+    result.has_stranger
   }
 
   claim if name_someone_unlisted(line.words, people)
@@ -58,7 +58,7 @@ fn read_forward_and_backward(line: Line, people: [Listed]) -> Reading {
 
   // It's still read in the order written, though a business called Ng isn't part of "Ng Al".
   words = line.words_as_written(turns)
-  var reading = if turns.any(turn => may_end_last_name(turn.rest, people)) {
+  var reading = if may_have_names_in_order(turns, people) {
     read_with_double_names(Line { ..line, words, may_hold_business: false }, people)
   } else {
     read_joined_names(words, Grammar {}, people)
@@ -88,9 +88,9 @@ fn Line.has_unknown_name_either_way(self, people: [Listed]) -> Bool {
 }
 
 // If no last name ends among the given names, there's no name to look for in the order written.
-fn may_end_last_name(given: [Text], people: [Listed]) -> Bool {
+fn may_have_names_in_order(turns: [Turn], people: [Listed]) -> Bool {
   own = people.flat_map(person => person.last_words())
-  given.any(word => own.any(it => it.ends_with(word) or word.ends_with(it)))
+  turns.any(turn => turn.rest.any(word => own.any(it => it.ends_with(word) or word.ends_with(it))))
 }
 
 // Leaves out a comma that's ignored.
@@ -184,5 +184,5 @@ fn Line.could_be_given_names(self, words: [Text], people: [Listed]) -> Bool {
 }
 
 fn is_to_others(word: Str) -> Bool {
-  word is "family" | "household" or resident_words.has(word) or parent_words.has(word)
+  family_words.has(word) or resident_words.has(word) or parent_words.has(word)
 }

@@ -7,9 +7,6 @@ fn read_with_double_names(line: Line, people: [Listed]) -> Reading {
   }
 
   claim if name_someone_unlisted(line.words, people) { result.has_stranger }
-  claim if name_someone_unlisted(line.words, people) and mention_parents(line.words) {
-    result.has_parent_word
-  }
 
   var reading = read_among_other_words(line, people)
   words = line.words

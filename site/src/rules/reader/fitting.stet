@@ -61,7 +61,7 @@ fn group_includes(words: [Text], person: Listed) -> Bool {
 
   ending = words.last() else return false
   if resident_words.has(ending) { return true }
-  is_family = ending is "family" | "household"
+  is_family = family_words.has(ending)
   has_article = words[0] == "the"
   name = words[if has_article { 1 } else { 0 }..]
   if is_family { return last_name_fits(name[..name.size - 1], person) }

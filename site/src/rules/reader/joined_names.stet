@@ -92,7 +92,7 @@ fn Written.endings(self) -> List<List<Text>> { List.filled_by(@words.size, at =>
 fn Written.bearers_after(self, earlier: [Written], people: [Listed]) -> List<PersonId> {
   endings = Set.of(earlier.flat_map(name => name.endings())).keys()
   last_names = endings.filter(ending => has_no_given_name(ending, people))
-  is_family = @words is ["family" | "household"]
+  is_family = @words is [only] and family_words.has(only)
   (if is_family { Written {} } else { self }).bearers(last_names, people)
 }
 

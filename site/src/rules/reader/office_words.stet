@@ -8,9 +8,6 @@ fn read_with_office_words(line: Str, core: Line, people: [Listed]) -> Reading {
   }
 
   claim if has_unlisted_name(line, people) { result.has_stranger }
-  claim if has_unlisted_name(line, people) and has_parent_word(line, people) {
-    result.has_parent_word
-  }
 
   wrapped = office.unwrap(line)
   prove every person in people {

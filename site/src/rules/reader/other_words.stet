@@ -27,11 +27,8 @@ fn read_among_other_words(line: Line, people: [Listed]) -> Reading {
     }
   }
 
-  if speaks_of_parents(words, people) {
-    reading.has_parent_word = true
-    reading.add_stranger()
-  }
-
+  // The form doesn't say that someone's parents are listed.
+  if speaks_of_parents(words, people) { reading.add_stranger() }
   reading
 }
 

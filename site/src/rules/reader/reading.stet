@@ -1,13 +1,10 @@
 // What the steps of reading have found in a line. Mail that has no stranger may go unasked, so this
 // is a module by itself, and no step can clear `has_stranger` except by `add_alternative`.
+// After the last step, `Addressee.new` also overlooks it in a made-up line or a listed business.
 import ../person { PersonId }
 
 // `has_stranger` says that one of the line's names may be that of someone who isn't listed.
-pub type Reading {
-  pub named: List<PersonId> = [],
-  pub readonly has_stranger: Bool = false,
-  pub has_parent_word: Bool = false,
-}
+pub type Reading { pub named: List<PersonId> = [], pub readonly has_stranger: Bool = false }
 
 pub fn Reading.new(has_stranger: Bool = false) -> Reading { Reading { has_stranger } }
 

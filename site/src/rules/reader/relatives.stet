@@ -1,15 +1,46 @@
-// The form doesn't say who is married or related, so a line to a family may be for any adult. So
-// may a line to a Mr. and a Mrs., unless two adults fit it as that couple.
+// The form doesn't say who is married or related, so a line to a family or to someone's parents may
+// be for any adult. So may a line to a Mr. and a Mrs., unless two adults fit it as that couple.
 part of addressee
 
+const family_words: List<Text> = ["family", "household"]
 const resident_words: List<Text> = ["resident", "residents", "occupant", "occupants", "occupier"]
 const parent_words: List<Text> = ["parent", "parents", "guardian", "guardians"]
+
+// `orders` has the line with its titles in their usual places. Parents count only where the line
+// has a stranger, since a made-up line or a listed business is just a name.
+fn Line.is_to_any_adult(
+  self,
+  orders: [Line],
+  reading: Reading,
+  has_stranger: Bool,
+  people: [Listed],
+) -> Bool {
+  if reading.named.is_empty() { return false }
+
+  @is_to_family(people)
+    or orders.any(order => order.lacks_its_couple(reading, people))
+    or (has_stranger and @is_to_parents(people))
+}
 
 fn Line.is_to_family(self, people: [Listed]) -> Bool {
   claim result or not mention_family(@words, people) or @is_a_business(people)
 
   // A listed business accounts for its own words, unless it's called just "The Ng Family".
   if @is_a_business(people) { is_a_group(@words, people) } else { speaks_of_family(@words, people) }
+}
+
+// In a backward line, Parent is the last name. So it only counts if that line may also have names
+// in the order written.
+fn Line.is_to_parents(self, people: [Listed]) -> Bool {
+  claim if mention_parents(@words) and name_someone_unlisted(@words, people) {
+    result or not @fitting_turns(people).is_empty()
+  }
+
+  if not @words.any(word => parent_words.has(word)) { return false }
+
+  turns = @fitting_turns(people)
+  (turns.is_empty() or may_have_names_in_order(turns, people))
+    and speaks_of_parents(@words_as_written(turns), people)
 }
 
 // Says whether it's to a Mr. and a Mrs., and no two of the adults whom it names are that couple.
@@ -28,7 +59,7 @@ fn is_a_group(words: [Text], people: [Listed]) -> Bool {
 
 // Someone may be called Family. A plural may stand among other words, as in "To the Ngs".
 fn speaks_of_family(words: [Text], people: [Listed]) -> Bool {
-  words.any(word => word is "family" | "household" and not is_in_a_name(word, people))
+  words.any(word => family_words.has(word) and not is_in_a_name(word, people))
     or Grammar {}.names(words).any(name => is_a_group(name.words, people))
     or (words.has("the") and words.any(word => is_a_group(["the", word], people)))
 }

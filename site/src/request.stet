@@ -38,7 +38,7 @@ task bring_up_to_date {
 
 pub fn find_letter(line: Str) -> Envelope? {
   key = envelope_key(line)
-  @letters.first_where(letter => letter.line_key == key)
+  @letters.first_where(letter => letter.envelope_key == key)
 }
 
 // Only an envelope that's one leaver's has to wait for the rules.

@@ -26,6 +26,7 @@ part reader/businesses
 part reader/double_names
 part reader/fitting
 part reader/joined_names
+part reader/keys
 part reader/known
 part reader/line
 part reader/listed

@@ -167,7 +167,7 @@ fn route_of(leaver: Person) -> List<Move> {
 }
 
 fn only_for(leaver: Person) -> Envelope {
-  Envelope { line: "", line_key: "", kind: :own, people: [leaver] }
+  Envelope { line: "", envelope_key: "", kind: :own, people: [leaver] }
 }
 
 // Returns the dates and addresses that the card gives for a name.
@@ -196,11 +196,11 @@ pub fn Card.as_addressed(self, people: [Person]) -> (List<StayingName>, List<Env
       names.push(StayingName {
         text,
         is_business: at > 0,
-        is_chosen: @kept.any(letter => letter.line_key == key and letter.answer is not none),
-        is_forwarded: forwarded.any(letter => letter.line_key == key),
+        is_chosen: @kept.any(letter => letter.envelope_key == key and letter.answer is not none),
+        is_forwarded: forwarded.any(letter => letter.envelope_key == key),
       })
 
-      others.retain(letter => letter.line_key != key)
+      others.retain(letter => letter.envelope_key != key)
     }
   }
 

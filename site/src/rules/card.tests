@@ -66,7 +66,7 @@ test "the card has no name twice, and sorts each as the customer was shown" {
 test "a line that a rule would wrongly catch is listed" {
   family = household_of([james, julia])
   line = "Julia Okafor"
-  letter = Envelope { line, line_key: "julia okafor", kind: :business, people: [james] }
+  letter = Envelope { line, envelope_key: "julia okafor", kind: :business, people: [james] }
   card = Card([letter], rule.for_leavers(family.people))
   expect card.instructions[0].rules[0].covers(line) and card.kept == [letter]
 }

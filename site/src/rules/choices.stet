@@ -1,4 +1,5 @@
 // What the customer chose for a name, and whether it still stands once the household is corrected.
+import json { Json }
 import ./days { Day, Period }
 import ./envelope { Answer, Envelope, is_home }
 import ./person { Person, PersonId }
@@ -6,14 +7,17 @@ import ./schedule
 
 // What the customer was looking at when they answered.
 pub data Question {
-  line_key: Text,
+  envelope_key: Text,
   leaving: List<PersonId>,
   staying: List<PersonId>,
   has_stranger: Bool,
 }
 
+// Forms are already saved with that name.
+pub Question is Json { envelope_key as "line_key" }
+
 pub fn question_about(letter: Envelope) -> Question {
-  claim result.line_key == letter.line_key and result.has_stranger == letter.has_stranger
+  claim result.envelope_key == letter.envelope_key and result.has_stranger == letter.has_stranger
   claim every person in letter.people {
     if person.is_leaving() { result.leaving.has(person.id) } else { result.staying.has(person.id) }
   }
@@ -28,7 +32,7 @@ pub fn question_about(letter: Envelope) -> Question {
   }
 
   Question {
-    line_key: letter.line_key,
+    envelope_key: letter.envelope_key,
     leaving: letter.people.filter(it => it.is_leaving()).map(it => it.id),
     staying: letter.people.filter(it => not it.is_leaving()).map(it => it.id),
     has_stranger: letter.has_stranger,

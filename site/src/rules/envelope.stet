@@ -14,7 +14,7 @@ pub type Outcome = stays | forwarded(Address) | unsettled
 // who isn't on the form, and who is taken to be staying.
 pub data Envelope {
   key line: Text,
-  line_key: Text,
+  envelope_key: Text,
   kind: Kind,
   people: List<Person>,
   has_stranger: Bool = false,

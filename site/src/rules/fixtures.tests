@@ -77,7 +77,7 @@ pub fn household_without_namesakes(people: [Person]) -> Household {
 
 // Makes an envelope that could mean just these people, without reading its line.
 pub fn envelope_to(people: [Person], given: Answer? = none) -> Envelope {
-  Envelope { line: "Okafor", line_key: "okafor", kind: :own, people, answer: given }
+  Envelope { line: "Okafor", envelope_key: "okafor", kind: :own, people, answer: given }
 }
 
 pub fn letter_to(family: Household, line: Str) -> Envelope {

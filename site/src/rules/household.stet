@@ -161,12 +161,15 @@ fn Household.prepare_for_edit(edit self) {
   in_use = letters.filter(letter => letter.answer is not none).map(letter => question_about(letter))
   unfitted = @settled.filter(name => {
     key = envelope_key(name.line)
-    @choice_for(key) is not none and not letters.any(letter => letter.line_key == key)
+    @choice_for(key) is not none and not letters.any(letter => letter.envelope_key == key)
   })
 
   @settled = chosen.map(sample => Settled { line: sample.line, kind: sample.kind }) + unfitted
   @choices = @choices.map(made => {
-    Choice { ..made, held_for: in_use.first_where(it => it.line_key == made.question.line_key) }
+    Choice {
+      ..made,
+      held_for: in_use.first_where(it => it.envelope_key == made.question.envelope_key),
+    }
   })
 }
 
@@ -206,24 +209,24 @@ pub fn Household.choose(edit self, question: Question, answer: Answer?) {
   }
 
   // The answer is recorded, and every other line keeps its own.
-  claim @choice_for(question.line_key) == answer.map(given => Choice(question, given))
+  claim @choice_for(question.envelope_key) == answer.map(given => Choice(question, given))
   claim every other: Text {
-    other == question.line_key or @choice_for(other) == (old self).choice_for(other)
+    other == question.envelope_key or @choice_for(other) == (old self).choice_for(other)
   }
 
   claim identical(self, Household { ..old self, choices: @choices })
 
-  @choices.retain(made => made.question.line_key != question.line_key)
+  @choices.retain(made => made.question.envelope_key != question.envelope_key)
   if answer is some(given) { @choices.push(Choice(question, given)) }
 }
 
 // Returns what was last chosen for a line, whether or not it still applies.
-pub fn Household.choice_for(self, line_key: Str) -> Choice? {
-  @choices.first_where(made => made.question.line_key == line_key)
+pub fn Household.choice_for(self, key: Str) -> Choice? {
+  @choices.first_where(made => made.question.envelope_key == key)
 }
 
 pub fn Household.is_asked_again(self, letter: Envelope) -> Bool {
-  @choice_for(letter.line_key) is not none and schedule.needs_answer(letter)
+  @choice_for(letter.envelope_key) is not none and schedule.needs_answer(letter)
 }
 
 pub fn Household.envelopes(self) -> List<Envelope> {
@@ -303,7 +306,7 @@ pub spec fn Household.is_to_a_family(self, line: Str) -> Bool {
 }
 
 pub fn Household.envelope_for(self, sample: Sample) -> Envelope {
-  claim result.line == sample.line and result.line_key == envelope_key(sample.line)
+  claim result.line == sample.line and result.envelope_key == envelope_key(sample.line)
   claim every person in @people {
     if @could_mean(sample, person) { result.people.has(person) }
   }
@@ -337,14 +340,14 @@ pub fn Household.envelope_for(self, sample: Sample) -> Envelope {
   claim result.answer == @answer_for(Envelope { ..result, answer: none })
   claim if result.answer is some(given) {
     any made in @choices {
-      made.question.line_key == result.line_key and made.answer == given
+      made.question.envelope_key == result.envelope_key and made.answer == given
     }
   }
 
   meant = Addressee(sample.line, @people, made_for: sample.made_for)
   letter = Envelope {
     line: sample.line,
-    line_key: envelope_key(sample.line),
+    envelope_key: envelope_key(sample.line),
     kind: sample.kind,
     people: meant.among(@people),
     has_stranger: meant.has_stranger,
@@ -354,6 +357,6 @@ pub fn Household.envelope_for(self, sample: Sample) -> Envelope {
 }
 
 fn Household.answer_for(self, unanswered: Envelope) -> Answer? {
-  made = try @choice_for(unanswered.line_key)
+  made = try @choice_for(unanswered.envelope_key)
   if made.applies_to(unanswered) { made.answer } else { none }
 }

@@ -11,8 +11,8 @@ pub fn Household.bring_up_to_date(edit self) {
   old_keys = letters.map(letter => old_key(letter.line, @people))
   var filed = List<Choice>()
   for at, letter in letters {
-    choice = @choices.first_where(it => it.question.line_key == old_keys[at]) else continue
-    question = Question { ..copy choice.question, line_key: letter.line_key }
+    choice = @choices.first_where(it => it.question.envelope_key == old_keys[at]) else continue
+    question = Question { ..copy choice.question, envelope_key: letter.envelope_key }
 
     // If an edit had merged two lines, a choice from before it may have been for either.
     if old_keys.count(key => key == old_keys[at]) == 1 or question == question_about(letter) {

@@ -76,7 +76,7 @@ pub proof fn nobody_at_home_loses_mail_unasked(
   spec letter = family.envelope_for(sample)
   claim if letter.outcome(day) is :forwarded(_) {
     any choice in family.choices {
-      choice.question.line_key == envelope_key(letter.line)
+      choice.question.envelope_key == envelope_key(letter.line)
         and choice.answer is :follow(_)
         and (choice.question.staying.has(who.id)
           or (who.is_leaving() and choice.question.leaving.has(who.id)))
@@ -105,7 +105,7 @@ pub proof fn no_stranger_loses_mail_unasked(family: Household, letter: Envelope,
   claim letter.has_stranger
   claim if letter.outcome(day) is :forwarded(_) {
     any choice in family.choices {
-      choice.question.line_key == envelope_key(letter.line)
+      choice.question.envelope_key == envelope_key(letter.line)
         and choice.answer is :follow(_)
         and choice.question.has_stranger
     }
@@ -171,12 +171,12 @@ pub proof fn no_correction_takes_away_a_name(
     any kept in after.envelopes() { read_the_same(kept.line, line) }
   }
 
-  claim if family.choice_for(letter.line_key) is not none
+  claim if family.choice_for(letter.envelope_key) is not none
       and after.could_mean_someone(letter.line) {
     any kept in after.envelopes() { read_the_same(kept.line, letter.line) }
   }
 
-  prove family.choice_for(letter.line_key) is none
+  prove family.choice_for(letter.envelope_key) is none
     or identical(after, family)
     or after.remembers(letter.line)
 }

@@ -25,16 +25,6 @@ fn Line.ignores_comma(self, people: [Listed]) -> Bool {
     and @turns(people).any(turn => turn.has_comma and @fits_when_turned(turn, people))
 }
 
-// Lines with the same key share an envelope, and a saved choice knows its envelope by this key, so
-// it mustn't depend on who is listed. "Ng, Al" splits into the same names as "Ng/Al", but doesn't
-// read the same once Al is listed.
-pub fn envelope_key(line: Str) -> Text {
-  core = office.unwrap(line).core
-  comma = first_comma(core) else return line_key(line)
-  next = line_words(spelling.trim_marks(core)).get(comma + 1) else return line_key(line)
-  if Grammar {}.joins(next) { line_key(line) } else { "{line_key(line)}; comma at {comma}" }
-}
-
 fn read_forward_and_backward(line: Line, people: [Listed]) -> Reading {
   claim every person in people {
     if plainly_name(line.words, person)

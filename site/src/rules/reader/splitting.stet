@@ -9,25 +9,6 @@ const joining_marks: List<Text> = [",", ";", "/", "+", "℅"] + wide_marks
 // One person's name as a sender wrote it. `words` has the given names and then the last name.
 pub data Written { titles: List<Title> = [], words: List<Text> = [], suffix: Suffix? = none }
 
-// Two lines have the same key if they have the same words, split into the same names. "A. B. Ng"
-// has one name, and "A/B Ng" has two.
-pub fn line_key(line: Str) -> Text {
-  claim result == spelling.key(line) or result.starts_with("{spelling.key(line)}: ")
-
-  words = spelling.key(line)
-  if not joining_marks.any(mark => line.contains(mark)) { return words }
-
-  names = names_in(line)
-  if names == names_in(words) { return words }
-  "{words}: {names.map(name => name.key()).join(", ")}"
-}
-
-fn Written.key(self) -> Text {
-  "{@titles.map(title => "{title.name}").join(" ")}|{@words.join(" ")}|{@suffix?.name else ""}"
-}
-
-fn names_in(line: Str) -> List<Written> { Grammar {}.names(line_words(line)) }
-
 // Returns a line's words, with "and" in place of each mark or "care of" that joins two names.
 pub fn line_words(line: Str) -> List<Text> {
   var words = List<Text>()

@@ -47,6 +47,15 @@ pub fn Choice.new(question: Question, answer: Answer) -> Choice {
   Choice { question, answer, held_for: question }
 }
 
+// Sets each choice's `held_for` from its envelope, or to none if that isn't using it.
+pub fn with_use_noted(choices: [Choice], letters: [Envelope]) -> List<Choice> {
+  in_use = letters.filter(letter => letter.answer is not none).map(letter => question_about(letter))
+  choices.map(made => {
+    key = made.question.envelope_key
+    Choice { ..made, held_for: in_use.first_where(it => it.envelope_key == key) }
+  })
+}
+
 // With nothing in doubt, a choice is only used if the latest edit didn't change whom its name fits.
 // So new dates keep any choice, whether it was made for these very people or kept from others.
 pub fn Choice.applies_to(self, unanswered: Envelope) -> Bool {

@@ -2,10 +2,10 @@
 import json { Json }
 import ./address { Address }
 import ./addressee { Addressee, Listed, envelope_key, fits_someone, listing }
-import ./choices { Choice, Question, question_about }
+import ./choices { Choice, Question, question_about, with_use_noted }
 import ./envelope { Answer, Envelope }
 import ./person { Names, Person, PersonId }
-import ./samples { Sample, Settled, read_the_same }
+import ./samples { Sample, NotedLine, read_the_same }
 import ./spelling
 import ./schedule
 
@@ -16,14 +16,16 @@ pub const longest_line = 200
 
 pub fn is_too_long(line: Str) -> Bool { spelling.tidy(line).char_count() > longest_line }
 
-// `settled` has the lines that had a choice just before the latest edit to the people.
+// `noted_lines` has the lines that had a choice just before the latest edit to the people, so that
+// they outlast it. It doesn't say which are settled now.
 pub type Household {
   pub home: Address = Address {},
   pub readonly people: List<Person> = [],
   pub readonly own_lines: List<Text> = [],
   pub readonly choices: List<Choice> = [],
-  settled: List<Settled> = [],
+  noted_lines: List<NotedLine> = [],
   next_id: Int = 0,
+  // An old form has no such field, and so is read with the default. `Household.new` sets it false.
   pub readonly is_old_form: Bool = true,
 }
   // No id is used twice, so that a newcomer can't inherit an answer that was about someone else.
@@ -37,7 +39,8 @@ pub type Household {
   // No name is long enough to stall the page.
   claim every person in @people { person.names.too_long() is none }
 
-pub Household is Json
+// Forms are already saved with that name.
+pub Household is Json { noted_lines as "settled" }
 
 fn have_different_names(people: [Person]) -> Bool {
   // A saved form is checked with this, whatever it holds.
@@ -58,7 +61,7 @@ pub fn Household.is_blank(self) -> Bool {
     and @people.is_empty()
     and @own_lines.is_empty()
     and @choices.is_empty()
-    and @settled.is_empty()
+    and @noted_lines.is_empty()
 }
 
 // Returns whoever has this full name already. `except` is someone who is being edited.
@@ -78,11 +81,11 @@ pub fn Household.add_person(edit self, person: Person) {
     ..old self,
     people: @people,
     choices: @choices,
-    settled: @settled,
+    noted_lines: @noted_lines,
     next_id: @next_id,
   })
 
-  claim are_as_chosen(@choices, old @choices) and @remembers_settled(old self)
+  claim are_as_chosen(@choices, old @choices) and @remembers_chosen_lines(old self)
 
   @prepare_for_edit()
   @people.push(Person { ..person, id: PersonId(@next_id) })
@@ -100,11 +103,11 @@ pub fn Household.update_person(edit self, person: Person) {
     ..old self,
     people: @people,
     choices: @choices,
-    settled: @settled,
+    noted_lines: @noted_lines,
   })
 
   claim are_as_chosen(@choices, old @choices)
-  claim identical(self, old self) or @remembers_settled(old self)
+  claim identical(self, old self) or @remembers_chosen_lines(old self)
 
   at = @people.find_where(it => it.id == person.id) else return
   @prepare_for_edit()
@@ -120,11 +123,11 @@ pub fn Household.remove_person(edit self, id: PersonId) {
     ..old self,
     people: @people,
     choices: @choices,
-    settled: @settled,
+    noted_lines: @noted_lines,
   })
 
   claim are_as_chosen(@choices, old @choices)
-  claim identical(self, old self) or @remembers_settled(old self)
+  claim identical(self, old self) or @remembers_chosen_lines(old self)
 
   at = @people.find_where(it => it.id == id) else return
   @prepare_for_edit()
@@ -139,38 +142,43 @@ spec fn are_as_chosen(now: [Choice], before: [Choice]) -> Bool {
 }
 
 pub spec fn Household.remembers(self, line: Str) -> Bool {
-  any name in @settled { name.line == line }
+  any name in @noted_lines { name.line == line }
 }
 
-spec fn Household.remembers_settled(self, before: Household) -> Bool {
+spec fn Household.remembers_chosen_lines(self, before: Household) -> Bool {
   before.choices.is_empty()
-    or every sample in samples_for(before.people, before.own_lines, before.settled) {
+    or every sample in samples_for(before.people, before.own_lines, before.noted_lines) {
       before.choice_for(envelope_key(sample.line)) is none or @remembers(sample.line)
     }
 }
 
-// Notes which lines are settled, and which choices are in use and for whom, ahead of an edit to the
-// people. A line that fits nobody stays noted, since a later edit may make it fit again.
+// Takes the two notes that can't be worked out once the people have been edited.
 fn Household.prepare_for_edit(edit self) {
-  claim identical(self, Household { ..old self, choices: @choices, settled: @settled })
-  claim are_as_chosen(@choices, old @choices) and @remembers_settled(old self)
+  claim identical(self, Household { ..old self, choices: @choices, noted_lines: @noted_lines })
+  claim are_as_chosen(@choices, old @choices) and @remembers_chosen_lines(old self)
 
-  all = if @choices.is_empty() { [] } else { samples_for(@people, @own_lines, @settled) }
-  chosen = all.filter(sample => @choice_for(envelope_key(sample.line)) is not none)
-  letters = chosen.map(sample => @envelope_for(sample))
-  in_use = letters.filter(letter => letter.answer is not none).map(letter => question_about(letter))
-  unfitted = @settled.filter(name => {
+  letters = @envelopes_with_a_choice()
+  @noted_lines = @lines_to_note(letters)
+  @choices = with_use_noted(@choices, letters)
+}
+
+// The choice may be out of use.
+fn Household.envelopes_with_a_choice(self) -> List<Envelope> {
+  if @choices.is_empty() { return [] }
+
+  samples_for(@people, @own_lines, @noted_lines)
+    .filter(sample => @choice_for(envelope_key(sample.line)) is not none)
+    .map(sample => @envelope_for(sample))
+}
+
+// A line that fits nobody has no envelope, but stays noted, since a later edit may make it fit.
+fn Household.lines_to_note(self, letters: [Envelope]) -> List<NotedLine> {
+  unfitted = @noted_lines.filter(name => {
     key = envelope_key(name.line)
     @choice_for(key) is not none and not letters.any(letter => letter.envelope_key == key)
   })
 
-  @settled = chosen.map(sample => Settled { line: sample.line, kind: sample.kind }) + unfitted
-  @choices = @choices.map(made => {
-    Choice {
-      ..made,
-      held_for: in_use.first_where(it => it.envelope_key == made.question.envelope_key),
-    }
-  })
+  letters.map(letter => NotedLine { line: letter.line, kind: letter.kind }) + unfitted
 }
 
 // It's saved even if a sample reads the same, since an edit may take that sample away.
@@ -190,15 +198,15 @@ pub fn Household.remove_line(edit self, line: Str) {
     @own_lines.has(own) == (envelope_key(own) != envelope_key(line))
   }
 
-  claim every name in old @settled {
-    @settled.has(name) == (envelope_key(name.line) != envelope_key(line))
+  claim every name in old @noted_lines {
+    @noted_lines.has(name) == (envelope_key(name.line) != envelope_key(line))
   }
 
-  claim identical(self, Household { ..old self, own_lines: @own_lines, settled: @settled })
+  claim identical(self, Household { ..old self, own_lines: @own_lines, noted_lines: @noted_lines })
 
   removed = envelope_key(line)
   @own_lines = @own_lines.filter(own => envelope_key(own) != removed)
-  @settled = @settled.filter(name => envelope_key(name.line) != removed)
+  @noted_lines = @noted_lines.filter(name => envelope_key(name.line) != removed)
 }
 
 // An answer of none takes the choice back.
@@ -231,7 +239,7 @@ pub fn Household.is_asked_again(self, letter: Envelope) -> Bool {
 
 pub fn Household.envelopes(self) -> List<Envelope> {
   claim every letter in result {
-    any sample in samples_for(@people, @own_lines, @settled) { letter == @envelope_for(sample) }
+    any sample in samples_for(@people, @own_lines, @noted_lines) { letter == @envelope_for(sample) }
   }
 
   claim every later in 0..result.size {
@@ -243,7 +251,7 @@ pub fn Household.envelopes(self) -> List<Envelope> {
     any letter in result { read_the_same(letter.line, line) }
   }
 
-  claim every name in @settled {
+  claim every name in @noted_lines {
     not @could_mean_someone(name.line)
       or any letter in result { read_the_same(letter.line, name.line) }
   }
@@ -280,11 +288,11 @@ pub fn Household.envelopes(self) -> List<Envelope> {
     }
   }
 
-  samples_for(@people, @own_lines, @settled).map(sample => @envelope_for(sample))
+  samples_for(@people, @own_lines, @noted_lines).map(sample => @envelope_for(sample))
 }
 
-fn samples_for(people: [Person], own_lines: [Text], settled: [Settled]) -> List<Sample> {
-  samples.generate(people, own_lines, settled.filter(name => fits_someone(name.line, people)))
+fn samples_for(people: [Person], own_lines: [Text], noted_lines: [NotedLine]) -> List<Sample> {
+  samples.generate(people, own_lines, noted_lines.filter(name => fits_someone(name.line, people)))
 }
 
 pub spec fn Household.could_mean(self, sample: Sample, person: Person) -> Bool {

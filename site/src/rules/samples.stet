@@ -19,8 +19,9 @@ pub table Kind | label: Str {
 // `made_for` has the people whose names the line was made from. It may fit others too.
 pub data Sample { line: Text, kind: Kind, made_for: List<PersonId> = [] }
 
-// A line that the customer settled. It may no longer be made up, so it's read as if it were typed.
-pub data Settled { line: Text, kind: Kind }
+// A line that had a choice when the people were last edited. It may no longer be made up, so it's
+// read as if it were typed.
+pub data NotedLine { line: Text, kind: Kind }
 
 // A proof knows nothing of a call that doesn't return, so this says that these do.
 pub spec fn read_the_same(a: Str, b: Str) -> Bool {
@@ -42,7 +43,11 @@ pub spec fn is_usual_for(line: Str, names: Names) -> Bool {
 }
 
 // Lines that read the same are one sample, so that they can't be sorted two ways.
-pub fn generate(people: [Person], own_lines: [Text], settled: [Settled] = []) -> List<Sample> {
+pub fn generate(
+  people: [Person],
+  own_lines: [Text],
+  noted_lines: [NotedLine] = [],
+) -> List<Sample> {
   claim every later in 0..result.size {
     every earlier in 0..later { not read_the_same(result[earlier].line, result[later].line) }
   }
@@ -57,7 +62,7 @@ pub fn generate(people: [Person], own_lines: [Text], settled: [Settled] = []) ->
     any sample in result { read_the_same(sample.line, line) }
   }
 
-  claim every name in settled {
+  claim every name in noted_lines {
     any sample in result { read_the_same(sample.line, name.line) }
   }
 
@@ -69,7 +74,7 @@ pub fn generate(people: [Person], own_lines: [Text], settled: [Settled] = []) ->
 
   all = made_up(people)
     + own_lines.map(line => Sample { line, kind: :own })
-    + settled.map(name => Sample { line: name.line, kind: name.kind })
+    + noted_lines.map(name => Sample { line: name.line, kind: name.kind })
   keys = all.map(sample => envelope_key(sample.line))
   by_key = merge(all, keys)
   prove every at, sample in all {

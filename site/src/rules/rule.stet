@@ -1,11 +1,12 @@
 // A leaver's rule, which lets the sorter forward spellings of their name that nobody tried. It's
 // made by trying each spelling that it could cover, and leaving out what isn't theirs alone.
 import unicode
-import ./addressee { business_key, line_words }
+import ./addressee { Listed, Name, business_key, line_words, listing }
 import ./office
 import ./person { Person, Suffix, Title }
 import ./spelling
 
+part telling_initials
 part trial
 
 const alphabet: List<Text> = "abcdefghijklmnopqrstuvwxyz".char_list().map(letter => "{letter}")
@@ -54,7 +55,7 @@ pub fn Rule.new(leaver: Person, people: [Person]) -> Rule {
   if not own.is_empty() { return rule }
 
   // Most initials read alike under any title, so one of those stands for them all.
-  telling = trial.telling_initials(rule.pairs)
+  telling = telling_initials(rule.pairs, leaver, people)
   ordinary = alphabet.first_where(initial => not telling.has(initial))
   rule.takes_any_initial = ordinary is some(initial) and trial.passes(rule.pairs, [], initial)
   if rule.takes_any_initial {

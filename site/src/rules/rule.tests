@@ -107,6 +107,16 @@ test "so is an initial that makes it someone else's name" {
   expect rule_of(Names { first: "Thomas", last: "James" }, others).left_out_middles == ["E."]
 }
 
+test "so is one that's a last name, or that a title or an office word turns into a first initial" {
+  (leaver, other, initial) = each(
+    (Names { first: "Al", last: "Ng" }, Names { first: "Al", last: "O" }, "O."),
+    (Names { first: "Al", last: "Rev" }, Names { first: "Eve", last: "Rev" }, "E."),
+    (Names { first: "Attention", last: "Ng" }, Names { first: "Eve", last: "Md" }, "E."),
+  )
+
+  expect rule_of(leaver, [other]).left_out_middles == [initial]
+}
+
 test "so is a pair that an office word makes someone else's name" {
   other = each(Names { first: "Attention", last: "Okafor" }, Names { first: "Julia", last: "Esq" })
   expect rule_of(mrs_julia, [other]).pairs.is_empty()

@@ -50,48 +50,3 @@ fn Trial.is_theirs(self, line: Str) -> Bool {
       addressee.means_only("{before} {line} {after}", @leaver, @people)
     })
 }
-
-// Returns the middle initials that may read differently from the rest. One may help to spell
-// another name, as in "Al O. Neil" and "Ann A. Ng", or be read as a first initial, as in
-// "Thomas E. James".
-fn Trial.telling_initials(self, pairs: [Pair]) -> List<Text> {
-  lasts = @people.flat_map(person => person.names.lasts())
-  last_words = spelling.words(lasts.join(" "))
-  own_firsts = pairs.flat_map(pair => spelling.words(pair.first))
-  own_lasts = pairs.flat_map(pair => spelling.words(pair.last))
-
-  businesses = @people.flat_map(person => person.names.businesses).map(name => business_key(name))
-  phrases = office.closers.map(word => closed_up(word)) + businesses
-  names = @people.flat_map(person => person.names.all_parts())
-  endings = names.flat_map(name => closed_up_endings(name))
-  spelled = (phrases + endings).join("")
-  letters = Set.of(unicode.graphemes(spelled).list().map(letter => "{letter}")).keys()
-
-  // A name is spelled from the word just before the initial on, or else from the initial on.
-  words_before = pairs.filter_map(pair => spelling.words(pair.first).last())
-  var found = last_words + letters.filter(letter => {
-    joined = own_firsts.map(word => word + letter) + own_lasts.map(word => letter + word)
-    joined.any(part => phrases.any(phrase => phrase.contains(part)))
-      or words_before.any(word => endings.any(ending => ending.contains(word + letter)))
-      or own_lasts.any(word => endings.any(ending => ending.starts_with(letter + word)))
-  })
-
-  first_endings = pairs.flat_map(pair => closed_up_endings(pair.first))
-  may_come_first = (own_firsts + last_words).any(word => Title.from_name(word) is not none)
-    or first_endings.any(ending => addressee.is_a_last_name(ending, @people))
-    or not office.words_in(@leaver.names).is_empty()
-  if may_come_first {
-    firsts = @people.flat_map(person => person.names.firsts())
-    found += firsts.map(first => spelling.initial(closed_up(first)))
-  }
-
-  Set.of(found.filter(word => is_initial(word))).keys().sorted()
-}
-
-fn closed_up(name: Str) -> Text { spelling.words(name).join("") }
-
-// For "de la Cruz", returns "delacruz", "lacruz" and "cruz".
-fn closed_up_endings(name: Str) -> List<Text> {
-  words = spelling.words(name)
-  List.filled_by(words.size, at => words[at..].join(""))
-}

@@ -87,8 +87,8 @@ fn last_name_fits(written: [Text], person: Listed) -> Bool {
 }
 
 // Part of one counts too.
-pub fn is_a_last_name(word: Text, people: [Person]) -> Bool {
-  listing(people).any(person => last_name_fits([word], person))
+pub fn is_a_last_name(word: Text, people: [Listed]) -> Bool {
+  people.any(person => last_name_fits([word], person))
 }
 
 fn given_names_fit(written: [Text], person: Listed) -> Bool {

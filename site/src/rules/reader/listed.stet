@@ -3,10 +3,15 @@
 part of addressee
 
 // A first name, a nickname, a middle name or a last name.
-type Name { words: List<Text>, closed_up: Text }
+pub type Name { pub readonly words: List<Text>, pub readonly closed_up: Text }
   claim @closed_up == @words.join("")
 
 fn Name.new(words: [Text]) -> Name { Name { words, closed_up: words.join("") } }
+
+pub fn Name.from(text: Str) -> Name { Name(spelling.words(text)) }
+
+// For "de la Cruz", returns "delacruz", "lacruz" and "cruz".
+pub fn Name.endings(self) -> List<Text> { List.filled_by(@words.size, at => @words[at..].join("")) }
 
 // Says whether some of its words in a row, or all of them, spell this when they're closed up.
 fn Name.has_run(self, wanted: Str) -> Bool {
@@ -68,7 +73,7 @@ pub type Listed {
   id: PersonId,
   is_child: Bool,
   names: Names,
-  firsts: List<Name>,
+  pub readonly firsts: List<Name>,
   middle: Name,
   lasts: List<Name>,
   initials: List<List<Text>>,
@@ -81,15 +86,15 @@ pub fn Listed.new(person: Person) -> Listed {
   claim result.middle.words == spelling.words(person.names.middle)
 
   names = person.names
-  firsts = names.firsts().map(first => Name(spelling.words(first)))
-  middle = Name(spelling.words(names.middle))
+  firsts = names.firsts().map(first => Name.from(first))
+  middle = Name.from(names.middle)
   Listed {
     id: person.id,
     is_child: person.is_child,
     names,
     firsts,
     middle,
-    lasts: names.lasts().map(last => Name(spelling.words(last))),
+    lasts: names.lasts().map(last => Name.from(last)),
     initials: firsts.flat_map(first => initials_of(first, middle)),
   }
 }
@@ -113,6 +118,8 @@ fn initials_of(first: Name, middle: Name) -> List<List<Text>> {
   spellings.map(words => words.map(word => spelling.initial(word)))
 }
 
+pub fn Listed.all_names(self) -> List<Name> { @firsts + [@middle] + @lasts }
+
 fn Listed.given_words(self) -> List<Text> { @firsts.flat_map(first => first.words) + @middle.words }
 
 fn Listed.given_parts_in(self, words: [Text]) -> List<Text> {
@@ -129,7 +136,7 @@ fn Listed.first_name_is_split(self, words: [Text]) -> Bool {
   })
 }
 
-fn Listed.last_words(self) -> List<Text> { @lasts.flat_map(last => last.words) }
+pub fn Listed.last_words(self) -> List<Text> { @lasts.flat_map(last => last.words) }
 
 fn is_in_a_name(word: Str, people: [Listed]) -> Bool {
   people.any(person => person.given_words().has(word) or person.last_words().has(word))

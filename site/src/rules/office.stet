@@ -99,10 +99,12 @@ pub fn Wrapped.reaches_to(self, start: Int, end: Int, kept: [Text]) -> Bool {
     and (end == 0 or is_kept(@after[end - 1], kept))
 }
 
-// "M.D." is taken off as "m d".
-pub fn closed_up(word: Str) -> Text { word.replace(" ", "") }
+// "M.D." is taken off as "m d", but is "md" in someone's name.
+pub fn as_one_word(word: Str) -> Text { word.replace(" ", "") }
 
-fn is_kept(word: Str, kept: [Text]) -> Bool { kept.any(it => it.lower_ascii() == closed_up(word)) }
+fn is_kept(word: Str, kept: [Text]) -> Bool {
+  kept.any(it => it.lower_ascii() == as_one_word(word))
+}
 
 // Returns the office words that are part of someone's name, as Md and Attention can be.
 pub fn words_in(person: Names) -> List<Text> {

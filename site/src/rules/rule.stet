@@ -4,7 +4,7 @@ import unicode
 import ./addressee { Listed, Name, business_key, line_words, listing }
 import ./office
 import ./person { Person, Suffix, Title }
-import ./spelling
+import ./spelling { dotted_initial }
 
 part telling_initials
 part trial
@@ -60,7 +60,7 @@ pub fn Rule.new(leaver: Person, people: [Person]) -> Rule {
   rule.takes_any_initial = ordinary is some(initial) and trial.passes(rule.pairs, [], initial)
   if rule.takes_any_initial {
     refused = telling.filter(initial => not trial.passes(rule.pairs, rule.titles, initial))
-    rule.left_out_middles = refused.map(initial => dotted(initial))
+    rule.left_out_middles = refused.map(initial => unicode.upper(dotted_initial(initial)))
   }
 
   rule
@@ -76,11 +76,9 @@ fn each_once(names: [Text]) -> List<Text> {
 fn middle_names(middle: Str) -> List<Text> {
   if not spelling.has_words(middle) { return [] }
 
-  initials = spelling.words(middle).map(word => dotted(spelling.initial(word)))
+  initials = spelling.words(middle).map(word => unicode.upper(dotted_initial(word)))
   each_once(["{middle}", initials.join(" ")])
 }
-
-fn dotted(initial: Str) -> Text { "{unicode.upper(initial)}." }
 
 // Does what the printed rule tells a sorter to, and knows nothing of the rest of the household.
 pub fn Rule.covers(self, line: Str) -> Bool {

@@ -1,7 +1,7 @@
 // Makes up the names that senders are likely to write for a household.
 import ./addressee { envelope_key }
 import ./person { Names, Person, PersonId, Title }
-import ./spelling
+import ./spelling { dotted_initial }
 
 part proofs/samples
 
@@ -164,15 +164,13 @@ fn as_samples(lines: [Text], kind: Kind, id: PersonId) -> List<Sample> {
   lines.map(line => Sample { line, kind, made_for: [id] })
 }
 
-fn dotted(name: Str) -> Text { "{spelling.initial(name)}." }
-
 // A leaver may have no rule, so each usual way to write their name needs an envelope.
 fn full_lines(names: Names) -> List<Text> {
   claim any line in result { line == "{names.first} {names.last}" }
 
   var lines: List<Text> = ["{names.first} {names.last}"]
   if spelling.has_words(names.middle) {
-    lines.push("{names.first} {dotted(names.middle)} {names.last}")
+    lines.push("{names.first} {dotted_initial(names.middle)} {names.last}")
     lines.push("{names.first} {names.middle} {names.last}")
   }
 
@@ -183,9 +181,9 @@ fn full_lines(names: Names) -> List<Text> {
 fn initial_lines(names: Names) -> List<Text> {
   claim any line in result { line == "{spelling.initial(names.first)}. {names.last}" }
 
-  var lines: List<Text> = ["{dotted(names.first)} {names.last}"]
+  var lines: List<Text> = ["{dotted_initial(names.first)} {names.last}"]
   if spelling.has_words(names.middle) {
-    lines.push("{dotted(names.first)} {dotted(names.middle)} {names.last}")
+    lines.push("{dotted_initial(names.first)} {dotted_initial(names.middle)} {names.last}")
   }
 
   lines
@@ -197,7 +195,7 @@ fn title_lines(names: Names) -> List<Text> {
   var lines = List<Text>()
   for title in names.titles {
     lines.push("{title.label} {names.first} {names.last}")
-    lines.push("{title.label} {dotted(names.first)} {names.last}")
+    lines.push("{title.label} {dotted_initial(names.first)} {names.last}")
     lines.push("{title.label} {names.last}")
   }
 
@@ -218,7 +216,7 @@ fn former_lines(names: Names) -> List<Text> {
     for first in names.firsts() {
       if first == names.first and last == names.last { continue }
       lines.push("{first} {last}")
-      lines.push("{dotted(first)} {last}")
+      lines.push("{dotted_initial(first)} {last}")
     }
   }
 

@@ -55,6 +55,8 @@ pub fn initial(name: Str) -> Text {
   unicode.first_graphemes(unicode.trim_where(name, c => not is_in_word(c)), 1)
 }
 
+pub fn dotted_initial(name: Str) -> Text { "{initial(name)}." }
+
 expect words("  Dr. Zoë O’Neil-Díaz ") == ["dr", "zoe", "oneil", "diaz"]
 expect key("J.A. Okafor & Sons") == key("j a okafor AND sons")
 expect key("Zoe\u{308}") == key("Zoë")

@@ -29,8 +29,8 @@ spec fn reaches_their_words(line: office.Wrapped, start: Int, end: Int, person: 
     and 0 <= end <= line.after.size
     and (start < line.before.size or end > 0)
     and (start == line.before.size
-      or is_their_office_word(office.closed_up(line.before[start]), person))
-    and (end == 0 or is_their_office_word(office.closed_up(line.after[end - 1]), person))
+      or is_their_office_word(office.as_one_word(line.before[start]), person))
+    and (end == 0 or is_their_office_word(office.as_one_word(line.after[end - 1]), person))
 }
 
 spec fn name_once_put_back(
@@ -40,7 +40,7 @@ spec fn name_once_put_back(
   end: Int,
   person: Listed,
 ) -> Bool {
-  after = line.after.map(word => office.closed_up(word))
+  after = line.after.map(word => office.as_one_word(word))
   0 <= start <= line.before.size
     and 0 <= end <= line.after.size
     and plainly_name(line.before[start..] + core + after[..end], person)

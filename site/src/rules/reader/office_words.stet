@@ -46,7 +46,7 @@ fn put_back_office_words(
   }
 
   written = core.words_as_written(core.fitting_turns(people))
-  closers = wrapped.after.map(word => office.closed_up(word))
+  closers = wrapped.after.map(word => office.as_one_word(word))
   prove if core.ignores_comma(people) returns false { written == core.words }
 
   var reading = Reading(has_stranger: had_stranger)

@@ -12,9 +12,9 @@ pub view RuleText(rule: Rule) {
     } else {
       <small>"Rule for {rule.leaver.names.full()}"</small>
       <p class="names">
-        <Choice names={rule.pairs.map(pair => pair.first)}/>
+        <Alternatives names={rule.pairs.map(pair => pair.first)}/>
         " with "
-        <Choice names={rule.pairs.map(pair => pair.last)}/>
+        <Alternatives names={rule.pairs.map(pair => pair.last)}/>
       </p>
       <Terms label="Must have" terms={required(rule)}/>
       <Terms label="May have" terms={allowed(rule)}/>
@@ -42,7 +42,7 @@ pub view RuleKey() {
   </div>
 }
 
-view Choice(names: [Text]) {
+view Alternatives(names: [Text]) {
   for at, name in Set.of(names).keys() key at {
     if at > 0 { " or " }
     <strong>{name}</strong>

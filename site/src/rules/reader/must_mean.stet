@@ -1,5 +1,11 @@
-// What the claims about reading a line are stated in. These say the least that a line has to mean,
-// and share no code with the reader but how a line is cut into words, so keep the two apart.
+// What the claims about reading a line are stated in. These say the least that a line has to mean.
+// They're a check on the reader, so keep the two apart, even where they look alike.
+//
+// They do rely on it in three ways, and a slip there could go unnoticed by the proofs:
+// - Lines and names are cut into words, initials and office words as the reader cuts them.
+// - `is_backward`, `ignores_comma` and `has_no_office_words` say which lines a claim leaves out.
+//   The first two have claims that limit them, and addressee.tests tries all three on usual lines.
+// - `business_key` says which businesses are the same.
 part of addressee
 
 // These are the line's words, without an "Attn" before them or an "MD" after.

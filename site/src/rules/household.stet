@@ -164,6 +164,11 @@ fn Household.prepare_for_edit(edit self) {
 
 // The choice may be out of use.
 fn Household.envelopes_with_a_choice(self) -> List<Envelope> {
+  claim @choices.is_empty() or every sample in samples_for(@people, @own_lines, @noted_lines) {
+    @choice_for(envelope_key(sample.line)) is none
+      or any letter in result { letter.line == sample.line }
+  }
+
   if @choices.is_empty() { return [] }
 
   samples_for(@people, @own_lines, @noted_lines)
@@ -173,6 +178,10 @@ fn Household.envelopes_with_a_choice(self) -> List<Envelope> {
 
 // A line that fits nobody has no envelope, but stays noted, since a later edit may make it fit.
 fn Household.lines_to_note(self, letters: [Envelope]) -> List<NotedLine> {
+  claim every letter in letters {
+    any name in result { name.line == letter.line }
+  }
+
   unfitted = @noted_lines.filter(name => {
     key = envelope_key(name.line)
     @choice_for(key) is not none and not letters.any(letter => letter.envelope_key == key)
@@ -288,7 +297,13 @@ pub fn Household.envelopes(self) -> List<Envelope> {
     }
   }
 
-  samples_for(@people, @own_lines, @noted_lines).map(sample => @envelope_for(sample))
+  all = samples_for(@people, @own_lines, @noted_lines)
+  prove every name in @noted_lines {
+    not @could_mean_someone(name.line)
+      or any sample in all { read_the_same(sample.line, name.line) }
+  }
+
+  all.map(sample => @envelope_for(sample))
 }
 
 fn samples_for(people: [Person], own_lines: [Text], noted_lines: [NotedLine]) -> List<Sample> {

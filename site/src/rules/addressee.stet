@@ -2,20 +2,24 @@
 // the form leaves out never rules anyone out, since a needless question costs less than a lost
 // letter.
 //
-// Each step adds to what the steps before it found, and has its own file in reader/. Steps 3 to 6
-// each call the one before, and may call it again on another form of the line.
+// A line goes through these steps, whose files are in reader/. Each adds to what the earlier ones
+// found. Steps 3 to 6 each call the one before, and may call it again on another form of the line.
 //
-// 1. `Line.new` takes off office words such as Attn and MD, and cuts the rest into words.
-// 2. `read_joined_names` splits "Al & Bo Ng" into names, and finds whom each of them fits.
-// 3. `read_among_other_words` adds those in "To Al Ng RN", and anyone who is called Or or Rev.
-// 4. `read_with_double_names` adds the owner of a present and a former last name, as in "A. Ng-Li".
-// 5. `read_forward_and_backward` adds whoever it fits last name first, as in "NG AL".
-// 6. `read_with_office_words` adds anyone who is called Md or Attention.
-// 7. `add_usual_orders` adds whoever "Ng, Al (Mrs.)" would mean with that title in its usual place.
-// 8. `is_to_any_adult` adds every adult, for a line to a family, a couple or someone's parents.
-// 9. `Addressee.could_mean` adds a business's owner, and whoever a sample was made for.
+// 1. `Line.new`, in line.stet, takes off office words such as Attn, and cuts the rest into words.
+// 2. `read_joined_names`, in joined_names.stet, splits "Al & Bo Ng" into names. fitting.stet finds
+//    whom each of them fits, and known.stet says whether it may be a stranger's.
+// 3. `read_among_other_words`, in other_words.stet, adds the Al in "To Al Ng RN", and anyone who is
+//    called Or or Rev.
+// 4. `read_with_double_names`, in double_names.stet, adds the Ng who was once Li to "A. Ng-Li".
+// 5. `read_forward_and_backward`, in backward.stet, adds whoever it fits last name first.
+// 6. `read_with_office_words`, in office_words.stet, adds anyone who is called Md or Attention.
+// 7. `add_usual_orders`, in misplaced.stet, adds whoever "Ng, Al (Mrs.)" would mean with that title
+//    in its usual place.
+// 8. `is_to_any_adult`, in relatives.stet, adds every adult to a line for a family, a couple or
+//    someone's parents.
+// 9. `Addressee.could_mean`, below, adds a business's owner, and whoever a sample was made for.
 //
-// Any of steps 2 to 7 may find a stranger. reader/reading.stet says when one is cleared again.
+// Any of steps 2 to 7 may find a stranger. reading.stet says when one is cleared again.
 import ./office
 import ./person { Names, Person, PersonId, Suffix, Title }
 import ./reader/reading { Reading }
@@ -86,7 +90,7 @@ pub fn Addressee.new(line: Str, people: [Person], made_for: [PersonId] = []) -> 
   var reading = read_with_office_words(line, core, listed)
   orders = core.add_usual_orders(edit reading, listed)
 
-  // A made-up line or a listed business is nobody else's name, however odd it looks.
+  // A made-up line or a listed business names no stranger, however odd it looks.
   has_stranger = reading.has_stranger and made_for.is_empty() and not core.is_a_business(listed)
   is_to_any_adult = core.is_to_any_adult(orders, reading, has_stranger, listed)
   Addressee { line: core, made_for, named: reading.named, is_to_any_adult, has_stranger }

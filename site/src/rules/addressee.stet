@@ -87,12 +87,13 @@ pub fn Addressee.new(line: Str, people: [Person], made_for: [PersonId] = []) -> 
   claim not result.is_to_any_adult or not result.named.is_empty()
 
   (core, listed) = (Line(line), listing(people))
-  var reading = read_with_office_words(line, core, listed)
+  turns = core.fitting_turns(listed)
+  var reading = read_with_office_words(line, core, turns, listed)
   orders = core.add_usual_orders(edit reading, listed)
 
   // A made-up line or a listed business names no stranger, however odd it looks.
   has_stranger = reading.has_stranger and made_for.is_empty() and not core.is_a_business(listed)
-  is_to_any_adult = core.is_to_any_adult(orders, reading, has_stranger, listed)
+  is_to_any_adult = core.is_to_any_adult(turns, orders, reading, has_stranger, listed)
   Addressee { line: core, made_for, named: reading.named, is_to_any_adult, has_stranger }
 }
 

@@ -25,7 +25,9 @@ fn Line.ignores_comma(self, people: [Listed]) -> Bool {
     and @turns(people).any(turn => turn.has_comma and @fits_when_turned(turn, people))
 }
 
-fn read_forward_and_backward(line: Line, people: [Listed]) -> Reading {
+// The caller finds the turns, since that's slow, and a later step may need them too.
+fn read_forward_and_backward(line: Line, turns: [Turn], people: [Listed]) -> Reading {
+  proved require turns == line.fitting_turns(people)
   claim every person in people {
     if plainly_name(line.words, person)
         and line.ignores_comma(people) returns _
@@ -34,16 +36,13 @@ fn read_forward_and_backward(line: Line, people: [Listed]) -> Reading {
     }
   }
 
-  claim if line.fitting_turns(people).is_empty() and name_someone_unlisted(line.words, people) {
-    result.has_stranger
-  }
+  claim if turns.is_empty() and name_someone_unlisted(line.words, people) { result.has_stranger }
 
   claim if name_someone_unlisted(line.words, people)
       and has_unlisted_after_last_name(line.text, people) {
     result.has_stranger
   }
 
-  turns = line.fitting_turns(people)
   if turns.is_empty() { return read_with_double_names(line, people) }
 
   // It's still read in the order written, though a business called Ng isn't part of "Ng Al".

@@ -45,7 +45,7 @@ fn Line.read_in_usual_order(self, people: [Listed]) -> List<(Line, Reading)> {
 
       comma = if @comma is some(at) and order.get(at) == "and" { @comma } else { none }
       line = Line { ..copy self, text: order.join(" "), words: order, comma }
-      reading = read_forward_and_backward(line, people)
+      reading = read_forward_and_backward(line, line.fitting_turns(people), people)
 
       // Rev may be the last name in "Dr. Al Rev", and Lee in "LEE MRS ANN". Taking either for
       // something else only counts if that makes the line just listed names.

@@ -1,8 +1,8 @@
 // Reads a line for people whose own names have an office word, such as Md or Attention.
 part of addressee
 
-fn read_with_office_words(line: Str, core: Line, people: [Listed]) -> Reading {
-  proved require core == Line(line)
+fn read_with_office_words(line: Str, core: Line, turns: [Turn], people: [Listed]) -> Reading {
+  proved require core == Line(line) and turns == core.fitting_turns(people)
   claim every person in people {
     if has_own_name(line, person, people) { result.has_name_of(person.id) }
   }
@@ -18,7 +18,7 @@ fn read_with_office_words(line: Str, core: Line, people: [Listed]) -> Reading {
     office_words_are_found(person.names)
   }
 
-  var reading = read_forward_and_backward(core, people)
+  var reading = read_forward_and_backward(core, turns, people)
   if not wrapped.is_bare() and not has_no_office_words(people) {
     again = put_back_office_words(wrapped, core, reading.has_stranger, people)
     reading.add_alternative(again)
@@ -67,10 +67,8 @@ fn put_back_office_words(
       // It's only searched, or read backward, if that one word may be what the line was missing.
       words = wrapped.before[reach.0..] + written + closers[..reach.1]
       again = if had_stranger and words.size == written.size + 1 {
-        read_forward_and_backward(
-          Line { ..copy core, text: words.join(" "), words, comma: none },
-          people,
-        )
+        longer = Line { ..copy core, text: words.join(" "), words, comma: none }
+        read_forward_and_backward(longer, longer.fitting_turns(people), people)
       } else {
         read_joined_names(words, Grammar {}, people)
       }

@@ -28,7 +28,7 @@ fn read_among_other_words(line: Line, people: [Listed]) -> Reading {
   }
 
   // The form doesn't say that someone's parents are listed.
-  if speaks_of_parents(words, people) { reading.add_stranger() }
+  if not reading.has_stranger and speaks_of_parents(words, people) { reading.add_stranger() }
   reading
 }
 

@@ -10,6 +10,7 @@ const parent_words: List<Text> = ["parent", "parents", "guardian", "guardians"]
 // has a stranger, since a made-up line or a listed business is just a name.
 fn Line.is_to_any_adult(
   self,
+  turns: [Turn],
   orders: [Line],
   reading: Reading,
   has_stranger: Bool,
@@ -19,7 +20,7 @@ fn Line.is_to_any_adult(
 
   @is_to_family(people)
     or orders.any(order => order.lacks_its_couple(reading, people))
-    or (has_stranger and @is_to_parents(people))
+    or (has_stranger and @is_to_parents(turns, people))
 }
 
 fn Line.is_to_family(self, people: [Listed]) -> Bool {
@@ -31,16 +32,13 @@ fn Line.is_to_family(self, people: [Listed]) -> Bool {
 
 // In a backward line, Parent is the last name. So it only counts if that line may also have names
 // in the order written.
-fn Line.is_to_parents(self, people: [Listed]) -> Bool {
-  claim if mention_parents(@words) and name_someone_unlisted(@words, people) {
-    result or not @fitting_turns(people).is_empty()
+fn Line.is_to_parents(self, turns: [Turn], people: [Listed]) -> Bool {
+  claim if turns.is_empty() and mention_parents(@words) and name_someone_unlisted(@words, people) {
+    result
   }
 
-  if not @words.any(word => parent_words.has(word)) { return false }
-
-  turns = @fitting_turns(people)
-  (turns.is_empty() or may_have_names_in_order(turns, people))
-    and speaks_of_parents(@words_as_written(turns), people)
+  speaks_of_parents(@words_as_written(turns), people)
+    and (turns.is_empty() or may_have_names_in_order(turns, people))
 }
 
 // Says whether it's to a Mr. and a Mrs., and no two of the adults whom it names are that couple.

@@ -1,6 +1,6 @@
 import json
 import test_tabs { css, open_tab, wait }
-import ./browsing { open_with, test_line }
+import ./browsing { choose, open_example, open_with, test_line }
 import ./rules/fixtures { household_of, james, julia, maya }
 import ./rules/person { Names, Person }
 
@@ -12,6 +12,29 @@ test "people are listed on their own side, with their names and dates" {
   expect tab.texts(css(".leaving h3")) == ["Julia Anne Okafor", "Maya Okafor"]
   expect tab.texts(css(".leaving dd")) == ["Mrs.", "Brandt", "Okafor & Sons"]
   expect tab.texts(css(".move span")) == ["From Mar 1, 2027", "Feb 1, 2027 through May 31, 2027"]
+}
+
+test "the example in README.md runs as it's shown" {
+  set_time_limit(120s)
+  tab = open_example("Household")
+  expect tab.texts(css(".leaving h3")) == ["Julia Okafor", "Maya Rose Okafor"]
+  expect tab.texts(css(".staying h3")) == ["James Okafor", "Milo Tobias Okafor"]
+
+  tab.click("Choices")
+  expect tab.texts(css(".summary h2")) == ["9 of 9 names still to settle"]
+  expect tab.texts(css(".question :is(.addressee, .meaning p)"))[..2]
+    == ["J. Okafor", "It could be for James Okafor (staying) or Julia Okafor (leaving)."]
+  choose(tab, "J. Okafor", "Forward with Julia Okafor")
+  tab.click("Leave the rest at the old address")
+  expect tab.texts(css(".summary h2")) == ["Every name is settled"]
+
+  tab.click("Get the application")
+  expect tab.texts(css(".verdict h2")) == ["Ready to sign"]
+  forwarding = tab.texts(css(".instruction:nth-of-type(1) :is(li, .route strong)"))
+  expect forwarding.has("J. Okafor ★") and forwarding.last() == "8 Harbor Row, Portland, ME 04101"
+  expect tab.texts(css(".stayers .entry:has(.consent) :is(strong, .consent .typed)"))
+    == ["James Okafor", "J. Okafor"]
+  expect not tab.is_disabled("Print the application and card")
 }
 
 test "the form outlasts a reload, but another tab doesn't see it" {

@@ -223,19 +223,40 @@ name.
 
 A name that isn't in doubt offers no choice, so the customer can't keep such a line at home.
 
-- **A nickname is taken as typed.** "Dr. Jim" doesn't make "Jim Okafor" his.
+- **An ʻokina or a mark like it is taken for a first name's initial.** If ʿAli Kealoha stays, "A.
+  Kealoha" goes with Adam. A leaver called ʻIolani gets the sample "ʻ. Kealoha", so "I. Kealoha"
+  stays behind unless it's typed in.
+- **"Mrs. Robert Okafor" goes with a boy of that name** who has no title ticked, even if his mother
+  stays. His rule covers it too, so the sorter forwards it though nobody typed it.
+- **One unknown word is taken for part of a leaver's name,** if they listed no middle name. So
+  "OKAFOR JAMES ETUX", which means "and wife", is James's alone. If no Tom is listed, "Julia Tom
+  Okafor", "Okafor, Julia Tom" and "T. Julia Okafor" are Julia's alone.
+- **A nickname is taken as typed.** If a stayer's is "Liz/Beth", "B. Okafor" goes with Bob. If it's
+  "Dr. Jim", "Jim Okafor" goes with a Jim.
+- **"MR Okafor" goes with a Mr.,** even if Ms. Maya Rose Okafor stays.
+- **"Okafor, Lee" goes with Lee Okafor,** even if Tom Lee stays.
 - **"Tobias Okafor" goes with a leaver of that name,** even if James Tobias Okafor stays, unless he
   lists Tobias as a nickname.
 - **"Mrs. J. Okafor" has her own initial.** So it goes with a daughter Jane, or with a James who has
   no title ticked, even if his wife Ruth stays.
-- **"Mrs. James Okafor" goes with an untitled James if no wife is listed.** A child with no title
-  ticked may also be taken for that Mrs.
+- **"Mrs. James Okafor" goes with an untitled James if no wife is listed,** and his rule covers it.
+  A child with no title ticked may also be taken for that Mrs.
 - **Any two adults who fit are taken for a couple,** even a son and his sister, and an adult with no
   title ticked fits either half. A wife with her own last name is then overlooked.
-- **"Julia Tom Okafor" has a middle name,** if Julia listed none, and isn't two people.
 - **A comma or slash beside an office word joins nobody,** so "Julia Okafor, Esq" isn't also a Jo
-  Esq's.
-- **A comma splits a business's name in two,** as the hint under it warns.
+  Esq's, and "Rahman, Julia/Md" goes with Julia even if Md Rahman stays.
+- **A comma splits a business's name in two,** as the hint under it warns. "Smith, Jones & Lee"
+  becomes two, so a line to just "Smith" is forwarded. Household shows them joined by a comma again.
+
+### Where a choice takes more than it asked about
+
+- **A choice is kept for someone whose name is edited.** If "J. Okafor" is forwarded, and Joseph is
+  typed over James's name, it isn't asked again.
+- **It's also kept when a person is removed from a line that already had a stranger.** If "Julia,
+  Maya & Tom Okafor" is forwarded with Julia, and Maya is removed, she no longer signs for it.
+- **A partner who is given the leaver's last name doesn't sign.** If Ann Adeyemi stays, "James & Ann
+  Okafor" is said to be for James or someone who isn't listed.
+- **"Remove this envelope" doesn't undo its choice.** Typed again, the line still has it.
 
 ### Other limits
 
@@ -248,7 +269,14 @@ A name that isn't in doubt offers no choice, so the customer can't keep such a l
   listed.
 - **"Mary Ann & John Okafor" waits,** since Ann could be a stranger's last name, unless Mary listed
   Ann or A. as her middle name.
-- **"Julia Okafor" and "Julia A. Okafor" are two people,** even if one person was listed twice.
+- **"Julia Okafor" and "Julia A. Okafor" are two people.** So someone who is listed both ways can
+  have two addresses on one date.
+- **Two people whose names differ only in an accent can't both be listed,** as with Thủy and Thúy
+  Nguyễn, unless a middle name or a suffix sets them apart.
+- **A last day that isn't a date can turn into "for good".** Save refuses June 31, but pressing
+  Staying and then Leaving, or removing an earlier address, empties the field without a word.
+- **The card may take two sheets of paper,** as the example's can. The second has no address or page
+  number.
 - **Rules take longer to work out than envelopes,** once after each edit to the people or reload.
   Ten leavers who each have a nickname and two last names like García de la Cruz take up to 3
   seconds in Chromium on our test machine, and a family of five with such names takes up to half a
